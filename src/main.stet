@@ -1,0 +1,45 @@
+// Merges the calendars that booking sites keep for the same properties. README.md describes the
+// API, and NOTES.md lists the rules that must always hold.
+
+import cores
+import settings
+import system
+import server/config
+import server/http
+import server/saved_state
+import ./access
+import ./properties
+import ./state { database }
+
+fn add_routes(edit router: http.Router<Text>) {
+  properties.add_routes(edit router)
+  router.health("/healthz", () => true)
+}
+
+fn main() {
+  system.private_file_modes()
+  host = settings.host("HOST") else "127.0.0.1"
+  port = settings.port("PORT") else 8080
+  operators = config.tokens_from_env("OPERATOR_TOKENS")
+  http_config = http.Config {
+    max_body: 65_536,
+    staff_role: access.operator_role,
+    logged_params: ["property"],
+  }
+
+  // Check the settings first, since opening the data may upgrade it, and that can't be undone.
+  http_config.validate(host)
+  with saved_state.Store = database.open() {
+    cores.each(config.core_count(port), _ => {
+      http.serve(
+        host,
+        port,
+        http_config,
+        request => access.sign_in(operators, request),
+        http.coded_errors,
+        add_routes,
+        store: database.upkeep(),
+      )
+    })
+  }
+}

@@ -1,0 +1,20 @@
+// Steps that the scenes share. A scene runs the real server on a simulated network, disk and clock,
+// which starts on 2027-03-01 just after 09:00 UTC.
+import json
+import server/scenarios { Reply, TestClient, as_user }
+import ./main
+
+const operator_token = "an-operator-token-for-tests"
+
+pub fn with_server(scene: fn()) {
+  scenarios.run(main.main, settings: ["OPERATOR_TOKENS=olga:{operator_token}"], scene)
+}
+
+pub fn operator() -> TestClient {
+  as_user("olga").with_header("authorization", "Bearer {operator_token}")
+}
+
+pub fn add_property(name: Str, time_zone: Str = "Europe/Lisbon") -> Reply {
+  body = json.object().put("name", name).put("time_zone", time_zone).finish()
+  operator().post("/properties", body)
+}
