@@ -8,11 +8,13 @@ import server/config
 import server/http
 import server/saved_state
 import ./access
+import ./bookings
 import ./properties
 import ./state { database }
 
 fn add_routes(edit router: http.Router<Text>) {
   properties.add_routes(edit router)
+  bookings.add_routes(edit router)
   router.health("/healthz", () => true)
 }
 

@@ -18,3 +18,15 @@ pub fn add_property(name: Str, time_zone: Str = "Europe/Lisbon") -> Reply {
   body = json.object().put("name", name).put("time_zone", time_zone).finish()
   operator().post("/properties", body)
 }
+
+// Books the loft between two days of March 2027.
+pub fn book_loft(check_in: Int, check_out: Int, client: TestClient = operator()) -> Reply {
+  body = json.object()
+    .put("guest", "Dora")
+    .put("check_in", march(check_in))
+    .put("check_out", march(check_out))
+    .finish()
+  client.post("/properties/loft/bookings", body)
+}
+
+pub fn march(day: Int) -> Text { "2027-03-{day.zero_pad(2)}" }

@@ -3,6 +3,7 @@ import tzdata
 import zone
 import server/saved_state { Tx }
 import server/store
+import ./stays { Day, Stay }
 
 // The name of a property or a site, as it's written in a path.
 pub type Name = Text where is_name(it), "must be 1 to 64 lower-case letters, digits and hyphens"
@@ -17,14 +18,33 @@ pub fn Property.zone(self) -> zone.Zone {
   tzdata.load(@time_zone) else panic("a property's time zone is checked when it's added")
 }
 
-pub type State { pub properties: store.Table<Text, Property> = store.Table() }
+// Returns the date at the property.
+pub fn Property.day_at(self, moment: Moment) -> Day { @zone().to_local(moment).date.day_number() }
+
+pub type GuestName = Text where 1 <= it.size <= 200
+pub data Booking { guest: GuestName, stay: Stay }
+pub data BookingIndexes { check_out: store.Index<(Text, Int)> }
+
+BookingIndexes is store.Indexes<(Text, Text), Booking> {
+  fn add_keys(edit self, key: (Text, Text), booking: Booking) {
+    @check_out.add((key.0, booking.stay.check_out))
+  }
+}
+
+pub type State {
+  pub properties: store.Table<Text, Property> = store.Table(),
+
+  // By property and id.
+  pub bookings: store.Table<(Text, Text), Booking, store.InMemory, BookingIndexes> = store.Table(),
+}
+
 pub State is store.Tables
 
 pub const database = saved_state.Database<State>.new()
 
 pub State is saved_state.Stored {
   fn rules(before: State, after: State, edit tx: Tx) {
-    State { properties } = after
+    State { properties, bookings: _ } = after
 
     // Stays are stored as local dates, so another time zone would change what they mean.
     is_fixed = properties.all_old_rows(before.properties, _ => false)

@@ -1,0 +1,60 @@
+// Direct bookings, which are checked against everything that holds the property's nights.
+import error
+import json { Json }
+import time
+import server/http { Created, Reply, Request, Response, Staff }
+import server/verbs { Verbs }
+import ./holds { Hold, holds_of, HoldView }
+import ./state { Booking, database, GuestName, State }
+import ./stays { Day, stay_between }
+
+pub fn add_routes(edit router: http.Router<Text>) {
+  router.write("POST /properties/:property/bookings", add)
+  router.write("DELETE /properties/:property/bookings/:id", cancel)
+}
+
+type Decision = booked | in_the_past | taken(Hold)
+
+fn book(edit state: State, property: Str, id: Str, booking: Booking, today: Day) -> Decision {
+  // Past stays are forgotten, so their nights can't be checked.
+  if booking.stay.check_in < today { return :in_the_past }
+  holds = holds_of(state, property, today)
+  if holds.first_where(hold => hold.stay.overlaps(booking.stay)) is some(hold) {
+    return :taken(hold)
+  }
+
+  state.bookings.insert((property, id), booking)
+  :booked
+}
+
+data NewBooking is Json { guest: GuestName, check_in: time.Date, check_out: time.Date }
+data Taken is Json { error: Text, message: Text, held_by: HoldView }
+
+fn add(operator: Staff<Text>, request: Request, property: Str, new: NewBooking) -> Response {
+  stay = error.check_field(
+    "check_out",
+    stay_between(new.check_in.day_number(), new.check_out.day_number()),
+    "must be after check_in",
+  )
+
+  database.write(request, operator, (state, tx) => {
+    today = error.found(state.properties.get(property)).day_at(tx.now)
+    id = tx.new_id()
+    match book(edit state, property, id, Booking { guest: new.guest, stay }, today) {
+      :booked => Created(Hold { site: none, id, summary: new.guest, stay }.view()).respond()
+      :in_the_past => fail error.bad_request("check_in has passed", code: "in_the_past")
+      :taken(hold) => {
+        message = "some of those nights are taken"
+        http.json(409, json.encode(Taken { error: "dates_taken", message, held_by: hold.view() }))
+      }
+    }
+  })
+}
+
+fn cancel(operator: Staff<Text>, request: Request, property: Str, id: Str) -> Response {
+  database.write(request, operator, (state, _) => {
+    if not state.bookings.has((property, id)) { fail error.not_found() }
+    state.bookings.remove((property, id))
+    http.empty(204)
+  })
+}

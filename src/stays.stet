@@ -1,0 +1,27 @@
+// Stays, which are runs of nights. A night is named by the local date on which it begins.
+import time
+
+// A date, as a number of days since 1970.
+pub type Day = time.DayNumber
+
+// A guest arrives on `check_in` and leaves on `check_out`, when the next one may arrive.
+pub data Stay { check_in: Day, check_out: Day } where @check_in < @check_out
+
+pub fn stay_between(check_in: Day, check_out: Day) -> Stay? {
+  if check_in < check_out { Stay { check_in, check_out } } else { none }
+}
+
+pub fn date_of(day: Day) -> time.Date { time.Date.from_day_number(day) }
+
+pub spec fn Stay.has(self, night: Int) -> Bool { @check_in <= night < @check_out }
+
+pub fn Stay.overlaps(self, other: Stay) -> Bool {
+  claim result == any night: Int { @has(night) and other.has(night) }
+
+  spec first = max(@check_in, other.check_in)
+  prove if @check_in < other.check_out and other.check_in < @check_out {
+    @has(first) and other.has(first)
+  }
+
+  @check_in < other.check_out and other.check_in < @check_out
+}
