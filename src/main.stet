@@ -9,12 +9,16 @@ import server/http
 import server/saved_state
 import ./access
 import ./bookings
+import ./feed_routes
 import ./properties
-import ./state { database }
+import ./sites
+import ./state { database, operator_role }
 
 fn add_routes(edit router: http.Router<Text>) {
   properties.add_routes(edit router)
   bookings.add_routes(edit router)
+  sites.add_routes(edit router)
+  feed_routes.add_routes(edit router)
   router.health("/healthz", () => true)
 }
 
@@ -25,8 +29,8 @@ fn main() {
   operators = config.tokens_from_env("OPERATOR_TOKENS")
   http_config = http.Config {
     max_body: 65_536,
-    staff_role: access.operator_role,
-    logged_params: ["property"],
+    staff_role: operator_role,
+    logged_params: ["property", "site"],
   }
 
   // Check the settings first, since opening the data may upgrade it, and that can't be undone.

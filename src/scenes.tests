@@ -30,3 +30,22 @@ pub fn book_loft(check_in: Int, check_out: Int, client: TestClient = operator())
 }
 
 pub fn march(day: Int) -> Text { "2027-03-{day.zero_pad(2)}" }
+
+pub fn connector(site: Str, key: Str) -> TestClient {
+  as_user(site).with_header("authorization", "Bearer {key}")
+}
+
+// One site's side of the loft's feed.
+pub data Listing { site: Text, connector: TestClient }
+
+// Adds a site, and lists the loft on it.
+pub fn list_loft_on(site: Str) -> Listing {
+  key = operator().post("/sites", json.object().put("name", site).finish()).text_at("key")
+  listed = operator().post("/properties/loft/feeds", json.object().put("site", site).finish())
+  expect listed.status() == 201
+  Listing { site, connector: connector(site, key) }
+}
+
+pub fn Listing.path(self) -> Text { "/properties/loft/feeds/{@site}" }
+
+pub fn Listing.show(self) -> Reply { @connector.get(@path()) }

@@ -1,9 +1,17 @@
 // The stored data, and the rules that every change to it has to pass.
+import error
 import tzdata
 import zone
 import server/saved_state { Tx }
 import server/store
+import ./feed { Feed }
 import ./stays { Day, Stay }
+
+pub const connector_role = 0
+pub const operator_role = 1
+
+// Returns the id that a site's connector is signed in under.
+pub fn connector_id(site: Str) -> Text { "connector:{site}" }
 
 // The name of a property or a site, as it's written in a path.
 pub type Name = Text where is_name(it), "must be 1 to 64 lower-case letters, digits and hyphens"
@@ -21,6 +29,13 @@ pub fn Property.zone(self) -> zone.Zone {
 // Returns the date at the property.
 pub fn Property.day_at(self, moment: Moment) -> Day { @zone().to_local(moment).date.day_number() }
 
+pub data Site { key_hash: Text }
+pub data SiteIndexes { key_hash: store.Index<Text> }
+
+SiteIndexes is store.Indexes<Text, Site> {
+  fn add_keys(edit self, _name: Text, site: Site) { @key_hash.add_unique(site.key_hash) }
+}
+
 pub type GuestName = Text where 1 <= it.size <= 200
 pub data Booking { guest: GuestName, stay: Stay }
 pub data BookingIndexes { check_out: store.Index<(Text, Int)> }
@@ -33,6 +48,10 @@ BookingIndexes is store.Indexes<(Text, Text), Booking> {
 
 pub type State {
   pub properties: store.Table<Text, Property> = store.Table(),
+  pub sites: store.Table<Text, Site, store.InMemory, SiteIndexes> = store.Table(),
+
+  // By property and site.
+  pub feeds: store.Table<(Text, Text), Feed> = store.Table(),
 
   // By property and id.
   pub bookings: store.Table<(Text, Text), Booking, store.InMemory, BookingIndexes> = store.Table(),
@@ -43,8 +62,14 @@ pub State is store.Tables
 pub const database = saved_state.Database<State>.new()
 
 pub State is saved_state.Stored {
+  // A key may be replaced while a request that used it is still running.
+  fn check_caller(self, user: saved_state.AppUser, _now: Moment) {
+    hash = user.key_hash else return
+    if @sites.find(it => it.key_hash, hash) is none { fail error.new(401, code: "key_replaced") }
+  }
+
   fn rules(before: State, after: State, edit tx: Tx) {
-    State { properties, bookings: _ } = after
+    State { properties, sites: _, feeds: _, bookings: _ } = after
 
     // Stays are stored as local dates, so another time zone would change what they mean.
     is_fixed = properties.all_old_rows(before.properties, _ => false)
