@@ -25,3 +25,10 @@ pub fn Stay.overlaps(self, other: Stay) -> Bool {
 
   @check_in < other.check_out and other.check_in < @check_out
 }
+
+pub fn Stay.is_over(self, today: Day) -> Bool { @check_out <= today }
+
+// Sites drop the nights that have passed, so only those from `today` on are compared.
+pub fn Stay.has_same_nights(self, other: Stay, today: Day) -> Bool {
+  @check_out == other.check_out and max(@check_in, today) == max(other.check_in, today)
+}

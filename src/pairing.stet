@@ -1,0 +1,35 @@
+// Pairs the entries of a snapshot with earlier ones, one to one, by a series of weakening rules.
+import ./snapshots { Entry }
+
+pub type Pairing {
+  earlier: List<Entry>,
+  later: List<Entry>,
+  is_paired: List<Bool>,  // for each earlier entry
+  partners: List<Size?>,  // for each later entry, the position of its earlier one
+}
+
+pub fn Pairing.new(take earlier: List<Entry>, take later: List<Entry>) -> Pairing {
+  is_paired = List.filled(earlier.size, false)
+  partners = List<Size?>.filled(later.size, none)
+  Pairing { earlier, later, is_paired, partners }
+}
+
+// Pairs those that are still single, where `rule(earlier, later)` holds.
+pub fn Pairing.pair_where(edit self, rule: fn(Entry, Entry) -> Bool) {
+  for at, entry in @later {
+    if @partners[at] is not none { continue }
+    for position, candidate in @earlier {
+      if not @is_paired[position] and rule(candidate, entry) {
+        @is_paired[position] = true
+        @partners[at] = position
+        break
+      }
+    }
+  }
+}
+
+pub fn Pairing.partner_of(self, later_position: Size) -> Size? { @partners[later_position] }
+
+pub fn Pairing.is_left_over(self, earlier_position: Size) -> Bool {
+  not @is_paired[earlier_position]
+}

@@ -1,0 +1,58 @@
+// Follows reservations from one snapshot to the next, to tell which are new, moved or canceled.
+import ./pairing { Pairing }
+import ./snapshots { Entry }
+import ./stays { Day, Stay }
+
+// `number` is ours, and stays the same when the site changes the UID or the dates.
+pub data Reservation { number: Int, entry: Entry }
+
+pub type ChangeKind = new | moved | canceled
+
+// `was` is the stay before a move.
+pub data Change { kind: ChangeKind, reservation: Reservation, was: Stay? = none }
+
+pub data Tracked { reservations: List<Reservation>, changes: List<Change>, last_number: Int }
+
+// Returns the reservations that `listed` stands for. New ones are numbered after `last_number`.
+pub fn track(known: [Reservation], listed: [Entry], today: Day, last_number: Int) -> Tracked {
+  // However they're paired, the reservations are exactly what the site lists.
+  claim result.reservations.size == listed.size
+  claim every at in 0..listed.size { result.reservations[at].entry == listed[at] }
+
+  pairing = pair(known, listed, today)
+  var reservations = List<Reservation>(), changes = List<Change>(), number = last_number
+  for at, entry in listed {
+    invariant reservations.size == at
+    invariant every done in 0..at { reservations[done].entry == listed[done] }
+
+    if pairing.partner_of(at) is some(position) {
+      before = known[position]
+      reservation = Reservation { number: before.number, entry }
+      if not before.entry.stay.has_same_nights(entry.stay, today) {
+        changes.push(Change { kind: :moved, reservation, was: before.entry.stay })
+      }
+
+      reservations.push(reservation)
+    } else {
+      number += 1
+      reservation = Reservation { number, entry }
+      changes.push(Change { kind: :new, reservation })
+      reservations.push(reservation)
+    }
+  }
+
+  for position, reservation in known {
+    if pairing.is_left_over(position) { changes.push(Change { kind: :canceled, reservation }) }
+  }
+
+  Tracked { reservations, changes, last_number: number }
+}
+
+fn pair(known: [Reservation], listed: [Entry], today: Day) -> Pairing {
+  var pairing = Pairing(known.map(reservation => reservation.entry), copy listed)
+  pairing.pair_where((a, b) => a.stay.has_same_nights(b.stay, today) and a.has_same_uid(b))
+  pairing.pair_where((a, b) => a.has_same_uid(b))
+  pairing.pair_where((a, b) => a.stay.has_same_nights(b.stay, today) and a.summary == b.summary)
+  pairing.pair_where((a, b) => a.stay.overlaps(b.stay) and a.summary == b.summary)
+  pairing
+}
