@@ -6,6 +6,7 @@ import server/verbs { Verbs }
 import ./access
 import ./feed { Feed }
 import ./state { database, Name }
+import ./views { FeedView }
 
 // Every booking is checked against all of a property's feeds, while other writes wait.
 const max_feeds_per_property = 20
@@ -31,11 +32,7 @@ fn add(operator: Staff<Text>, request: Request, property: Str, new: NewFeed) -> 
   })
 }
 
-data FeedView { taken_at: Moment? }
-FeedView is Json { writes_null = true }
-
 fn show(caller: SignedIn<Text>, request: Request, property: Str, site: Str) -> FeedView {
   access.check_site(caller, site)
-  feed = database.read(request, state => error.found(state.feeds.get((property, site))))
-  FeedView { taken_at: feed.taken_at }
+  database.read(request, state => views.of_feed(error.found(state.feeds.get((property, site)))))
 }

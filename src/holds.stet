@@ -7,12 +7,26 @@ import ./stays { date_of, Day, Stay }
 // `site` is none for a direct booking.
 pub data Hold { site: Text?, id: Text, summary: Text, stay: Stay }
 
-// Returns the property's holds, except for bookings that had ended by `today`.
+// Returns the property's holds, except for those that had ended by `today`.
 pub fn holds_of(state: State, property: Str, today: Day) -> List<Hold> {
   var holds = List<Hold>()
   for row in state.bookings.all_by(it => it.check_out).under(property).after((property, today)) {
     booking = row.value()
     holds.push(Hold { site: none, id: row.key().1, summary: booking.guest, stay: booking.stay })
+  }
+
+  for row in state.feeds.all().under(property) {
+    site = row.key().1
+    for reservation in row.value().reservations {
+      entry = reservation.entry
+      if entry.stay.is_over(today) { continue }
+      holds.push(Hold {
+        site,
+        id: "{reservation.number}",
+        summary: entry.summary,
+        stay: entry.stay,
+      })
+    }
   }
 
   holds

@@ -16,7 +16,7 @@ pub data Event { uid: Text, summary: Text, stay: Stay }
 // Events with STATUS:CANCELLED are only in `canceled_uids`.
 pub data Calendar { events: List<Event> = [], canceled_uids: List<Text> = [] }
 
-pub table Fault  | explanation: Str {
+pub table Fault  | explanation: Literal {
   not_a_calendar | "expected one VCALENDAR"
   cut_off        | "the calendar ends before END:VCALENDAR"
   bad_line       | "expected NAME:VALUE"

@@ -13,12 +13,14 @@ import ./feed_routes
 import ./properties
 import ./sites
 import ./state { database, operator_role }
+import ./uploads
 
 fn add_routes(edit router: http.Router<Text>) {
   properties.add_routes(edit router)
   bookings.add_routes(edit router)
   sites.add_routes(edit router)
   feed_routes.add_routes(edit router)
+  uploads.add_routes(edit router)
   router.health("/healthz", () => true)
 }
 

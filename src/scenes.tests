@@ -1,7 +1,7 @@
 // Steps that the scenes share. A scene runs the real server on a simulated network, disk and clock,
 // which starts on 2027-03-01 just after 09:00 UTC.
 import json
-import server/scenarios { Reply, TestClient, as_user }
+import server/scenarios { Reply, TestClient, as_user, checkpoint, wait }
 import ./main
 
 const operator_token = "an-operator-token-for-tests"
@@ -46,6 +46,36 @@ pub fn list_loft_on(site: Str) -> Listing {
   Listing { site, connector: connector(site, key) }
 }
 
+// Runs a scene in which the loft is listed on two sites.
+pub fn with_two_sites(scene: fn(Listing, Listing)) {
+  with_server(() => {
+    _ = add_property("loft")
+    scene(list_loft_on("air"), list_loft_on("bay"))
+  })
+}
+
 pub fn Listing.path(self) -> Text { "/properties/loft/feeds/{@site}" }
 
 pub fn Listing.show(self) -> Reply { @connector.get(@path()) }
+
+// Returns an event between two days of March 2027.
+pub fn event(uid: Str, check_in: Int, check_out: Int, summary: Str = "Reserved") -> Text {
+  (start, end) = (march(check_in).replace("-", ""), march(check_out).replace("-", ""))
+  "BEGIN:VEVENT\nUID:{uid}\nSUMMARY:{summary}\nDTSTART:{start}\nDTEND:{end}\nEND:VEVENT\n"
+}
+
+pub fn calendar_of(events: [Text]) -> Text { "BEGIN:VCALENDAR\n{events.join("")}END:VCALENDAR\n" }
+
+// Lets a little time pass, and returns the time.
+pub fn later() -> Moment {
+  wait(2s)
+  Moment.from_ms(checkpoint().at)
+}
+
+pub fn Listing.send(self, calendar: Str, taken_at: Moment) -> Reply {
+  @connector.post("{@path()}/snapshots?taken_at={taken_at}", calendar, :text)
+}
+
+pub fn Listing.upload(self, events: [Text], taken_at: Moment? = none) -> Reply {
+  @send(calendar_of(events), taken_at else later())
+}

@@ -1,0 +1,78 @@
+// The route that connectors upload snapshots to.
+import error
+import json { Json }
+import server/http { Request, Response, SignedIn }
+import server/verbs { Verbs }
+import ./access
+import ./feed { Outcome }
+import ./ical
+import ./snapshots { Snapshot, snapshot_of }
+import ./state { database, Property }
+import ./views { ChangeView }
+
+const max_calendar_bytes = 4 << 20
+const max_upcoming_events = 1000
+
+// A snapshot from the future would make every honest one look stale until then.
+const max_clock_error = 5m
+
+pub fn add_routes(edit router: http.Router<Text>) {
+  router.with(http.Options { max_body: max_calendar_bytes, cpu: 2s }, group => {
+    group.write("POST /properties/:property/feeds/:site/snapshots", upload)
+  })
+}
+
+data Taken is http.Query { taken_at: Moment }
+data Uploaded is Json { outcome: Outcome, changes: List<ChangeView> }
+
+fn upload(
+  caller: SignedIn<Text>,
+  request: Request,
+  property: Str,
+  site: Str,
+  taken: Taken,
+  body: http.Body,
+) -> Response {
+  access.check_site(caller, site)
+  now = Clock.now()
+  if taken.taken_at > now + max_clock_error {
+    fail error.bad_request("taken_at is in the future", code: "in_the_future")
+  }
+
+  // A property never changes, so it's safe to read before the change begins.
+  home = error.found(database.state().properties.get(property))
+  snapshot = request.compute(() => read_snapshot(body.bytes, home, taken.taken_at, now))
+  database.write(request, caller, (state, _) => {
+    var feed = error.found(state.feeds.get((property, site)))
+    receipt = feed.apply(snapshot)
+    match receipt.outcome {
+      :applied => state.feeds.put((property, site), feed)
+      :repeated | :stale => {}
+      :conflicting => fail error.conflict(
+        "a different snapshot has the same taken_at",
+        code: "conflicting_snapshot",
+      )
+    }
+
+    changes = receipt.changes.map(views.of_change)
+    http.json_of(200, Uploaded { outcome: receipt.outcome, changes })
+  })
+}
+
+fn read_snapshot(bytes: [u8], home: Property, taken_at: Moment, now: Moment) -> Snapshot {
+  calendar = ical.read(bytes, home.zone()) catch e {
+    fail error.bad_request("line {e.line}: {e.fault.explanation}", code: "bad_calendar")
+  }
+
+  // A connector's fast clock mustn't end tonight's stay early.
+  snapshot = snapshot_of(calendar, taken_at, home.day_at(min(taken_at, now)))
+  if snapshot.entries.size > max_upcoming_events {
+    fail error.new(
+      422,
+      "at most {max_upcoming_events} events may be upcoming",
+      code: "too_many_events",
+    )
+  }
+
+  snapshot
+}

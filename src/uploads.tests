@@ -1,0 +1,89 @@
+import tasks
+import server/scenarios { move_clock }
+import ./scenes { book_loft, calendar_of, event, later, Listing, with_two_sites }
+
+with scenarios
+
+test "direct bookings are checked against the newest snapshot" {
+  with_two_sites((air, _) => {
+    first = air.upload([event("a", 10, 15), event("b", 20, 22)])
+    expect first.text_at("outcome") == "applied" and first.int_at("changes.size") == 2
+    expect book_loft(14, 16).text_at("held_by.site") == "air"
+
+    second = air.upload([event("a", 5, 8)])
+    expect second.text_at("changes.0.kind") == "moved"
+    expect second.text_at("changes.0.was.check_in") == "2027-03-10"
+    expect second.text_at("changes.1.kind") == "canceled"
+    expect book_loft(7, 8).status() == 409 and book_loft(10, 22).status() == 201
+  })
+}
+
+test "the same snapshot changes nothing, and a different one of the same time is refused" {
+  with_two_sites((air, _) => {
+    (taken_at, a, b) = (later(), event("a", 10, 15), event("b", 20, 22))
+    _ = air.upload([a, b], taken_at)
+    before = air.show().body
+    expect air.upload([b, a, a], taken_at).text_at("outcome") == "repeated"
+    expect air.upload([a], taken_at).text_at("error") == "conflicting_snapshot"
+    expect air.show().body == before
+    expect air.upload([a, b]).int_at("changes.size") == 0
+  })
+}
+
+test "a late snapshot is ignored, even if the newer one had changed nothing" {
+  with_two_sites((air, _) => {
+    _ = air.upload([event("a", 10, 15)])
+    delayed = later()
+    _ = air.upload([event("a", 10, 15)])
+    expect air.upload([event("b", 1, 2)], delayed).text_at("outcome") == "stale"
+    expect air.show().text_at("reservations.0.uid") == "a"
+  })
+}
+
+test "whatever fails while three snapshots race, the newest wins once they're sent again" {
+  with_two_sites((air, _) => {
+    times = [later(), later(), later()]
+    replies =
+      simulate(() => tasks.map_index(3, i => air.upload([event("{i}", 9, 10 + i)], times[i])))
+    if replies[2].end is :status(200) { expect air.show().text_at("reservations.0.uid") == "2" }
+
+    for i in reverse 0..3 {
+      expect air.upload([event("{i}", 9, 10 + i)], times[i]).status() == 200
+    }
+
+    expect air.show().int_at("reservations.size") == 1
+    expect air.show().text_at("reservations.0.uid") == "2"
+  })
+}
+
+test "a stay that's over isn't canceled" {
+  with_two_sites((air, _) => {
+    _ = air.upload([event("a", 1, 3), event("b", 20, 22)])
+    move_clock(48h)
+    expect air.upload([event("b", 20, 22)]).int_at("changes.size") == 0
+    expect air.show().int_at("reservations.size") == 1
+  })
+}
+
+test "a connector's fast clock doesn't free tonight" {
+  with_two_sites((air, _) => {
+    move_clock(14h + 57m)
+    _ = air.upload([event("a", 1, 2), event("b", 20, 22)], later() + 4m)
+    expect book_loft(1, 2).status() == 409
+  })
+}
+
+test "a bad upload is refused, and changes nothing" {
+  with_two_sites((air, bay) => {
+    _ = air.upload([event("a", 10, 15)])
+    before = air.show().body
+    other = [event("b", 1, 2)]
+    expect Listing { site: "air", connector: bay.connector }.upload(other).status() == 403
+    expect air.upload(other, later() + 6m).text_at("error") == "in_the_future"
+    expect air.connector.post("{air.path()}/snapshots", calendar_of(other), :text).status() == 400
+    expect air.send("BEGIN:VCALENDAR\n", later()).text_at("message")
+      == "line 1: the calendar ends before END:VCALENDAR"
+    expect air.upload(List.filled_by(1001, i => event("{i}", 1, 2))).status() == 422
+    expect air.show().body == before
+  })
+}

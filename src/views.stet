@@ -1,0 +1,42 @@
+// How stored values appear in replies.
+import format
+import json { Json }
+import time
+import ./feed { Feed }
+import ./stays { date_of, Stay }
+import ./tracking { Change, ChangeKind, Reservation }
+
+pub data Dates { check_in: time.Date, check_out: time.Date }
+
+fn dates(stay: Stay) -> Dates {
+  Dates { check_in: date_of(stay.check_in), check_out: date_of(stay.check_out) }
+}
+
+pub data ReservationView { id: Text, uid: Text, summary: Text, stay: format.Flat<Dates> }
+
+fn of_reservation(reservation: Reservation) -> ReservationView {
+  entry = reservation.entry
+  ReservationView {
+    id: "{reservation.number}",
+    uid: entry.uid,
+    summary: entry.summary,
+    stay: format.Flat(dates(entry.stay)),
+  }
+}
+
+pub data ChangeView { kind: ChangeKind, reservation: ReservationView, was: Dates? }
+
+pub fn of_change(change: Change) -> ChangeView {
+  ChangeView {
+    kind: change.kind,
+    reservation: of_reservation(change.reservation),
+    was: change.was.map(dates),
+  }
+}
+
+pub data FeedView { taken_at: Moment?, reservations: List<ReservationView> }
+pub FeedView is Json { writes_null = true }
+
+pub fn of_feed(feed: Feed) -> FeedView {
+  FeedView { taken_at: feed.taken_at, reservations: feed.reservations.map(of_reservation) }
+}
