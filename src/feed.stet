@@ -1,6 +1,7 @@
 // What's known about one property's calendar on one site.
 import server/store
-import ./snapshots { Snapshot }
+import ./snapshots { Entry, Snapshot }
+import ./stays { Day }
 import ./tracking { Change, Reservation, track }
 
 pub type Feed {
@@ -10,6 +11,9 @@ pub type Feed {
 
   pub readonly reservations: List<Reservation> = [],
   last_number: Int = 0,
+
+  // When the site stopped listing any reservation, while that waits for an operator to confirm it.
+  pub readonly empty_since: Moment? = none,
 }
 
 pub Feed is store.Row
@@ -17,8 +21,9 @@ pub Feed is Equal
 
 pub fn Feed.new() -> Feed { Feed {} }
 
-// A snapshot is `conflicting` if another one was taken at the same time.
-pub type Outcome = applied | repeated | stale | conflicting
+// A snapshot is `held` if it's suddenly empty, and `conflicting` if another one was taken at the
+// same time.
+pub type Outcome = applied | held | repeated | stale | conflicting
 
 pub data Receipt { outcome: Outcome, changes: List<Change> = [] }
 
@@ -30,6 +35,15 @@ pub fn Feed.apply(edit self, snapshot: Snapshot) -> Receipt {
     @taken_at == some(snapshot.taken_at)
   }
 
+  // An empty snapshot only drops reservations that are over, or that it lists as canceled.
+  claim if snapshot.entries.is_empty() {
+    every reservation in old @reservations {
+      @reservations.has(reservation)
+        or reservation.entry.stay.check_out <= snapshot.today
+        or snapshot.canceled_uids.has(reservation.entry.uid)
+    }
+  }
+
   if @taken_at is some(newest) and snapshot.taken_at <= newest {
     if snapshot.taken_at < newest { return Receipt { outcome: :stale } }
     return Receipt { outcome: if snapshot.digest == @digest { :repeated } else { :conflicting } }
@@ -38,11 +52,40 @@ pub fn Feed.apply(edit self, snapshot: Snapshot) -> Receipt {
   @taken_at = snapshot.taken_at
   @digest = snapshot.digest
 
-  // A stay that's over has ended, and wasn't canceled.
-  @reservations.retain(reservation => not reservation.entry.stay.is_over(snapshot.today))
+  @forget_ended(snapshot.today)
+  if snapshot.entries.is_empty()
+      and not @reservations.all(reservation => snapshot.canceled_uids.has(reservation.entry.uid)) {
+    @empty_since = @empty_since else snapshot.taken_at
+    return Receipt { outcome: :held }
+  }
 
-  tracked = track(@reservations, snapshot.entries, snapshot.today, @last_number)
+  Receipt { outcome: :applied, changes: @follow(snapshot.entries, snapshot.today) }
+}
+
+// Cancels the reservations of a feed that's suddenly empty. Returns none, and changes nothing,
+// unless the feed has been empty ever since `since`, which is what the operator was shown.
+pub fn Feed.confirm_empty(edit self, since: Moment, today: Day) -> List<Change>? {
+  claim if old @empty_since == some(since) {
+    result is not none and @reservations.is_empty() and @empty_since is none
+  } else {
+    result is none and identical(self, old self)
+  }
+
+  if @empty_since != some(since) { return none }
+  @forget_ended(today)
+  @follow([], today)
+}
+
+// A stay that's over has ended, and wasn't canceled.
+fn Feed.forget_ended(edit self, today: Day) {
+  @reservations.retain(reservation => not reservation.entry.stay.is_over(today))
+}
+
+// Makes the reservations match the site's own entries.
+fn Feed.follow(edit self, listed: [Entry], today: Day) -> List<Change> {
+  tracked = track(@reservations, listed, today, @last_number)
   @reservations = tracked.reservations
   @last_number = tracked.last_number
-  Receipt { outcome: :applied, changes: tracked.changes }
+  @empty_since = none
+  tracked.changes
 }

@@ -11,6 +11,7 @@ import ./access
 import ./bookings
 import ./feed_routes
 import ./properties
+import ./reviews
 import ./sites
 import ./state { database, operator_role }
 import ./uploads
@@ -21,6 +22,7 @@ fn add_routes(edit router: http.Router<Text>) {
   sites.add_routes(edit router)
   feed_routes.add_routes(edit router)
   uploads.add_routes(edit router)
+  reviews.add_routes(edit router)
   router.health("/healthz", () => true)
 }
 

@@ -56,6 +56,10 @@ pub fn with_two_sites(scene: fn(Listing, Listing)) {
 
 pub fn Listing.path(self) -> Text { "/properties/loft/feeds/{@site}" }
 
+pub fn Listing.confirm_empty(self, since: Str) -> Reply {
+  operator().post("{@path()}/confirm-empty", json.object().put("empty_since", since).finish())
+}
+
 pub fn Listing.show(self) -> Reply { @connector.get(@path()) }
 
 // Returns an event between two days of March 2027.

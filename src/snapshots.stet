@@ -15,6 +15,7 @@ pub data Snapshot {
   today: Day,  // the date at the property when it was taken
   digest: Text,
   entries: List<Entry>,  // those that aren't over, by date, with no repeats
+  canceled_uids: Set<Text>,
 }
 
 // Two calendars give the same snapshot if they differ only in order, repeats or fields that aren't
@@ -28,11 +29,12 @@ pub fn snapshot_of(calendar: ical.Calendar, taken_at: Moment, today: Day) -> Sna
   upcoming = events.filter(event => not event.stay.is_over(today))
   entries =
     upcoming.map(event => Entry { uid: event.uid, summary: event.summary, stay: event.stay })
-  Snapshot { taken_at, today, digest: digest_of(events), entries }
+  canceled_uids = Set.of(calendar.canceled_uids)
+  Snapshot { taken_at, today, digest: digest_of(events, canceled_uids), entries, canceled_uids }
 }
 
-fn digest_of(events: [ical.Event]) -> Text {
-  var text = ""
+fn digest_of(events: [ical.Event], canceled_uids: Set<Text>) -> Text {
+  var text = json.encode(canceled_uids.keys().sorted())
   for event in events {
     text.add("{event.stay.check_in} {event.stay.check_out} ")
     text.add("{json.quote(event.uid)} {json.quote(event.summary)}\n")

@@ -46,7 +46,7 @@ fn upload(
     var feed = error.found(state.feeds.get((property, site)))
     receipt = feed.apply(snapshot)
     match receipt.outcome {
-      :applied => state.feeds.put((property, site), feed)
+      :applied | :held => state.feeds.put((property, site), feed)
       :repeated | :stale => {}
       :conflicting => fail error.conflict(
         "a different snapshot has the same taken_at",

@@ -2,6 +2,7 @@
 import format
 import json { Json }
 import time
+import server/http
 import ./feed { Feed }
 import ./stays { date_of, Stay }
 import ./tracking { Change, ChangeKind, Reservation }
@@ -34,9 +35,19 @@ pub fn of_change(change: Change) -> ChangeView {
   }
 }
 
-pub data FeedView { taken_at: Moment?, reservations: List<ReservationView> }
+pub data FeedView { taken_at: Moment?, empty_since: Moment?, reservations: List<ReservationView> }
 pub FeedView is Json { writes_null = true }
 
 pub fn of_feed(feed: Feed) -> FeedView {
-  FeedView { taken_at: feed.taken_at, reservations: feed.reservations.map(of_reservation) }
+  FeedView {
+    taken_at: feed.taken_at,
+    empty_since: feed.empty_since,
+    reservations: feed.reservations.map(of_reservation),
+  }
 }
+
+pub type PageSize = Int where 1 <= it <= 200
+
+// `from` is the `next` of the page before.
+pub data Paging { from: Text = "", limit: PageSize = 50 }
+pub Paging is http.Query

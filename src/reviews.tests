@@ -1,0 +1,74 @@
+import tasks
+import server/scenarios { move_clock }
+import ./scenes { book_loft, event, later, operator, with_two_sites }
+
+with scenarios
+
+test "an empty feed frees no dates until an operator confirms it" {
+  with_two_sites((air, _) => {
+    _ = air.upload([event("a", 10, 15)])
+    first_empty = later()
+    expect air.upload([], first_empty).text_at("outcome") == "held"
+    expect air.upload([]).text_at("outcome") == "held"
+    expect book_loft(10, 15).status() == 409
+
+    reviews = operator().get("/reviews")
+    expect reviews.int_at("feeds.size") == 1 and reviews.text_at("feeds.0.site") == "air"
+    expect reviews.text_at("feeds.0.empty_since") == "{first_empty}"
+
+    body = json.object().put("empty_since", "{first_empty}").finish()
+    expect air.connector.post("{air.path()}/confirm-empty", body).status() == 403
+    expect air.confirm_empty("{first_empty}").text_at("changes.0.kind") == "canceled"
+    expect book_loft(10, 15).status() == 201
+    expect air.upload([]).text_at("outcome") == "applied"
+    expect operator().get("/reviews").int_at("feeds.size") == 0
+  })
+}
+
+test "a feed that recovers needs no confirmation, and an old one doesn't count for the next time" {
+  with_two_sites((air, _) => {
+    _ = air.upload([event("a", 10, 15)])
+    _ = air.upload([])
+    since = air.show().text_at("empty_since")
+    expect air.upload([event("a", 10, 15)]).int_at("changes.size") == 0
+    expect air.confirm_empty(since).status() == 409
+
+    _ = air.upload([])
+    expect air.confirm_empty(since).status() == 409
+    expect book_loft(10, 15).status() == 409
+  })
+}
+
+test "when a confirmation races the feed's recovery, the dates end up taken" {
+  with_two_sites((air, _) => {
+    _ = air.upload([event("a", 10, 15)])
+    _ = air.upload([])
+    (since, taken_at) = (air.show().text_at("empty_since"), later())
+    _ = simulate(only: [], () => {
+      tasks.all(() => air.confirm_empty(since), () => air.upload([event("a", 10, 15)], taken_at))
+    })
+
+    expect book_loft(10, 15).status() == 409
+  })
+}
+
+test "a feed with only past stays is empty, unless its reservations are over too" {
+  with_two_sites((air, bay) => {
+    _ = air.upload([event("a", 1, 2), event("b", 10, 15)])
+    _ = bay.upload([event("c", 2, 3)])
+    move_clock(48h)
+    expect air.upload([event("a", 1, 2)]).text_at("outcome") == "held"
+    expect bay.upload([]).text_at("outcome") == "applied"
+  })
+}
+
+test "a feed needs no confirmation if it lists every reservation as canceled" {
+  with_two_sites((air, _) => {
+    _ = air.upload([event("a", 10, 15), event("b", 20, 22)])
+    [a, b] = ["a", "b"].map(uid => "BEGIN:VEVENT\nUID:{uid}\nSTATUS:CANCELLED\nEND:VEVENT\n")
+      else panic("there are two")
+
+    expect air.upload([a]).text_at("outcome") == "held"
+    expect air.upload([a, b]).int_at("changes.size") == 2
+  })
+}
