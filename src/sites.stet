@@ -5,11 +5,13 @@ import json { Json }
 import server/auth
 import server/http { Created, Reply, Request, Response, Staff }
 import server/verbs { Verbs }
+import ./labels
 import ./state { database, Name, Site }
 
 pub fn add_routes(edit router: http.Router<Text>) {
   router.write("POST /sites", add)
   router.write("POST /sites/:site/key", replace_key)
+  router.write("PUT /sites/:site/block-phrases", set_block_phrases)
 }
 
 data NamedSite is Json { name: Name }
@@ -31,5 +33,28 @@ fn replace_key(operator: Staff<Text>, request: Request, site: Name) -> Response 
     }
 
     http.json_of(200, NamedSite { name: site }).with_token("key", key)
+  })
+}
+
+type Phrase = Text
+  where it.size <= 100 and labels.has_word(it), "must have a word, in at most 100 bytes"
+
+type Phrases = List<Phrase> where it.size <= 50
+data Wording is Json { phrases: Phrases }
+
+fn set_block_phrases(
+  operator: Staff<Text>,
+  request: Request,
+  site: Str,
+  wording: Wording,
+) -> Response {
+  database.write(request, operator, (state, _) => {
+    if not state.sites.update(site, row => {
+      row.block_phrases = wording.phrases.map(phrase => "{phrase}")
+    }) {
+      fail error.not_found()
+    }
+
+    http.empty(204)
   })
 }

@@ -1,5 +1,7 @@
 import server/scenarios { count_writes_containing }
-import ./scenes { add_property, connector, list_loft_on, operator, with_server }
+import ./scenes {
+  add_property, connector, event, list_loft_on, operator, with_server, with_two_sites,
+}
 
 with scenarios
 
@@ -19,5 +21,16 @@ test "a site's name can't be used again, and an unknown site has no key" {
     expect operator().post("/sites", `{"name":"air"}`).status() == 201
     expect operator().post("/sites", `{"name":"air"}`).status() == 409
     expect operator().post("/sites/bay/key", "").status() == 404
+  })
+}
+
+test "a site's own phrases for blocks apply to its next snapshot" {
+  with_two_sites((air, bay) => {
+    path = "/sites/air/block-phrases"
+    expect operator().put(path, `{"phrases":["--"]}`).status() == 400
+    expect operator().put(path, `{"phrases":["gesperrt"]}`).status() == 204
+    for listing in [air, bay] { _ = listing.upload([event("a", 10, 15, "Gesperrt")]) }
+    expect air.show().json_at("reservations.0.names_guest") == "false"
+    expect bay.show().json_at("reservations.0.names_guest") == "true"
   })
 }

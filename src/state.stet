@@ -29,7 +29,9 @@ pub fn Property.zone(self) -> zone.Zone {
 // Returns the date at the property.
 pub fn Property.day_at(self, moment: Moment) -> Day { @zone().to_local(moment).date.day_number() }
 
-pub data Site { key_hash: Text }
+// `block_phrases` are the summaries that the site gives to blocks, besides the usual ones.
+pub data Site { key_hash: Text, block_phrases: List<Text> = [] }
+
 pub data SiteIndexes { key_hash: store.Index<Text> }
 
 SiteIndexes is store.Indexes<Text, Site> {

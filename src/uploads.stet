@@ -39,9 +39,10 @@ fn upload(
     fail error.bad_request("taken_at is in the future", code: "in_the_future")
   }
 
-  // A property never changes, so it's safe to read before the change begins.
+  // Parsing may be slow, so it's done before the change, which other writers wait for.
   home = error.found(database.state().properties.get(property))
-  snapshot = request.compute(() => read_snapshot(body.bytes, home, taken.taken_at, now))
+  phrases = error.found(database.state().sites.get(site)).block_phrases
+  snapshot = request.compute(() => read_snapshot(body.bytes, home, phrases, taken.taken_at, now))
   database.write(request, caller, (state, _) => {
     var feed = error.found(state.feeds.get((property, site)))
     receipt = feed.apply(snapshot)
@@ -59,13 +60,19 @@ fn upload(
   })
 }
 
-fn read_snapshot(bytes: [u8], home: Property, taken_at: Moment, now: Moment) -> Snapshot {
+fn read_snapshot(
+  bytes: [u8],
+  home: Property,
+  block_phrases: [Text],
+  taken_at: Moment,
+  now: Moment,
+) -> Snapshot {
   calendar = ical.read(bytes, home.zone()) catch e {
     fail error.bad_request("line {e.line}: {e.fault.explanation}", code: "bad_calendar")
   }
 
   // A connector's fast clock mustn't end tonight's stay early.
-  snapshot = snapshot_of(calendar, taken_at, home.day_at(min(taken_at, now)))
+  snapshot = snapshot_of(calendar, block_phrases, taken_at, home.day_at(min(taken_at, now)))
   if snapshot.entries.size > max_upcoming_events {
     fail error.new(
       422,

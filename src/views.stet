@@ -13,7 +13,13 @@ fn dates(stay: Stay) -> Dates {
   Dates { check_in: date_of(stay.check_in), check_out: date_of(stay.check_out) }
 }
 
-pub data ReservationView { id: Text, uid: Text, summary: Text, stay: format.Flat<Dates> }
+pub data ReservationView {
+  id: Text,
+  uid: Text,
+  summary: Text,
+  names_guest: Bool,
+  stay: format.Flat<Dates>,
+}
 
 fn of_reservation(reservation: Reservation) -> ReservationView {
   entry = reservation.entry
@@ -21,6 +27,7 @@ fn of_reservation(reservation: Reservation) -> ReservationView {
     id: "{reservation.number}",
     uid: entry.uid,
     summary: entry.summary,
+    names_guest: entry.names_guest,
     stay: format.Flat(dates(entry.stay)),
   }
 }
