@@ -4,9 +4,10 @@ import json { Json }
 import time
 import server/http { Created, Reply, Request, Response, Staff }
 import server/verbs { Verbs }
-import ./holds { Hold, holds_of, HoldView }
+import ./holds { Hold, holds_of }
 import ./state { Booking, database, GuestName, State }
 import ./stays { Day, stay_between }
+import ./views { HoldView }
 
 pub fn add_routes(edit router: http.Router<Text>) {
   router.write("POST /properties/:property/bookings", add)
@@ -18,8 +19,8 @@ type Decision = booked | in_the_past | taken(Hold)
 fn book(edit state: State, property: Str, id: Str, booking: Booking, today: Day) -> Decision {
   // Past stays are forgotten, so their nights can't be checked.
   if booking.stay.check_in < today { return :in_the_past }
-  holds = holds_of(state, property, today)
-  if holds.first_where(hold => hold.stay.overlaps(booking.stay)) is some(hold) {
+  existing = holds_of(state, property, today)
+  if existing.first_where(hold => hold.stay.overlaps(booking.stay)) is some(hold) {
     return :taken(hold)
   }
 
@@ -40,12 +41,17 @@ fn add(operator: Staff<Text>, request: Request, property: Str, new: NewBooking) 
   database.write(request, operator, (state, tx) => {
     today = error.found(state.properties.get(property)).day_at(tx.now)
     id = tx.new_id()
-    match book(edit state, property, id, Booking { guest: new.guest, stay }, today) {
-      :booked => Created(Hold { site: none, id, summary: new.guest, stay }.view()).respond()
+    booking = Booking { guest: new.guest, stay }
+    match book(edit state, property, id, booking, today) {
+      :booked => Created(views.of_hold(holds.of_booking(id, booking))).respond()
       :in_the_past => fail error.bad_request("check_in has passed", code: "in_the_past")
       :taken(hold) => {
         message = "some of those nights are taken"
-        http.json(409, json.encode(Taken { error: "dates_taken", message, held_by: hold.view() }))
+        http.json(409, json.encode(Taken {
+          error: "dates_taken",
+          message,
+          held_by: views.of_hold(hold),
+        }))
       }
     }
   })

@@ -1,53 +1,40 @@
 // What takes a property's nights, whichever channel it came through.
-import json { Json }
-import time
-import ./state { State }
-import ./stays { date_of, Day, Stay }
+import ./state { Booking, State }
+import ./stays { Day, Stay }
+import ./tracking { Reservation }
 
 // `site` is none for a direct booking.
-pub data Hold { site: Text?, id: Text, summary: Text, stay: Stay }
+pub data Hold { site: Text?, id: Text, summary: Text, names_guest: Bool, stay: Stay }
+
+pub fn of_booking(id: Str, booking: Booking) -> Hold {
+  Hold { site: none, id, summary: booking.guest, names_guest: true, stay: booking.stay }
+}
+
+fn of_reservation(site: Str, reservation: Reservation) -> Hold {
+  entry = reservation.entry
+  Hold {
+    site,
+    id: "{reservation.number}",
+    summary: entry.summary,
+    names_guest: entry.names_guest,
+    stay: entry.stay,
+  }
+}
 
 // Returns the property's holds, except for those that had ended by `today`.
 pub fn holds_of(state: State, property: Str, today: Day) -> List<Hold> {
   var holds = List<Hold>()
   for row in state.bookings.all_by(it => it.check_out).under(property).after((property, today)) {
-    booking = row.value()
-    holds.push(Hold { site: none, id: row.key().1, summary: booking.guest, stay: booking.stay })
+    holds.push(of_booking(row.key().1, row.value()))
   }
 
   for row in state.feeds.all().under(property) {
-    site = row.key().1
     for reservation in row.value().reservations {
-      entry = reservation.entry
-      if entry.stay.is_over(today) { continue }
-      holds.push(Hold {
-        site,
-        id: "{reservation.number}",
-        summary: entry.summary,
-        stay: entry.stay,
-      })
+      if not reservation.entry.stay.is_over(today) {
+        holds.push(of_reservation(row.key().1, reservation))
+      }
     }
   }
 
   holds
-}
-
-pub data HoldView {
-  site: Text?,
-  id: Text,
-  summary: Text,
-  check_in: time.Date,
-  check_out: time.Date,
-}
-
-pub HoldView is Json { writes_null = true }
-
-pub fn Hold.view(self) -> HoldView {
-  HoldView {
-    site: @site,
-    id: @id,
-    summary: @summary,
-    check_in: date_of(@stay.check_in),
-    check_out: date_of(@stay.check_out),
-  }
 }

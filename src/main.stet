@@ -9,6 +9,7 @@ import server/http
 import server/saved_state
 import ./access
 import ./bookings
+import ./clashes
 import ./feed_routes
 import ./properties
 import ./reviews
@@ -23,6 +24,7 @@ fn add_routes(edit router: http.Router<Text>) {
   feed_routes.add_routes(edit router)
   uploads.add_routes(edit router)
   reviews.add_routes(edit router)
+  clashes.add_routes(edit router)
   router.health("/healthz", () => true)
 }
 

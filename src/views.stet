@@ -4,6 +4,7 @@ import json { Json }
 import time
 import server/http
 import ./feed { Feed }
+import ./holds { Hold }
 import ./stays { date_of, Stay }
 import ./tracking { Change, ChangeKind, Reservation }
 
@@ -29,6 +30,26 @@ fn of_reservation(reservation: Reservation) -> ReservationView {
     summary: entry.summary,
     names_guest: entry.names_guest,
     stay: format.Flat(dates(entry.stay)),
+  }
+}
+
+pub data HoldView {
+  site: Text?,
+  id: Text,
+  summary: Text,
+  names_guest: Bool,
+  stay: format.Flat<Dates>,
+}
+
+pub HoldView is Json { writes_null = true }
+
+pub fn of_hold(hold: Hold) -> HoldView {
+  HoldView {
+    site: hold.site,
+    id: hold.id,
+    summary: hold.summary,
+    names_guest: hold.names_guest,
+    stay: format.Flat(dates(hold.stay)),
   }
 }
 

@@ -1,0 +1,107 @@
+// Finds the pairs of holds that take the same night.
+import json { Json }
+import server/http { Request, Staff }
+import server/verbs { Verbs }
+import ./holds { Hold, holds_of }
+import ./state { database }
+import ./views { HoldView, Paging }
+
+// A thousand holds on one night would make half a million pairs.
+const max_listed_per_property = 1000
+
+pub fn add_routes(edit router: http.Router<Text>) { router.read("GET /clashes", list) }
+
+data Clash { first: Hold, second: Hold }
+
+// A site may show a block over its own guest's nights, which isn't a second booking.
+spec fn is_double_booking(a: Hold, b: Hold) -> Bool {
+  (any night: Int { a.stay.has(night) and b.stay.has(night) })
+    and (a.site != b.site or (a.names_guest and b.names_guest))
+}
+
+// Returns at most `limit` clashes, in the order that their first stays begin.
+fn clashes_among(holds: [Hold], limit: Size) -> List<Clash> {
+  claim are_real(result, holds)
+  claim if result.size < limit {
+    every a in holds {
+      every b in holds {
+        if a != b and is_double_booking(a, b) {
+          result.has(Clash { first: a, second: b }) or result.has(Clash { first: b, second: a })
+        }
+      }
+    }
+  }
+
+  sweep(holds.sorted_by(hold => hold.stay.check_in), limit)
+}
+
+fn sweep(by_date: [Hold], limit: Size) -> List<Clash> {
+  proved require every i in 0..by_date.size {
+    every j in i..by_date.size { by_date[i].stay.check_in <= by_date[j].stay.check_in }
+  }
+
+  claim are_real(result, by_date)
+  claim if result.size < limit {
+    every i in 0..by_date.size { lists_clashes_of(result, by_date, i, by_date.size) }
+  }
+
+  var clashes = List<Clash>()
+  for at, first in by_date {
+    invariant are_real(clashes, by_date)
+    invariant every i in 0..at { lists_clashes_of(clashes, by_date, i, by_date.size) }
+
+    for later in at + 1..by_date.size {
+      invariant are_real(clashes, by_date)
+      invariant every i in 0..at { lists_clashes_of(clashes, by_date, i, by_date.size) }
+      invariant lists_clashes_of(clashes, by_date, at, later)
+
+      second = by_date[later]
+      if not first.stay.overlaps(second.stay) { break }
+      if first.site == second.site and not (first.names_guest and second.names_guest) { continue }
+      if clashes.size == limit { return clashes }
+      clashes.push(Clash { first, second })
+    }
+  }
+
+  clashes
+}
+
+spec fn are_real(clashes: [Clash], holds: [Hold]) -> Bool {
+  every clash in clashes {
+    holds.has(clash.first)
+      and holds.has(clash.second)
+      and is_double_booking(clash.first, clash.second)
+  }
+}
+
+// Whether `clashes` has each one between the hold at `at` and a later hold before `end`.
+spec fn lists_clashes_of(clashes: [Clash], holds: [Hold], at: Int, end: Int) -> Bool {
+  every later in 0..holds.size {
+    if 0 <= at < later < end and is_double_booking(holds[at], holds[later]) {
+      clashes.has(Clash { first: holds[at], second: holds[later] })
+    }
+  }
+}
+
+data ClashView { first: HoldView, second: HoldView }
+data PropertyClashes { property: Text, clashes: List<ClashView>, has_more: Bool }
+data AllClashes { properties: List<PropertyClashes>, next: Text? }
+AllClashes is Json { writes_null = true }
+
+fn list(_: Staff<Text>, request: Request, paging: Paging) -> AllClashes {
+  now = Clock.now()
+  database.read(request, state => {
+    page = state.properties.all().page(paging.from, paging.limit, (name, property) => {
+      holds = holds_of(state, name, property.day_at(now))
+      found = clashes_among(holds, max_listed_per_property + 1)
+      if found.is_empty() { return none }
+      clashes = found.first_items(max_listed_per_property).map(clash => {
+        ClashView { first: views.of_hold(clash.first), second: views.of_hold(clash.second) }
+      })
+
+      some(PropertyClashes { property: name, clashes, has_more: found.size > clashes.size })
+    })
+
+    AllClashes { properties: page.items, next: page.next }
+  })
+}
