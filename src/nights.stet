@@ -1,0 +1,84 @@
+// Sets of nights. A block may run for centuries, so a set is kept as runs and not night by night.
+import ./stays { Day, Stay }
+
+pub spec fn covers(stays: [Stay], night: Int) -> Bool {
+  any stay in stays { stay.has(night) }
+}
+
+spec fn are_apart(runs: [Stay]) -> Bool {
+  every i in 0..runs.size {
+    every j in 0..i { runs[j].check_out < runs[i].check_in }
+  }
+}
+
+// The runs are in order, with a free night between each two.
+pub type Nights { pub readonly runs: List<Stay> }
+  claim every i in 0..@runs.size {
+    every j in 0..i { @runs[j].check_out < @runs[i].check_in }
+  }
+
+pub spec fn Nights.has(self, night: Int) -> Bool { covers(@runs, night) }
+
+pub fn Nights.of(stays: [Stay]) -> Nights {
+  claim every night: Int { result.has(night) == covers(stays, night) }
+
+  by_date = stays.sorted_by(stay => stay.check_in)
+  var runs = List<Stay>()
+  for at, stay in by_date {
+    invariant are_apart(runs)
+    invariant every night: Int { covers(runs, night) == covers(by_date[..at], night) }
+    invariant every run in runs {
+      every i in at..by_date.size { run.check_in <= by_date[i].check_in }
+    }
+
+    if runs.last() is some(last) and stay.check_in <= last.check_out {
+      check_out = max(last.check_out, stay.check_out)
+      runs[runs.size - 1] = Stay { check_in: last.check_in, check_out }
+    } else {
+      runs.push(stay)
+    }
+  }
+
+  Nights { runs }
+}
+
+// Returns the parts of `stay` that aren't in the set.
+pub fn Nights.outside(self, stay: Stay) -> List<Stay> {
+  claim every night: Int {
+    covers(result, night) == (stay.has(night) and not @has(night))
+  }
+
+  var parts = List<Stay>(), next: Day = stay.check_in
+  for at, run in @runs {
+    invariant stay.check_in <= next
+    invariant every i in 0..at { @runs[i].check_out <= next }
+    invariant every night: Int {
+      covers(parts, night) == (stay.has(night) and night < next and not @has(night))
+    }
+
+    if run.check_in >= stay.check_out { break }
+    if next < run.check_in { parts.push(Stay { check_in: next, check_out: run.check_in }) }
+    next = max(next, run.check_out)
+  }
+
+  if next < stay.check_out {
+    parts.push(Stay { check_in: next, check_out: stay.check_out })
+  }
+
+  parts
+}
+
+pub fn Nights.without(self, other: Nights) -> Nights {
+  claim every night: Int { result.has(night) == (@has(night) and not other.has(night)) }
+
+  var parts = List<Stay>()
+  for at, run in @runs {
+    invariant every night: Int {
+      covers(parts, night) == (covers(@runs[..at], night) and not other.has(night))
+    }
+
+    parts.append(other.outside(run))
+  }
+
+  Nights.of(parts)
+}
