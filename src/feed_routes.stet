@@ -4,6 +4,7 @@ import json { Json }
 import server/http { Created, Reply, Request, Response, SignedIn, Staff }
 import server/verbs { Verbs }
 import ./access
+import ./calendars
 import ./feed { Feed }
 import ./state { database, Name }
 import ./views { FeedView }
@@ -19,7 +20,7 @@ pub fn add_routes(edit router: http.Router<Text>) {
 data NewFeed is Json { site: Name }
 
 fn add(operator: Staff<Text>, request: Request, property: Str, new: NewFeed) -> Response {
-  database.write(request, operator, (state, _) => {
+  database.write(request, operator, (state, tx) => {
     if not state.properties.has(property) { fail error.not_found() }
     _ = error.check_field("site", state.sites.get(new.site), "isn't a known site")
     if state.feeds.has((property, new.site)) { fail error.conflict(code: "already_listed") }
@@ -28,7 +29,7 @@ fn add(operator: Staff<Text>, request: Request, property: Str, new: NewFeed) -> 
     }
 
     state.feeds.insert((property, new.site), Feed())
-    Created(new).respond()
+    Created(calendars.issue_link(edit state, edit tx, property, new.site)).respond()
   })
 }
 

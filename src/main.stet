@@ -9,6 +9,7 @@ import server/http
 import server/saved_state
 import ./access
 import ./bookings
+import ./calendars
 import ./clashes
 import ./feed_routes
 import ./properties
@@ -25,6 +26,7 @@ fn add_routes(edit router: http.Router<Text>) {
   uploads.add_routes(edit router)
   reviews.add_routes(edit router)
   clashes.add_routes(edit router)
+  calendars.add_routes(edit router)
   router.health("/healthz", () => true)
 }
 

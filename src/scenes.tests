@@ -1,8 +1,11 @@
 // Steps that the scenes share. A scene runs the real server on a simulated network, disk and clock,
 // which starts on 2027-03-01 just after 09:00 UTC.
 import json
-import server/scenarios { Reply, TestClient, as_user, checkpoint, wait }
+import zone
+import server/scenarios { Reply, TestClient, anonymous, as_user, checkpoint, wait }
+import ./ical
 import ./main
+import ./stays { date_of }
 
 const operator_token = "an-operator-token-for-tests"
 
@@ -36,14 +39,13 @@ pub fn connector(site: Str, key: Str) -> TestClient {
 }
 
 // One site's side of the loft's feed.
-pub data Listing { site: Text, connector: TestClient }
+pub data Listing { site: Text, connector: TestClient, calendar_path: Text }
 
 // Adds a site, and lists the loft on it.
 pub fn list_loft_on(site: Str) -> Listing {
   key = operator().post("/sites", json.object().put("name", site).finish()).text_at("key")
   listed = operator().post("/properties/loft/feeds", json.object().put("site", site).finish())
-  expect listed.status() == 201
-  Listing { site, connector: connector(site, key) }
+  Listing { site, connector: connector(site, key), calendar_path: listed.text_at("calendar_path") }
 }
 
 // Runs a scene in which the loft is listed on two sites.
@@ -82,4 +84,12 @@ pub fn Listing.send(self, calendar: Str, taken_at: Moment) -> Reply {
 
 pub fn Listing.upload(self, events: [Text], taken_at: Moment? = none) -> Reply {
   @send(calendar_of(events), taken_at else later())
+}
+
+// Fetches the blocking calendar as the site would, and returns its blocks as days of the month.
+pub fn Listing.fetch_blocks(self) -> List<(Int, Int)> {
+  events = ical.read(anonymous().get(@calendar_path).body, zone.Zone.new_utc()).events
+  events.map(
+    block => (Int(date_of(block.stay.check_in).day), Int(date_of(block.stay.check_out).day))
+  )
 }

@@ -38,6 +38,13 @@ SiteIndexes is store.Indexes<Text, Site> {
   fn add_keys(edit self, _name: Text, site: Site) { @key_hash.add_unique(site.key_hash) }
 }
 
+pub data Link { hash: Text }
+pub data LinkIndexes { hash: store.Index<Text> }
+
+LinkIndexes is store.Indexes<(Text, Text), Link> {
+  fn add_keys(edit self, _feed: (Text, Text), link: Link) { @hash.add_unique(link.hash) }
+}
+
 pub type GuestName = Text where 1 <= it.size <= 200
 pub data Booking { guest: GuestName, stay: Stay }
 pub data BookingIndexes { check_out: store.Index<(Text, Int)> }
@@ -54,6 +61,7 @@ pub type State {
 
   // By property and site.
   pub feeds: store.Table<(Text, Text), Feed> = store.Table(),
+  pub links: store.Table<(Text, Text), Link, store.InMemory, LinkIndexes> = store.Table(),
 
   // By property and id.
   pub bookings: store.Table<(Text, Text), Booking, store.InMemory, BookingIndexes> = store.Table(),
@@ -71,7 +79,7 @@ pub State is saved_state.Stored {
   }
 
   fn rules(before: State, after: State, edit tx: Tx) {
-    State { properties, sites: _, feeds: _, bookings: _ } = after
+    State { properties, sites: _, feeds: _, links: _, bookings: _ } = after
 
     // Stays are stored as local dates, so another time zone would change what they mean.
     is_fixed = properties.all_old_rows(before.properties, _ => false)

@@ -78,7 +78,7 @@ test "a bad upload is refused, and changes nothing" {
     _ = air.upload([event("a", 10, 15)])
     before = air.show().body
     other = [event("b", 1, 2)]
-    expect Listing { site: "air", connector: bay.connector }.upload(other).status() == 403
+    expect Listing { ..air, connector: bay.connector }.upload(other).status() == 403
     expect air.upload(other, later() + 6m).text_at("error") == "in_the_future"
     expect air.connector.post("{air.path()}/snapshots", calendar_of(other), :text).status() == 400
     expect air.send("BEGIN:VCALENDAR\n", later()).text_at("message")

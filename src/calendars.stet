@@ -1,0 +1,52 @@
+// The secret links that sites fetch their blocking calendars from. A site can only be given a URL,
+// so the link is its whole credential.
+import codec
+import error
+import json { Json }
+import sha256
+import server/http { Anyone, Request, Response, Staff }
+import server/saved_state { Tx }
+import server/verbs { Verbs }
+import ./blocking
+import ./holds { holds_of }
+import ./state { database, Link, State }
+
+pub fn add_routes(edit router: http.Router<Text>) {
+  router.write("POST /properties/:property/feeds/:site/link", replace_link)
+  router.read("GET /calendars/:file", fetch)
+}
+
+pub data NewLink is Json { calendar_path: Text }
+
+// Gives a feed a new link, in place of any that it had. Only the link's hash is stored.
+pub fn issue_link(edit state: State, edit tx: Tx, property: Str, site: Str) -> NewLink {
+  file = "{codec.hex(Random.bytes(24))}.ics"
+  state.links.put((property, site), Link { hash: hash_of(file) })
+  tx.mark_response_secret()
+  NewLink { calendar_path: "/calendars/{file}" }
+}
+
+fn hash_of(file: Str) -> Text { codec.hex(sha256.sha256(file)) }
+
+fn replace_link(operator: Staff<Text>, request: Request, property: Str, site: Str) -> Response {
+  database.write(request, operator, (state, tx) => {
+    if not state.feeds.has((property, site)) { fail error.not_found() }
+    http.json_of(200, issue_link(edit state, edit tx, property, site))
+  })
+}
+
+fn fetch(_: Anyone, request: Request, file: Str) -> Response {
+  now = Clock.now()
+  text = database.read(request, state => {
+    ((property, site), _) = error.found(state.links.find(it => it.hash, hash_of(file)))
+    today = error.found(state.properties.get(property)).day_at(now)
+    blocking.calendar_text(
+      property,
+      blocking.blocks_for(holds_of(state, property, today), site, today),
+      now,
+    )
+  })
+
+  http.bytes(200, "text/calendar; charset=utf-8", text.into_bytes())
+    .header("cache-control", "no-store")
+}
