@@ -1,5 +1,6 @@
 // What's known about one property's calendar on one site.
 import server/store
+import ./echoes { Echo, separate }
 import ./snapshots { Entry, Snapshot }
 import ./stays { Day }
 import ./tracking { Change, Reservation, track }
@@ -9,7 +10,9 @@ pub type Feed {
   pub readonly taken_at: Moment? = none,
   digest: Text = "",
 
+  // Only reservations hold nights.
   pub readonly reservations: List<Reservation> = [],
+  pub readonly echoes: List<Echo> = [],
   last_number: Int = 0,
 
   // When the site stopped listing any reservation, while that waits for an operator to confirm it.
@@ -53,13 +56,17 @@ pub fn Feed.apply(edit self, snapshot: Snapshot) -> Receipt {
   @digest = snapshot.digest
 
   @forget_ended(snapshot.today)
-  if snapshot.entries.is_empty()
+  separated = separate(snapshot)
+  @echoes = separated.echoes
+
+  // Echoes don't count, or they'd hide that the site has lost all of its own reservations.
+  if separated.own.is_empty()
       and not @reservations.all(reservation => snapshot.canceled_uids.has(reservation.entry.uid)) {
     @empty_since = @empty_since else snapshot.taken_at
     return Receipt { outcome: :held }
   }
 
-  Receipt { outcome: :applied, changes: @follow(snapshot.entries, snapshot.today) }
+  Receipt { outcome: :applied, changes: @follow(separated.own, snapshot.today) }
 }
 
 // Cancels the reservations of a feed that's suddenly empty. Returns none, and changes nothing,

@@ -8,10 +8,9 @@ import zone { Zone }
 import ./stays { Day, Stay, stay_between }
 
 const max_uid_bytes = 1024
-const kept_summary_bytes = 200
 
 // `uid` is empty if the event has none.
-pub data Event { uid: Text, summary: Text, stay: Stay }
+pub data Event { uid: Text, summary: Text, description: Text, stay: Stay }
 
 // Events with STATUS:CANCELLED are only in `canceled_uids`.
 pub data Calendar { events: List<Event> = [], canceled_uids: List<Text> = [] }
@@ -127,8 +126,9 @@ fn Calendar.add_event(edit self, properties: [Line], end_line: Line, home: Zone)
   }
 
   summary = unescape(only(properties, "SUMMARY")?.value else "")
+  description = unescape(only(properties, "DESCRIPTION")?.value else "")
   stay = stay_of(properties, end_line, home)
-  @events.push(Event { uid, summary: summary.trim().first_bytes(kept_summary_bytes), stay })
+  @events.push(Event { uid, summary: summary.trim(), description, stay })
 }
 
 fn only(properties: [Line], name: Str) -> Line? {

@@ -4,10 +4,19 @@ import json
 import sha256
 import ./ical
 import ./labels
+import ./marks
 import ./stays { Day, Stay }
 
-// Something that takes nights in a site's calendar. `uid` is empty if the site gave none.
-pub data Entry { uid: Text, summary: Text, stay: Stay, names_guest: Bool }
+const kept_summary_bytes = 200
+
+// Something that takes nights in a site's calendar.
+pub data Entry {
+  uid: Text,  // empty if the site gave none
+  summary: Text,
+  stay: Stay,
+  names_guest: Bool,
+  mark: Stay? = none,  // the exported block whose mark it has
+}
 
 pub fn Entry.has_same_uid(self, other: Entry) -> Bool { @uid != "" and @uid == other.uid }
 
@@ -19,37 +28,38 @@ pub data Snapshot {
   canceled_uids: Set<Text>,
 }
 
-// Two calendars give the same snapshot if they differ only in order, repeats or fields that aren't
-// read, such as DTSTAMP.
+// Two calendars give the same snapshot if they differ only in order, repeats or what isn't kept,
+// such as DTSTAMP.
 pub fn snapshot_of(
   calendar: ical.Calendar,
+  property: Str,
   block_phrases: [Text],
   taken_at: Moment,
   today: Day,
 ) -> Snapshot {
-  var events = calendar.events.sorted_by(event => {
-    (event.stay.check_in, event.stay.check_out, event.uid[..], event.summary[..])
-  })
-
-  events.dedup()
-  upcoming = events.filter(event => not event.stay.is_over(today))
-  entries = upcoming.map(event => Entry {
-    uid: event.uid,
-    summary: event.summary,
-    stay: event.stay,
-    names_guest: labels.names_guest(event.summary, block_phrases),
-  })
-
+  var entries = calendar.events.map(event => entry_of(event, property, block_phrases))
+  entries.sort_by(entry => (entry.stay.check_in, identity(entry)))
+  entries.dedup()
   canceled_uids = Set.of(calendar.canceled_uids)
-  Snapshot { taken_at, today, digest: digest_of(events, canceled_uids), entries, canceled_uids }
+  text = json.encode([canceled_uids.keys().sorted(), entries.map(identity)])
+  digest = codec.hex(sha256.sha256(text))
+  entries.retain(entry => not entry.stay.is_over(today))
+  Snapshot { taken_at, today, digest, entries, canceled_uids }
 }
 
-fn digest_of(events: [ical.Event], canceled_uids: Set<Text>) -> Text {
-  var text = json.encode(canceled_uids.keys().sorted())
-  for event in events {
-    text.add("{event.stay.check_in} {event.stay.check_out} ")
-    text.add("{json.quote(event.uid)} {json.quote(event.summary)}\n")
+fn entry_of(event: ical.Event, property: Str, block_phrases: [Text]) -> Entry {
+  summary = event.summary.first_bytes(kept_summary_bytes)
+  Entry {
+    uid: event.uid,
+    summary,
+    stay: event.stay,
+    names_guest: labels.names_guest(summary, block_phrases),
+    mark: marks.find("{event.uid} {event.summary} {event.description}", property),
   }
+}
 
-  codec.hex(sha256.sha256(text))
+// This leaves out `names_guest`, so that a repeat is still one after the site's phrases change.
+fn identity(entry: Entry) -> Text {
+  mark = entry.mark.map(block => "{block}") else ""
+  "{entry.stay} {json.quote(entry.uid)} {json.quote(entry.summary)} {mark}"
 }

@@ -42,7 +42,8 @@ fn upload(
   // Parsing may be slow, so it's done before the change, which other writers wait for.
   home = error.found(database.state().properties.get(property))
   phrases = error.found(database.state().sites.get(site)).block_phrases
-  snapshot = request.compute(() => read_snapshot(body.bytes, home, phrases, taken.taken_at, now))
+  snapshot =
+    request.compute(() => read_snapshot(body.bytes, property, home, phrases, taken.taken_at, now))
   database.write(request, caller, (state, _) => {
     var feed = error.found(state.feeds.get((property, site)))
     receipt = feed.apply(snapshot)
@@ -62,6 +63,7 @@ fn upload(
 
 fn read_snapshot(
   bytes: [u8],
+  property: Str,
   home: Property,
   block_phrases: [Text],
   taken_at: Moment,
@@ -72,7 +74,8 @@ fn read_snapshot(
   }
 
   // A connector's fast clock mustn't end tonight's stay early.
-  snapshot = snapshot_of(calendar, block_phrases, taken_at, home.day_at(min(taken_at, now)))
+  snapshot =
+    snapshot_of(calendar, property, block_phrases, taken_at, home.day_at(min(taken_at, now)))
   if snapshot.entries.size > max_upcoming_events {
     fail error.new(
       422,

@@ -3,6 +3,7 @@ import format
 import json { Json }
 import time
 import server/http
+import ./echoes { Echo, Evidence }
 import ./feed { Feed }
 import ./holds { Hold }
 import ./stays { date_of, Stay }
@@ -30,6 +31,18 @@ fn of_reservation(reservation: Reservation) -> ReservationView {
     summary: entry.summary,
     names_guest: entry.names_guest,
     stay: format.Flat(dates(entry.stay)),
+  }
+}
+
+pub data EchoView { uid: Text, summary: Text, stay: format.Flat<Dates>, evidence: Evidence }
+
+pub fn of_echo(echo: Echo) -> EchoView {
+  entry = echo.entry
+  EchoView {
+    uid: entry.uid,
+    summary: entry.summary,
+    stay: format.Flat(dates(entry.stay)),
+    evidence: echo.evidence,
   }
 }
 
@@ -63,7 +76,13 @@ pub fn of_change(change: Change) -> ChangeView {
   }
 }
 
-pub data FeedView { taken_at: Moment?, empty_since: Moment?, reservations: List<ReservationView> }
+pub data FeedView {
+  taken_at: Moment?,
+  empty_since: Moment?,
+  reservations: List<ReservationView>,
+  echoes: List<EchoView>,
+}
+
 pub FeedView is Json { writes_null = true }
 
 pub fn of_feed(feed: Feed) -> FeedView {
@@ -71,6 +90,7 @@ pub fn of_feed(feed: Feed) -> FeedView {
     taken_at: feed.taken_at,
     empty_since: feed.empty_since,
     reservations: feed.reservations.map(of_reservation),
+    echoes: feed.echoes.map(of_echo),
   }
 }
 
