@@ -4,7 +4,8 @@ import codec
 import error
 import json { Json }
 import sha256
-import server/http { Anyone, Request, Response, Staff }
+import server/http { Anyone, NoLimit, Request, Response, Staff }
+import server/rules
 import server/saved_state { Tx }
 import server/verbs { Verbs }
 import ./blocking
@@ -13,7 +14,7 @@ import ./state { database, Link, State }
 
 pub fn add_routes(edit router: http.Router<Text>) {
   router.write("POST /properties/:property/feeds/:site/link", replace_link)
-  router.read("GET /calendars/:file", fetch)
+  router.write("GET /calendars/:file", fetch)
 }
 
 pub data NewLink is Json { calendar_path: Text }
@@ -35,18 +36,17 @@ fn replace_link(operator: Staff<Text>, request: Request, property: Str, site: St
   })
 }
 
-fn fetch(_: Anyone, request: Request, file: Str) -> Response {
-  now = Clock.now()
-  text = database.read(request, state => {
+// A fetch is saved before it's answered, so a site never has a block that isn't on record.
+fn fetch(_: Anyone<NoLimit>, request: Request, file: Str) -> Response {
+  database.write(request, rules.no_caller(), (state, tx) => {
     ((property, site), _) = error.found(state.links.find(it => it.hash, hash_of(file)))
-    today = error.found(state.properties.get(property)).day_at(now)
-    blocking.calendar_text(
-      property,
-      blocking.blocks_for(holds_of(state, property, today), site, today),
-      now,
-    )
-  })
+    today = error.found(state.properties.get(property)).day_at(tx.now)
+    var feed = error.found(state.feeds.get((property, site)))
+    blocks = blocking.blocks_for(holds_of(state, property, today), site, today)
+    if feed.record_fetch(blocks, tx.now, today) { state.feeds.put((property, site), feed) }
 
-  http.bytes(200, "text/calendar; charset=utf-8", text.into_bytes())
-    .header("cache-control", "no-store")
+    text = blocking.calendar_text(property, blocks, tx.now)
+    http.bytes(200, "text/calendar; charset=utf-8", text.into_bytes())
+      .header("cache-control", "no-store")
+  })
 }

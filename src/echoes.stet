@@ -2,11 +2,14 @@
 //
 // It works night by night, since a site may join an echo and a reservation into one entry.
 import ./nights { covers, Nights }
+import ./pairing { Pairing }
 import ./snapshots { Entry, Snapshot }
 import ./stays { Day, Stay }
 
 // Why something was taken for an echo.
-pub type Evidence = mark
+pub type Evidence =
+  | mark   // It has the mark of one of our blocks.
+  | dates  // It names no guest, and has the nights of a block that the site had fetched.
 
 // The entry's stay is cut down to the nights that are an echo.
 pub data Echo { entry: Entry, evidence: Evidence }
@@ -24,8 +27,17 @@ pub spec fn lists_unmarked(entries: [Entry], night: Int) -> Bool {
   }
 }
 
-pub fn separate(snapshot: Snapshot) -> Separated {
-  without_marked(snapshot.entries, snapshot.today)
+// What was known before the snapshot came.
+pub data Background {
+  reservations: List<Entry> = [],  // the site's own
+  echoes: List<Echo> = [],         // those in its last snapshot
+  blocks: List<Stay> = [],         // those that it had fetched when the snapshot was taken
+}
+
+pub fn separate(snapshot: Snapshot, background: Background) -> Separated {
+  by_mark = without_marked(snapshot.entries, snapshot.today)
+  by_dates = without_blocks(by_mark.own, snapshot, background)
+  Separated { own: by_dates.own, echoes: by_mark.echoes + by_dates.echoes }
 }
 
 fn without_marked(entries: [Entry], today: Day) -> Separated {
@@ -51,6 +63,74 @@ fn without_marked(entries: [Entry], today: Day) -> Separated {
   }
 
   separated
+}
+
+// Takes out the copies of blocks that have lost their marks. A block explains only one copy of each
+// of its nights, so a second one is a double booking.
+fn without_blocks(entries: [Entry], snapshot: Snapshot, background: Background) -> Separated {
+  today = snapshot.today
+  followed = follow_reservations(background.reservations, entries, today)
+  missing = followed.left_over()
+  still_own = Nights.of(missing.filter(entry => not entry.names_guest).map(entry => entry.stay))
+
+  blocks = Set.of(background.blocks.map(block => block.nights_from(today)))
+  var copied = Set.of(snapshot.entries.filter_map(entry => entry.mark?.nights_from(today)))
+  var separated = Separated {}, undecided = List<Entry>()
+  for at, entry in entries {
+    nights = entry.stay.nights_from(today)
+    if entry.names_guest
+        or followed.partner_of(at) is not none
+        or has_moved(entry, missing, background.echoes, today) {
+      separated.own.push(entry)
+    } else if blocks.has(nights) and not copied.has(nights) and not still_own.overlaps(entry.stay) {
+      copied.add(nights)
+      separated.echoes.push(Echo { entry, evidence: :dates })
+    } else {
+      undecided.push(entry)
+    }
+  }
+
+  // The site may have split the other blocks, or joined them to its own nights. But one that it
+  // only shows part of wasn't copied, and that part is a double booking.
+  shown =
+    nights_shown(snapshot.entries.filter(entry => not copied.has(entry.stay.nights_from(today))))
+  reshaped = background.blocks.filter(block => {
+    not copied.has(block.nights_from(today)) and shows_all_of(shown, block, today)
+  })
+
+  var unexplained = Nights.of(reshaped).without(still_own)
+  for entry in undecided {
+    separated.add_split(entry, unexplained, :dates, today)
+    unexplained = unexplained.without(Nights.of([entry.stay]))
+  }
+
+  separated
+}
+
+// Pairs reservations with the entries that still list them. What was real once stays real.
+fn follow_reservations(reservations: [Entry], entries: [Entry], today: Day) -> Pairing {
+  var pairing = Pairing(copy reservations, copy entries)
+  pairing.pair_where((a, b) => a.stay.has_same_nights(b.stay, today) and a.has_same_uid(b))
+  pairing.pair_where((a, b) => {
+    a.stay.has_same_nights(b.stay, today) and not a.names_guest and not b.names_guest
+  })
+
+  pairing
+}
+
+// Whether the entry is one of the `missing` reservations with new dates. If it still has all of the
+// old ones, or had an echo in it before, the site may only have joined or parted the two.
+fn has_moved(entry: Entry, missing: [Entry], echoes: [Echo], today: Day) -> Bool {
+  before = missing.first_where(reservation => reservation.has_same_uid(entry)) else return false
+  not shows_all_of(Nights.of([entry.stay]), before.stay, today)
+    and not echoes.any(echo => echo.entry.has_same_uid(entry))
+}
+
+pub fn nights_shown(entries: [Entry]) -> Nights { Nights.of(entries.map(entry => entry.stay)) }
+
+// Tonight may be missing, since it has already passed for a site that's further east.
+pub fn shows_all_of(shown: Nights, stay: Stay, today: Day) -> Bool {
+  shown.outside(stay).all(part => part.check_out <= today + 1)
 }
 
 // Adds the entry's nights that are among `copied` as echoes, and the rest as the site's own.

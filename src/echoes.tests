@@ -1,7 +1,8 @@
-import ./samples { guest, snapshot, stay }
+import ./samples { block, guest, snapshot, stay }
 
 // Describes the site's own stays, and then its echoes.
-fn describe(separated: Separated) -> Text {
+fn describe(entries: [Entry], background: Background = Background {}, today: Day = 0) -> Text {
+  separated = separate(snapshot(entries, today), background)
   own = separated.own.map(entry => "own {entry.stay.check_in}-{entry.stay.check_out}")
   echoes = separated.echoes.map(echo => {
     "{echo.evidence.name} {echo.entry.stay.check_in}-{echo.entry.stay.check_out}"
@@ -10,17 +11,66 @@ fn describe(separated: Separated) -> Text {
   (own + echoes).join(", ")
 }
 
-fn marked(check_in: Day, check_out: Day, block: Stay) -> Entry {
-  Entry { ..guest("copy", check_in, check_out), mark: block }
+fn marked(check_in: Day, check_out: Day, mark: Stay) -> Entry {
+  Entry { ..guest("copy", check_in, check_out), mark }
 }
 
 test "a marked entry is an echo, even if the site calls it a reservation" {
   entries = [marked(10, 15, stay(10, 15)), guest("a", 10, 15)]
-  expect describe(separate(snapshot(entries))) == "own 10-15, mark 10-15"
+  expect describe(entries) == "own 10-15, mark 10-15"
 }
 
 test "a mark only speaks for the nights of its block" {
   entries = [marked(8, 18, stay(10, 15))]
-  expect describe(separate(snapshot(entries))) == "own 8-10, own 15-18, mark 10-15"
-  expect describe(separate(snapshot(entries, today: 10))) == "own 15-18, mark 10-15"
+  expect describe(entries) == "own 8-10, own 15-18, mark 10-15"
+  expect describe(entries, today: 10) == "own 15-18, mark 10-15"
+}
+
+fn fetched(reservations: List<Entry> = []) -> Background {
+  Background { reservations, blocks: [stay(10, 15)] }
+}
+
+test "an unmarked copy is an echo only if the site had the block, and names no guest" {
+  expect describe([block("x", 10, 15)], fetched()) == "dates 10-15"
+  expect describe([block("x", 10, 15)]) == "own 10-15"
+  expect describe([guest("x", 10, 15)], fetched()) == "own 10-15"
+}
+
+test "a block explains one copy" {
+  expect describe([block("x", 10, 15), block("y", 10, 15)], fetched()) == "own 10-15, dates 10-15"
+  expect describe([block("x", 8, 16), block("y", 10, 15)], fetched()) == "own 8-16, dates 10-15"
+  expect describe([block("x", 10, 15), marked(10, 15, stay(10, 15))], fetched())
+    == "own 10-15, mark 10-15"
+
+  expect describe([block("x", 9, 15), block("y", 10, 16)], fetched())
+    == "own 9-10, own 10-16, dates 10-15"
+}
+
+test "an entry with only some of a block's nights is a double booking" {
+  expect describe([block("x", 11, 13)], fetched()) == "own 11-13"
+  expect describe([block("x", 12, 18)], fetched()) == "own 12-18"
+}
+
+test "a block may be split, joined to the site's own nights, or lose its past nights" {
+  expect describe([block("x", 10, 12), block("y", 12, 15)], fetched()) == "dates 10-12, dates 12-15"
+  expect describe([guest("x", 10, 12), block("y", 12, 15)], fetched()) == "own 10-12, dates 12-15"
+  expect describe([block("x", 10, 18)], fetched([block("x", 15, 18)])) == "own 15-18, dates 10-15"
+  expect describe([block("x", 12, 15)], fetched(), today: 12) == "dates 12-15"
+  expect describe([block("x", 13, 15)], fetched(), today: 12) == "dates 13-15"
+}
+
+test "a site may keep an old mark on a block that has grown" {
+  expect describe([marked(10, 15, stay(10, 12))], fetched()) == "mark 10-12, dates 12-15"
+}
+
+test "a reservation stays real when it's renamed, resized or moved onto a block" {
+  expect describe([block("y", 10, 15)], fetched([block("x", 10, 15)])) == "own 10-15"
+  expect describe([block("y", 10, 15)], fetched([block("x", 10, 20)])) == "own 10-15"
+  expect describe([block("x", 10, 15)], fetched([block("x", 20, 22)])) == "own 10-15"
+}
+
+test "an echo stays one when the reservation that it was joined to is canceled" {
+  echoes: List<Echo> = [Echo { entry: block("x", 10, 15), evidence: :dates }]
+  background = Background { ..fetched([block("x", 15, 18)]), echoes }
+  expect describe([block("x", 10, 15)], background) == "dates 10-15"
 }

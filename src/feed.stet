@@ -1,8 +1,9 @@
 // What's known about one property's calendar on one site.
 import server/store
-import ./echoes { Echo, separate }
+import ./deliveries { after_fetch, Delivery }
+import ./echoes { Background, Echo, nights_shown, separate, shows_all_of }
 import ./snapshots { Entry, Snapshot }
-import ./stays { Day }
+import ./stays { Day, Stay }
 import ./tracking { Change, Reservation, track }
 
 pub type Feed {
@@ -17,6 +18,8 @@ pub type Feed {
 
   // When the site stopped listing any reservation, while that waits for an operator to confirm it.
   pub readonly empty_since: Moment? = none,
+
+  deliveries: List<Delivery> = [],
 }
 
 pub Feed is store.Row
@@ -56,8 +59,9 @@ pub fn Feed.apply(edit self, snapshot: Snapshot) -> Receipt {
   @digest = snapshot.digest
 
   @forget_ended(snapshot.today)
-  separated = separate(snapshot)
+  separated = separate(snapshot, @background(snapshot.taken_at))
   @echoes = separated.echoes
+  @forget_withdrawn(snapshot)
 
   // Echoes don't count, or they'd hide that the site has lost all of its own reservations.
   if separated.own.is_empty()
@@ -81,6 +85,35 @@ pub fn Feed.confirm_empty(edit self, since: Moment, today: Day) -> List<Change>?
   if @empty_since != some(since) { return none }
   @forget_ended(today)
   @follow([], today)
+}
+
+// Notes that the site has fetched a calendar of `blocks`. Returns false if that's nothing new.
+pub fn Feed.record_fetch(edit self, blocks: [Stay], now: Moment, today: Day) -> Bool {
+  updated = after_fetch(@deliveries, blocks, now, today)
+  is_news = updated != @deliveries
+  @deliveries = updated
+  is_news
+}
+
+fn Feed.background(self, taken_at: Moment) -> Background {
+  Background {
+    reservations: @reservations.map(reservation => reservation.entry),
+    echoes: @echoes,
+    blocks: @deliveries
+      .filter(delivery => delivery.was_sent_by(taken_at))
+      .map(delivery => delivery.block),
+  }
+}
+
+// A withdrawn block explains echoes for as long as the site goes on showing it. After that, the
+// site may sell the same nights.
+fn Feed.forget_withdrawn(edit self, snapshot: Snapshot) {
+  shown = nights_shown(snapshot.entries)
+  echoed = nights_shown(@echoes.map(echo => echo.entry))
+  @deliveries.retain(delivery => {
+    not delivery.was_withdrawn_before(snapshot.taken_at)
+      or (echoed.overlaps(delivery.block) and shows_all_of(shown, delivery.block, snapshot.today))
+  })
 }
 
 // A stay that's over has ended, and wasn't canceled.

@@ -1,5 +1,5 @@
-import server/scenarios { anonymous }
-import ./scenes { book_loft, event, Listing, operator, with_two_sites }
+import server/scenarios { anonymous, power_loss, start }
+import ./scenes { book_loft, event, later, Listing, operator, with_two_sites }
 
 with scenarios
 
@@ -32,5 +32,35 @@ test "a feed with nothing but echoes is empty" {
     echoes = fetch_events(air)
     _ = air.upload([echoes, event("a", 10, 15)])
     expect air.upload([echoes]).text_at("outcome") == "held"
+  })
+}
+
+test "an unmarked echo stays one for as long as the site shows it, and then its nights can be sold" {
+  with_two_sites((air, bay) => {
+    _ = air.upload([event("a", 10, 15), event("b", 25, 26)])
+    _ = bay.fetch_blocks()
+    power_loss()
+    start([])
+    _ = air.upload([event("b", 25, 26)])
+    expect bay.fetch_blocks() == [(25, 26)]
+
+    for uid in ["x", "y"] {
+      expect bay.upload([event(uid, 10, 15, "Closed")]).int_at("changes.size") == 0
+      expect air.fetch_blocks().is_empty()
+    }
+
+    _ = bay.upload([])
+    expect bay.upload([event("z", 10, 15, "Closed")]).text_at("changes.0.kind") == "new"
+  })
+}
+
+test "a site can't have echoed a block that it fetched after its snapshot was taken" {
+  with_two_sites((air, bay) => {
+    _ = air.upload([event("a", 10, 15)])
+    taken_at = later()
+    _ = later()
+    _ = bay.fetch_blocks()
+    _ = bay.upload([event("x", 10, 15, "Closed")], taken_at)
+    expect not has_no_clash()
   })
 }

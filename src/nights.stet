@@ -82,3 +82,5 @@ pub fn Nights.without(self, other: Nights) -> Nights {
 
   Nights.of(parts)
 }
+
+pub fn Nights.overlaps(self, stay: Stay) -> Bool { @runs.any(run => run.overlaps(stay)) }

@@ -33,3 +33,13 @@ pub fn Pairing.partner_of(self, later_position: Size) -> Size? { @partners[later
 pub fn Pairing.is_left_over(self, earlier_position: Size) -> Bool {
   not @is_paired[earlier_position]
 }
+
+// Returns the earlier entries that are still single.
+pub fn Pairing.left_over(self) -> List<Entry> {
+  var single = List<Entry>()
+  for position, entry in @earlier {
+    if @is_left_over(position) { single.push(entry) }
+  }
+
+  single
+}

@@ -29,6 +29,8 @@ pub fn Stay.overlaps(self, other: Stay) -> Bool {
 pub fn Stay.is_over(self, today: Day) -> Bool { @check_out <= today }
 
 // Sites drop the nights that have passed, so only those from `today` on are compared.
+pub fn Stay.nights_from(self, today: Day) -> (Day, Day) { (max(@check_in, today), @check_out) }
+
 pub fn Stay.has_same_nights(self, other: Stay, today: Day) -> Bool {
-  @check_out == other.check_out and max(@check_in, today) == max(other.check_in, today)
+  @nights_from(today) == other.nights_from(today)
 }

@@ -1,0 +1,37 @@
+// The blocks that a site has fetched. It can only echo those, so an entry that it listed before
+// then is its own, whatever its dates.
+import ./stays { Day, Stay }
+
+// `withdrawn_at` is when the site first fetched a calendar without the block.
+pub data Delivery { block: Stay, sent_at: Moment, withdrawn_at: Moment? = none }
+
+// Connectors may give `taken_at` in whole seconds, so both of these compare it that way.
+pub fn Delivery.was_sent_by(self, taken_at: Moment) -> Bool {
+  @sent_at.seconds() <= taken_at.seconds()
+}
+
+pub fn Delivery.was_withdrawn_before(self, taken_at: Moment) -> Bool {
+  @withdrawn_at is some(moment) and moment.seconds() < taken_at.seconds()
+}
+
+// Returns the deliveries once the site has fetched a calendar of `blocks`.
+pub fn after_fetch(
+  deliveries: [Delivery],
+  blocks: [Stay],
+  now: Moment,
+  today: Day,
+) -> List<Delivery> {
+  sent = Set.of(blocks)
+  var updated = deliveries.filter(delivery => not delivery.block.is_over(today))
+  for edit delivery in updated {
+    delivery.withdrawn_at = if sent.has(delivery.block) {
+      none
+    } else {
+      delivery.withdrawn_at else now
+    }
+  }
+
+  known = Set.of(updated.map(delivery => delivery.block))
+  updated
+    + blocks.filter(block => not known.has(block)).map(block => Delivery { block, sent_at: now })
+}
