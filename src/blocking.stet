@@ -5,16 +5,19 @@ import ./marks
 import ./nights { covers, Nights }
 import ./stays { date_of, Day, Stay }
 
-// Returns the blocks for `site`, which are the nights that other channels hold.
-pub fn blocks_for(holds: [Hold], site: Str, today: Day) -> List<Stay> {
+// Returns the blocks for `site`. They're the nights that other channels hold, except those that the
+// site has `closed_itself` (see `Feed.unnamed_stays`).
+pub fn blocks_for(holds: [Hold], site: Str, closed_itself: [Stay], today: Day) -> List<Stay> {
   claim every night: Int {
     if night >= today {
-      covers(result, night) == holds.any(hold => hold.site != some(site) and hold.stay.has(night))
+      covers(result, night)
+        == (holds.any(hold => hold.site != some(site) and hold.stay.has(night))
+          and not covers(closed_itself, night))
     }
   }
 
   taken = Nights.of(holds.filter(hold => hold.site != some(site)).map(hold => hold.stay))
-  taken.runs.filter(run => not run.is_over(today))
+  taken.without(Nights.of(closed_itself)).runs.filter(run => not run.is_over(today))
 }
 
 // Writes the blocks as iCalendar. It says nothing about the guests or their channels.

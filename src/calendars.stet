@@ -42,7 +42,8 @@ fn fetch(_: Anyone<NoLimit>, request: Request, file: Str) -> Response {
     ((property, site), _) = error.found(state.links.find(it => it.hash, hash_of(file)))
     today = error.found(state.properties.get(property)).day_at(tx.now)
     var feed = error.found(state.feeds.get((property, site)))
-    blocks = blocking.blocks_for(holds_of(state, property, today), site, today)
+    blocks =
+      blocking.blocks_for(holds_of(state, property, today), site, feed.unnamed_stays(), today)
     if feed.record_fetch(blocks, tx.now, today) { state.feeds.put((property, site), feed) }
 
     text = blocking.calendar_text(property, blocks, tx.now)

@@ -87,6 +87,15 @@ pub fn Feed.confirm_empty(edit self, since: Moment, today: Day) -> List<Change>?
   @follow([], today)
 }
 
+// Returns the stays that the site itself shows as closed, without naming a guest. It's sent no
+// blocks for those nights, since an echo of one would look just like the reservation, and keep it
+// alive after it was canceled.
+pub fn Feed.unnamed_stays(self) -> List<Stay> {
+  if @empty_since is not none { return [] }
+  unnamed = @reservations.filter(reservation => not reservation.entry.names_guest)
+  unnamed.map(reservation => reservation.entry.stay)
+}
+
 // Notes that the site has fetched a calendar of `blocks`. Returns false if that's nothing new.
 pub fn Feed.record_fetch(edit self, blocks: [Stay], now: Moment, today: Day) -> Bool {
   updated = after_fetch(@deliveries, blocks, now, today)

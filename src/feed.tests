@@ -64,3 +64,15 @@ test "a site can't have echoed a block that it fetched after its snapshot was ta
     expect not has_no_clash()
   })
 }
+
+test "a site gets no block that could pass for its own unnamed reservation" {
+  with_two_sites((air, bay) => {
+    _ = air.upload([event("a", 10, 15)])
+    _ = bay.upload([event("x", 12, 15, "Closed"), event("y", 25, 26)])
+    expect bay.fetch_blocks() == [(10, 12)]
+
+    // It gets the rest as soon as it stops showing those nights, even if that's still unconfirmed.
+    _ = bay.upload(each([event("y", 25, 26)], List<Text>()))
+    expect bay.fetch_blocks() == [(10, 15)]
+  })
+}
