@@ -10,6 +10,7 @@ import ./stays { Day, Stay }
 pub type Evidence =
   | mark   // It has the mark of one of our blocks.
   | dates  // It names no guest, and has the nights of a block that the site had fetched.
+  | uid    // It has the UID and the nights of another site's reservation.
 
 // The entry's stay is cut down to the nights that are an echo.
 pub data Echo { entry: Entry, evidence: Evidence }
@@ -32,12 +33,14 @@ pub data Background {
   reservations: List<Entry> = [],  // the site's own
   echoes: List<Echo> = [],         // those in its last snapshot
   blocks: List<Stay> = [],         // those that it had fetched when the snapshot was taken
+  elsewhere: List<Entry> = [],     // other sites' reservations, as they are or were
 }
 
 pub fn separate(snapshot: Snapshot, background: Background) -> Separated {
   by_mark = without_marked(snapshot.entries, snapshot.today)
   by_dates = without_blocks(by_mark.own, snapshot, background)
-  Separated { own: by_dates.own, echoes: by_mark.echoes + by_dates.echoes }
+  by_uid = without_known(by_dates.own, background, snapshot.today)
+  Separated { own: by_uid.own, echoes: by_mark.echoes + by_dates.echoes + by_uid.echoes }
 }
 
 fn without_marked(entries: [Entry], today: Day) -> Separated {
@@ -105,6 +108,42 @@ fn without_blocks(entries: [Entry], snapshot: Snapshot, background: Background) 
   }
 
   separated
+}
+
+// Takes out the copies that didn't come through our blocks, as when one site imports another's
+// feed.
+fn without_known(entries: [Entry], background: Background, today: Day) -> Separated {
+  followed = follow_reservations(background.reservations, entries, today)
+  var remembered = background.echoes.filter(echo => echo.evidence is :uid)
+  var separated = Separated {}
+  for at, entry in entries {
+    if followed.partner_of(at) is not none {
+      separated.own.push(entry)
+    } else if remembered.find_where(echo => is_listed_again(echo.entry, entry, today))
+        is some(position) {
+      separated.echoes.push(Echo { entry, evidence: remembered.remove(position).evidence })
+    } else if background.elsewhere.any(original => is_copy_of(entry, original, today)) {
+      separated.echoes.push(Echo { entry, evidence: :uid })
+    } else {
+      separated.own.push(entry)
+    }
+  }
+
+  separated
+}
+
+fn is_listed_again(before: Entry, entry: Entry, today: Day) -> Bool {
+  before.stay.has_same_nights(entry.stay, today)
+    and before.names_guest == entry.names_guest
+    and (before.has_same_uid(entry) or not entry.names_guest)
+}
+
+// Two sites may both use a short UID such as "17". And a copy never says more than its original.
+fn is_copy_of(entry: Entry, original: Entry, today: Day) -> Bool {
+  entry.stay.has_same_nights(original.stay, today)
+    and entry.has_same_uid(original)
+    and (entry.uid.has('@') or entry.uid.size >= 16)
+    and (original.names_guest or not entry.names_guest)
 }
 
 // Pairs reservations with the entries that still list them. What was real once stays real.

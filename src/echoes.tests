@@ -74,3 +74,21 @@ test "an echo stays one when the reservation that it was joined to is canceled" 
   background = Background { ..fetched([block("x", 15, 18)]), echoes }
   expect describe([block("x", 10, 15)], background) == "dates 10-15"
 }
+
+test "an entry with another site's UID and nights is a copy, unless that could be chance" {
+  background = Background {
+    elsewhere: [guest("a@air", 10, 15), guest("17", 1, 2), block("b@air", 5, 6)],
+  }
+
+  expect describe([guest("a@air", 10, 15), block("b@air", 5, 6)], background)
+    == "uid 10-15, uid 5-6"
+  expect describe([guest("a@air", 10, 14)], background) == "own 10-14"
+  expect describe([guest("17", 1, 2)], background) == "own 1-2"
+  expect describe([guest("b@air", 5, 6)], background) == "own 5-6"
+}
+
+test "a reservation stays real when another site has the same one" {
+  original = guest("a@air", 10, 15)
+  expect describe([original], Background { reservations: [original], elsewhere: [original] })
+    == "own 10-15"
+}

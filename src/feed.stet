@@ -6,6 +6,8 @@ import ./snapshots { Entry, Snapshot }
 import ./stays { Day, Stay }
 import ./tracking { Change, Reservation, track }
 
+const max_former_kept = 1000
+
 pub type Feed {
   // These two describe the newest snapshot.
   pub readonly taken_at: Moment? = none,
@@ -20,6 +22,9 @@ pub type Feed {
   pub readonly empty_since: Moment? = none,
 
   deliveries: List<Delivery> = [],
+
+  // The latest stays that were canceled or moved from, since other sites may still copy them.
+  former: List<Entry> = [],
 }
 
 pub Feed is store.Row
@@ -33,7 +38,8 @@ pub type Outcome = applied | held | repeated | stale | conflicting
 
 pub data Receipt { outcome: Outcome, changes: List<Change> = [] }
 
-pub fn Feed.apply(edit self, snapshot: Snapshot) -> Receipt {
+// `elsewhere` is the `originals` of the property's other feeds.
+pub fn Feed.apply(edit self, snapshot: Snapshot, elsewhere: [Entry]) -> Receipt {
   // Only a snapshot that's newer than every one before it changes anything.
   claim if old @taken_at is some(newest) and snapshot.taken_at <= newest {
     identical(self, old self) and result.changes.is_empty()
@@ -59,7 +65,7 @@ pub fn Feed.apply(edit self, snapshot: Snapshot) -> Receipt {
   @digest = snapshot.digest
 
   @forget_ended(snapshot.today)
-  separated = separate(snapshot, @background(snapshot.taken_at))
+  separated = separate(snapshot, @background(snapshot.taken_at, elsewhere))
   @echoes = separated.echoes
   @forget_withdrawn(snapshot)
 
@@ -104,13 +110,19 @@ pub fn Feed.record_fetch(edit self, blocks: [Stay], now: Moment, today: Day) -> 
   is_news
 }
 
-fn Feed.background(self, taken_at: Moment) -> Background {
+// Returns what other sites may have copied from this one.
+pub fn Feed.originals(self) -> List<Entry> { @entries() + @former }
+
+fn Feed.entries(self) -> List<Entry> { @reservations.map(reservation => reservation.entry) }
+
+fn Feed.background(self, taken_at: Moment, elsewhere: [Entry]) -> Background {
   Background {
-    reservations: @reservations.map(reservation => reservation.entry),
+    reservations: @entries(),
     echoes: @echoes,
     blocks: @deliveries
       .filter(delivery => delivery.was_sent_by(taken_at))
       .map(delivery => delivery.block),
+    elsewhere: copy elsewhere,
   }
 }
 
@@ -128,6 +140,7 @@ fn Feed.forget_withdrawn(edit self, snapshot: Snapshot) {
 // A stay that's over has ended, and wasn't canceled.
 fn Feed.forget_ended(edit self, today: Day) {
   @reservations.retain(reservation => not reservation.entry.stay.is_over(today))
+  @former.retain(entry => not entry.stay.is_over(today))
 }
 
 // Makes the reservations match the site's own entries.
@@ -136,5 +149,8 @@ fn Feed.follow(edit self, listed: [Entry], today: Day) -> List<Change> {
   @reservations = tracked.reservations
   @last_number = tracked.last_number
   @empty_since = none
+  @former = copy (@former + tracked.changes.filter_map(change => change.vacated())).last_items(
+    max_former_kept
+  )
   tracked.changes
 }

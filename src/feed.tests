@@ -76,3 +76,14 @@ test "a site gets no block that could pass for its own unnamed reservation" {
     expect bay.fetch_blocks() == [(10, 15)]
   })
 }
+
+test "a copy of another site's reservation is an echo, even if it's first seen after a cancellation" {
+  with_two_sites((air, bay) => {
+    (a, b, c) = (event("a@air", 10, 15), event("b@air", 20, 22), event("c@air", 25, 26))
+    _ = air.upload([a, b, c])
+    _ = air.upload([event("b@air", 5, 7), c])
+    expect bay.upload([a, b, c]).int_at("changes.size") == 0
+    expect has_no_clash() and air.fetch_blocks().is_empty()
+    expect book_loft(10, 22).status() == 201
+  })
+}

@@ -6,8 +6,8 @@ import server/verbs { Verbs }
 import ./access
 import ./feed { Outcome }
 import ./ical
-import ./snapshots { Snapshot, snapshot_of }
-import ./state { database, Property }
+import ./snapshots { Entry, Snapshot, snapshot_of }
+import ./state { database, Property, State }
 import ./views { ChangeView }
 
 const max_calendar_bytes = 4 << 20
@@ -46,7 +46,7 @@ fn upload(
     request.compute(() => read_snapshot(body.bytes, property, home, phrases, taken.taken_at, now))
   database.write(request, caller, (state, _) => {
     var feed = error.found(state.feeds.get((property, site)))
-    receipt = feed.apply(snapshot)
+    receipt = feed.apply(snapshot, originals_elsewhere(state, property, site))
     match receipt.outcome {
       :applied | :held => state.feeds.put((property, site), feed)
       :repeated | :stale => {}
@@ -59,6 +59,15 @@ fn upload(
     changes = receipt.changes.map(views.of_change)
     http.json_of(200, Uploaded { outcome: receipt.outcome, changes })
   })
+}
+
+fn originals_elsewhere(state: State, property: Str, site: Str) -> List<Entry> {
+  var originals = List<Entry>()
+  for row in state.feeds.all().under(property) {
+    if row.key().1 != site { originals.append(row.value().originals()) }
+  }
+
+  originals
 }
 
 fn read_snapshot(
