@@ -8,12 +8,21 @@ import ./stays { Day, Stay }
 
 // Why something was taken for an echo.
 pub type Evidence =
-  | mark   // It has the mark of one of our blocks.
-  | dates  // It names no guest, and has the nights of a block that the site had fetched.
-  | uid    // It has the UID and the nights of another site's reservation.
+  | mark    // It has the mark of one of our blocks.
+  | dates   // It names no guest, and has the nights of a block that the site had fetched.
+  | uid     // It has the UID and the nights of another site's reservation.
+  | ruling  // An operator said so.
 
 // The entry's stay is cut down to the nights that are an echo.
 pub data Echo { entry: Entry, evidence: Evidence }
+
+// Whether it could be a real reservation that only looks like an echo.
+pub fn Echo.is_inferred(self) -> Bool {
+  match @evidence {
+    :dates | :uid => true
+    :mark | :ruling => false
+  }
+}
 
 pub data Separated { own: List<Entry> = [], echoes: List<Echo> = [] }
 
@@ -114,7 +123,7 @@ fn without_blocks(entries: [Entry], snapshot: Snapshot, background: Background) 
 // feed.
 fn without_known(entries: [Entry], background: Background, today: Day) -> Separated {
   followed = follow_reservations(background.reservations, entries, today)
-  var remembered = background.echoes.filter(echo => echo.evidence is :uid)
+  var remembered = background.echoes.filter(echo => echo.evidence is :uid | :ruling)
   var separated = Separated {}
   for at, entry in entries {
     if followed.partner_of(at) is not none {

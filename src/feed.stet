@@ -93,6 +93,29 @@ pub fn Feed.confirm_empty(edit self, since: Moment, today: Day) -> List<Change>?
   @follow([], today)
 }
 
+pub type Verdict = echo | reservation
+pub type RulingError = no_such_entry | has_mark | feed_is_empty
+
+// Settles what an entry is, for as long as the site goes on listing it.
+pub fn Feed.rule(edit self, uid: Str, stay: Stay, verdict: Verdict, today: Day) -> List<Change> {
+  // Its reservations aren't listed any more, and only `confirm_empty` may cancel them.
+  if @empty_since is not none { fail RulingError.feed_is_empty }
+
+  var own = @entries()
+  as_reservation = own.find_where(entry => entry.uid == uid and entry.stay == stay)
+  as_echo = @echoes.find_where(echo => echo.entry.uid == uid and echo.entry.stay == stay)
+  match (verdict, as_reservation, as_echo) {
+    (_, none, none) => fail RulingError.no_such_entry
+    (:echo, some(at), _) => @echoes.push(Echo { entry: own.remove(at), evidence: :ruling })
+    (:reservation, some(_), none) => {}
+    (_, _, some(at)) if @echoes[at].evidence is :mark => fail RulingError.has_mark
+    (:echo, none, some(at)) => @echoes[at].evidence = :ruling
+    (:reservation, _, some(at)) => own.push(@echoes.remove(at).entry)
+  }
+
+  @set_reservations(own, today)
+}
+
 // Returns the stays that the site itself shows as closed, without naming a guest. It's sent no
 // blocks for those nights, since an echo of one would look just like the reservation, and keep it
 // alive after it was canceled.
@@ -145,12 +168,16 @@ fn Feed.forget_ended(edit self, today: Day) {
 
 // Makes the reservations match the site's own entries.
 fn Feed.follow(edit self, listed: [Entry], today: Day) -> List<Change> {
-  tracked = track(@reservations, listed, today, @last_number)
+  changes = @set_reservations(listed, today)
+  @empty_since = none
+  @former.append(changes.filter_map(change => change.vacated()))
+  @former = copy @former.last_items(max_former_kept)
+  changes
+}
+
+fn Feed.set_reservations(edit self, entries: [Entry], today: Day) -> List<Change> {
+  tracked = track(@reservations, entries, today, @last_number)
   @reservations = tracked.reservations
   @last_number = tracked.last_number
-  @empty_since = none
-  @former = copy (@former + tracked.changes.filter_map(change => change.vacated())).last_items(
-    max_former_kept
-  )
   tracked.changes
 }

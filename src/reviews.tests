@@ -1,6 +1,6 @@
 import tasks
-import server/scenarios { move_clock }
-import ./scenes { book_loft, event, later, operator, with_two_sites }
+import server/scenarios { move_clock, Reply }
+import ./scenes { book_loft, event, later, Listing, march, operator, with_two_sites }
 
 with scenarios
 
@@ -70,5 +70,56 @@ test "a feed needs no confirmation if it lists every reservation as canceled" {
 
     expect air.upload([a]).text_at("outcome") == "held"
     expect air.upload([a, b]).int_at("changes.size") == 2
+  })
+}
+
+fn rule_on(listing: Listing, uid: Str, verdict: Str) -> Reply {
+  body = json.object()
+    .put("uid", uid)
+    .put("check_in", march(10))
+    .put("check_out", march(15))
+    .put("verdict", verdict)
+    .finish()
+  operator().post("{listing.path()}/rulings", body)
+}
+
+test "an inferred echo that outlives its stay is listed, and may be ruled a reservation" {
+  with_two_sites((air, bay) => {
+    _ = air.upload([event("a", 10, 15), event("b", 25, 26)])
+    _ = bay.fetch_blocks()
+    _ = bay.upload([event("x", 10, 15, "Closed")])
+    expect operator().get("/reviews").int_at("feeds.size") == 0
+
+    _ = air.upload([event("b", 25, 26)])
+    expect operator().get("/reviews").text_at("feeds.0.lingering_echoes.0.uid") == "x"
+    expect rule_on(bay, "x", "reservation").text_at("changes.0.kind") == "new"
+    expect bay.upload([event("y", 10, 15, "Closed")]).int_at("changes.size") == 0
+    expect book_loft(10, 15).status() == 409
+    expect operator().get("/reviews").int_at("feeds.size") == 0
+  })
+}
+
+test "a reservation that's ruled an echo stays one, until the site stops listing it" {
+  with_two_sites((air, bay) => {
+    _ = air.upload([event("a", 10, 15)])
+    _ = bay.upload([event("x", 10, 15, "Closed")])
+    expect rule_on(bay, "x", "echo").text_at("changes.0.kind") == "canceled"
+    expect rule_on(bay, "x", "echo").int_at("changes.size") == 0
+    expect bay.upload([event("y", 10, 15, "Closed")]).int_at("changes.size") == 0
+    expect operator().get("/clashes").int_at("properties.size") == 0
+
+    _ = bay.upload([])
+    expect bay.upload([event("y", 10, 15, "Closed")]).text_at("changes.0.kind") == "new"
+  })
+}
+
+test "a ruling needs an unmarked entry that the site still lists" {
+  with_two_sites((air, _) => {
+    mark = "feed-reconciler.loft.2027-03-10.2027-03-15"
+    _ = air.upload([event("a", 10, 15), event(mark, 10, 15)])
+    expect rule_on(air, "b", "echo").text_at("error") == "no_such_entry"
+    expect rule_on(air, mark, "reservation").text_at("error") == "has_mark"
+    _ = air.upload([])
+    expect rule_on(air, "a", "echo").text_at("error") == "feed_is_empty"
   })
 }
