@@ -12,6 +12,7 @@ import ./bookings
 import ./calendars
 import ./clashes
 import ./feed_routes
+import ./history
 import ./properties
 import ./reviews
 import ./sites
@@ -27,6 +28,7 @@ fn add_routes(edit router: http.Router<Text>) {
   reviews.add_routes(edit router)
   clashes.add_routes(edit router)
   calendars.add_routes(edit router)
+  history.add_routes(edit router)
   router.health("/healthz", () => true)
 }
 

@@ -6,6 +6,7 @@ import server/http { Request, Response, Staff }
 import server/verbs { Verbs }
 import ./echoes { Echo }
 import ./feed { Feed, RulingError, Verdict }
+import ./history
 import ./holds { holds_of }
 import ./nights { Nights }
 import ./state { database, State }
@@ -112,6 +113,7 @@ fn decide(
     var feed = error.found(state.feeds.get((property, site)))
     changes = decision(edit feed, today)
     state.feeds.put((property, site), feed)
+    history.record(edit state, property, site, changes, tx.now)
     http.json_of(200, Decided { changes: changes.map(views.of_change) })
   })
 }

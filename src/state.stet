@@ -6,6 +6,7 @@ import server/saved_state { Tx }
 import server/store
 import ./feed { Feed }
 import ./stays { Day, Stay }
+import ./tracking { Change }
 
 pub const connector_role = 0
 pub const operator_role = 1
@@ -55,6 +56,8 @@ BookingIndexes is store.Indexes<(Text, Text), Booking> {
   }
 }
 
+pub data Logged { at: Moment, site: Text, change: Change }
+
 pub type State {
   pub properties: store.Table<Text, Property> = store.Table(),
   pub sites: store.Table<Text, Site, store.InMemory, SiteIndexes> = store.Table(),
@@ -65,6 +68,9 @@ pub type State {
 
   // By property and id.
   pub bookings: store.Table<(Text, Text), Booking, store.InMemory, BookingIndexes> = store.Table(),
+
+  // By property and number.
+  pub history: store.Table<(Text, Int), Logged> = store.Table(),
 }
 
 pub State is store.Tables
@@ -79,7 +85,7 @@ pub State is saved_state.Stored {
   }
 
   fn rules(before: State, after: State, edit tx: Tx) {
-    State { properties, sites: _, feeds: _, links: _, bookings: _ } = after
+    State { properties, sites: _, feeds: _, links: _, bookings: _, history: _ } = after
 
     // Stays are stored as local dates, so another time zone would change what they mean.
     is_fixed = properties.all_old_rows(before.properties, _ => false)

@@ -5,6 +5,7 @@ import server/http { Request, Response, SignedIn }
 import server/verbs { Verbs }
 import ./access
 import ./feed { Outcome }
+import ./history
 import ./ical
 import ./snapshots { Entry, Snapshot, snapshot_of }
 import ./state { database, Property, State }
@@ -44,7 +45,7 @@ fn upload(
   phrases = error.found(database.state().sites.get(site)).block_phrases
   snapshot =
     request.compute(() => read_snapshot(body.bytes, property, home, phrases, taken.taken_at, now))
-  database.write(request, caller, (state, _) => {
+  database.write(request, caller, (state, tx) => {
     var feed = error.found(state.feeds.get((property, site)))
     receipt = feed.apply(snapshot, originals_elsewhere(state, property, site))
     match receipt.outcome {
@@ -56,6 +57,7 @@ fn upload(
       )
     }
 
+    history.record(edit state, property, site, receipt.changes, tx.now)
     changes = receipt.changes.map(views.of_change)
     http.json_of(200, Uploaded { outcome: receipt.outcome, changes })
   })
