@@ -11,6 +11,7 @@ import server/verbs { Verbs }
 import ./blocking
 import ./holds { holds_of }
 import ./state { database, Link, State }
+import ./stays { Stay }
 
 pub fn add_routes(edit router: http.Router<Text>) {
   router.write("POST /properties/:property/feeds/:site/link", replace_link)
@@ -40,14 +41,17 @@ fn replace_link(operator: Staff<Text>, request: Request, property: Str, site: St
 fn fetch(_: Anyone<NoLimit>, request: Request, file: Str) -> Response {
   database.write(request, rules.no_caller(), (state, tx) => {
     ((property, site), _) = error.found(state.links.find(it => it.hash, hash_of(file)))
-    today = error.found(state.properties.get(property)).day_at(tx.now)
-    var feed = error.found(state.feeds.get((property, site)))
-    blocks =
-      blocking.blocks_for(holds_of(state, property, today), site, feed.unnamed_stays(), today)
-    if feed.record_fetch(blocks, tx.now, today) { state.feeds.put((property, site), feed) }
-
-    text = blocking.calendar_text(property, blocks, tx.now)
+    text = blocking.calendar_text(property, deliver(edit state, property, site, tx.now), tx.now)
     http.bytes(200, "text/calendar; charset=utf-8", text.into_bytes())
       .header("cache-control", "no-store")
   })
+}
+
+// Returns the site's blocks, and notes that it has them.
+pub fn deliver(edit state: State, property: Str, site: Str, now: Moment) -> List<Stay> {
+  today = error.found(state.properties.get(property)).day_at(now)
+  var feed = error.found(state.feeds.get((property, site)))
+  blocks = blocking.blocks_for(holds_of(state, property, today), site, feed.unnamed_stays(), today)
+  if feed.record_fetch(blocks, now, today) { state.feeds.put((property, site), feed) }
+  blocks
 }

@@ -4,7 +4,7 @@
 import ./nights { covers, Nights }
 import ./pairing { Pairing }
 import ./snapshots { Entry, Snapshot }
-import ./stays { Day, Stay }
+import ./stays { Day, Stay, stay_between }
 
 // Why something was taken for an echo.
 pub type Evidence =
@@ -47,7 +47,7 @@ pub data Background {
 
 pub fn separate(snapshot: Snapshot, background: Background) -> Separated {
   by_mark = without_marked(snapshot.entries, snapshot.today)
-  by_dates = without_blocks(by_mark.own, snapshot, background)
+  by_dates = without_blocks(by_mark, snapshot, background)
   by_uid = without_known(by_dates.own, background, snapshot.today)
   Separated { own: by_uid.own, echoes: by_mark.echoes + by_dates.echoes + by_uid.echoes }
 }
@@ -79,38 +79,41 @@ fn without_marked(entries: [Entry], today: Day) -> Separated {
 
 // Takes out the copies of blocks that have lost their marks. A block explains only one copy of each
 // of its nights, so a second one is a double booking.
-fn without_blocks(entries: [Entry], snapshot: Snapshot, background: Background) -> Separated {
+fn without_blocks(marked: Separated, snapshot: Snapshot, background: Background) -> Separated {
   today = snapshot.today
-  followed = follow_reservations(background.reservations, entries, today)
+  followed = follow_reservations(background.reservations, marked.own, today)
   missing = followed.left_over()
-  still_own = Nights.of(missing.filter(entry => not entry.names_guest).map(entry => entry.stay))
+  still_own = nights_shown(missing.filter(entry => not entry.names_guest))
+  marked_nights = nights_echoed(marked.echoes)
+  echoed_before = Set.of(background.echoes.map(echo => echo.entry.stay.nights_from(today)))
 
-  blocks = Set.of(background.blocks.map(block => block.nights_from(today)))
-  var copied = Set.of(snapshot.entries.filter_map(entry => entry.mark?.nights_from(today)))
+  var uncopied = Set.of(background.blocks.map(block => block.nights_from(today)))
   var separated = Separated {}, undecided = List<Entry>()
-  for at, entry in entries {
+  for at, entry in marked.own {
     nights = entry.stay.nights_from(today)
     if entry.names_guest
         or followed.partner_of(at) is not none
         or has_moved(entry, missing, background.echoes, today) {
       separated.own.push(entry)
-    } else if blocks.has(nights) and not copied.has(nights) and not still_own.overlaps(entry.stay) {
-      copied.add(nights)
+    } else if uncopied.has(nights)
+        and not marked_nights.overlaps(entry.stay)
+        and (echoed_before.has(nights) or not still_own.overlaps(entry.stay)) {
+      _ = uncopied.swap_remove(nights)
       separated.echoes.push(Echo { entry, evidence: :dates })
     } else {
       undecided.push(entry)
     }
   }
 
-  // The site may have split the other blocks, or joined them to its own nights. But one that it
-  // only shows part of wasn't copied, and that part is a double booking.
-  shown =
-    nights_shown(snapshot.entries.filter(entry => not copied.has(entry.stay.nights_from(today))))
-  reshaped = background.blocks.filter(block => {
-    not copied.has(block.nights_from(today)) and shows_all_of(shown, block, today)
-  })
+  // The site may have split a block, or joined it to its own nights. But one that it only shows
+  // part of wasn't copied, and that part is a double booking.
+  shown = nights_shown(snapshot.entries)
+  var unexplained = Nights.of(
+    background.blocks.filter_map(block => copy_shown(shown, block, today))
+  )
+    .without(still_own)
+    .without(nights_echoed(marked.echoes + separated.echoes))
 
-  var unexplained = Nights.of(reshaped).without(still_own)
   for entry in undecided {
     separated.add_split(entry, unexplained, :dates, today)
     unexplained = unexplained.without(Nights.of([entry.stay]))
@@ -170,15 +173,19 @@ fn follow_reservations(reservations: [Entry], entries: [Entry], today: Day) -> P
 // old ones, or had an echo in it before, the site may only have joined or parted the two.
 fn has_moved(entry: Entry, missing: [Entry], echoes: [Echo], today: Day) -> Bool {
   before = missing.first_where(reservation => reservation.has_same_uid(entry)) else return false
-  not shows_all_of(Nights.of([entry.stay]), before.stay, today)
+  copy_shown(Nights.of([entry.stay]), before.stay, today) is none
     and not echoes.any(echo => echo.entry.has_same_uid(entry))
 }
 
 pub fn nights_shown(entries: [Entry]) -> Nights { Nights.of(entries.map(entry => entry.stay)) }
 
-// Tonight may be missing, since it has already passed for a site that's further east.
-pub fn shows_all_of(shown: Nights, stay: Stay, today: Day) -> Bool {
-  shown.outside(stay).all(part => part.check_out <= today + 1)
+pub fn nights_echoed(echoes: [Echo]) -> Nights { Nights.of(echoes.map(echo => echo.entry.stay)) }
+
+// Returns what's left of `stay` if all of that is shown, and otherwise none. Its past nights may be
+// missing, and so may tonight, which has already passed for a site that's further east.
+pub fn copy_shown(shown: Nights, stay: Stay, today: Day) -> Stay? {
+  gap = shown.outside(stay).last() else return stay
+  if gap.check_out <= today + 1 { stay_between(gap.check_out, stay.check_out) } else { none }
 }
 
 // Adds the entry's nights that are among `copied` as echoes, and the rest as the site's own.

@@ -92,3 +92,17 @@ test "a reservation stays real when another site has the same one" {
   expect describe([original], Background { reservations: [original], elsewhere: [original] })
     == "own 10-15"
 }
+
+test "part of a split block may have the dates of an older one" {
+  background = Background { blocks: [stay(11, 12), stay(10, 12)] }
+  expect describe([block("x", 10, 11), block("y", 11, 12)], background)
+    == "dates 11-12, dates 10-11"
+}
+
+test "an echo stays one beside a reservation that's part of a longer entry" {
+  echoes: List<Echo> = [Echo { entry: block("y", 15, 16), evidence: :dates }]
+  blocks: List<Stay> = [stay(10, 15), stay(15, 16)]
+  background = Background { reservations: [block("x", 15, 18)], echoes, blocks }
+  expect describe([block("x", 10, 18), block("y", 15, 16)], background)
+    == "own 15-18, dates 15-16, dates 10-15"
+}

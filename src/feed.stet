@@ -1,7 +1,7 @@
 // What's known about one property's calendar on one site.
 import server/store
 import ./deliveries { after_fetch, Delivery }
-import ./echoes { Background, Echo, nights_shown, separate, shows_all_of }
+import ./echoes { Background, copy_shown, Echo, nights_echoed, nights_shown, separate }
 import ./snapshots { Entry, Snapshot }
 import ./stays { Day, Stay }
 import ./tracking { Change, Reservation, track }
@@ -153,10 +153,11 @@ fn Feed.background(self, taken_at: Moment, elsewhere: [Entry]) -> Background {
 // site may sell the same nights.
 fn Feed.forget_withdrawn(edit self, snapshot: Snapshot) {
   shown = nights_shown(snapshot.entries)
-  echoed = nights_shown(@echoes.map(echo => echo.entry))
-  @deliveries.retain(delivery => {
-    not delivery.was_withdrawn_before(snapshot.taken_at)
-      or (echoed.overlaps(delivery.block) and shows_all_of(shown, delivery.block, snapshot.today))
+  echoed = nights_echoed(@echoes)
+  @deliveries = @deliveries.filter_map(delivery => {
+    if not delivery.was_withdrawn_before(snapshot.taken_at) { return some(delivery) }
+    block = try copy_shown(shown, delivery.block, snapshot.today)
+    if echoed.overlaps(block) { Delivery { ..delivery, block } } else { none }
   })
 }
 

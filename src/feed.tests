@@ -1,4 +1,4 @@
-import server/scenarios { anonymous, power_loss, start }
+import server/scenarios { anonymous, move_clock, power_loss, start }
 import ./scenes { book_loft, event, later, Listing, operator, with_two_sites }
 
 with scenarios
@@ -85,5 +85,29 @@ test "a copy of another site's reservation is an echo, even if it's first seen a
     expect bay.upload([a, b, c]).int_at("changes.size") == 0
     expect has_no_clash() and air.fetch_blocks().is_empty()
     expect book_loft(10, 22).status() == 201
+  })
+}
+
+test "a site may sell tonight, once it has shown that it no longer blocks it" {
+  with_two_sites((air, bay) => {
+    _ = air.upload([event("a", 1, 2), event("b", 2, 5)])
+    _ = bay.fetch_blocks()
+    _ = air.upload([event("b", 2, 5)])
+    _ = bay.fetch_blocks()
+    echo = event("x", 2, 5, "Closed")
+    _ = bay.upload([echo])
+    expect bay.upload([echo, event("y", 1, 2, "Closed")]).text_at("changes.0.kind") == "new"
+  })
+}
+
+test "in a late snapshot, the echo of a stay that has since ended doesn't hide that the feed is empty" {
+  with_two_sites((air, _) => {
+    _ = book_loft(1, 2)
+    _ = air.upload([event("a", 10, 15)])
+    _ = air.fetch_blocks()
+    taken_at = later()
+    move_clock(24h)
+    _ = air.fetch_blocks()
+    expect air.upload([event("x", 1, 2, "Closed")], taken_at).text_at("outcome") == "held"
   })
 }

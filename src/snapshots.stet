@@ -22,7 +22,7 @@ pub fn Entry.has_same_uid(self, other: Entry) -> Bool { @uid != "" and @uid == o
 
 pub data Snapshot {
   taken_at: Moment,
-  today: Day,  // the date at the property when it was taken
+  today: Day,  // the date at the property when it came, since past nights are forgotten by that
   digest: Text,
   entries: List<Entry>,  // those that aren't over, by date, with no repeats
   canceled_uids: Set<Text>,

@@ -4,7 +4,7 @@ import json { Json }
 import server/http { Request, Response, SignedIn }
 import server/verbs { Verbs }
 import ./access
-import ./feed { Outcome }
+import ./feed { Outcome, Receipt }
 import ./history
 import ./ical
 import ./snapshots { Entry, Snapshot, snapshot_of }
@@ -46,21 +46,31 @@ fn upload(
   snapshot =
     request.compute(() => read_snapshot(body.bytes, property, home, phrases, taken.taken_at, now))
   database.write(request, caller, (state, tx) => {
-    var feed = error.found(state.feeds.get((property, site)))
-    receipt = feed.apply(snapshot, originals_elsewhere(state, property, site))
-    match receipt.outcome {
-      :applied | :held => state.feeds.put((property, site), feed)
-      :repeated | :stale => {}
-      :conflicting => fail error.conflict(
+    receipt = apply_snapshot(edit state, property, site, snapshot, tx.now)
+    if receipt.outcome is :conflicting {
+      fail error.conflict(
         "a different snapshot has the same taken_at",
         code: "conflicting_snapshot",
       )
     }
 
-    history.record(edit state, property, site, receipt.changes, tx.now)
     changes = receipt.changes.map(views.of_change)
     http.json_of(200, Uploaded { outcome: receipt.outcome, changes })
   })
+}
+
+pub fn apply_snapshot(
+  edit state: State,
+  property: Str,
+  site: Str,
+  snapshot: Snapshot,
+  now: Moment,
+) -> Receipt {
+  var feed = error.found(state.feeds.get((property, site)))
+  receipt = feed.apply(snapshot, originals_elsewhere(state, property, site))
+  if receipt.outcome is :applied | :held { state.feeds.put((property, site), feed) }
+  history.record(edit state, property, site, receipt.changes, now)
+  receipt
 }
 
 fn originals_elsewhere(state: State, property: Str, site: Str) -> List<Entry> {
@@ -72,7 +82,7 @@ fn originals_elsewhere(state: State, property: Str, site: Str) -> List<Entry> {
   originals
 }
 
-fn read_snapshot(
+pub fn read_snapshot(
   bytes: [u8],
   property: Str,
   home: Property,
@@ -84,9 +94,7 @@ fn read_snapshot(
     fail error.bad_request("line {e.line}: {e.fault.explanation}", code: "bad_calendar")
   }
 
-  // A connector's fast clock mustn't end tonight's stay early.
-  snapshot =
-    snapshot_of(calendar, property, block_phrases, taken_at, home.day_at(min(taken_at, now)))
+  snapshot = snapshot_of(calendar, property, block_phrases, taken_at, home.day_at(now))
   if snapshot.entries.size > max_upcoming_events {
     fail error.new(
       422,

@@ -1,0 +1,253 @@
+// Three simulated sites sell nights, import their blocking calendars and echo them in their own
+// ways. They know which of their events are real, and the service has to work that out.
+import ./calendars
+import ./feed { Feed }
+import ./holds { holds_of }
+import ./marks
+import ./snapshots { Snapshot }
+import ./state { Property, State }
+import ./stays { date_of, Day, Stay }
+import ./uploads
+
+type SiteNumber = Int where 0 <= it <= 2
+type Offset = Int where 0 <= it <= 9
+type Length = Int where 1 <= it <= 4
+
+type Step =
+  | sell(SiteNumber, Offset, Length)
+  | move(SiteNumber, Offset, Length)
+  | cancel(SiteNumber, Offset)
+  | fetch(SiteNumber)
+  | take_snapshot(SiteNumber)
+  | upload_any(SiteNumber, Offset)
+  | sync(SiteNumber)
+  | confirm(SiteNumber)
+  | next_day
+
+// How a site shows the nights that are closed without a guest's name.
+type Shape = as_given | marked | night_by_night | joined
+
+data Style { shape: Shape, changes_uids: Bool, drops_past_nights: Bool }
+
+data Sale { number: Int, stay: Stay }
+data Taken { at: Moment, calendar: Text, nights: Set<Int> }
+
+data Site {
+  style: Style,
+  names_guests: Bool,
+  sales: List<Sale> = [],
+  imported: List<Stay> = [],
+  taken: List<Taken> = [],
+  newest_uploaded: Moment = Moment.epoch(),
+  expected: Set<Int> = Set(),  // the nights that its feed should hold
+  is_suddenly_empty: Bool = false,
+}
+
+data World { sites: List<Site>, state: State, now: Moment = Moment.epoch(), last_number: Int = 0 }
+
+fn nights_of(stays: [Stay], today: Day) -> Set<Int> {
+  var nights = Set<Int>()
+  for stay in stays {
+    for night in max(stay.check_in, today)..stay.check_out { nights.add(night) }
+  }
+
+  nights
+}
+
+fn Site.sold(self, today: Day) -> Set<Int> { nights_of(@sales.map(sale => sale.stay), today) }
+
+fn Site.is_free(self, stay: Stay) -> Bool {
+  not nights_of([stay], 0).has_any(@sold(0).union(nights_of(@imported, 0)))
+}
+
+fn Site.event(self, uid: Str, summary: Str, stay: Stay, today: Day, now: Moment) -> Text {
+  if stay.check_out <= today { return "" }
+  start = if @style.drops_past_nights { max(stay.check_in, today) } else { stay.check_in }
+  suffix = if @style.changes_uids { "-{now.seconds()}" } else { "" }
+  dates = "DTSTART:{date_of(start)}\nDTEND:{date_of(stay.check_out)}".replace("-", "")
+  "BEGIN:VEVENT\nUID:{uid}{suffix}\nSUMMARY:{summary}\n{dates}\nEND:VEVENT\n"
+}
+
+fn Site.calendar(self, today: Day, now: Moment) -> Text {
+  var text = "BEGIN:VCALENDAR\n", closed = copy @imported
+  for sale in @sales {
+    if @names_guests or @style.shape is :as_given | :marked {
+      summary = if @names_guests { "Reserved" } else { "Closed" }
+      text.add(@event("{sale.number}", summary, sale.stay, today, now))
+    } else {
+      closed.push(sale.stay)
+    }
+  }
+
+  for stay in reshape(closed, @style.shape) {
+    uid = if @style.shape is :marked {
+      marks.mark_for("loft", stay)
+    } else {
+      "from-{stay.check_in}"
+    }
+
+    text.add(@event(uid, "Closed", stay, today, now))
+  }
+
+  text + "END:VCALENDAR\n"
+}
+
+fn reshape(stays: [Stay], shape: Shape) -> List<Stay> {
+  if shape is :as_given | :marked { return copy stays }
+  var reshaped = List<Stay>()
+  for night in nights_of(stays, 0).keys().sorted() {
+    if shape is :joined and reshaped.last()?.check_out == night {
+      reshaped[reshaped.size - 1].check_out = night + 1
+    } else {
+      reshaped.push(Stay { check_in: night, check_out: night + 1 })
+    }
+  }
+
+  reshaped
+}
+
+const home = Property { time_zone: "UTC" }
+
+fn World.new(take sites: List<Site>) -> World {
+  var state = State {}
+  state.properties.insert("loft", home)
+  for number in 0..sites.size { state.feeds.insert(("loft", "{number}"), Feed()) }
+  World { sites, state }
+}
+
+fn World.today(self) -> Day { @now.seconds() / 86_400 }
+
+fn World.held(self, number: SiteNumber) -> Set<Int> {
+  holds = holds_of(@state, "loft", @today()).filter(hold => hold.site == some("{number}"))
+  nights_of(holds.map(hold => hold.stay), @today())
+}
+
+fn World.take_step(edit self, step: Step) {
+  @now += 2s
+  today = @today()
+  match step {
+    :sell(number, offset, length) | :move(number, offset, length) => {
+      edit site = @sites[number]
+      stay = Stay { check_in: today + offset, check_out: today + offset + length }
+      if not site.is_free(stay) { return }
+      @last_number += 1
+      moved = if step is :move(_, _, _) { site.sales.pop() } else { none }
+      site.sales.push(Sale { number: moved?.number else @last_number, stay })
+    }
+    :cancel(number, which) => {
+      edit sales = @sites[number].sales
+      if not sales.is_empty() { _ = sales.remove(which % sales.size) }
+    }
+    :fetch(number) =>
+      @sites[number].imported = calendars.deliver(edit @state, "loft", "{number}", @now)
+    :take_snapshot(number) => {
+      edit site = @sites[number]
+      site.taken.push(Taken {
+        at: @now,
+        calendar: site.calendar(today, @now),
+        nights: site.sold(today),
+      })
+    }
+    :upload_any(number, age) => {
+      count = @sites[number].taken.size
+      if count > 0 {
+        @upload(number, copy @sites[number].taken[count - 1 - age % count])
+      }
+    }
+    :sync(number) => for part in [
+      Step.fetch(number),
+      :take_snapshot(number),
+      :upload_any(number, 0),
+    ] {
+      @take_step(part)
+    }
+    :confirm(number) => @confirm(number)
+    :next_day => @now += 24h
+  }
+}
+
+fn World.upload(edit self, number: SiteNumber, taken: Taken) {
+  snapshot = uploads.read_snapshot(taken.calendar, "loft", home, [], taken.at, @now)
+  _ = uploads.apply_snapshot(edit @state, "loft", "{number}", snapshot, @now)
+
+  today = @today()
+  edit site = @sites[number]
+  if taken.at <= site.newest_uploaded { return }
+  site.newest_uploaded = taken.at
+
+  // The same calendar changes no reservation, even if it's sent as a newer snapshot.
+  var scratch = copy @state
+  again = Snapshot { ..snapshot, taken_at: @now + 1s }
+  expect uploads.apply_snapshot(edit scratch, "loft", "{number}", again, @now).changes.is_empty()
+
+  site.is_suddenly_empty = taken.nights.all(night => night < today)
+  if not site.is_suddenly_empty { site.expected = taken.nights }
+}
+
+fn World.confirm(edit self, number: SiteNumber) {
+  today = @today()
+  _ = @state.feeds.update(("loft", "{number}"), feed => {
+    if feed.empty_since is some(since) { _ = feed.confirm_empty(since, today) }
+  })
+
+  if @sites[number].is_suddenly_empty { @sites[number].expected = Set() }
+}
+
+fn World.expect_exact(self) {
+  for number in 0..3 {
+    expected = @sites[number].expected.filter(night => night >= @today())
+    expect @held(number) == expected
+  }
+}
+
+fn World.report_everything(edit self) {
+  for number in 0..3 {
+    for step in [Step.take_snapshot(number), :upload_any(number, 0), :confirm(number)] {
+      @take_step(step)
+    }
+  }
+}
+
+test "sites that name their guests hold just what they sold, however late they report" (
+  styles: [Style; 3],
+  steps: List<Step>,
+) {
+  var world = World(styles.map(style => Site { style, names_guests: true }))
+  for step in steps {
+    world.take_step(step)
+    world.expect_exact()
+  }
+}
+
+test "sites that hide their guests hold just what they sold, if they report after each step" (
+  styles: [(Style, Bool); 3],
+  steps: List<Step>,
+) {
+  var world = World(styles.map(((style, names_guests)) => Site { style, names_guests }))
+  for step in steps {
+    world.take_step(step)
+    world.report_everything()
+    world.expect_exact()
+  }
+}
+
+test "however late any sites report, echoes end up holding nothing and hiding nothing unlisted" (
+  styles: [(Style, Bool); 3],
+  steps: List<Step>,
+) {
+  var world = World(styles.map(((style, names_guests)) => Site { style, names_guests }))
+  for step in steps { world.take_step(step) }
+  for _ in 0..3 {
+    world.report_everything()
+    for number in 0..3 { world.take_step(:fetch(number)) }
+  }
+
+  world.report_everything()
+  for number in 0..3 {
+    (sold, held) = (world.sites[number].sold(world.today()), world.held(number))
+    feed = world.state.feeds.get(("loft", "{number}")) else panic("each site has a feed")
+    inferred = feed.echoes.filter(echo => echo.is_inferred()).map(echo => echo.entry.stay)
+    expect sold.has_all(held)
+    expect held.union(nights_of(inferred, world.today())).has_all(sold)
+  }
+}
