@@ -4,7 +4,7 @@ import json { Json }
 import time
 import server/http { Created, Reply, Request, Response, Staff }
 import server/verbs { Verbs }
-import ./holds { Hold, holds_of }
+import ./holds { Hold, holds_of, is_taken }
 import ./state { Booking, database, GuestName, State }
 import ./stays { Day, stay_between }
 import ./views { HoldView }
@@ -17,10 +17,27 @@ pub fn add_routes(edit router: http.Router<Text>) {
 type Decision = booked | in_the_past | taken(Hold)
 
 fn book(edit state: State, property: Str, id: Str, booking: Booking, today: Day) -> Decision {
+  // A booking is accepted just when none of its nights has passed or is taken.
+  claim (result is :booked) == every night: Int {
+    if booking.stay.has(night) { night >= today and not is_taken(old state, property, night) }
+  }
+
+  claim if result is :booked {
+    state.bookings.row((property, id)) == some(booking)
+  } else {
+    identical(state, old state)
+  }
+
   // Past stays are forgotten, so their nights can't be checked.
+  prove booking.stay.has(booking.stay.check_in)
   if booking.stay.check_in < today { return :in_the_past }
   existing = holds_of(state, property, today)
   if existing.first_where(hold => hold.stay.overlaps(booking.stay)) is some(hold) {
+    spec night = max(hold.stay.check_in, booking.stay.check_in)
+    prove hold.stay.has(night) and booking.stay.has(night) and is_taken(state, property, night) by {
+      cases hold.site
+    }
+
     return :taken(hold)
   }
 

@@ -9,7 +9,8 @@ import server/rules
 import server/saved_state { Tx }
 import server/verbs { Verbs }
 import ./blocking
-import ./holds { holds_of }
+import ./holds { holds_of, is_taken_elsewhere }
+import ./nights { covers }
 import ./state { database, Link, State }
 import ./stays { Stay }
 
@@ -49,6 +50,19 @@ fn fetch(_: Anyone<NoLimit>, request: Request, file: Str) -> Response {
 
 // Returns the site's blocks, and notes that it has them.
 pub fn deliver(edit state: State, property: Str, site: Str, now: Moment) -> List<Stay> {
+  // A night is blocked if another channel holds it, unless the site holds it without a name.
+  claim if succeeds
+      and (old state).properties.row(property) is some(home)
+      and (old state).feeds.row((property, site)) is some(own) {
+    every night: Int {
+      if night >= home.day_at(now) {
+        covers(result, night)
+          == (is_taken_elsewhere(old state, property, site, night)
+            and not own.closes_unnamed(night))
+      }
+    }
+  }
+
   today = error.found(state.properties.get(property)).day_at(now)
   var feed = error.found(state.feeds.get((property, site)))
   blocks = blocking.blocks_for(holds_of(state, property, today), site, feed.unnamed_stays(), today)

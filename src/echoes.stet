@@ -45,7 +45,44 @@ pub data Background {
   elsewhere: List<Entry> = [],     // other sites' reservations, as they are or were
 }
 
+// Whether something was known to have the night, which the site could have copied.
+pub spec fn Background.explains(self, night: Int) -> Bool {
+  covers(@blocks, night) or @has_original(night)
+}
+
+spec fn Background.has_original(self, night: Int) -> Bool {
+  lists(@elsewhere, night) or any echo in @echoes {
+    echo.evidence is :uid | :ruling and echo.entry.stay.has(night)
+  }
+}
+
+// Whether the UID is another site's, or one that was already settled to be a copy's.
+pub spec fn Background.knows_uid(self, uid: Str) -> Bool {
+  (any original in @elsewhere { original.uid == uid })
+    or any echo in @echoes { echo.evidence is :uid | :ruling and echo.entry.uid == uid }
+}
+
 pub fn separate(snapshot: Snapshot, background: Background) -> Separated {
+  claim if snapshot.entries.is_empty() { result.own.is_empty() }
+
+  // A marked copy is never the site's own, and any other night is unless something explains it.
+  claim every night: Int {
+    if night >= snapshot.today {
+      if lists_unmarked(snapshot.entries, night) {
+        lists(result.own, night) or background.explains(night)
+      } else {
+        not lists(result.own, night)
+      }
+    }
+  }
+
+  // A named guest is never taken for an echo because of their dates.
+  claim every entry in snapshot.entries {
+    if entry.names_guest and entry.mark is none and not background.knows_uid(entry.uid) {
+      result.own.has(entry)
+    }
+  }
+
   by_mark = without_marked(snapshot.entries, snapshot.today)
   by_dates = without_blocks(by_mark, snapshot, background)
   by_uid = without_known(by_dates.own, background, snapshot.today)
@@ -53,12 +90,21 @@ pub fn separate(snapshot: Snapshot, background: Background) -> Separated {
 }
 
 fn without_marked(entries: [Entry], today: Day) -> Separated {
+  claim if entries.is_empty() { result.own.is_empty() }
+  claim every entry in entries {
+    if entry.mark is none { result.own.has(entry) }
+  }
+
   claim every night: Int {
     if night >= today { lists(result.own, night) == lists_unmarked(entries, night) }
   }
 
   var separated = Separated {}
   for at, entry in entries {
+    invariant every i in 0..at {
+      if entries[i].mark is none { separated.own.has(entries[i]) }
+    }
+
     invariant every night: Int {
       if night >= today {
         lists(separated.own, night) == lists_unmarked(entries[..at], night)
@@ -80,6 +126,21 @@ fn without_marked(entries: [Entry], today: Day) -> Separated {
 // Takes out the copies of blocks that have lost their marks. A block explains only one copy of each
 // of its nights, so a second one is a double booking.
 fn without_blocks(marked: Separated, snapshot: Snapshot, background: Background) -> Separated {
+  claim if marked.own.is_empty() { result.own.is_empty() }
+  claim every entry in marked.own {
+    if entry.names_guest { result.own.has(entry) }
+  }
+
+  claim every night: Int {
+    if night >= snapshot.today {
+      if lists(marked.own, night) {
+        lists(result.own, night) or covers(background.blocks, night)
+      } else {
+        not lists(result.own, night)
+      }
+    }
+  }
+
   today = snapshot.today
   followed = follow_reservations(background.reservations, marked.own, today)
   missing = followed.left_over()
@@ -90,6 +151,24 @@ fn without_blocks(marked: Separated, snapshot: Snapshot, background: Background)
   var uncopied = Set.of(background.blocks.map(block => block.nights_from(today)))
   var separated = Separated {}, undecided = List<Entry>()
   for at, entry in marked.own {
+    invariant every i in 0..at {
+      if marked.own[i].names_guest { separated.own.has(marked.own[i]) }
+    }
+
+    invariant every nights in uncopied {
+      any block in background.blocks { block.nights_from(today) == nights }
+    }
+
+    invariant every night: Int {
+      if night >= today {
+        if lists(marked.own[..at], night) {
+          lists(separated.own, night) or lists(undecided, night) or covers(background.blocks, night)
+        } else {
+          not lists(separated.own, night) and not lists(undecided, night)
+        }
+      }
+    }
+
     nights = entry.stay.nights_from(today)
     if entry.names_guest
         or followed.partner_of(at) is not none
@@ -105,30 +184,82 @@ fn without_blocks(marked: Separated, snapshot: Snapshot, background: Background)
     }
   }
 
-  // The site may have split a block, or joined it to its own nights. But one that it only shows
-  // part of wasn't copied, and that part is a double booking.
-  shown = nights_shown(snapshot.entries)
-  var unexplained = Nights.of(
-    background.blocks.filter_map(block => copy_shown(shown, block, today))
-  )
+  unexplained = blocks_shown(background.blocks, snapshot)
     .without(still_own)
     .without(nights_echoed(marked.echoes + separated.echoes))
 
-  for entry in undecided {
-    separated.add_split(entry, unexplained, :dates, today)
-    unexplained = unexplained.without(Nights.of([entry.stay]))
+  separated.add_each_split(undecided, unexplained, today)
+  separated
+}
+
+// The site may have split a block, or joined it to its own nights. But one that it only shows part
+// of wasn't copied, and that part is a double booking.
+fn blocks_shown(blocks: [Stay], snapshot: Snapshot) -> Nights {
+  claim every night: Int {
+    if result.has(night) { covers(blocks, night) }
   }
 
-  separated
+  shown = nights_shown(snapshot.entries)
+  Nights.of(blocks.filter_map(block => copy_shown(shown, block, snapshot.today)))
+}
+
+// Takes the first entry that has each of the `blocked` nights for its echo.
+fn Separated.add_each_split(edit self, entries: [Entry], blocked: Nights, today: Day) {
+  claim if entries.is_empty() { @own == old @own }
+  claim every entry in old @own { @own.has(entry) }
+  claim every night: Int {
+    if night >= today {
+      if lists(entries, night) {
+        lists(@own, night) or blocked.has(night)
+      } else {
+        lists(@own, night) == lists(old @own, night)
+      }
+    }
+  }
+
+  var unexplained = copy blocked
+  for at, entry in entries {
+    invariant every kept in old @own { @own.has(kept) }
+    invariant every night: Int {
+      if unexplained.has(night) { blocked.has(night) }
+    }
+
+    invariant every night: Int {
+      if night >= today {
+        if lists(entries[..at], night) {
+          lists(@own, night) or blocked.has(night)
+        } else {
+          lists(@own, night) == lists(old @own, night)
+        }
+      }
+    }
+
+    @add_split(entry, unexplained, :dates, today)
+    unexplained = unexplained.without(Nights.of([entry.stay]))
+  }
 }
 
 // Takes out the copies that didn't come through our blocks, as when one site imports another's
 // feed.
 fn without_known(entries: [Entry], background: Background, today: Day) -> Separated {
+  claim every entry in result.own { entries.has(entry) }
+  claim every entry in entries {
+    result.own.has(entry) or background.has_original_of(entry, today)
+  }
+
   followed = follow_reservations(background.reservations, entries, today)
   var remembered = background.echoes.filter(echo => echo.evidence is :uid | :ruling)
   var separated = Separated {}
   for at, entry in entries {
+    invariant every echo in remembered {
+      background.echoes.has(echo) and echo.evidence is :uid | :ruling
+    }
+
+    invariant every kept in separated.own { entries.has(kept) }
+    invariant every i in 0..at {
+      separated.own.has(entries[i]) or background.has_original_of(entries[i], today)
+    }
+
     if followed.partner_of(at) is not none {
       separated.own.push(entry)
     } else if remembered.find_where(echo => is_listed_again(echo.entry, entry, today))
@@ -142,6 +273,12 @@ fn without_known(entries: [Entry], background: Background, today: Day) -> Separa
   }
 
   separated
+}
+
+spec fn Background.has_original_of(self, entry: Entry, today: Day) -> Bool {
+  (any original in @elsewhere { is_copy_of(entry, original, today) }) or any echo in @echoes {
+    echo.evidence is :uid | :ruling and is_listed_again(echo.entry, entry, today)
+  }
 }
 
 fn is_listed_again(before: Entry, entry: Entry, today: Day) -> Bool {
@@ -184,12 +321,18 @@ pub fn nights_echoed(echoes: [Echo]) -> Nights { Nights.of(echoes.map(echo => ec
 // Returns what's left of `stay` if all of that is shown, and otherwise none. Its past nights may be
 // missing, and so may tonight, which has already passed for a site that's further east.
 pub fn copy_shown(shown: Nights, stay: Stay, today: Day) -> Stay? {
+  claim if result is some(left) {
+    stay.check_in <= left.check_in and left.check_out == stay.check_out
+  }
+
   gap = shown.outside(stay).last() else return stay
+  prove gap.has(gap.check_in)
   if gap.check_out <= today + 1 { stay_between(gap.check_out, stay.check_out) } else { none }
 }
 
 // Adds the entry's nights that are among `copied` as echoes, and the rest as the site's own.
 fn Separated.add_split(edit self, entry: Entry, copied: Nights, evidence: Evidence, today: Day) {
+  claim every kept in old @own { @own.has(kept) }
   claim every night: Int {
     if night >= today {
       lists(@own, night)

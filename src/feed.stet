@@ -1,7 +1,10 @@
 // What's known about one property's calendar on one site.
 import server/store
 import ./deliveries { after_fetch, Delivery }
-import ./echoes { Background, copy_shown, Echo, nights_echoed, nights_shown, separate }
+import ./echoes {
+  Background, copy_shown, Echo, lists_unmarked, nights_echoed, nights_shown, separate,
+}
+import ./nights { covers }
 import ./snapshots { Entry, Snapshot }
 import ./stays { Day, Stay }
 import ./tracking { Change, Reservation, track }
@@ -32,6 +35,17 @@ pub Feed is Equal
 
 pub fn Feed.new() -> Feed { Feed {} }
 
+pub spec fn Feed.holds(self, night: Int) -> Bool {
+  any reservation in @reservations { reservation.entry.stay.has(night) }
+}
+
+// Whether the site itself shows the night as taken, without naming a guest.
+pub spec fn Feed.closes_unnamed(self, night: Int) -> Bool {
+  @empty_since is none and any reservation in @reservations {
+    reservation.entry.stay.has(night) and not reservation.entry.names_guest
+  }
+}
+
 // A snapshot is `held` if it's suddenly empty, and `conflicting` if another one was taken at the
 // same time.
 pub type Outcome = applied | held | repeated | stale | conflicting
@@ -42,9 +56,9 @@ pub data Receipt { outcome: Outcome, changes: List<Change> = [] }
 pub fn Feed.apply(edit self, snapshot: Snapshot, elsewhere: [Entry]) -> Receipt {
   // Only a snapshot that's newer than every one before it changes anything.
   claim if old @taken_at is some(newest) and snapshot.taken_at <= newest {
-    identical(self, old self) and result.changes.is_empty()
+    identical(self, old self) and result.outcome is :repeated | :stale | :conflicting
   } else {
-    @taken_at == some(snapshot.taken_at)
+    @taken_at == some(snapshot.taken_at) and result.outcome is :applied | :held
   }
 
   // An empty snapshot only drops reservations that are over, or that it lists as canceled.
@@ -53,6 +67,39 @@ pub fn Feed.apply(edit self, snapshot: Snapshot, elsewhere: [Entry]) -> Receipt 
       @reservations.has(reservation)
         or reservation.entry.stay.check_out <= snapshot.today
         or snapshot.canceled_uids.has(reservation.entry.uid)
+    }
+  }
+
+  // Nor can any other snapshot leave the feed with no reservations.
+  claim if @reservations.is_empty() {
+    every reservation in old @reservations {
+      reservation.entry.stay.check_out <= snapshot.today
+        or snapshot.canceled_uids.has(reservation.entry.uid)
+    }
+  }
+
+  // The feed holds no night that the site doesn't list, or only lists in a marked copy. It holds
+  // every other, unless the site could have copied that from somewhere.
+  claim if result.outcome is :applied {
+    every night: Int {
+      if night >= snapshot.today {
+        if lists_unmarked(snapshot.entries, night) {
+          @holds(night) or (old self).background(snapshot.taken_at, elsewhere).explains(night)
+        } else {
+          not @holds(night)
+        }
+      }
+    }
+  }
+
+  // Each named guest in a newer snapshot is a reservation, unless their UID shows a copy.
+  claim if @taken_at != old @taken_at {
+    every entry in snapshot.entries {
+      if entry.names_guest
+          and entry.mark is none
+          and not (old self).background(snapshot.taken_at, elsewhere).knows_uid(entry.uid) {
+        any reservation in @reservations { reservation.entry == entry }
+      }
     }
   }
 
@@ -120,6 +167,8 @@ pub fn Feed.rule(edit self, uid: Str, stay: Stay, verdict: Verdict, today: Day) 
 // blocks for those nights, since an echo of one would look just like the reservation, and keep it
 // alive after it was canceled.
 pub fn Feed.unnamed_stays(self) -> List<Stay> {
+  claim every night: Int { covers(result, night) == @closes_unnamed(night) }
+
   if @empty_since is not none { return [] }
   unnamed = @reservations.filter(reservation => not reservation.entry.names_guest)
   unnamed.map(reservation => reservation.entry.stay)
@@ -139,6 +188,11 @@ pub fn Feed.originals(self) -> List<Entry> { @entries() + @former }
 fn Feed.entries(self) -> List<Entry> { @reservations.map(reservation => reservation.entry) }
 
 fn Feed.background(self, taken_at: Moment, elsewhere: [Entry]) -> Background {
+  // The site can only have copied the blocks that it had been sent by then.
+  claim every block in result.blocks {
+    any delivery in @deliveries { delivery.block == block and delivery.sent_at - taken_at < 1s }
+  }
+
   Background {
     reservations: @entries(),
     echoes: @echoes,
@@ -169,6 +223,9 @@ fn Feed.forget_ended(edit self, today: Day) {
 
 // Makes the reservations match the site's own entries.
 fn Feed.follow(edit self, listed: [Entry], today: Day) -> List<Change> {
+  claim @reservations.size == listed.size and @empty_since is none and @taken_at == old @taken_at
+  claim every at in 0..listed.size { @reservations[at].entry == listed[at] }
+
   changes = @set_reservations(listed, today)
   @empty_since = none
   @former.append(changes.filter_map(change => change.vacated()))

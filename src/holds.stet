@@ -1,4 +1,5 @@
 // What takes a property's nights, whichever channel it came through.
+import ./feed { Feed }
 import ./state { Booking, State }
 import ./stays { Day, Stay }
 import ./tracking { Reservation }
@@ -21,20 +22,115 @@ fn of_reservation(site: Str, reservation: Reservation) -> Hold {
   }
 }
 
+// Whether a direct booking of the property has the night.
+pub spec fn is_booked(state: State, property: Str, night: Int) -> Bool {
+  any id: Text {
+    state.bookings.row((property, id)) is some(booking) and booking.stay.has(night)
+  }
+}
+
+// Whether one of the site's reservations for the property has the night.
+pub spec fn is_reserved(state: State, property: Str, site: Str, night: Int) -> Bool {
+  state.feeds.row((property, site)) is some(feed) and feed.holds(night)
+}
+
+pub spec fn is_taken(state: State, property: Str, night: Int) -> Bool {
+  is_booked(state, property, night) or any site: Text { is_reserved(state, property, site, night) }
+}
+
+pub spec fn is_taken_elsewhere(state: State, property: Str, site: Str, night: Int) -> Bool {
+  is_booked(state, property, night)
+    or any other: Text { other != site and is_reserved(state, property, other, night) }
+}
+
+spec fn holds_for(holds: [Hold], site: Text?, night: Int) -> Bool {
+  any hold in holds { hold.site == site and hold.stay.has(night) }
+}
+
 // Returns the property's holds, except for those that had ended by `today`.
 pub fn holds_of(state: State, property: Str, today: Day) -> List<Hold> {
-  var holds = List<Hold>()
-  for row in state.bookings.all_by(it => it.check_out).under(property).after((property, today)) {
-    holds.push(of_booking(row.key().1, row.value()))
+  claim every night: Int {
+    if night >= today {
+      holds_for(result, none, night) == is_booked(state, property, night)
+    }
   }
 
-  for row in state.feeds.all().under(property) {
-    for reservation in row.value().reservations {
-      if not reservation.entry.stay.is_over(today) {
-        holds.push(of_reservation(row.key().1, reservation))
+  claim every night: Int {
+    every site: Text {
+      if night >= today {
+        holds_for(result, site, night) == is_reserved(state, property, site, night)
       }
     }
   }
 
+  claim every hold in result {
+    every night: Int {
+      if night >= today and hold.stay.has(night) {
+        match hold.site {
+          none => is_booked(state, property, night)
+          some(site) => is_reserved(state, property, site, night)
+        }
+      }
+    }
+  }
+
+  direct_holds(state, property, today) + site_holds(state, property, today)
+}
+
+fn direct_holds(state: State, property: Str, today: Day) -> List<Hold> {
+  claim every hold in result { hold.site is none }
+  claim every night: Int {
+    if night >= today {
+      holds_for(result, none, night) == is_booked(state, property, night)
+    }
+  }
+
+  upcoming = state.bookings.all_by(it => it.check_out).under(property).after((property, today))
+  rows = upcoming.to_list()
+  prove every id: Text {
+    if state.bookings.row((property, id)) is some(booking) and booking.stay.check_out > today {
+      any row in rows { row.0 == (property, id) and row.1 == booking }
+    }
+  }
+
+  rows.map((((_, id), booking)) => of_booking(id, booking))
+}
+
+fn site_holds(state: State, property: Str, today: Day) -> List<Hold> {
+  claim every hold in result { hold.site is not none }
+  claim every night: Int {
+    every site: Text {
+      if night >= today {
+        holds_for(result, site, night) == is_reserved(state, property, site, night)
+      }
+    }
+  }
+
+  feeds = state.feeds.all().under(property).to_list()
+  var holds = List<Hold>()
+  for at, ((_, site), feed) in feeds {
+    invariant every hold in holds { hold.site is not none }
+    invariant every night: Int {
+      every name: Text {
+        if night >= today {
+          holds_for(holds, name, night)
+            == any i in 0..at { feeds[i].0.1 == name and feeds[i].1.holds(night) }
+        }
+      }
+    }
+
+    holds.append(feed_holds(site, feed, today))
+  }
+
   holds
+}
+
+fn feed_holds(site: Str, feed: Feed, today: Day) -> List<Hold> {
+  claim every hold in result { hold.site == some(site) }
+  claim every night: Int {
+    if night >= today { holds_for(result, site, night) == feed.holds(night) }
+  }
+
+  upcoming = feed.reservations.filter(reservation => not reservation.entry.stay.is_over(today))
+  upcoming.map(reservation => of_reservation(site, reservation))
 }

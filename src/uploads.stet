@@ -66,9 +66,18 @@ pub fn apply_snapshot(
   snapshot: Snapshot,
   now: Moment,
 ) -> Receipt {
+  // Nothing at all is saved for a snapshot that's no newer than the feed's.
+  claim if (old state).feeds.row((property, site))?.taken_at is some(newest)
+      and snapshot.taken_at <= newest {
+    identical(state, old state)
+  } else if succeeds {
+    state.feeds.row((property, site))?.taken_at == some(snapshot.taken_at)
+  }
+
   var feed = error.found(state.feeds.get((property, site)))
   receipt = feed.apply(snapshot, originals_elsewhere(state, property, site))
-  if receipt.outcome is :applied | :held { state.feeds.put((property, site), feed) }
+  if receipt.outcome is :repeated | :stale | :conflicting { return receipt }
+  state.feeds.put((property, site), feed)
   history.record(edit state, property, site, receipt.changes, now)
   receipt
 }
