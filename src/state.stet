@@ -5,6 +5,7 @@ import zone
 import server/saved_state { Tx }
 import server/store
 import ./feed { Feed }
+import ./holds { holds_of }
 import ./stays { Day, Stay }
 import ./tracking { Change }
 
@@ -85,10 +86,40 @@ pub State is saved_state.Stored {
   }
 
   fn rules(before: State, after: State, edit tx: Tx) {
-    State { properties, sites: _, feeds: _, links: _, bookings: _, history: _ } = after
+    State { properties, sites, feeds, links, bookings, history: _ } = after
 
     // Stays are stored as local dates, so another time zone would change what they mean.
     is_fixed = properties.all_old_rows(before.properties, _ => false)
     tx.guard_rule("a property is never changed or removed", is_fixed)
+
+    goes_forward = feeds.all_changes(before.feeds, (_, old_feed, new_feed) => {
+      was = old_feed?.taken_at else return true
+      new_feed?.taken_at is some(taken_at) and taken_at >= was
+    })
+
+    tx.guard_rule("a feed never goes back to an older snapshot", goes_forward)
+
+    is_alone = bookings.all_changes(before.bookings, ((property, _), _, new_booking) => {
+      stay = new_booking?.stay else return true
+      holds_of(after, property, stay.check_in).count(hold => hold.stay.overlaps(stay)) == 1
+    })
+
+    tx.guard_rule("a new booking shares no night with another hold", is_alone)
+
+    if tx.role < operator_role {
+      only_feeds = sites.all_changes(before.sites, (_, _, _) => false)
+        and properties.all_changes(before.properties, (_, _, _) => false)
+        and links.all_changes(before.links, (_, _, _) => false)
+        and bookings.all_changes(before.bookings, (_, _, _) => false)
+
+      tx.guard_rule("only an operator changes the setup or the bookings", only_feeds)
+
+      // Anyone with a feed's link changes its deliveries, by fetching.
+      own_feeds = feeds.all_changes(before.feeds, ((_, site), old_feed, new_feed) => {
+        tx.user_id == connector_id(site) or old_feed?.reservations == new_feed?.reservations
+      })
+
+      tx.guard_rule("only its connector or an operator changes a site's reservations", own_feeds)
+    }
   }
 }
