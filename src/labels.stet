@@ -11,12 +11,18 @@ const usual_block_phrases: List<Text> = [
   "unavailable",
 ]
 
+// The phrases that one site's blocks are known by.
+pub type Wording { phrases: List<Text> }
+
+pub fn Wording.new(site_phrases: [Text]) -> Wording {
+  Wording { phrases: (usual_block_phrases + site_phrases).map(phrase => spaced_words(phrase)) }
+}
+
 // A summary that isn't known to be a block's is taken for a guest's. A mistake that way shows up as
 // a clash, while the opposite one could hide a clash.
-pub fn names_guest(summary: Str, site_phrases: [Text]) -> Bool {
+pub fn Wording.names_guest(self, summary: Str) -> Bool {
   text = spaced_words(summary)
-  not summary.is_blank()
-    and not (usual_block_phrases + site_phrases).any(phrase => text.contains(spaced_words(phrase)))
+  not summary.is_blank() and not @phrases.any(phrase => text.contains(phrase))
 }
 
 pub fn has_word(phrase: Str) -> Bool { not spaced_words(phrase).is_blank() }

@@ -40,17 +40,17 @@ type Phrase = Text
   where it.size <= 100 and labels.has_word(it), "must have a word, in at most 100 bytes"
 
 type Phrases = List<Phrase> where it.size <= 50
-data Wording is Json { phrases: Phrases }
+data NewPhrases is Json { phrases: Phrases }
 
 fn set_block_phrases(
   operator: Staff<Text>,
   request: Request,
   site: Str,
-  wording: Wording,
+  new: NewPhrases,
 ) -> Response {
   database.write(request, operator, (state, _) => {
     if not state.sites.update(site, row => {
-      row.block_phrases = wording.phrases.map(phrase => "{phrase}")
+      row.block_phrases = new.phrases.map(phrase => "{phrase}")
     }) {
       fail error.not_found()
     }

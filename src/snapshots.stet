@@ -3,7 +3,7 @@ import codec
 import json
 import sha256
 import ./ical
-import ./labels
+import ./labels { Wording }
 import ./marks
 import ./stays { Day, Stay }
 
@@ -37,7 +37,8 @@ pub fn snapshot_of(
   taken_at: Moment,
   today: Day,
 ) -> Snapshot {
-  var entries = calendar.events.map(event => entry_of(event, property, block_phrases))
+  wording = Wording(block_phrases)
+  var entries = calendar.events.map(event => entry_of(event, property, wording))
   entries.sort_by(entry => (entry.stay.check_in, identity(entry)))
   entries.dedup()
   canceled_uids = Set.of(calendar.canceled_uids)
@@ -47,13 +48,13 @@ pub fn snapshot_of(
   Snapshot { taken_at, today, digest, entries, canceled_uids }
 }
 
-fn entry_of(event: ical.Event, property: Str, block_phrases: [Text]) -> Entry {
+fn entry_of(event: ical.Event, property: Str, wording: Wording) -> Entry {
   summary = event.summary.first_bytes(kept_summary_bytes)
   Entry {
     uid: event.uid,
     summary,
     stay: event.stay,
-    names_guest: labels.names_guest(summary, block_phrases),
+    names_guest: wording.names_guest(summary),
     mark: marks.find("{event.uid} {event.summary} {event.description}", property),
   }
 }

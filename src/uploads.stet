@@ -18,7 +18,7 @@ const max_upcoming_events = 1000
 const max_clock_error = 5m
 
 pub fn add_routes(edit router: http.Router<Text>) {
-  router.with(http.Options { max_body: max_calendar_bytes, cpu: 2s }, group => {
+  router.with(http.Options { max_body: max_calendar_bytes }, group => {
     group.write("POST /properties/:property/feeds/:site/snapshots", upload)
   })
 }
@@ -77,6 +77,9 @@ pub fn apply_snapshot(
   var feed = error.found(state.feeds.get((property, site)))
   receipt = feed.apply(snapshot, originals_elsewhere(state, property, site))
   if receipt.outcome is :repeated | :stale | :conflicting { return receipt }
+
+  // Taking the echoes out of one event may leave many reservations.
+  check_count(feed.reservations.size)
   state.feeds.put((property, site), feed)
   history.record(edit state, property, site, receipt.changes, now)
   receipt
@@ -104,13 +107,16 @@ pub fn read_snapshot(
   }
 
   snapshot = snapshot_of(calendar, property, block_phrases, taken_at, home.day_at(now))
-  if snapshot.entries.size > max_upcoming_events {
+  check_count(snapshot.entries.size)
+  snapshot
+}
+
+fn check_count(upcoming: Size) {
+  if upcoming > max_upcoming_events {
     fail error.new(
       422,
-      "at most {max_upcoming_events} events may be upcoming",
+      "at most {max_upcoming_events} stays may be upcoming",
       code: "too_many_events",
     )
   }
-
-  snapshot
 }

@@ -1,0 +1,131 @@
+#!/usr/bin/env python3
+"""Runs the largest inputs that the limits allow through the built server, and then kills it."""
+import datetime
+import json
+import os
+import subprocess
+import time
+import urllib.error
+import urllib.request
+
+OPERATOR = "an-operator-token-for-the-script"
+SITES, EVENTS, MAX_BODY = 20, 1000, 4 << 20
+FIRST_DAY = datetime.date.today() + datetime.timedelta(days=7)
+slowest = {}
+
+
+def start():
+    environment = dict(os.environ, OPERATOR_TOKENS=f"olga:{OPERATOR}")
+    server = subprocess.Popen([os.environ["PROGRAM"]], env=environment, stdout=subprocess.PIPE)
+    assert server.stdout.readline(), "the server didn't start"
+    return server
+
+
+def call(label, method, path, body=None, token=OPERATOR, status=200):
+    is_json = isinstance(body, dict)
+    data = (json.dumps(body) if is_json else body).encode() if body else None
+    headers = {"content-type": "application/json" if is_json else "text/calendar"}
+    if token:
+        headers["authorization"] = f"Bearer {token}"
+    request = urllib.request.Request(os.environ["URL"] + path, data, headers, method=method)
+    began = time.monotonic()
+    try:
+        reply = urllib.request.urlopen(request, timeout=60)
+    except urllib.error.HTTPError as refusal:
+        reply = refusal
+    text = reply.read().decode()
+    slowest[label] = max(slowest.get(label, 0), time.monotonic() - began)
+    assert reply.status == status, f"{label}: {reply.status} {text[:200]}"
+    return json.loads(text) if "json" in reply.headers.get("content-type", "") else text
+
+
+def day(offset):
+    return FIRST_DAY + datetime.timedelta(days=offset)
+
+
+def event(uid, check_in, check_out, summary="Reserved"):
+    dates = f"DTSTART:{day(check_in):%Y%m%d}\nDTEND:{day(check_out):%Y%m%d}"
+    return f"BEGIN:VEVENT\nUID:{uid}\nSUMMARY:{summary}\n{dates}\nEND:VEVENT\n"
+
+
+def upload(label, site, events, status=200):
+    taken_at = datetime.datetime.now(datetime.timezone.utc).strftime("%Y-%m-%dT%H:%M:%S.%fZ")
+    path = f"/properties/loft/feeds/site-{site}/snapshots?taken_at={taken_at}"
+    calendar = "BEGIN:VCALENDAR\n" + "".join(events) + "END:VCALENDAR\n"
+    return call(label, "POST", path, calendar, keys[site], status)
+
+
+def long_uid(*parts):
+    return "-".join(map(str, parts)).rjust(1024, "u")
+
+
+def spread_out(site, version):
+    """The site's reservations, none of which touches any other site's."""
+    nights = [2 * (number * SITES + site) for number in range(EVENTS)]
+    return [event(long_uid(version, night), night, night + 1, "g" * 200) for night in nights]
+
+
+def fetch(site):
+    return call("fetch", "GET", links[site], token=None).count("BEGIN:VEVENT")
+
+
+server = start()
+try:
+    call("setup", "POST", "/properties", {"name": "loft", "time_zone": "Asia/Tokyo"}, status=201)
+    keys, links = [], []
+    for site in range(SITES):
+        name = f"site-{site}"
+        keys.append(call("setup", "POST", "/sites", {"name": name}, status=201)["key"])
+        listed = call("setup", "POST", "/properties/loft/feeds", {"site": name}, status=201)
+        links.append(listed["calendar_path"])
+
+    phrases = {"phrases": [f"{number}".rjust(100, "p") for number in range(50)]}
+    call("setup", "PUT", "/sites/site-0/block-phrases", phrases, status=204)
+    past = "BEGIN:VEVENT\nSUMMARY:Ann\nDTSTART;TZID=Europe/Paris:20200101T150000\nEND:VEVENT\n"
+    count = (MAX_BODY - 100) // len(past)
+    assert upload("a full body of past events", 0, [past] * count)["changes"] == []
+    upload("a full body of nesting", 0, ["BEGIN:X\n"] * (MAX_BODY // 8 - 10), status=400)
+
+    for version, expected in [("first", EVENTS), ("renamed", 0)]:
+        for site in range(SITES):
+            assert len(upload("upload", site, spread_out(site, version))["changes"]) == expected
+
+    assert call("clashes", "GET", "/clashes")["properties"] == []
+    assert len(call("property", "GET", "/properties/loft")["holds"]) == SITES * EVENTS
+    assert len(call("changes", "GET", "/properties/loft/changes?limit=200")["changes"]) == 200
+    for night, status in [(0, 409), (1, 201)]:
+        booking = {"guest": "Dora", "check_in": f"{day(night)}", "check_out": f"{day(night + 1)}"}
+        call("booking", "POST", "/properties/loft/bookings", booking, status=status)
+
+    # A site that closes a long period has its blocks as echoes inside that one event.
+    assert fetch(0) == (SITES - 1) * EVENTS
+    everything = event("all", 0, 2 * SITES * EVENTS, "Closed")
+    upload("one event around every block", 0, [everything], status=422)
+    own_parts = [event("most", 0, 2 * (EVENTS - 10), "Closed")]
+    assert upload("one event around many blocks", 0, own_parts)["changes"]
+    assert upload("one event around many blocks", 0, own_parts)["changes"] == []
+    assert call("clashes", "GET", "/clashes")["properties"] == []
+    assert call("reviews", "GET", "/reviews")["feeds"] == []
+    echo = call("feed", "GET", "/properties/loft/feeds/site-0")["echoes"][0]
+    ruling = {key: echo[key] for key in ["uid", "check_in", "check_out"]} | {"verdict": "reservation"}
+    assert len(call("ruling", "POST", "/properties/loft/feeds/site-0/rulings", ruling)["changes"]) == 1
+    fetch(0)
+
+    overlapping = [event(long_uid(number), 0, 2 * SITES * EVENTS) for number in range(EVENTS)]
+    upload("every event on every night", 2, overlapping)
+    assert call("clashes", "GET", "/clashes")["properties"][0]["has_more"]
+
+    assert upload("an empty feed", 1, [])["outcome"] == "held"
+    server.kill()
+    server.wait()
+    server = start()
+    since = call("reviews", "GET", "/reviews")["feeds"][0]["empty_since"]
+    path = "/properties/loft/feeds/site-1/confirm-empty"
+    assert len(call("confirm", "POST", path, {"empty_since": since})["changes"]) == EVENTS
+
+    server.terminate()
+    assert server.wait(30) == 0, "the server didn't stop cleanly"
+finally:
+    server.kill()
+    for label, seconds in slowest.items():
+        print(f"{seconds:6.2f} s  {label}")
