@@ -1,7 +1,7 @@
 # Notes
 
 ## Open questions about the spec
-1. **What is an event that has no mark of ours, names no guest, and has the dates of a block that its site had fetched?** It could be our block with a new identifier, or a booking on a site that hides its guests. Nothing in the feed tells them apart. It's taken for an echo, and holds no dates. If it outlives the block, it's listed for review, and an operator can rule that it's real.
+1. **What is an event that has no mark of ours, names no guest, and covers a block that its site had fetched?** It could be our block with a new identifier, or a booking on a site that hides its guests. Nothing in the feed tells them apart. Those nights are taken for an echo, so they hold nothing and make no clash. If it outlives the block, it's listed for review, and an operator can rule that it's real.
 2. **Is a feed "empty" when only echoes and past stays are left in it?** Here it is, so that an echo can't hide that a site lost all of its own reservations. The price is that canceling a site's last reservation needs a confirmation, unless the site lists it as `STATUS:CANCELLED`.
 3. **What makes a snapshot older?** Calendars carry no time that can be trusted, so the connector has to say when it read the site. A connector that sends an old calendar with a new time can't be caught.
 4. **Should a site be sent a block for nights that it shows as closed itself, without naming a guest?** It isn't, because once that reservation was canceled, the block's echo would pass for it and keep it alive. So if a clash is settled by canceling there, the site can sell those nights until its next upload and fetch.
@@ -14,3 +14,22 @@
 5. A suddenly empty feed frees no dates until an operator confirms it.
 6. Every taken night is closed on the other sites, and no free night is.
 7. Every real double booking is listed as a clash, and an echo never is.
+
+## Other rules
+- A stay takes the nights from `check_in` up to the day before `check_out`. "Today" is the date at the property, and stays that are over are ignored, without counting as canceled.
+- A direct booking can't begin before today. It's accepted even if a feed has never been uploaded.
+- Names of properties and sites are 1 to 64 lower-case letters, digits and hyphens. Neither they nor their feeds can be removed, and a time zone can't be changed.
+- `taken_at` may be at most 5 minutes ahead. A different calendar with the newest snapshot's `taken_at` gets 409.
+- A calendar that's cut off, or has a recurring or unreadable event, is refused whole, with the line's number.
+- Times of day become dates at the property. An event from midnight to midnight, or in an unknown zone, keeps its dates as written. One within a single day takes that night.
+- An entry names a guest unless its summary is blank, or has one of its site's phrases, or "block", "blocked", "busy", "closed", "not available" or "unavailable", as whole words.
+- An entry that names no guest and isn't an echo holds its nights like any reservation, so an owner's block on two sites is a clash. On one site, two entries only clash if both name a guest.
+- A reservation is followed by its UID, or else by its summary together with a night that it keeps.
+- A block explains one copy of each of its nights. Once withdrawn, it stops explaining any when a later snapshot no longer shows it.
+- A copy is only known by its UID if that has an "@" or at least 16 bytes. Whichever site reported it first has the original. A feed remembers its last 1,000 canceled or moved stays for this.
+- A suddenly empty feed needs no confirmation if a later snapshot has a reservation again. That one is applied as usual, even if it has lost all the others.
+- A ruling lasts while the site lists the entry with those dates. There's none on a marked copy, or on a feed that's suddenly empty.
+- Blocks that touch are exported as one, with no names.
+- A property has at most 20 feeds. A snapshot has at most 4 MiB, 1,000 upcoming events, 1,000 reservations once its echoes are taken out, and UIDs of 1,024 bytes. A site has at most 50 phrases of 100 bytes.
+- A guest's name has at most 200 bytes, and a longer summary is cut to that.
+- A property lists its first 1,000 clashes, with `has_more`, and keeps its latest 10,000 changes.
