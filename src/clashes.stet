@@ -22,6 +22,7 @@ spec fn is_double_booking(a: Hold, b: Hold) -> Bool {
 // Returns at most `limit` clashes, in the order that their first stays begin.
 fn clashes_among(holds: [Hold], limit: Size) -> List<Clash> {
   claim are_real(result, holds)
+  claim if are_distinct(holds) { result.all(clash => clash.first != clash.second) }
   claim if result.size < limit {
     every a in holds {
       every b in holds {
@@ -41,6 +42,7 @@ fn sweep(by_date: [Hold], limit: Size) -> List<Clash> {
   }
 
   claim are_real(result, by_date)
+  claim if are_distinct(by_date) { result.all(clash => clash.first != clash.second) }
   claim if result.size < limit {
     every i in 0..by_date.size { lists_clashes_of(result, by_date, i, by_date.size) }
   }
@@ -48,10 +50,12 @@ fn sweep(by_date: [Hold], limit: Size) -> List<Clash> {
   var clashes = List<Clash>()
   for at, first in by_date {
     invariant are_real(clashes, by_date)
+    invariant if are_distinct(by_date) { clashes.all(clash => clash.first != clash.second) }
     invariant every i in 0..at { lists_clashes_of(clashes, by_date, i, by_date.size) }
 
     for later in at + 1..by_date.size {
       invariant are_real(clashes, by_date)
+      invariant if are_distinct(by_date) { clashes.all(clash => clash.first != clash.second) }
       invariant every i in 0..at { lists_clashes_of(clashes, by_date, i, by_date.size) }
       invariant lists_clashes_of(clashes, by_date, at, later)
 
@@ -64,6 +68,12 @@ fn sweep(by_date: [Hold], limit: Size) -> List<Clash> {
   }
 
   clashes
+}
+
+spec fn are_distinct(holds: [Hold]) -> Bool {
+  every i in 0..holds.size {
+    every j in 0..i { holds[i] != holds[j] }
+  }
 }
 
 spec fn are_real(clashes: [Clash], holds: [Hold]) -> Bool {

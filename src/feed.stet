@@ -188,6 +188,8 @@ pub fn Feed.originals(self) -> List<Entry> { @entries() + @former }
 fn Feed.entries(self) -> List<Entry> { @reservations.map(reservation => reservation.entry) }
 
 fn Feed.background(self, taken_at: Moment, elsewhere: [Entry]) -> Background {
+  claim result.echoes == @echoes and result.elsewhere == elsewhere
+
   // The site can only have copied the blocks that it had been sent by then.
   claim every block in result.blocks {
     any delivery in @deliveries { delivery.block == block and delivery.sent_at - taken_at < 1s }
