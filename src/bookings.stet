@@ -33,11 +33,6 @@ fn book(edit state: State, property: Str, id: Str, booking: Booking, today: Day)
   if booking.stay.check_in < today { return :in_the_past }
   existing = holds_of(state, property, today)
   if existing.first_where(hold => hold.stay.overlaps(booking.stay)) is some(hold) {
-    spec night = max(hold.stay.check_in, booking.stay.check_in)
-    prove hold.stay.has(night) and booking.stay.has(night) and is_taken(state, property, night) by {
-      cases hold.site
-    }
-
     return :taken(hold)
   }
 

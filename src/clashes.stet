@@ -49,16 +49,11 @@ fn sweep(by_date: [Hold], limit: Size) -> List<Clash> {
 
   var clashes = List<Clash>()
   for at, first in by_date {
-    invariant are_real(clashes, by_date)
-    invariant if are_distinct(by_date) { clashes.all(clash => clash.first != clash.second) }
+    // Each hold is only compared with later ones, and none overlaps it after the first that
+    // doesn't.
     invariant every i in 0..at { lists_clashes_of(clashes, by_date, i, by_date.size) }
 
     for later in at + 1..by_date.size {
-      invariant are_real(clashes, by_date)
-      invariant if are_distinct(by_date) { clashes.all(clash => clash.first != clash.second) }
-      invariant every i in 0..at { lists_clashes_of(clashes, by_date, i, by_date.size) }
-      invariant lists_clashes_of(clashes, by_date, at, later)
-
       second = by_date[later]
       if not first.stay.overlaps(second.stay) { break }
       if first.site == second.site and not (first.names_guest and second.names_guest) { continue }

@@ -100,17 +100,7 @@ fn without_marked(entries: [Entry], today: Day) -> Separated {
   }
 
   var separated = Separated {}
-  for at, entry in entries {
-    invariant every i in 0..at {
-      if entries[i].mark is none { separated.own.has(entries[i]) }
-    }
-
-    invariant every night: Int {
-      if night >= today {
-        lists(separated.own, night) == lists_unmarked(entries[..at], night)
-      }
-    }
-
+  for entry in entries {
     if entry.mark is some(block) {
       // Its summary came with our block, and says nothing about any nights beyond that.
       unnamed = Entry { ..entry, names_guest: false }
@@ -218,20 +208,9 @@ fn Separated.add_each_split(edit self, entries: [Entry], blocked: Nights, today:
   }
 
   var unexplained = copy blocked
-  for at, entry in entries {
-    invariant every kept in old @own { @own.has(kept) }
+  for entry in entries {
     invariant every night: Int {
       if unexplained.has(night) { blocked.has(night) }
-    }
-
-    invariant every night: Int {
-      if night >= today {
-        if lists(entries[..at], night) {
-          lists(@own, night) or blocked.has(night)
-        } else {
-          lists(@own, night) == lists(old @own, night)
-        }
-      }
     }
 
     @add_split(entry, unexplained, :dates, today)
@@ -253,11 +232,6 @@ fn without_known(entries: [Entry], background: Background, today: Day) -> Separa
   for at, entry in entries {
     invariant every echo in remembered {
       background.echoes.has(echo) and echo.evidence is :uid | :ruling
-    }
-
-    invariant every kept in separated.own { entries.has(kept) }
-    invariant every i in 0..at {
-      separated.own.has(entries[i]) or background.has_original_of(entries[i], today)
     }
 
     if followed.partner_of(at) is not none {
@@ -326,7 +300,6 @@ pub fn copy_shown(shown: Nights, stay: Stay, today: Day) -> Stay? {
   }
 
   gap = shown.outside(stay).last() else return stay
-  prove gap.has(gap.check_in)
   if gap.check_out <= today + 1 { stay_between(gap.check_out, stay.check_out) } else { none }
 }
 

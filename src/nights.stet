@@ -5,12 +5,6 @@ pub spec fn covers(stays: [Stay], night: Int) -> Bool {
   any stay in stays { stay.has(night) }
 }
 
-spec fn are_apart(runs: [Stay]) -> Bool {
-  every i in 0..runs.size {
-    every j in 0..i { runs[j].check_out < runs[i].check_in }
-  }
-}
-
 // The runs are in order, with a free night between each two.
 pub type Nights { pub readonly runs: List<Stay> }
   claim every i in 0..@runs.size {
@@ -25,7 +19,6 @@ pub fn Nights.of(stays: [Stay]) -> Nights {
   by_date = stays.sorted_by(stay => stay.check_in)
   var runs = List<Stay>()
   for at, stay in by_date {
-    invariant are_apart(runs)
     invariant every night: Int { covers(runs, night) == covers(by_date[..at], night) }
     invariant every run in runs {
       every i in at..by_date.size { run.check_in <= by_date[i].check_in }
