@@ -93,3 +93,21 @@ pub fn Listing.fetch_blocks(self) -> List<(Int, Int)> {
     block => (Int(date_of(block.stay.check_in).day), Int(date_of(block.stay.check_out).day))
   )
 }
+
+pub fn count_clashes() -> Int {
+  found = operator().get("/clashes")
+  if found.int_at("properties.size") == 0 { 0 } else { found.int_at("properties.0.clashes.size") }
+}
+
+pub fn count_reviews() -> Int { operator().get("/reviews").int_at("feeds.size") }
+
+// Describes each item of a list in a reply by two of its fields.
+pub fn list_at(reply: Reply, list: Str, first: Str, second: Str) -> List<Text> {
+  List.filled_by(Size(reply.int_at("{list}.size")), at => {
+    "{reply.text_at("{list}.{at}.{first}")} {reply.text_at("{list}.{at}.{second}")}"
+  })
+}
+
+pub fn changes_in(reply: Reply) -> List<Text> {
+  list_at(reply, "changes", "reservation.summary", "kind")
+}
