@@ -78,6 +78,15 @@ pub fn Feed.apply(edit self, snapshot: Snapshot, elsewhere: [Entry]) -> Receipt 
     }
   }
 
+  // While a feed awaits confirmation, a reservation whose site says nothing of it isn't dropped.
+  claim if old @empty_since is not none {
+    every reservation in old @reservations {
+      (any kept in @reservations { kept.number == reservation.number })
+        or reservation.entry.stay.check_out <= snapshot.today
+        or snapshot.canceled_uids.has(reservation.entry.uid)
+    }
+  }
+
   // The feed holds no night that the site doesn't list, or only lists in a marked copy. It holds
   // every other, unless the site could have copied that from somewhere.
   claim if result.outcome is :applied {

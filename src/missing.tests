@@ -1,5 +1,12 @@
 // What becomes of the reservations that a feed had when it went suddenly empty.
 import server/scenarios
+import ./feed { Feed }
+import ./holds { holds_of }
+import ./samples { guest, snapshot }
+import ./snapshots { Entry, Snapshot }
+import ./state { State }
+import ./stays { Day }
+import ./uploads
 import ./scenes {
   book_loft, changes_in, count_clashes, count_reviews, event, Listing, operator, with_two_sites,
 }
@@ -64,4 +71,75 @@ test "a missing reservation clashes with other channels, but not with its own si
     _ = bay.upload([event("gus", 10, 11, "Gus")])
     expect count_clashes() == 1
   })
+}
+
+// What a snapshot says about one guest.
+type Mention = left_out | canceled | early | late
+type Step = upload([Mention; 3]) | upload_empty | confirm | next_day
+
+// The rules for missing reservations, for guests whose UIDs never change.
+data Model { listed: List<Entry> = [], missing: List<Entry> = [], empty_since: Moment? = none }
+
+fn Model.upload(edit self, taken: Snapshot) {
+  @listed.retain(entry => is_unaccounted_for(entry, taken))
+  @missing.retain(entry => is_unaccounted_for(entry, taken))
+  if taken.entries.is_empty() and not @listed.is_empty() {
+    @missing.extend(@listed)
+    @empty_since = taken.taken_at
+  }
+
+  @listed = taken.entries
+  if @missing.is_empty() { @empty_since = none }
+}
+
+fn is_unaccounted_for(entry: Entry, taken: Snapshot) -> Bool {
+  entry.stay.check_out > taken.today
+    and not taken.canceled_uids.has(entry.uid)
+    and not taken.entries.any(listed => listed.uid == entry.uid)
+}
+
+fn snapshot_with(mentions: [Mention], today: Day, now: Moment) -> Snapshot {
+  var taken = snapshot([], today, now)
+  for number, mention in mentions {
+    name = "{number}"
+    match mention {
+      :left_out => {}
+      :canceled => { taken.canceled_uids.add(name) }
+      :early => taken.entries.push(guest(name, today, today + 1 + number, name))
+      :late => taken.entries.push(guest(name, today + 5, today + 6 + number, name))
+    }
+  }
+
+  taken
+}
+
+test "a feed holds just the guests that it lists, and those that are missing" (steps: List<Step>) {
+  var state = State {}, model = Model {}, today: Day = 0, now = Moment.epoch()
+  state.feeds.insert(("loft", "air"), Feed())
+  for step in steps {
+    now += 1s
+    match step {
+      :upload(_) | :upload_empty => {
+        taken = if step is :upload(mentions) {
+          snapshot_with(mentions, today, now)
+        } else {
+          snapshot([], today, now)
+        }
+
+        model.upload(taken)
+        outcome = uploads.apply_snapshot(edit state, "loft", "air", taken, now).outcome
+        expect outcome == if model.missing.is_empty() { :applied } else { :held }
+      }
+      :confirm => if model.empty_since is some(since) {
+        _ = state.feeds.update(("loft", "air"), feed => { _ = feed.confirm_empty(since, today) })
+        model = Model { listed: model.listed }
+      }
+      :next_day => today += 1
+    }
+
+    upcoming = (model.listed + model.missing).filter(entry => entry.stay.check_out > today)
+    expect holds_of(state, "loft", today).map(hold => "{hold.summary} {hold.stay}").sorted()
+      == upcoming.map(entry => "{entry.summary} {entry.stay}").sorted()
+    expect state.feeds.get(("loft", "air"))?.empty_since == model.empty_since
+  }
 }
