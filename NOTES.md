@@ -11,9 +11,10 @@
 2. Uploading the same snapshot twice changes nothing.
 3. An older snapshot never overrides a newer one.
 4. An echo never keeps a canceled reservation alive.
-5. A suddenly empty feed frees no dates until an operator confirms it.
+5. A reservation that vanished when its feed went empty keeps its nights until the site accounts for it or an operator confirms.
 6. Every taken night is closed on the other sites, and no free night is.
 7. Every real double booking is listed as a clash, and an echo never is.
+8. A guest whom a site lists holds their nights, even while its feed awaits confirmation.
 
 ## Other rules
 - A stay takes the nights from `check_in` up to the day before `check_out`. "Today" is the date at the property, and stays that are over are ignored, without counting as canceled.
@@ -27,9 +28,9 @@
 - A reservation is followed by its UID, or else by its summary together with a night that it keeps.
 - A block explains one copy of each of its nights. Once withdrawn, it stops explaining any when a later snapshot no longer shows it.
 - A copy is only known by its UID if that has an "@" or at least 16 bytes. Whichever site reported it first has the original. A feed remembers its last 1,000 canceled or moved stays for this.
-- A suddenly empty feed needs no confirmation if a later snapshot has a reservation again. That one is applied as usual, even if it has lost all the others.
-- A ruling lasts while the site lists the entry with those dates. There's none on a marked copy, or on a feed that's suddenly empty.
+- If a missing reservation names no guest, its site may be sent a block for its nights. An unnamed entry that covers that block only brings it back if it has its UID.
+- A ruling lasts while the site lists the entry with those dates. There's none on a marked copy, or on a feed with a missing reservation.
 - Blocks that touch are exported as one, with no names.
-- A property has at most 20 feeds. A snapshot has at most 4 MiB, 1,000 upcoming events, 1,000 reservations once its echoes are taken out, and UIDs of 1,024 bytes. A site has at most 50 phrases of 100 bytes.
+- A property has at most 20 feeds. A snapshot has at most 4 MiB, 1,000 upcoming events, 1,000 reservations once its echoes are taken out, and UIDs of 1,024 bytes. Missing reservations don't count toward that. A site has at most 50 phrases of 100 bytes.
 - A guest's name has at most 200 bytes, and a longer summary is cut to that.
 - A property lists its first 1,000 clashes, with `has_more`, and keeps its latest 10,000 changes.

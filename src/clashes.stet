@@ -13,10 +13,12 @@ pub fn add_routes(edit router: http.Router<Text>) { router.read("GET /clashes", 
 
 data Clash { first: Hold, second: Hold }
 
-// A site may show a block over its own guest's nights, which isn't a second booking.
+// A site may show a block over its own guest's nights, which isn't a second booking. And it may
+// have resold a missing reservation's.
 spec fn is_double_booking(a: Hold, b: Hold) -> Bool {
   (any night: Int { a.stay.has(night) and b.stay.has(night) })
-    and (a.site != b.site or (a.names_guest and b.names_guest))
+    and (a.site != b.site
+      or (a.names_guest and b.names_guest and not a.is_missing and not b.is_missing))
 }
 
 // Returns at most `limit` clashes, in the order that their first stays begin.
@@ -56,7 +58,10 @@ fn sweep(by_date: [Hold], limit: Size) -> List<Clash> {
     for later in at + 1..by_date.size {
       second = by_date[later]
       if not first.stay.overlaps(second.stay) { break }
-      if first.site == second.site and not (first.names_guest and second.names_guest) { continue }
+      if first.site == second.site and not (is_listed_guest(first) and is_listed_guest(second)) {
+        continue
+      }
+
       if clashes.size == limit { return clashes }
       clashes.push(Clash { first, second })
     }
@@ -64,6 +69,8 @@ fn sweep(by_date: [Hold], limit: Size) -> List<Clash> {
 
   clashes
 }
+
+fn is_listed_guest(hold: Hold) -> Bool { hold.names_guest and not hold.is_missing }
 
 spec fn are_distinct(holds: [Hold]) -> Bool {
   every i in 0..holds.size {

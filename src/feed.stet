@@ -7,7 +7,7 @@ import ./echoes {
 import ./nights { covers }
 import ./snapshots { Entry, Snapshot }
 import ./stays { Day, Stay }
-import ./tracking { Change, Reservation, track }
+import ./tracking { Change, is_followed, Reservation, track }
 
 const max_former_kept = 1000
 
@@ -16,12 +16,14 @@ pub type Feed {
   pub readonly taken_at: Moment? = none,
   digest: Text = "",
 
-  // Only reservations hold nights.
-  pub readonly reservations: List<Reservation> = [],
+  // Only reservations hold nights. They're `listed` in the newest snapshot, or else `missing`: they
+  // vanished when the feed went suddenly empty, and nobody has accounted for them since.
+  pub readonly listed: List<Reservation> = [],
+  pub readonly missing: List<Reservation> = [],
   pub readonly echoes: List<Echo> = [],
   last_number: Int = 0,
 
-  // When the site stopped listing any reservation, while that waits for an operator to confirm it.
+  // When reservations last went missing, for as long as any is.
   pub readonly empty_since: Moment? = none,
 
   deliveries: List<Delivery> = [],
@@ -30,24 +32,64 @@ pub type Feed {
   former: List<Entry> = [],
 }
 
-pub Feed is store.Row
 pub Feed is Equal
+
+pub Feed is store.Row {
+  version = 2
+  fn upgrade(take old: FeedV1) -> Feed {
+    is_held = old.empty_since is not none
+    Feed {
+      taken_at: old.taken_at,
+      digest: old.digest,
+      listed: if is_held { [] } else { old.reservations },
+      missing: if is_held { old.reservations } else { [] },
+      echoes: old.echoes,
+      last_number: old.last_number,
+      empty_since: old.empty_since,
+      deliveries: old.deliveries,
+      former: old.former,
+    }
+  }
+}
+
+// A feed as it was saved when its reservations were either all listed or all missing.
+data FeedV1 {
+  taken_at: Moment? = none,
+  digest: Text = "",
+  reservations: List<Reservation> = [],
+  echoes: List<Echo> = [],
+  last_number: Int = 0,
+  empty_since: Moment? = none,
+  deliveries: List<Delivery> = [],
+  former: List<Entry> = [],
+}
+
+pub FeedV1 is store.Row
 
 pub fn Feed.new() -> Feed { Feed {} }
 
 pub spec fn Feed.holds(self, night: Int) -> Bool {
-  any reservation in @reservations { reservation.entry.stay.has(night) }
+  @lists(night) or any reservation in @missing { reservation.entry.stay.has(night) }
+}
+
+spec fn Feed.lists(self, night: Int) -> Bool {
+  any reservation in @listed { reservation.entry.stay.has(night) }
 }
 
 // Whether the site itself shows the night as taken, without naming a guest.
 pub spec fn Feed.closes_unnamed(self, night: Int) -> Bool {
-  @empty_since is none and any reservation in @reservations {
+  any reservation in @listed {
     reservation.entry.stay.has(night) and not reservation.entry.names_guest
   }
 }
 
-// A snapshot is `held` if it's suddenly empty, and `conflicting` if another one was taken at the
-// same time.
+spec fn is_over_or_canceled(reservation: Reservation, snapshot: Snapshot) -> Bool {
+  reservation.entry.stay.check_out <= snapshot.today
+    or snapshot.canceled_uids.has(reservation.entry.uid)
+}
+
+// A snapshot is `held` if any reservation is missing after it, and `conflicting` if another one was
+// taken at the same time.
 pub type Outcome = applied | held | repeated | stale | conflicting
 
 pub data Receipt { outcome: Outcome, changes: List<Change> = [] }
@@ -61,41 +103,41 @@ pub fn Feed.apply(edit self, snapshot: Snapshot, elsewhere: [Entry]) -> Receipt 
     @taken_at == some(snapshot.taken_at) and result.outcome is :applied | :held
   }
 
-  // An empty snapshot only drops reservations that are over, or that it lists as canceled.
-  claim if snapshot.entries.is_empty() {
-    every reservation in old @reservations {
-      @reservations.has(reservation)
-        or reservation.entry.stay.check_out <= snapshot.today
-        or snapshot.canceled_uids.has(reservation.entry.uid)
+  // An empty snapshot only drops reservations that are over, or that it lists as canceled. The same
+  // goes for any other that leaves the feed with none listed.
+  claim if snapshot.entries.is_empty() or @listed.is_empty() {
+    every reservation in old @listed {
+      @listed.has(reservation)
+        or @missing.has(reservation)
+        or is_over_or_canceled(reservation, snapshot)
     }
   }
 
-  // Nor can any other snapshot leave the feed with no reservations.
-  claim if @reservations.is_empty() {
-    every reservation in old @reservations {
-      reservation.entry.stay.check_out <= snapshot.today
-        or snapshot.canceled_uids.has(reservation.entry.uid)
+  // No snapshot drops a missing reservation that it says nothing of.
+  claim every reservation in old @missing {
+    @missing.has(reservation)
+      or is_followed(reservation, @listed)
+      or is_over_or_canceled(reservation, snapshot)
+  }
+
+  // Reservations only go missing when none is listed, and then no earlier confirmation counts.
+  claim if result.outcome is :applied | :held {
+    (result.outcome is :held) == (not @missing.is_empty()) and every reservation in @missing {
+      not is_over_or_canceled(reservation, snapshot)
+        and ((old @missing).has(reservation)
+          or (@listed.is_empty() and @empty_since == some(snapshot.taken_at)))
     }
   }
 
-  // While a feed awaits confirmation, a reservation whose site says nothing of it isn't dropped.
-  claim if old @empty_since is not none {
-    every reservation in old @reservations {
-      (any kept in @reservations { kept.number == reservation.number })
-        or reservation.entry.stay.check_out <= snapshot.today
-        or snapshot.canceled_uids.has(reservation.entry.uid)
-    }
-  }
-
-  // The feed holds no night that the site doesn't list, or only lists in a marked copy. It holds
-  // every other, unless the site could have copied that from somewhere.
-  claim if result.outcome is :applied {
+  // Apart from what's missing, the feed holds no night that the site doesn't list, or only lists in
+  // a marked copy. It holds every other, unless the site could have copied that from somewhere.
+  claim if result.outcome is :applied | :held {
     every night: Int {
       if night >= snapshot.today {
         if lists_unmarked(snapshot.entries, night) {
-          @holds(night) or (old self).background(snapshot.taken_at, elsewhere).explains(night)
+          @lists(night) or (old self).background(snapshot, elsewhere).explains(night)
         } else {
-          not @holds(night)
+          not @lists(night)
         }
       }
     }
@@ -106,8 +148,8 @@ pub fn Feed.apply(edit self, snapshot: Snapshot, elsewhere: [Entry]) -> Receipt 
     every entry in snapshot.entries {
       if entry.names_guest
           and entry.mark is none
-          and not (old self).background(snapshot.taken_at, elsewhere).knows_uid(entry.uid) {
-        any reservation in @reservations { reservation.entry == entry }
+          and not (old self).background(snapshot, elsewhere).knows_uid(entry.uid) {
+        any reservation in @listed { reservation.entry == entry }
       }
     }
   }
@@ -121,32 +163,37 @@ pub fn Feed.apply(edit self, snapshot: Snapshot, elsewhere: [Entry]) -> Receipt 
   @digest = snapshot.digest
 
   @forget_ended(snapshot.today)
-  separated = separate(snapshot, @background(snapshot.taken_at, elsewhere))
+  separated = separate(snapshot, @background(snapshot, elsewhere))
   @echoes = separated.echoes
   @forget_withdrawn(snapshot)
 
   // Echoes don't count, or they'd hide that the site has lost all of its own reservations.
-  if separated.own.is_empty()
-      and not @reservations.all(reservation => snapshot.canceled_uids.has(reservation.entry.uid)) {
-    @empty_since = @empty_since else snapshot.taken_at
-    return Receipt { outcome: :held }
-  }
+  if separated.own.is_empty() { @go_empty(snapshot) }
 
-  Receipt { outcome: :applied, changes: @follow(separated.own, snapshot.today) }
+  changes = @follow(separated.own, snapshot.today)
+    + @cancel_missing(reservation => snapshot.canceled_uids.has(reservation.entry.uid))
+  @remember_vacated(changes)
+  Receipt { outcome: if @missing.is_empty() { :applied } else { :held }, changes }
 }
 
-// Cancels the reservations of a feed that's suddenly empty. Returns none, and changes nothing,
-// unless the feed has been empty ever since `since`, which is what the operator was shown.
+// Cancels the missing reservations. Returns none, and changes nothing, unless `since`, which is
+// what the operator was shown, is when any last went missing.
 pub fn Feed.confirm_empty(edit self, since: Moment, today: Day) -> List<Change>? {
   claim if old @empty_since == some(since) {
-    result is not none and @reservations.is_empty() and @empty_since is none
+    result is not none and @missing.is_empty() and @empty_since is none
   } else {
     result is none and identical(self, old self)
   }
 
+  claim every reservation in old @listed {
+    @listed.has(reservation) or reservation.entry.stay.check_out <= today
+  }
+
   if @empty_since != some(since) { return none }
   @forget_ended(today)
-  @follow([], today)
+  changes = @cancel_missing(_ => true)
+  @remember_vacated(changes)
+  changes
 }
 
 pub type Verdict = echo | reservation
@@ -154,10 +201,9 @@ pub type RulingError = no_such_entry | has_mark | feed_is_empty
 
 // Settles what an entry is, for as long as the site goes on listing it.
 pub fn Feed.rule(edit self, uid: Str, stay: Stay, verdict: Verdict, today: Day) -> List<Change> {
-  // Its reservations aren't listed any more, and only `confirm_empty` may cancel them.
   if @empty_since is not none { fail RulingError.feed_is_empty }
 
-  var own = @entries()
+  var own = entries_of(@listed)
   as_reservation = own.find_where(entry => entry.uid == uid and entry.stay == stay)
   as_echo = @echoes.find_where(echo => echo.entry.uid == uid and echo.entry.stay == stay)
   match (verdict, as_reservation, as_echo) {
@@ -169,7 +215,7 @@ pub fn Feed.rule(edit self, uid: Str, stay: Stay, verdict: Verdict, today: Day) 
     (:reservation, _, some(at)) => own.push(@echoes.remove(at).entry)
   }
 
-  @set_reservations(own, today)
+  @follow(own, today)
 }
 
 // Returns the stays that the site itself shows as closed, without naming a guest. It's sent no
@@ -178,8 +224,7 @@ pub fn Feed.rule(edit self, uid: Str, stay: Stay, verdict: Verdict, today: Day) 
 pub fn Feed.unnamed_stays(self) -> List<Stay> {
   claim every night: Int { covers(result, night) == @closes_unnamed(night) }
 
-  if @empty_since is not none { return [] }
-  unnamed = @reservations.filter(reservation => not reservation.entry.names_guest)
+  unnamed = @listed.filter(reservation => not reservation.entry.names_guest)
   unnamed.map(reservation => reservation.entry.stay)
 }
 
@@ -192,23 +237,31 @@ pub fn Feed.record_fetch(edit self, blocks: [Stay], now: Moment, today: Day) -> 
 }
 
 // Returns what other sites may have copied from this one.
-pub fn Feed.originals(self) -> List<Entry> { @entries() + @former }
+pub fn Feed.originals(self) -> List<Entry> { entries_of(@listed) + entries_of(@missing) + @former }
 
-fn Feed.entries(self) -> List<Entry> { @reservations.map(reservation => reservation.entry) }
+fn entries_of(reservations: [Reservation]) -> List<Entry> {
+  reservations.map(reservation => reservation.entry)
+}
 
-fn Feed.background(self, taken_at: Moment, elsewhere: [Entry]) -> Background {
+fn Feed.background(self, snapshot: Snapshot, elsewhere: [Entry]) -> Background {
   claim result.echoes == @echoes and result.elsewhere == elsewhere
 
   // The site can only have copied the blocks that it had been sent by then.
   claim every block in result.blocks {
-    any delivery in @deliveries { delivery.block == block and delivery.sent_at - taken_at < 1s }
+    any delivery in @deliveries {
+      delivery.block == block and delivery.sent_at - snapshot.taken_at < 1s
+    }
   }
 
+  // The site may be sent a block for a missing reservation's nights, so an entry that has only
+  // those nights in common with it could be that block's echo.
+  uids = snapshot.uids()
+  relisted = @missing.filter(reservation => uids.has(reservation.entry.uid))
   Background {
-    reservations: @entries(),
+    reservations: entries_of(@listed) + entries_of(relisted),
     echoes: @echoes,
     blocks: @deliveries
-      .filter(delivery => delivery.was_sent_by(taken_at))
+      .filter(delivery => delivery.was_sent_by(snapshot.taken_at))
       .map(delivery => delivery.block),
     elsewhere: copy elsewhere,
   }
@@ -228,25 +281,36 @@ fn Feed.forget_withdrawn(edit self, snapshot: Snapshot) {
 
 // A stay that's over has ended, and wasn't canceled.
 fn Feed.forget_ended(edit self, today: Day) {
-  @reservations.retain(reservation => not reservation.entry.stay.is_over(today))
+  @listed.retain(reservation => not reservation.entry.stay.is_over(today))
+  @missing.retain(reservation => not reservation.entry.stay.is_over(today))
   @former.retain(entry => not entry.stay.is_over(today))
 }
 
-// Makes the reservations match the site's own entries.
-fn Feed.follow(edit self, listed: [Entry], today: Day) -> List<Change> {
-  claim @reservations.size == listed.size and @empty_since is none and @taken_at == old @taken_at
-  claim every at in 0..listed.size { @reservations[at].entry == listed[at] }
+fn Feed.go_empty(edit self, snapshot: Snapshot) {
+  if not @listed.all(reservation => snapshot.canceled_uids.has(reservation.entry.uid)) {
+    @empty_since = snapshot.taken_at
+  }
 
-  changes = @set_reservations(listed, today)
-  @empty_since = none
-  @former.append(changes.filter_map(change => change.vacated()))
-  @former = copy @former.last_items(max_former_kept)
-  changes
+  @missing.append(replace(edit @listed, []))
 }
 
-fn Feed.set_reservations(edit self, entries: [Entry], today: Day) -> List<Change> {
-  tracked = track(@reservations, entries, today, @last_number)
-  @reservations = tracked.reservations
+// Makes the listed reservations match the site's own entries.
+fn Feed.follow(edit self, own: [Entry], today: Day) -> List<Change> {
+  tracked = track(@listed, own, today, @last_number, @missing)
+  @listed = tracked.reservations
+  @missing = tracked.missing
   @last_number = tracked.last_number
   tracked.changes
+}
+
+fn Feed.cancel_missing(edit self, is_canceled: fn(Reservation) -> Bool) -> List<Change> {
+  canceled = @missing.filter(is_canceled)
+  @missing.retain(reservation => not is_canceled(reservation))
+  if @missing.is_empty() { @empty_since = none }
+  canceled.map(reservation => Change { kind: :canceled, reservation })
+}
+
+fn Feed.remember_vacated(edit self, changes: [Change]) {
+  @former.append(changes.filter_map(change => change.vacated()))
+  @former = copy @former.last_items(max_former_kept)
 }

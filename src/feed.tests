@@ -1,4 +1,5 @@
 import server/scenarios { anonymous, move_clock, power_loss, start }
+import ./samples { guest }
 import ./scenes { book_loft, event, later, Listing, operator, with_two_sites }
 
 with scenarios
@@ -110,4 +111,14 @@ test "in a late snapshot, the echo of a stay that has since ended doesn't hide t
     _ = air.fetch_blocks()
     expect air.upload([event("x", 1, 2, "Closed")], taken_at).text_at("outcome") == "held"
   })
+}
+
+test "in data from before reservations could be missing, all of a held feed's are" {
+  reservations: List<Reservation> = [Reservation { number: 1, entry: guest("a", 10, 15) }]
+  held = Feed.upgrade(FeedV1 { reservations, empty_since: Moment.epoch() })
+  expect held.missing == reservations and held.listed.is_empty()
+  expect held.empty_since == Moment.epoch()
+
+  usual = Feed.upgrade(FeedV1 { reservations })
+  expect usual.listed == reservations and usual.missing.is_empty()
 }

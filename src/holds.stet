@@ -5,13 +5,20 @@ import ./stays { Day, Stay }
 import ./tracking { Reservation }
 
 // `site` is none for a direct booking.
-pub data Hold { site: Text?, id: Text, summary: Text, names_guest: Bool, stay: Stay }
+pub data Hold {
+  site: Text?,
+  id: Text,
+  summary: Text,
+  names_guest: Bool,
+  stay: Stay,
+  is_missing: Bool = false,
+}
 
 pub fn of_booking(id: Str, booking: Booking) -> Hold {
   Hold { site: none, id, summary: booking.guest, names_guest: true, stay: booking.stay }
 }
 
-fn of_reservation(site: Str, reservation: Reservation) -> Hold {
+fn of_reservation(site: Str, reservation: Reservation, is_missing: Bool) -> Hold {
   entry = reservation.entry
   Hold {
     site,
@@ -19,6 +26,7 @@ fn of_reservation(site: Str, reservation: Reservation) -> Hold {
     summary: entry.summary,
     names_guest: entry.names_guest,
     stay: entry.stay,
+    is_missing,
   }
 }
 
@@ -131,6 +139,7 @@ fn feed_holds(site: Str, feed: Feed, today: Day) -> List<Hold> {
     if night >= today { holds_for(result, site, night) == feed.holds(night) }
   }
 
-  upcoming = feed.reservations.filter(reservation => not reservation.entry.stay.is_over(today))
-  upcoming.map(reservation => of_reservation(site, reservation))
+  listed = feed.listed.map(reservation => of_reservation(site, reservation, is_missing: false))
+  missing = feed.missing.map(reservation => of_reservation(site, reservation, is_missing: true))
+  (listed + missing).filter(hold => not hold.stay.is_over(today))
 }

@@ -73,6 +73,42 @@ test "a missing reservation clashes with other channels, but not with its own si
   })
 }
 
+test "a missing reservation may come back moved or renamed" with scenarios {
+  with_two_missing((air, bay, _) => {
+    reply = air.upload([event("ann", 6, 8, "Ann"), event("bob-2", 10, 14, "Bob")])
+    expect reply.text_at("outcome") == "applied" and changes_in(reply) == ["Ann moved"]
+    expect bay.fetch_blocks() == [(6, 8), (10, 14)]
+  })
+}
+
+test "a guest who came after the feed went empty is canceled as usual" with scenarios {
+  with_two_missing((air, _, since) => {
+    _ = air.upload([cy()])
+    expect changes_in(air.upload([ann()])) == ["Cy canceled"]
+    expect air.show().text_at("empty_since") == since
+  })
+}
+
+test "a block's echo doesn't pass for a missing reservation" with scenarios {
+  with_two_sites((air, bay) => {
+    _ = air.upload([event("x", 10, 14, "Closed")])
+    _ = bay.upload([bob()])
+    _ = air.upload([])
+    expect air.fetch_blocks() == [(10, 14)]
+    reply = air.upload([event("echo", 10, 14, "Closed")])
+    expect reply.text_at("outcome") == "held" and changes_in(reply).is_empty()
+    expect air.upload([event("x", 10, 14, "Closed")]).text_at("outcome") == "applied"
+  })
+}
+
+test "a held feed's site gets no block that could pass for one that it lists" with scenarios {
+  with_two_missing((air, bay, _) => {
+    _ = bay.upload([cy()])
+    _ = air.upload([event("x", 21, 23, "Closed")])
+    expect air.fetch_blocks() == [(20, 21)]
+  })
+}
+
 // What a snapshot says about one guest.
 type Mention = left_out | canceled | early | late
 type Step = upload([Mention; 3]) | upload_empty | confirm | next_day

@@ -1,6 +1,6 @@
 import tasks
 import server/scenarios { move_clock, Reply }
-import ./scenes { book_loft, event, later, Listing, march, operator, with_two_sites }
+import ./scenes { book_loft, event, later, list_at, Listing, march, operator, with_two_sites }
 
 with scenarios
 
@@ -68,8 +68,15 @@ test "a feed needs no confirmation if it lists every reservation as canceled" {
     [a, b] = ["a", "b"].map(uid => "BEGIN:VEVENT\nUID:{uid}\nSTATUS:CANCELLED\nEND:VEVENT\n")
       else panic("there are two")
 
-    expect air.upload([a]).text_at("outcome") == "held"
-    expect air.upload([a, b]).int_at("changes.size") == 2
+    if each(true, false) {
+      first = air.upload([a])
+      expect first.text_at("outcome") == "held"
+      expect list_at(first, "changes", "reservation.uid", "kind") == ["a canceled"]
+    }
+
+    expect air.upload([a, b]).text_at("outcome") == "applied"
+    history = operator().get("/properties/loft/changes?after=2")
+    expect list_at(history, "changes", "reservation.uid", "kind") == ["a canceled", "b canceled"]
   })
 }
 

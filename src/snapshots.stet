@@ -28,6 +28,10 @@ pub data Snapshot {
   canceled_uids: Set<Text>,
 }
 
+pub fn Snapshot.uids(self) -> Set<Text> {
+  Set.of(@entries.map(entry => entry.uid).filter(uid => uid != ""))
+}
+
 // Two calendars give the same snapshot if they differ only in order, repeats or what isn't kept,
 // such as DTSTAMP.
 pub fn snapshot_of(

@@ -116,7 +116,8 @@ pub State is saved_state.Stored {
 
       // Anyone with a feed's link changes its deliveries, by fetching.
       own_feeds = feeds.all_changes(before.feeds, ((_, site), old_feed, new_feed) => {
-        tx.user_id == connector_id(site) or old_feed?.reservations == new_feed?.reservations
+        tx.user_id == connector_id(site)
+          or (old_feed?.listed == new_feed?.listed and old_feed?.missing == new_feed?.missing)
       })
 
       tx.guard_rule("only its connector or an operator changes a site's reservations", own_feeds)

@@ -51,6 +51,18 @@ test "only an operator changes the setup or the bookings" {
   expect not is_allowed("", 0, state => state.properties.put("barn", Property { time_zone: "UTC" }))
 }
 
+test "nobody else drops a site's missing reservations" {
+  var before = State {}, feed = feed_of("a", 5)
+  _ = feed.apply(snapshot([], taken_at: Moment.from_seconds(6)), [])
+  before.feeds.insert(("loft", "air"), feed)
+  _ = feed.confirm_empty(Moment.from_seconds(6), 0)
+  var after = copy before
+  var tx = saved_state.fake_tx(connector_id("bay"), Moment.epoch(), connector_role)
+  after.feeds.put(("loft", "air"), feed)
+  saved_state.run_rules(before, after, edit tx)
+  expect tx.broken_rule is not none
+}
+
 test "only its connector or an operator changes a site's reservations" {
   for user_id in [connector_id("air"), connector_id("bay"), ""] {
     expect is_allowed(

@@ -20,22 +20,51 @@ pub fn Change.vacated(self) -> Entry? {
   }
 }
 
-pub data Tracked { reservations: List<Reservation>, changes: List<Change>, last_number: Int }
+pub data Tracked {
+  reservations: List<Reservation>,
+  missing: List<Reservation>,
+  changes: List<Change>,
+  last_number: Int,
+}
 
-// Returns the reservations that `listed` stands for. New ones are numbered after `last_number`.
-pub fn track(known: [Reservation], listed: [Entry], today: Day, last_number: Int) -> Tracked {
+// Whether one of `listed` carries the reservation on, and has its UID or its summary.
+pub spec fn is_followed(before: Reservation, listed: [Reservation]) -> Bool {
+  any after in listed {
+    after.number == before.number and is_alike(before.entry, after.entry)
+  }
+}
+
+spec fn is_alike(a: Entry, b: Entry) -> Bool {
+  (a.uid != "" and a.uid == b.uid) or a.summary == b.summary
+}
+
+// Returns the reservations that `listed` stands for. New ones are numbered after `last_number`. One
+// that isn't listed is canceled if it's `known`, but stays `missing` if it's that.
+pub fn track(
+  known: [Reservation],
+  listed: [Entry],
+  today: Day,
+  last_number: Int,
+  missing: [Reservation] = [],
+) -> Tracked {
   // However they're paired, the reservations are exactly what the site lists.
   claim result.reservations.size == listed.size
   claim every at in 0..listed.size { result.reservations[at].entry == listed[at] }
 
-  pairing = pair(known, listed, today)
+  claim every reservation in result.missing { missing.has(reservation) }
+  claim every reservation in missing {
+    result.missing.has(reservation) or is_followed(reservation, result.reservations)
+  }
+
+  earlier = known + missing
+  pairing = pair(earlier, listed, today)
   var reservations = List<Reservation>(), changes = List<Change>(), number = last_number
   for at, entry in listed {
     invariant reservations.size == at
     invariant every done in 0..at { reservations[done].entry == listed[done] }
 
     if pairing.partner_of(at) is some(position) {
-      before = known[position]
+      before = earlier[position]
       reservation = Reservation { number: before.number, entry }
       if not before.entry.stay.has_same_nights(entry.stay, today) {
         changes.push(Change { kind: :moved, reservation, was: before.entry.stay })
@@ -54,7 +83,12 @@ pub fn track(known: [Reservation], listed: [Entry], today: Day, last_number: Int
     if pairing.is_left_over(position) { changes.push(Change { kind: :canceled, reservation }) }
   }
 
-  Tracked { reservations, changes, last_number: number }
+  var still_missing = List<Reservation>()
+  for position, reservation in missing {
+    if pairing.is_left_over(known.size + position) { still_missing.push(reservation) }
+  }
+
+  Tracked { reservations, missing: still_missing, changes, last_number: number }
 }
 
 fn pair(known: [Reservation], listed: [Entry], today: Day) -> Pairing {

@@ -79,7 +79,7 @@ pub fn apply_snapshot(
   if receipt.outcome is :repeated | :stale | :conflicting { return receipt }
 
   // Taking the echoes out of one event may leave many reservations.
-  check_count(feed.reservations.size)
+  check_count(feed.listed.size)
   state.feeds.put((property, site), feed)
   history.record(edit state, property, site, receipt.changes, now)
   receipt

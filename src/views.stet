@@ -89,7 +89,7 @@ pub fn of_feed(feed: Feed) -> FeedView {
   FeedView {
     taken_at: feed.taken_at,
     empty_since: feed.empty_since,
-    reservations: feed.reservations.map(of_reservation),
+    reservations: (feed.listed + feed.missing).map(of_reservation),
     echoes: feed.echoes.map(of_echo),
   }
 }

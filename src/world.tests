@@ -30,7 +30,7 @@ type Shape = as_given | marked | night_by_night | joined
 data Style { shape: Shape, changes_uids: Bool, drops_past_nights: Bool }
 
 data Sale { number: Int, stay: Stay }
-data Taken { at: Moment, calendar: Text, nights: Set<Int> }
+data Taken { at: Moment, calendar: Text, sales: List<Sale> }
 
 data Site {
   style: Style,
@@ -39,8 +39,10 @@ data Site {
   imported: List<Stay> = [],
   taken: List<Taken> = [],
   newest_uploaded: Moment = Moment.epoch(),
-  expected: Set<Int> = Set(),  // the nights that its feed should hold
-  is_suddenly_empty: Bool = false,
+
+  // Its feed should hold the nights of both.
+  listed: List<Sale> = [],
+  missing: List<Sale> = [],
 }
 
 data World { sites: List<Site>, state: State, now: Moment = Moment.epoch(), last_number: Int = 0 }
@@ -54,7 +56,36 @@ fn nights_of(stays: [Stay], today: Day) -> Set<Int> {
   nights
 }
 
-fn Site.sold(self, today: Day) -> Set<Int> { nights_of(@sales.map(sale => sale.stay), today) }
+fn nights_sold(sales: [Sale], today: Day) -> Set<Int> {
+  nights_of(sales.map(sale => sale.stay), today)
+}
+
+fn Site.sold(self, today: Day) -> Set<Int> { nights_sold(@sales, today) }
+
+// A missing sale is settled by one that has its UID, or else its nights, or else one of them, since
+// they all have the same summary. But a sale that was listed last time is matched first.
+fn Site.expect_report(edit self, sales: [Sale], today: Day) {
+  reported = sales.filter(sale => sale.stay.check_out > today).sorted_by(sale => sale.stay.check_in)
+  if reported.is_empty() { @missing.append(replace(edit @listed, [])) }
+  var known = (@listed.map(sale => (sale, false)) + @missing.map(sale => (sale, true))).filter(
+    ((sale, _)) => sale.stay.check_out > today
+  )
+  var unmatched = copy reported
+  for rule in 0..3 {
+    for sale in replace(edit unmatched, []) {
+      found = known.find_where(((before, _)) => match rule {
+        0 => not @style.changes_uids and before.number == sale.number
+        1 => nights_sold([before], today) == nights_sold([sale], today)
+        else => nights_sold([before], today).has_any(nights_sold([sale], today))
+      })
+
+      if found is some(at) { _ = known.remove(at) } else { unmatched.push(sale) }
+    }
+  }
+
+  @listed = reported
+  @missing = known.filter_map(((sale, is_missing)) => if is_missing { some(sale) } else { none })
+}
 
 fn Site.is_free(self, stay: Stay) -> Bool {
   not nights_of([stay], 0).has_any(@sold(0).union(nights_of(@imported, 0)))
@@ -142,11 +173,7 @@ fn World.take_step(edit self, step: Step) {
       @sites[number].imported = calendars.deliver(edit @state, "loft", "{number}", @now)
     :take_snapshot(number) => {
       edit site = @sites[number]
-      site.taken.push(Taken {
-        at: @now,
-        calendar: site.calendar(today, @now),
-        nights: site.sold(today),
-      })
+      site.taken.push(Taken { at: @now, calendar: site.calendar(today, @now), sales: site.sales })
     }
     :upload_any(number, age) => {
       count = @sites[number].taken.size
@@ -180,8 +207,7 @@ fn World.upload(edit self, number: SiteNumber, taken: Taken) {
   again = Snapshot { ..snapshot, taken_at: @now + 1s }
   expect uploads.apply_snapshot(edit scratch, "loft", "{number}", again, @now).changes.is_empty()
 
-  site.is_suddenly_empty = taken.nights.all(night => night < today)
-  if not site.is_suddenly_empty { site.expected = taken.nights }
+  site.expect_report(taken.sales, today)
 }
 
 fn World.confirm(edit self, number: SiteNumber) {
@@ -190,12 +216,12 @@ fn World.confirm(edit self, number: SiteNumber) {
     if feed.empty_since is some(since) { _ = feed.confirm_empty(since, today) }
   })
 
-  if @sites[number].is_suddenly_empty { @sites[number].expected = Set() }
+  @sites[number].missing.clear()
 }
 
 fn World.expect_exact(self) {
   for number in 0..3 {
-    expected = @sites[number].expected.filter(night => night >= @today())
+    expected = nights_sold(@sites[number].listed + @sites[number].missing, @today())
     expect @held(number) == expected
   }
 }
