@@ -176,6 +176,17 @@ pub fn Feed.apply(edit self, snapshot: Snapshot, elsewhere: [Entry]) -> Receipt 
   Receipt { outcome: if @missing.is_empty() { :applied } else { :held }, changes }
 }
 
+// Returns the missing reservations that aren't over. The rest stay saved until the next upload, but
+// need no confirmation.
+pub fn Feed.still_missing(self, today: Day) -> List<Reservation> {
+  @missing.filter(reservation => not reservation.entry.stay.is_over(today))
+}
+
+// Returns `empty_since`, if a confirmation would free any night.
+pub fn Feed.held_since(self, today: Day) -> Moment? {
+  if @still_missing(today).is_empty() { none } else { @empty_since }
+}
+
 // Cancels the missing reservations. Returns none, and changes nothing, unless `since`, which is
 // what the operator was shown, is when any last went missing.
 pub fn Feed.confirm_empty(edit self, since: Moment, today: Day) -> List<Change>? {
@@ -201,7 +212,7 @@ pub type RulingError = no_such_entry | has_mark | feed_is_empty
 
 // Settles what an entry is, for as long as the site goes on listing it.
 pub fn Feed.rule(edit self, uid: Str, stay: Stay, verdict: Verdict, today: Day) -> List<Change> {
-  if @empty_since is not none { fail RulingError.feed_is_empty }
+  if @held_since(today) is not none { fail RulingError.feed_is_empty }
 
   var own = entries_of(@listed)
   as_reservation = own.find_where(entry => entry.uid == uid and entry.stay == stay)

@@ -35,5 +35,9 @@ fn add(operator: Staff<Text>, request: Request, property: Str, new: NewFeed) -> 
 
 fn show(caller: SignedIn<Text>, request: Request, property: Str, site: Str) -> FeedView {
   access.check_site(caller, site)
-  database.read(request, state => views.of_feed(error.found(state.feeds.get((property, site)))))
+  now = Clock.now()
+  database.read(request, state => {
+    today = error.found(state.properties.get(property)).day_at(now)
+    views.of_feed(error.found(state.feeds.get((property, site))), today)
+  })
 }

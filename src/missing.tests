@@ -1,5 +1,5 @@
 // What becomes of the reservations that a feed had when it went suddenly empty.
-import server/scenarios
+import server/scenarios { move_clock }
 import ./feed { Feed }
 import ./holds { holds_of }
 import ./samples { guest, snapshot }
@@ -8,7 +8,8 @@ import ./state { State }
 import ./stays { Day }
 import ./uploads
 import ./scenes {
-  book_loft, changes_in, count_clashes, count_reviews, event, Listing, operator, with_two_sites,
+  book_loft, changes_in, count_clashes, count_reviews, event, list_at, Listing, operator,
+  with_two_sites,
 }
 
 fn ann() -> Text { event("ann", 1, 5, "Ann") }
@@ -41,10 +42,13 @@ test "a feed needs no confirmation once the site has accounted for each one" wit
   with_two_missing((air, _, since) => {
     first = air.upload([ann()])
     expect first.text_at("outcome") == "held" and changes_in(first).is_empty()
+    expect list_at(air.show(), "missing", "id", "summary") == ["2 Bob"]
+    expect list_at(air.show(), "reservations", "id", "summary") == ["1 Ann", "2 Bob"]
 
     second = air.upload([ann(), bob().replace("END:VEVENT", "STATUS:CANCELLED\nEND:VEVENT")])
     expect second.text_at("outcome") == "applied" and changes_in(second) == ["Bob canceled"]
     expect count_reviews() == 0 and air.confirm_empty(since).status() == 409
+    expect air.show().int_at("missing.size") == 0
   })
 }
 
@@ -86,6 +90,21 @@ test "a guest who came after the feed went empty is canceled as usual" with scen
     _ = air.upload([cy()])
     expect changes_in(air.upload([ann()])) == ["Cy canceled"]
     expect air.show().text_at("empty_since") == since
+  })
+}
+
+test "a reservation stops being missing when its stay is over, even with no upload" with scenarios {
+  with_two_missing((air, _, _) => {
+    _ = air.upload([cy()])
+    ruling = `{"uid":"cy","check_in":"2027-03-20","check_out":"2027-03-23","verdict":"echo"}`
+    move_clock(24h * 12)
+    expect list_at(air.show(), "missing", "id", "summary") == ["2 Bob"] and count_reviews() == 1
+    expect operator().post("{air.path()}/rulings", ruling).text_at("error") == "feed_is_empty"
+
+    move_clock(24h)
+    expect air.show().json_at("empty_since") == "null" and count_reviews() == 0
+    expect changes_in(operator().post("{air.path()}/rulings", ruling)) == ["Cy canceled"]
+    expect air.upload([cy()]).text_at("outcome") == "applied"
   })
 }
 

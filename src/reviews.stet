@@ -30,14 +30,12 @@ fn list(_: Staff<Text>, request: Request, paging: Paging) -> Reviews {
   now = Clock.now()
   database.read(request, state => {
     page = state.feeds.all().page(paging.from, paging.limit, ((property, site), feed) => {
-      lingering = lingering_echoes(state, property, feed, now)
-      if feed.empty_since is none and lingering.is_empty() { return none }
-      some(Review {
-        property,
-        site,
-        empty_since: feed.empty_since,
-        lingering_echoes: lingering.map(views.of_echo),
-      })
+      if feed.missing.is_empty() and feed.echoes.is_empty() { return none }
+      today = error.found(state.properties.get(property)).day_at(now)
+      empty_since = feed.held_since(today)
+      lingering = lingering_echoes(state, property, feed, today)
+      if empty_since is none and lingering.is_empty() { return none }
+      some(Review { property, site, empty_since, lingering_echoes: lingering.map(views.of_echo) })
     })
 
     Reviews { feeds: page.items, next: page.next }
@@ -46,10 +44,9 @@ fn list(_: Staff<Text>, request: Request, paging: Paging) -> Reviews {
 
 // Returns the inferred echoes that have a night for sale. If one is really a guest, it may be sold
 // twice.
-fn lingering_echoes(state: State, property: Str, feed: Feed, now: Moment) -> List<Echo> {
+fn lingering_echoes(state: State, property: Str, feed: Feed, today: Day) -> List<Echo> {
   inferred = feed.echoes.filter(echo => echo.is_inferred())
   if inferred.is_empty() { return [] }
-  today = error.found(state.properties.get(property)).day_at(now)
   taken = Nights.of(holds_of(state, property, today).map(hold => hold.stay))
   inferred.filter(echo => taken.outside(echo.entry.stay).any(free => not free.is_over(today)))
 }

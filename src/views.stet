@@ -6,7 +6,7 @@ import server/http
 import ./echoes { Echo, Evidence }
 import ./feed { Feed }
 import ./holds { Hold }
-import ./stays { date_of, Stay }
+import ./stays { date_of, Day, Stay }
 import ./tracking { Change, ChangeKind, Reservation }
 
 pub data Dates { check_in: time.Date, check_out: time.Date }
@@ -80,16 +80,18 @@ pub data FeedView {
   taken_at: Moment?,
   empty_since: Moment?,
   reservations: List<ReservationView>,
+  missing: List<ReservationView>,  // those of `reservations` that a confirmation would cancel
   echoes: List<EchoView>,
 }
 
 pub FeedView is Json { writes_null = true }
 
-pub fn of_feed(feed: Feed) -> FeedView {
+pub fn of_feed(feed: Feed, today: Day) -> FeedView {
   FeedView {
     taken_at: feed.taken_at,
-    empty_since: feed.empty_since,
+    empty_since: feed.held_since(today),
     reservations: (feed.listed + feed.missing).map(of_reservation),
+    missing: feed.still_missing(today).map(of_reservation),
     echoes: feed.echoes.map(of_echo),
   }
 }
