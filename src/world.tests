@@ -1,5 +1,6 @@
 // Three simulated sites sell nights, import their blocking calendars and echo them in their own
-// ways. They know which of their events are real, and the service has to work that out.
+// ways, and copy each other's feeds. They know which of their events are real, and the service has
+// to work that out.
 import ./calendars
 import ./feed { Feed }
 import ./holds { holds_of }
@@ -18,6 +19,7 @@ type Step =
   | move(SiteNumber, Offset, Length)
   | cancel(SiteNumber, Offset)
   | fetch(SiteNumber)
+  | copy_feed(SiteNumber, SiteNumber)
   | take_snapshot(SiteNumber)
   | upload_any(SiteNumber, Offset)
   | sync(SiteNumber)
@@ -30,15 +32,18 @@ type Shape = as_given | marked | night_by_night | joined
 data Style { shape: Shape, changes_uids: Bool, drops_past_nights: Bool }
 
 data Sale { number: Int, stay: Stay }
-data Taken { at: Moment, calendar: Text, sales: List<Sale> }
+data Event { author: SiteNumber, uid: Text, summary: Text, stay: Stay }
+data Taken { at: Moment, events: List<Event>, sales: List<Sale> }
 
 data Site {
+  number: SiteNumber = 0,
   style: Style,
   names_guests: Bool,
   sales: List<Sale> = [],
   imported: List<Stay> = [],
+  copied: List<Event> = [],
   taken: List<Taken> = [],
-  newest_uploaded: Moment = Moment.epoch(),
+  newest_uploaded: Taken = Taken { at: Moment.epoch(), events: [], sales: [] },
 
   // Its feed should hold the nights of both.
   listed: List<Sale> = [],
@@ -88,23 +93,24 @@ fn Site.expect_report(edit self, sales: [Sale], today: Day) {
 }
 
 fn Site.is_free(self, stay: Stay) -> Bool {
-  not nights_of([stay], 0).has_any(@sold(0).union(nights_of(@imported, 0)))
+  not nights_of([stay], 0)
+    .has_any(@sold(0).union(nights_of(@imported + @copied.map(event => event.stay), 0)))
 }
 
-fn Site.event(self, uid: Str, summary: Str, stay: Stay, today: Day, now: Moment) -> Text {
-  if stay.check_out <= today { return "" }
-  start = if @style.drops_past_nights { max(stay.check_in, today) } else { stay.check_in }
+fn Site.event(self, uid: Str, summary: Str, stay: Stay, today: Day, now: Moment) -> Event? {
+  if stay.check_out <= today { return none }
+  check_in = if @style.drops_past_nights { max(stay.check_in, today) } else { stay.check_in }
   suffix = if @style.changes_uids { "-{now.seconds()}" } else { "" }
-  dates = "DTSTART:{date_of(start)}\nDTEND:{date_of(stay.check_out)}".replace("-", "")
-  "BEGIN:VEVENT\nUID:{uid}{suffix}\nSUMMARY:{summary}\n{dates}\nEND:VEVENT\n"
+  Event { author: @number, uid: "{uid}{suffix}", summary, stay: Stay { ..stay, check_in } }
 }
 
-fn Site.calendar(self, today: Day, now: Moment) -> Text {
-  var text = "BEGIN:VCALENDAR\n", closed = copy @imported
+fn Site.events(self, today: Day, now: Moment) -> List<Event> {
+  var events = List<Event?>(), closed = copy @imported
+  unnamed = "Closed on {@number}"
   for sale in @sales {
     if @names_guests or @style.shape is :as_given | :marked {
-      summary = if @names_guests { "Reserved" } else { "Closed" }
-      text.add(@event("{sale.number}", summary, sale.stay, today, now))
+      summary = if @names_guests { "Reserved" } else { unnamed }
+      events.push(@event("{sale.number}@{@number}", summary, sale.stay, today, now))
     } else {
       closed.push(sale.stay)
     }
@@ -114,13 +120,25 @@ fn Site.calendar(self, today: Day, now: Moment) -> Text {
     uid = if @style.shape is :marked {
       marks.mark_for("loft", stay)
     } else {
-      "from-{stay.check_in}"
+      "from-{stay.check_in}@{@number}"
     }
 
-    text.add(@event(uid, "Closed", stay, today, now))
+    events.push(@event(uid, unnamed, stay, today, now))
   }
 
-  text + "END:VCALENDAR\n"
+  events.filter_map(event => event) + @copied
+}
+
+fn calendar_of(events: [Event]) -> Text {
+  lines = events.map(event => {
+    dates = "DTSTART:{date_of(event.stay.check_in)}\nDTEND:{date_of(event.stay.check_out)}".replace(
+      "-",
+      "",
+    )
+    "BEGIN:VEVENT\nUID:{event.uid}\nSUMMARY:{event.summary}\n{dates}\nEND:VEVENT\n"
+  })
+
+  "BEGIN:VCALENDAR\n{lines.join("")}END:VCALENDAR\n"
 }
 
 fn reshape(stays: [Stay], shape: Shape) -> List<Stay> {
@@ -142,7 +160,11 @@ const home = Property { time_zone: "UTC" }
 fn World.new(take sites: List<Site>) -> World {
   var state = State {}
   state.properties.insert("loft", home)
-  for number in 0..sites.size { state.feeds.insert(("loft", "{number}"), Feed()) }
+  for number in 0..3 {
+    sites[number].number = number
+    state.feeds.insert(("loft", "{number}"), Feed())
+  }
+
   World { sites, state }
 }
 
@@ -171,9 +193,16 @@ fn World.take_step(edit self, step: Step) {
     }
     :fetch(number) =>
       @sites[number].imported = calendars.deliver(edit @state, "loft", "{number}", @now)
+    // A copy that's reported before its original is a known limit, so only what's reported is
+    // copied.
+    :copy_feed(number, source) => if source != number {
+      @sites[number].copied =
+        @sites[source].newest_uploaded.events.filter(event => event.author != number)
+      @take_step(:take_snapshot(number))
+    }
     :take_snapshot(number) => {
       edit site = @sites[number]
-      site.taken.push(Taken { at: @now, calendar: site.calendar(today, @now), sales: site.sales })
+      site.taken.push(Taken { at: @now, events: site.events(today, @now), sales: site.sales })
     }
     :upload_any(number, age) => {
       count = @sites[number].taken.size
@@ -194,13 +223,13 @@ fn World.take_step(edit self, step: Step) {
 }
 
 fn World.upload(edit self, number: SiteNumber, taken: Taken) {
-  snapshot = uploads.read_snapshot(taken.calendar, "loft", home, [], taken.at, @now)
+  snapshot = uploads.read_snapshot(calendar_of(taken.events), "loft", home, [], taken.at, @now)
   _ = uploads.apply_snapshot(edit @state, "loft", "{number}", snapshot, @now)
 
   today = @today()
   edit site = @sites[number]
-  if taken.at <= site.newest_uploaded { return }
-  site.newest_uploaded = taken.at
+  if taken.at <= site.newest_uploaded.at { return }
+  site.newest_uploaded = taken
 
   // The same calendar changes no reservation, even if it's sent as a newer snapshot.
   var scratch = copy @state
