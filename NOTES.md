@@ -10,7 +10,7 @@
 1. A direct booking is never accepted for a night that's already taken.
 2. Uploading the same snapshot twice changes nothing.
 3. An older snapshot never overrides a newer one.
-4. An echo never keeps a canceled reservation alive.
+4. An echo never keeps a canceled reservation alive, even when it reaches a site by way of another.
 5. A reservation that vanished when its feed went empty keeps its nights until the site accounts for it or an operator confirms.
 6. Every taken night is closed on the other sites, and no free night is.
 7. Every real double booking is listed as a clash, and an echo never is.
@@ -26,8 +26,9 @@
 - An entry names a guest unless its summary is blank, or has one of its site's phrases, or "block", "blocked", "busy", "closed", "not available" or "unavailable", as whole words.
 - An entry that names no guest and isn't an echo holds its nights like any reservation, so an owner's block on two sites is a clash. On one site, two entries only clash if both name a guest.
 - A reservation is followed by its UID, or else by its summary together with a night that it keeps.
-- A block explains one copy of each of its nights. Once withdrawn, it stops explaining any when a later snapshot no longer shows it.
-- A copy is only known by its UID if that has an "@" or at least 16 bytes. Whichever site reported it first has the original. A feed remembers its last 1,000 canceled or moved stays for this.
+- A block explains one copy of each of its nights, besides any that came from another site's feed. Once withdrawn, it stops explaining any when a later snapshot no longer shows it.
+- A copy is only known by its UID if that has an "@" or at least 16 bytes. It can't name a guest where its original didn't, unless it has the same summary. Whichever site reported it first has the original. For this, a feed remembers its last 1,000 canceled, moved or renamed stays, and its last 1,000 echoes that were dropped or were part of a longer event.
+- A site's own reservation isn't taken for a copy when it moves or is reinstated. But if it lists a dropped echo again with no block to explain it, and another site had copied that, it's a copy.
 - If a missing reservation names no guest, its site may be sent a block for its nights. An unnamed entry that covers that block only brings it back if it has its UID.
 - A ruling lasts while the site lists the entry with those dates. There's none on a marked copy, or on a feed with a missing reservation.
 - Blocks that touch are exported as one, with no names.

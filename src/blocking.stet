@@ -32,7 +32,7 @@ pub fn calendar_text(property: Str, blocks: [Stay], now: Moment) -> Text {
       "DTSTAMP:{stamp}",
       "DTSTART;VALUE=DATE:{compact(block.check_in)}",
       "DTEND;VALUE=DATE:{compact(block.check_out)}",
-      "SUMMARY:Blocked",
+      "SUMMARY:{marks.block_summary}",
       "DESCRIPTION:{mark}",
       "END:VEVENT",
     ] {

@@ -1,7 +1,8 @@
 // Bay imports air's feed as well as our blocking calendar, and keeps air's UIDs.
 import server/scenarios { Reply }
 import ./scenes {
-  book_loft, changes_in, count_clashes, event, list_at, Listing, operator, with_two_sites,
+  book_loft, changes_in, count_clashes, event, list_at, list_loft_on, Listing, operator,
+  with_two_sites,
 }
 
 with scenarios
@@ -66,5 +67,132 @@ test "a copy of a reservation and an echo of its block are no clash, but a third
     clashes =
       list_at(operator().get("/clashes"), "properties.0.clashes", "first.summary", "second.summary")
     expect clashes == ["Closed Gus"]
+  })
+}
+
+test "a site's own echo doesn't become a copy of its copy, and so still uses up its block" {
+  with_two_sites((air, bay) => {
+    _ = book_and_echo(air)
+    _ = bay.report([airs_echo()])
+    if each(false, true) { _ = air.report([]) }
+    _ = air.report([airs_echo(), event("x@air", 10, 14, "Closed")])
+    expect air.echoes() == ["e1@air dates"] and count_clashes() == 1
+  })
+}
+
+test "an echo that comes back by way of the site that copied it is still one" {
+  with_two_sites((air, bay) => {
+    _ = operator().delete(book_and_echo(air))
+    _ = bay.report([airs_echo()])
+    _ = air.fetch_blocks()
+    _ = air.report([])
+    _ = air.report([airs_echo()])
+    expect air.echoes() == ["e1@air uid"]
+
+    // It could also be a sale that reuses the UID, so an operator gets to see it.
+    expect operator().get("/reviews").text_at("feeds.0.site") == "air"
+  })
+}
+
+test "a copy of a copy is known, even once the first site has forgotten its echo" {
+  with_two_sites((air, bay) => {
+    _ = book_and_echo(air)
+    _ = bay.report([airs_echo()])
+    mark = "feed-reconciler.loft.2027-03-10.2027-03-14"
+    for round in 0..3 {
+      _ = air.report(List.filled_by(500, i => event("{mark}-{round}-{i}", 10, 14, "Closed")))
+    }
+
+    cove = list_loft_on("cove")
+    _ = cove.fetch_blocks()
+    _ = cove.upload([airs_echo(), event("e3@cove", 10, 14, "Blocked")])
+    expect cove.echoes() == ["e1@air uid", "e3@cove dates"]
+  })
+}
+
+test "a reservation stays one when it's copied, even if it's moved back or reinstated" {
+  with_two_sites((air, bay) => {
+    ann = event("ann@air", 10, 14, "Ann")
+    _ = air.report([ann])
+    _ = bay.report([ann])
+    expect changes_in(air.report([ann])).is_empty()
+
+    _ = air.report(each([event("ann@air", 1, 3, "Ann")], List<Text>()))
+    _ = air.report([ann])
+    expect air.echoes().is_empty() and book_loft(10, 14).text_at("held_by.site") == "air"
+  })
+}
+
+test "a reservation stays one when its copy is the first to show that it was moved or renamed" {
+  with_two_sites((air, bay) => {
+    _ = air.report([event("x@air", 10, 14, "Closed")])
+    changed = each(event("x@air", 1, 3, "Closed"), event("y@air", 10, 14, "Closed"))
+    _ = bay.report([changed])
+    _ = air.report([changed])
+    expect air.echoes().is_empty() and count_clashes() == 1
+  })
+}
+
+test "a copy that's reported before its original is a reservation, until it's ruled an echo" {
+  with_two_sites((air, bay) => {
+    _ = book_loft(10, 14)
+    _ = air.fetch_blocks()
+    for site in [bay, air, bay] { _ = site.report([airs_echo()]) }
+    expect bay.echoes().is_empty() and count_clashes() == 1
+
+    ruling = `{"uid":"e1@air","check_in":"2027-03-10","check_out":"2027-03-14","verdict":"echo"}`
+    _ = operator().post("{bay.path()}/rulings", ruling)
+    _ = bay.fetch_blocks()
+    _ = bay.report([airs_echo(), event("e2@bay", 10, 14, "Blocked")])
+    expect bay.echoes() == ["e1@air ruling", "e2@bay dates"] and count_clashes() == 0
+  })
+}
+
+test "a copy of an echo doesn't pass for the unnamed reservation that caused it" {
+  with_two_sites((air, bay) => {
+    (closed, echo) = (event("x@air", 10, 14, "Closed"), event("z@bay", 10, 14, "Blocked"))
+    _ = air.report([closed])
+    _ = bay.fetch_blocks()
+    _ = bay.report([echo])
+    if each(true, false) { _ = air.report([closed, echo]) }
+    expect changes_in(air.report([echo])) == ["Closed canceled"]
+  })
+}
+
+test "a copy is known if its original has since been renamed, or was joined to an echo" {
+  with_two_sites((air, bay) => {
+    _ = book_and_echo(air)
+    (ann, joined) = (event("ann@air", 1, 3, "Ann"), event("e1@air", 8, 14, "Not available"))
+    _ = air.report([ann, joined])
+    _ = air.report([ann.replace("ann@", "ann-2@"), joined])
+    expect changes_in(bay.report([ann, joined])) == ["Reserved new"]
+  })
+}
+
+test "a copy is known even if only its original's site has those words for a block" {
+  with_two_sites((air, bay) => {
+    _ = operator().put("/sites/air/block-phrases", `{"phrases":["no disponible"]}`)
+    _ = book_and_echo(air)
+    echo = event("e1@air", 10, 14, "No disponible")
+    for site in [air, bay] { _ = site.report([echo]) }
+    expect bay.echoes() == ["e1@air uid"]
+  })
+}
+
+test "a marked echo uses up its site's block, unless it was copied from another site" {
+  with_two_sites((air, bay) => {
+    mark = "feed-reconciler.loft.2027-03-10.2027-03-14"
+    (marked, is_copied) = each(
+      (event(mark, 10, 14, "Blocked"), false),
+      (event(mark, 10, 14, "Not available"), true),
+      (event("e1@air", 10, 14, "Blocked\nDESCRIPTION:{mark}"), true),
+    )
+
+    _ = book_loft(10, 14)
+    for site in [air, bay] { _ = site.fetch_blocks() }
+    _ = air.report([marked])
+    _ = bay.report([marked, event("e2@bay", 10, 14, "Closed")])
+    expect count_clashes() == if is_copied { 0 } else { 1 }
+    expect changes_in(air.report([marked, event("x@air", 10, 14, "Closed")])) == ["Closed new"]
   })
 }

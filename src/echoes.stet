@@ -1,6 +1,7 @@
 // Tells a site's own reservations from echoes, which are its copies of other channels' stays.
 //
 // It works night by night, since a site may join an echo and a reservation into one entry.
+import ./marks
 import ./nights { covers, Nights }
 import ./pairing { Pairing }
 import ./snapshots { Entry, Snapshot }
@@ -10,11 +11,15 @@ import ./stays { Day, Stay, stay_between }
 pub type Evidence =
   | mark    // It has the mark of one of our blocks.
   | dates   // It names no guest, and has the nights of a block that the site had fetched.
-  | uid     // It has the UID and the nights of another site's reservation.
+  | uid     // It has the UID and the nights of another site's reservation or echo.
   | ruling  // An operator said so.
 
 // The entry's stay is cut down to the nights that are an echo.
-pub data Echo { entry: Entry, evidence: Evidence }
+pub data Echo {
+  entry: Entry,
+  evidence: Evidence,
+  is_relayed: Bool = false,  // The site got it, with its UID, from another site's feed.
+}
 
 // Whether it could be a real reservation that only looks like an echo.
 pub fn Echo.is_inferred(self) -> Bool {
@@ -42,7 +47,7 @@ pub data Background {
   reservations: List<Entry> = [],  // the site's own
   echoes: List<Echo> = [],         // those in its last snapshot
   blocks: List<Stay> = [],         // those that it had fetched when the snapshot was taken
-  elsewhere: List<Entry> = [],     // other sites' reservations, as they are or were
+  elsewhere: List<Entry> = [],     // other sites' reservations and echoes, as they are or were
 }
 
 // Whether something was known to have the night, which the site could have copied.
@@ -83,10 +88,22 @@ pub fn separate(snapshot: Snapshot, background: Background) -> Separated {
     }
   }
 
-  by_mark = without_marked(snapshot.entries, snapshot.today)
-  by_dates = without_blocks(by_mark, snapshot, background)
-  by_uid = without_known(by_dates.own, background, snapshot.today)
-  Separated { own: by_uid.own, echoes: by_mark.echoes + by_dates.echoes + by_uid.echoes }
+  today = snapshot.today
+  by_mark = without_marked(snapshot.entries, today)
+  marked = by_mark.echoes.map(echo => Echo {
+    ..echo,
+    is_relayed: background.relays_mark(echo.entry, today),
+  })
+
+  // Copies go first, so that they don't use up a block that the site has echoed as well.
+  by_uid = without_copies(by_mark.own, background, today)
+  so_far = Separated { own: by_uid.own, echoes: marked + by_uid.echoes }
+  by_dates = without_blocks(so_far, snapshot, background)
+
+  // What's left of a split entry may be a copy too.
+  late = without_copies(by_dates.own, background, today)
+  rest = without_remembered(late.own, by_uid.echoes + late.echoes, background, today)
+  Separated { own: rest.own, echoes: so_far.echoes + by_dates.echoes + late.echoes + rest.echoes }
 }
 
 fn without_marked(entries: [Entry], today: Day) -> Separated {
@@ -113,17 +130,76 @@ fn without_marked(entries: [Entry], today: Day) -> Separated {
   separated
 }
 
+// Whether a marked entry is a copy of another site's echo. If it has the UID that we exported, only
+// a summary that isn't ours can show that.
+fn Background.relays_mark(self, entry: Entry, today: Day) -> Bool {
+  has_our_uid = entry.mark is some(block) and marks.is_exported_uid(entry.uid, block)
+  @elsewhere.any(original => {
+    is_copy_of(entry, original, today)
+      and (not has_our_uid
+        or (entry.summary == original.summary and entry.summary != marks.block_summary))
+  })
+}
+
+// Takes out the entries that are known by their UIDs, as when one site imports another's feed. A
+// new copy only passes for a reservation that's no longer listed if it has its summary too.
+fn without_copies(entries: [Entry], background: Background, today: Day) -> Separated {
+  claim every entry in result.own { entries.has(entry) }
+  claim every entry in entries {
+    result.own.has(entry) or background.has_original_of(entry, today)
+  }
+
+  others = entries.filter(entry => not background.is_copy(entry, today))
+  unlisted = follow_reservations(background.reservations, others, today).left_over()
+  var separated = Separated {}
+  for entry in entries {
+    if background.settled_echo(entry, today) is some(echo) {
+      separated.echoes.push(Echo { ..echo, entry })
+    } else if background.is_copy(entry, today)
+        and not unlisted.any(reservation => could_be_renamed(reservation, entry, today)) {
+      separated.echoes.push(Echo { entry, evidence: :uid, is_relayed: true })
+    } else {
+      separated.own.push(entry)
+    }
+  }
+
+  separated
+}
+
+// Finds this very entry among the last snapshot's copies and ruled echoes.
+fn Background.settled_echo(self, entry: Entry, today: Day) -> read Echo? {
+  if @reserves_uid_of(entry) { return none }
+  @echoes.first_where(echo => {
+    (echo.evidence is :ruling or (echo.evidence is :uid and echo.is_relayed))
+      and is_listed_again(echo.entry, entry, today)
+      and echo.entry.has_same_uid(entry)
+  })
+}
+
+// A reservation doesn't become a copy when it moves, even if another site reports that first.
+fn Background.is_copy(self, entry: Entry, today: Day) -> Bool {
+  @elsewhere.any(original => is_copy_of(entry, original, today)) and not @reserves_uid_of(entry)
+}
+
+fn Background.reserves_uid_of(self, entry: Entry) -> Bool {
+  @reservations.any(reservation => reservation.has_same_uid(entry))
+}
+
+fn could_be_renamed(reservation: Entry, entry: Entry, today: Day) -> Bool {
+  is_listed_again(reservation, entry, today) and reservation.summary == entry.summary
+}
+
 // Takes out the copies of blocks that have lost their marks. A block explains only one copy of each
 // of its nights, so a second one is a double booking.
-fn without_blocks(marked: Separated, snapshot: Snapshot, background: Background) -> Separated {
-  claim if marked.own.is_empty() { result.own.is_empty() }
-  claim every entry in marked.own {
+fn without_blocks(so_far: Separated, snapshot: Snapshot, background: Background) -> Separated {
+  claim if so_far.own.is_empty() { result.own.is_empty() }
+  claim every entry in so_far.own {
     if entry.names_guest { result.own.has(entry) }
   }
 
   claim every night: Int {
     if night >= snapshot.today {
-      if lists(marked.own, night) {
+      if lists(so_far.own, night) {
         lists(result.own, night) or covers(background.blocks, night)
       } else {
         not lists(result.own, night)
@@ -132,17 +208,22 @@ fn without_blocks(marked: Separated, snapshot: Snapshot, background: Background)
   }
 
   today = snapshot.today
-  followed = follow_reservations(background.reservations, marked.own, today)
-  missing = followed.left_over()
-  still_own = nights_shown(missing.filter(entry => not entry.names_guest))
-  marked_nights = nights_echoed(marked.echoes)
-  echoed_before = Set.of(background.echoes.map(echo => echo.entry.stay.nights_from(today)))
+  followed = follow_reservations(background.reservations, so_far.own, today)
+  unlisted = followed.left_over()
+  still_own = nights_shown(unlisted.filter(entry => not entry.names_guest))
+  direct = so_far.echoes.filter(echo => echo.evidence is :mark and not echo.is_relayed)
+  marked_nights = nights_echoed(direct)
+  echoed_before = Set.of(
+    background.echoes
+      .filter(echo => not echo.is_relayed)
+      .map(echo => echo.entry.stay.nights_from(today))
+  )
 
   var uncopied = Set.of(background.blocks.map(block => block.nights_from(today)))
   var separated = Separated {}, undecided = List<Entry>()
-  for at, entry in marked.own {
+  for at, entry in so_far.own {
     invariant every i in 0..at {
-      if marked.own[i].names_guest { separated.own.has(marked.own[i]) }
+      if so_far.own[i].names_guest { separated.own.has(so_far.own[i]) }
     }
 
     invariant every nights in uncopied {
@@ -151,7 +232,7 @@ fn without_blocks(marked: Separated, snapshot: Snapshot, background: Background)
 
     invariant every night: Int {
       if night >= today {
-        if lists(marked.own[..at], night) {
+        if lists(so_far.own[..at], night) {
           lists(separated.own, night) or lists(undecided, night) or covers(background.blocks, night)
         } else {
           not lists(separated.own, night) and not lists(undecided, night)
@@ -162,7 +243,7 @@ fn without_blocks(marked: Separated, snapshot: Snapshot, background: Background)
     nights = entry.stay.nights_from(today)
     if entry.names_guest
         or followed.partner_of(at) is not none
-        or has_moved(entry, missing, background.echoes, today) {
+        or has_moved(entry, unlisted, background.echoes, today) {
       separated.own.push(entry)
     } else if uncopied.has(nights)
         and not marked_nights.overlaps(entry.stay)
@@ -174,9 +255,14 @@ fn without_blocks(marked: Separated, snapshot: Snapshot, background: Background)
     }
   }
 
-  unexplained = blocks_shown(background.blocks, snapshot)
+  // A copy from another feed may stand in for part of a block, but isn't an echo of all of it.
+  not_copied = so_far.own + direct.map(echo => echo.entry)
+  only_copied =
+    nights_echoed(so_far.echoes).without(blocks_shown(background.blocks, not_copied, today))
+  unexplained = blocks_shown(background.blocks, snapshot.entries, today)
+    .without(only_copied)
     .without(still_own)
-    .without(nights_echoed(marked.echoes + separated.echoes))
+    .without(nights_echoed(direct + separated.echoes))
 
   separated.add_each_split(undecided, unexplained, today)
   separated
@@ -184,13 +270,13 @@ fn without_blocks(marked: Separated, snapshot: Snapshot, background: Background)
 
 // The site may have split a block, or joined it to its own nights. But one that it only shows part
 // of wasn't copied, and that part is a double booking.
-fn blocks_shown(blocks: [Stay], snapshot: Snapshot) -> Nights {
+fn blocks_shown(blocks: [Stay], entries: [Entry], today: Day) -> Nights {
   claim every night: Int {
     if result.has(night) { covers(blocks, night) }
   }
 
-  shown = nights_shown(snapshot.entries)
-  Nights.of(blocks.filter_map(block => copy_shown(shown, block, snapshot.today)))
+  shown = nights_shown(entries)
+  Nights.of(blocks.filter_map(block => copy_shown(shown, block, today)))
 }
 
 // Takes the first entry that has each of the `blocked` nights for its echo.
@@ -218,16 +304,27 @@ fn Separated.add_each_split(edit self, entries: [Entry], blocked: Nights, today:
   }
 }
 
-// Takes out the copies that didn't come through our blocks, as when one site imports another's
-// feed.
-fn without_known(entries: [Entry], background: Background, today: Day) -> Separated {
+// Takes out the last snapshot's copies and ruled echoes that aren't among those already `found`, as
+// when the site has renamed them.
+fn without_remembered(
+  entries: [Entry],
+  found: [Echo],
+  background: Background,
+  today: Day,
+) -> Separated {
   claim every entry in result.own { entries.has(entry) }
   claim every entry in entries {
     result.own.has(entry) or background.has_original_of(entry, today)
   }
 
   followed = follow_reservations(background.reservations, entries, today)
-  var remembered = background.echoes.filter(echo => echo.evidence is :uid | :ruling)
+  var remembered = background.echoes.filter(echo => {
+    echo.evidence is :uid | :ruling
+      and not found.any(
+        again => again.evidence == echo.evidence and is_listed_again(echo.entry, again.entry, today)
+      )
+  })
+
   var separated = Separated {}
   for at, entry in entries {
     invariant every echo in remembered {
@@ -238,9 +335,11 @@ fn without_known(entries: [Entry], background: Background, today: Day) -> Separa
       separated.own.push(entry)
     } else if remembered.find_where(echo => is_listed_again(echo.entry, entry, today))
         is some(position) {
-      separated.echoes.push(Echo { entry, evidence: remembered.remove(position).evidence })
-    } else if background.elsewhere.any(original => is_copy_of(entry, original, today)) {
-      separated.echoes.push(Echo { entry, evidence: :uid })
+      separated.echoes.push(Echo {
+        entry,
+        evidence: remembered.remove(position).evidence,
+        is_relayed: false,
+      })
     } else {
       separated.own.push(entry)
     }
@@ -261,12 +360,13 @@ fn is_listed_again(before: Entry, entry: Entry, today: Day) -> Bool {
     and (before.has_same_uid(entry) or not entry.names_guest)
 }
 
-// Two sites may both use a short UID such as "17". And a copy never says more than its original.
+// Two sites may both use a short UID such as "17". And a copy never says more than its original,
+// though the same words may name a guest on only one of the sites.
 fn is_copy_of(entry: Entry, original: Entry, today: Day) -> Bool {
   entry.stay.has_same_nights(original.stay, today)
     and entry.has_same_uid(original)
     and (entry.uid.has('@') or entry.uid.size >= 16)
-    and (original.names_guest or not entry.names_guest)
+    and (original.names_guest or not entry.names_guest or entry.summary == original.summary)
 }
 
 // Pairs reservations with the entries that still list them. What was real once stays real.
@@ -280,10 +380,10 @@ fn follow_reservations(reservations: [Entry], entries: [Entry], today: Day) -> P
   pairing
 }
 
-// Whether the entry is one of the `missing` reservations with new dates. If it still has all of the
-// old ones, or had an echo in it before, the site may only have joined or parted the two.
-fn has_moved(entry: Entry, missing: [Entry], echoes: [Echo], today: Day) -> Bool {
-  before = missing.first_where(reservation => reservation.has_same_uid(entry)) else return false
+// Whether the entry is one of the `unlisted` reservations with new dates. If it still has all of
+// the old ones, or had an echo in it before, the site may only have joined or parted the two.
+fn has_moved(entry: Entry, unlisted: [Entry], echoes: [Echo], today: Day) -> Bool {
+  before = unlisted.first_where(reservation => reservation.has_same_uid(entry)) else return false
   copy_shown(Nights.of([entry.stay]), before.stay, today) is none
     and not echoes.any(echo => echo.entry.has_same_uid(entry))
 }

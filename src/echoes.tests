@@ -106,3 +106,40 @@ test "an echo stays one beside a reservation that's part of a longer entry" {
   expect describe([block("x", 10, 18), block("y", 15, 16)], background)
     == "own 15-18, dates 15-16, dates 10-15"
 }
+
+test "a copy may stand in for part of a block, but doesn't make an echo of a partial entry" {
+  original = block("a@air", 10, 15)
+  background = Background { blocks: [stay(10, 18)], elsewhere: [original] }
+  expect describe([original, block("x", 15, 18)], background) == "uid 10-15, dates 15-18"
+  expect describe([original, block("x", 11, 13)], Background { ..fetched(), elsewhere: [original] })
+    == "own 11-13, uid 10-15"
+}
+
+test "a remembered copy explains one entry" {
+  echoes: List<Echo> = [Echo { entry: block("b@air", 10, 15), evidence: :uid, is_relayed: true }]
+  expect describe([block("a", 10, 15), block("b@air", 10, 15)], Background { echoes })
+    == "own 10-15, uid 10-15"
+}
+
+test "a copy on the same nights doesn't turn a joined reservation into an echo" {
+  duplicate = block("a@air", 10, 15)
+  echoes: List<Echo> = [
+    Echo { entry: duplicate, evidence: :uid, is_relayed: true },
+    Echo { entry: block("x", 12, 15), evidence: :dates },
+  ]
+  background = Background { ..fetched([block("x", 10, 12)]), echoes }
+  expect describe([duplicate, block("x", 10, 15)], background)
+    == "own 10-12, uid 10-15, dates 12-15"
+}
+
+test "a copy doesn't pass for a canceled reservation" {
+  duplicate = Entry { ..block("a@air", 10, 15), summary: "Busy" }
+  background = Background { reservations: [block("x", 10, 15)], elsewhere: [duplicate] }
+  expect describe([duplicate], background) == "uid 10-15"
+}
+
+test "an entry that was only taken for a renamed copy may still be part of a block" {
+  echoes: List<Echo> = [Echo { entry: block("x", 10, 12), evidence: :uid }]
+  expect describe([block("x", 10, 12), block("y", 12, 15)], Background { ..fetched(), echoes })
+    == "dates 10-12, dates 12-15"
+}

@@ -4,7 +4,7 @@ import ./deliveries { after_fetch, Delivery }
 import ./echoes {
   Background, copy_shown, Echo, lists_unmarked, nights_echoed, nights_shown, separate,
 }
-import ./nights { covers }
+import ./nights { covers, Nights }
 import ./snapshots { Entry, Snapshot }
 import ./stays { Day, Stay }
 import ./tracking { Change, is_followed, Reservation, track }
@@ -28,8 +28,12 @@ pub type Feed {
 
   deliveries: List<Delivery> = [],
 
-  // The latest stays that were canceled or moved from, since other sites may still copy them.
+  // The latest stays that were canceled, moved from or renamed, since other sites may still copy
+  // them.
   former: List<Entry> = [],
+
+  // Likewise, the latest echoes that the site has dropped, or has shown as part of a longer event.
+  former_echoes: List<Echo> = [],
 }
 
 pub Feed is Equal
@@ -94,8 +98,10 @@ pub type Outcome = applied | held | repeated | stale | conflicting
 
 pub data Receipt { outcome: Outcome, changes: List<Change> = [] }
 
-// `elsewhere` is the `originals` of the property's other feeds.
-pub fn Feed.apply(edit self, snapshot: Snapshot, elsewhere: [Entry]) -> Receipt {
+// What a site may have copied from other sites' feeds, as they are or were.
+pub data Elsewhere { reservations: List<Entry> = [], echoes: List<Echo> = [] }
+
+pub fn Feed.apply(edit self, snapshot: Snapshot, elsewhere: Elsewhere) -> Receipt {
   // Only a snapshot that's newer than every one before it changes anything.
   claim if old @taken_at is some(newest) and snapshot.taken_at <= newest {
     identical(self, old self) and result.outcome is :repeated | :stale | :conflicting
@@ -164,15 +170,17 @@ pub fn Feed.apply(edit self, snapshot: Snapshot, elsewhere: [Entry]) -> Receipt 
 
   @forget_ended(snapshot.today)
   separated = separate(snapshot, @background(snapshot, elsewhere))
-  @echoes = separated.echoes
+  @set_echoes(separated.echoes, snapshot.entries)
   @forget_withdrawn(snapshot)
+
+  before = @reserved()
 
   // Echoes don't count, or they'd hide that the site has lost all of its own reservations.
   if separated.own.is_empty() { @go_empty(snapshot) }
 
   changes = @follow(separated.own, snapshot.today)
     + @cancel_missing(reservation => snapshot.canceled_uids.has(reservation.entry.uid))
-  @remember_vacated(changes)
+  @remember_vacated(before, snapshot.today)
   Receipt { outcome: if @missing.is_empty() { :applied } else { :held }, changes }
 }
 
@@ -202,8 +210,9 @@ pub fn Feed.confirm_empty(edit self, since: Moment, today: Day) -> List<Change>?
 
   if @empty_since != some(since) { return none }
   @forget_ended(today)
+  before = @reserved()
   changes = @cancel_missing(_ => true)
-  @remember_vacated(changes)
+  @remember_vacated(before, today)
   changes
 }
 
@@ -247,15 +256,31 @@ pub fn Feed.record_fetch(edit self, blocks: [Stay], now: Moment, today: Day) -> 
   is_news
 }
 
-// Returns what other sites may have copied from this one.
-pub fn Feed.originals(self) -> List<Entry> { entries_of(@listed) + entries_of(@missing) + @former }
+// Adds what another site may have copied from this feed, if it lists those `uids`.
+pub fn Elsewhere.add(edit self, feed: Feed, uids: Set<Text>) {
+  for reservations in [feed.listed[..], feed.missing[..]] {
+    @reservations.append(
+      entries_of(reservations.filter(reservation => uids.has(reservation.entry.uid)))
+    )
+  }
+
+  @reservations.append(feed.former.filter(entry => uids.has(entry.uid)))
+  for echoes in [feed.echoes[..], feed.former_echoes[..]] {
+    @echoes.append(echoes.filter(echo => uids.has(echo.entry.uid)))
+  }
+}
+
+fn Feed.reserved(self) -> List<Entry> { entries_of(@listed) + entries_of(@missing) }
 
 fn entries_of(reservations: [Reservation]) -> List<Entry> {
   reservations.map(reservation => reservation.entry)
 }
 
-fn Feed.background(self, snapshot: Snapshot, elsewhere: [Entry]) -> Background {
-  claim result.echoes == @echoes and result.elsewhere == elsewhere
+fn Feed.background(self, snapshot: Snapshot, elsewhere: Elsewhere) -> Background {
+  claim result.echoes == @echoes
+  claim every entry in result.elsewhere {
+    elsewhere.reservations.has(entry) or any echo in elsewhere.echoes { echo.entry == entry }
+  }
 
   // The site can only have copied the blocks that it had been sent by then.
   claim every block in result.blocks {
@@ -268,21 +293,49 @@ fn Feed.background(self, snapshot: Snapshot, elsewhere: [Entry]) -> Background {
   // those nights in common with it could be that block's echo.
   uids = snapshot.uids()
   relisted = @missing.filter(reservation => uids.has(reservation.entry.uid))
+
+  blocks = @deliveries
+    .filter(delivery => delivery.was_sent_by(snapshot.taken_at))
+    .map(delivery => delivery.block)
   Background {
     reservations: entries_of(@listed) + entries_of(relisted),
     echoes: @echoes,
-    blocks: @deliveries
-      .filter(delivery => delivery.was_sent_by(snapshot.taken_at))
-      .map(delivery => delivery.block),
-    elsewhere: copy elsewhere,
+    elsewhere: elsewhere.reservations + @not_from_here(elsewhere.echoes, blocks),
+    blocks,
   }
+}
+
+// Leaves out other sites' echoes of this one's own entries, since an original isn't a copy of its
+// copy. Those entries are its reservations, even if they're reinstated, and its echoes of `blocks`.
+fn Feed.not_from_here(self, echoes: [Echo], blocks: [Stay]) -> List<Entry> {
+  reserved = Set.of(@reserved().map(entry => entry.uid) + @former.map(entry => entry.uid))
+  blocked = Nights.of(blocks)
+  own_echoes = @echoes + @former_echoes.filter(echo => blocked.overlaps(echo.entry.stay))
+  echoed = Set.of(own_echoes.filter(echo => not echo.is_relayed).map(echo => echo.entry.uid))
+  echoes.filter_map(echo => {
+    uid = echo.entry.uid
+    if reserved.has(uid) or (echo.is_relayed and echoed.has(uid)) { none } else { some(echo.entry) }
+  })
+}
+
+fn Feed.set_echoes(edit self, take echoes: List<Echo>, entries: [Entry]) {
+  joined = entries.filter_map(entry => {
+    part = try echoes.first_where(echo => echo.entry.is_part_of(entry))
+    Echo { ..part, entry }
+  })
+
+  current = Set.of(echoes + joined)
+  @former_echoes.append(replace(edit @echoes, echoes))
+  @former_echoes.retain(echo => not current.has(echo))
+  @former_echoes.append(joined)
+  keep_latest(edit @former_echoes)
 }
 
 // A withdrawn block explains echoes for as long as the site goes on showing it. After that, the
 // site may sell the same nights.
 fn Feed.forget_withdrawn(edit self, snapshot: Snapshot) {
   shown = nights_shown(snapshot.entries)
-  echoed = nights_echoed(@echoes)
+  echoed = nights_echoed(@echoes.filter(echo => not echo.is_relayed))
   @deliveries = @deliveries.filter_map(delivery => {
     if not delivery.was_withdrawn_before(snapshot.taken_at) { return some(delivery) }
     block = try copy_shown(shown, delivery.block, snapshot.today)
@@ -295,6 +348,7 @@ fn Feed.forget_ended(edit self, today: Day) {
   @listed.retain(reservation => not reservation.entry.stay.is_over(today))
   @missing.retain(reservation => not reservation.entry.stay.is_over(today))
   @former.retain(entry => not entry.stay.is_over(today))
+  @former_echoes.retain(echo => not echo.entry.stay.is_over(today))
 }
 
 fn Feed.go_empty(edit self, snapshot: Snapshot) {
@@ -321,7 +375,14 @@ fn Feed.cancel_missing(edit self, is_canceled: fn(Reservation) -> Bool) -> List<
   canceled.map(reservation => Change { kind: :canceled, reservation })
 }
 
-fn Feed.remember_vacated(edit self, changes: [Change]) {
-  @former.append(changes.filter_map(change => change.vacated()))
-  @former = copy @former.last_items(max_former_kept)
+fn Feed.remember_vacated(edit self, before: [Entry], today: Day) {
+  current = Set.of(@reserved().map(entry => (entry.uid, entry.stay.nights_from(today))))
+  @former.append(
+    before.filter(entry => not current.has((entry.uid, entry.stay.nights_from(today))))
+  )
+  keep_latest(edit @former)
+}
+
+fn keep_latest<T>(edit former: List<T>) {
+  former.remove_range(0, max(former.size - max_former_kept, 0))
 }

@@ -3,10 +3,21 @@
 import time
 import ./stays { date_of, Stay, stay_between }
 
-fn prefix_for(property: Str) -> Text { "feed-reconciler.{property}." }
+// The summary of each exported block.
+pub const block_summary = "Blocked"
+
+const first_word = "feed-reconciler."
+
+fn prefix_for(property: Str) -> Text { "{first_word}{property}." }
 
 pub fn mark_for(property: Str, block: Stay) -> Text {
   "{prefix_for(property)}{date_of(block.check_in)}.{date_of(block.check_out)}"
+}
+
+// Whether the UID is just as it was exported, so that any site could have it.
+pub fn is_exported_uid(uid: Str, block: Stay) -> Bool {
+  lower = uid.lower_ascii()
+  lower.starts_with(first_word) and lower.ends_with(".{date_of(block.check_out)}")
 }
 
 // Returns the block that the first of this property's marks in `text` names.

@@ -20,6 +20,13 @@ pub data Entry {
 
 pub fn Entry.has_same_uid(self, other: Entry) -> Bool { @uid != "" and @uid == other.uid }
 
+pub fn Entry.is_part_of(self, whole: Entry) -> Bool {
+  @stay != whole.stay
+    and whole.stay.check_in <= @stay.check_in
+    and @stay.check_out <= whole.stay.check_out
+    and @has_same_uid(whole)
+}
+
 pub data Snapshot {
   taken_at: Moment,
   today: Day,  // the date at the property when it came, since past nights are forgotten by that

@@ -1,10 +1,14 @@
 // These tests break each rule in `State.rules` on purpose. The routes never do, so nothing else
 // would notice if a rule were weakened or removed.
+import ./feed { Elsewhere }
 import ./samples { guest, snapshot, stay }
 
 fn feed_of(uid: Str, second: Int) -> Feed {
   var feed = Feed()
-  _ = feed.apply(snapshot([guest(uid, 10, 15)], taken_at: Moment.from_seconds(second)), [])
+  _ = feed.apply(
+    snapshot([guest(uid, 10, 15)], taken_at: Moment.from_seconds(second)),
+    Elsewhere {},
+  )
   feed
 }
 
@@ -53,7 +57,7 @@ test "only an operator changes the setup or the bookings" {
 
 test "nobody else drops a site's missing reservations" {
   var before = State {}, feed = feed_of("a", 5)
-  _ = feed.apply(snapshot([], taken_at: Moment.from_seconds(6)), [])
+  _ = feed.apply(snapshot([], taken_at: Moment.from_seconds(6)), Elsewhere {})
   before.feeds.insert(("loft", "air"), feed)
   _ = feed.confirm_empty(Moment.from_seconds(6), 0)
   var after = copy before

@@ -11,15 +11,6 @@ pub type ChangeKind = new | moved | canceled
 // `was` is the stay before a move.
 pub data Change { kind: ChangeKind, reservation: Reservation, was: Stay? = none }
 
-// Returns the entry as it was, if the change took it from its nights.
-pub fn Change.vacated(self) -> Entry? {
-  match @kind {
-    :new => none
-    :moved => @was.map(stay => Entry { ..@reservation.entry, stay })
-    :canceled => @reservation.entry
-  }
-}
-
 pub data Tracked {
   reservations: List<Reservation>,
   missing: List<Reservation>,

@@ -4,10 +4,10 @@ import json { Json }
 import server/http { Request, Response, SignedIn }
 import server/verbs { Verbs }
 import ./access
-import ./feed { Outcome, Receipt }
+import ./feed { Elsewhere, Outcome, Receipt }
 import ./history
 import ./ical
-import ./snapshots { Entry, Snapshot, snapshot_of }
+import ./snapshots { Snapshot, snapshot_of }
 import ./state { database, Property, State }
 import ./views { ChangeView }
 
@@ -75,7 +75,7 @@ pub fn apply_snapshot(
   }
 
   var feed = error.found(state.feeds.get((property, site)))
-  receipt = feed.apply(snapshot, originals_elsewhere(state, property, site))
+  receipt = feed.apply(snapshot, originals_elsewhere(state, property, site, snapshot.uids()))
   if receipt.outcome is :repeated | :stale | :conflicting { return receipt }
 
   // Taking the echoes out of one event may leave many reservations.
@@ -85,10 +85,10 @@ pub fn apply_snapshot(
   receipt
 }
 
-fn originals_elsewhere(state: State, property: Str, site: Str) -> List<Entry> {
-  var originals = List<Entry>()
+fn originals_elsewhere(state: State, property: Str, site: Str, uids: Set<Text>) -> Elsewhere {
+  var originals = Elsewhere {}
   for row in state.feeds.all().under(property) {
-    if row.key().1 != site { originals.append(row.value().originals()) }
+    if row.key().1 != site { originals.add(row.value(), uids) }
   }
 
   originals

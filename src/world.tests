@@ -42,6 +42,12 @@ data Site {
   sales: List<Sale> = [],
   imported: List<Stay> = [],
   copied: List<Event> = [],
+
+  // A sale with the UID and nights of a copied echo counts as that echo, so once its feed has been
+  // copied, each sale starts a new series of UIDs.
+  was_copied: Bool = false,
+  series: Int = 0,
+
   taken: List<Taken> = [],
   newest_uploaded: Taken = Taken { at: Moment.epoch(), events: [], sales: [] },
 
@@ -120,7 +126,7 @@ fn Site.events(self, today: Day, now: Moment) -> List<Event> {
     uid = if @style.shape is :marked {
       marks.mark_for("loft", stay)
     } else {
-      "from-{stay.check_in}@{@number}"
+      "from-{stay.check_in}-{@series}@{@number}"
     }
 
     events.push(@event(uid, unnamed, stay, today, now))
@@ -184,6 +190,7 @@ fn World.take_step(edit self, step: Step) {
       stay = Stay { check_in: today + offset, check_out: today + offset + length }
       if not site.is_free(stay) { return }
       @last_number += 1
+      if site.was_copied { site.series += 1 }
       moved = if step is :move(_, _, _) { site.sales.pop() } else { none }
       site.sales.push(Sale { number: moved?.number else @last_number, stay })
     }
@@ -198,6 +205,7 @@ fn World.take_step(edit self, step: Step) {
     :copy_feed(number, source) => if source != number {
       @sites[number].copied =
         @sites[source].newest_uploaded.events.filter(event => event.author != number)
+      @sites[source].was_copied = true
       @take_step(:take_snapshot(number))
     }
     :take_snapshot(number) => {
