@@ -139,7 +139,16 @@ fn feed_holds(site: Str, feed: Feed, today: Day) -> List<Hold> {
     if night >= today { holds_for(result, site, night) == feed.holds(night) }
   }
 
-  listed = feed.listed.map(reservation => of_reservation(site, reservation, is_missing: false))
-  missing = feed.missing.map(reservation => of_reservation(site, reservation, is_missing: true))
-  (listed + missing).filter(hold => not hold.stay.is_over(today))
+  upcoming_holds(site, feed.listed, today, is_missing: false)
+    + upcoming_holds(site, feed.missing, today, is_missing: true)
+}
+
+fn upcoming_holds(
+  site: Str,
+  reservations: [Reservation],
+  today: Day,
+  is_missing: Bool,
+) -> List<Hold> {
+  upcoming = reservations.filter(reservation => not reservation.entry.stay.is_over(today))
+  upcoming.map(reservation => of_reservation(site, reservation, is_missing))
 }

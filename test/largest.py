@@ -10,6 +10,7 @@ import urllib.request
 
 OPERATOR = "an-operator-token-for-the-script"
 SITES, EVENTS, MAX_BODY = 20, 1000, 4 << 20
+ROUNDS = 5
 FIRST_DAY = datetime.date.today() + datetime.timedelta(days=7)
 slowest = {}
 
@@ -115,13 +116,31 @@ try:
     upload("every event on every night", 2, overlapping)
     assert call("clashes", "GET", "/clashes")["properties"][0]["has_more"]
 
+    # Every site lists the same events, twice over, so each copy has the most originals to match.
+    for version in ["copied", "copied again"]:
+        for site in range(3, SITES):
+            events = [event(long_uid(version, number), 0, 9, "g" * 200) for number in range(EVENTS)]
+            upload("copies of one site's events", site, events)
+    copier = call("feed", "GET", f"/properties/loft/feeds/site-{SITES - 1}")
+    assert len(copier["echoes"]) == len(copier["missing"]) == EVENTS
+    for site in range(4, SITES):
+        path = f"/properties/loft/feeds/site-{site}"
+        since = call("feed", "GET", path)["empty_since"]
+        call("confirm", "POST", f"{path}/confirm-empty", {"empty_since": since})
+    assert call("reviews", "GET", "/reviews")["feeds"] == []
+
+    # Missing reservations pile up, and never keep a full snapshot of new guests out.
     assert upload("an empty feed", 1, [])["outcome"] == "held"
+    for number in range(1, ROUNDS):
+        guests = [event(long_uid(number, night), night, night + 1, f"{number}" * 200) for night in range(EVENTS)]
+        assert len(upload("new guests beside missing ones", 1, guests)["changes"]) == EVENTS
+        assert upload("an empty feed", 1, [])["outcome"] == "held"
     server.kill()
     server.wait()
     server = start()
     since = call("reviews", "GET", "/reviews")["feeds"][0]["empty_since"]
     path = "/properties/loft/feeds/site-1/confirm-empty"
-    assert len(call("confirm", "POST", path, {"empty_since": since})["changes"]) == EVENTS
+    assert len(call("confirm", "POST", path, {"empty_since": since})["changes"]) == ROUNDS * EVENTS
 
     server.terminate()
     assert server.wait(30) == 0, "the server didn't stop cleanly"
