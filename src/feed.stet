@@ -2,7 +2,7 @@
 import server/store
 import ./deliveries { after_fetch, Delivery }
 import ./echoes {
-  Background, copy_shown, Echo, lists_unmarked, nights_echoed, nights_shown, separate,
+  Background, copy_shown, Echo, lists, lists_unmarked, nights_echoed, nights_shown, separate,
 }
 import ./nights { covers, Nights }
 import ./snapshots { Entry, Snapshot }
@@ -101,6 +101,25 @@ pub data Receipt { outcome: Outcome, changes: List<Change> = [] }
 // What a site may have copied from other sites' feeds, as they are or were.
 pub data Elsewhere { reservations: List<Entry> = [], echoes: List<Echo> = [] }
 
+// Whether the site could have got the night from us, or from another site, by `taken_at`.
+spec fn Feed.could_copy(self, night: Int, taken_at: Moment, elsewhere: Elsewhere) -> Bool {
+  (any delivery in @deliveries {
+    delivery.block.has(night) and delivery.sent_at - taken_at < 1s
+  })
+    or (any entry in elsewhere.reservations { entry.stay.has(night) })
+    or (any echo in elsewhere.echoes { echo.entry.stay.has(night) })
+    or any echo in @echoes {
+      echo.evidence is :uid | :ruling and echo.entry.stay.has(night)
+    }
+}
+
+// Whether the UID is another site's, or one that was already settled to be a copy's.
+spec fn Feed.knows_uid(self, uid: Str, elsewhere: Elsewhere) -> Bool {
+  (any entry in elsewhere.reservations { entry.uid == uid })
+    or (any echo in elsewhere.echoes { echo.entry.uid == uid })
+    or any echo in @echoes { echo.evidence is :uid | :ruling and echo.entry.uid == uid }
+}
+
 pub fn Feed.apply(edit self, snapshot: Snapshot, elsewhere: Elsewhere) -> Receipt {
   // Only a snapshot that's newer than every one before it changes anything.
   claim if old @taken_at is some(newest) and snapshot.taken_at <= newest {
@@ -141,7 +160,7 @@ pub fn Feed.apply(edit self, snapshot: Snapshot, elsewhere: Elsewhere) -> Receip
     every night: Int {
       if night >= snapshot.today {
         if lists_unmarked(snapshot.entries, night) {
-          @lists(night) or (old self).background(snapshot, elsewhere).explains(night)
+          @lists(night) or (old self).could_copy(night, snapshot.taken_at, elsewhere)
         } else {
           not @lists(night)
         }
@@ -154,7 +173,7 @@ pub fn Feed.apply(edit self, snapshot: Snapshot, elsewhere: Elsewhere) -> Receip
     every entry in snapshot.entries {
       if entry.names_guest
           and entry.mark is none
-          and not (old self).background(snapshot, elsewhere).knows_uid(entry.uid) {
+          and not (old self).knows_uid(entry.uid, elsewhere) {
         any reservation in @listed { reservation.entry == entry }
       }
     }
@@ -169,17 +188,9 @@ pub fn Feed.apply(edit self, snapshot: Snapshot, elsewhere: Elsewhere) -> Receip
   @digest = snapshot.digest
 
   @forget_ended(snapshot.today)
-  separated = separate(snapshot, @background(snapshot, elsewhere))
-  @set_echoes(separated.echoes, snapshot.entries)
-  @forget_withdrawn(snapshot)
-
+  own = @take_out_echoes(snapshot, elsewhere)
   before = @reserved()
-
-  // Echoes don't count, or they'd hide that the site has lost all of its own reservations.
-  if separated.own.is_empty() { @go_empty(snapshot) }
-
-  changes = @follow(separated.own, snapshot.today)
-    + @cancel_missing(reservation => snapshot.canceled_uids.has(reservation.entry.uid))
+  changes = @settle(own, snapshot)
   @remember_vacated(before, snapshot.today)
   Receipt { outcome: if @missing.is_empty() { :applied } else { :held }, changes }
 }
@@ -276,6 +287,31 @@ fn entries_of(reservations: [Reservation]) -> List<Entry> {
   reservations.map(reservation => reservation.entry)
 }
 
+// Records the snapshot's echoes, and returns the site's own entries.
+fn Feed.take_out_echoes(edit self, snapshot: Snapshot, elsewhere: Elsewhere) -> List<Entry> {
+  claim if snapshot.entries.is_empty() { result.is_empty() }
+  claim every night: Int {
+    if night >= snapshot.today {
+      if lists_unmarked(snapshot.entries, night) {
+        lists(result, night) or (old self).could_copy(night, snapshot.taken_at, elsewhere)
+      } else {
+        not lists(result, night)
+      }
+    }
+  }
+
+  claim every entry in snapshot.entries {
+    if entry.names_guest and entry.mark is none and not (old self).knows_uid(entry.uid, elsewhere) {
+      result.has(entry)
+    }
+  }
+
+  separated = separate(snapshot, @background(snapshot, elsewhere))
+  @set_echoes(separated.echoes, snapshot.entries)
+  @forget_withdrawn(snapshot)
+  separated.own
+}
+
 fn Feed.background(self, snapshot: Snapshot, elsewhere: Elsewhere) -> Background {
   claim result.echoes == @echoes
   claim every entry in result.elsewhere {
@@ -351,8 +387,36 @@ fn Feed.forget_ended(edit self, today: Day) {
   @former_echoes.retain(echo => not echo.entry.stay.is_over(today))
 }
 
+// Brings the reservations up to date with the site's `own` entries in the snapshot.
+fn Feed.settle(edit self, own: [Entry], snapshot: Snapshot) -> List<Change> {
+  claim @listed.size == own.size and every at in 0..own.size { @listed[at].entry == own[at] }
+  claim if own.is_empty() {
+    every reservation in old @listed {
+      @missing.has(reservation) or snapshot.cancels(reservation.entry)
+    }
+  }
+
+  claim every reservation in old @missing {
+    @missing.has(reservation)
+      or is_followed(reservation, @listed)
+      or snapshot.cancels(reservation.entry)
+  }
+
+  claim every reservation in @missing {
+    not snapshot.cancels(reservation.entry)
+      and ((old @missing).has(reservation)
+        or (own.is_empty()
+          and (old @listed).has(reservation)
+          and @empty_since == some(snapshot.taken_at)))
+  }
+
+  // Echoes don't count, or they'd hide that the site has lost all of its own reservations.
+  if own.is_empty() { @go_empty(snapshot) }
+  @follow(own, snapshot.today) + @cancel_missing(reservation => snapshot.cancels(reservation.entry))
+}
+
 fn Feed.go_empty(edit self, snapshot: Snapshot) {
-  if not @listed.all(reservation => snapshot.canceled_uids.has(reservation.entry.uid)) {
+  if not @listed.all(reservation => snapshot.cancels(reservation.entry)) {
     @empty_since = snapshot.taken_at
   }
 
@@ -361,6 +425,13 @@ fn Feed.go_empty(edit self, snapshot: Snapshot) {
 
 // Makes the listed reservations match the site's own entries.
 fn Feed.follow(edit self, own: [Entry], today: Day) -> List<Change> {
+  claim @listed.size == own.size and @taken_at == old @taken_at and @empty_since == old @empty_since
+  claim every at in 0..own.size { @listed[at].entry == own[at] }
+  claim every reservation in @missing { (old @missing).has(reservation) }
+  claim every reservation in old @missing {
+    @missing.has(reservation) or is_followed(reservation, @listed)
+  }
+
   tracked = track(@listed, own, today, @last_number, @missing)
   @listed = tracked.reservations
   @missing = tracked.missing

@@ -2,10 +2,26 @@
 import ./snapshots { Entry }
 
 pub type Pairing {
-  earlier: List<Entry>,
-  later: List<Entry>,
+  pub readonly earlier: List<Entry>,
+  pub readonly later: List<Entry>,
   is_paired: List<Bool>,  // for each earlier entry
   partners: List<Size?>,  // for each later entry, the position of its earlier one
+}
+  claim @is_paired.size == @earlier.size and @partners.size == @later.size
+
+// Whether each earlier entry is either left over, or has a later one that's `alike`.
+pub spec fn Pairing.pairs_alike(self) -> Bool {
+  every position in 0..@earlier.size {
+    if @is_paired[position] {
+      any at in 0..@later.size {
+        @partners[at] == some(position) and is_alike(@earlier[position], @later[at])
+      }
+    }
+  }
+}
+
+pub spec fn is_alike(a: Entry, b: Entry) -> Bool {
+  (a.uid != "" and a.uid == b.uid) or a.summary == b.summary
 }
 
 pub fn Pairing.new(take earlier: List<Entry>, take later: List<Entry>) -> Pairing {
@@ -16,6 +32,15 @@ pub fn Pairing.new(take earlier: List<Entry>, take later: List<Entry>) -> Pairin
 
 // Pairs those that are still single, where `rule(earlier, later)` holds.
 pub fn Pairing.pair_where(edit self, rule: fn(Entry, Entry) -> Bool) {
+  claim @earlier == old @earlier and @later == old @later
+  claim if (old self).pairs_alike() and every a in @earlier {
+    every b in @later {
+      if rule(a, b) { is_alike(a, b) }
+    }
+  } {
+    @pairs_alike()
+  }
+
   for at, entry in @later {
     if @partners[at] is not none { continue }
     for position, candidate in @earlier {

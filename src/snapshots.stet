@@ -35,6 +35,8 @@ pub data Snapshot {
   canceled_uids: Set<Text>,
 }
 
+pub fn Snapshot.cancels(self, entry: Entry) -> Bool { @canceled_uids.has(entry.uid) }
+
 pub fn Snapshot.uids(self) -> Set<Text> {
   Set.of(@entries.map(entry => entry.uid).filter(uid => uid != ""))
 }

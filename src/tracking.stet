@@ -1,5 +1,5 @@
 // Follows reservations from one snapshot to the next, to tell which are new, moved or canceled.
-import ./pairing { Pairing }
+import ./pairing { is_alike, Pairing }
 import ./snapshots { Entry }
 import ./stays { Day, Stay }
 
@@ -23,10 +23,6 @@ pub spec fn is_followed(before: Reservation, listed: [Reservation]) -> Bool {
   any after in listed {
     after.number == before.number and is_alike(before.entry, after.entry)
   }
-}
-
-spec fn is_alike(a: Entry, b: Entry) -> Bool {
-  (a.uid != "" and a.uid == b.uid) or a.summary == b.summary
 }
 
 // Returns the reservations that `listed` stands for. New ones are numbered after `last_number`. One
@@ -53,6 +49,11 @@ pub fn track(
   for at, entry in listed {
     invariant reservations.size == at
     invariant every done in 0..at { reservations[done].entry == listed[done] }
+    invariant every done in 0..at {
+      if pairing.partner_of(done) is some(position) {
+        position < earlier.size and reservations[done].number == earlier[position].number
+      }
+    }
 
     if pairing.partner_of(at) is some(position) {
       before = earlier[position]
@@ -76,6 +77,11 @@ pub fn track(
 
   var still_missing = List<Reservation>()
   for position, reservation in missing {
+    invariant every kept in still_missing { missing.has(kept) }
+    invariant every done in 0..position {
+      still_missing.has(missing[done]) or is_followed(missing[done], reservations)
+    }
+
     if pairing.is_left_over(known.size + position) { still_missing.push(reservation) }
   }
 
@@ -83,6 +89,9 @@ pub fn track(
 }
 
 fn pair(known: [Reservation], listed: [Entry], today: Day) -> Pairing {
+  claim result.pairs_alike() and result.later == listed and result.earlier.size == known.size
+  claim every position in 0..known.size { result.earlier[position] == known[position].entry }
+
   var pairing = Pairing(known.map(reservation => reservation.entry), copy listed)
   pairing.pair_where((a, b) => a.stay.has_same_nights(b.stay, today) and a.has_same_uid(b))
   pairing.pair_where((a, b) => a.has_same_uid(b))
