@@ -1,10 +1,9 @@
 # Notes
 
 ## Open questions about the spec
-1. **What is an event that has no mark of ours, names no guest, and covers a block that its site had fetched?** It could be our block with a new identifier, or a booking on a site that hides its guests. Nothing in the feed tells them apart. Those nights are taken for an echo, so they hold nothing and make no clash. If it outlives the block, it's listed for review, and an operator can rule that it's real.
-2. **Is a feed "empty" when only echoes and past stays are left in it?** Here it is, so that an echo can't hide that a site lost all of its own reservations. The price is that canceling a site's last reservation needs a confirmation, unless the site lists it as `STATUS:CANCELLED`.
-3. **What makes a snapshot older?** Calendars carry no time that can be trusted, so the connector has to say when it read the site. A connector that sends an old calendar with a new time can't be caught.
-4. **Should a site be sent a block for nights that it shows as closed itself, without naming a guest?** It isn't, because once that reservation was canceled, the block's echo would pass for it and keep it alive. So if a clash is settled by canceling there, the site can sell those nights until its next upload and fetch.
+1. **What if a copy looks just like a renamed reservation?** In one snapshot, a site may drop an unnamed reservation and first list another site's entry with the same nights and summary. That's taken for the reservation under a new UID, so it keeps the nights until an operator rules on it. The other reading could put a guest's nights on sale.
+2. **Whose echo is an event with the very UID and summary that we exported?** Every site is sent the same ones, so it's taken for that site's own, and a second unnamed entry on those nights is a clash. With any other UID or summary that another site reported first, it's a copy of that site's echo.
+3. **Should there be a limit on missing reservations?** There's none, since it would have to refuse a listed guest or free a night. Each time that a feed fills and goes empty unconfirmed, it may gain 1,000.
 
 ## Rules that must always hold
 1. A direct booking is never accepted for a night that's already taken.
@@ -17,6 +16,10 @@
 8. A guest whom a site lists holds their nights, even while its feed awaits confirmation.
 
 ## Other rules
+- A feed is empty when only echoes and past stays are left in it. So canceling a site's last reservation needs a confirmation, unless the site lists it as `STATUS:CANCELLED`.
+- Snapshots are ordered by the `taken_at` that their connector sends. An old calendar with a new time can't be caught.
+- A site is sent no block for nights that it shows as closed itself without naming a guest, since that block's echo would keep the reservation alive. So if a clash is settled by canceling there, the site can sell those nights until its next upload and fetch.
+- An event that has no mark, names no guest and covers a block that its site had fetched is an echo. If it outlives the block, it's listed for review, and an operator can rule that it's real.
 - A stay takes the nights from `check_in` up to the day before `check_out`. "Today" is the date at the property, and stays that are over are ignored, without counting as canceled.
 - A direct booking can't begin before today. It's accepted even if a feed has never been uploaded.
 - Names of properties and sites are 1 to 64 lower-case letters, digits and hyphens. Neither they nor their feeds can be removed, and a time zone can't be changed.
