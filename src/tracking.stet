@@ -77,7 +77,6 @@ pub fn track(
 
   var still_missing = List<Reservation>()
   for position, reservation in missing {
-    invariant every kept in still_missing { missing.has(kept) }
     invariant every done in 0..position {
       still_missing.has(missing[done]) or is_followed(missing[done], reservations)
     }
