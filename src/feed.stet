@@ -215,9 +215,25 @@ pub fn Feed.confirm_empty(edit self, since: Moment, today: Day) -> List<Change>?
     result is none and identical(self, old self)
   }
 
-  claim every reservation in old @listed {
-    @listed.has(reservation) or reservation.entry.stay.check_out <= today
+  // It frees the missing reservations' nights, and no others.
+  claim if result is not none {
+    @listed == (old @listed).filter(reservation => reservation.entry.stay.check_out > today)
   }
+
+  claim if result is not none {
+    every night: Int {
+      if night >= today { @holds(night) == (old self).lists(night) }
+    }
+  }
+
+  claim if result is some(changes) {
+    changes == (old @missing)
+      .filter(reservation => reservation.entry.stay.check_out > today)
+      .map(reservation => Change { kind: :canceled, reservation })
+  }
+
+  claim @echoes == old @echoes and @deliveries == old @deliveries
+  claim @taken_at == old @taken_at and @digest == old @digest
 
   if @empty_since != some(since) { return none }
   @forget_ended(today)
