@@ -1,4 +1,6 @@
 // What's known about one property's calendar on one site.
+part rulings
+
 import server/store
 import ./deliveries { after_fetch, Delivery }
 import ./echoes {
@@ -227,9 +229,10 @@ pub fn Feed.confirm_empty(edit self, since: Moment, today: Day) -> List<Change>?
   }
 
   claim if result is some(changes) {
-    changes == (old @missing)
-      .filter(reservation => reservation.entry.stay.check_out > today)
-      .map(reservation => Change { kind: :canceled, reservation })
+    changes
+      == (old @missing)
+        .filter(reservation => reservation.entry.stay.check_out > today)
+        .map(reservation => Change { kind: :canceled, reservation })
   }
 
   claim @echoes == old @echoes and @deliveries == old @deliveries
@@ -241,28 +244,6 @@ pub fn Feed.confirm_empty(edit self, since: Moment, today: Day) -> List<Change>?
   changes = @cancel_missing(_ => true)
   @remember_vacated(before, today)
   changes
-}
-
-pub type Verdict = echo | reservation
-pub type RulingError = no_such_entry | has_mark | feed_is_empty
-
-// Settles what an entry is, for as long as the site goes on listing it.
-pub fn Feed.rule(edit self, uid: Str, stay: Stay, verdict: Verdict, today: Day) -> List<Change> {
-  if @held_since(today) is not none { fail RulingError.feed_is_empty }
-
-  var own = entries_of(@listed)
-  as_reservation = own.find_where(entry => entry.uid == uid and entry.stay == stay)
-  as_echo = @echoes.find_where(echo => echo.entry.uid == uid and echo.entry.stay == stay)
-  match (verdict, as_reservation, as_echo) {
-    (_, none, none) => fail RulingError.no_such_entry
-    (:echo, some(at), _) => @echoes.push(Echo { entry: own.remove(at), evidence: :ruling })
-    (:reservation, some(_), none) => {}
-    (_, _, some(at)) if @echoes[at].evidence is :mark => fail RulingError.has_mark
-    (:echo, none, some(at)) => @echoes[at].evidence = :ruling
-    (:reservation, _, some(at)) => own.push(@echoes.remove(at).entry)
-  }
-
-  @follow(own, today)
 }
 
 // Returns the stays that the site itself shows as closed, without naming a guest. It's sent no

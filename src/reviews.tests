@@ -130,3 +130,30 @@ test "a ruling needs an unmarked entry that the site still lists" {
     expect rule_on(air, "a", "echo").text_at("error") == "feed_is_empty"
   })
 }
+
+test "a ruling cancels the entry that it names, and not one like it that has no UID" {
+  with_two_sites((air, _) => {
+    named = event("x", 10, 15, "Closed")
+    _ = air.upload([event("", 10, 15, "Closed"), named])
+    _ = rule_on(air, "", "echo")
+    _ = rule_on(air, "", "reservation")
+    expect list_at(air.show(), "reservations", "id", "uid") == ["2 x", "3 "]
+
+    ruled = rule_on(air, "x", "echo")
+    expect list_at(ruled, "changes", "reservation.uid", "kind") == ["x canceled"]
+    expect list_at(air.show(), "reservations", "id", "uid") == ["3 "]
+  })
+}
+
+test "an echo that's ruled a reservation is new, even if a missing stay that's over had its UID" {
+  with_two_sites((air, _) => {
+    _ = book_loft(10, 15)
+    _ = air.fetch_blocks()
+    echo = event("x", 10, 15, "Closed")
+    _ = air.upload([event("x", 1, 2, "Closed"), echo])
+    expect air.upload([echo]).text_at("outcome") == "held"
+    move_clock(48h)
+    expect list_at(rule_on(air, "x", "reservation"), "changes", "reservation.id", "kind")
+      == ["2 new"]
+  })
+}

@@ -1,0 +1,110 @@
+// An operator's ruling that one of a feed's entries is an echo, or a reservation.
+part of feed
+
+pub type Verdict = echo | reservation
+pub type RulingError = no_such_entry | has_mark | feed_is_empty
+
+// Settles what an entry is, for as long as the site goes on listing it.
+pub fn Feed.rule(edit self, uid: Str, stay: Stay, verdict: Verdict, today: Day) -> List<Change> {
+  claim succeeds == (old self).may_rule(uid, stay, verdict, today)
+  claim if fails { identical(self, old self) }
+  claim identical(self, Feed {
+    ..old self,
+    listed: @listed,
+    echoes: @echoes,
+    last_number: @last_number,
+  })
+
+  claim if succeeds {
+    match verdict {
+      :echo => @is_ruled_echo(old self, uid, stay, result)
+      :reservation => @is_ruled_reservation(old self, uid, stay, result)
+    }
+  }
+
+  // No other night is freed or taken.
+  claim every night: Int {
+    if not stay.has(night) { @holds(night) == (old self).holds(night) }
+  }
+
+  if @held_since(today) is not none { fail RulingError.feed_is_empty }
+
+  as_reservation = @listed.find_where(reservation => is_named(reservation.entry, uid, stay))
+  as_echo = @echoes.find_where(echo => is_named(echo.entry, uid, stay))
+  match (verdict, as_reservation, as_echo) {
+    (_, none, none) => fail RulingError.no_such_entry
+    (:echo, some(at), _) => {
+      reservation = @listed.remove(at)
+      @echoes.push(Echo { entry: reservation.entry, evidence: :ruling })
+      [Change { kind: :canceled, reservation }]
+    }
+    (:reservation, some(_), none) => []
+    (_, _, some(at)) if @echoes[at].evidence is :mark => fail RulingError.has_mark
+    (:echo, none, some(at)) => {
+      @echoes[at].evidence = :ruling
+      []
+    }
+    (:reservation, _, some(at)) => {
+      @last_number += 1
+      reservation = Reservation { number: @last_number, entry: @echoes.remove(at).entry }
+      @listed.push(reservation)
+      [Change { kind: :new, reservation }]
+    }
+  }
+}
+
+fn is_named(entry: Entry, uid: Str, stay: Stay) -> Bool {
+  claim result == (entry.uid == uid and entry.stay == stay)
+
+  entry.uid == uid and entry.stay == stay
+}
+
+// The feed has to list the entry and await no confirmation, and a marked copy stays one.
+spec fn Feed.may_rule(self, uid: Str, stay: Stay, verdict: Verdict, today: Day) -> Bool {
+  is_held = @empty_since is not none
+    and any reservation in @missing { reservation.entry.stay.check_out > today }
+  is_reserved = any reservation in @listed { is_named(reservation.entry, uid, stay) }
+  not is_held and match @echoes.find_where(echo => is_named(echo.entry, uid, stay)) {
+    some(at) => @echoes[at].evidence is not :mark or (is_reserved and verdict is :echo)
+    none => is_reserved
+  }
+}
+
+// Whether all that's changed is that one named reservation, or else one named echo, is a ruled
+// echo.
+spec fn Feed.is_ruled_echo(self, before: Feed, uid: Str, stay: Stay, changes: [Change]) -> Bool {
+  if any reservation in before.listed { is_named(reservation.entry, uid, stay) } {
+    any at, reservation in before.listed {
+      is_named(reservation.entry, uid, stay)
+        and @listed == before.listed.without(at)
+        and @echoes == before.echoes + [Echo { entry: reservation.entry, evidence: :ruling }]
+        and changes == [Change { kind: :canceled, reservation }]
+    }
+  } else {
+    @listed == before.listed and changes.is_empty() and any at, echo in before.echoes {
+      is_named(echo.entry, uid, stay)
+        and @echoes == before.echoes.with_item_at(at, Echo { ..echo, evidence: :ruling })
+    }
+  }
+}
+
+// Whether all that's changed is that one named echo, if there was any, is a new reservation.
+spec fn Feed.is_ruled_reservation(
+  self,
+  before: Feed,
+  uid: Str,
+  stay: Stay,
+  changes: [Change],
+) -> Bool {
+  if any echo in before.echoes { is_named(echo.entry, uid, stay) } {
+    @listed.last() is some(reservation)
+      and @listed == before.listed + [reservation]
+      and changes == [Change { kind: :new, reservation }]
+      and is_named(reservation.entry, uid, stay)
+      and any at, echo in before.echoes {
+        echo.entry == reservation.entry and @echoes == before.echoes.without(at)
+      }
+  } else {
+    identical(self, before) and changes.is_empty()
+  }
+}
