@@ -354,10 +354,13 @@ spec fn Background.has_original_of(self, entry: Entry, today: Day) -> Bool {
   }
 }
 
+// A guest who has no UID is known by their summary.
 fn is_listed_again(before: Entry, entry: Entry, today: Day) -> Bool {
   before.stay.has_same_nights(entry.stay, today)
     and before.names_guest == entry.names_guest
-    and (before.has_same_uid(entry) or not entry.names_guest)
+    and (before.has_same_uid(entry)
+      or not entry.names_guest
+      or (before.uid == entry.uid and before.summary == entry.summary))
 }
 
 // Two sites may both use a short UID such as "17". And a copy never says more than its original,

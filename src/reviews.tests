@@ -157,3 +157,12 @@ test "an echo that's ruled a reservation is new, even if a missing stay that's o
       == ["2 new"]
   })
 }
+
+test "a ruling on a named entry with no UID lasts, but doesn't pass to another guest" {
+  with_two_sites((air, _) => {
+    _ = air.upload([event("", 10, 15, "Ann")])
+    _ = rule_on(air, "", "echo")
+    expect air.upload([event("", 10, 15, "Ann")]).int_at("changes.size") == 0
+    expect air.upload([event("", 10, 15, "Bob")]).text_at("changes.0.kind") == "new"
+  })
+}
