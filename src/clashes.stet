@@ -2,8 +2,9 @@
 import json { Json }
 import server/http { Request, Staff }
 import server/verbs { Verbs }
-import ./holds { Hold, holds_of }
-import ./state { database }
+import ./holds { Hold, holds_of, is_stored }
+import ./state { database, State }
+import ./stays { Day }
 import ./views { HoldView, Paging }
 
 // A thousand holds on one night would make half a million pairs.
@@ -11,7 +12,8 @@ const max_listed_per_property = 1000
 
 pub fn add_routes(edit router: http.Router<Text>) { router.read("GET /clashes", list) }
 
-data Clash { first: Hold, second: Hold }
+pub data Clash { first: Hold, second: Hold }
+pub data Found { clashes: List<Clash>, has_more: Bool }
 
 // A site may show a block over its own guest's nights, which isn't a second booking. And it may
 // have resold a missing reservation's.
@@ -19,6 +21,40 @@ spec fn is_double_booking(a: Hold, b: Hold) -> Bool {
   (any night: Int { a.stay.has(night) and b.stay.has(night) })
     and (a.site != b.site
       or (a.names_guest and b.names_guest and not a.is_missing and not b.is_missing))
+}
+
+pub fn clashes_of(state: State, property: Str, today: Day) -> Found {
+  claim every clash in result.clashes {
+    is_upcoming(state, property, clash.first, today)
+      and is_upcoming(state, property, clash.second, today)
+      and is_double_booking(clash.first, clash.second)
+  }
+
+  // No double booking is left out, unless the list is full and says so.
+  claim if result.has_more {
+    result.clashes.size == 1000
+  } else {
+    every a: Hold {
+      every b: Hold {
+        if is_upcoming(state, property, a, today)
+            and is_upcoming(state, property, b, today)
+            and a != b
+            and is_double_booking(a, b) {
+          result.clashes.has(Clash { first: a, second: b })
+            or result.clashes.has(Clash { first: b, second: a })
+        }
+      }
+    }
+  }
+
+  var clashes = clashes_among(holds_of(state, property, today), max_listed_per_property + 1)
+  has_more = clashes.size > max_listed_per_property
+  clashes.truncate(max_listed_per_property)
+  Found { clashes, has_more }
+}
+
+spec fn is_upcoming(state: State, property: Str, hold: Hold, today: Day) -> Bool {
+  is_stored(state, property, hold) and hold.stay.check_out > today
 }
 
 // Returns at most `limit` clashes, in the order that their first stays begin.
@@ -104,14 +140,13 @@ fn list(_: Staff<Text>, request: Request, paging: Paging) -> AllClashes {
   now = Clock.now()
   database.read(request, state => {
     page = state.properties.all().page(paging.from, paging.limit, (name, property) => {
-      holds = holds_of(state, name, property.day_at(now))
-      found = clashes_among(holds, max_listed_per_property + 1)
-      if found.is_empty() { return none }
-      clashes = found.first_items(max_listed_per_property).map(clash => {
+      found = clashes_of(state, name, property.day_at(now))
+      if found.clashes.is_empty() { return none }
+      clashes = found.clashes.map(clash => {
         ClashView { first: views.of_hold(clash.first), second: views.of_hold(clash.second) }
       })
 
-      some(PropertyClashes { property: name, clashes, has_more: found.size > clashes.size })
+      some(PropertyClashes { property: name, clashes, has_more: found.has_more })
     })
 
     AllClashes { properties: page.items, next: page.next }

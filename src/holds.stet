@@ -51,12 +51,45 @@ pub spec fn is_taken_elsewhere(state: State, property: Str, site: Str, night: In
     or any other: Text { other != site and is_reserved(state, property, other, night) }
 }
 
+// Whether the hold stands for one of the property's direct bookings or reservations.
+pub spec fn is_stored(state: State, property: Str, hold: Hold) -> Bool {
+  match hold.site {
+    none =>
+      state.bookings.row((property, hold.id)) is some(booking) and hold.is_for_booking(booking)
+    some(site) => state.feeds.row((property, site)) is some(feed) and hold.is_from(feed)
+  }
+}
+
+spec fn Hold.is_for_booking(self, booking: Booking) -> Bool {
+  @summary == booking.guest and @stay == booking.stay and @names_guest and not @is_missing
+}
+
+spec fn Hold.is_from(self, feed: Feed) -> Bool {
+  if @is_missing { @is_among(feed.missing) } else { @is_among(feed.listed) }
+}
+
+spec fn Hold.is_among(self, reservations: [Reservation]) -> Bool {
+  any reservation in reservations { @is_for(reservation) }
+}
+
+pub spec fn Hold.is_for(self, reservation: Reservation) -> Bool {
+  @id.bytes == signed_decimal(reservation.number)
+    and @summary == reservation.entry.summary
+    and @names_guest == reservation.entry.names_guest
+    and @stay == reservation.entry.stay
+}
+
 spec fn holds_for(holds: [Hold], site: Text?, night: Int) -> Bool {
   any hold in holds { hold.site == site and hold.stay.has(night) }
 }
 
 // Returns the property's holds, except for those that had ended by `today`.
 pub fn holds_of(state: State, property: Str, today: Day) -> List<Hold> {
+  // Each booking and reservation has a hold of its own, even if another has the same nights.
+  claim every hold: Hold {
+    result.has(hold) == (is_stored(state, property, hold) and hold.stay.check_out > today)
+  }
+
   claim every night: Int {
     if night >= today {
       holds_for(result, none, night) == is_booked(state, property, night)
@@ -86,6 +119,11 @@ pub fn holds_of(state: State, property: Str, today: Day) -> List<Hold> {
 }
 
 fn direct_holds(state: State, property: Str, today: Day) -> List<Hold> {
+  claim every hold: Hold {
+    result.has(hold)
+      == (hold.site is none and is_stored(state, property, hold) and hold.stay.check_out > today)
+  }
+
   claim every hold in result { hold.site is none }
   claim every night: Int {
     if night >= today {
@@ -105,6 +143,13 @@ fn direct_holds(state: State, property: Str, today: Day) -> List<Hold> {
 }
 
 fn site_holds(state: State, property: Str, today: Day) -> List<Hold> {
+  claim every hold: Hold {
+    result.has(hold)
+      == (hold.site is not none
+        and is_stored(state, property, hold)
+        and hold.stay.check_out > today)
+  }
+
   claim every hold in result { hold.site is not none }
   claim every night: Int {
     every site: Text {
@@ -117,6 +162,12 @@ fn site_holds(state: State, property: Str, today: Day) -> List<Hold> {
   feeds = state.feeds.all().under(property).to_list()
   var holds = List<Hold>()
   for at, ((_, site), feed) in feeds {
+    invariant every hold: Hold {
+      holds.has(hold)
+        == (hold.stay.check_out > today
+          and any i in 0..at { hold.site == some(feeds[i].0.1) and hold.is_from(feeds[i].1) })
+    }
+
     invariant every hold in holds { hold.site is not none }
     invariant every night: Int {
       every name: Text {
@@ -134,6 +185,11 @@ fn site_holds(state: State, property: Str, today: Day) -> List<Hold> {
 }
 
 fn feed_holds(site: Str, feed: Feed, today: Day) -> List<Hold> {
+  claim every hold: Hold {
+    result.has(hold)
+      == (hold.site == some(site) and hold.is_from(feed) and hold.stay.check_out > today)
+  }
+
   claim every hold in result { hold.site == some(site) }
   claim every night: Int {
     if night >= today { holds_for(result, site, night) == feed.holds(night) }
@@ -149,6 +205,14 @@ fn upcoming_holds(
   today: Day,
   is_missing: Bool,
 ) -> List<Hold> {
+  claim every hold: Hold {
+    result.has(hold)
+      == (hold.site == some(site)
+        and hold.is_missing == is_missing
+        and hold.is_among(reservations)
+        and hold.stay.check_out > today)
+  }
+
   upcoming = reservations.filter(reservation => not reservation.entry.stay.is_over(today))
   upcoming.map(reservation => of_reservation(site, reservation, is_missing))
 }
