@@ -2,7 +2,7 @@
 import json { Json }
 import server/http { Request, Staff }
 import server/verbs { Verbs }
-import ./holds { Hold, holds_of, is_stored }
+import ./holds { has_numbered_feeds, Hold, holds_of, is_repeated, is_stored }
 import ./state { database, State }
 import ./stays { Day }
 import ./views { HoldView, Paging }
@@ -28,6 +28,11 @@ pub fn clashes_of(state: State, property: Str, today: Day) -> Found {
     is_upcoming(state, property, clash.first, today)
       and is_upcoming(state, property, clash.second, today)
       and is_double_booking(clash.first, clash.second)
+  }
+
+  // No reservation clashes with itself.
+  claim if has_numbered_feeds(state, property) {
+    every clash in result.clashes { clash.first.site is none or clash.first != clash.second }
   }
 
   // No double booking is left out, unless the list is full and says so.
@@ -60,7 +65,10 @@ spec fn is_upcoming(state: State, property: Str, hold: Hold, today: Day) -> Bool
 // Returns at most `limit` clashes, in the order that their first stays begin.
 fn clashes_among(holds: [Hold], limit: Size) -> List<Clash> {
   claim are_real(result, holds)
-  claim if are_distinct(holds) { result.all(clash => clash.first != clash.second) }
+  claim every clash in result {
+    clash.first != clash.second or is_repeated(holds, clash.first)
+  }
+
   claim if result.size < limit {
     every a in holds {
       every b in holds {
@@ -80,7 +88,10 @@ fn sweep(by_date: [Hold], limit: Size) -> List<Clash> {
   }
 
   claim are_real(result, by_date)
-  claim if are_distinct(by_date) { result.all(clash => clash.first != clash.second) }
+  claim every clash in result {
+    clash.first != clash.second or is_repeated(by_date, clash.first)
+  }
+
   claim if result.size < limit {
     every i in 0..by_date.size { lists_clashes_of(result, by_date, i, by_date.size) }
   }
@@ -107,12 +118,6 @@ fn sweep(by_date: [Hold], limit: Size) -> List<Clash> {
 }
 
 fn is_listed_guest(hold: Hold) -> Bool { hold.names_guest and not hold.is_missing }
-
-spec fn are_distinct(holds: [Hold]) -> Bool {
-  every i in 0..holds.size {
-    every j in 0..i { holds[i] != holds[j] }
-  }
-}
 
 spec fn are_real(clashes: [Clash], holds: [Hold]) -> Bool {
   every clash in clashes {

@@ -9,7 +9,7 @@ import ./echoes {
 import ./nights { covers, Nights }
 import ./snapshots { Entry, Snapshot }
 import ./stays { Day, Stay }
-import ./tracking { Change, is_followed, Reservation, track }
+import ./tracking { are_numbered, Change, is_followed, Reservation, track }
 
 const max_former_kept = 1000
 
@@ -37,6 +37,9 @@ pub type Feed {
   // Likewise, the latest echoes that the site has dropped, or has shown as part of a longer event.
   former_echoes: List<Echo> = [],
 }
+  claim every method {
+    if (old self).is_numbered() { @is_numbered() }
+  }
 
 pub Feed is Equal
 
@@ -72,7 +75,13 @@ data FeedV1 {
 
 pub FeedV1 is store.Row
 
-pub fn Feed.new() -> Feed { Feed {} }
+pub fn Feed.new() -> Feed {
+  claim result.is_numbered()
+
+  Feed {}
+}
+
+pub spec fn Feed.is_numbered(self) -> Bool { are_numbered(@listed, @missing, @last_number) }
 
 pub spec fn Feed.holds(self, night: Int) -> Bool {
   @lists(night) or any reservation in @missing { reservation.entry.stay.has(night) }

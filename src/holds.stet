@@ -72,11 +72,37 @@ spec fn Hold.is_among(self, reservations: [Reservation]) -> Bool {
   any reservation in reservations { @is_for(reservation) }
 }
 
-pub spec fn Hold.is_for(self, reservation: Reservation) -> Bool {
+spec fn Hold.is_for(self, reservation: Reservation) -> Bool {
   @id.bytes == signed_decimal(reservation.number)
     and @summary == reservation.entry.summary
     and @names_guest == reservation.entry.names_guest
     and @stay == reservation.entry.stay
+}
+
+pub spec fn has_numbered_feeds(state: State, property: Str) -> Bool {
+  every site: Text {
+    if state.feeds.row((property, site)) is some(feed) { feed.is_numbered() }
+  }
+}
+
+pub spec fn is_repeated(holds: [Hold], hold: Hold) -> Bool {
+  any i in 0..holds.size {
+    any j in 0..i { holds[i] == hold and holds[j] == hold }
+  }
+}
+
+spec fn are_distinct(holds: [Hold]) -> Bool {
+  every i in 0..holds.size {
+    every j in 0..i { holds[i] != holds[j] }
+  }
+}
+
+// Two guests of one site are two holds, even with the same nights and the same summary.
+pub proof fn no_hold_stands_for_two(feed: Feed, hold: Hold, first: Size, second: Size) {
+  require feed.is_numbered(), first < second < feed.listed.size
+  claim not (hold.is_for(feed.listed[first]) and hold.is_for(feed.listed[second]))
+
+  distinct_ints_print_differently(feed.listed[first].number, feed.listed[second].number)
 }
 
 spec fn holds_for(holds: [Hold], site: Text?, night: Int) -> Bool {
@@ -115,6 +141,10 @@ pub fn holds_of(state: State, property: Str, today: Day) -> List<Hold> {
     }
   }
 
+  claim if has_numbered_feeds(state, property) {
+    every hold in result { hold.site is none or not is_repeated(result, hold) }
+  }
+
   direct_holds(state, property, today) + site_holds(state, property, today)
 }
 
@@ -139,6 +169,8 @@ fn direct_holds(state: State, property: Str, today: Day) -> List<Hold> {
     }
   }
 
+  prove every row in rows { state.bookings.row(row.0) == some(row.1) }
+  prove every row in rows { row.0.0 == property and row.1.stay.check_out > today }
   rows.map((((_, id), booking)) => of_booking(id, booking))
 }
 
@@ -150,7 +182,7 @@ fn site_holds(state: State, property: Str, today: Day) -> List<Hold> {
         and hold.stay.check_out > today)
   }
 
-  claim every hold in result { hold.site is not none }
+  claim if has_numbered_feeds(state, property) { are_distinct(result) }
   claim every night: Int {
     every site: Text {
       if night >= today {
@@ -160,6 +192,12 @@ fn site_holds(state: State, property: Str, today: Day) -> List<Hold> {
   }
 
   feeds = state.feeds.all().under(property).to_list()
+  prove every row in feeds {
+    row.0.0 == property and state.feeds.row(row.0) == some(row.1)
+  }
+
+  prove feeds.all_distinct(row => row.0)
+  prove feeds.all_distinct(row => row.0.1)
   var holds = List<Hold>()
   for at, ((_, site), feed) in feeds {
     invariant every hold: Hold {
@@ -168,7 +206,7 @@ fn site_holds(state: State, property: Str, today: Day) -> List<Hold> {
           and any i in 0..at { hold.site == some(feeds[i].0.1) and hold.is_from(feeds[i].1) })
     }
 
-    invariant every hold in holds { hold.site is not none }
+    invariant if has_numbered_feeds(state, property) { are_distinct(holds) }
     invariant every night: Int {
       every name: Text {
         if night >= today {
@@ -178,6 +216,8 @@ fn site_holds(state: State, property: Str, today: Day) -> List<Hold> {
       }
     }
 
+    prove if has_numbered_feeds(state, property) { feed.is_numbered() }
+    prove every hold in holds { hold.site != some(site) }
     holds.append(feed_holds(site, feed, today))
   }
 
@@ -190,11 +230,12 @@ fn feed_holds(site: Str, feed: Feed, today: Day) -> List<Hold> {
       == (hold.site == some(site) and hold.is_from(feed) and hold.stay.check_out > today)
   }
 
-  claim every hold in result { hold.site == some(site) }
+  claim if feed.is_numbered() { are_distinct(result) }
   claim every night: Int {
     if night >= today { holds_for(result, site, night) == feed.holds(night) }
   }
 
+  proof ids_differ()
   upcoming_holds(site, feed.listed, today, is_missing: false)
     + upcoming_holds(site, feed.missing, today, is_missing: true)
 }
@@ -213,6 +254,17 @@ fn upcoming_holds(
         and hold.stay.check_out > today)
   }
 
+  claim if reservations.all_distinct(reservation => reservation.number) { are_distinct(result) }
+
+  proof ids_differ()
   upcoming = reservations.filter(reservation => not reservation.entry.stay.is_over(today))
   upcoming.map(reservation => of_reservation(site, reservation, is_missing))
+}
+
+proof fn ids_differ() {
+  claim every a: Int {
+    every b: Int { (signed_decimal(a) == signed_decimal(b)) == (a == b) }
+  } by {
+    distinct_ints_print_differently(a, b)
+  }
 }

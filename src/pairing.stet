@@ -9,6 +9,15 @@ pub type Pairing {
 }
   claim @is_paired.size == @earlier.size and @partners.size == @later.size
 
+  // No earlier entry has two partners.
+  claim every at, partner in @partners {
+    if partner is some(position) {
+      position < @is_paired.size
+        and @is_paired[position]
+        and every other in 0..at { @partners[other] != partner }
+    }
+  }
+
 // Whether each earlier entry is either left over, or has a later one that's `alike`.
 pub spec fn Pairing.pairs_alike(self) -> Bool {
   every position in 0..@earlier.size {

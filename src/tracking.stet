@@ -25,6 +25,17 @@ pub spec fn is_followed(before: Reservation, listed: [Reservation]) -> Bool {
   }
 }
 
+// Whether each reservation has a number of its own. That may be all that tells two guests apart.
+pub spec fn are_numbered(listed: [Reservation], missing: [Reservation], last_number: Int) -> Bool {
+  listed.all_distinct(reservation => reservation.number)
+    and missing.all_distinct(reservation => reservation.number)
+    and (every a in listed {
+      every b in missing { a.number != b.number }
+    })
+    and (every reservation in listed { reservation.number <= last_number })
+    and every reservation in missing { reservation.number <= last_number }
+}
+
 // Returns the reservations that `listed` stands for. New ones are numbered after `last_number`. One
 // that isn't listed is canceled if it's `known`, but stays `missing` if it's that.
 pub fn track(
@@ -43,7 +54,17 @@ pub fn track(
     result.missing.has(reservation) or is_followed(reservation, result.reservations)
   }
 
+  claim if are_numbered(known, missing, last_number) {
+    are_numbered(result.reservations, result.missing, result.last_number)
+  }
+
+  spec were_numbered = are_numbered(known, missing, last_number)
   earlier = known + missing
+  prove if were_numbered {
+    earlier.all_distinct(reservation => reservation.number)
+      and every reservation in earlier { reservation.number <= last_number }
+  }
+
   pairing = pair(earlier, listed, today)
   var reservations = List<Reservation>(), changes = List<Change>(), number = last_number
   for at, entry in listed {
@@ -52,8 +73,13 @@ pub fn track(
     invariant every done in 0..at {
       if pairing.partner_of(done) is some(position) {
         position < earlier.size and reservations[done].number == earlier[position].number
+      } else {
+        last_number < reservations[done].number <= number
       }
     }
+
+    invariant number >= last_number
+    invariant if were_numbered { reservations.all_distinct(reservation => reservation.number) }
 
     if pairing.partner_of(at) is some(position) {
       before = earlier[position]
@@ -80,6 +106,14 @@ pub fn track(
     invariant every done in 0..position {
       still_missing.has(missing[done]) or is_followed(missing[done], reservations)
     }
+
+    invariant every kept in still_missing {
+      any done in 0..position {
+        kept == missing[done] and pairing.is_left_over(known.size + done)
+      }
+    }
+
+    invariant if were_numbered { still_missing.all_distinct(kept => kept.number) }
 
     if pairing.is_left_over(known.size + position) { still_missing.push(reservation) }
   }
