@@ -63,6 +63,17 @@ pub fn deliver(edit state: State, property: Str, site: Str, now: Moment) -> List
     }
   }
 
+  // The saved feed has each of those blocks on record, and nothing else changes.
+  claim if (old state).properties.row(property) is some(home)
+      and (old state).feeds.row((property, site)) is some(own) {
+    succeeds
+      and state.feeds.row((property, site)) is some(saved)
+      and saved.is_after_fetch(own, result, now, home.day_at(now))
+  }
+
+  claim state.feeds.differs_only_at((old state).feeds, (property, site))
+  claim identical(state, State { ..old state, feeds: state.feeds })
+
   today = error.found(state.properties.get(property)).day_at(now)
   var feed = error.found(state.feeds.get((property, site)))
   blocks = blocking.blocks_for(holds_of(state, property, today), site, feed.unnamed_stays(), today)

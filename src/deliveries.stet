@@ -14,6 +14,35 @@ pub fn Delivery.was_withdrawn_before(self, taken_at: Moment) -> Bool {
   @withdrawn_at is some(moment) and moment.seconds() < taken_at.seconds()
 }
 
+// Whether `after` has each of the fetched `blocks`, keeps each earlier one that isn't over, and has
+// nothing else.
+pub spec fn records_fetch(
+  before: [Delivery],
+  after: [Delivery],
+  blocks: [Stay],
+  now: Moment,
+  today: Day,
+) -> Bool {
+  has_fetched = every block in blocks {
+    any delivery in after { delivery.block == block and delivery.withdrawn_at is none }
+  }
+
+  has_earlier = every earlier in before {
+    earlier.block.check_out <= today or after.has(Delivery {
+      ..earlier,
+      withdrawn_at: if blocks.has(earlier.block) { none } else { earlier.withdrawn_at else now },
+    })
+  }
+
+  has_no_other = every delivery in after {
+    (blocks.has(delivery.block) and delivery.sent_at == now) or any earlier in before {
+      earlier.block == delivery.block and earlier.sent_at == delivery.sent_at
+    }
+  }
+
+  has_fetched and has_earlier and has_no_other
+}
+
 // Returns the deliveries once the site has fetched a calendar of `blocks`.
 pub fn after_fetch(
   deliveries: [Delivery],
@@ -21,6 +50,8 @@ pub fn after_fetch(
   now: Moment,
   today: Day,
 ) -> List<Delivery> {
+  claim records_fetch(deliveries, result, blocks, now, today)
+
   sent = Set.of(blocks)
   var updated = deliveries.filter(delivery => not delivery.block.is_over(today))
   for edit delivery in updated {

@@ -2,7 +2,7 @@
 part rulings
 
 import server/store
-import ./deliveries { after_fetch, Delivery }
+import ./deliveries { after_fetch, Delivery, records_fetch }
 import ./echoes {
   Background, copy_shown, Echo, lists, lists_unmarked, nights_echoed, nights_shown, separate,
 }
@@ -265,8 +265,23 @@ pub fn Feed.unnamed_stays(self) -> List<Stay> {
   unnamed.map(reservation => reservation.entry.stay)
 }
 
+// Whether a fetch of `blocks` is on record, and nothing else has changed.
+pub spec fn Feed.is_after_fetch(
+  self,
+  before: Feed,
+  blocks: [Stay],
+  now: Moment,
+  today: Day,
+) -> Bool {
+  records_fetch(before.deliveries, @deliveries, blocks, now, today)
+    and identical(self, Feed { ..before, deliveries: @deliveries })
+}
+
 // Notes that the site has fetched a calendar of `blocks`. Returns false if that's nothing new.
 pub fn Feed.record_fetch(edit self, blocks: [Stay], now: Moment, today: Day) -> Bool {
+  claim @is_after_fetch(old self, blocks, now, today)
+  claim result == not identical(self, old self)
+
   updated = after_fetch(@deliveries, blocks, now, today)
   is_news = updated != @deliveries
   @deliveries = updated
