@@ -1,6 +1,8 @@
 // Tells a site's own reservations from echoes, which are its copies of other channels' stays.
 //
 // It works night by night, since a site may join an echo and a reservation into one entry.
+part echo_terms
+
 import ./marks
 import ./nights { covers, Nights }
 import ./pairing { Pairing }
@@ -31,40 +33,12 @@ pub fn Echo.is_inferred(self) -> Bool {
 
 pub data Separated { own: List<Entry> = [], echoes: List<Echo> = [] }
 
-pub spec fn lists(entries: [Entry], night: Int) -> Bool {
-  any entry in entries { entry.stay.has(night) }
-}
-
-// Whether an entry has the night, other than as a marked copy of one of our blocks.
-pub spec fn lists_unmarked(entries: [Entry], night: Int) -> Bool {
-  any entry in entries {
-    entry.stay.has(night) and not (entry.mark is some(block) and block.has(night))
-  }
-}
-
 // What was known before the snapshot came.
 pub data Background {
   reservations: List<Entry> = [],  // the site's own
   echoes: List<Echo> = [],         // those in its last snapshot
   blocks: List<Stay> = [],         // those that it had fetched when the snapshot was taken
   elsewhere: List<Entry> = [],     // other sites' reservations and echoes, as they are or were
-}
-
-// Whether something was known to have the night, which the site could have copied.
-pub spec fn Background.explains(self, night: Int) -> Bool {
-  covers(@blocks, night) or @has_original(night)
-}
-
-spec fn Background.has_original(self, night: Int) -> Bool {
-  lists(@elsewhere, night) or any echo in @echoes {
-    echo.evidence is :uid | :ruling and echo.entry.stay.has(night)
-  }
-}
-
-// Whether the UID is another site's, or one that was already settled to be a copy's.
-pub spec fn Background.knows_uid(self, uid: Str) -> Bool {
-  (any original in @elsewhere { original.uid == uid })
-    or any echo in @echoes { echo.evidence is :uid | :ruling and echo.entry.uid == uid }
 }
 
 pub fn separate(snapshot: Snapshot, background: Background) -> Separated {

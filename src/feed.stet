@@ -1,5 +1,5 @@
 // What's known about one property's calendar on one site.
-part rulings
+part feed_terms, rulings
 
 import server/store
 import ./deliveries { after_fetch, Delivery, records_fetch }
@@ -81,28 +81,6 @@ pub fn Feed.new() -> Feed {
   Feed {}
 }
 
-pub spec fn Feed.is_numbered(self) -> Bool { are_numbered(@listed, @missing, @last_number) }
-
-pub spec fn Feed.holds(self, night: Int) -> Bool {
-  @lists(night) or any reservation in @missing { reservation.entry.stay.has(night) }
-}
-
-spec fn Feed.lists(self, night: Int) -> Bool {
-  any reservation in @listed { reservation.entry.stay.has(night) }
-}
-
-// Whether the site itself shows the night as taken, without naming a guest.
-pub spec fn Feed.closes_unnamed(self, night: Int) -> Bool {
-  any reservation in @listed {
-    reservation.entry.stay.has(night) and not reservation.entry.names_guest
-  }
-}
-
-spec fn is_over_or_canceled(reservation: Reservation, snapshot: Snapshot) -> Bool {
-  reservation.entry.stay.check_out <= snapshot.today
-    or snapshot.canceled_uids.has(reservation.entry.uid)
-}
-
 // A snapshot is `held` if any reservation is missing after it, and `conflicting` if another one was
 // taken at the same time.
 pub type Outcome = applied | held | repeated | stale | conflicting
@@ -111,25 +89,6 @@ pub data Receipt { outcome: Outcome, changes: List<Change> = [] }
 
 // What a site may have copied from other sites' feeds, as they are or were.
 pub data Elsewhere { reservations: List<Entry> = [], echoes: List<Echo> = [] }
-
-// Whether the site could have got the night from us, or from another site, by `taken_at`.
-spec fn Feed.could_copy(self, night: Int, taken_at: Moment, elsewhere: Elsewhere) -> Bool {
-  (any delivery in @deliveries {
-    delivery.block.has(night) and delivery.sent_at - taken_at < 1s
-  })
-    or (any entry in elsewhere.reservations { entry.stay.has(night) })
-    or (any echo in elsewhere.echoes { echo.entry.stay.has(night) })
-    or any echo in @echoes {
-      echo.evidence is :uid | :ruling and echo.entry.stay.has(night)
-    }
-}
-
-// Whether the UID is another site's, or one that was already settled to be a copy's.
-spec fn Feed.knows_uid(self, uid: Str, elsewhere: Elsewhere) -> Bool {
-  (any entry in elsewhere.reservations { entry.uid == uid })
-    or (any echo in elsewhere.echoes { echo.entry.uid == uid })
-    or any echo in @echoes { echo.evidence is :uid | :ruling and echo.entry.uid == uid }
-}
 
 pub fn Feed.apply(edit self, snapshot: Snapshot, elsewhere: Elsewhere) -> Receipt {
   // Only a snapshot that's newer than every one before it changes anything.
@@ -263,18 +222,6 @@ pub fn Feed.unnamed_stays(self) -> List<Stay> {
 
   unnamed = @listed.filter(reservation => not reservation.entry.names_guest)
   unnamed.map(reservation => reservation.entry.stay)
-}
-
-// Whether a fetch of `blocks` is on record, and nothing else has changed.
-pub spec fn Feed.is_after_fetch(
-  self,
-  before: Feed,
-  blocks: [Stay],
-  now: Moment,
-  today: Day,
-) -> Bool {
-  records_fetch(before.deliveries, @deliveries, blocks, now, today)
-    and identical(self, Feed { ..before, deliveries: @deliveries })
 }
 
 // Notes that the site has fetched a calendar of `blocks`. Returns false if that's nothing new.
