@@ -55,6 +55,15 @@ pub fn separate(snapshot: Snapshot, background: Background) -> Separated {
     }
   }
 
+  // A copy that's known by its UID is never the site's own.
+  claim every night: Int {
+    if night >= snapshot.today and lists(result.own, night) {
+      any entry in snapshot.entries {
+        has_unmarked(entry, night) and not background.knows_copy(entry, snapshot.today)
+      }
+    }
+  }
+
   // A named guest is never taken for an echo because of their dates.
   claim every entry in snapshot.entries {
     if entry.names_guest and entry.mark is none and not background.knows_uid(entry.uid) {
@@ -90,6 +99,18 @@ fn without_marked(entries: [Entry], today: Day) -> Separated {
     if night >= today { lists(result.own, night) == lists_unmarked(entries, night) }
   }
 
+  claim every own in result.own {
+    if own.mark is none {
+      entries.has(own)
+    } else {
+      every night: Int {
+        if own.stay.has(night) {
+          any entry in entries { entry.mark is not none and has_unmarked(entry, night) }
+        }
+      }
+    }
+  }
+
   var separated = Separated {}
   for entry in entries {
     if entry.mark is some(block) {
@@ -118,7 +139,10 @@ fn Background.relays_mark(self, entry: Entry, today: Day) -> Bool {
 // Takes out the entries that are known by their UIDs, as when one site imports another's feed. A
 // new copy only passes for a reservation that's no longer listed if it has its summary too.
 fn without_copies(entries: [Entry], background: Background, today: Day) -> Separated {
-  claim every entry in result.own { entries.has(entry) }
+  claim every entry in result.own {
+    entries.has(entry) and not background.knows_copy(entry, today)
+  }
+
   claim every entry in entries {
     result.own.has(entry) or background.has_original_of(entry, today)
   }
@@ -348,6 +372,8 @@ fn is_copy_of(entry: Entry, original: Entry, today: Day) -> Bool {
 
 // Pairs reservations with the entries that still list them. What was real once stays real.
 fn follow_reservations(reservations: [Entry], entries: [Entry], today: Day) -> Pairing {
+  claim result.earlier == reservations and result.later == entries
+
   var pairing = Pairing(copy reservations, copy entries)
   pairing.pair_where((a, b) => a.stay.has_same_nights(b.stay, today) and a.has_same_uid(b))
   pairing.pair_where((a, b) => {
@@ -388,6 +414,13 @@ fn Separated.add_split(edit self, entry: Entry, copied: Nights, evidence: Eviden
       lists(@own, night)
         == (lists(old @own, night) or (entry.stay.has(night) and not copied.has(night)))
     }
+  }
+
+  claim every part in @own {
+    (old @own).has(part)
+      or (part == Entry { ..entry, stay: part.stay } and every night: Int {
+        if part.stay.has(night) { entry.stay.has(night) and not copied.has(night) }
+      })
   }
 
   own = copied.outside(entry.stay)

@@ -4,7 +4,8 @@ part feed_terms, rulings
 import server/store
 import ./deliveries { after_fetch, Delivery, records_fetch }
 import ./echoes {
-  Background, copy_shown, Echo, lists, lists_unmarked, nights_echoed, nights_shown, separate,
+  Background, copies, copy_shown, could_replace, Echo, has_unmarked, is_settled, lists,
+  lists_unmarked, nights_echoed, nights_shown, separate,
 }
 import ./nights { covers, Nights }
 import ./snapshots { Entry, Snapshot }
@@ -138,6 +139,17 @@ pub fn Feed.apply(edit self, snapshot: Snapshot, elsewhere: Elsewhere) -> Receip
     }
   }
 
+  // A copy that's known by its UID holds no night.
+  claim if result.outcome is :applied | :held {
+    every night: Int {
+      if night >= snapshot.today and @lists(night) {
+        any entry in snapshot.entries {
+          has_unmarked(entry, night) and not (old self).knows_copy(entry, elsewhere, snapshot.today)
+        }
+      }
+    }
+  }
+
   // Each named guest in a newer snapshot is a reservation, unless their UID shows a copy.
   claim if @taken_at != old @taken_at {
     every entry in snapshot.entries {
@@ -158,6 +170,12 @@ pub fn Feed.apply(edit self, snapshot: Snapshot, elsewhere: Elsewhere) -> Receip
   @digest = snapshot.digest
 
   @forget_ended(snapshot.today)
+  prove every entry in snapshot.entries {
+    if (old self).knows_copy(entry, elsewhere, snapshot.today) {
+      @knows_copy(entry, elsewhere, snapshot.today)
+    }
+  }
+
   own = @take_out_echoes(snapshot, elsewhere)
   before = @reserved()
   changes = @settle(own, snapshot)
@@ -249,7 +267,11 @@ pub fn Elsewhere.add(edit self, feed: Feed, uids: Set<Text>) {
   }
 }
 
-fn Feed.reserved(self) -> List<Entry> { entries_of(@listed) + entries_of(@missing) }
+fn Feed.reserved(self) -> List<Entry> {
+  claim every entry: Entry { result.has(entry) == @has_reservation(entry) }
+
+  entries_of(@listed) + entries_of(@missing)
+}
 
 fn entries_of(reservations: [Reservation]) -> List<Entry> {
   reservations.map(reservation => reservation.entry)
@@ -257,6 +279,8 @@ fn entries_of(reservations: [Reservation]) -> List<Entry> {
 
 // Records the snapshot's echoes, and returns the site's own entries.
 fn Feed.take_out_echoes(edit self, snapshot: Snapshot, elsewhere: Elsewhere) -> List<Entry> {
+  proved require @has_none_over(snapshot.today)
+
   claim if snapshot.entries.is_empty() { result.is_empty() }
   claim every night: Int {
     if night >= snapshot.today {
@@ -274,14 +298,39 @@ fn Feed.take_out_echoes(edit self, snapshot: Snapshot, elsewhere: Elsewhere) -> 
     }
   }
 
-  separated = separate(snapshot, @background(snapshot, elsewhere))
+  claim every night: Int {
+    if night >= snapshot.today and lists(result, night) {
+      any entry in snapshot.entries {
+        has_unmarked(entry, night) and not (old self).knows_copy(entry, elsewhere, snapshot.today)
+      }
+    }
+  }
+
+  background = @background(snapshot, elsewhere)
+  prove every entry in snapshot.entries {
+    if @knows_copy(entry, elsewhere, snapshot.today) {
+      background.knows_copy(entry, snapshot.today)
+    }
+  }
+
+  separated = separate(snapshot, background)
   @set_echoes(separated.echoes, snapshot.entries)
   @forget_withdrawn(snapshot)
   separated.own
 }
 
 fn Feed.background(self, snapshot: Snapshot, elsewhere: Elsewhere) -> Background {
+  proved require @has_none_over(snapshot.today)
+
   claim result.echoes == @echoes
+  claim every own in result.reservations { @reserves(own, snapshot.today) }
+  claim every entry in elsewhere.reservations { result.elsewhere.has(entry) }
+  claim every echo in elsewhere.echoes {
+    result.elsewhere.has(echo.entry)
+      or @could_be_source_of(echo)
+      or any own: Entry { @reserves(own, snapshot.today) and own.uid == echo.entry.uid }
+  }
+
   claim every entry in result.elsewhere {
     elsewhere.reservations.has(entry) or any echo in elsewhere.echoes { echo.entry == entry }
   }
@@ -312,6 +361,16 @@ fn Feed.background(self, snapshot: Snapshot, elsewhere: Elsewhere) -> Background
 // Leaves out other sites' echoes of this one's own entries, since an original isn't a copy of its
 // copy. Those entries are its reservations, even if they're reinstated, and its echoes of `blocks`.
 fn Feed.not_from_here(self, echoes: [Echo], blocks: [Stay]) -> List<Entry> {
+  claim every entry in result {
+    any echo in echoes { echo.entry == entry }
+  }
+
+  claim every echo in echoes {
+    result.has(echo.entry)
+      or @could_be_source_of(echo)
+      or any own in @reserved() { own.uid == echo.entry.uid }
+  }
+
   reserved = Set.of(@reserved().map(entry => entry.uid) + @former.map(entry => entry.uid))
   blocked = Nights.of(blocks)
   own_echoes = @echoes + @former_echoes.filter(echo => blocked.overlaps(echo.entry.stay))

@@ -53,3 +53,38 @@ pub spec fn Feed.is_after_fetch(
   records_fetch(before.deliveries, @deliveries, blocks, now, today)
     and identical(self, Feed { ..before, deliveries: @deliveries })
 }
+
+spec fn Feed.has_reservation(self, entry: Entry) -> Bool {
+  (any reservation in @listed { reservation.entry == entry })
+    or any reservation in @missing { reservation.entry == entry }
+}
+
+spec fn Feed.reserves(self, entry: Entry, today: Day) -> Bool {
+  @has_reservation(entry) and entry.stay.check_out > today
+}
+
+// Whether an unmarked entry is known by its UID to be an echo.
+spec fn Feed.knows_copy(self, entry: Entry, elsewhere: Elsewhere, today: Day) -> Bool {
+  entry.mark is none
+    and (every own: Entry {
+      if @reserves(own, today) { not could_replace(entry, own, today) }
+    })
+    and (is_settled(entry, @echoes, today)
+      or (any original in elsewhere.reservations { copies(entry, original, today) })
+      or any echo in elsewhere.echoes {
+        copies(entry, echo.entry, today) and not @could_be_source_of(echo)
+      })
+}
+
+// Whether another site may have got its echo from this feed.
+spec fn Feed.could_be_source_of(self, echo: Echo) -> Bool {
+  (any entry in @former { entry.uid == echo.entry.uid })
+    or (echo.is_relayed and any own in @echoes + @former_echoes {
+      not own.is_relayed and own.entry.uid == echo.entry.uid
+    })
+}
+
+spec fn Feed.has_none_over(self, today: Day) -> Bool {
+  (every reservation in @listed { reservation.entry.stay.check_out > today })
+    and every reservation in @missing { reservation.entry.stay.check_out > today }
+}

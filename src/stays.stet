@@ -34,3 +34,12 @@ pub fn Stay.nights_from(self, today: Day) -> (Day, Day) { (max(@check_in, today)
 pub fn Stay.has_same_nights(self, other: Stay, today: Day) -> Bool {
   @nights_from(today) == other.nights_from(today)
 }
+
+// Whether it has all of the other's nights from `today` on.
+pub spec fn Stay.includes(self, other: Stay, today: Day) -> Bool {
+  @check_in <= max(other.check_in, today) and other.check_out <= @check_out
+}
+
+pub spec fn Stay.matches(self, other: Stay, today: Day) -> Bool {
+  @includes(other, today) and other.includes(self, today)
+}
