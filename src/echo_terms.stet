@@ -62,3 +62,76 @@ pub spec fn Background.knows_copy(self, entry: Entry, today: Day) -> Bool {
     and (is_settled(entry, @echoes, today)
       or any original in @elsewhere { copies(entry, original, today) })
 }
+
+// Whether the entries have every night that's left of the block.
+pub spec fn show_all(entries: [Entry], block: Stay, today: Day) -> Bool {
+  block.check_out > today and every night: Int {
+    if night >= today and block.has(night) { lists(entries, night) }
+  }
+}
+
+// Whether this entry has the night, and no other does.
+spec fn is_alone(entry: Entry, entries: [Entry], night: Int) -> Bool {
+  entry.stay.has(night)
+    and entries.count_of(entry) == 1
+    and every other in entries { other == entry or not other.stay.has(night) }
+}
+
+// Whether the entry could be the site's own reservation on that night: one that it continues, or
+// one that has moved there. A reservation that was only joined to the night doesn't count.
+pub spec fn could_continue(entry: Entry, reservation: Entry, night: Int, today: Day) -> Bool {
+  if entry.uid != "" and entry.uid == reservation.uid {
+    reservation.stay.has(night)
+      or reservation.stay.check_out <= today
+      or not entry.stay.includes(reservation.stay, today)
+  } else {
+    reservation.stay.has(night) and not reservation.names_guest
+  }
+}
+
+// Whether an unnamed, unmarked entry shows a night of the block. It may have the whole block, even
+// joined to other nights, or else be the one piece with that night of a block that was split.
+pub spec fn shows_block(snapshot: Snapshot, entry: Entry, block: Stay, night: Int) -> Bool {
+  entry.mark is none
+    and not entry.names_guest
+    and snapshot.entries.count_of(entry) == 1
+    and night >= snapshot.today
+    and entry.stay.has(night)
+    and block.has(night)
+    and show_all(snapshot.entries, block, snapshot.today)
+    and (entry.stay.includes(block, snapshot.today) or is_alone(entry, snapshot.entries, night))
+}
+
+// Whether the site only has the night as this entry's echo of a block, and in known copies.
+pub spec fn Background.only_echoes(self, snapshot: Snapshot, entry: Entry, night: Int) -> Bool {
+  (any block in @blocks { shows_block(snapshot, entry, block, night) })
+    and (every own in @reservations { not could_continue(entry, own, night, snapshot.today) })
+    and every other in snapshot.entries {
+      other == entry or not other.stay.has(night) or @knows_copy(other, snapshot.today)
+    }
+}
+
+// Whether the night is recorded as the site's own echo of a block.
+pub spec fn echo_by_dates(echoes: [Echo], night: Int) -> Bool {
+  any echo in echoes {
+    echo.evidence is :dates and not echo.is_relayed and echo.entry.stay.has(night)
+  }
+}
+
+spec fn Separated.echoes_night(self, night: Int) -> Bool {
+  any echo in @echoes { echo.entry.stay.has(night) }
+}
+
+// Whether the entry is all that's left on a night of a block, once marks and copies are taken out.
+spec fn Separated.leaves_echo(
+  self,
+  snapshot: Snapshot,
+  background: Background,
+  entry: Entry,
+  night: Int,
+) -> Bool {
+  background.only_echoes(snapshot, entry, night)
+    and is_alone(entry, @own, night)
+    and (every echo in @echoes { echo.evidence is not :mark or not echo.entry.stay.has(night) })
+    and not (is_alone(entry, snapshot.entries, night) and @echoes_night(night))
+}

@@ -64,6 +64,16 @@ pub fn separate(snapshot: Snapshot, background: Background) -> Separated {
     }
   }
 
+  // Nor is an unmarked echo of a block, whether it's whole, split or joined.
+  claim every entry in snapshot.entries {
+    every night: Int {
+      if background.only_echoes(snapshot, entry, night) {
+        not lists(result.own, night)
+          and (echo_by_dates(result.echoes, night) or background.knows_uid(entry.uid))
+      }
+    }
+  }
+
   // A named guest is never taken for an echo because of their dates.
   claim every entry in snapshot.entries {
     if entry.names_guest and entry.mark is none and not background.knows_uid(entry.uid) {
@@ -81,6 +91,29 @@ pub fn separate(snapshot: Snapshot, background: Background) -> Separated {
   // Copies go first, so that they don't use up a block that the site has echoed as well.
   by_uid = without_copies(by_mark.own, background, today)
   so_far = Separated { own: by_uid.own, echoes: marked + by_uid.echoes }
+  prove every entry in snapshot.entries {
+    every night: Int {
+      if background.only_echoes(snapshot, entry, night) {
+        not by_mark.echoes_night(night)
+          and (every other in by_mark.own {
+            not other.stay.has(night) or snapshot.entries.has(other)
+          })
+      }
+    }
+  }
+
+  prove every entry in snapshot.entries {
+    every night: Int {
+      if background.only_echoes(snapshot, entry, night) {
+        if so_far.own.has(entry) {
+          so_far.leaves_echo(snapshot, background, entry, night)
+        } else {
+          not lists(so_far.own, night) and background.knows_uid(entry.uid)
+        }
+      }
+    }
+  }
+
   by_dates = without_blocks(so_far, snapshot, background)
 
   // What's left of a split entry may be a copy too.
@@ -108,6 +141,16 @@ fn without_marked(entries: [Entry], today: Day) -> Separated {
           any entry in entries { entry.mark is not none and has_unmarked(entry, night) }
         }
       }
+    }
+  }
+
+  claim every entry: Entry {
+    if entry.mark is none { result.own.count_of(entry) == entries.count_of(entry) }
+  }
+
+  claim every night: Int {
+    if result.echoes_night(night) {
+      any entry in entries { entry.mark is not none and entry.stay.has(night) }
     }
   }
 
@@ -146,6 +189,14 @@ fn without_copies(entries: [Entry], background: Background, today: Day) -> Separ
   claim every entry in entries {
     result.own.has(entry) or background.has_original_of(entry, today)
   }
+
+  claim every entry in entries { result.own.has(entry) or background.knows_uid(entry.uid) }
+  claim every entry: Entry {
+    result.own.count_of(entry) + result.echoes.count(echo => echo.entry == entry)
+      == entries.count_of(entry)
+  }
+
+  claim every echo in result.echoes { entries.has(echo.entry) and echo.evidence is not :mark }
 
   others = entries.filter(entry => not background.is_copy(entry, today))
   unlisted = follow_reservations(background.reservations, others, today).left_over()
@@ -205,6 +256,14 @@ fn without_blocks(so_far: Separated, snapshot: Snapshot, background: Background)
     }
   }
 
+  claim every entry in so_far.own {
+    every night: Int {
+      if so_far.leaves_echo(snapshot, background, entry, night) {
+        not lists(result.own, night) and echo_by_dates(result.echoes, night)
+      }
+    }
+  }
+
   today = snapshot.today
   followed = follow_reservations(background.reservations, so_far.own, today)
   unlisted = followed.left_over()
@@ -238,6 +297,25 @@ fn without_blocks(so_far: Separated, snapshot: Snapshot, background: Background)
       }
     }
 
+    invariant every echo: Entry {
+      every night: Int {
+        if so_far.leaves_echo(snapshot, background, echo, night) {
+          not lists(separated.own, night)
+            and (if separated.echoes_night(night) {
+              not lists(undecided, night)
+            } else {
+              undecided.count_of(echo) == so_far.own[..at].count_of(echo)
+            })
+        }
+      }
+    }
+
+    invariant every echo in separated.echoes {
+      echo.evidence is :dates and not echo.is_relayed and so_far.own[..at].has(echo.entry)
+    }
+
+    invariant every left in undecided { so_far.own[..at].has(left) }
+
     nights = entry.stay.nights_from(today)
     if entry.names_guest
         or followed.partner_of(at) is not none
@@ -262,6 +340,18 @@ fn without_blocks(so_far: Separated, snapshot: Snapshot, background: Background)
     .without(still_own)
     .without(nights_echoed(direct + separated.echoes))
 
+  prove every entry in so_far.own {
+    every night: Int {
+      if so_far.leaves_echo(snapshot, background, entry, night)
+          and not separated.echoes_night(night) {
+        not only_copied.has(night)
+          and not still_own.has(night)
+          and unexplained.has(night)
+          and is_alone(entry, undecided, night)
+      }
+    }
+  }
+
   separated.add_each_split(undecided, unexplained, today)
   separated
 }
@@ -271,6 +361,14 @@ fn without_blocks(so_far: Separated, snapshot: Snapshot, background: Background)
 fn blocks_shown(blocks: [Stay], entries: [Entry], today: Day) -> Nights {
   claim every night: Int {
     if result.has(night) { covers(blocks, night) }
+  }
+
+  claim every block in blocks {
+    every night: Int {
+      if show_all(entries, block, today) and night >= today and block.has(night) {
+        result.has(night)
+      }
+    }
   }
 
   shown = nights_shown(entries)
@@ -291,8 +389,30 @@ fn Separated.add_each_split(edit self, entries: [Entry], blocked: Nights, today:
     }
   }
 
+  claim every echo in old @echoes { @echoes.has(echo) }
+  claim every entry in entries {
+    every night: Int {
+      if night >= today and blocked.has(night) and is_alone(entry, entries, night) {
+        lists(@own, night) == lists(old @own, night) and echo_by_dates(@echoes, night)
+      }
+    }
+  }
+
   var unexplained = copy blocked
-  for entry in entries {
+  for at, entry in entries {
+    invariant every night: Int {
+      unexplained.has(night) == (blocked.has(night) and not lists(entries[..at], night))
+    }
+
+    invariant every only in entries {
+      every night: Int {
+        if night >= today and blocked.has(night) and is_alone(only, entries, night) {
+          lists(@own, night) == lists(old @own, night)
+            and (echo_by_dates(@echoes, night) or not lists(entries[..at], night))
+        }
+      }
+    }
+
     invariant every night: Int {
       if unexplained.has(night) { blocked.has(night) }
     }
@@ -373,6 +493,13 @@ fn is_copy_of(entry: Entry, original: Entry, today: Day) -> Bool {
 // Pairs reservations with the entries that still list them. What was real once stays real.
 fn follow_reservations(reservations: [Entry], entries: [Entry], today: Day) -> Pairing {
   claim result.earlier == reservations and result.later == entries
+  claim every at, entry in entries {
+    if result.partner_of(at) is not none {
+      any own in reservations {
+        own.stay.matches(entry.stay, today) and (own.has_same_uid(entry) or not own.names_guest)
+      }
+    }
+  }
 
   var pairing = Pairing(copy reservations, copy entries)
   pairing.pair_where((a, b) => a.stay.has_same_nights(b.stay, today) and a.has_same_uid(b))
@@ -386,6 +513,15 @@ fn follow_reservations(reservations: [Entry], entries: [Entry], today: Day) -> P
 // Whether the entry is one of the `unlisted` reservations with new dates. If it still has all of
 // the old ones, or had an echo in it before, the site may only have joined or parted the two.
 fn has_moved(entry: Entry, unlisted: [Entry], echoes: [Echo], today: Day) -> Bool {
+  claim if result {
+    any reservation in unlisted {
+      entry.uid != ""
+        and entry.uid == reservation.uid
+        and (reservation.stay.check_out <= today
+          or not entry.stay.includes(reservation.stay, today))
+    }
+  }
+
   before = unlisted.first_where(reservation => reservation.has_same_uid(entry)) else return false
   copy_shown(Nights.of([entry.stay]), before.stay, today) is none
     and not echoes.any(echo => echo.entry.has_same_uid(entry))
@@ -402,7 +538,15 @@ pub fn copy_shown(shown: Nights, stay: Stay, today: Day) -> Stay? {
     stay.check_in <= left.check_in and left.check_out == stay.check_out
   }
 
+  claim if stay.check_out > today and every night: Int {
+    if night >= today and stay.has(night) { shown.has(night) }
+  } {
+    result is some(left) and left.includes(stay, today)
+  }
+
   gap = shown.outside(stay).last() else return stay
+  prove covers(shown.outside(stay), gap.check_out - 1)
+  prove stay.has(gap.check_out - 1) and not shown.has(gap.check_out - 1)
   if gap.check_out <= today + 1 { stay_between(gap.check_out, stay.check_out) } else { none }
 }
 
@@ -421,6 +565,21 @@ fn Separated.add_split(edit self, entry: Entry, copied: Nights, evidence: Eviden
       or (part == Entry { ..entry, stay: part.stay } and every night: Int {
         if part.stay.has(night) { entry.stay.has(night) and not copied.has(night) }
       })
+  }
+
+  claim every other: Entry {
+    if other.mark != entry.mark { @own.count_of(other) == (old @own).count_of(other) }
+  }
+
+  claim every echo in old @echoes { @echoes.has(echo) }
+  claim every night: Int {
+    if @echoes_night(night) { (old self).echoes_night(night) or entry.stay.has(night) }
+  }
+
+  claim every night: Int {
+    if evidence is :dates and night >= today and entry.stay.has(night) and copied.has(night) {
+      echo_by_dates(@echoes, night)
+    }
   }
 
   own = copied.outside(entry.stay)

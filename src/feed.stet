@@ -4,8 +4,8 @@ part feed_terms, rulings
 import server/store
 import ./deliveries { after_fetch, Delivery, records_fetch }
 import ./echoes {
-  Background, copies, copy_shown, could_replace, Echo, has_unmarked, is_settled, lists,
-  lists_unmarked, nights_echoed, nights_shown, separate,
+  Background, copies, copy_shown, could_continue, could_replace, Echo, echo_by_dates, has_unmarked,
+  is_settled, lists, lists_unmarked, nights_echoed, nights_shown, separate, shows_block,
 }
 import ./nights { covers, Nights }
 import ./snapshots { Entry, Snapshot }
@@ -150,6 +150,18 @@ pub fn Feed.apply(edit self, snapshot: Snapshot, elsewhere: Elsewhere) -> Receip
     }
   }
 
+  // Nor does an unmarked echo of a block, whether it's whole, split or joined.
+  claim if result.outcome is :applied | :held {
+    every entry in snapshot.entries {
+      every night: Int {
+        if (old self).only_echoes(snapshot, elsewhere, entry, night) {
+          not @lists(night)
+            and (echo_by_dates(@echoes, night) or (old self).knows_uid(entry.uid, elsewhere))
+        }
+      }
+    }
+  }
+
   // Each named guest in a newer snapshot is a reservation, unless their UID shows a copy.
   claim if @taken_at != old @taken_at {
     every entry in snapshot.entries {
@@ -173,6 +185,14 @@ pub fn Feed.apply(edit self, snapshot: Snapshot, elsewhere: Elsewhere) -> Receip
   prove every entry in snapshot.entries {
     if (old self).knows_copy(entry, elsewhere, snapshot.today) {
       @knows_copy(entry, elsewhere, snapshot.today)
+    }
+  }
+
+  prove every entry in snapshot.entries {
+    every night: Int {
+      if (old self).only_echoes(snapshot, elsewhere, entry, night) {
+        @only_echoes(snapshot, elsewhere, entry, night)
+      }
     }
   }
 
@@ -306,10 +326,27 @@ fn Feed.take_out_echoes(edit self, snapshot: Snapshot, elsewhere: Elsewhere) -> 
     }
   }
 
+  claim every entry in snapshot.entries {
+    every night: Int {
+      if (old self).only_echoes(snapshot, elsewhere, entry, night) {
+        not lists(result, night)
+          and (echo_by_dates(@echoes, night) or (old self).knows_uid(entry.uid, elsewhere))
+      }
+    }
+  }
+
   background = @background(snapshot, elsewhere)
   prove every entry in snapshot.entries {
     if @knows_copy(entry, elsewhere, snapshot.today) {
       background.knows_copy(entry, snapshot.today)
+    }
+  }
+
+  prove every entry in snapshot.entries {
+    every night: Int {
+      if @only_echoes(snapshot, elsewhere, entry, night) {
+        background.only_echoes(snapshot, entry, night)
+      }
     }
   }
 
@@ -339,6 +376,12 @@ fn Feed.background(self, snapshot: Snapshot, elsewhere: Elsewhere) -> Background
   claim every block in result.blocks {
     any delivery in @deliveries {
       delivery.block == block and delivery.sent_at - snapshot.taken_at < 1s
+    }
+  }
+
+  claim every delivery in @deliveries {
+    if delivery.sent_at.seconds() <= snapshot.taken_at.seconds() {
+      result.blocks.has(delivery.block)
     }
   }
 

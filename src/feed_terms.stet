@@ -88,3 +88,25 @@ spec fn Feed.has_none_over(self, today: Day) -> Bool {
   (every reservation in @listed { reservation.entry.stay.check_out > today })
     and every reservation in @missing { reservation.entry.stay.check_out > today }
 }
+
+// Whether the site only has the night as this entry's echo of a block that it had fetched, and in
+// known copies.
+spec fn Feed.only_echoes(
+  self,
+  snapshot: Snapshot,
+  elsewhere: Elsewhere,
+  entry: Entry,
+  night: Int,
+) -> Bool {
+  today = snapshot.today
+  (any delivery in @deliveries {
+    delivery.sent_at.seconds() <= snapshot.taken_at.seconds()
+      and shows_block(snapshot, entry, delivery.block, night)
+  })
+    and (every own: Entry {
+      if @reserves(own, today) { not could_continue(entry, own, night, today) }
+    })
+    and every other in snapshot.entries {
+      other == entry or not other.stay.has(night) or @knows_copy(other, elsewhere, today)
+    }
+}

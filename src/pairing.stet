@@ -50,6 +50,10 @@ pub fn Pairing.pair_where(edit self, rule: fn(Entry, Entry) -> Bool) {
     @pairs_alike()
   }
 
+  claim every at, entry in @later {
+    @partners[at] == (old @partners)[at] or any candidate in @earlier { rule(candidate, entry) }
+  }
+
   for at, entry in @later {
     if @partners[at] is not none { continue }
     for position, candidate in @earlier {
