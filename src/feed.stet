@@ -1,5 +1,5 @@
 // What's known about one property's calendar on one site.
-part feed_terms, rulings
+part feed_rules, feed_terms, rulings
 
 import server/store
 import ./deliveries { after_fetch, Delivery, records_fetch }
@@ -99,78 +99,11 @@ pub fn Feed.apply(edit self, snapshot: Snapshot, elsewhere: Elsewhere) -> Receip
     @taken_at == some(snapshot.taken_at) and result.outcome is :applied | :held
   }
 
-  // An empty snapshot only drops reservations that are over, or that it lists as canceled. The same
-  // goes for any other that leaves the feed with none listed.
-  claim if snapshot.entries.is_empty() or @listed.is_empty() {
-    every reservation in old @listed {
-      @listed.has(reservation)
-        or @missing.has(reservation)
-        or is_over_or_canceled(reservation, snapshot)
-    }
-  }
-
-  // No snapshot drops a missing reservation that it says nothing of.
-  claim every reservation in old @missing {
-    @missing.has(reservation)
-      or is_followed(reservation, @listed)
-      or is_over_or_canceled(reservation, snapshot)
-  }
-
-  // Reservations only go missing when none is listed, and then no earlier confirmation counts.
   claim if result.outcome is :applied | :held {
-    (result.outcome is :held) == (not @missing.is_empty()) and every reservation in @missing {
-      not is_over_or_canceled(reservation, snapshot)
-        and ((old @missing).has(reservation)
-          or (@listed.is_empty() and @empty_since == some(snapshot.taken_at)))
-    }
-  }
-
-  // Apart from what's missing, the feed holds no night that the site doesn't list, or only lists in
-  // a marked copy. It holds every other, unless the site could have copied that from somewhere.
-  claim if result.outcome is :applied | :held {
-    every night: Int {
-      if night >= snapshot.today {
-        if lists_unmarked(snapshot.entries, night) {
-          @lists(night) or (old self).could_copy(night, snapshot.taken_at, elsewhere)
-        } else {
-          not @lists(night)
-        }
-      }
-    }
-  }
-
-  // A copy that's known by its UID holds no night.
-  claim if result.outcome is :applied | :held {
-    every night: Int {
-      if night >= snapshot.today and @lists(night) {
-        any entry in snapshot.entries {
-          has_unmarked(entry, night) and not (old self).knows_copy(entry, elsewhere, snapshot.today)
-        }
-      }
-    }
-  }
-
-  // Nor does an unmarked echo of a block, whether it's whole, split or joined.
-  claim if result.outcome is :applied | :held {
-    every entry in snapshot.entries {
-      every night: Int {
-        if (old self).only_echoes(snapshot, elsewhere, entry, night) {
-          not @lists(night)
-            and (echo_by_dates(@echoes, night) or (old self).knows_uid(entry.uid, elsewhere))
-        }
-      }
-    }
-  }
-
-  // Each named guest in a newer snapshot is a reservation, unless their UID shows a copy.
-  claim if @taken_at != old @taken_at {
-    every entry in snapshot.entries {
-      if entry.names_guest
-          and entry.mark is none
-          and not (old self).knows_uid(entry.uid, elsewhere) {
-        any reservation in @listed { reservation.entry == entry }
-      }
-    }
+    (result.outcome is :held) == (not @missing.is_empty())
+      and @frees_nothing_unconfirmed(old self, snapshot)
+      and @lists_no_echo(old self, snapshot, elsewhere)
+      and @lists_every_guest(old self, snapshot, elsewhere)
   }
 
   if @taken_at is some(newest) and snapshot.taken_at <= newest {
@@ -199,6 +132,7 @@ pub fn Feed.apply(edit self, snapshot: Snapshot, elsewhere: Elsewhere) -> Receip
   own = @take_out_echoes(snapshot, elsewhere)
   before = @reserved()
   changes = @settle(own, snapshot)
+  prove @listed_entries() == own
   @remember_vacated(before, snapshot.today)
   Receipt { outcome: if @missing.is_empty() { :applied } else { :held }, changes }
 }
@@ -275,6 +209,16 @@ pub fn Feed.record_fetch(edit self, blocks: [Stay], now: Moment, today: Day) -> 
 
 // Adds what another site may have copied from this feed, if it lists those `uids`.
 pub fn Elsewhere.add(edit self, feed: Feed, uids: Set<Text>) {
+  claim every entry: Entry {
+    @reservations.has(entry)
+      == ((old @reservations).has(entry) or (uids.has(entry.uid) and feed.has_or_had(entry)))
+  }
+
+  claim every echo: Echo {
+    @echoes.has(echo)
+      == ((old @echoes).has(echo) or (uids.has(echo.entry.uid) and feed.has_or_had_echo(echo)))
+  }
+
   for reservations in [feed.listed[..], feed.missing[..]] {
     @reservations.append(
       entries_of(reservations.filter(reservation => uids.has(reservation.entry.uid)))
@@ -302,38 +246,8 @@ fn Feed.take_out_echoes(edit self, snapshot: Snapshot, elsewhere: Elsewhere) -> 
   proved require @has_none_over(snapshot.today)
 
   claim if snapshot.entries.is_empty() { result.is_empty() }
-  claim every night: Int {
-    if night >= snapshot.today {
-      if lists_unmarked(snapshot.entries, night) {
-        lists(result, night) or (old self).could_copy(night, snapshot.taken_at, elsewhere)
-      } else {
-        not lists(result, night)
-      }
-    }
-  }
-
-  claim every entry in snapshot.entries {
-    if entry.names_guest and entry.mark is none and not (old self).knows_uid(entry.uid, elsewhere) {
-      result.has(entry)
-    }
-  }
-
-  claim every night: Int {
-    if night >= snapshot.today and lists(result, night) {
-      any entry in snapshot.entries {
-        has_unmarked(entry, night) and not (old self).knows_copy(entry, elsewhere, snapshot.today)
-      }
-    }
-  }
-
-  claim every entry in snapshot.entries {
-    every night: Int {
-      if (old self).only_echoes(snapshot, elsewhere, entry, night) {
-        not lists(result, night)
-          and (echo_by_dates(@echoes, night) or (old self).knows_uid(entry.uid, elsewhere))
-      }
-    }
-  }
+  claim (old self).leaves_out_echoes(result, @echoes, snapshot, elsewhere)
+  claim (old self).keeps_guests(result, snapshot, elsewhere)
 
   background = @background(snapshot, elsewhere)
   prove every entry in snapshot.entries {

@@ -11,6 +11,8 @@ spec fn Feed.lists(self, night: Int) -> Bool {
   any reservation in @listed { reservation.entry.stay.has(night) }
 }
 
+spec fn Feed.listed_entries(self) -> [Entry] { @listed.map(reservation => reservation.entry) }
+
 // Whether the site itself shows the night as taken, without naming a guest.
 pub spec fn Feed.closes_unnamed(self, night: Int) -> Bool {
   any reservation in @listed {
@@ -57,6 +59,14 @@ pub spec fn Feed.is_after_fetch(
 spec fn Feed.has_reservation(self, entry: Entry) -> Bool {
   (any reservation in @listed { reservation.entry == entry })
     or any reservation in @missing { reservation.entry == entry }
+}
+
+pub spec fn Feed.has_or_had(self, entry: Entry) -> Bool {
+  @has_reservation(entry) or @former.has(entry)
+}
+
+pub spec fn Feed.has_or_had_echo(self, echo: Echo) -> Bool {
+  @echoes.has(echo) or @former_echoes.has(echo)
 }
 
 spec fn Feed.reserves(self, entry: Entry, today: Day) -> Bool {

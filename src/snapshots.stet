@@ -38,6 +38,10 @@ pub data Snapshot {
 pub fn Snapshot.cancels(self, entry: Entry) -> Bool { @canceled_uids.has(entry.uid) }
 
 pub fn Snapshot.uids(self) -> Set<Text> {
+  claim every uid: Text {
+    result.has(uid) == (uid != "" and any entry in @entries { entry.uid == uid })
+  }
+
   Set.of(@entries.map(entry => entry.uid).filter(uid => uid != ""))
 }
 

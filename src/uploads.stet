@@ -7,9 +7,10 @@ import ./access
 import ./feed { Elsewhere, Outcome, Receipt }
 import ./history
 import ./ical
-import ./snapshots { Snapshot, snapshot_of }
+import ./snapshots { Entry, Snapshot, snapshot_of }
 import ./state { database, Property, State }
 import ./views { ChangeView }
+import ./echoes { Echo }
 
 const max_calendar_bytes = 4 << 20
 const max_upcoming_events = 1000
@@ -74,6 +75,23 @@ pub fn apply_snapshot(
     state.feeds.row((property, site))?.taken_at == some(snapshot.taken_at)
   }
 
+  // Any other is saved, and keeps the rules for empty feeds and echoes.
+  claim if succeeds
+      and (old state).feeds.row((property, site)) is some(before)
+      and not (before.taken_at is some(newest) and snapshot.taken_at <= newest) {
+    elsewhere = originals_elsewhere(old state, property, site, snapshot.uids())
+    state.feeds.row((property, site)) is some(saved)
+      and result.outcome == (if saved.missing.is_empty() { :applied } else { :held })
+      and saved.frees_nothing_unconfirmed(before, snapshot)
+      and saved.lists_no_echo(before, snapshot, elsewhere)
+      and saved.lists_every_guest(before, snapshot, elsewhere)
+      and (saved.is_numbered() or not before.is_numbered())
+  }
+
+  // No other feed changes, and nor does any booking.
+  claim state.feeds.differs_only_at((old state).feeds, (property, site))
+  claim identical(state, State { ..old state, feeds: state.feeds, history: state.history })
+
   var feed = error.found(state.feeds.get((property, site)))
   receipt = feed.apply(snapshot, originals_elsewhere(state, property, site, snapshot.uids()))
   if receipt.outcome is :repeated | :stale | :conflicting { return receipt }
@@ -86,8 +104,46 @@ pub fn apply_snapshot(
 }
 
 fn originals_elsewhere(state: State, property: Str, site: Str, uids: Set<Text>) -> Elsewhere {
+  claim every entry: Entry {
+    result.reservations.has(entry)
+      == (uids.has(entry.uid) and any other: Text {
+        other != site
+          and state.feeds.row((property, other)) is some(feed)
+          and feed.has_or_had(entry)
+      })
+  }
+
+  claim every echo: Echo {
+    result.echoes.has(echo)
+      == (uids.has(echo.entry.uid) and any other: Text {
+        other != site
+          and state.feeds.row((property, other)) is some(feed)
+          and feed.has_or_had_echo(echo)
+      })
+  }
+
   var originals = Elsewhere {}
   for row in state.feeds.all().under(property) {
+    invariant every entry: Entry {
+      originals.reservations.has(entry)
+        == (uids.has(entry.uid) and any other: Text {
+          other != site
+            and not _rest.rows_left().has((property, other))
+            and state.feeds.row((property, other)) is some(feed)
+            and feed.has_or_had(entry)
+        })
+    }
+
+    invariant every echo: Echo {
+      originals.echoes.has(echo)
+        == (uids.has(echo.entry.uid) and any other: Text {
+          other != site
+            and not _rest.rows_left().has((property, other))
+            and state.feeds.row((property, other)) is some(feed)
+            and feed.has_or_had_echo(echo)
+        })
+    }
+
     if row.key().1 != site { originals.add(row.value(), uids) }
   }
 

@@ -1,0 +1,95 @@
+// The rules that a newer snapshot has to keep. `Feed.apply` claims them of a feed, and
+// `uploads.apply_snapshot` of the one that's saved.
+part of feed
+
+pub spec fn Feed.frees_nothing_unconfirmed(self, before: Feed, snapshot: Snapshot) -> Bool {
+  // An empty snapshot only drops reservations that are over, or that it lists as canceled. The same
+  // goes for any other that leaves the feed with none listed.
+  outlasts_emptiness = if snapshot.entries.is_empty() or @listed.is_empty() {
+    every reservation in before.listed {
+      @missing.has(reservation) or is_over_or_canceled(reservation, snapshot)
+    }
+  }
+
+  // No snapshot drops a missing reservation that it says nothing of.
+  keeps_missing = every reservation in before.missing {
+    @missing.has(reservation)
+      or is_followed(reservation, @listed)
+      or is_over_or_canceled(reservation, snapshot)
+  }
+
+  // Reservations only go missing when none is listed, and then no earlier confirmation counts.
+  misses_no_other = every reservation in @missing {
+    not is_over_or_canceled(reservation, snapshot)
+      and (before.missing.has(reservation)
+        or (before.listed.has(reservation)
+          and @listed.is_empty()
+          and @empty_since == some(snapshot.taken_at)))
+  }
+
+  outlasts_emptiness and keeps_missing and misses_no_other
+}
+
+pub spec fn Feed.lists_no_echo(
+  self,
+  before: Feed,
+  snapshot: Snapshot,
+  elsewhere: Elsewhere,
+) -> Bool {
+  before.leaves_out_echoes(@listed_entries(), @echoes, snapshot, elsewhere)
+}
+
+spec fn Feed.leaves_out_echoes(
+  self,
+  own: [Entry],
+  echoes: [Echo],
+  snapshot: Snapshot,
+  elsewhere: Elsewhere,
+) -> Bool {
+  // A night isn't the site's own if it only has it in marked copies, and in those known by UID.
+  has_no_copy = every night: Int {
+    if night >= snapshot.today and lists(own, night) {
+      any entry in snapshot.entries {
+        has_unmarked(entry, night) and not @knows_copy(entry, elsewhere, snapshot.today)
+      }
+    }
+  }
+
+  // Nor if it also has one unmarked echo of a block, which may be whole, split or joined.
+  has_no_block = every entry in snapshot.entries {
+    every night: Int {
+      if @only_echoes(snapshot, elsewhere, entry, night) {
+        not lists(own, night) and (echo_by_dates(echoes, night) or @knows_uid(entry.uid, elsewhere))
+      }
+    }
+  }
+
+  has_no_copy and has_no_block
+}
+
+pub spec fn Feed.lists_every_guest(
+  self,
+  before: Feed,
+  snapshot: Snapshot,
+  elsewhere: Elsewhere,
+) -> Bool {
+  before.keeps_guests(@listed_entries(), snapshot, elsewhere)
+}
+
+spec fn Feed.keeps_guests(self, own: [Entry], snapshot: Snapshot, elsewhere: Elsewhere) -> Bool {
+  // An unmarked night is the site's own, unless it could have copied that from somewhere.
+  has_nights = every night: Int {
+    if night >= snapshot.today and lists_unmarked(snapshot.entries, night) {
+      lists(own, night) or @could_copy(night, snapshot.taken_at, elsewhere)
+    }
+  }
+
+  // Each named guest is a reservation, unless their UID shows a copy.
+  has_guests = every entry in snapshot.entries {
+    if entry.names_guest and entry.mark is none and not @knows_uid(entry.uid, elsewhere) {
+      own.has(entry)
+    }
+  }
+
+  has_nights and has_guests
+}
