@@ -25,10 +25,19 @@ spec fn Background.has_original(self, night: Int) -> Bool {
   }
 }
 
-// Whether the UID is another site's, or one that was already settled to be a copy's.
-pub spec fn Background.knows_uid(self, uid: Str) -> Bool {
-  (any original in @elsewhere { original.uid == uid })
-    or any echo in @echoes { echo.evidence is :uid | :ruling and echo.entry.uid == uid }
+// Whether the entry has the UID and nights of another site's, or of an earlier copy or ruled echo.
+pub spec fn Background.may_be_copy(self, entry: Entry, today: Day) -> Bool {
+  (any original in @elsewhere { copies(entry, original, today) }) or was_echo(entry, @echoes, today)
+}
+
+pub spec fn was_echo(entry: Entry, echoes: [Echo], today: Day) -> Bool {
+  any echo in echoes {
+    echo.evidence is :uid | :ruling
+      and echo.entry.uid == entry.uid
+      and (entry.uid != "" or echo.entry.summary == entry.summary)
+      and echo.entry.names_guest == entry.names_guest
+      and echo.entry.stay.matches(entry.stay, today)
+  }
 }
 
 // Whether the entry has the original's UID and nights, and that can't be chance.

@@ -69,14 +69,16 @@ pub fn separate(snapshot: Snapshot, background: Background) -> Separated {
     every night: Int {
       if background.only_echoes(snapshot, entry, night) {
         not lists(result.own, night)
-          and (echo_by_dates(result.echoes, night) or background.knows_uid(entry.uid))
+          and (echo_by_dates(result.echoes, night) or background.may_be_copy(entry, snapshot.today))
       }
     }
   }
 
   // A named guest is never taken for an echo because of their dates.
   claim every entry in snapshot.entries {
-    if entry.names_guest and entry.mark is none and not background.knows_uid(entry.uid) {
+    if entry.names_guest
+        and entry.mark is none
+        and not background.may_be_copy(entry, snapshot.today) {
       result.own.has(entry)
     }
   }
@@ -108,7 +110,7 @@ pub fn separate(snapshot: Snapshot, background: Background) -> Separated {
         if so_far.own.has(entry) {
           so_far.leaves_echo(snapshot, background, entry, night)
         } else {
-          not lists(so_far.own, night) and background.knows_uid(entry.uid)
+          not lists(so_far.own, night) and background.may_be_copy(entry, snapshot.today)
         }
       }
     }
@@ -190,7 +192,10 @@ fn without_copies(entries: [Entry], background: Background, today: Day) -> Separ
     result.own.has(entry) or background.has_original_of(entry, today)
   }
 
-  claim every entry in entries { result.own.has(entry) or background.knows_uid(entry.uid) }
+  claim every entry in entries {
+    result.own.has(entry) or background.may_be_copy(entry, today)
+  }
+
   claim every entry: Entry {
     result.own.count_of(entry) + result.echoes.count(echo => echo.entry == entry)
       == entries.count_of(entry)
@@ -433,6 +438,12 @@ fn without_remembered(
   claim every entry in result.own { entries.has(entry) }
   claim every entry in entries {
     result.own.has(entry) or background.has_original_of(entry, today)
+  }
+
+  claim every entry in entries {
+    if entry.names_guest {
+      result.own.has(entry) or background.may_be_copy(entry, today)
+    }
   }
 
   followed = follow_reservations(background.reservations, entries, today)

@@ -5,7 +5,7 @@ import server/store
 import ./deliveries { after_fetch, Delivery, records_fetch }
 import ./echoes {
   Background, copies, copy_shown, could_continue, could_replace, Echo, echo_by_dates, has_unmarked,
-  is_settled, lists, lists_unmarked, nights_echoed, nights_shown, separate, shows_block,
+  is_settled, lists, lists_unmarked, nights_echoed, nights_shown, separate, shows_block, was_echo,
 }
 import ./nights { covers, Nights }
 import ./snapshots { Entry, Snapshot }
@@ -388,10 +388,16 @@ fn Feed.settle(edit self, own: [Entry], snapshot: Snapshot) -> List<Change> {
 
   claim every reservation in @missing {
     not snapshot.cancels(reservation.entry)
-      and ((old @missing).has(reservation)
-        or (own.is_empty()
-          and (old @listed).has(reservation)
-          and @empty_since == some(snapshot.taken_at)))
+      and ((old @missing).has(reservation) or (own.is_empty() and (old @listed).has(reservation)))
+  }
+
+  claim if own.is_empty()
+      and any reservation in old @listed { not snapshot.cancels(reservation.entry) } {
+    @empty_since == some(snapshot.taken_at)
+  } else if @missing.is_empty() {
+    @empty_since is none
+  } else {
+    @empty_since == old @empty_since
   }
 
   // Echoes don't count, or they'd hide that the site has lost all of its own reservations.

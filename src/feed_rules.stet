@@ -18,16 +18,25 @@ pub spec fn Feed.frees_nothing_unconfirmed(self, before: Feed, snapshot: Snapsho
       or is_over_or_canceled(reservation, snapshot)
   }
 
-  // Reservations only go missing when none is listed, and then no earlier confirmation counts.
+  // Reservations only go missing when none is listed.
   misses_no_other = every reservation in @missing {
     not is_over_or_canceled(reservation, snapshot)
       and (before.missing.has(reservation)
-        or (before.listed.has(reservation)
-          and @listed.is_empty()
-          and @empty_since == some(snapshot.taken_at)))
+        or (before.listed.has(reservation) and @listed.is_empty()))
   }
 
-  outlasts_emptiness and keeps_missing and misses_no_other
+  // An earlier confirmation stops counting just when more go missing, or none is left.
+  has_more_missing = @listed.is_empty()
+    and any reservation in before.listed { not is_over_or_canceled(reservation, snapshot) }
+  is_dated = if has_more_missing {
+    @empty_since == some(snapshot.taken_at)
+  } else if @missing.is_empty() {
+    @empty_since is none
+  } else {
+    @empty_since == before.empty_since
+  }
+
+  outlasts_emptiness and keeps_missing and misses_no_other and is_dated
 }
 
 pub spec fn Feed.lists_no_echo(
@@ -59,7 +68,8 @@ spec fn Feed.leaves_out_echoes(
   has_no_block = every entry in snapshot.entries {
     every night: Int {
       if @only_echoes(snapshot, elsewhere, entry, night) {
-        not lists(own, night) and (echo_by_dates(echoes, night) or @knows_uid(entry.uid, elsewhere))
+        not lists(own, night)
+          and (echo_by_dates(echoes, night) or @may_be_copy(entry, elsewhere, snapshot.today))
       }
     }
   }
@@ -84,9 +94,11 @@ spec fn Feed.keeps_guests(self, own: [Entry], snapshot: Snapshot, elsewhere: Els
     }
   }
 
-  // Each named guest is a reservation, unless their UID shows a copy.
+  // Each named guest is a reservation, unless their UID and nights show a copy.
   has_guests = every entry in snapshot.entries {
-    if entry.names_guest and entry.mark is none and not @knows_uid(entry.uid, elsewhere) {
+    if entry.names_guest
+        and entry.mark is none
+        and not @may_be_copy(entry, elsewhere, snapshot.today) {
       own.has(entry)
     }
   }

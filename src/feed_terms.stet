@@ -37,11 +37,11 @@ spec fn Feed.could_copy(self, night: Int, taken_at: Moment, elsewhere: Elsewhere
     }
 }
 
-// Whether the UID is another site's, or one that was already settled to be a copy's.
-spec fn Feed.knows_uid(self, uid: Str, elsewhere: Elsewhere) -> Bool {
-  (any entry in elsewhere.reservations { entry.uid == uid })
-    or (any echo in elsewhere.echoes { echo.entry.uid == uid })
-    or any echo in @echoes { echo.evidence is :uid | :ruling and echo.entry.uid == uid }
+// Whether the entry has the UID and nights of another site's, or of an earlier copy or ruled echo.
+spec fn Feed.may_be_copy(self, entry: Entry, elsewhere: Elsewhere, today: Day) -> Bool {
+  (any original in elsewhere.reservations { copies(entry, original, today) })
+    or (any echo in elsewhere.echoes { copies(entry, echo.entry, today) })
+    or was_echo(entry, @echoes, today)
 }
 
 // Whether a fetch of `blocks` is on record, and nothing else has changed.
