@@ -540,7 +540,13 @@ fn has_moved(entry: Entry, unlisted: [Entry], echoes: [Echo], today: Day) -> Boo
 
 pub fn nights_shown(entries: [Entry]) -> Nights { Nights.of(entries.map(entry => entry.stay)) }
 
-pub fn nights_echoed(echoes: [Echo]) -> Nights { Nights.of(echoes.map(echo => echo.entry.stay)) }
+pub fn nights_echoed(echoes: [Echo]) -> Nights {
+  claim every night: Int {
+    result.has(night) == any echo in echoes { echo.entry.stay.has(night) }
+  }
+
+  Nights.of(echoes.map(echo => echo.entry.stay))
+}
 
 // Returns what's left of `stay` if all of that is shown, and otherwise none. Its past nights may be
 // missing, and so may tonight, which has already passed for a site that's further east.

@@ -1,11 +1,12 @@
 // What's known about one property's calendar on one site.
-part feed_rules, feed_terms, rulings
+part feed_rules, feed_terms, harms, rulings
 
 import server/store
 import ./deliveries { after_fetch, Delivery, records_fetch }
 import ./echoes {
   Background, copies, copy_shown, could_continue, could_replace, Echo, echo_by_dates, has_unmarked,
-  is_settled, lists, lists_unmarked, nights_echoed, nights_shown, separate, shows_block, was_echo,
+  is_settled, lists, lists_unmarked, nights_echoed, nights_shown, separate, show_all, shows_block,
+  was_echo,
 }
 import ./nights { covers, Nights }
 import ./snapshots { Entry, Snapshot }
@@ -104,6 +105,7 @@ pub fn Feed.apply(edit self, snapshot: Snapshot, elsewhere: Elsewhere) -> Receip
       and @frees_nothing_unconfirmed(old self, snapshot)
       and @lists_no_echo(old self, snapshot, elsewhere)
       and @lists_every_guest(old self, snapshot, elsewhere)
+      and @remembers_blocks(old self, snapshot)
   }
 
   if @taken_at is some(newest) and snapshot.taken_at <= newest {
@@ -248,6 +250,7 @@ fn Feed.take_out_echoes(edit self, snapshot: Snapshot, elsewhere: Elsewhere) -> 
   claim if snapshot.entries.is_empty() { result.is_empty() }
   claim (old self).leaves_out_echoes(result, @echoes, snapshot, elsewhere)
   claim (old self).keeps_guests(result, snapshot, elsewhere)
+  claim @remembers_blocks(old self, snapshot)
 
   background = @background(snapshot, elsewhere)
   prove every entry in snapshot.entries {
@@ -354,8 +357,16 @@ fn Feed.set_echoes(edit self, take echoes: List<Echo>, entries: [Entry]) {
 // A withdrawn block explains echoes for as long as the site goes on showing it. After that, the
 // site may sell the same nights.
 fn Feed.forget_withdrawn(edit self, snapshot: Snapshot) {
+  claim @remembers_blocks(old self, snapshot)
+
   shown = nights_shown(snapshot.entries)
   echoed = nights_echoed(@echoes.filter(echo => not echo.is_relayed))
+  prove every block: Stay {
+    if echoed.overlaps(block) {
+      any echo in @echoes { not echo.is_relayed and echo.entry.stay.overlaps(block) }
+    }
+  }
+
   @deliveries = @deliveries.filter_map(delivery => {
     if not delivery.was_withdrawn_before(snapshot.taken_at) { return some(delivery) }
     block = try copy_shown(shown, delivery.block, snapshot.today)

@@ -105,3 +105,36 @@ spec fn Feed.keeps_guests(self, own: [Entry], snapshot: Snapshot, elsewhere: Els
 
   has_nights and has_guests
 }
+
+// A block is needed to explain its echo in the next snapshot too, even once it's withdrawn.
+pub spec fn Feed.remembers_blocks(self, before: Feed, snapshot: Snapshot) -> Bool {
+  keeps_needed = every delivery in before.deliveries {
+    if not (delivery.withdrawn_at is some(moment) and moment < snapshot.taken_at) {
+      @deliveries.has(delivery)
+    } else if show_all(snapshot.entries, delivery.block, snapshot.today)
+        and @echoes_part_of(delivery.block, snapshot.today) {
+      any kept in @deliveries {
+        kept.sent_at == delivery.sent_at and kept.block.matches(delivery.block, snapshot.today)
+      }
+    }
+  }
+
+  // Any other could hide a guest who's been sold its nights.
+  keeps_no_other = every kept in @deliveries {
+    (any delivery in before.deliveries {
+      delivery == Delivery { ..kept, block: delivery.block }
+        and delivery.block.includes(kept.block, snapshot.today)
+    })
+      and if kept.withdrawn_at is some(moment) and snapshot.taken_at - moment >= 1s {
+        any echo in @echoes { not echo.is_relayed and echo.entry.stay.overlaps(kept.block) }
+      }
+  }
+
+  keeps_needed and keeps_no_other
+}
+
+spec fn Feed.echoes_part_of(self, block: Stay, today: Day) -> Bool {
+  any night: Int {
+    night >= today and block.has(night) and echo_by_dates(@echoes, night)
+  }
+}

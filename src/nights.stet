@@ -76,4 +76,8 @@ pub fn Nights.without(self, other: Nights) -> Nights {
   Nights.of(parts)
 }
 
-pub fn Nights.overlaps(self, stay: Stay) -> Bool { @runs.any(run => run.overlaps(stay)) }
+pub fn Nights.overlaps(self, stay: Stay) -> Bool {
+  claim result == any night: Int { @has(night) and stay.has(night) }
+
+  @runs.any(run => run.overlaps(stay))
+}

@@ -85,6 +85,7 @@ pub fn apply_snapshot(
       and saved.frees_nothing_unconfirmed(before, snapshot)
       and saved.lists_no_echo(before, snapshot, elsewhere)
       and saved.lists_every_guest(before, snapshot, elsewhere)
+      and saved.remembers_blocks(before, snapshot)
       and (saved.is_numbered() or not before.is_numbered())
   }
 
