@@ -14,9 +14,9 @@ pub fn add_routes(edit router: http.Router<Text>) {
   router.write("DELETE /properties/:property/bookings/:id", cancel)
 }
 
-type Decision = booked | in_the_past | taken(Hold)
+pub type Decision = booked | in_the_past | taken(Hold)
 
-fn book(edit state: State, property: Str, id: Str, booking: Booking, today: Day) -> Decision {
+pub fn book(edit state: State, property: Str, id: Str, booking: Booking, today: Day) -> Decision {
   // A booking is accepted just when none of its nights has passed or is taken.
   claim (result is :booked) == every night: Int {
     if booking.stay.has(night) { night >= today and not is_taken(old state, property, night) }
@@ -24,6 +24,8 @@ fn book(edit state: State, property: Str, id: Str, booking: Booking, today: Day)
 
   claim if result is :booked {
     state.bookings.row((property, id)) == some(booking)
+      and state.bookings.differs_only_at((old state).bookings, (property, id))
+      and identical(state, State { ..old state, bookings: state.bookings })
   } else {
     identical(state, old state)
   }

@@ -1,12 +1,14 @@
 // Three simulated sites sell nights, import their blocking calendars and echo them in their own
 // ways, and copy each other's feeds. They know which of their events are real, and the service has
-// to work that out.
+// to work that out. Meanwhile, an operator takes direct bookings.
+import ./bookings
 import ./calendars
+import ./clashes
 import ./feed { Feed }
-import ./holds { holds_of }
+import ./holds { Hold, holds_of }
 import ./marks
 import ./snapshots { Snapshot }
-import ./state { Property, State }
+import ./state { Booking, Property, State }
 import ./stays { date_of, Day, Stay }
 import ./uploads
 
@@ -18,6 +20,9 @@ type Step =
   | sell(SiteNumber, Offset, Length)
   | move(SiteNumber, Offset, Length)
   | cancel(SiteNumber, Offset)
+  | sell_again(SiteNumber)
+  | book(Offset, Length)
+  | cancel_booking(Offset)
   | fetch(SiteNumber)
   | copy_feed(SiteNumber, SiteNumber)
   | take_snapshot(SiteNumber)
@@ -56,7 +61,13 @@ data Site {
   missing: List<Sale> = [],
 }
 
-data World { sites: List<Site>, state: State, now: Moment = Moment.epoch(), last_number: Int = 0 }
+data World {
+  sites: List<Site>,
+  state: State,
+  bookings: List<Sale> = [],
+  now: Moment = Moment.epoch(),
+  last_number: Int = 0,
+}
 
 fn nights_of(stays: [Stay], today: Day) -> Set<Int> {
   var nights = Set<Int>()
@@ -181,6 +192,12 @@ fn World.held(self, number: SiteNumber) -> Set<Int> {
   nights_of(holds.map(hold => hold.stay), @today())
 }
 
+fn World.taken(self) -> Set<Int> {
+  var nights = nights_sold(@bookings, @today())
+  for number in 0..3 { nights.add_all(@held(number)) }
+  nights
+}
+
 fn World.take_step(edit self, step: Step) {
   @now += 2s
   today = @today()
@@ -197,6 +214,20 @@ fn World.take_step(edit self, step: Step) {
     :cancel(number, which) => {
       edit sales = @sites[number].sales
       if not sales.is_empty() { _ = sales.remove(which % sales.size) }
+    }
+    // Only a site that names its guests can show two of them on the same nights.
+    :sell_again(number) => {
+      edit site = @sites[number]
+      if site.names_guests and site.sales.last() is some(sale) {
+        @last_number += 1
+        site.sales.push(Sale { number: @last_number, stay: sale.stay })
+      }
+    }
+    :book(offset, length) =>
+      @book(Stay { check_in: today + offset, check_out: today + offset + length })
+    :cancel_booking(which) => if not @bookings.is_empty() {
+      booking = @bookings.remove(which % @bookings.size)
+      @state.bookings.remove(("loft", "{booking.number}"))
     }
     :fetch(number) =>
       @sites[number].imported = calendars.deliver(edit @state, "loft", "{number}", @now)
@@ -230,6 +261,15 @@ fn World.take_step(edit self, step: Step) {
   }
 }
 
+fn World.book(edit self, stay: Stay) {
+  @last_number += 1
+  (number, today) = (@last_number, @today())
+  is_free = not @taken().has_any(nights_of([stay], today))
+  decision = bookings.book(edit @state, "loft", "{number}", Booking { guest: "Dora", stay }, today)
+  expect (decision is :booked) == is_free
+  if is_free { @bookings.push(Sale { number, stay }) }
+}
+
 fn World.upload(edit self, number: SiteNumber, taken: Taken) {
   snapshot = uploads.read_snapshot(calendar_of(taken.events), "loft", home, [], taken.at, @now)
   _ = uploads.apply_snapshot(edit @state, "loft", "{number}", snapshot, @now)
@@ -260,6 +300,59 @@ fn World.expect_exact(self) {
   for number in 0..3 {
     expected = nights_sold(@sites[number].listed + @sites[number].missing, @today())
     expect @held(number) == expected
+  }
+
+  @expect_real_clashes()
+}
+
+data Guest { channel: Text, stay: Stay, is_missing: Bool = false }
+
+fn guest_of(hold: Hold) -> Guest { Guest { channel: hold.site else "direct", stay: hold.stay } }
+
+fn World.double_bookings(self) -> List<(Guest, Guest)> {
+  var guests = @bookings.map(sale => Guest { channel: "direct", stay: sale.stay })
+  for site in @sites {
+    channel = "{site.number}"
+    guests.append(site.listed.map(sale => Guest { channel, stay: sale.stay }))
+    guests.append(site.missing.map(sale => Guest { channel, stay: sale.stay, is_missing: true }))
+  }
+
+  var pairs = List<(Guest, Guest)>()
+  for at, a in guests {
+    for b in guests[..at] {
+      if a.channel == b.channel and (a.is_missing or b.is_missing) { continue }
+      if not shared_nights(a, b, @today()).is_empty() { pairs.push((a, b)) }
+    }
+  }
+
+  pairs
+}
+
+fn shared_nights(a: Guest, b: Guest, today: Day) -> Set<Int> {
+  nights_of([a.stay], today).intersection(nights_of([b.stay], today))
+}
+
+// A site may split or join its sales, so clashes are compared night by night.
+fn by_night(pairs: [(Guest, Guest)], today: Day) -> List<Text> {
+  described = pairs.flat_map(((a, b)) => {
+    channels = [a.channel, b.channel].sorted().join(" and ")
+    shared_nights(a, b, today).map(night => "{channels} on {night}")
+  })
+
+  described.sorted()
+}
+
+fn World.expect_real_clashes(self) {
+  today = @today()
+  found = clashes.clashes_of(@state, "loft", today)
+  listed =
+    by_night(found.clashes.map(clash => (guest_of(clash.first), guest_of(clash.second))), today)
+  real = @double_bookings()
+  if found.has_more {
+    expect found.clashes.size == 1000 and real.size > 1000
+    expect Set.of(by_night(real, today)).has_all(Set.of(listed))
+  } else {
+    expect listed == by_night(real, today)
   }
 }
 
