@@ -7,10 +7,10 @@ import server/verbs { Verbs }
 import ./echoes { Echo }
 import ./feed { Feed, RulingError, Verdict }
 import ./history
-import ./holds { holds_of }
-import ./nights { Nights }
+import ./holds { holds_of, is_taken }
+import ./nights { covers, Nights }
 import ./state { database, State }
-import ./stays { Day, stay_between }
+import ./stays { Day, Stay, stay_between }
 import ./tracking { Change }
 import ./views { ChangeView, EchoView, Paging }
 
@@ -32,9 +32,7 @@ fn list(_: Staff<Text>, request: Request, paging: Paging) -> Reviews {
     page = state.feeds.all().page(paging.from, paging.limit, ((property, site), feed) => {
       if feed.missing.is_empty() and feed.echoes.is_empty() { return none }
       today = error.found(state.properties.get(property)).day_at(now)
-      empty_since = feed.held_since(today)
-      lingering = lingering_echoes(state, property, feed, today)
-      if empty_since is none and lingering.is_empty() { return none }
+      Doubts { empty_since, lingering } = try doubts_about(state, property, feed, today)
       some(Review { property, site, empty_since, lingering_echoes: lingering.map(views.of_echo) })
     })
 
@@ -42,13 +40,59 @@ fn list(_: Staff<Text>, request: Request, paging: Paging) -> Reviews {
   })
 }
 
-// Returns the inferred echoes that have a night for sale. If one is really a guest, it may be sold
-// twice.
+pub data Doubts { empty_since: Moment?, lingering: List<Echo> }
+
+// Returns none if the feed needs no review.
+pub fn doubts_about(state: State, property: Str, feed: Feed, today: Day) -> Doubts? {
+  claim every echo in feed.echoes {
+    (result is some(doubts) and doubts.lingering.has(echo)) == lingers(state, property, echo, today)
+  }
+
+  claim if any reservation in feed.missing { reservation.entry.stay.check_out > today } {
+    result?.empty_since == feed.empty_since
+  } else {
+    result?.empty_since is none
+  }
+
+  empty_since = feed.held_since(today)
+  lingering = lingering_echoes(state, property, feed, today)
+  if empty_since is none and lingering.is_empty() { return none }
+  Doubts { empty_since, lingering }
+}
+
+// Whether it's an inferred echo that has a night for sale. If it's really a guest, that night may
+// be sold twice.
+spec fn lingers(state: State, property: Str, echo: Echo, today: Day) -> Bool {
+  echo.evidence is :dates | :uid and any night: Int {
+    night >= today and echo.entry.stay.has(night) and not is_taken(state, property, night)
+  }
+}
+
 fn lingering_echoes(state: State, property: Str, feed: Feed, today: Day) -> List<Echo> {
+  claim every echo: Echo {
+    result.has(echo) == (feed.echoes.has(echo) and lingers(state, property, echo, today))
+  }
+
   inferred = feed.echoes.filter(echo => echo.is_inferred())
   if inferred.is_empty() { return [] }
   taken = Nights.of(holds_of(state, property, today).map(hold => hold.stay))
-  inferred.filter(echo => taken.outside(echo.entry.stay).any(free => not free.is_over(today)))
+  prove every night: Int {
+    if night >= today { taken.has(night) == is_taken(state, property, night) }
+  }
+
+  inferred.filter(echo => has_free_night(echo.entry.stay, taken, today))
+}
+
+fn has_free_night(stay: Stay, taken: Nights, today: Day) -> Bool {
+  claim result == any night: Int { night >= today and stay.has(night) and not taken.has(night) }
+
+  free = taken.outside(stay)
+  prove every part in free { covers(free, part.check_out - 1) }
+  prove every part in free {
+    stay.has(part.check_out - 1) and not taken.has(part.check_out - 1)
+  }
+
+  free.any(part => not part.is_over(today))
 }
 
 data Confirmation is Json { empty_since: Moment }
@@ -106,11 +150,25 @@ fn decide(
   decision: pure fn(edit Feed, Day) -> List<Change> fails error.Error,
 ) -> Response {
   database.write(request, operator, (state, tx) => {
-    today = error.found(state.properties.get(property)).day_at(tx.now)
-    var feed = error.found(state.feeds.get((property, site)))
-    changes = decision(edit feed, today)
-    state.feeds.put((property, site), feed)
-    history.record(edit state, property, site, changes, tx.now)
+    changes = save_decision(edit state, property, site, tx.now, decision)
     http.json_of(200, Decided { changes: changes.map(views.of_change) })
   })
+}
+
+pub fn save_decision(
+  edit state: State,
+  property: Str,
+  site: Str,
+  now: Moment,
+  decision: pure fn(edit Feed, Day) -> List<Change> fails error.Error,
+) -> List<Change> {
+  claim state.feeds.differs_only_at((old state).feeds, (property, site))
+  claim identical(state, State { ..old state, feeds: state.feeds, history: state.history })
+
+  today = error.found(state.properties.get(property)).day_at(now)
+  var feed = error.found(state.feeds.get((property, site)))
+  changes = decision(edit feed, today)
+  state.feeds.put((property, site), feed)
+  history.record(edit state, property, site, changes, now)
+  changes
 }
