@@ -196,3 +196,19 @@ test "a marked echo uses up its site's block, unless it was copied from another 
     expect changes_in(air.report([marked, event("x@air", 10, 14, "Closed")])) == ["Closed new"]
   })
 }
+
+test "ruling on one piece of a split block doesn't make a reservation of another, beside a copy" {
+  with_two_sites((air, bay) => {
+    ann = event("ann@air", 10, 14, "Ann")
+    _ = air.report([ann])
+    _ = bay.fetch_blocks()
+    shown = [ann, event("x@bay", 10, 12, "Closed"), event("y@bay", 12, 14, "Closed")]
+    _ = bay.report(shown)
+    ruling = `{"uid":"y@bay","check_in":"2027-03-12","check_out":"2027-03-14","verdict":"echo"}`
+    expect operator().post("{bay.path()}/rulings", ruling).status() == 200
+    expect changes_in(bay.report(shown)).is_empty() and count_clashes() == 0
+
+    // A second entry on the ruled piece's own nights is still a double booking.
+    expect changes_in(bay.report(shown + [event("z@bay", 13, 14, "Closed")])) == ["Closed new"]
+  })
+}

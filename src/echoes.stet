@@ -338,8 +338,9 @@ fn without_blocks(so_far: Separated, snapshot: Snapshot, background: Background)
 
   // A copy from another feed may stand in for part of a block, but isn't an echo of all of it.
   not_copied = so_far.own + direct.map(echo => echo.entry)
-  only_copied =
-    nights_echoed(so_far.echoes).without(blocks_shown(background.blocks, not_copied, today))
+  only_copied = nights_echoed(so_far.echoes)
+    .without(blocks_shown(background.blocks, not_copied, today))
+    .without(rest_of_ruled_blocks(background.blocks, not_copied, so_far.echoes, today))
   unexplained = blocks_shown(background.blocks, snapshot.entries, today)
     .without(only_copied)
     .without(still_own)
@@ -378,6 +379,13 @@ fn blocks_shown(blocks: [Stay], entries: [Entry], today: Day) -> Nights {
 
   shown = nights_shown(entries)
   Nights.of(blocks.filter_map(block => copy_shown(shown, block, today)))
+}
+
+// An operator may rule on one piece of a split block. Returns the nights of its other pieces.
+fn rest_of_ruled_blocks(blocks: [Stay], pieces: [Entry], echoes: [Echo], today: Day) -> Nights {
+  ruled = echoes.filter(echo => echo.evidence is :ruling and not echo.is_relayed)
+  if ruled.is_empty() { return Nights.of([]) }
+  blocks_shown(blocks, pieces + ruled.map(echo => echo.entry), today).without(nights_echoed(ruled))
 }
 
 // Takes the first entry that has each of the `blocked` nights for its echo.
