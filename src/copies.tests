@@ -212,3 +212,17 @@ test "ruling on one piece of a split block doesn't make a reservation of another
     expect changes_in(bay.report(shown + [event("z@bay", 13, 14, "Closed")])) == ["Closed new"]
   })
 }
+
+test "a copy is still known for one after a mistaken ruling is put right" {
+  with_two_sites((air, bay) => {
+    _ = book_and_echo(air)
+    _ = bay.report([airs_echo()])
+    ruling = `{"uid":"e1@air","check_in":"2027-03-10","check_out":"2027-03-14","verdict":"echo"}`
+    for body in [ruling.replace("echo", "reservation"), ruling] {
+      expect operator().post("{bay.path()}/rulings", body).status() == 200
+    }
+
+    _ = air.report([airs_echo(), event("x@air", 10, 14, "Closed")])
+    expect air.echoes() == ["e1@air dates"] and count_clashes() == 1
+  })
+}

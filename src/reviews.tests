@@ -1,6 +1,8 @@
 import tasks
 import server/scenarios { move_clock, Reply }
-import ./scenes { book_loft, event, later, list_at, Listing, march, operator, with_two_sites }
+import ./scenes {
+  book_loft, count_reviews, event, later, list_at, Listing, march, operator, with_two_sites,
+}
 
 with scenarios
 
@@ -164,5 +166,20 @@ test "a ruling on a named entry with no UID lasts, but doesn't pass to another g
     _ = rule_on(air, "", "echo")
     expect air.upload([event("", 10, 15, "Ann")]).int_at("changes.size") == 0
     expect air.upload([event("", 10, 15, "Bob")]).text_at("changes.0.kind") == "new"
+  })
+}
+
+test "a ruled echo isn't up for review when its nights are for sale, but a named guest takes them" {
+  with_two_sites((air, _) => {
+    id = book_loft(10, 15).text_at("id")
+    _ = air.fetch_blocks()
+    _ = air.upload([event("x", 10, 15, "Closed")])
+    _ = operator().delete("/properties/loft/bookings/{id}")
+    expect count_reviews() == 1
+
+    _ = rule_on(air, "x", "echo")
+    expect air.upload([event("x", 10, 15, "Closed")]).int_at("changes.size") == 0
+    expect count_reviews() == 0
+    expect air.upload([event("x", 10, 15, "Ann")]).text_at("changes.0.kind") == "new"
   })
 }

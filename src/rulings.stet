@@ -13,7 +13,14 @@ pub fn Feed.rule(edit self, uid: Str, stay: Stay, verdict: Verdict, today: Day) 
     listed: @listed,
     echoes: @echoes,
     last_number: @last_number,
+    former_echoes: @former_echoes,
   })
+
+  claim every echo in @former_echoes {
+    (old @former_echoes).has(echo) or is_named(echo.entry, uid, stay)
+  }
+
+  claim if (old @former_echoes).size < 1000 { (old @former_echoes).is_prefix_of(@former_echoes) }
 
   claim if succeeds {
     match verdict {
@@ -35,7 +42,8 @@ pub fn Feed.rule(edit self, uid: Str, stay: Stay, verdict: Verdict, today: Day) 
     (_, none, none) => fail RulingError.no_such_entry
     (:echo, some(at), _) => {
       reservation = @listed.remove(at)
-      @echoes.push(Echo { entry: reservation.entry, evidence: :ruling })
+      entry = reservation.entry
+      @echoes.push(Echo { entry, evidence: :ruling, is_relayed: @was_relayed(entry) })
       [Change { kind: :canceled, reservation }]
     }
     (:reservation, some(_), none) => []
@@ -45,12 +53,21 @@ pub fn Feed.rule(edit self, uid: Str, stay: Stay, verdict: Verdict, today: Day) 
       []
     }
     (:reservation, _, some(at)) => {
+      echo = @echoes.remove(at)
+      @former_echoes.push(echo)
+      keep_latest(edit @former_echoes)
+
       @last_number += 1
-      reservation = Reservation { number: @last_number, entry: @echoes.remove(at).entry }
+      reservation = Reservation { number: @last_number, entry: echo.entry }
       @listed.push(reservation)
       [Change { kind: :new, reservation }]
     }
   }
+}
+
+// If a ruling is reversed, a copy mustn't become the original of the echo that it came from.
+fn Feed.was_relayed(self, entry: Entry) -> Bool {
+  @former_echoes.last_where(echo => echo.entry.has_same_uid(entry))?.is_relayed == true
 }
 
 fn is_named(entry: Entry, uid: Str, stay: Stay) -> Bool {
@@ -77,7 +94,14 @@ spec fn Feed.is_ruled_echo(self, before: Feed, uid: Str, stay: Stay, changes: [C
     any at, reservation in before.listed {
       is_named(reservation.entry, uid, stay)
         and @listed == before.listed.without(at)
-        and @echoes == before.echoes + [Echo { entry: reservation.entry, evidence: :ruling }]
+        and @echoes
+          == before.echoes + [
+            Echo {
+              entry: reservation.entry,
+              evidence: :ruling,
+              is_relayed: before.was_relayed(reservation.entry),
+            },
+          ]
         and changes == [Change { kind: :canceled, reservation }]
     }
   } else {

@@ -1,13 +1,15 @@
 // Three simulated sites sell nights, import their blocking calendars and echo them in their own
 // ways, and copy each other's feeds. They know which of their events are real, and the service has
-// to work that out. Meanwhile, an operator takes direct bookings.
+// to work that out. Meanwhile, an operator takes direct bookings and makes rulings.
+import error
 import ./bookings
 import ./calendars
 import ./clashes
-import ./feed { Feed }
+import ./feed { Feed, Verdict }
 import ./holds { Hold, holds_of }
 import ./marks
-import ./snapshots { Snapshot }
+import ./reviews
+import ./snapshots { Entry, Snapshot }
 import ./state { Booking, Property, State }
 import ./stays { date_of, Day, Stay }
 import ./uploads
@@ -29,6 +31,8 @@ type Step =
   | upload_any(SiteNumber, Offset)
   | sync(SiteNumber)
   | confirm(SiteNumber)
+  | rule(SiteNumber, Offset)
+  | rule_after_mistake(SiteNumber, Offset)
   | next_day
 
 // How a site shows the nights that are closed without a guest's name.
@@ -59,6 +63,10 @@ data Site {
   // Its feed should hold the nights of both.
   listed: List<Sale> = [],
   missing: List<Sale> = [],
+
+  // The nights that were ruled an echo, and that every snapshot has shown since. If it sells one
+  // without naming the guest, its calendar doesn't change, so the ruling still holds.
+  ruled_nights: Set<Int> = Set(),
 }
 
 data World {
@@ -121,11 +129,13 @@ fn Site.event(self, uid: Str, summary: Str, stay: Stay, today: Day, now: Moment)
   Event { author: @number, uid: "{uid}{suffix}", summary, stay: Stay { ..stay, check_in } }
 }
 
+fn Site.shows_sales_apart(self) -> Bool { @names_guests or @style.shape is :as_given | :marked }
+
 fn Site.events(self, today: Day, now: Moment) -> List<Event> {
   var events = List<Event?>(), closed = copy @imported
   unnamed = "Closed on {@number}"
   for sale in @sales {
-    if @names_guests or @style.shape is :as_given | :marked {
+    if @shows_sales_apart() {
       summary = if @names_guests { "Reserved" } else { unnamed }
       events.push(@event("{sale.number}@{@number}", summary, sale.stay, today, now))
     } else {
@@ -186,6 +196,10 @@ fn World.new(take sites: List<Site>) -> World {
 }
 
 fn World.today(self) -> Day { @now.seconds() / 86_400 }
+
+fn World.feed(self, number: SiteNumber) -> Feed {
+  @state.feeds.get(("loft", "{number}")) else panic("each site has a feed")
+}
 
 fn World.held(self, number: SiteNumber) -> Set<Int> {
   holds = holds_of(@state, "loft", @today()).filter(hold => hold.site == some("{number}"))
@@ -257,6 +271,8 @@ fn World.take_step(edit self, step: Step) {
       @take_step(part)
     }
     :confirm(number) => @confirm(number)
+    :rule(number, which) => @rule_on_any(number, which, errs_first: false)
+    :rule_after_mistake(number, which) => @rule_on_any(number, which, errs_first: true)
     :next_day => @now += 24h
   }
 }
@@ -278,6 +294,8 @@ fn World.upload(edit self, number: SiteNumber, taken: Taken) {
   edit site = @sites[number]
   if taken.at <= site.newest_uploaded.at { return }
   site.newest_uploaded = taken
+  site.ruled_nights =
+    site.ruled_nights.intersection(nights_of(taken.events.map(event => event.stay), today))
 
   // The same calendar changes no reservation, even if it's sent as a newer snapshot.
   var scratch = copy @state
@@ -288,18 +306,82 @@ fn World.upload(edit self, number: SiteNumber, taken: Taken) {
 }
 
 fn World.confirm(edit self, number: SiteNumber) {
-  today = @today()
-  _ = @state.feeds.update(("loft", "{number}"), feed => {
-    if feed.empty_since is some(since) { _ = feed.confirm_empty(since, today) }
-  })
+  if @doubts(number).empty_since is some(since) {
+    _ = reviews.save_decision(edit @state, "loft", "{number}", @now, (feed, today) => {
+      error.found(feed.confirm_empty(since, today))
+    })
+  }
 
   @sites[number].missing.clear()
+}
+
+fn World.doubts(self, number: SiteNumber) -> reviews.Doubts {
+  reviews.doubts_about(@state, "loft", @feed(number), @today())
+    else reviews.Doubts { empty_since: none, lingering: [] }
+}
+
+// Returns what the site would tell an operator who asked about an entry in its newest snapshot, or
+// none if it's over or was only partly sold.
+fn Site.truth_about(self, entry: Entry, today: Day) -> Verdict? {
+  nights = nights_of([entry.stay], today)
+  if nights.is_empty() { return none }
+  event = try @newest_uploaded.events.first_where(event => event.uid == entry.uid)
+  if event.author != @number { return :echo }
+  if not event.uid.starts_with("from-") { return :reservation }
+  sold = if @shows_sales_apart() { Set<Int>() } else { nights_sold(@newest_uploaded.sales, today) }
+  if sold.has_all(nights) { :reservation } else if sold.has_any(nights) { none } else { :echo }
+}
+
+fn World.rule_on_any(edit self, number: SiteNumber, which: Offset, errs_first: Bool) {
+  feed = @feed(number)
+  entries = feed.echoes.filter(echo => echo.evidence is not :mark).map(echo => echo.entry)
+    + feed.listed.map(reservation => reservation.entry)
+  if entries.is_empty() or @doubts(number).empty_since is not none { return }
+  entry = entries[which % entries.size]
+  verdict = @sites[number].truth_about(entry, @today()) else return
+  if errs_first {
+    @rule(number, entry, if verdict is :echo { :reservation } else { :echo })
+  }
+
+  @rule(number, entry, verdict)
+  if verdict is :echo and not @sites[number].names_guests {
+    @sites[number].ruled_nights.add_all(nights_of([entry.stay], 0))
+  }
+}
+
+fn World.rule(edit self, number: SiteNumber, entry: Entry, verdict: Verdict) {
+  changes = reviews.save_decision(edit @state, "loft", "{number}", @now, (feed, today) => {
+    feed.rule(entry.uid, entry.stay, verdict, today) catch e { fail error.conflict(code: "{e}") }
+  })
+
+  expect changes.all(change => change.reservation.entry == entry)
+}
+
+// The feed is up for review if a sale is missing, or if a night is for sale that the site shows as
+// taken, and neither a mark nor a ruling says why.
+fn World.expect_review(self, number: SiteNumber) {
+  (site, doubts, today) = (@sites[number], @doubts(number), @today())
+  expect (doubts.empty_since is none) == nights_sold(site.missing, today).is_empty()
+
+  ruled = @feed(number).echoes.filter(echo => echo.evidence is :ruling).map(echo => echo.entry)
+  var unexplained = Set<Int>()
+  for event in site.newest_uploaded.events {
+    if marks.find(event.uid, "loft") is not none { continue }
+    settled = ruled.filter(entry => entry.uid == event.uid).map(entry => entry.stay)
+    unexplained.add_all(nights_of([event.stay], today).difference(nights_of(settled, today)))
+  }
+
+  taken = @taken()
+  lingering = doubts.lingering.map(echo => echo.entry.stay)
+  expect nights_of(lingering, today).difference(taken) == unexplained.difference(taken)
+  expect not lingering.any(stay => taken.has_all(nights_of([stay], today)))
 }
 
 fn World.expect_exact(self) {
   for number in 0..3 {
     expected = nights_sold(@sites[number].listed + @sites[number].missing, @today())
     expect @held(number) == expected
+    @expect_review(number)
   }
 
   @expect_real_clashes()
@@ -347,12 +429,12 @@ fn World.expect_real_clashes(self) {
   found = clashes.clashes_of(@state, "loft", today)
   listed =
     by_night(found.clashes.map(clash => (guest_of(clash.first), guest_of(clash.second))), today)
-  real = @double_bookings()
+  real = by_night(@double_bookings(), today)
   if found.has_more {
-    expect found.clashes.size == 1000 and real.size > 1000
-    expect Set.of(by_night(real, today)).has_all(Set.of(listed))
+    expect found.clashes.size == 1000 and real.size > listed.size
+    expect Set.of(real).has_all(Set.of(listed))
   } else {
-    expect listed == by_night(real, today)
+    expect listed == real
   }
 }
 
@@ -401,9 +483,14 @@ test "however late any sites report, echoes end up holding nothing and hiding no
   world.report_everything()
   for number in 0..3 {
     (sold, held) = (world.sites[number].sold(world.today()), world.held(number))
-    feed = world.state.feeds.get(("loft", "{number}")) else panic("each site has a feed")
-    inferred = feed.echoes.filter(echo => echo.is_inferred()).map(echo => echo.entry.stay)
+    inferred =
+      world.feed(number).echoes.filter(echo => echo.is_inferred()).map(echo => echo.entry.stay)
     expect sold.has_all(held)
-    expect held.union(nights_of(inferred, world.today())).has_all(sold)
+    unruled = sold.difference(world.sites[number].ruled_nights)
+    expect held.union(nights_of(inferred, world.today())).has_all(unruled)
+
+    // A sold night is never for sale without being up for review.
+    lingering = world.doubts(number).lingering.map(echo => echo.entry.stay)
+    expect world.taken().union(nights_of(lingering, world.today())).has_all(unruled)
   }
 }
