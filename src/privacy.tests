@@ -1,0 +1,126 @@
+// A site may learn which nights the other channels hold, but not who their guests are. Each test
+// runs twice, with other names for air's guests and the direct ones, and compares what bay is sent.
+import json
+import server/scenarios { anonymous, Reply }
+import server/two_worlds
+import ./scenes {
+  add_property, event, list_loft_on, Listing, march, operator, with_server, with_two_sites,
+}
+
+with scenarios
+
+fn book(guest: Str, check_in: Int, check_out: Int) -> Reply {
+  body = json.object()
+    .put("guest", guest)
+    .put("check_in", march(check_in))
+    .put("check_out", march(check_out))
+  operator().post("/properties/loft/bookings", body.finish())
+}
+
+// Leaves a direct booking, a missing reservation and a listed one, all under this surname.
+fn add_guests(air: Listing, surname: Str) -> Reply {
+  _ = book("Dora {surname}", 1, 3)
+  _ = air.upload([event("a@air", 10, 14, "Ann {surname}")])
+  _ = air.upload([])
+  air.upload([event("b@air", 20, 22, "Bob {surname}")])
+}
+
+test "no route tells a connector or a stranger who another channel's guests are" {
+  two_worlds.run(with_server, worlds => {
+    _ = add_property("loft")
+    (air, bay) = (list_loft_on("air"), list_loft_on("bay"))
+    _ = worlds.secretly_either(
+      owner: operator(),
+      outsiders: [bay.connector, anonymous()],
+      () => add_guests(air, "Abara"),
+      () => add_guests(air, "Zielinski"),
+    )
+
+    _ = bay.fetch_blocks()
+    _ = bay.upload([
+      event("a@air", 10, 14, "Closed"),
+      event("b@air", 20, 22, "Bob Abara"),
+      event("echo@bay", 1, 3, "Closed"),
+      event("gus@bay", 2, 21, "Gus"),
+    ])
+
+    ruling = `{"uid":"b@air","check_in":"2027-03-20","check_out":"2027-03-22","verdict":"echo"}`
+    for outsider in [bay.connector, anonymous()] {
+      _ = outsider.post("{air.path()}/rulings", ruling)
+    }
+
+    worlds.also_get([air.path(), bay.path(), bay.calendar_path])
+  })
+}
+
+type Few = Int where 0 <= it <= 2
+
+// Both sites draw on the same few UIDs and nights, so they often copy each other and clash.
+data Listed { uid: Few, start: Few, length: Few, guest: Few? }
+type Calendar = List<Listed> where it.size <= 4
+
+type Step =
+  | air_uploads(Calendar)
+  | bay_uploads(Calendar)
+  | bay_copies_air(Few?)
+  | bay_resends(Calendar)
+  | book(Few, Few)
+  | confirm_air
+
+type Steps = List<Step> where it.size <= 12
+
+fn events_of(calendar: [Listed], surname: Str) -> List<Text> {
+  calendar.map(listed => {
+    summary = listed.guest.map(number => "{surname} {number}") else "Closed"
+    check_in = 10 + 2 * listed.start
+    event("{listed.uid}@site", check_in, check_in + 1 + listed.length, summary)
+  })
+}
+
+// The two runs' clocks differ a little, so snapshots have fixed times. This is 09:04 on the first
+// day, which is after every fetch.
+const first_taken_at = Moment.from_seconds(1_803_891_840)
+
+fn without_stamps(body: Str) -> Text {
+  body.lines().filter(line => not line.starts_with("DTSTAMP:")).join("\n")
+}
+
+// Returns all that bay is sent. It always calls its own guests Abara, so in one run it has guessed
+// the others' names.
+fn seen_by_bay(steps: [Step], surname: Str) -> List<Text> {
+  var seen = List<Reply>()
+  with_two_sites((air, bay) => {
+    var on_air = List<Listed>()
+    for number, step in steps {
+      taken_at = first_taken_at + 1s * number
+      match step {
+        :air_uploads(calendar) => {
+          on_air = calendar
+          expect air.upload(events_of(calendar, surname), taken_at).status() == 200
+        }
+        :bay_uploads(calendar) => seen.push(bay.upload(events_of(calendar, "Abara"), taken_at))
+        :bay_copies_air(guest) => {
+          copies = on_air.map(listed => Listed { ..listed, guest })
+          seen.push(bay.upload(events_of(copies, "Abara"), taken_at))
+        }
+        :bay_resends(calendar) => for sent in [on_air, calendar] {
+          seen.push(bay.upload(events_of(sent, "Abara"), taken_at))
+        }
+        :book(start, length) => _ = book(surname, 10 + 2 * start, 11 + 2 * start + length)
+        :confirm_air => if air.show().int_at("missing.size") > 0 {
+          _ = air.confirm_empty(air.show().text_at("empty_since"))
+        }
+      }
+
+      seen.extend([bay.show(), bay.connector.get(air.path()), anonymous().get(bay.calendar_path)])
+    }
+  })
+
+  seen.map(reply => "{reply.status()} {without_stamps(reply.body)}")
+}
+
+test "a connector's replies and its calendar never depend on the others' names" (steps: Steps) {
+  seen = seen_by_bay(steps, "Zielinski")
+  expect not seen.any(reply => reply.contains("Zielinski"))
+  expect seen == seen_by_bay(steps, "Abara")
+}
