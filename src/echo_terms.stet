@@ -144,3 +144,13 @@ spec fn Separated.leaves_echo(
     and (every echo in @echoes { echo.evidence is not :mark or not echo.entry.stay.has(night) })
     and not (is_alone(entry, snapshot.entries, night) and @echoes_night(night))
 }
+
+// Whether one of `entries` has the entry's UID and summary.
+pub spec fn is_worded_by(entry: Entry, entries: [Entry]) -> Bool {
+  any source in entries { source.uid == entry.uid and source.summary == entry.summary }
+}
+
+pub spec fn Separated.is_worded_by(self, entries: [Entry]) -> Bool {
+  (every entry in @own { is_worded_by(entry, entries) })
+    and every echo in @echoes { is_worded_by(echo.entry, entries) }
+}

@@ -43,6 +43,7 @@ pub data Background {
 
 pub fn separate(snapshot: Snapshot, background: Background) -> Separated {
   claim if snapshot.entries.is_empty() { result.own.is_empty() }
+  claim result.is_worded_by(snapshot.entries)
 
   // A marked copy is never the site's own, and any other night is unless something explains it.
   claim every night: Int {
@@ -125,6 +126,7 @@ pub fn separate(snapshot: Snapshot, background: Background) -> Separated {
 }
 
 fn without_marked(entries: [Entry], today: Day) -> Separated {
+  claim result.is_worded_by(entries)
   claim if entries.is_empty() { result.own.is_empty() }
   claim every entry in entries {
     if entry.mark is none { result.own.has(entry) }
@@ -184,6 +186,7 @@ fn Background.relays_mark(self, entry: Entry, today: Day) -> Bool {
 // Takes out the entries that are known by their UIDs, as when one site imports another's feed. A
 // new copy only passes for a reservation that's no longer listed if it has its summary too.
 fn without_copies(entries: [Entry], background: Background, today: Day) -> Separated {
+  claim result.is_worded_by(entries)
   claim every entry in result.own {
     entries.has(entry) and not background.knows_copy(entry, today)
   }
@@ -246,6 +249,7 @@ fn could_be_renamed(reservation: Entry, entry: Entry, today: Day) -> Bool {
 // Takes out the copies of blocks that have lost their marks. A block explains only one copy of each
 // of its nights, so a second one is a double booking.
 fn without_blocks(so_far: Separated, snapshot: Snapshot, background: Background) -> Separated {
+  claim result.is_worded_by(so_far.own)
   claim if so_far.own.is_empty() { result.own.is_empty() }
   claim every entry in so_far.own {
     if entry.names_guest { result.own.has(entry) }
@@ -391,6 +395,8 @@ fn rest_of_ruled_blocks(blocks: [Stay], pieces: [Entry], echoes: [Echo], today: 
 // Takes the first entry that has each of the `blocked` nights for its echo.
 fn Separated.add_each_split(edit self, entries: [Entry], blocked: Nights, today: Day) {
   claim if entries.is_empty() { @own == old @own }
+  claim every part in @own { (old @own).has(part) or is_worded_by(part, entries) }
+  claim every echo in @echoes { (old @echoes).has(echo) or is_worded_by(echo.entry, entries) }
   claim every entry in old @own { @own.has(entry) }
   claim every night: Int {
     if night >= today {
@@ -443,6 +449,7 @@ fn without_remembered(
   background: Background,
   today: Day,
 ) -> Separated {
+  claim result.is_worded_by(entries)
   claim every entry in result.own { entries.has(entry) }
   claim every entry in entries {
     result.own.has(entry) or background.has_original_of(entry, today)
@@ -578,6 +585,7 @@ pub fn copy_shown(shown: Nights, stay: Stay, today: Day) -> Stay? {
 // Adds the entry's nights that are among `copied` as echoes, and the rest as the site's own.
 fn Separated.add_split(edit self, entry: Entry, copied: Nights, evidence: Evidence, today: Day) {
   claim every kept in old @own { @own.has(kept) }
+  claim every echo in @echoes { (old @echoes).has(echo) or is_worded_by(echo.entry, [entry]) }
   claim every night: Int {
     if night >= today {
       lists(@own, night)

@@ -5,8 +5,8 @@ import server/store
 import ./deliveries { after_fetch, Delivery, records_fetch }
 import ./echoes {
   Background, copies, copy_shown, could_continue, could_replace, Echo, echo_by_dates, has_unmarked,
-  is_settled, lists, lists_unmarked, nights_echoed, nights_shown, separate, show_all, shows_block,
-  was_echo,
+  is_settled, is_worded_by, lists, lists_unmarked, nights_echoed, nights_shown, separate, show_all,
+  shows_block, was_echo,
 }
 import ./nights { covers, Nights }
 import ./snapshots { Entry, Snapshot }
@@ -106,6 +106,7 @@ pub fn Feed.apply(edit self, snapshot: Snapshot, elsewhere: Elsewhere) -> Receip
       and @lists_no_echo(old self, snapshot, elsewhere)
       and @lists_every_guest(old self, snapshot, elsewhere)
       and @remembers_blocks(old self, snapshot)
+      and @has_only_own_words(old self, snapshot, result.changes)
   }
 
   if @taken_at is some(newest) and snapshot.taken_at <= newest {
@@ -250,6 +251,8 @@ fn Feed.take_out_echoes(edit self, snapshot: Snapshot, elsewhere: Elsewhere) -> 
   claim if snapshot.entries.is_empty() { result.is_empty() }
   claim (old self).leaves_out_echoes(result, @echoes, snapshot, elsewhere)
   claim (old self).keeps_guests(result, snapshot, elsewhere)
+  claim every entry in result { is_worded_by(entry, snapshot.entries) }
+  claim every echo in @echoes { is_worded_by(echo.entry, snapshot.entries) }
   claim @remembers_blocks(old self, snapshot)
 
   background = @background(snapshot, elsewhere)
@@ -384,6 +387,7 @@ fn Feed.forget_ended(edit self, today: Day) {
 
 // Brings the reservations up to date with the site's `own` entries in the snapshot.
 fn Feed.settle(edit self, own: [Entry], snapshot: Snapshot) -> List<Change> {
+  claim @accounts_for(result, old self)
   claim @listed.size == own.size and every at in 0..own.size { @listed[at].entry == own[at] }
   claim if own.is_empty() {
     every reservation in old @listed {
@@ -426,6 +430,7 @@ fn Feed.go_empty(edit self, snapshot: Snapshot) {
 
 // Makes the listed reservations match the site's own entries.
 fn Feed.follow(edit self, own: [Entry], today: Day) -> List<Change> {
+  claim @accounts_for(result, old self)
   claim @listed.size == own.size and @taken_at == old @taken_at and @empty_since == old @empty_since
   claim every at in 0..own.size { @listed[at].entry == own[at] }
   claim every reservation in @missing { (old @missing).has(reservation) }

@@ -138,3 +138,24 @@ spec fn Feed.echoes_part_of(self, block: Stay, today: Day) -> Bool {
     night >= today and block.has(night) and echo_by_dates(@echoes, night)
   }
 }
+
+// A connector is shown its feed and its changes, so nothing in those may come from another site.
+pub spec fn Feed.has_only_own_words(
+  self,
+  before: Feed,
+  snapshot: Snapshot,
+  changes: [Change],
+) -> Bool {
+  (every reservation in @listed { is_worded_by(reservation.entry, snapshot.entries) })
+    and (every echo in @echoes { is_worded_by(echo.entry, snapshot.entries) })
+    and (every reservation in @missing { before.has_reservation(reservation.entry) })
+    and @accounts_for(changes, before)
+}
+
+spec fn Feed.accounts_for(self, changes: [Change], before: Feed) -> Bool {
+  every change in changes {
+    @listed.has(change.reservation)
+      or before.listed.has(change.reservation)
+      or before.missing.has(change.reservation)
+  }
+}

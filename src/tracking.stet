@@ -49,6 +49,10 @@ pub fn track(
   claim result.reservations.size == listed.size
   claim every at in 0..listed.size { result.reservations[at].entry == listed[at] }
 
+  claim every change in result.changes {
+    known.has(change.reservation) or result.reservations.has(change.reservation)
+  }
+
   claim every reservation in result.missing { missing.has(reservation) }
   claim every reservation in missing {
     result.missing.has(reservation) or is_followed(reservation, result.reservations)

@@ -86,6 +86,7 @@ pub fn apply_snapshot(
       and saved.lists_no_echo(before, snapshot, elsewhere)
       and saved.lists_every_guest(before, snapshot, elsewhere)
       and saved.remembers_blocks(before, snapshot)
+      and saved.has_only_own_words(before, snapshot, result.changes)
       and (saved.is_numbered() or not before.is_numbered())
   }
 
