@@ -15,6 +15,8 @@ import ./tracking { Change }
 import ./views { ChangeView, EchoView, Paging }
 
 pub fn add_routes(edit router: http.Router<Text>) {
+  claim before http.Router.adds(_, route, _) { route.entry is :staff }
+
   router.read("GET /reviews", list)
   router.write("POST /properties/:property/feeds/:site/confirm-empty", confirm_empty)
   router.write("POST /properties/:property/feeds/:site/rulings", rule)

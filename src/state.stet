@@ -90,14 +90,16 @@ pub State is saved_state.Stored {
 
     // Stays are stored as local dates, so another time zone would change what they mean.
     is_fixed = properties.all_old_rows(before.properties, _ => false)
-    tx.guard_rule("a property is never changed or removed", is_fixed)
+    kept_is_fixed = tx.keeps_rule("a property is never changed or removed", is_fixed)
+    proved require kept_is_fixed
 
     goes_forward = feeds.all_changes(before.feeds, (_, old_feed, new_feed) => {
       was = old_feed?.taken_at else return true
       new_feed?.taken_at is some(taken_at) and taken_at >= was
     })
 
-    tx.guard_rule("a feed never goes back to an older snapshot", goes_forward)
+    kept_goes_forward = tx.keeps_rule("a feed never goes back to an older snapshot", goes_forward)
+    proved require kept_goes_forward
 
     is_alone = bookings.all_changes(before.bookings, ((property, _), _, new_booking) => {
       stay = new_booking?.stay else return true
