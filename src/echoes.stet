@@ -432,10 +432,6 @@ fn Separated.add_each_split(edit self, entries: [Entry], blocked: Nights, today:
       }
     }
 
-    invariant every night: Int {
-      if unexplained.has(night) { blocked.has(night) }
-    }
-
     @add_split(entry, unexplained, :dates, today)
     unexplained = unexplained.without(Nights.of([entry.stay]))
   }
@@ -578,7 +574,6 @@ pub fn copy_shown(shown: Nights, stay: Stay, today: Day) -> Stay? {
 
   gap = shown.outside(stay).last() else return stay
   prove covers(shown.outside(stay), gap.check_out - 1)
-  prove stay.has(gap.check_out - 1) and not shown.has(gap.check_out - 1)
   if gap.check_out <= today + 1 { stay_between(gap.check_out, stay.check_out) } else { none }
 }
 

@@ -72,9 +72,5 @@ pub fn blank_calendars_free_no_night(
 
   claim if (old feed).holds(night) { feed.holds(night) }
 
-  for blank in blanks {
-    invariant if (old feed).holds(night) { feed.holds(night) }
-
-    _ = feed.apply(blank, elsewhere)
-  }
+  for blank in blanks { _ = feed.apply(blank, elsewhere) }
 }

@@ -101,8 +101,6 @@ spec fn are_distinct(holds: [Hold]) -> Bool {
 pub proof fn no_hold_stands_for_two(feed: Feed, hold: Hold, first: Size, second: Size) {
   require feed.is_numbered(), first < second < feed.listed.size
   claim not (hold.is_for(feed.listed[first]) and hold.is_for(feed.listed[second]))
-
-  distinct_ints_print_differently(feed.listed[first].number, feed.listed[second].number)
 }
 
 spec fn holds_for(holds: [Hold], site: Text?, night: Int) -> Bool {
@@ -235,7 +233,6 @@ fn feed_holds(site: Str, feed: Feed, today: Day) -> List<Hold> {
     if night >= today { holds_for(result, site, night) == feed.holds(night) }
   }
 
-  proof ids_differ()
   upcoming_holds(site, feed.listed, today, is_missing: false)
     + upcoming_holds(site, feed.missing, today, is_missing: true)
 }
@@ -256,15 +253,6 @@ fn upcoming_holds(
 
   claim if reservations.all_distinct(reservation => reservation.number) { are_distinct(result) }
 
-  proof ids_differ()
   upcoming = reservations.filter(reservation => not reservation.entry.stay.is_over(today))
   upcoming.map(reservation => of_reservation(site, reservation, is_missing))
-}
-
-proof fn ids_differ() {
-  claim every a: Int {
-    every b: Int { (signed_decimal(a) == signed_decimal(b)) == (a == b) }
-  } by {
-    distinct_ints_print_differently(a, b)
-  }
 }

@@ -90,9 +90,6 @@ fn has_free_night(stay: Stay, taken: Nights, today: Day) -> Bool {
 
   free = taken.outside(stay)
   prove every part in free { covers(free, part.check_out - 1) }
-  prove every part in free {
-    stay.has(part.check_out - 1) and not taken.has(part.check_out - 1)
-  }
 
   free.any(part => not part.is_over(today))
 }

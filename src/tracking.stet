@@ -64,10 +64,6 @@ pub fn track(
 
   spec were_numbered = are_numbered(known, missing, last_number)
   earlier = known + missing
-  prove if were_numbered {
-    earlier.all_distinct(reservation => reservation.number)
-      and every reservation in earlier { reservation.number <= last_number }
-  }
 
   pairing = pair(earlier, listed, today)
   var reservations = List<Reservation>(), changes = List<Change>(), number = last_number
@@ -82,7 +78,6 @@ pub fn track(
       }
     }
 
-    invariant number >= last_number
     invariant if were_numbered { reservations.all_distinct(reservation => reservation.number) }
 
     if pairing.partner_of(at) is some(position) {
@@ -116,8 +111,6 @@ pub fn track(
         kept == missing[done] and pairing.is_left_over(known.size + done)
       }
     }
-
-    invariant if were_numbered { still_missing.all_distinct(kept => kept.number) }
 
     if pairing.is_left_over(known.size + position) { still_missing.push(reservation) }
   }
