@@ -4,6 +4,7 @@
 1. **What if a copy looks just like a renamed reservation?** In one snapshot, a site may drop an unnamed reservation and first list another site's entry with the same nights and summary. That's taken for the reservation under a new UID, so it keeps the nights until an operator rules on it. The other reading could put a guest's nights on sale.
 2. **Whose echo is an event with the very UID and summary that we exported?** Every site is sent the same ones, so it's taken for that site's own, and a second unnamed entry on those nights is a clash. With any other UID or summary that another site reported first, it's a copy of that site's echo.
 3. **Should there be a limit on missing reservations?** There's none, since it would have to refuse a listed guest or free a night. Each time that a feed fills and goes empty unconfirmed, it may gain 1,000.
+4. **Should a ruled echo be up for review once its nights are for sale?** It isn't, since an operator has settled it. But a site that hides its guests may sell those nights between two snapshots. Its calendar then looks the same, so the ruling stands and that guest holds nothing.
 
 ## Rules that must always hold
 1. A direct booking is never accepted for a night that's already taken.
@@ -14,6 +15,8 @@
 6. Every taken night is closed on the other sites, and no free night is.
 7. Every real double booking is listed as a clash, and an echo never is.
 8. A guest whom a site lists holds their nights, even while its feed awaits confirmation.
+9. A ruling changes only the entry that it names.
+10. A connector's replies and a blocking calendar reveal no name of another channel's guest.
 
 ## Other rules
 - A feed is empty when only echoes and past stays are left in it. So canceling a site's last reservation needs a confirmation, unless the site lists it as `STATUS:CANCELLED`.
@@ -29,11 +32,11 @@
 - An entry names a guest unless its summary is blank, or has one of its site's phrases, or "block", "blocked", "busy", "closed", "not available" or "unavailable", as whole words.
 - An entry that names no guest and isn't an echo holds its nights like any reservation, so an owner's block on two sites is a clash. On one site, two entries only clash if both name a guest.
 - A reservation is followed by its UID, or else by its summary together with a night that it keeps.
-- A block explains one copy of each of its nights, besides any that came from another site's feed. Once withdrawn, it stops explaining any when a later snapshot no longer shows it.
-- A copy is only known by its UID if that has an "@" or at least 16 bytes. It can't name a guest where its original didn't, unless it has the same summary. Whichever site reported it first has the original. For this, a feed remembers its last 1,000 canceled, moved or renamed stays, and its last 1,000 echoes that were dropped or were part of a longer event.
+- A block explains one copy of each of its nights, besides any that came from another site's feed. A ruling on one piece of a split block leaves the others echoes. Once withdrawn, it stops explaining any when a later snapshot no longer shows it.
+- A copy is only known by its UID if that has an "@" or at least 16 bytes. It can't name a guest where its original didn't, unless it has the same summary. Whichever site reported it first has the original. For this, a feed remembers its last 1,000 canceled, moved or renamed stays, and its last 1,000 echoes that were dropped, were ruled reservations or were part of a longer event.
 - A site's own reservation isn't taken for a copy when it moves or is reinstated. But if it lists a dropped echo again with no block to explain it, and another site had copied that, it's a copy.
 - If a missing reservation names no guest, its site may be sent a block for its nights. An unnamed entry that covers that block only brings it back if it has its UID.
-- A ruling lasts while the site lists the entry with those dates. There's none on a marked copy, or on a feed with a missing reservation.
+- A ruling lasts while the site lists the entry with those dates. A guest with no UID is known by their summary. If several entries have the UID and dates, it applies to the first. There's none on a marked copy, or on a feed with a missing reservation.
 - Blocks that touch are exported as one, with no names.
 - A property has at most 20 feeds. A snapshot has at most 4 MiB, 1,000 upcoming events, 1,000 reservations once its echoes are taken out, and UIDs of 1,024 bytes. Missing reservations don't count toward that. A site has at most 50 phrases of 100 bytes.
 - A guest's name has at most 200 bytes, and a longer summary is cut to that.
