@@ -42,3 +42,15 @@ test "a replaced link stops working, and no link is stored or logged" {
     }
   })
 }
+
+test "a fetch is never answered from an earlier one, even with the same Idempotency-Key" {
+  with_two_sites((air, _) => {
+    site = anonymous().with_header("idempotency-key", "k")
+    _ = site.get(air.calendar_path)
+    _ = book_loft(10, 15)
+    expect site.get(air.calendar_path).contains("DTSTART;VALUE=DATE:20270310")
+
+    _ = operator().post("{air.path()}/link", "")
+    expect site.get(air.calendar_path).status() == 404
+  })
+}
