@@ -40,7 +40,7 @@ fn replace_link(operator: Staff<Text>, request: Request, property: Str, site: St
 
 // A fetch is saved before it's answered, so a site never has a block that isn't on record.
 fn fetch(_: Anyone<NoLimit>, request: Request, file: Str) -> Response {
-  database.write(request, rules.no_caller(), (state, tx) => {
+  database.write(request, rules.no_caller().ignore_idempotency_key(), (state, tx) => {
     ((property, site), _) = error.found(state.links.find(it => it.hash, hash_of(file)))
     text = blocking.calendar_text(property, deliver(edit state, property, site, tx.now), tx.now)
     http.bytes(200, "text/calendar; charset=utf-8", text.into_bytes())
