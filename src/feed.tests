@@ -122,3 +122,12 @@ test "in data from before reservations could be missing, all of a held feed's ar
   usual = Feed.upgrade(FeedV1 { reservations })
   expect usual.listed == reservations and usual.missing.is_empty()
 }
+
+test "an echo is known by the mark in its description, if the site has cut its UID short" {
+  with_two_sites((air, _) => {
+    _ = book_loft(10, 15)
+    mark = "feed-reconciler.loft.2027-03-10.2027-03-15"
+    _ = air.upload([event(mark[..32], 10, 15, "Reserved\nDESCRIPTION:{mark}")])
+    expect has_no_clash() and air.show().text_at("echoes.0.evidence") == "mark"
+  })
+}
