@@ -20,11 +20,19 @@ pub fn is_exported_uid(uid: Str, block: Stay) -> Bool {
   lower.starts_with(first_word) and lower.ends_with(".{date_of(block.check_out)}")
 }
 
-// Returns the block that the first of this property's marks in `text` names.
+// Returns the block that the first of this property's whole marks in `text` names. A site may cut
+// one short, as in a UID, and keep another.
 pub fn find(text: Str, property: Str) -> Stay? {
   lower = text.lower_ascii()
-  dates = (try lower.cut_text(prefix_for(property)).1).bytes
-  check_in = try time.Date.parse(try dates.slice(0, 10))
-  check_out = try time.Date.parse(try dates.slice(11, 21))
+  for rest in lower.split_text(prefix_for(property))[1..] {
+    if dates_at_start(rest.bytes) is some(block) { return block }
+  }
+
+  none
+}
+
+fn dates_at_start(bytes: [u8]) -> Stay? {
+  check_in = try time.Date.parse(try bytes.slice(0, 10))
+  check_out = try time.Date.parse(try bytes.slice(11, 21))
   stay_between(check_in.day_number(), check_out.day_number())
 }
