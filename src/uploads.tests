@@ -1,6 +1,6 @@
 import tasks
 import server/scenarios { move_clock }
-import ./scenes { book_loft, calendar_of, event, later, Listing, with_two_sites }
+import ./scenes { book_loft, calendar_of, event, later, Listing, list_at, operator, with_two_sites }
 
 with scenarios
 
@@ -85,5 +85,30 @@ test "a bad upload is refused, and changes nothing" {
       == "line 1: the calendar ends before END:VCALENDAR"
     expect air.upload(List.filled_by(1001, i => event("{i}", 1, 2))).status() == 422
     expect air.show().body == before
+  })
+}
+
+test "a reservation that's listed as canceled isn't carried on by another entry" {
+  with_two_sites((air, _) => {
+    canceled = "BEGIN:VEVENT\nUID:a\nSTATUS:CANCELLED\nEND:VEVENT\n"
+    _ = air.upload([event("a", 10, 15)])
+    reply = air.upload([canceled, event("b", each(10, 14), 15)])
+    expect list_at(reply, "changes", "reservation.uid", "kind") == ["b new", "a canceled"]
+  })
+}
+
+test "an echo doesn't keep a reservation alive that its site lists as canceled" {
+  with_two_sites((air, _) => {
+    id = book_loft(10, 15).text_at("id")
+    taken_at = later()
+    _ = later()
+    _ = air.fetch_blocks()
+    _ = air.upload([event("a", 10, 15, "Closed")], taken_at)
+
+    canceled = "BEGIN:VEVENT\nUID:a\nSTATUS:CANCELLED\nEND:VEVENT\n"
+    reply = air.upload([canceled, event("echo", 10, 15, "Closed")])
+    expect list_at(reply, "changes", "reservation.uid", "kind") == ["a canceled"]
+    _ = operator().delete("/properties/loft/bookings/{id}")
+    expect book_loft(10, 15).status() == 201
   })
 }
