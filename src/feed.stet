@@ -103,6 +103,7 @@ pub fn Feed.apply(edit self, snapshot: Snapshot, elsewhere: Elsewhere) -> Receip
   claim if result.outcome is :applied | :held {
     (result.outcome is :held) == (not @missing.is_empty())
       and @frees_nothing_unconfirmed(old self, snapshot)
+      and reports_cancellations(result.changes, old self, snapshot)
       and @lists_no_echo(old self, snapshot, elsewhere)
       and @lists_every_guest(old self, snapshot, elsewhere)
       and @remembers_blocks(old self, snapshot)

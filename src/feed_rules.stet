@@ -39,6 +39,15 @@ pub spec fn Feed.frees_nothing_unconfirmed(self, before: Feed, snapshot: Snapsho
   outlasts_emptiness and keeps_missing and misses_no_other and is_dated
 }
 
+// Whatever else the snapshot has, a reservation that it lists as canceled is reported as that.
+pub spec fn reports_cancellations(changes: [Change], before: Feed, snapshot: Snapshot) -> Bool {
+  every reservation in before.listed + before.missing {
+    if snapshot.cancels(reservation.entry) and reservation.entry.stay.check_out > snapshot.today {
+      changes.has(Change { kind: :canceled, reservation })
+    }
+  }
+}
+
 pub spec fn Feed.lists_no_echo(
   self,
   before: Feed,

@@ -114,7 +114,9 @@ spec fn Feed.only_echoes(
       and shows_block(snapshot, entry, delivery.block, night)
   })
     and (every own: Entry {
-      if @reserves(own, today) { not could_continue(entry, own, night, today) }
+      if @reserves(own, today) and not snapshot.cancels(own) {
+        not could_continue(entry, own, night, today)
+      }
     })
     and every other in snapshot.entries {
       other == entry or not other.stay.has(night) or @knows_copy(other, elsewhere, today)

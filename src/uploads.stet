@@ -4,7 +4,7 @@ import json { Json }
 import server/http { Request, Response, SignedIn }
 import server/verbs { Verbs }
 import ./access
-import ./feed { Elsewhere, Outcome, Receipt }
+import ./feed { Elsewhere, Outcome, Receipt, reports_cancellations }
 import ./history
 import ./ical
 import ./snapshots { Entry, Snapshot, snapshot_of }
@@ -83,6 +83,7 @@ pub fn apply_snapshot(
     state.feeds.row((property, site)) is some(saved)
       and result.outcome == (if saved.missing.is_empty() { :applied } else { :held })
       and saved.frees_nothing_unconfirmed(before, snapshot)
+      and reports_cancellations(result.changes, before, snapshot)
       and saved.lists_no_echo(before, snapshot, elsewhere)
       and saved.lists_every_guest(before, snapshot, elsewhere)
       and saved.remembers_blocks(before, snapshot)
