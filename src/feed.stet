@@ -119,6 +119,8 @@ pub fn Feed.apply(edit self, snapshot: Snapshot, elsewhere: Elsewhere) -> Receip
   @digest = snapshot.digest
 
   @forget_ended(snapshot.today)
+  before = @reserved()
+  canceled = @take_out_canceled(snapshot)
   prove every entry in snapshot.entries {
     if (old self).knows_copy(entry, elsewhere, snapshot.today) {
       @knows_copy(entry, elsewhere, snapshot.today)
@@ -134,8 +136,7 @@ pub fn Feed.apply(edit self, snapshot: Snapshot, elsewhere: Elsewhere) -> Receip
   }
 
   own = @take_out_echoes(snapshot, elsewhere)
-  before = @reserved()
-  changes = @settle(own, snapshot)
+  changes = @settle(own, snapshot) + canceled
   prove @listed_entries() == own
   @remember_vacated(before, snapshot.today)
   Receipt { outcome: if @missing.is_empty() { :applied } else { :held }, changes }
@@ -185,7 +186,8 @@ pub fn Feed.confirm_empty(edit self, since: Moment, today: Day) -> List<Change>?
   if @empty_since != some(since) { return none }
   @forget_ended(today)
   before = @reserved()
-  changes = @cancel_missing(_ => true)
+  changes = cancellations_of(replace(edit @missing, []))
+  @empty_since = none
   @remember_vacated(before, today)
   changes
 }
@@ -245,9 +247,24 @@ fn entries_of(reservations: [Reservation]) -> List<Entry> {
   reservations.map(reservation => reservation.entry)
 }
 
+// This comes before anything is matched, so that no other entry can carry one of them on.
+fn Feed.take_out_canceled(edit self, snapshot: Snapshot) -> List<Change> {
+  canceled = (@listed + @missing).filter(reservation => snapshot.cancels(reservation.entry))
+  @listed.retain(reservation => not snapshot.cancels(reservation.entry))
+  @missing.retain(reservation => not snapshot.cancels(reservation.entry))
+  cancellations_of(canceled)
+}
+
+fn cancellations_of(reservations: [Reservation]) -> List<Change> {
+  reservations.map(reservation => Change { kind: :canceled, reservation })
+}
+
 // Records the snapshot's echoes, and returns the site's own entries.
 fn Feed.take_out_echoes(edit self, snapshot: Snapshot, elsewhere: Elsewhere) -> List<Entry> {
   proved require @has_none_over(snapshot.today)
+  proved require every own: Entry {
+    if @has_reservation(own) { not snapshot.cancels(own) }
+  }
 
   claim if snapshot.entries.is_empty() { result.is_empty() }
   claim (old self).leaves_out_echoes(result, @echoes, snapshot, elsewhere)
@@ -391,24 +408,18 @@ fn Feed.settle(edit self, own: [Entry], snapshot: Snapshot) -> List<Change> {
   claim @accounts_for(result, old self)
   claim @listed.size == own.size and every at in 0..own.size { @listed[at].entry == own[at] }
   claim if own.is_empty() {
-    every reservation in old @listed {
-      @missing.has(reservation) or snapshot.cancels(reservation.entry)
-    }
+    every reservation in old @listed { @missing.has(reservation) }
   }
 
   claim every reservation in old @missing {
-    @missing.has(reservation)
-      or is_followed(reservation, @listed)
-      or snapshot.cancels(reservation.entry)
+    @missing.has(reservation) or is_followed(reservation, @listed)
   }
 
   claim every reservation in @missing {
-    not snapshot.cancels(reservation.entry)
-      and ((old @missing).has(reservation) or (own.is_empty() and (old @listed).has(reservation)))
+    (old @missing).has(reservation) or (own.is_empty() and (old @listed).has(reservation))
   }
 
-  claim if own.is_empty()
-      and any reservation in old @listed { not snapshot.cancels(reservation.entry) } {
+  claim if own.is_empty() and not (old @listed).is_empty() {
     @empty_since == some(snapshot.taken_at)
   } else if @missing.is_empty() {
     @empty_since is none
@@ -417,16 +428,14 @@ fn Feed.settle(edit self, own: [Entry], snapshot: Snapshot) -> List<Change> {
   }
 
   // Echoes don't count, or they'd hide that the site has lost all of its own reservations.
-  if own.is_empty() { @go_empty(snapshot) }
-  @follow(own, snapshot.today) + @cancel_missing(reservation => snapshot.cancels(reservation.entry))
-}
-
-fn Feed.go_empty(edit self, snapshot: Snapshot) {
-  if not @listed.all(reservation => snapshot.cancels(reservation.entry)) {
+  if own.is_empty() and not @listed.is_empty() {
     @empty_since = snapshot.taken_at
+    @missing.append(replace(edit @listed, []))
   }
 
-  @missing.append(replace(edit @listed, []))
+  changes = @follow(own, snapshot.today)
+  if @missing.is_empty() { @empty_since = none }
+  changes
 }
 
 // Makes the listed reservations match the site's own entries.
@@ -444,13 +453,6 @@ fn Feed.follow(edit self, own: [Entry], today: Day) -> List<Change> {
   @missing = tracked.missing
   @last_number = tracked.last_number
   tracked.changes
-}
-
-fn Feed.cancel_missing(edit self, is_canceled: fn(Reservation) -> Bool) -> List<Change> {
-  canceled = @missing.filter(is_canceled)
-  @missing.retain(reservation => not is_canceled(reservation))
-  if @missing.is_empty() { @empty_since = none }
-  canceled.map(reservation => Change { kind: :canceled, reservation })
 }
 
 fn Feed.remember_vacated(edit self, before: [Entry], today: Day) {

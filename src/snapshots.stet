@@ -31,8 +31,8 @@ pub data Snapshot {
   taken_at: Moment,
   today: Day,  // the date at the property when it came, since past nights are forgotten by that
   digest: Text,
-  entries: List<Entry>,  // those that aren't over, by date, with no repeats
-  canceled_uids: Set<Text>,
+  entries: List<Entry>,      // those that aren't over, by date, with no repeats
+  canceled_uids: Set<Text>,  // those listed as canceled, unless an entry has them too
 }
 
 pub fn Snapshot.cancels(self, entry: Entry) -> Bool { @canceled_uids.has(entry.uid) }
@@ -62,7 +62,14 @@ pub fn snapshot_of(
   text = json.encode([canceled_uids.keys().sorted(), entries.map(identity)])
   digest = codec.hex(sha256.sha256(text))
   entries.retain(entry => not entry.stay.is_over(today))
-  Snapshot { taken_at, today, digest, entries, canceled_uids }
+  still_listed = Set.of(entries.map(entry => entry.uid))
+  Snapshot {
+    taken_at,
+    today,
+    digest,
+    entries,
+    canceled_uids: canceled_uids.difference(still_listed),
+  }
 }
 
 fn entry_of(event: ical.Event, property: Str, wording: Wording) -> Entry {

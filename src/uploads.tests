@@ -112,3 +112,11 @@ test "an echo doesn't keep a reservation alive that its site lists as canceled" 
     expect book_loft(10, 15).status() == 201
   })
 }
+
+test "a UID that's listed both as canceled and as a stay is a stay" {
+  with_two_sites((air, _) => {
+    both = ["BEGIN:VEVENT\nUID:a\nSTATUS:CANCELLED\nEND:VEVENT\n", event("a", 10, 15)]
+    expect list_at(air.upload(both), "changes", "reservation.uid", "kind") == ["a new"]
+    expect air.upload(both).int_at("changes.size") == 0
+  })
+}
