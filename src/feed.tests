@@ -1,6 +1,6 @@
 import server/scenarios { anonymous, move_clock, power_loss, start }
 import ./samples { guest }
-import ./scenes { book_loft, event, later, Listing, operator, with_two_sites }
+import ./scenes { book_loft, event, later, Listing, list_at, operator, with_two_sites }
 
 with scenarios
 
@@ -129,5 +129,20 @@ test "an echo is known by the mark in its description, if the site has cut its U
     mark = "feed-reconciler.loft.2027-03-10.2027-03-15"
     _ = air.upload([event(mark[..32], 10, 15, "Reserved\nDESCRIPTION:{mark}")])
     expect has_no_clash() and air.show().text_at("echoes.0.evidence") == "mark"
+  })
+}
+
+test "an echo is still the echo when an unnamed guest comes, and when that guest goes" {
+  with_two_sites((air, _) => {
+    _ = book_loft(10, 15)
+    _ = air.fetch_blocks()
+    shown = [event("m", 10, 15, "Closed"), event("ann", 20, 22)]
+    _ = air.upload(shown)
+
+    uid = each("a", "z")
+    reply = air.upload(shown + [event(uid, 10, 15, "Closed")])
+    expect list_at(reply, "changes", "reservation.uid", "kind") == ["{uid} new"]
+    expect list_at(air.upload(shown), "changes", "reservation.uid", "kind") == ["{uid} canceled"]
+    expect has_no_clash()
   })
 }
