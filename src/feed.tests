@@ -1,5 +1,5 @@
 import server/scenarios { anonymous, move_clock, power_loss, start }
-import ./samples { guest }
+import ./samples { block, guest, snapshot, stay }
 import ./scenes { book_loft, event, later, Listing, list_at, operator, with_two_sites }
 
 with scenarios
@@ -145,4 +145,30 @@ test "an echo is still the echo when an unnamed guest comes, and when that guest
     expect list_at(air.upload(shown), "changes", "reservation.uid", "kind") == ["{uid} canceled"]
     expect has_no_clash()
   })
+}
+
+type Night = Int where 8 <= it <= 16
+
+test "however a site splits its echo, any second entry is the guest until it's canceled" (
+  is_cut: [Bool; 4],
+  nights: (Night, Night),
+  position: u8,
+) {
+  var pieces: List<Entry> = [block("piece-10", 10, 15)]
+  for night in 11..15 {
+    if is_cut[night - 11] {
+      pieces[pieces.size - 1].stay.check_out = night
+      pieces.push(block("piece-{night}", night, 15))
+    }
+  }
+
+  second = block("second", min(nights.0, nights.1), max(nights.0, nights.1) + 1)
+  var both = copy pieces, feed = Feed()
+  both.insert(position % (pieces.size + 1), second)
+  _ = feed.record_fetch([stay(10, 15)], Moment.epoch(), 0)
+  for at, entries in [pieces, both, both, pieces] {
+    _ = feed.apply(snapshot(entries, taken_at: Moment.from_seconds(at + 1)), Elsewhere {})
+    expect feed.echoes.map(echo => echo.entry) == pieces
+    expect entries_of(feed.listed) == entries.filter(entry => entry == second)
+  }
 }
