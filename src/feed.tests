@@ -172,3 +172,23 @@ test "however a site splits its echo, any second entry is the guest until it's c
     expect entries_of(feed.listed) == entries.filter(entry => entry == second)
   }
 }
+
+test "an echo of the rest of a block is still one once the guest beside it has gone" {
+  with_two_sites((air, _) => {
+    _ = book_loft(10, 15)
+    _ = air.fetch_blocks()
+    (ann, bob) = (event("ann", 8, 12, "Ann"), event("bob", 20, 22, "Bob"))
+    _ = air.upload([ann, bob, event("x", 12, 15, "Closed")])
+
+    rest = event(each("x", "renamed"), 12, 15, "Closed")
+    if each(true, false) {
+      expect list_at(air.upload([bob, rest]), "changes", "reservation.uid", "kind")
+        == ["ann canceled"]
+      expect has_no_clash()
+    } else {
+      expect air.upload([rest]).text_at("outcome") == "held"
+    }
+
+    expect air.fetch_blocks() == [(10, 15)]
+  })
+}
