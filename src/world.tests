@@ -8,6 +8,7 @@ import ./clashes
 import ./feed { Feed, Verdict }
 import ./holds { Hold, holds_of }
 import ./marks
+import ./nights { Nights }
 import ./reviews
 import ./snapshots { Entry, Snapshot }
 import ./state { Booking, Property, State }
@@ -51,6 +52,10 @@ data Site {
   sales: List<Sale> = [],
   imported: List<Stay> = [],
   copied: List<Event> = [],
+
+  // It may leave out of its echoes the nights that it already had closed when it fetched them.
+  skips_closed_nights: Bool = false,
+  echoed: List<Stay> = [],
 
   // A sale with the UID and nights of a copied echo counts as that echo, so once its feed has been
   // copied, each sale starts a new series of UIDs.
@@ -122,6 +127,16 @@ fn Site.is_free(self, stay: Stay) -> Bool {
     .has_any(@sold(0).union(nights_of(@imported + @copied.map(event => event.stay), 0)))
 }
 
+fn Site.import_blocks(edit self, blocks: [Stay]) {
+  closed = Nights.of(@sales.map(sale => sale.stay) + @copied.map(event => event.stay))
+  @imported = copy blocks
+  @echoed = if @skips_closed_nights {
+    blocks.flat_map(block => closed.outside(block))
+  } else {
+    @imported
+  }
+}
+
 fn Site.event(self, uid: Str, summary: Str, stay: Stay, today: Day, now: Moment) -> Event? {
   if stay.check_out <= today { return none }
   check_in = if @style.drops_past_nights { max(stay.check_in, today) } else { stay.check_in }
@@ -132,7 +147,7 @@ fn Site.event(self, uid: Str, summary: Str, stay: Stay, today: Day, now: Moment)
 fn Site.shows_sales_apart(self) -> Bool { @names_guests or @style.shape is :as_given | :marked }
 
 fn Site.events(self, today: Day, now: Moment) -> List<Event> {
-  var events = List<Event?>(), closed = copy @imported
+  var events = List<Event?>(), closed = copy @echoed
   unnamed = "Closed on {@number}"
   for sale in @sales {
     if @shows_sales_apart() {
@@ -243,8 +258,10 @@ fn World.take_step(edit self, step: Step) {
       booking = @bookings.remove(which % @bookings.size)
       @state.bookings.remove(("loft", "{booking.number}"))
     }
-    :fetch(number) =>
-      @sites[number].imported = calendars.deliver(edit @state, "loft", "{number}", @now)
+    :fetch(number) => {
+      blocks = calendars.deliver(edit @state, "loft", "{number}", @now)
+      @sites[number].import_blocks(blocks)
+    }
     // A copy that's reported before its original is a known limit, so only what's reported is
     // copied.
     :copy_feed(number, source) => if source != number {
@@ -458,10 +475,15 @@ test "sites that name their guests hold just what they sold, however late they r
 }
 
 test "sites that hide their guests hold just what they sold, if they report after each step" (
-  styles: [(Style, Bool); 3],
+  styles: [(Style, Bool, Bool); 3],
   steps: List<Step>,
 ) {
-  var world = World(styles.map(((style, names_guests)) => Site { style, names_guests }))
+  var world = World(styles.map(((style, names_guests, skips_closed_nights)) => Site {
+    style,
+    names_guests,
+    skips_closed_nights,
+  }))
+
   for step in steps {
     world.take_step(step)
     world.report_everything()
