@@ -32,7 +32,7 @@
 - An entry names a guest unless its summary is blank, or has one of its site's phrases, or "block", "blocked", "busy", "closed", "not available" or "unavailable", as whole words.
 - An entry that names no guest and isn't an echo holds its nights like any reservation, so an owner's block on two sites is a clash. On one site, two entries only clash if both name a guest.
 - A reservation is followed by its UID, or else by its summary together with a night that it keeps. But one that's listed as `STATUS:CANCELLED` is canceled, unless an upcoming event has its UID too.
-- A block explains one copy of each of its nights, besides any that came from another site's feed. A ruling on one piece of a split block leaves the others echoes. Once withdrawn, it stops explaining any when a later snapshot no longer shows it.
+- A block explains one copy of each of its nights, besides any that came from another site's feed. While the site still has the block, its echo stays the echo: an entry that joins it is the guest, and it needn't show the rest of the block any more. If two unnamed entries first appear together, which is the echo is a guess. A ruling on one piece of a split block leaves the others echoes. Once withdrawn, it stops explaining any when a later snapshot no longer shows it.
 - A copy is only known by its UID if that has an "@" or at least 16 bytes. It can't name a guest where its original didn't, unless it has the same summary. Whichever site reported it first has the original. For this, a feed remembers its last 1,000 canceled, moved or renamed stays, and its last 1,000 echoes that were dropped, were ruled reservations or were part of a longer event.
 - A site's own reservation isn't taken for a copy when it moves or is reinstated. But if it lists a dropped echo again with no block to explain it, and another site had copied that, it's a copy.
 - If a missing reservation names no guest, its site may be sent a block for its nights. An unnamed entry that covers that block only brings it back if it has its UID.

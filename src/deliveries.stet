@@ -5,13 +5,18 @@ import ./stays { Day, Stay }
 // `withdrawn_at` is when the site first fetched a calendar without the block.
 pub data Delivery { block: Stay, sent_at: Moment, withdrawn_at: Moment? = none }
 
-// Connectors may give `taken_at` in whole seconds, so both of these compare it that way.
+// Connectors may give `taken_at` in whole seconds, so all of these compare it that way.
 pub fn Delivery.was_sent_by(self, taken_at: Moment) -> Bool {
   @sent_at.seconds() <= taken_at.seconds()
 }
 
 pub fn Delivery.was_withdrawn_before(self, taken_at: Moment) -> Bool {
   @withdrawn_at is some(moment) and moment.seconds() < taken_at.seconds()
+}
+
+// If it was withdrawn in that very second, neither this nor `was_withdrawn_before` is true.
+pub fn Delivery.was_current_at(self, taken_at: Moment) -> Bool {
+  not (@withdrawn_at is some(moment) and moment.seconds() <= taken_at.seconds())
 }
 
 // Whether `after` has each of the fetched `blocks`, keeps each earlier one that isn't over, and has

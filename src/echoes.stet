@@ -35,10 +35,11 @@ pub data Separated { own: List<Entry> = [], echoes: List<Echo> = [] }
 
 // What was known before the snapshot came.
 pub data Background {
-  reservations: List<Entry> = [],  // the site's own
-  echoes: List<Echo> = [],         // those in its last snapshot
-  blocks: List<Stay> = [],         // those that it had fetched when the snapshot was taken
-  elsewhere: List<Entry> = [],     // other sites' reservations and echoes, as they are or were
+  reservations: List<Entry> = [],     // the site's own
+  echoes: List<Echo> = [],            // those in its last snapshot
+  blocks: List<Stay> = [],            // those that it had fetched when the snapshot was taken
+  current_blocks: Set<Stay> = Set(),  // those of `blocks` that hadn't been withdrawn by then
+  elsewhere: List<Entry> = [],        // other sites' reservations and echoes, as they are or were
 }
 
 pub fn separate(snapshot: Snapshot, background: Background) -> Separated {
@@ -274,7 +275,8 @@ fn without_blocks(so_far: Separated, snapshot: Snapshot, background: Background)
   }
 
   today = snapshot.today
-  followed = follow_reservations(background.reservations, so_far.own, today)
+  standing = background.standing_echoes(today)
+  followed = follow_reservations(background.reservations, so_far.own, today, standing)
   unlisted = followed.left_over()
   still_own = nights_shown(unlisted.filter(entry => not entry.names_guest))
   direct = so_far.echoes.filter(echo => echo.evidence is :mark and not echo.is_relayed)
@@ -285,7 +287,10 @@ fn without_blocks(so_far: Separated, snapshot: Snapshot, background: Background)
       .map(echo => echo.entry.stay.nights_from(today))
   )
 
-  var uncopied = Set.of(background.blocks.map(block => block.nights_from(today)))
+  // An echo that's listed again has the first call on its block, whatever the entries' order.
+  used_up = nights_shown(so_far.own.filter(entry => is_among(entry, standing, today)))
+  unused = background.blocks.filter(block => not used_up.has_rest_of(block, today))
+  var uncopied = Set.of(unused.map(block => block.nights_from(today)))
   var separated = Separated {}, undecided = List<Entry>()
   for at, entry in so_far.own {
     invariant every i in 0..at {
@@ -330,6 +335,8 @@ fn without_blocks(so_far: Separated, snapshot: Snapshot, background: Background)
         or followed.partner_of(at) is not none
         or has_moved(entry, unlisted, background.echoes, today) {
       separated.own.push(entry)
+    } else if is_among(entry, standing, today) and not marked_nights.overlaps(entry.stay) {
+      separated.echoes.push(Echo { entry, evidence: :dates })
     } else if uncopied.has(nights)
         and not marked_nights.overlaps(entry.stay)
         and (echoed_before.has(nights) or not still_own.overlaps(entry.stay)) {
@@ -340,12 +347,16 @@ fn without_blocks(so_far: Separated, snapshot: Snapshot, background: Background)
     }
   }
 
+  // A site may only have imported the nights that it hadn't closed, and has since opened the rest.
+  // So each standing echo counts as a block, even if it's been renamed or joined.
+  blocks = background.blocks + standing.map(echo => echo.stay)
+
   // A copy from another feed may stand in for part of a block, but isn't an echo of all of it.
   not_copied = so_far.own + direct.map(echo => echo.entry)
   only_copied = nights_echoed(so_far.echoes)
-    .without(blocks_shown(background.blocks, not_copied, today))
+    .without(blocks_shown(blocks, not_copied, today))
     .without(rest_of_ruled_blocks(background.blocks, not_copied, so_far.echoes, today))
-  unexplained = blocks_shown(background.blocks, snapshot.entries, today)
+  unexplained = blocks_shown(blocks, snapshot.entries, today)
     .without(only_copied)
     .without(still_own)
     .without(nights_echoed(direct + separated.echoes))
@@ -364,6 +375,29 @@ fn without_blocks(so_far: Separated, snapshot: Snapshot, background: Background)
 
   separated.add_each_split(undecided, unexplained, today)
   separated
+}
+
+// Returns the last snapshot's echoes of blocks that the site still has, and so still has to show.
+fn Background.standing_echoes(self, today: Day) -> List<Entry> {
+  claim every entry in result {
+    every night: Int {
+      if night >= today and entry.stay.has(night) { covers(@blocks, night) }
+    }
+  }
+
+  current = Nights.of(@blocks.filter(block => @current_blocks.has(block)))
+  @echoes
+    .filter(echo => echo.evidence is :dates and current.has_rest_of(echo.entry.stay, today))
+    .map(echo => echo.entry)
+}
+
+// Whether it's one of the `echoes`, unchanged but for its past nights.
+fn is_among(entry: Entry, echoes: [Entry], today: Day) -> Bool {
+  echoes.any(echo => {
+    echo.stay.has_same_nights(entry.stay, today)
+      and echo.uid == entry.uid
+      and echo.summary == entry.summary
+  })
 }
 
 // The site may have split a block, or joined it to its own nights. But one that it only shows part
@@ -512,8 +546,14 @@ fn is_copy_of(entry: Entry, original: Entry, today: Day) -> Bool {
     and (original.names_guest or not entry.names_guest or entry.summary == original.summary)
 }
 
-// Pairs reservations with the entries that still list them. What was real once stays real.
-fn follow_reservations(reservations: [Entry], entries: [Entry], today: Day) -> Pairing {
+// Pairs reservations with the entries that still list them. What was real once stays real, but
+// a `standing` echo isn't a reservation under a new UID.
+fn follow_reservations(
+  reservations: [Entry],
+  entries: [Entry],
+  today: Day,
+  standing: [Entry] = [],
+) -> Pairing {
   claim result.earlier == reservations and result.later == entries
   claim every at, entry in entries {
     if result.partner_of(at) is not none {
@@ -526,7 +566,10 @@ fn follow_reservations(reservations: [Entry], entries: [Entry], today: Day) -> P
   var pairing = Pairing(copy reservations, copy entries)
   pairing.pair_where((a, b) => a.stay.has_same_nights(b.stay, today) and a.has_same_uid(b))
   pairing.pair_where((a, b) => {
-    a.stay.has_same_nights(b.stay, today) and not a.names_guest and not b.names_guest
+    a.stay.has_same_nights(b.stay, today)
+      and not a.names_guest
+      and not b.names_guest
+      and not is_among(b, standing, today)
   })
 
   pairing

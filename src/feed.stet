@@ -328,14 +328,15 @@ fn Feed.background(self, snapshot: Snapshot, elsewhere: Elsewhere) -> Background
   uids = snapshot.uids()
   relisted = @missing.filter(reservation => uids.has(reservation.entry.uid))
 
-  blocks = @deliveries
-    .filter(delivery => delivery.was_sent_by(snapshot.taken_at))
-    .map(delivery => delivery.block)
+  sent = @deliveries.filter(delivery => delivery.was_sent_by(snapshot.taken_at))
+  current = sent.filter(delivery => delivery.was_current_at(snapshot.taken_at))
+  blocks = sent.map(delivery => delivery.block)
   Background {
     reservations: entries_of(@listed) + entries_of(relisted),
     echoes: @echoes,
     elsewhere: elsewhere.reservations + @not_from_here(elsewhere.echoes, blocks),
     blocks,
+    current_blocks: Set.of(current.map(delivery => delivery.block)),
   }
 }
 

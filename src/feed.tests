@@ -192,3 +192,14 @@ test "an echo of the rest of a block is still one once the guest beside it has g
     expect air.fetch_blocks() == [(10, 15)]
   })
 }
+
+test "an entry that was taken for the echo is the guest if it outlasts its block" {
+  with_two_sites((air, _) => {
+    _ = book_loft(10, 15)
+    _ = air.fetch_blocks()
+    real = event("a", 10, 15, "Closed")
+    _ = air.upload([real, event("echo", 10, 15, "Closed")])
+    expect air.fetch_blocks().is_empty()
+    expect air.upload([real]).int_at("changes.size") == 0 and not has_no_clash()
+  })
+}

@@ -81,3 +81,15 @@ pub fn Nights.overlaps(self, stay: Stay) -> Bool {
 
   @runs.any(run => run.overlaps(stay))
 }
+
+// Whether the set has all of the stay's nights from `today` on.
+pub fn Nights.has_rest_of(self, stay: Stay, today: Day) -> Bool {
+  claim result == every night: Int {
+    if night >= today and stay.has(night) { @has(night) }
+  }
+
+  gaps = @outside(stay)
+  prove every gap in gaps { covers(gaps, gap.check_out - 1) }
+
+  gaps.all(gap => gap.is_over(today))
+}

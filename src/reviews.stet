@@ -82,16 +82,7 @@ fn lingering_echoes(state: State, property: Str, feed: Feed, today: Day) -> List
     if night >= today { taken.has(night) == is_taken(state, property, night) }
   }
 
-  inferred.filter(echo => has_free_night(echo.entry.stay, taken, today))
-}
-
-fn has_free_night(stay: Stay, taken: Nights, today: Day) -> Bool {
-  claim result == any night: Int { night >= today and stay.has(night) and not taken.has(night) }
-
-  free = taken.outside(stay)
-  prove every part in free { covers(free, part.check_out - 1) }
-
-  free.any(part => not part.is_over(today))
+  inferred.filter(echo => not taken.has_rest_of(echo.entry.stay, today))
 }
 
 data Confirmation is Json { empty_since: Moment }
