@@ -198,3 +198,22 @@ test "a feed holds just the guests that it lists, and those that are missing" (s
     expect state.feeds.get(("loft", "air"))?.empty_since == model.empty_since
   }
 }
+
+test "an echo is still one when the feed comes back from being blank" with scenarios {
+  with_two_sites((air, _) => {
+    id = book_loft(10, 14).text_at("id")
+    _ = air.fetch_blocks()
+    is_ruled = each(false, true)
+    shown = [ann(), event("x", 10, 14, if is_ruled { "Reserved" } else { "Closed" })]
+    _ = air.upload(shown)
+    ruling = `{"uid":"x","check_in":"2027-03-10","check_out":"2027-03-14","verdict":"echo"}`
+    if is_ruled { _ = operator().post("{air.path()}/rulings", ruling) }
+    _ = operator().delete("/properties/loft/bookings/{id}")
+    _ = air.fetch_blocks()
+
+    for _ in 0..2 { expect air.upload([]).text_at("outcome") == "held" }
+    reply = air.upload(shown)
+    expect reply.text_at("outcome") == "applied" and changes_in(reply).is_empty()
+    expect book_loft(10, 14).status() == 201
+  })
+}
