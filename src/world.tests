@@ -314,12 +314,22 @@ fn World.upload(edit self, number: SiteNumber, taken: Taken) {
   site.ruled_nights =
     site.ruled_nights.intersection(nights_of(taken.events.map(event => event.stay), today))
 
-  // The same calendar changes no reservation, even if it's sent as a newer snapshot.
-  var scratch = copy @state
-  again = Snapshot { ..snapshot, taken_at: @now + 1s }
-  expect uploads.apply_snapshot(edit scratch, "loft", "{number}", again, @now).changes.is_empty()
-
   site.expect_report(taken.sales, today)
+  @expect_no_change(number, snapshot, blanks_first: 0)
+  if not @feed(number).listed.is_empty() { @expect_no_change(number, snapshot, blanks_first: 2) }
+}
+
+// The same calendar changes no reservation, even if it's sent as a newer snapshot, or after blank
+// ones that were held.
+fn World.expect_no_change(self, number: SiteNumber, snapshot: Snapshot, blanks_first: Size) {
+  var scratch = copy @state
+  for at in 0..=blanks_first {
+    entries = if at < blanks_first { List<Entry>() } else { snapshot.entries }
+    again = Snapshot { ..snapshot, entries, taken_at: @now + 1s + 1ms * at }
+    expect uploads.apply_snapshot(edit scratch, "loft", "{number}", again, @now).changes.is_empty()
+  }
+
+  expect scratch.feeds.get(("loft", "{number}"))?.missing == @feed(number).missing
 }
 
 fn World.confirm(edit self, number: SiteNumber) {
