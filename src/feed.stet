@@ -38,6 +38,10 @@ pub type Feed {
 
   // Likewise, the latest echoes that the site has dropped, or has shown as part of a longer event.
   former_echoes: List<Echo> = [],
+
+  // The echoes that a blank calendar took away along with the reservations. That calendar isn't
+  // believed, so they're kept until the site lists anything again, or none is missing.
+  blanked_echoes: List<Echo> = [],
 }
   claim every method {
     if (old self).is_numbered() { @is_numbered() }
@@ -103,6 +107,7 @@ pub fn Feed.apply(edit self, snapshot: Snapshot, elsewhere: Elsewhere) -> Receip
   claim if result.outcome is :applied | :held {
     (result.outcome is :held) == (not @missing.is_empty())
       and @frees_nothing_unconfirmed(old self, snapshot)
+      and @doubts_only_blanks(old self, snapshot)
       and reports_cancellations(result.changes, old self, snapshot)
       and @lists_no_echo(old self, snapshot, elsewhere)
       and @lists_every_guest(old self, snapshot, elsewhere)
@@ -188,6 +193,7 @@ pub fn Feed.confirm_empty(edit self, since: Moment, today: Day) -> List<Change>?
   before = @reserved()
   changes = cancellations_of(replace(edit @missing, []))
   @empty_since = none
+  @blanked_echoes.clear()
   @remember_vacated(before, today)
   changes
 }
@@ -272,6 +278,7 @@ fn Feed.take_out_echoes(edit self, snapshot: Snapshot, elsewhere: Elsewhere) -> 
   claim every entry in result { is_worded_by(entry, snapshot.entries) }
   claim every echo in @echoes { is_worded_by(echo.entry, snapshot.entries) }
   claim @remembers_blocks(old self, snapshot)
+  claim @blanked_echoes == (old self).echoes_blanked_by(snapshot)
 
   background = @background(snapshot, elsewhere)
   prove every entry in snapshot.entries {
@@ -289,15 +296,25 @@ fn Feed.take_out_echoes(edit self, snapshot: Snapshot, elsewhere: Elsewhere) -> 
   }
 
   separated = separate(snapshot, background)
+  @blanked_echoes = @echoes_blanked_by(snapshot)
   @set_echoes(separated.echoes, snapshot.entries)
   @forget_withdrawn(snapshot)
   separated.own
 }
 
+fn Feed.echoes_blanked_by(self, snapshot: Snapshot) -> List<Echo> {
+  if not snapshot.entries.is_empty() { return [] }
+  if not @listed.is_empty() { return @echoes }
+  if @missing.is_empty() { [] } else { @blanked_echoes }
+}
+
+// Returns the echoes in the last calendar that was believed.
+fn Feed.last_echoes(self) -> List<Echo> { @echoes + @blanked_echoes }
+
 fn Feed.background(self, snapshot: Snapshot, elsewhere: Elsewhere) -> Background {
   proved require @has_none_over(snapshot.today)
 
-  claim result.echoes == @echoes
+  claim result.echoes == @last_echoes()
   claim every own in result.reservations { @reserves(own, snapshot.today) }
   claim every entry in elsewhere.reservations { result.elsewhere.has(entry) }
   claim every echo in elsewhere.echoes {
@@ -333,7 +350,7 @@ fn Feed.background(self, snapshot: Snapshot, elsewhere: Elsewhere) -> Background
   blocks = sent.map(delivery => delivery.block)
   Background {
     reservations: entries_of(@listed) + entries_of(relisted),
-    echoes: @echoes,
+    echoes: @last_echoes(),
     elsewhere: elsewhere.reservations + @not_from_here(elsewhere.echoes, blocks),
     blocks,
     current_blocks: Set.of(current.map(delivery => delivery.block)),
@@ -389,8 +406,12 @@ fn Feed.forget_withdrawn(edit self, snapshot: Snapshot) {
     }
   }
 
+  blanked = nights_echoed(@blanked_echoes.filter(echo => not echo.is_relayed))
   @deliveries = @deliveries.filter_map(delivery => {
-    if not delivery.was_withdrawn_before(snapshot.taken_at) { return some(delivery) }
+    if not delivery.was_withdrawn_before(snapshot.taken_at) or blanked.overlaps(delivery.block) {
+      return some(delivery)
+    }
+
     block = try copy_shown(shown, delivery.block, snapshot.today)
     if echoed.overlaps(block) { Delivery { ..delivery, block } } else { none }
   })

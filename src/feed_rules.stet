@@ -39,6 +39,14 @@ pub spec fn Feed.frees_nothing_unconfirmed(self, before: Feed, snapshot: Snapsho
   outlasts_emptiness and keeps_missing and misses_no_other and is_dated
 }
 
+// Echoes only outlast a calendar that doesn't show them if it's blank and held.
+pub spec fn Feed.doubts_only_blanks(self, before: Feed, snapshot: Snapshot) -> Bool {
+  @blanked_echoes.is_empty()
+    or (snapshot.entries.is_empty()
+      and not @missing.is_empty()
+      and (@blanked_echoes == before.echoes or @blanked_echoes == before.blanked_echoes))
+}
+
 // Whatever else the snapshot has, a reservation that it lists as canceled is reported as that.
 pub spec fn reports_cancellations(changes: [Change], before: Feed, snapshot: Snapshot) -> Bool {
   every reservation in before.listed + before.missing {
@@ -135,7 +143,7 @@ pub spec fn Feed.remembers_blocks(self, before: Feed, snapshot: Snapshot) -> Boo
         and delivery.block.includes(kept.block, snapshot.today)
     })
       and if kept.withdrawn_at is some(moment) and snapshot.taken_at - moment >= 1s {
-        any echo in @echoes { not echo.is_relayed and echo.entry.stay.overlaps(kept.block) }
+        any echo in @last_echoes() { not echo.is_relayed and echo.entry.stay.overlaps(kept.block) }
       }
   }
 

@@ -32,7 +32,7 @@ spec fn Feed.could_copy(self, night: Int, taken_at: Moment, elsewhere: Elsewhere
   })
     or (any entry in elsewhere.reservations { entry.stay.has(night) })
     or (any echo in elsewhere.echoes { echo.entry.stay.has(night) })
-    or any echo in @echoes {
+    or any echo in @last_echoes() {
       echo.evidence is :uid | :ruling and echo.entry.stay.has(night)
     }
 }
@@ -41,7 +41,7 @@ spec fn Feed.could_copy(self, night: Int, taken_at: Moment, elsewhere: Elsewhere
 spec fn Feed.may_be_copy(self, entry: Entry, elsewhere: Elsewhere, today: Day) -> Bool {
   (any original in elsewhere.reservations { copies(entry, original, today) })
     or (any echo in elsewhere.echoes { copies(entry, echo.entry, today) })
-    or was_echo(entry, @echoes, today)
+    or was_echo(entry, @last_echoes(), today)
 }
 
 // Whether a fetch of `blocks` is on record, and nothing else has changed.
@@ -79,7 +79,7 @@ spec fn Feed.knows_copy(self, entry: Entry, elsewhere: Elsewhere, today: Day) ->
     and (every own: Entry {
       if @reserves(own, today) { not could_replace(entry, own, today) }
     })
-    and (is_settled(entry, @echoes, today)
+    and (is_settled(entry, @last_echoes(), today)
       or (any original in elsewhere.reservations { copies(entry, original, today) })
       or any echo in elsewhere.echoes {
         copies(entry, echo.entry, today) and not @could_be_source_of(echo)

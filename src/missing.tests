@@ -217,3 +217,21 @@ test "an echo is still one when the feed comes back from being blank" with scena
     expect book_loft(10, 14).status() == 201
   })
 }
+
+test "a blank calendar's echoes are forgotten once it's confirmed, or if they'd gone before"
+    with scenarios {
+  with_two_sites((air, _) => {
+    id = book_loft(10, 14).text_at("id")
+    _ = air.fetch_blocks()
+    closed = event("x", 10, 14, "Closed")
+    _ = air.upload([ann(), closed])
+    _ = operator().delete("/properties/loft/bookings/{id}")
+    _ = air.fetch_blocks()
+
+    is_confirmed = each(true, false)
+    _ = air.upload(if is_confirmed { [] } else { [closed] })
+    if is_confirmed { _ = air.confirm_empty(air.show().text_at("empty_since")) }
+    _ = air.upload([])
+    expect changes_in(air.upload([closed])) == ["Closed new"]
+  })
+}

@@ -83,6 +83,7 @@ pub fn apply_snapshot(
     state.feeds.row((property, site)) is some(saved)
       and result.outcome == (if saved.missing.is_empty() { :applied } else { :held })
       and saved.frees_nothing_unconfirmed(before, snapshot)
+      and saved.doubts_only_blanks(before, snapshot)
       and reports_cancellations(result.changes, before, snapshot)
       and saved.lists_no_echo(before, snapshot, elsewhere)
       and saved.lists_every_guest(before, snapshot, elsewhere)
