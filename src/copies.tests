@@ -226,3 +226,16 @@ test "a copy is still known for one after a mistaken ruling is put right" {
     expect air.echoes() == ["e1@air dates"] and count_clashes() == 1
   })
 }
+
+test "a ruled echo of the rest of a block is still one if it's renamed, and a copy overlaps it" {
+  with_two_sites((air, bay) => {
+    (ann, gus) = (event("ann@air", 8, 10, "Ann"), event("gus@air", 10, 11, "Gus"))
+    _ = book_loft(10, 14)
+    _ = air.report([ann, gus])
+    _ = bay.fetch_blocks()
+    _ = bay.report([ann, event("x@bay", 10, 14, "Closed")])
+    ruling = `{"uid":"x@bay","check_in":"2027-03-10","check_out":"2027-03-14","verdict":"echo"}`
+    expect operator().post("{bay.path()}/rulings", ruling).status() == 200
+    expect changes_in(bay.report([ann, gus, event("y@bay", 10, 14, "Closed")])).is_empty()
+  })
+}
