@@ -353,8 +353,10 @@ fn without_blocks(so_far: Separated, snapshot: Snapshot, background: Background)
 
   // A copy from another feed may stand in for part of a block, but isn't an echo of all of it.
   not_copied = so_far.own + direct.map(echo => echo.entry)
+  renamed = background.unseen_echoes(so_far.echoes, today).filter(echo => echo.evidence is :ruling)
   only_copied = nights_echoed(so_far.echoes)
     .without(blocks_shown(blocks, not_copied, today))
+    .without(blocks_shown(renamed.map(echo => echo.entry.stay), so_far.own, today))
     .without(rest_of_ruled_blocks(background.blocks, not_copied, so_far.echoes, today))
   unexplained = blocks_shown(blocks, snapshot.entries, today)
     .without(only_copied)
@@ -471,8 +473,8 @@ fn Separated.add_each_split(edit self, entries: [Entry], blocked: Nights, today:
   }
 }
 
-// Takes out the last snapshot's copies and ruled echoes that aren't among those already `found`, as
-// when the site has renamed them.
+// Takes out the earlier copies and ruled echoes that weren't `found` by their UIDs, as when the
+// site has renamed them.
 fn without_remembered(
   entries: [Entry],
   found: [Echo],
@@ -492,13 +494,7 @@ fn without_remembered(
   }
 
   followed = follow_reservations(background.reservations, entries, today)
-  var remembered = background.echoes.filter(echo => {
-    echo.evidence is :uid | :ruling
-      and not found.any(
-        again => again.evidence == echo.evidence and is_listed_again(echo.entry, again.entry, today)
-      )
-  })
-
+  var remembered = background.unseen_echoes(found, today)
   var separated = Separated {}
   for at, entry in entries {
     invariant every echo in remembered {
@@ -520,6 +516,16 @@ fn without_remembered(
   }
 
   separated
+}
+
+// Returns the last snapshot's copies and ruled echoes that aren't among those already `found`.
+fn Background.unseen_echoes(self, found: [Echo], today: Day) -> List<Echo> {
+  @echoes.filter(echo => {
+    echo.evidence is :uid | :ruling
+      and not found.any(
+        again => again.evidence == echo.evidence and is_listed_again(echo.entry, again.entry, today)
+      )
+  })
 }
 
 spec fn Background.has_original_of(self, entry: Entry, today: Day) -> Bool {
