@@ -239,3 +239,14 @@ test "a ruled echo of the rest of a block is still one if it's renamed, and a co
     expect changes_in(bay.report([ann, gus, event("y@bay", 10, 14, "Closed")])).is_empty()
   })
 }
+
+test "an unnamed guest who moves to the nights of a dropped copy isn't taken for that copy" {
+  with_two_sites((air, bay) => {
+    closed = event("r@air", 10, 14, "Closed")
+    _ = air.report([closed])
+    _ = bay.report([closed, event("x@bay", 20, 22, "Closed")])
+    _ = air.report([])
+    expect changes_in(bay.report([event("x@bay", 10, 14, "Closed")])) == ["Closed moved"]
+    expect book_loft(10, 14).status() == 409
+  })
+}
