@@ -162,7 +162,7 @@ test "however a site splits its echo, any second entry is the guest until it's c
     }
   }
 
-  second = block("second", min(nights.0, nights.1), max(nights.0, nights.1) + 1)
+  second = block_between("second", nights)
   var both = copy pieces, feed = Feed()
   both.insert(position % (pieces.size + 1), second)
   _ = feed.record_fetch([stay(10, 15)], Moment.epoch(), 0)
@@ -202,4 +202,25 @@ test "an entry that was taken for the echo is the guest if it outlasts its block
     expect air.fetch_blocks().is_empty()
     expect air.upload([real]).int_at("changes.size") == 0 and not has_no_clash()
   })
+}
+
+fn block_between(uid: Str, nights: (Night, Night)) -> Entry {
+  block(uid, min(nights.0, nights.1), max(nights.0, nights.1) + 1)
+}
+
+test "with no block fetched, a reservation is one wherever it moves and whatever echo was there" (
+  nights: [(Night, Night); 3],
+  is_ruled: Bool,
+  is_dropped: Bool,
+) {
+  (echo, before) = (block_between("echo@air", nights[0]), block_between("x", nights[1]))
+  moved = block_between("x", nights[each(0, 2)])
+  elsewhere = Elsewhere { reservations: if is_ruled { [] } else { [echo] } }
+  var feed = Feed()
+  _ = feed.apply(snapshot([before, echo]), elsewhere)
+  if is_ruled { _ = feed.rule(echo.uid, echo.stay, :echo, 0) }
+
+  entries: List<Entry> = if is_dropped { [moved] } else { [moved, echo] }
+  _ = feed.apply(snapshot(entries, taken_at: Moment.from_seconds(1)), elsewhere)
+  expect entries_of(feed.listed) == [moved]
 }
