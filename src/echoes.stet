@@ -494,6 +494,7 @@ fn without_remembered(
   }
 
   followed = follow_reservations(background.reservations, entries, today)
+  unlisted = followed.left_over()
   var remembered = background.unseen_echoes(found, today)
   var separated = Separated {}
   for at, entry in entries {
@@ -501,10 +502,14 @@ fn without_remembered(
       background.echoes.has(echo) and echo.evidence is :uid | :ruling
     }
 
-    if followed.partner_of(at) is not none {
-      separated.own.push(entry)
-    } else if remembered.find_where(echo => is_listed_again(echo.entry, entry, today))
-        is some(position) {
+    // An entry with a reservation's UID is that reservation moved, sooner than an echo renamed.
+    may_be_renamed = not unlisted.any(reservation => reservation.has_same_uid(entry))
+    found_at = remembered.find_where(echo => {
+      is_listed_again(echo.entry, entry, today)
+        and (may_be_renamed or echo.entry.has_same_uid(entry))
+    })
+
+    if followed.partner_of(at) is none and found_at is some(position) {
       separated.echoes.push(Echo {
         entry,
         evidence: remembered.remove(position).evidence,
