@@ -224,3 +224,19 @@ test "with no block fetched, a reservation is one wherever it moves and whatever
   _ = feed.apply(snapshot(entries, taken_at: Moment.from_seconds(1)), elsewhere)
   expect entries_of(feed.listed) == [moved]
 }
+
+test "a ruled echo that's renamed isn't cut up by an older block inside it" {
+  with_two_sites((air, _) => {
+    for (check_in, check_out) in [(13, 15), (10, 13)] {
+      _ = book_loft(check_in, check_out)
+      _ = air.fetch_blocks()
+    }
+
+    bob = event("bob", 20, 22, "Bob")
+    _ = air.upload([event("ann", 8, 12, "Ann"), bob, event("x", 12, 15, "Closed")])
+    ruling = `{"uid":"x","check_in":"2027-03-12","check_out":"2027-03-15","verdict":"echo"}`
+    expect operator().post("{air.path()}/rulings", ruling).status() == 200
+    reply = air.upload([bob, event("y", 12, 15, "Closed")])
+    expect list_at(reply, "changes", "reservation.uid", "kind") == ["ann canceled"]
+  })
+}
