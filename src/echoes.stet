@@ -347,16 +347,12 @@ fn without_blocks(so_far: Separated, snapshot: Snapshot, background: Background)
     }
   }
 
-  // A site may only have imported the nights that it hadn't closed, and has since opened the rest.
-  // So each standing echo counts as a block, even if it's been renamed or joined.
-  blocks = background.blocks + standing.map(echo => echo.stay)
+  blocks = background.blocks_and_remnants(snapshot, so_far.echoes)
 
   // A copy from another feed may stand in for part of a block, but isn't an echo of all of it.
   not_copied = so_far.own + direct.map(echo => echo.entry)
-  renamed = background.unseen_echoes(so_far.echoes, today).filter(echo => echo.evidence is :ruling)
   only_copied = nights_echoed(so_far.echoes)
     .without(blocks_shown(blocks, not_copied, today))
-    .without(blocks_shown(renamed.map(echo => echo.entry.stay), so_far.own, today))
     .without(rest_of_ruled_blocks(background.blocks, not_copied, so_far.echoes, today))
   unexplained = blocks_shown(blocks, snapshot.entries, today)
     .without(only_copied)
@@ -387,10 +383,33 @@ fn Background.standing_echoes(self, today: Day) -> List<Entry> {
     }
   }
 
-  current = Nights.of(@blocks.filter(block => @current_blocks.has(block)))
+  current = @current_nights()
   @echoes
     .filter(echo => echo.evidence is :dates and current.has_rest_of(echo.entry.stay, today))
     .map(echo => echo.entry)
+}
+
+// A site may only have imported the nights that it hadn't closed, and have opened the rest since.
+// So a standing echo counts as a block, even if it's been renamed or joined. So does a ruled one
+// that wasn't `found` by its UID, if a block would otherwise cut it up.
+fn Background.blocks_and_remnants(self, snapshot: Snapshot, found: [Echo]) -> List<Stay> {
+  claim every block in @blocks { result.has(block) }
+  claim every night: Int {
+    if night >= snapshot.today and covers(result, night) { covers(@blocks, night) }
+  }
+
+  today = snapshot.today
+  (current, shown) = (@current_nights(), blocks_shown(@blocks, snapshot.entries, today))
+  ruled = @unseen_echoes(found, today)
+    .filter(echo => echo.evidence is :ruling)
+    .map(echo => echo.entry.stay)
+  @blocks
+    + @standing_echoes(today).map(echo => echo.stay)
+    + ruled.filter(stay => current.has_rest_of(stay, today) and shown.overlaps(stay))
+}
+
+fn Background.current_nights(self) -> Nights {
+  Nights.of(@blocks.filter(block => @current_blocks.has(block)))
 }
 
 // Whether it's one of the `echoes`, unchanged but for its past nights.
