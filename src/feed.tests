@@ -240,3 +240,13 @@ test "a ruled echo that's renamed isn't cut up by an older block inside it" {
     expect list_at(reply, "changes", "reservation.uid", "kind") == ["ann canceled"]
   })
 }
+
+test "two unnamed entries that share a night of a block are split the same way each time" {
+  with_two_sites((air, _) => {
+    _ = book_loft(10, 15)
+    _ = air.fetch_blocks()
+    shown = [event("x", 8, 11, "Closed"), event("y", 10, 16, "Closed")]
+    _ = air.upload(shown)
+    expect air.upload(shown).int_at("changes.size") == 0
+  })
+}
