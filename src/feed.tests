@@ -250,3 +250,25 @@ test "two unnamed entries that share a night of a block are split the same way e
     expect air.upload(shown).int_at("changes.size") == 0
   })
 }
+
+type Uid = Int where 0 <= it <= 3
+
+test "the same unnamed entries change nothing in a newer snapshot, however they overlap" (
+  blocks: [(Night, Night); 2],
+  calendars: [List<(Uid, (Night, Night))>; 2],
+) {
+  var feed = Feed()
+  _ = feed.record_fetch(
+    Nights.of(blocks.map(nights => block_between("", nights).stay)).runs,
+    Moment.epoch(),
+    0,
+  )
+  for at, calendar in calendars {
+    var entries = calendar.first_items(4).map(((uid, nights)) => block_between("{uid}", nights))
+    entries.sort_by(entry => (entry.stay.check_in, entry.stay.check_out, entry.uid[..]))
+    entries.dedup()
+    _ = feed.apply(snapshot(entries, taken_at: Moment.from_seconds(2 * at)), Elsewhere {})
+    again = snapshot(entries, taken_at: Moment.from_seconds(2 * at + 1))
+    expect feed.apply(again, Elsewhere {}).changes.is_empty()
+  }
+}
