@@ -354,9 +354,11 @@ fn without_blocks(so_far: Separated, snapshot: Snapshot, background: Background)
   only_copied = nights_echoed(so_far.echoes)
     .without(blocks_shown(blocks, not_copied, today))
     .without(rest_of_ruled_blocks(background.blocks, not_copied, so_far.echoes, today))
+
+  // A night that was the site's own stays that, unless a second entry has it too.
   unexplained = blocks_shown(blocks, snapshot.entries, today)
     .without(only_copied)
-    .without(still_own)
+    .without(still_own.without(nights_shown_twice(undecided)))
     .without(nights_echoed(direct + separated.echoes))
 
   prove every entry in so_far.own {
@@ -593,6 +595,9 @@ fn follow_reservations(
     }
   }
 
+  // One that's part of a longer entry with its UID hasn't been renamed.
+  joined = Set.of(reservations.filter(own => entries.any(entry => own.is_part_of(entry))))
+
   var pairing = Pairing(copy reservations, copy entries)
   pairing.pair_where((a, b) => a.stay.has_same_nights(b.stay, today) and a.has_same_uid(b))
   pairing.pair_where((a, b) => {
@@ -600,6 +605,7 @@ fn follow_reservations(
       and not a.names_guest
       and not b.names_guest
       and not is_among(b, standing, today)
+      and not joined.has(a)
   })
 
   pairing
@@ -623,6 +629,20 @@ fn has_moved(entry: Entry, unlisted: [Entry], echoes: [Echo], today: Day) -> Boo
 }
 
 pub fn nights_shown(entries: [Entry]) -> Nights { Nights.of(entries.map(entry => entry.stay)) }
+
+fn nights_shown_twice(entries: [Entry]) -> Nights {
+  var overlaps = List<Stay>(), reach: Day? = none
+  for stay in entries.map(entry => entry.stay).sorted_by(stay => stay.check_in) {
+    end = reach else stay.check_in
+    if stay_between(stay.check_in, min(end, stay.check_out)) is some(overlap) {
+      overlaps.push(overlap)
+    }
+
+    reach = max(end, stay.check_out)
+  }
+
+  Nights.of(overlaps)
+}
 
 pub fn nights_echoed(echoes: [Echo]) -> Nights {
   claim every night: Int {
