@@ -355,10 +355,13 @@ fn without_blocks(so_far: Separated, snapshot: Snapshot, background: Background)
     .without(blocks_shown(blocks, not_copied, today))
     .without(rest_of_ruled_blocks(background.blocks, not_copied, so_far.echoes, today))
 
-  // A night that was the site's own stays that, unless a second entry has it too.
+  // A night that was the site's own stays that, unless it was an echo too and is still shown twice.
+  shown_twice = nights_shown_twice(so_far.own.filter(entry => not entry.names_guest))
+  was_echoed = nights_echoed(background.echoes.filter(echo => echo.evidence is :dates))
   unexplained = blocks_shown(blocks, snapshot.entries, today)
     .without(only_copied)
-    .without(still_own.without(nights_shown_twice(undecided)))
+    .without(still_own.without(shown_twice))
+    .without(still_own.without(was_echoed))
     .without(nights_echoed(direct + separated.echoes))
 
   prove every entry in so_far.own {
@@ -392,7 +395,7 @@ fn Background.standing_echoes(self, today: Day) -> List<Entry> {
 }
 
 // A site may only have imported the nights that it hadn't closed, and have opened the rest since.
-// So a standing echo counts as a block, even if it's been renamed or joined. So does a ruled one
+// So what it has echoed of a current block counts as a block, even if it's been renamed or joined. So does a ruled one
 // that wasn't `found` by its UID, if a block would otherwise cut it up.
 fn Background.blocks_and_remnants(self, snapshot: Snapshot, found: [Echo]) -> List<Stay> {
   claim every block in @blocks { result.has(block) }
@@ -405,8 +408,9 @@ fn Background.blocks_and_remnants(self, snapshot: Snapshot, found: [Echo]) -> Li
   ruled = @unseen_echoes(found, today)
     .filter(echo => echo.evidence is :ruling)
     .map(echo => echo.entry.stay)
+  inferred = @echoes.filter(echo => echo.evidence is :dates).map(echo => echo.entry.stay)
   @blocks
-    + @standing_echoes(today).map(echo => echo.stay)
+    + inferred.flat_map(stay => current.inside(stay))
     + ruled.filter(stay => current.has_rest_of(stay, today) and shown.overlaps(stay))
 }
 
@@ -705,7 +709,7 @@ fn Separated.add_split(edit self, entry: Entry, copied: Nights, evidence: Eviden
 
   own = copied.outside(entry.stay)
   @own.append(parts_of(entry, own, today))
-  for part in parts_of(entry, Nights.of(own).outside(entry.stay), today) {
+  for part in parts_of(entry, copied.inside(entry.stay), today) {
     @echoes.push(Echo { entry: part, evidence })
   }
 }

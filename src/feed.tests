@@ -148,10 +148,11 @@ test "an echo is still the echo when an unnamed guest comes, and when that guest
 }
 
 type Night = Int where 8 <= it <= 16
+type Span = (Night, Night)  // an entry's first and last nights, in either order
 
 test "however a site splits its echo, any second entry is the guest until it's canceled" (
   is_cut: [Bool; 4],
-  nights: (Night, Night),
+  nights: Span,
   position: u8,
 ) {
   var pieces: List<Entry> = [block("piece-10", 10, 15)]
@@ -204,12 +205,12 @@ test "an entry that was taken for the echo is the guest if it outlasts its block
   })
 }
 
-fn block_between(uid: Str, nights: (Night, Night)) -> Entry {
+fn block_between(uid: Str, nights: Span) -> Entry {
   block(uid, min(nights.0, nights.1), max(nights.0, nights.1) + 1)
 }
 
 test "with no block fetched, a reservation is one wherever it moves and whatever echo was there" (
-  nights: [(Night, Night); 3],
+  nights: [Span; 3],
   is_ruled: Bool,
   is_dropped: Bool,
 ) {
@@ -254,8 +255,8 @@ test "two unnamed entries that share a night of a block are split the same way e
 type Uid = Int where 0 <= it <= 3
 
 test "the same unnamed entries change nothing in a newer snapshot, however they overlap" (
-  blocks: [(Night, Night); 2],
-  calendars: [List<(Uid, (Night, Night))>; 2],
+  blocks: [Span; 2],
+  calendars: [List<(Uid, Span)>; 2],
 ) {
   var feed = Feed()
   _ = feed.record_fetch(
@@ -269,6 +270,38 @@ test "the same unnamed entries change nothing in a newer snapshot, however they 
     entries.dedup()
     _ = feed.apply(snapshot(entries, taken_at: Moment.from_seconds(2 * at)), Elsewhere {})
     again = snapshot(entries, taken_at: Moment.from_seconds(2 * at + 1))
-    expect feed.apply(again, Elsewhere {}).changes.is_empty()
+    held = nights_shown(feed.reserved())
+    changes = feed.apply(again, Elsewhere {}).changes
+    expect nights_shown(feed.reserved()).runs == held.runs
+
+    // If events share a UID, a piece of one can't be told from another that has those nights.
+    if Set.of(entries.map(entry => entry.uid)).size == entries.size { expect changes.is_empty() }
+  }
+}
+
+test "a repeated calendar changes nothing as blocks are replaced and reservations go missing" (
+  rounds: [([Span; 2]?, [Span?; 4]); 3],
+  has_guest: Bool,
+) {
+  var feed = Feed()
+  for at, (fetched, calendar) in rounds {
+    now = Moment.from_seconds(3 * at)
+    if fetched is some(blocks) {
+      stays = blocks.map(nights => block_between("", nights).stay)
+      _ = feed.record_fetch(Nights.of(stays).runs, now, 0)
+    }
+
+    var entries = List<Entry>()
+    for uid, span in calendar {
+      entry = block_between("{uid}", span else continue)
+      is_guest = has_guest and uid == 0
+      entries.push(
+        if is_guest { guest("0", entry.stay.check_in, entry.stay.check_out) } else { entry }
+      )
+    }
+
+    entries.sort_by(entry => (entry.stay.check_in, entry.stay.check_out))
+    _ = feed.apply(snapshot(entries, taken_at: now + 1s), Elsewhere {})
+    expect feed.apply(snapshot(entries, taken_at: now + 2s), Elsewhere {}).changes.is_empty()
   }
 }

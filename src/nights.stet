@@ -61,6 +61,13 @@ pub fn Nights.outside(self, stay: Stay) -> List<Stay> {
   parts
 }
 
+// Returns the parts of `stay` that are in the set.
+pub fn Nights.inside(self, stay: Stay) -> List<Stay> {
+  claim every night: Int { covers(result, night) == (stay.has(night) and @has(night)) }
+
+  Nights.of(@outside(stay)).outside(stay)
+}
+
 pub fn Nights.without(self, other: Nights) -> Nights {
   claim every night: Int { result.has(night) == (@has(night) and not other.has(night)) }
 
