@@ -250,3 +250,14 @@ test "an unnamed guest who moves to the nights of a dropped copy isn't taken for
     expect book_loft(10, 14).status() == 409
   })
 }
+
+test "a renamed reservation isn't taken for a dropped copy that had just its nights" {
+  with_two_sites((air, bay) => {
+    closed = event("r@air", 10, 14, "Closed")
+    _ = air.report([closed])
+    _ = bay.report([closed, event("x@bay", 10, 12, "Closed"), event("y@bay", 12, 14, "Closed")])
+    _ = air.report([])
+    _ = bay.report([event("joined@bay", 10, 14, "Closed")])
+    expect book_loft(10, 14).status() == 409
+  })
+}

@@ -395,8 +395,8 @@ fn Background.standing_echoes(self, today: Day) -> List<Entry> {
 }
 
 // A site may only have imported the nights that it hadn't closed, and have opened the rest since.
-// So what it has echoed of a current block counts as a block, even if it's been renamed or joined. So does a ruled one
-// that wasn't `found` by its UID, if a block would otherwise cut it up.
+// So what it has echoed of a current block counts as a block, even if it's been renamed or joined.
+// So does a ruled one that wasn't `found` by its UID, if a block would otherwise cut it up.
 fn Background.blocks_and_remnants(self, snapshot: Snapshot, found: [Echo]) -> List<Stay> {
   claim every block in @blocks { result.has(block) }
   claim every night: Int {
