@@ -520,6 +520,7 @@ fn without_remembered(
 
   followed = follow_reservations(background.reservations, entries, today)
   unlisted = followed.left_over()
+  still_own = nights_shown(unlisted.filter(entry => not entry.names_guest))
   var remembered = background.unseen_echoes(found, today)
   var separated = Separated {}
   for at, entry in entries {
@@ -527,8 +528,9 @@ fn without_remembered(
       background.echoes.has(echo) and echo.evidence is :uid | :ruling
     }
 
-    // An entry with a reservation's UID is that reservation moved, sooner than an echo renamed.
+    // An entry with a reservation's UID, or only reservations' nights, isn't a renamed echo.
     may_be_renamed = not unlisted.any(reservation => reservation.has_same_uid(entry))
+      and not still_own.has_rest_of(entry.stay, today)
     found_at = remembered.find_where(echo => {
       is_listed_again(echo.entry, entry, today)
         and (may_be_renamed or echo.entry.has_same_uid(entry))
