@@ -20,7 +20,7 @@
 
 ## Other rules
 - A feed is empty when only echoes and past stays are left in it. So canceling a site's last reservation needs a confirmation, unless the site lists it as `STATUS:CANCELLED`.
-- A blank calendar that makes reservations go missing isn't believed about echoes either. If the site lists them again before a confirmation, they're still echoes, and their rulings stand. A feed with no reservations can't be held, so its blank calendar is believed.
+- A blank calendar that makes reservations go missing isn't believed about echoes either. If the site lists them again before a confirmation, they're still echoes, but a ruled one is then only inferred, with evidence `uid`. A feed with no reservations can't be held, so its blank calendar is believed.
 - Snapshots are ordered by the `taken_at` that their connector sends. An old calendar with a new time can't be caught.
 - A site is sent no block for nights that it shows as closed itself without naming a guest, since that block's echo would keep the reservation alive. So if a clash is settled by canceling there, the site can sell those nights until its next upload and fetch.
 - An event that has no mark, names no guest and covers a block that its site had fetched is an echo. If it outlives the block, it's listed for review, and an operator can rule that it's real.

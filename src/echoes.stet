@@ -396,7 +396,7 @@ fn Background.standing_echoes(self, today: Day) -> List<Entry> {
 
 // A site may only have imported the nights that it hadn't closed, and have opened the rest since.
 // So what it has echoed of a current block counts as a block, even if it's been renamed or joined.
-// So does a ruled one that wasn't `found` by its UID, if a block would otherwise cut it up.
+// So does a ruled or remembered echo that wasn't `found` by its UID, if a block would cut it up.
 fn Background.blocks_and_remnants(self, snapshot: Snapshot, found: [Echo]) -> List<Stay> {
   claim every block in @blocks { result.has(block) }
   claim every night: Int {
@@ -405,13 +405,13 @@ fn Background.blocks_and_remnants(self, snapshot: Snapshot, found: [Echo]) -> Li
 
   today = snapshot.today
   (current, shown) = (@current_nights(), blocks_shown(@blocks, snapshot.entries, today))
-  ruled = @unseen_echoes(found, today)
-    .filter(echo => echo.evidence is :ruling)
+  unseen = @unseen_echoes(found, today)
+    .filter(echo => echo.evidence is :ruling or not echo.is_relayed)
     .map(echo => echo.entry.stay)
   inferred = @echoes.filter(echo => echo.evidence is :dates).map(echo => echo.entry.stay)
   @blocks
     + inferred.flat_map(stay => current.inside(stay))
-    + ruled.filter(stay => current.has_rest_of(stay, today) and shown.overlaps(stay))
+    + unseen.filter(stay => current.has_rest_of(stay, today) and shown.overlaps(stay))
 }
 
 fn Background.current_nights(self) -> Nights {

@@ -304,8 +304,15 @@ fn Feed.take_out_echoes(edit self, snapshot: Snapshot, elsewhere: Elsewhere) -> 
 
 fn Feed.echoes_blanked_by(self, snapshot: Snapshot) -> List<Echo> {
   if not snapshot.entries.is_empty() { return [] }
-  if not @listed.is_empty() { return @echoes }
-  if @missing.is_empty() { [] } else { @blanked_echoes }
+  if @listed.is_empty() {
+    return if @missing.is_empty() { [] } else { @blanked_echoes }
+  }
+
+  // The site may really have dropped one and resold its nights, so a ruling becomes an inference.
+  @echoes.map(echo => Echo {
+    ..echo,
+    evidence: if echo.evidence is :ruling { :uid } else { echo.evidence },
+  })
 }
 
 // Returns the echoes in the last calendar that was believed.

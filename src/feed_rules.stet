@@ -39,12 +39,15 @@ pub spec fn Feed.frees_nothing_unconfirmed(self, before: Feed, snapshot: Snapsho
   outlasts_emptiness and keeps_missing and misses_no_other and is_dated
 }
 
-// Echoes only outlast a calendar that doesn't show them if it's blank and held.
+// Echoes only outlast a calendar that doesn't show them if it's blank and held, and rulings don't.
 pub spec fn Feed.doubts_only_blanks(self, before: Feed, snapshot: Snapshot) -> Bool {
-  @blanked_echoes.is_empty()
-    or (snapshot.entries.is_empty()
+  every echo in @blanked_echoes {
+    snapshot.entries.is_empty()
       and not @missing.is_empty()
-      and (@blanked_echoes == before.echoes or @blanked_echoes == before.blanked_echoes))
+      and (before.blanked_echoes.has(echo)
+        or (echo.evidence is not :ruling
+          and any shown in before.echoes { shown.entry == echo.entry }))
+  }
 }
 
 // Whatever else the snapshot has, a reservation that it lists as canceled is reported as that.

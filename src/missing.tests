@@ -235,3 +235,17 @@ test "a blank calendar's echoes are forgotten once it's confirmed, or if they'd 
     expect changes_in(air.upload([closed])) == ["Closed new"]
   })
 }
+
+test "a ruled echo that comes back from a blank calendar is up for review" with scenarios {
+  with_two_sites((air, _) => {
+    closed = event("x", 10, 14, "Closed")
+    _ = air.upload([ann(), closed])
+    ruling = `{"uid":"x","check_in":"2027-03-10","check_out":"2027-03-14","verdict":"echo"}`
+    _ = operator().post("{air.path()}/rulings", ruling)
+    _ = air.upload([])
+    expect changes_in(air.upload([ann(), closed])).is_empty() and count_reviews() == 1
+
+    _ = operator().post("{air.path()}/rulings", ruling)
+    expect count_reviews() == 0
+  })
+}
