@@ -143,3 +143,12 @@ test "an entry that was only taken for a renamed copy may still be part of a blo
   expect describe([block("x", 10, 12), block("y", 12, 15)], Background { ..fetched(), echoes })
     == "dates 10-12, dates 12-15"
 }
+
+test "a copy that's listed again doesn't use up another remembered echo of its nights" {
+  (relayed, renamed) = (block("a@air", 10, 15), block("x", 10, 15))
+  echoes: List<Echo> = [
+    Echo { entry: relayed, evidence: :uid, is_relayed: true },
+    Echo { entry: renamed, evidence: :uid },
+  ]
+  expect describe([relayed, renamed], Background { echoes }) == "uid 10-15, uid 10-15"
+}
