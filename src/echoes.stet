@@ -552,12 +552,22 @@ fn without_remembered(
 
 // Returns the last snapshot's copies and ruled echoes that aren't among those already `found`.
 fn Background.unseen_echoes(self, found: [Echo], today: Day) -> List<Echo> {
+  // One that's found under a new UID may be an earlier one renamed, if it has that one's summary.
+  uids = Set.of(@echoes.map(echo => echo.entry.uid))
+  renamed = found.filter(again => not uids.has(again.entry.uid))
   @echoes.filter(echo => {
     echo.evidence is :uid | :ruling
       and not found.any(
-        again => again.evidence == echo.evidence and is_listed_again(echo.entry, again.entry, today)
+        again => echo.is_repeated_by(again, today) and again.entry.uid == echo.entry.uid
+      )
+      and not renamed.any(
+        again => echo.is_repeated_by(again, today) and again.entry.summary == echo.entry.summary
       )
   })
+}
+
+fn Echo.is_repeated_by(self, again: Echo, today: Day) -> Bool {
+  again.evidence == @evidence and is_listed_again(@entry, again.entry, today)
 }
 
 spec fn Background.has_original_of(self, entry: Entry, today: Day) -> Bool {

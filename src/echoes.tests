@@ -152,3 +152,9 @@ test "a copy that's listed again doesn't use up another remembered echo of its n
   ]
   expect describe([relayed, renamed], Background { echoes }) == "uid 10-15, uid 10-15"
 }
+
+test "a new copy with another summary doesn't use up a remembered echo" {
+  (fresh, renamed) = (Entry { ..block("a@air", 10, 15), summary: "Busy" }, block("x", 10, 15))
+  background = Background { echoes: [Echo { entry: renamed, evidence: :uid }], elsewhere: [fresh] }
+  expect describe([fresh, renamed], background) == "uid 10-15, uid 10-15"
+}
