@@ -1,6 +1,7 @@
 // What becomes of the reservations that a feed had when it went suddenly empty.
+import error
 import server/scenarios { move_clock }
-import ./feed { Feed }
+import ./feed { Feed, Outcome }
 import ./holds { holds_of }
 import ./samples { guest, snapshot }
 import ./snapshots { Entry, Snapshot }
@@ -248,4 +249,23 @@ test "a ruled echo that comes back from a blank calendar is up for review" with 
     _ = operator().post("{air.path()}/rulings", ruling)
     expect count_reviews() == 0
   })
+}
+
+test "reservations can't pile up unconfirmed until the feed is too large to confirm" {
+  var state = State {}
+  state.feeds.insert(("loft", "air"), Feed())
+  for round in 0..5 {
+    expect upload_guests(edit state, 2 * round, 1000) is :applied | :held
+    expect upload_guests(edit state, 2 * round + 1, 0) is :held
+  }
+
+  expect upload_guests(edit state, 10, 1) fails error.Error { status: 422, .. }
+  expect holds_of(state, "loft", 0).size == 5000
+}
+
+// Uploads `count` guests that no other snapshot has, as of that `second`.
+fn upload_guests(edit state: State, second: Int, count: Size) -> Outcome {
+  now = Moment.from_seconds(second)
+  guests = List.filled_by(count, at => guest("{second}-{at}", 1, 2, "{second}"))
+  uploads.apply_snapshot(edit state, "loft", "air", snapshot(guests, 0, now), now).outcome
 }
