@@ -147,6 +147,8 @@ pub fn Feed.apply(edit self, snapshot: Snapshot, elsewhere: Elsewhere) -> Receip
   Receipt { outcome: if @missing.is_empty() { :applied } else { :held }, changes }
 }
 
+pub fn Feed.reservation_count(self) -> Int { @listed.size + @missing.size }
+
 // Returns the missing reservations that aren't over. The rest stay saved until the next upload, but
 // need no confirmation.
 pub fn Feed.still_missing(self, today: Day) -> List<Reservation> {

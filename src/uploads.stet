@@ -92,6 +92,12 @@ pub fn apply_snapshot(
       and (saved.is_numbered() or not before.is_numbered())
   }
 
+  // No run of snapshots grows a feed past 5,000 reservations.
+  claim if (old state).feeds.row((property, site)) is some(before)
+      and state.feeds.row((property, site)) is some(saved) {
+    saved.reservation_count() <= max(before.reservation_count(), 5000)
+  }
+
   // No other feed changes, and nor does any booking.
   claim state.feeds.differs_only_at((old state).feeds, (property, site))
   claim identical(state, State { ..old state, feeds: state.feeds, history: state.history })
