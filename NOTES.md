@@ -3,7 +3,7 @@
 ## Open questions about the spec
 1. **What if a copy looks just like a renamed reservation?** In one snapshot, a site may drop an unnamed reservation and first list another site's entry with the same nights and summary. That's taken for the reservation under a new UID, so it keeps the nights until an operator rules on it. The other reading could put a guest's nights on sale.
 2. **Whose echo is an event with the very UID and summary that we exported?** Every site is sent the same ones, so it's taken for that site's own, and a second unnamed entry on those nights is a clash. With any other UID or summary that another site reported first, it's a copy of that site's echo.
-3. **Should there be a limit on missing reservations?** There's none, since it would have to refuse a listed guest or free a night. Each time that a feed fills and goes empty unconfirmed, it may gain 1,000.
+3. **Is 5,000 the right limit on a feed's reservations, counting the missing ones?** Past it, a listed guest is refused until an operator confirms, which is an exception to rule 8. With no limit, one connector could make its feed too large to confirm, and stall `/clashes`.
 4. **Should a ruled echo be up for review once its nights are for sale?** It isn't, since an operator has settled it. But a site that hides its guests may sell those nights between two snapshots. Its calendar then looks the same, so the ruling stands and that guest holds nothing.
 
 ## Rules that must always hold
@@ -14,7 +14,7 @@
 5. A reservation that vanished when its feed went empty keeps its nights until the site accounts for it or an operator confirms.
 6. Every taken night is closed on the other sites, and no free night is.
 7. Every real double booking is listed as a clash, and an echo never is.
-8. A guest whom a site lists holds their nights, even while its feed awaits confirmation.
+8. A guest whom a site lists holds their nights, even while its feed awaits confirmation, up to the feed's limit.
 9. A ruling changes only the entry that it names.
 10. A connector's replies and a blocking calendar reveal no name of another channel's guest.
 
@@ -39,6 +39,6 @@
 - If a missing reservation names no guest, its site may be sent a block for its nights. An unnamed entry that covers that block only brings it back if it has its UID.
 - A ruling lasts while the site lists the entry with those dates. A guest with no UID is known by their summary. If several entries have the UID and dates, it applies to the first. There's none on a marked copy, or on a feed with a missing reservation.
 - Blocks that touch are exported as one, with no names.
-- A property has at most 20 feeds. A snapshot has at most 4 MiB, 1,000 upcoming events, 1,000 reservations once its echoes are taken out, and UIDs of 1,024 bytes. Missing reservations don't count toward that. A site has at most 50 phrases of 100 bytes.
+- A property has at most 20 feeds. A snapshot has at most 4 MiB, 1,000 upcoming events, 1,000 reservations once its echoes are taken out, and UIDs of 1,024 bytes. A feed has at most 5,000 reservations, counting the missing ones, and an upload that would add more gets 422 until an operator confirms. A site has at most 50 phrases of 100 bytes.
 - A guest's name has at most 200 bytes, and a longer summary is cut to that.
 - A property lists its first 1,000 clashes, with `has_more`, and keeps its latest 10,000 changes.

@@ -15,6 +15,9 @@ import ./echoes { Echo }
 const max_calendar_bytes = 4 << 20
 const max_upcoming_events = 1000
 
+// This counts missing reservations, so that a feed stays small enough to show and to confirm.
+const max_reservations_per_feed = 5000
+
 // A snapshot from the future would make every honest one look stale until then.
 const max_clock_error = 5m
 
@@ -103,11 +106,22 @@ pub fn apply_snapshot(
   claim identical(state, State { ..old state, feeds: state.feeds, history: state.history })
 
   var feed = error.found(state.feeds.get((property, site)))
+  count_before = feed.reservation_count()
   receipt = feed.apply(snapshot, originals_elsewhere(state, property, site, snapshot.uids()))
   if receipt.outcome is :repeated | :stale | :conflicting { return receipt }
 
   // Taking the echoes out of one event may leave many reservations.
   check_count(feed.listed.size)
+
+  // Only growth is refused, so a feed can always go empty, even if it was saved with more.
+  if feed.reservation_count() > max(count_before, max_reservations_per_feed) {
+    fail error.new(
+      422,
+      "too many reservations are missing, so an operator has to confirm first",
+      code: "too_many_missing",
+    )
+  }
+
   state.feeds.put((property, site), feed)
   history.record(edit state, property, site, receipt.changes, now)
   receipt

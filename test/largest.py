@@ -129,18 +129,21 @@ try:
         call("confirm", "POST", f"{path}/confirm-empty", {"empty_since": since})
     assert call("reviews", "GET", "/reviews")["feeds"] == []
 
-    # Missing reservations pile up, and never keep a full snapshot of new guests out.
+    # Missing reservations pile up to the limit, and only then keep a new guest out.
     assert upload("an empty feed", 1, [])["outcome"] == "held"
     for number in range(1, ROUNDS):
         guests = [event(long_uid(number, night), night, night + 1, f"{number}" * 200) for night in range(EVENTS)]
         assert len(upload("new guests beside missing ones", 1, guests)["changes"]) == EVENTS
         assert upload("an empty feed", 1, [])["outcome"] == "held"
+    refusal = upload("one guest too many", 1, [event("last", 0, 1)], status=422)
+    assert refusal["error"] == "too_many_missing"
     server.kill()
     server.wait()
     server = start()
     since = call("reviews", "GET", "/reviews")["feeds"][0]["empty_since"]
     path = "/properties/loft/feeds/site-1/confirm-empty"
     assert len(call("confirm", "POST", path, {"empty_since": since})["changes"]) == ROUNDS * EVENTS
+    assert len(upload("upload", 1, [event("last", 0, 1)])["changes"]) == 1
 
     server.terminate()
     assert server.wait(30) == 0, "the server didn't stop cleanly"
