@@ -2,8 +2,12 @@
 // then is its own, whatever its dates.
 import ./stays { Day, Stay }
 
-// `withdrawn_at` is when the site first fetched a calendar without the block.
-pub data Delivery { block: Stay, sent_at: Moment, withdrawn_at: Moment? = none }
+pub data Delivery {
+  block: Stay,
+  sent_at: Moment,
+  withdrawn_at: Moment? = none,  // when the site first fetched a calendar without the block
+  resent_at: Moment? = none,     // when it last fetched the block again after that
+}
 
 // Connectors may give `taken_at` in whole seconds, so all of these compare it that way.
 pub fn Delivery.was_sent_by(self, taken_at: Moment) -> Bool {
@@ -16,7 +20,8 @@ pub fn Delivery.was_withdrawn_before(self, taken_at: Moment) -> Bool {
 
 // If it was withdrawn in that very second, neither this nor `was_withdrawn_before` is true.
 pub fn Delivery.was_current_at(self, taken_at: Moment) -> Bool {
-  not (@withdrawn_at is some(moment) and moment.seconds() <= taken_at.seconds())
+  (@resent_at else @sent_at).seconds() <= taken_at.seconds()
+    and not (@withdrawn_at is some(moment) and moment.seconds() <= taken_at.seconds())
 }
 
 // Whether `after` has each of the fetched `blocks`, keeps each earlier one that isn't over, and has
@@ -36,6 +41,11 @@ pub spec fn records_fetch(
     earlier.block.check_out <= today or after.has(Delivery {
       ..earlier,
       withdrawn_at: if blocks.has(earlier.block) { none } else { earlier.withdrawn_at else now },
+      resent_at: if blocks.has(earlier.block) and earlier.withdrawn_at is not none {
+        now
+      } else {
+        earlier.resent_at
+      },
     })
   }
 
@@ -60,10 +70,11 @@ pub fn after_fetch(
   sent = Set.of(blocks)
   var updated = deliveries.filter(delivery => not delivery.block.is_over(today))
   for edit delivery in updated {
-    delivery.withdrawn_at = if sent.has(delivery.block) {
-      none
-    } else {
-      delivery.withdrawn_at else now
+    if not sent.has(delivery.block) {
+      delivery.withdrawn_at = delivery.withdrawn_at else now
+    } else if delivery.withdrawn_at is not none {
+      delivery.withdrawn_at = none
+      delivery.resent_at = now
     }
   }
 

@@ -305,3 +305,16 @@ test "a repeated calendar changes nothing as blocks are replaced and reservation
     expect feed.apply(snapshot(entries, taken_at: now + 2s), Elsewhere {}).changes.is_empty()
   }
 }
+
+test "a block that was sent again explains no part of an entry from while it was withdrawn" {
+  var feed = Feed()
+  _ = feed.record_fetch([stay(10, 15)], Moment.from_seconds(0), 0)
+  shown: List<Entry> = [guest("ann", 8, 12), block("x", 12, 15)]
+  _ = feed.apply(snapshot(shown, taken_at: Moment.from_seconds(1)), Elsewhere {})
+  _ = feed.record_fetch([], Moment.from_seconds(2), 0)
+  _ = feed.record_fetch([stay(10, 15)], Moment.from_seconds(4), 0)
+
+  sold = block("y", 12, 15)
+  _ = feed.apply(snapshot([sold], taken_at: Moment.from_seconds(3)), Elsewhere {})
+  expect entries_of(feed.listed) == [sold]
+}
