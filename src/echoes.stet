@@ -279,7 +279,7 @@ fn without_blocks(so_far: Separated, snapshot: Snapshot, background: Background)
   followed = follow_reservations(background.reservations, so_far.own, today, standing)
   unlisted = followed.left_over()
   still_own = nights_shown(unlisted.filter(entry => not entry.names_guest))
-  direct = so_far.echoes.filter(echo => echo.evidence is :mark and not echo.is_relayed)
+  direct = so_far.directly_marked()
   marked_nights = nights_echoed(direct)
   echoed_before = Set.of(
     background.echoes
@@ -347,37 +347,60 @@ fn without_blocks(so_far: Separated, snapshot: Snapshot, background: Background)
     }
   }
 
-  blocks = background.blocks_and_remnants(snapshot, so_far.echoes)
-
-  // A copy from another feed may stand in for part of a block, but isn't an echo of all of it.
-  not_copied = so_far.own + direct.map(echo => echo.entry)
-  only_copied = nights_echoed(so_far.echoes)
-    .without(blocks_shown(blocks, not_copied, today))
-    .without(rest_of_ruled_blocks(background.blocks, not_copied, so_far.echoes, today))
-
-  // A night that was the site's own stays that, unless it was an echo too and is still shown twice.
-  shown_twice = nights_shown_twice(so_far.own.filter(entry => not entry.names_guest))
-  was_echoed = nights_echoed(background.echoes.filter(echo => echo.evidence is :dates))
-  unexplained = blocks_shown(blocks, snapshot.entries, today)
-    .without(only_copied)
-    .without(still_own.without(shown_twice))
-    .without(still_own.without(was_echoed))
+  unexplained = so_far.nights_explained(snapshot, background)
+    .without(still_reserved(still_own, so_far.own, background.echoes))
     .without(nights_echoed(direct + separated.echoes))
 
   prove every entry in so_far.own {
     every night: Int {
       if so_far.leaves_echo(snapshot, background, entry, night)
           and not separated.echoes_night(night) {
-        not only_copied.has(night)
-          and not still_own.has(night)
-          and unexplained.has(night)
-          and is_alone(entry, undecided, night)
+        not still_own.has(night) and unexplained.has(night) and is_alone(entry, undecided, night)
       }
     }
   }
 
   separated.add_each_split(undecided, unexplained, today)
   separated
+}
+
+// Returns the nights on which a block could explain one of the entries that are left.
+fn Separated.nights_explained(self, snapshot: Snapshot, background: Background) -> Nights {
+  claim every night: Int {
+    if night >= snapshot.today and result.has(night) { covers(background.blocks, night) }
+  }
+
+  claim every entry in @own {
+    every night: Int {
+      if @leaves_echo(snapshot, background, entry, night) { result.has(night) }
+    }
+  }
+
+  today = snapshot.today
+  blocks = background.blocks_and_remnants(snapshot, @echoes)
+
+  // A copy from another feed may stand in for part of a block, but isn't an echo of all of it.
+  not_copied = @own + @directly_marked().map(echo => echo.entry)
+  only_copied = nights_echoed(@echoes)
+    .without(blocks_shown(blocks, not_copied, today))
+    .without(rest_of_ruled_blocks(background.blocks, not_copied, @echoes, today))
+  blocks_shown(blocks, snapshot.entries, today).without(only_copied)
+}
+
+// Returns the marked echoes that didn't come by way of another site.
+fn Separated.directly_marked(self) -> List<Echo> {
+  @echoes.filter(echo => echo.evidence is :mark and not echo.is_relayed)
+}
+
+// A night that was the site's `own` stays that, unless it was an echo too and is still shown twice.
+fn still_reserved(own: Nights, entries: [Entry], earlier: [Echo]) -> Nights {
+  claim every night: Int {
+    if result.has(night) { own.has(night) }
+  }
+
+  shown_twice = nights_shown_twice(entries.filter(entry => not entry.names_guest))
+  was_echoed = nights_echoed(earlier.filter(echo => echo.evidence is :dates))
+  Nights.of(own.without(shown_twice).runs + own.without(was_echoed).runs)
 }
 
 // Returns the last snapshot's echoes of blocks that the site still has, and so still has to show.

@@ -107,11 +107,14 @@ pub fn Feed.apply(edit self, snapshot: Snapshot, elsewhere: Elsewhere) -> Receip
   claim if result.outcome is :applied | :held {
     (result.outcome is :held) == (not @missing.is_empty())
       and @frees_nothing_unconfirmed(old self, snapshot)
-      and @doubts_only_blanks(old self, snapshot)
-      and reports_cancellations(result.changes, old self, snapshot)
       and @lists_no_echo(old self, snapshot, elsewhere)
       and @lists_every_guest(old self, snapshot, elsewhere)
       and @remembers_blocks(old self, snapshot)
+  }
+
+  claim if result.outcome is :applied | :held { @doubts_only_blanks(old self, snapshot) }
+  claim if result.outcome is :applied | :held {
+    reports_cancellations(result.changes, old self, snapshot)
       and @has_only_own_words(old self, snapshot, result.changes)
   }
 
@@ -280,7 +283,9 @@ fn Feed.take_out_echoes(edit self, snapshot: Snapshot, elsewhere: Elsewhere) -> 
   claim every entry in result { is_worded_by(entry, snapshot.entries) }
   claim every echo in @echoes { is_worded_by(echo.entry, snapshot.entries) }
   claim @remembers_blocks(old self, snapshot)
-  claim @blanked_echoes == (old self).echoes_blanked_by(snapshot)
+  claim every echo in @blanked_echoes {
+    snapshot.entries.is_empty() and @reservation_count() > 0 and (old self).had_unruled(echo)
+  }
 
   background = @background(snapshot, elsewhere)
   prove every entry in snapshot.entries {
@@ -305,6 +310,10 @@ fn Feed.take_out_echoes(edit self, snapshot: Snapshot, elsewhere: Elsewhere) -> 
 }
 
 fn Feed.echoes_blanked_by(self, snapshot: Snapshot) -> List<Echo> {
+  claim every echo in result {
+    snapshot.entries.is_empty() and @reservation_count() > 0 and @had_unruled(echo)
+  }
+
   if not snapshot.entries.is_empty() { return [] }
   if @listed.is_empty() {
     return if @missing.is_empty() { [] } else { @blanked_echoes }
@@ -316,9 +325,6 @@ fn Feed.echoes_blanked_by(self, snapshot: Snapshot) -> List<Echo> {
     evidence: if echo.evidence is :ruling { :uid } else { echo.evidence },
   })
 }
-
-// Returns the echoes in the last calendar that was believed.
-fn Feed.last_echoes(self) -> List<Echo> { @echoes + @blanked_echoes }
 
 fn Feed.background(self, snapshot: Snapshot, elsewhere: Elsewhere) -> Background {
   proved require @has_none_over(snapshot.today)
@@ -359,7 +365,7 @@ fn Feed.background(self, snapshot: Snapshot, elsewhere: Elsewhere) -> Background
   blocks = sent.map(delivery => delivery.block)
   Background {
     reservations: entries_of(@listed) + entries_of(relisted),
-    echoes: @last_echoes(),
+    echoes: @echoes + @blanked_echoes,
     elsewhere: elsewhere.reservations + @not_from_here(elsewhere.echoes, blocks),
     blocks,
     current_blocks: Set.of(current.map(delivery => delivery.block)),
@@ -408,14 +414,7 @@ fn Feed.forget_withdrawn(edit self, snapshot: Snapshot) {
   claim @remembers_blocks(old self, snapshot)
 
   shown = nights_shown(snapshot.entries)
-  echoed = nights_echoed(@echoes.filter(echo => not echo.is_relayed))
-  prove every block: Stay {
-    if echoed.overlaps(block) {
-      any echo in @echoes { not echo.is_relayed and echo.entry.stay.overlaps(block) }
-    }
-  }
-
-  blanked = nights_echoed(@blanked_echoes.filter(echo => not echo.is_relayed))
+  (echoed, blanked) = (own_echo_nights(@echoes), own_echo_nights(@blanked_echoes))
   @deliveries = @deliveries.filter_map(delivery => {
     if not delivery.was_withdrawn_before(snapshot.taken_at) or blanked.overlaps(delivery.block) {
       return some(delivery)
@@ -424,6 +423,12 @@ fn Feed.forget_withdrawn(edit self, snapshot: Snapshot) {
     block = try copy_shown(shown, delivery.block, snapshot.today)
     if echoed.overlaps(block) { Delivery { ..delivery, block } } else { none }
   })
+}
+
+fn own_echo_nights(echoes: [Echo]) -> Nights {
+  claim every block: Stay { result.overlaps(block) == has_own_echo(echoes, block) }
+
+  nights_echoed(echoes.filter(echo => not echo.is_relayed))
 }
 
 // A stay that's over has ended, and wasn't canceled.
@@ -450,6 +455,7 @@ fn Feed.settle(edit self, own: [Entry], snapshot: Snapshot) -> List<Change> {
     (old @missing).has(reservation) or (own.is_empty() and (old @listed).has(reservation))
   }
 
+  claim if own.is_empty() and (old self).reservation_count() > 0 { not @missing.is_empty() }
   claim if own.is_empty() and not (old @listed).is_empty() {
     @empty_since == some(snapshot.taken_at)
   } else if @missing.is_empty() {

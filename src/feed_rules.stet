@@ -42,12 +42,13 @@ pub spec fn Feed.frees_nothing_unconfirmed(self, before: Feed, snapshot: Snapsho
 // Echoes only outlast a calendar that doesn't show them if it's blank and held, and rulings don't.
 pub spec fn Feed.doubts_only_blanks(self, before: Feed, snapshot: Snapshot) -> Bool {
   every echo in @blanked_echoes {
-    snapshot.entries.is_empty()
-      and not @missing.is_empty()
-      and (before.blanked_echoes.has(echo)
-        or (echo.evidence is not :ruling
-          and any shown in before.echoes { shown.entry == echo.entry }))
+    snapshot.entries.is_empty() and not @missing.is_empty() and before.had_unruled(echo)
   }
+}
+
+spec fn Feed.had_unruled(self, echo: Echo) -> Bool {
+  @blanked_echoes.has(echo)
+    or (echo.evidence is not :ruling and any shown in @echoes { shown.entry == echo.entry })
 }
 
 // Whatever else the snapshot has, a reservation that it lists as canceled is reported as that.
@@ -146,11 +147,15 @@ pub spec fn Feed.remembers_blocks(self, before: Feed, snapshot: Snapshot) -> Boo
         and delivery.block.includes(kept.block, snapshot.today)
     })
       and if kept.withdrawn_at is some(moment) and snapshot.taken_at - moment >= 1s {
-        any echo in @last_echoes() { not echo.is_relayed and echo.entry.stay.overlaps(kept.block) }
+        has_own_echo(@echoes, kept.block) or has_own_echo(@blanked_echoes, kept.block)
       }
   }
 
   keeps_needed and keeps_no_other
+}
+
+spec fn has_own_echo(echoes: [Echo], block: Stay) -> Bool {
+  any echo in echoes { not echo.is_relayed and echo.entry.stay.overlaps(block) }
 }
 
 spec fn Feed.echoes_part_of(self, block: Stay, today: Day) -> Bool {

@@ -13,6 +13,9 @@ spec fn Feed.lists(self, night: Int) -> Bool {
 
 spec fn Feed.listed_entries(self) -> [Entry] { @listed.map(reservation => reservation.entry) }
 
+// The echoes in the last calendar that was believed.
+spec fn Feed.last_echoes(self) -> [Echo] { @echoes + @blanked_echoes }
+
 // Whether the site itself shows the night as taken, without naming a guest.
 pub spec fn Feed.closes_unnamed(self, night: Int) -> Bool {
   any reservation in @listed {
