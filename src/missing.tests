@@ -86,6 +86,37 @@ test "a missing reservation may come back moved or renamed" with scenarios {
   })
 }
 
+test "a new guest with a missing one's summary and one of their nights frees none" with scenarios {
+  with_two_sites((air, bay) => {
+    _ = air.upload([event("a@air", 10, 20)])
+    _ = air.upload([])
+    reply = air.upload([event("b@air", 19, 22)])
+    expect reply.text_at("outcome") == "held"
+    expect list_at(reply, "changes", "reservation.uid", "kind") == ["b@air new"]
+    expect count_clashes() == 0 and book_loft(10, 19).status() == 409
+
+    confirmed = air.confirm_empty(air.show().text_at("empty_since"))
+    expect list_at(confirmed, "changes", "reservation.uid", "kind") == ["a@air canceled"]
+    expect bay.fetch_blocks() == [(19, 22)]
+  })
+}
+
+test "a summary carries a missing reservation on its own nights, and a listed one to others"
+    with scenarios {
+  with_two_sites((air, _) => {
+    (is_missing, last, changes) = each(
+      (true, event("b@air", 10, 20), ""),
+      (true, event("a@air", 19, 22), "Reserved moved"),
+      (false, event("b@air", 19, 22), "Reserved moved"),
+    )
+
+    _ = air.upload([event("a@air", 10, 20)])
+    if is_missing { _ = air.upload([]) }
+    reply = air.upload([last])
+    expect reply.text_at("outcome") == "applied" and changes_in(reply).join(", ") == changes
+  })
+}
+
 test "a guest who came after the feed went empty is canceled as usual" with scenarios {
   with_two_missing((air, _, since) => {
     _ = air.upload([cy()])
