@@ -448,7 +448,7 @@ fn Feed.settle(edit self, own: [Entry], snapshot: Snapshot) -> List<Change> {
   }
 
   claim every reservation in old @missing {
-    @missing.has(reservation) or is_followed(reservation, @listed)
+    @missing.has(reservation) or is_followed(reservation, @listed, snapshot.today)
   }
 
   claim every reservation in @missing {
@@ -482,7 +482,7 @@ fn Feed.follow(edit self, own: [Entry], today: Day) -> List<Change> {
   claim every at in 0..own.size { @listed[at].entry == own[at] }
   claim every reservation in @missing { (old @missing).has(reservation) }
   claim every reservation in old @missing {
-    @missing.has(reservation) or is_followed(reservation, @listed)
+    @missing.has(reservation) or is_followed(reservation, @listed, today)
   }
 
   tracked = track(@listed, own, today, @last_number, @missing)

@@ -14,7 +14,7 @@ pub spec fn Feed.frees_nothing_unconfirmed(self, before: Feed, snapshot: Snapsho
   // No snapshot drops a missing reservation that it says nothing of.
   keeps_missing = every reservation in before.missing {
     @missing.has(reservation)
-      or is_followed(reservation, @listed)
+      or is_followed(reservation, @listed, snapshot.today)
       or is_over_or_canceled(reservation, snapshot)
   }
 

@@ -74,3 +74,25 @@ pub fn blank_calendars_free_no_night(
 
   for blank in blanks { _ = feed.apply(blank, elsewhere) }
 }
+
+// A feed goes blank, and then lists any guests at all. If that calendar doesn't have an earlier
+// reservation's UID, the feed still holds each of its nights that hasn't passed.
+pub fn other_guests_free_no_missing_night(
+  edit feed: Feed,
+  blank: Snapshot,
+  next: Snapshot,
+  elsewhere: Elsewhere,
+  reservation: Reservation,
+  night: Int,
+) {
+  proved require feed.listed.has(reservation) or feed.missing.has(reservation)
+  proved require not (feed.taken_at is some(newest) and blank.taken_at <= newest)
+  proved require blank.entries.is_empty() and blank.canceled_uids.is_empty()
+  proved require not next.cancels(reservation.entry)
+  proved require every entry in next.entries { not entry.has_same_uid(reservation.entry) }
+  proved require reservation.entry.stay.has(night) and max(blank.today, next.today) <= night
+  claim feed.holds(night)
+
+  _ = feed.apply(blank, elsewhere)
+  _ = feed.apply(next, elsewhere)
+}

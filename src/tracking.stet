@@ -1,5 +1,5 @@
 // Follows reservations from one snapshot to the next, to tell which are new, moved or canceled.
-import ./pairing { is_alike, Pairing }
+import ./pairing { Pairing }
 import ./snapshots { Entry }
 import ./stays { Day, Stay }
 
@@ -18,11 +18,15 @@ pub data Tracked {
   last_number: Int,
 }
 
-// Whether one of `listed` carries the reservation on, and has its UID or its summary.
-pub spec fn is_followed(before: Reservation, listed: [Reservation]) -> Bool {
+// Whether one of `listed` carries the missing reservation on.
+pub spec fn is_followed(missing: Reservation, listed: [Reservation], today: Day) -> Bool {
   any after in listed {
-    after.number == before.number and is_alike(before.entry, after.entry)
+    after.number == missing.number and is_same_guest(missing.entry, after.entry, today)
   }
+}
+
+spec fn is_same_guest(a: Entry, b: Entry, today: Day) -> Bool {
+  (a.uid != "" and a.uid == b.uid) or (a.summary == b.summary and a.stay.matches(b.stay, today))
 }
 
 // Whether each reservation has a number of its own. That may be all that tells two guests apart.
@@ -55,7 +59,7 @@ pub fn track(
 
   claim every reservation in result.missing { missing.has(reservation) }
   claim every reservation in missing {
-    result.missing.has(reservation) or is_followed(reservation, result.reservations)
+    result.missing.has(reservation) or is_followed(reservation, result.reservations, today)
   }
 
   claim if are_numbered(known, missing, last_number) {
@@ -103,7 +107,7 @@ pub fn track(
   var still_missing = List<Reservation>()
   for position, reservation in missing {
     invariant every done in 0..position {
-      still_missing.has(missing[done]) or is_followed(missing[done], reservations)
+      still_missing.has(missing[done]) or is_followed(missing[done], reservations, today)
     }
 
     invariant every kept in still_missing {

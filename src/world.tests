@@ -97,8 +97,8 @@ fn nights_sold(sales: [Sale], today: Day) -> Set<Int> {
 
 fn Site.sold(self, today: Day) -> Set<Int> { nights_sold(@sales, today) }
 
-// A missing sale is settled by one that has its UID, or else its nights, or else one of them, since
-// they all have the same summary. But a sale that was listed last time is matched first.
+// A missing sale is settled by one that has its UID, or else its nights, since they all have the
+// same summary. But a sale that was listed last time is matched first.
 fn Site.expect_report(edit self, sales: [Sale], today: Day) {
   reported = sales.filter(sale => sale.stay.check_out > today).sorted_by(sale => sale.stay.check_in)
   if reported.is_empty() { @missing.append(replace(edit @listed, [])) }
@@ -106,12 +106,12 @@ fn Site.expect_report(edit self, sales: [Sale], today: Day) {
     ((sale, _)) => sale.stay.check_out > today
   )
   var unmatched = copy reported
-  for rule in 0..3 {
+  for is_by_uid in [true, false] {
     for sale in replace(edit unmatched, []) {
-      found = known.find_where(((before, _)) => match rule {
-        0 => not @style.changes_uids and before.number == sale.number
-        1 => nights_sold([before], today) == nights_sold([sale], today)
-        else => nights_sold([before], today).has_any(nights_sold([sale], today))
+      found = known.find_where(((before, _)) => if is_by_uid {
+        not @style.changes_uids and before.number == sale.number
+      } else {
+        nights_sold([before], today) == nights_sold([sale], today)
       })
 
       if found is some(at) { _ = known.remove(at) } else { unmatched.push(sale) }
