@@ -1,7 +1,6 @@
 # Notes
 
 ## Open questions about the spec
-1. **Should a new guest with the same summary carry a missing reservation on?** They do, since missing reservations are to be followed as listed ones are. But some sites call every guest "Reserved". If 10–20 is missing and the site sells 19–22, that's taken for a move, and 10–19 go on sale unconfirmed. Requiring the same UID or the same nights would stop that, and cost a confirmation when a stay is both renamed and moved.
 2. **How should a site be handled that pads its echoes, or calls them "Reserved", without our mark?** A padding night, or an echo that seems to name a guest, is a reservation, and is exported in turn. Two such sites keep a canceled stay alive between them. Named echoes at least show as a clash, but padding grows by a night each round and is listed nowhere. A setting for each site could allow for either.
 3. **Should a guest called Block count as named?** "Reserved - Ann Block" has a block's word, so it's taken for an echo if it covers a fetched block, and that hides a clash. Requiring the whole summary to be a known phrase would need one for each site's wording.
 4. **Should a mark be believed if no such block was exported?** It is, and it can't be ruled on or reviewed. Marks aren't secret, so a guest whose note reaches the event's description could hide their own stay. A signed mark would stop that.
@@ -16,7 +15,7 @@
 2. Uploading the same snapshot twice changes nothing.
 3. An older snapshot never overrides a newer one.
 4. An echo never keeps a canceled reservation alive, even when it reaches a site by way of another.
-5. A reservation that vanished when its feed went empty keeps its nights until the site accounts for it or an operator confirms.
+5. A reservation that vanished when its feed went empty keeps its nights until the site accounts for it or an operator confirms. A guest with another UID and other nights never frees them.
 6. Every taken night is closed on the other sites, and no free night is.
 7. Every real double booking is listed as a clash, and an echo never is.
 8. A guest whom a site lists holds their nights, even while its feed awaits confirmation, up to the feed's limit.
@@ -38,7 +37,7 @@
 - Times of day become dates at the property. An event from midnight to midnight, or in an unknown zone, keeps its dates as written. One within a single day takes that night.
 - An entry names a guest unless its summary is blank, or has one of its site's phrases, or "block", "blocked", "busy", "closed", "not available" or "unavailable", as whole words.
 - An entry that names no guest and isn't an echo holds its nights like any reservation, so an owner's block on two sites is a clash. On one site, two entries only clash if both name a guest.
-- A reservation is followed by its UID, or else by its summary together with a night that it keeps. But one that's listed as `STATUS:CANCELLED` is canceled, unless an upcoming event has its UID too.
+- A listed reservation is followed by its UID, or else by its summary together with a night that it keeps. A missing one needs its UID, or its summary together with the same nights from today on. But one that's listed as `STATUS:CANCELLED` is canceled, unless an upcoming event has its UID too.
 - A block explains one copy of each of its nights, besides any that came from another site's feed. A ruling on one piece of a split block leaves the others echoes. Once withdrawn, it stops explaining any when a later snapshot no longer shows all of it.
 - While the site still has a block, its echo stays the echo, even if the site stops showing the block's other nights. An unnamed entry that comes later is the guest.
 - A copy is only known by its UID if that has an "@" or at least 16 bytes. It can't name a guest where its original didn't, unless it has the same summary. Whichever site reported it first has the original. For this, a feed remembers its last 1,000 canceled, moved or renamed stays, and its last 1,000 echoes that were dropped, were ruled reservations or were part of a longer event.

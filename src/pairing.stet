@@ -18,20 +18,12 @@ pub type Pairing {
     }
   }
 
-// Whether each earlier entry is either left over, or has a later one that's `alike`.
-pub spec fn Pairing.pairs_alike(self) -> Bool {
-  every position in 0..@earlier.size {
+  // One that isn't left over has a partner.
+  claim every position in 0..@earlier.size {
     if @is_paired[position] {
-      any at in 0..@later.size {
-        @partners[at] == some(position) and is_alike(@earlier[position], @later[at])
-      }
+      any at in 0..@later.size { @partners[at] == some(position) }
     }
   }
-}
-
-pub spec fn is_alike(a: Entry, b: Entry) -> Bool {
-  (a.uid != "" and a.uid == b.uid) or a.summary == b.summary
-}
 
 pub fn Pairing.new(take earlier: List<Entry>, take later: List<Entry>) -> Pairing {
   is_paired = List.filled(earlier.size, false)
@@ -39,24 +31,20 @@ pub fn Pairing.new(take earlier: List<Entry>, take later: List<Entry>) -> Pairin
   Pairing { earlier, later, is_paired, partners }
 }
 
-// Pairs those that are still single, where `rule(earlier, later)` holds.
-pub fn Pairing.pair_where(edit self, rule: fn(Entry, Entry) -> Bool) {
+// Pairs those that are still single, where `rule(earlier, later)` holds. If there's an
+// `only_first`, the rule is just for that many of the earlier entries.
+pub fn Pairing.pair_where(edit self, rule: fn(Entry, Entry) -> Bool, only_first: Size? = none) {
   claim @earlier == old @earlier and @later == old @later
-  claim if (old self).pairs_alike() and every a in @earlier {
-    every b in @later {
-      if rule(a, b) { is_alike(a, b) }
-    }
-  } {
-    @pairs_alike()
-  }
-
   claim every at, entry in @later {
-    @partners[at] == (old @partners)[at] or any candidate in @earlier { rule(candidate, entry) }
+    @partners[at] == (old @partners)[at]
+      or (@partners[at] is some(position)
+        and position < (only_first else @earlier.size)
+        and rule(@earlier[position], entry))
   }
 
   for at, entry in @later {
     if @partners[at] is not none { continue }
-    for position, candidate in @earlier {
+    for position, candidate in @earlier[..(only_first else @earlier.size)] {
       if not @is_paired[position] and rule(candidate, entry) {
         @is_paired[position] = true
         @partners[at] = position

@@ -69,7 +69,7 @@ pub fn track(
   spec were_numbered = are_numbered(known, missing, last_number)
   earlier = known + missing
 
-  pairing = pair(earlier, listed, today)
+  pairing = pair(earlier, known.size, listed, today)
   var reservations = List<Reservation>(), changes = List<Change>(), number = last_number
   for at, entry in listed {
     invariant reservations.size == at
@@ -122,14 +122,24 @@ pub fn track(
   Tracked { reservations, missing: still_missing, changes, last_number: number }
 }
 
-fn pair(known: [Reservation], listed: [Entry], today: Day) -> Pairing {
-  claim result.pairs_alike() and result.later == listed and result.earlier.size == known.size
-  claim every position in 0..known.size { result.earlier[position] == known[position].entry }
+// The `earlier` reservations from `first_missing` on are the missing ones.
+fn pair(earlier: [Reservation], first_missing: Size, listed: [Entry], today: Day) -> Pairing {
+  claim result.later == listed and result.earlier.size == earlier.size
+  claim every at, entry in listed {
+    if result.partner_of(at) is some(position) and position >= first_missing {
+      is_same_guest(earlier[position].entry, entry, today)
+    }
+  }
 
-  var pairing = Pairing(known.map(reservation => reservation.entry), copy listed)
+  var pairing = Pairing(earlier.map(reservation => reservation.entry), copy listed)
   pairing.pair_where((a, b) => a.stay.has_same_nights(b.stay, today) and a.has_same_uid(b))
   pairing.pair_where((a, b) => a.has_same_uid(b))
   pairing.pair_where((a, b) => a.stay.has_same_nights(b.stay, today) and a.summary == b.summary)
-  pairing.pair_where((a, b) => a.stay.overlaps(b.stay) and a.summary == b.summary)
+
+  // A site may give every guest one summary, so this is too weak to free a missing one's nights.
+  pairing.pair_where(
+    (a, b) => a.stay.overlaps(b.stay) and a.summary == b.summary,
+    only_first: first_missing,
+  )
   pairing
 }
