@@ -318,3 +318,20 @@ test "a block that was sent again explains no part of an entry from while it was
   _ = feed.apply(snapshot([sold], taken_at: Moment.from_seconds(3)), Elsewhere {})
   expect entries_of(feed.listed) == [sold]
 }
+
+test "a guest called Block isn't taken for the echo of one" {
+  with_two_sites((air, _) => {
+    _ = book_loft(10, 14)
+    _ = air.fetch_blocks()
+    ann = "Reserved - Ann Block"
+    summary = each(ann, "BLOCK", "Blocked by owner", "Airbnb (Not available)")
+    _ = air.upload([event("e@air", 10, 14, summary)])
+    if summary == ann {
+      clashes = operator().get("/clashes")
+      expect list_at(clashes, "properties.0.clashes", "first.summary", "second.summary")
+        == ["Dora {ann}"]
+    } else {
+      expect has_no_clash() and air.show().text_at("echoes.0.evidence") == "dates"
+    }
+  })
+}
