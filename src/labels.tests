@@ -13,3 +13,34 @@ test "a site can have phrases of its own" {
   expect not wording.names_guest("NÃO DISPONÍVEL.") and not wording.names_guest("Blocked")
   expect wording.names_guest("Reservado")
 }
+
+table Word | text: Str {
+  block    | "Block"
+  shouted  | "BLOCK"
+  ann      | "Ann"
+  reserved | "Reserved"
+  yamada   | "山田"
+  number   | "2"
+}
+
+table Gap | text: Str {
+  space   | " "
+  hyphen  | "-"
+  comma   | ", "
+  bracket | " ("
+}
+
+test "a summary made of guests' words names one, unless Block is all that it says" (
+  first: Word,
+  rest: List<(Gap, Word)>,
+  end: Gap?,
+) {
+  middle = rest.map(((gap, word)) => "{gap.text}{word.text}").join("")
+  summary = "{first.text}{middle}{end?.text else ""}"
+  expect Wording([]).names_guest(summary) == not (rest.is_empty() and first is :block | :shouted)
+
+  // Any other usual phrase counts wherever it is, and so does a site's own.
+  phrase = each("blocked", "busy", "closed", "not available", "unavailable")
+  expect not Wording([]).names_guest("{summary} {phrase} {summary}")
+  expect not Wording(["block"]).names_guest("{summary} block {summary}")
+}
