@@ -2,7 +2,6 @@
 
 ## Open questions about the spec
 2. **How should a site be handled that pads its echoes, or calls them "Reserved", without our mark?** A padding night, or an echo that seems to name a guest, is a reservation, and is exported in turn. Two such sites keep a canceled stay alive between them. Named echoes at least show as a clash, but padding grows by a night each round and is listed nowhere. A setting for each site could allow for either.
-3. **Should a guest called Block count as named?** "Reserved - Ann Block" has a block's word, so it's taken for an echo if it covers a fetched block, and that hides a clash. Requiring the whole summary to be a known phrase would need one for each site's wording.
 4. **Should a mark be believed if no such block was exported?** It is, and it can't be ruled on or reviewed. Marks aren't secret, so a guest whose note reaches the event's description could hide their own stay. A signed mark would stop that.
 5. **Should echoes count toward a snapshot's 1,000 events?** They do, so a site that echoes 1,000 blocks, or three years night by night, has every upload refused.
 6. **What if a copy looks just like a renamed reservation?** In one snapshot, a site may drop an unnamed reservation and first list another site's entry with the same nights and summary. That's taken for the reservation under a new UID, so it keeps the nights until an operator rules on it. The other reading could put a guest's nights on sale.
@@ -35,7 +34,7 @@
 - A calendar that's cut off, or has a recurring or unreadable event, is refused whole, with the line's number.
 - Events with the same UID, summary and dates are one event, even if they have no UID.
 - Times of day become dates at the property. An event from midnight to midnight, or in an unknown zone, keeps its dates as written. One within a single day takes that night.
-- An entry names a guest unless its summary is blank, or has one of its site's phrases, or "block", "blocked", "busy", "closed", "not available" or "unavailable", as whole words.
+- An entry names a guest unless its summary is blank, or its only word is "block", or it has one of its site's phrases, or "blocked", "busy", "closed", "not available" or "unavailable", as whole words.
 - An entry that names no guest and isn't an echo holds its nights like any reservation, so an owner's block on two sites is a clash. On one site, two entries only clash if both name a guest.
 - A listed reservation is followed by its UID, or else by its summary together with a night that it keeps. A missing one needs its UID, or its summary together with the same nights from today on. But one that's listed as `STATUS:CANCELLED` is canceled, unless an upcoming event has its UID too.
 - A block explains one copy of each of its nights, besides any that came from another site's feed. A ruling on one piece of a split block leaves the others echoes. Once withdrawn, it stops explaining any when a later snapshot no longer shows all of it.

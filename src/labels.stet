@@ -3,13 +3,15 @@
 import unicode
 
 const usual_block_phrases: List<Text> = [
-  "block",
   "blocked",
   "busy",
   "closed",
   "not available",
   "unavailable",
 ]
+
+// This is also a surname, so it only counts as a summary's only word.
+const lone_block_word = "block"
 
 // The phrases that one site's blocks are known by.
 pub type Wording { phrases: List<Text> }
@@ -22,7 +24,9 @@ pub fn Wording.new(site_phrases: [Text]) -> Wording {
 // a clash, while the opposite one could hide a clash.
 pub fn Wording.names_guest(self, summary: Str) -> Bool {
   text = spaced_words(summary)
-  not summary.is_blank() and not @phrases.any(phrase => text.contains(phrase))
+  not summary.is_blank()
+    and text.trim() != lone_block_word
+    and not @phrases.any(phrase => text.contains(phrase))
 }
 
 pub fn has_word(phrase: Str) -> Bool { not spaced_words(phrase).is_blank() }
