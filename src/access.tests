@@ -30,6 +30,7 @@ test "only an operator may use a route that isn't for connectors or links" {
       "POST /sites",
       "POST /sites/air/key",
       "PUT /sites/air/block-phrases",
+      "PUT /sites/air/padding",
       "GET /clashes",
       "GET /reviews",
     ] {

@@ -6,12 +6,14 @@ import server/auth
 import server/http { Created, Reply, Request, Response, Staff }
 import server/verbs { Verbs }
 import ./labels
+import ./snapshots { Padding }
 import ./state { database, Name, Site }
 
 pub fn add_routes(edit router: http.Router<Text>) {
   router.write("POST /sites", add)
   router.write("POST /sites/:site/key", replace_key)
   router.write("PUT /sites/:site/block-phrases", set_block_phrases)
+  router.write("PUT /sites/:site/padding", set_padding)
 }
 
 data NamedSite is Json { name: Name }
@@ -55,6 +57,15 @@ fn set_block_phrases(
       fail error.not_found()
     }
 
+    http.empty(204)
+  })
+}
+
+data NewPadding is Json { nights: Padding }
+
+fn set_padding(operator: Staff<Text>, request: Request, site: Str, new: NewPadding) -> Response {
+  database.write(request, operator, (state, _) => {
+    if not state.sites.update(site, row => { row.padding = new.nights }) { fail error.not_found() }
     http.empty(204)
   })
 }

@@ -34,3 +34,20 @@ test "a site's own phrases for blocks apply to its next snapshot" {
     expect bay.show().json_at("reservations.0.names_guest") == "true"
   })
 }
+
+test "a known site's padding is a whole number of nights from 0 to 7" {
+  with_two_sites((air, _) => {
+    path = "/sites/air/padding"
+    for nights in 0..=7 {
+      expect operator().put(path, "\{\"nights\":{nights}}").status() == 204
+    }
+
+    for nights in ["8", "-1", "1.5", `"1"`, "null"] {
+      expect operator().put(path, "\{\"nights\":{nights}}").status() == 400
+    }
+
+    expect operator().put(path, `{}`).status() == 400
+    expect operator().put("/sites/cove/padding", `{"nights":1}`).status() == 404
+    expect air.connector.put(path, `{"nights":1}`).status() == 403
+  })
+}

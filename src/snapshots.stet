@@ -27,12 +27,16 @@ pub fn Entry.is_part_of(self, whole: Entry) -> Bool {
     and @has_same_uid(whole)
 }
 
+// How many nights a site closes on each side of every block that it imports.
+pub type Padding = Int where 0 <= it <= 7
+
 pub data Snapshot {
   taken_at: Moment,
   today: Day,  // the date at the property when it came, since past nights are forgotten by that
   digest: Text,
   entries: List<Entry>,      // those that aren't over, by date, with no repeats
   canceled_uids: Set<Text>,  // those listed as canceled, unless an entry has them too
+  padding: Padding = 0,      // its site's, when it came
 }
 
 pub fn Snapshot.cancels(self, entry: Entry) -> Bool { @canceled_uids.has(entry.uid) }
@@ -51,6 +55,7 @@ pub fn snapshot_of(
   calendar: ical.Calendar,
   property: Str,
   block_phrases: [Text],
+  padding: Padding,
   taken_at: Moment,
   today: Day,
 ) -> Snapshot {
@@ -69,6 +74,7 @@ pub fn snapshot_of(
     digest,
     entries,
     canceled_uids: canceled_uids.difference(still_listed),
+    padding,
   }
 }
 

@@ -6,6 +6,7 @@ import server/saved_state { Tx }
 import server/store
 import ./feed { Feed }
 import ./holds { holds_of }
+import ./snapshots { Padding }
 import ./stays { Day, Stay }
 import ./tracking { Change }
 
@@ -32,7 +33,7 @@ pub fn Property.zone(self) -> zone.Zone {
 pub fn Property.day_at(self, moment: Moment) -> Day { @zone().to_local(moment).date.day_number() }
 
 // `block_phrases` are the summaries that the site gives to blocks, besides the usual ones.
-pub data Site { key_hash: Text, block_phrases: List<Text> = [] }
+pub data Site { key_hash: Text, block_phrases: List<Text> = [], padding: Padding = 0 }
 
 pub data SiteIndexes { key_hash: store.Index<Text> }
 

@@ -8,7 +8,7 @@ import ./feed { Elsewhere, Outcome, Receipt, reports_cancellations }
 import ./history
 import ./ical
 import ./snapshots { Entry, Snapshot, snapshot_of }
-import ./state { database, Property, State }
+import ./state { database, Property, Site, State }
 import ./views { ChangeView }
 import ./echoes { Echo }
 
@@ -46,9 +46,9 @@ fn upload(
 
   // Parsing may be slow, so it's done before the change, which other writers wait for.
   home = error.found(database.state().properties.get(property))
-  phrases = error.found(database.state().sites.get(site)).block_phrases
+  source = error.found(database.state().sites.get(site))
   snapshot =
-    request.compute(() => read_snapshot(body.bytes, property, home, phrases, taken.taken_at, now))
+    request.compute(() => read_snapshot(body.bytes, property, home, source, taken.taken_at, now))
   database.write(request, caller, (state, tx) => {
     receipt = apply_snapshot(edit state, property, site, snapshot, tx.now)
     if receipt.outcome is :conflicting {
@@ -178,7 +178,7 @@ pub fn read_snapshot(
   bytes: [u8],
   property: Str,
   home: Property,
-  block_phrases: [Text],
+  source: Site,
   taken_at: Moment,
   now: Moment,
 ) -> Snapshot {
@@ -186,7 +186,14 @@ pub fn read_snapshot(
     fail error.bad_request("line {e.line}: {e.fault.explanation}", code: "bad_calendar")
   }
 
-  snapshot = snapshot_of(calendar, property, block_phrases, taken_at, home.day_at(now))
+  snapshot = snapshot_of(
+    calendar,
+    property,
+    source.block_phrases,
+    source.padding,
+    taken_at,
+    home.day_at(now),
+  )
   check_count(snapshot.entries.size)
   snapshot
 }

@@ -304,7 +304,8 @@ fn World.book(edit self, stay: Stay) {
 }
 
 fn World.upload(edit self, number: SiteNumber, taken: Taken) {
-  snapshot = uploads.read_snapshot(calendar_of(taken.events), "loft", home, [], taken.at, @now)
+  source = state.Site { key_hash: "" }
+  snapshot = uploads.read_snapshot(calendar_of(taken.events), "loft", home, source, taken.at, @now)
   _ = uploads.apply_snapshot(edit @state, "loft", "{number}", snapshot, @now)
 
   today = @today()
