@@ -10,7 +10,7 @@ import ./holds { Hold, holds_of }
 import ./marks
 import ./nights { Nights }
 import ./reviews
-import ./snapshots { Entry, Snapshot }
+import ./snapshots { Entry, Padding, Snapshot }
 import ./state { Booking, Property, State }
 import ./stays { date_of, Day, Stay }
 import ./uploads
@@ -49,6 +49,7 @@ data Site {
   number: SiteNumber = 0,
   style: Style,
   names_guests: Bool,
+  padding: Padding = 0,
   sales: List<Sale> = [],
   imported: List<Stay> = [],
   copied: List<Event> = [],
@@ -147,7 +148,7 @@ fn Site.event(self, uid: Str, summary: Str, stay: Stay, today: Day, now: Moment)
 fn Site.shows_sales_apart(self) -> Bool { @names_guests or @style.shape is :as_given | :marked }
 
 fn Site.events(self, today: Day, now: Moment) -> List<Event> {
-  var events = List<Event?>(), closed = copy @echoed
+  var events = List<Event?>(), closed = @echoed.map(block => widened(block, @padding))
   unnamed = "Closed on {@number}"
   for sale in @sales {
     if @shows_sales_apart() {
@@ -160,7 +161,7 @@ fn Site.events(self, today: Day, now: Moment) -> List<Event> {
 
   for stay in reshape(closed, @style.shape) {
     uid = if @style.shape is :marked {
-      marks.mark_for("loft", stay)
+      marks.mark_for("loft", widened(stay, -@padding))
     } else {
       "from-{stay.check_in}-{@series}@{@number}"
     }
@@ -169,6 +170,10 @@ fn Site.events(self, today: Day, now: Moment) -> List<Event> {
   }
 
   events.filter_map(event => event) + @copied
+}
+
+fn widened(stay: Stay, nights: Int) -> Stay {
+  Stay { check_in: stay.check_in - nights, check_out: stay.check_out + nights }
 }
 
 fn calendar_of(events: [Event]) -> Text {
@@ -304,7 +309,7 @@ fn World.book(edit self, stay: Stay) {
 }
 
 fn World.upload(edit self, number: SiteNumber, taken: Taken) {
-  source = state.Site { key_hash: "" }
+  source = state.Site { key_hash: "", padding: @sites[number].padding }
   snapshot = uploads.read_snapshot(calendar_of(taken.events), "loft", home, source, taken.at, @now)
   _ = uploads.apply_snapshot(edit @state, "loft", "{number}", snapshot, @now)
 
@@ -354,18 +359,29 @@ fn Site.truth_about(self, entry: Entry, today: Day) -> Verdict? {
   nights = nights_of([entry.stay], today)
   if nights.is_empty() { return none }
   event = try @newest_uploaded.events.first_where(event => event.uid == entry.uid)
-  if event.author != @number { return :echo }
+  if event.author != @number or marks.find(event.uid, "loft") is not none { return :echo }
   if not event.uid.starts_with("from-") { return :reservation }
   sold = if @shows_sales_apart() { Set<Int>() } else { nights_sold(@newest_uploaded.sales, today) }
   if sold.has_all(nights) { :reservation } else if sold.has_any(nights) { none } else { :echo }
 }
 
 fn World.rule_on_any(edit self, number: SiteNumber, which: Offset, errs_first: Bool) {
+  // A block has to be echoed by mark or dates to get new padding, and these rulings could outlast
+  // it.
+  if @sites[number].padding > 0 and @sites[number].style.shape is :night_by_night { return }
+
   feed = @feed(number)
   entries = feed.echoes.filter(echo => echo.evidence is not :mark).map(echo => echo.entry)
     + feed.listed.map(reservation => reservation.entry)
   if entries.is_empty() or @doubts(number).empty_since is not none { return }
   entry = entries[which % entries.size]
+
+  // A ruling can't tell padding that has our UID from a copy of another site's.
+  if entry.mark is not none
+      and entries.count(other => other.uid == entry.uid and other.stay == entry.stay) > 1 {
+    return
+  }
+
   verdict = @sites[number].truth_about(entry, @today()) else return
   if errs_first {
     @rule(number, entry, if verdict is :echo { :reservation } else { :echo })
@@ -406,10 +422,14 @@ fn World.expect_review(self, number: SiteNumber) {
 }
 
 fn World.expect_exact(self) {
+  @expect_real_holds()
+  for number in 0..3 { @expect_review(number) }
+}
+
+fn World.expect_real_holds(self) {
   for number in 0..3 {
     expected = nights_sold(@sites[number].listed + @sites[number].missing, @today())
     expect @held(number) == expected
-    @expect_review(number)
   }
 
   @expect_real_clashes()
@@ -482,6 +502,18 @@ test "sites that name their guests hold just what they sold, however late they r
   for step in steps {
     world.take_step(step)
     world.expect_exact()
+  }
+}
+
+test "sites that pad their blocks hold just what they sold, if they report after each step" (
+  styles: [(Style, Padding); 3],
+  steps: List<Step>,
+) {
+  var world = World(styles.map(((style, padding)) => Site { style, names_guests: true, padding }))
+  for step in steps {
+    world.take_step(step)
+    world.report_everything()
+    world.expect_real_holds()
   }
 }
 
