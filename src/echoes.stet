@@ -11,10 +11,11 @@ import ./stays { Day, Stay, stay_between }
 
 // Why something was taken for an echo.
 pub type Evidence =
-  | mark    // It has the mark of one of our blocks.
-  | dates   // It names no guest, and has the nights of a block that the site had fetched.
-  | uid     // It has the UID and the nights of another site's reservation or echo.
-  | ruling  // An operator said so.
+  | mark     // It has the mark of one of our blocks.
+  | dates    // It names no guest, and has the nights of a block that the site had fetched.
+  | uid      // It has the UID and the nights of another site's reservation or echo.
+  | ruling   // An operator said so.
+  | padding  // It names no guest, and only has nights that the site closes beside an echoed block.
 
 // The entry's stay is cut down to the nights that are an echo.
 pub data Echo {
@@ -23,11 +24,12 @@ pub data Echo {
   is_relayed: Bool = false,  // The site got it, with its UID, from another site's feed.
 }
 
-// Whether it could be a real reservation that only looks like an echo.
+// Whether it could be a real reservation that only looks like an echo, so that it needs a review if
+// its nights are for sale. Padding's are meant to be.
 pub fn Echo.is_inferred(self) -> Bool {
   match @evidence {
     :dates | :uid => true
-    :mark | :ruling => false
+    :mark | :ruling | :padding => false
   }
 }
 
@@ -126,7 +128,7 @@ pub fn separate(snapshot: Snapshot, background: Background) -> Separated {
   Separated { own: rest.own, echoes: so_far.echoes + by_dates.echoes + late.echoes + rest.echoes }
 }
 
-fn without_marked(entries: [Entry], today: Day) -> Separated {
+pub fn without_marked(entries: [Entry], today: Day) -> Separated {
   claim result.is_worded_by(entries)
   claim if entries.is_empty() { result.own.is_empty() }
   claim every entry in entries {
@@ -176,7 +178,7 @@ fn without_marked(entries: [Entry], today: Day) -> Separated {
 // Whether a marked entry is a copy of another site's echo. If it has the UID that we exported, only
 // a summary that isn't ours can show that.
 fn Background.relays_mark(self, entry: Entry, today: Day) -> Bool {
-  has_our_uid = entry.mark is some(block) and marks.is_exported_uid(entry.uid, block)
+  has_our_uid = entry.has_exported_uid()
   @elsewhere.any(original => {
     is_copy_of(entry, original, today)
       and (not has_our_uid
@@ -442,7 +444,7 @@ fn Background.current_nights(self) -> Nights {
 }
 
 // Whether it's one of the `echoes`, unchanged but for its past nights.
-fn is_among(entry: Entry, echoes: [Entry], today: Day) -> Bool {
+pub fn is_among(entry: Entry, echoes: [Entry], today: Day) -> Bool {
   echoes.any(echo => {
     echo.stay.has_same_nights(entry.stay, today)
       and echo.uid == entry.uid

@@ -9,6 +9,7 @@ import ./echoes {
   shows_block, was_echo,
 }
 import ./nights { covers, Nights }
+import ./padding { ends_beyond_marks, margins, padded_blocks, without_padding }
 import ./snapshots { Entry, Snapshot }
 import ./stays { Day, Stay }
 import ./tracking { are_numbered, Change, is_followed, Reservation, track }
@@ -42,6 +43,9 @@ pub type Feed {
   // The echoes that a blank calendar took away along with the reservations. That calendar isn't
   // believed, so they're kept until the site lists anything again, or none is missing.
   blanked_echoes: List<Echo> = [],
+
+  // The blocks that the last calendar to be believed may have padded, since padding outlasts them.
+  padded_blocks: List<Stay> = [],
 }
   claim every method {
     if (old self).is_numbered() { @is_numbered() }
@@ -302,9 +306,12 @@ fn Feed.take_out_echoes(edit self, snapshot: Snapshot, elsewhere: Elsewhere) -> 
     }
   }
 
-  separated = separate(snapshot, background)
+  so_far = separate(snapshot, background)
+  padded = padded_blocks(so_far.echoes, snapshot, background, @padded_blocks)
+  separated = without_padding(so_far, padded, snapshot, @reserved(), background.echoes)
   @blanked_echoes = @echoes_blanked_by(snapshot)
-  @set_echoes(separated.echoes, snapshot.entries)
+  if @blanked_echoes.is_empty() { @padded_blocks = padded }
+  @set_echoes(separated.echoes, snapshot.entries + ends_beyond_marks(snapshot))
   @forget_withdrawn(snapshot)
   separated.own
 }
@@ -366,15 +373,16 @@ fn Feed.background(self, snapshot: Snapshot, elsewhere: Elsewhere) -> Background
   Background {
     reservations: entries_of(@listed) + entries_of(relisted),
     echoes: @echoes + @blanked_echoes,
-    elsewhere: elsewhere.reservations + @not_from_here(elsewhere.echoes, blocks),
+    elsewhere: elsewhere.reservations + @not_from_here(elsewhere.echoes, blocks, snapshot),
     blocks,
     current_blocks: Set.of(current.map(delivery => delivery.block)),
   }
 }
 
 // Leaves out other sites' echoes of this one's own entries, since an original isn't a copy of its
-// copy. Those entries are its reservations, even if they're reinstated, and its echoes of `blocks`.
-fn Feed.not_from_here(self, echoes: [Echo], blocks: [Stay]) -> List<Entry> {
+// copy. Those entries are its reservations, even if they're reinstated, and its echoes of `blocks`,
+// with their padding.
+fn Feed.not_from_here(self, echoes: [Echo], blocks: [Stay], snapshot: Snapshot) -> List<Entry> {
   claim every entry in result {
     any echo in echoes { echo.entry == entry }
   }
@@ -386,8 +394,11 @@ fn Feed.not_from_here(self, echoes: [Echo], blocks: [Stay]) -> List<Entry> {
   }
 
   reserved = Set.of(@reserved().map(entry => entry.uid) + @former.map(entry => entry.uid))
-  blocked = Nights.of(blocks)
-  own_echoes = @echoes + @former_echoes.filter(echo => blocked.overlaps(echo.entry.stay))
+  (blocked, padded) = (Nights.of(blocks), margins(blocks, snapshot.padding))
+  own_echoes = @echoes + @former_echoes.filter(echo => {
+    blocked.overlaps(echo.entry.stay) or padded.has_rest_of(echo.entry.stay, snapshot.today)
+  })
+
   echoed = Set.of(own_echoes.filter(echo => not echo.is_relayed).map(echo => echo.entry.uid))
   echoes.filter_map(echo => {
     uid = echo.entry.uid

@@ -1,6 +1,6 @@
 // Sites that close a few nights on both sides of every block that they import.
 import json
-import server/scenarios { Reply }
+import server/scenarios { kill, move_clock, Reply, start }
 import ./scenes {
   book_loft, count_clashes, count_reviews, event, list_at, Listing, march, operator, with_two_sites,
 }
@@ -39,6 +39,42 @@ fn holds_in_march() -> List<Text> {
   holds.filter(hold => hold.contains("2027-03"))
 }
 
+// Describes each item of a list by its days of the month, and one other field.
+fn describe(reply: Reply, list: Str, dates: Str, field: Str) -> List<Text> {
+  described = List.filled_by(Size(reply.int_at("{list}.size")), at => {
+    days = ["in", "out"].map(
+      end => reply.text_at("{list}.{at}.{dates}check_{end}").replace("2027-03-", "")
+    )
+    "{days.join("-")} {reply.text_at("{list}.{at}.{field}")}"
+  })
+
+  described.sorted()
+}
+
+fn changes_in(reply: Reply) -> List<Text> { describe(reply, "changes", "reservation.", "kind") }
+
+fn Listing.echoes(self) -> List<Text> { describe(@show(), "echoes", "", "evidence") }
+
+fn Listing.rule(self, uid: Str, check_in: Int, check_out: Int, verdict: Str) -> Reply {
+  body = json.object()
+    .put("uid", uid)
+    .put("check_in", march(check_in))
+    .put("check_out", march(check_out))
+    .put("verdict", verdict)
+  operator().post("{@path()}/rulings", body.finish())
+}
+
+// Runs a scene in which air has that much padding, and has fetched Dora's block of 10-14.
+fn with_dora(padding: Int, scene: fn(Listing, Listing)) {
+  with_padding(padding, (air, bay) => {
+    _ = book_loft(10, 14)
+    _ = air.fetch_blocks()
+    scene(air, bay)
+  })
+}
+
+const doras_mark = "feed-reconciler.loft.2027-03-10.2027-03-14"
+
 type Shape = one_event | our_uid | night_by_night
 
 fn Listing.echo_padded(self, shape: Shape) {
@@ -66,5 +102,205 @@ test "padded echoes don't spread, and don't keep a canceled booking alive" {
     _ = operator().delete("/properties/loft/bookings/{id}")
     for site in [air, bay] { site.echo_padded(shape) }
     expect book_loft(9, 15).status() == 201
+  })
+}
+
+test "a piece that reaches past the padding is a reservation in full" {
+  with_dora(1, (air, _) => {
+    expect changes_in(air.report([closed("e@air", 9, 17)])) == ["14-17 new"]
+    expect air.echoes() == ["09-10 padding", "10-14 dates"]
+  })
+}
+
+test "a named guest and an earlier reservation keep the nights that are also padding" {
+  with_padding(1, (air, bay) => {
+    earlier = event("g@air", 14, 15, "Closed")
+    _ = air.report([earlier])
+    _ = book_loft(10, 14)
+    _ = air.fetch_blocks()
+    reply = air.report([earlier, closed("e@air", 9, 15), event("h@air", 9, 10, "Hal")])
+    expect list_at(reply, "changes", "reservation.summary", "kind") == ["Hal new"]
+    expect holds_in_march().has("Closed 2027-03-14") and bay.fetch_march() == [(9, 15)]
+  })
+}
+
+test "a ruling on padding lasts, and leaves the other side padding" {
+  with_dora(1, (air, bay) => {
+    uid = each("e@air", doras_mark)
+    _ = air.report([closed(uid, 9, 15)])
+    is_real = each(true, false)
+    expect air.rule(uid, 14, 15, if is_real { "reservation" } else { "echo" }).status() == 200
+    kill()
+    start([])
+    expect changes_in(air.report([closed(uid, 9, 15)])).is_empty()
+    expect bay.fetch_march() == [(10, if is_real { 15 } else { 14 })]
+    expect air.echoes().has("09-10 padding") and air.echoes().has("14-15 ruling") == not is_real
+  })
+}
+
+test "a block phrase stops echoes that are called Reserved from keeping each other alive" {
+  with_padding(0, (air, bay) => {
+    id = book_loft(10, 14).text_at("id")
+    for _ in 0..2 { echo_as_reserved([air, bay]) }
+    _ = operator().delete("/properties/loft/bookings/{id}")
+    echo_as_reserved([air, bay])
+    expect count_clashes() == 1
+      and holds_in_march() == ["Reserved 2027-03-10", "Reserved 2027-03-10"]
+
+    for site in ["air", "bay"] {
+      _ = operator().put("/sites/{site}/block-phrases", `{"phrases":["reserved"]}`)
+    }
+
+    for _ in 0..3 { echo_as_reserved([air, bay]) }
+    expect holds_in_march().is_empty() and count_clashes() == 0
+  })
+}
+
+fn echo_as_reserved(listings: [Listing]) {
+  for listing in listings {
+    blocks = listing.fetch_march()
+    _ = listing.report(blocks.map(((start, end)) => event("e@{listing.site}", start, end)))
+  }
+}
+
+test "a setting applies from the next newer snapshot, but not to what's already a reservation" {
+  with_dora(1, (air, _) => {
+    padded = closed("e@air", 9, 15)
+    _ = air.report([padded])
+    air.set_padding(0)
+    expect holds_in_march().size == 1
+    expect changes_in(air.report([padded])) == ["09-10 new", "14-15 new"]
+
+    air.set_padding(1)
+    expect changes_in(air.report([closed(each("e@air", "renamed"), 9, 15)])).is_empty()
+  })
+}
+
+test "a feed with nothing but a padded echo is empty" {
+  with_dora(1, (air, _) => {
+    reply = air.upload([closed("e@air", 9, 15)])
+    expect reply.text_at("outcome") == "held" and changes_in(reply).is_empty()
+  })
+}
+
+test "a reservation isn't padding when it's moved there, or comes back from being missing" {
+  with_dora(1, (air, bay) => {
+    _ = air.report([each(closed("g@air", 2, 4), closed("old@air", 14, 15))])
+    if each(true, false) { _ = air.upload([]) }
+    reply = air.report([closed("e@air", 9, 14), closed("g@air", 14, 15)])
+    expect reply.text_at("outcome") == "applied" and bay.fetch_march() == [(10, 15)]
+  })
+}
+
+test "padding doesn't keep a canceled reservation of the same night alive" {
+  with_dora(1, (air, _) => {
+    real = event("g@air", 14, 15, each("Closed", "Not available"))
+    _ = air.report([real])
+    _ = air.report([real, closed("e@air", 9, 15)])
+    expect changes_in(air.report([closed("e@air", 9, 15)])) == ["14-15 canceled"]
+  })
+}
+
+test "a marked echo's padding needs no block's word, but a guest beside it with the mark is real" {
+  with_dora(1, (air, _) => {
+    hal = event("h@air", 14, 15, "Hal\nDESCRIPTION:{doras_mark}")
+    reply = air.report([event(doras_mark, 9, 15, "Reserved"), hal])
+    expect list_at(reply, "changes", "reservation.summary", "kind") == ["Hal new"]
+  })
+}
+
+test "only a block that's echoed has padding, and a second entry inside one is a double booking" {
+  with_dora(1, (air, _) => {
+    _ = book_loft(14, 18)
+    _ = air.fetch_blocks()
+    by_night = List.filled_by(10, at => closed("{at}", 9 + at, 10 + at))
+    (shown, night) = each(
+      ("", 9),
+      (closed("e@air", 9, 15), 18),
+      (closed("e@air", 9, 19), 14),
+      (by_night.join(""), 12),
+    )
+
+    reply = air.report([shown, closed("g@air", night, night + 1)])
+    expect changes_in(reply) == ["{night.zero_pad(2)}-{night + 1} new"]
+  })
+}
+
+test "another site's copy of padding is an echo, even if an older block cuts the original" {
+  with_dora(2, (air, bay) => {
+    id = book_loft(15, 16).text_at("id")
+    _ = air.fetch_blocks()
+    _ = operator().delete("/properties/loft/bookings/{id}")
+    _ = air.fetch_blocks()
+    shown: List<Text> = each(
+      [closed("e@air", 8, 16)],
+      [closed(doras_mark, 8, 16)],
+      [closed("d@air", 8, 10), closed("e@air", 10, 14), closed("f@air", 14, 16)],
+    )
+
+    for site in [air, bay, air] { expect changes_in(site.report(shown)).is_empty() }
+  })
+}
+
+test "a site's own padding doesn't become a copy of its copy" {
+  with_dora(1, (air, bay) => {
+    shown = [closed("e@air", 10, 14), closed("f@air", 14, 15)]
+    for site in [air, bay] { _ = site.report(shown) }
+    _ = air.report([])
+    _ = air.report(shown)
+    expect air.echoes() == ["10-14 dates", "14-15 padding"]
+  })
+}
+
+test "ruling on a block's echo doesn't make a reservation of its padding" {
+  with_dora(1, (air, _) => {
+    shown = [closed("e@air", 10, 14), closed("f@air", 14, 15)]
+    _ = air.report(shown)
+    expect air.rule("e@air", 10, 14, "echo").status() == 200
+    if each(true, false) { _ = air.upload([]) }
+    for _ in 0..2 { expect changes_in(air.report(shown)).is_empty() }
+  })
+}
+
+test "padding is still padding once its block is over, until the site opens those nights" {
+  with_dora(3, (air, _) => {
+    uid = each("e@air", doras_mark)
+    drops_past_nights = each(true, false)
+    if drops_past_nights { _ = air.report([closed(uid, 7, 17)]) }
+    move_clock(24h * 12)
+    for today in [14, 15] {
+      move_clock(24h)
+      expect changes_in(air.report([closed(uid, if drops_past_nights { today } else { 7 }, 17)]))
+        .is_empty()
+      _ = air.fetch_blocks()
+    }
+
+    _ = air.report([])
+    expect changes_in(air.report([closed("g@air", 15, 17)])) == ["15-17 new"]
+  })
+}
+
+test "padding may reach over the next block, even once its own is over" {
+  with_dora(2, (air, _) => {
+    _ = book_loft(15, 16)
+    _ = air.fetch_blocks()
+    expect changes_in(air.report([closed("e@air", 8, 16), closed("f@air", 13, 18)])).is_empty()
+    move_clock(24h * 13)
+    shown = [closed("e@air", 14, 16), closed("f@air", 14, 18)]
+    expect changes_in(air.report(shown)).is_empty()
+
+    for (uid, check_out) in [("e@air", 15), ("f@air", 18)] {
+      expect air.rule(uid, 14, check_out, "echo").status() == 200
+    }
+
+    move_clock(24h)
+    expect changes_in(air.report([closed("x@air", 15, 16), closed("y@air", 15, 17)])).is_empty()
+  })
+}
+
+test "a block may be padded at either end of the calendar" {
+  with_padding(7, (air, _) => {
+    _ = air.report([closed("feed-reconciler.loft.0000-01-01.9999-12-31", 10, 14)])
+    expect air.echoes() == ["10-14 mark"]
   })
 }

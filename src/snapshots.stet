@@ -20,6 +20,10 @@ pub data Entry {
 
 pub fn Entry.has_same_uid(self, other: Entry) -> Bool { @uid != "" and @uid == other.uid }
 
+pub fn Entry.has_exported_uid(self) -> Bool {
+  @mark is some(block) and marks.is_exported_uid(@uid, block)
+}
+
 pub fn Entry.is_part_of(self, whole: Entry) -> Bool {
   @stay != whole.stay
     and whole.stay.check_in <= @stay.check_in

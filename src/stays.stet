@@ -4,6 +4,10 @@ import time
 // A date, as a number of days since 1970.
 pub type Day = time.DayNumber
 
+// The ends of that range, which a calendar's dates can reach.
+pub const first_day: Day = -719_528
+pub const last_day: Day = 2_932_896
+
 // A guest arrives on `check_in` and leaves on `check_out`, when the next one may arrive.
 pub data Stay { check_in: Day, check_out: Day } where @check_in < @check_out
 
