@@ -197,6 +197,23 @@ test "a marked echo uses up its site's block, unless it was copied from another 
   })
 }
 
+test "a marked copy stays a copy after the other site's feed has forgotten the original" {
+  with_two_sites((air, bay) => {
+    mark = "feed-reconciler.loft.2027-03-10.2027-03-14"
+    marked = event("{mark}-air", 10, 14, "Blocked")
+    _ = book_loft(10, 14)
+    for site in [air, bay] { _ = site.fetch_blocks() }
+    _ = air.report([marked])
+    shown = [marked, event("e2@bay", 10, 14, "Closed")]
+    _ = bay.report(shown)
+    for round in 0..3 {
+      _ = air.report(List.filled_by(500, i => event("{mark}-{round}-{i}", 10, 14, "Closed")))
+    }
+
+    expect changes_in(bay.report(shown)).is_empty()
+  })
+}
+
 test "ruling on one piece of a split block doesn't make a reservation of another, beside a copy" {
   with_two_sites((air, bay) => {
     ann = event("ann@air", 10, 14, "Ann")

@@ -176,10 +176,14 @@ pub fn without_marked(entries: [Entry], today: Day) -> Separated {
 }
 
 // Whether a marked entry is a copy of another site's echo. If it has the UID that we exported, only
-// a summary that isn't ours can show that.
+// a summary that isn't ours can show that. It stays a copy even once the original is forgotten.
 fn Background.relays_mark(self, entry: Entry, today: Day) -> Bool {
+  was_relayed = @echoes.any(
+    echo => echo.is_relayed and echo.evidence is :mark and is_among(entry, [echo.entry], today)
+  )
+
   has_our_uid = entry.has_exported_uid()
-  @elsewhere.any(original => {
+  was_relayed or @elsewhere.any(original => {
     is_copy_of(entry, original, today)
       and (not has_our_uid
         or (entry.summary == original.summary and entry.summary != marks.block_summary))
