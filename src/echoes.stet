@@ -215,9 +215,13 @@ fn without_copies(entries: [Entry], background: Background, today: Day) -> Separ
 
   others = entries.filter(entry => not background.is_copy(entry, today))
   unlisted = follow_reservations(background.reservations, others, today).left_over()
+  settled = background.echoes.filter(
+    echo => echo.evidence is :ruling or (echo.evidence is :uid and echo.is_relayed)
+  )
+
   var separated = Separated {}
   for entry in entries {
-    if background.settled_echo(entry, today) is some(echo) {
+    if same_echo(entry, settled, today) is some(echo) and not background.reserves_uid_of(entry) {
       separated.echoes.push(Echo { ..echo, entry })
     } else if background.is_copy(entry, today)
         and not unlisted.any(reservation => could_be_renamed(reservation, entry, today)) {
@@ -230,14 +234,11 @@ fn without_copies(entries: [Entry], background: Background, today: Day) -> Separ
   separated
 }
 
-// Finds this very entry among the last snapshot's copies and ruled echoes.
-fn Background.settled_echo(self, entry: Entry, today: Day) -> read Echo? {
-  if @reserves_uid_of(entry) { return none }
-  @echoes.first_where(echo => {
-    (echo.evidence is :ruling or (echo.evidence is :uid and echo.is_relayed))
-      and is_listed_again(echo.entry, entry, today)
-      and echo.entry.has_same_uid(entry)
-  })
+// Finds this very entry among the `echoes`.
+fn same_echo(entry: Entry, echoes: [Echo], today: Day) -> read Echo? {
+  echoes.first_where(
+    echo => is_listed_again(echo.entry, entry, today) and echo.entry.has_same_uid(entry)
+  )
 }
 
 // A reservation doesn't become a copy when it moves, even if another site reports that first.
@@ -547,10 +548,12 @@ fn without_remembered(
     }
   }
 
+  var remembered = background.unseen_echoes(found, today)
+  if remembered.is_empty() { return Separated { own: copy entries } }
+
   followed = follow_reservations(background.reservations, entries, today)
   unlisted = followed.left_over()
   still_own = nights_shown(unlisted.filter(entry => not entry.names_guest))
-  var remembered = background.unseen_echoes(found, today)
   var separated = Separated {}
   for at, entry in entries {
     invariant every echo in remembered {

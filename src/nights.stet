@@ -35,6 +35,14 @@ pub fn Nights.of(stays: [Stay]) -> Nights {
   Nights { runs }
 }
 
+// Returns the position of the first run that has `day` or a later night.
+fn Nights.first_run_from(self, day: Day) -> Int {
+  claim 0 <= result <= @runs.size
+  claim every i in 0..@runs.size { (i < result) == (@runs[i].check_out <= day) }
+
+  @runs.partition_point(run => run.check_out <= day)
+}
+
 // Returns the parts of `stay` that aren't in the set.
 pub fn Nights.outside(self, stay: Stay) -> List<Stay> {
   claim every night: Int {
@@ -42,13 +50,14 @@ pub fn Nights.outside(self, stay: Stay) -> List<Stay> {
   }
 
   var parts = List<Stay>(), next: Day = stay.check_in
-  for at, run in @runs {
+  for at in @first_run_from(stay.check_in)..@runs.size {
     invariant stay.check_in <= next
     invariant every i in 0..at { @runs[i].check_out <= next }
     invariant every night: Int {
       covers(parts, night) == (stay.has(night) and night < next and not @has(night))
     }
 
+    run = @runs[at]
     if run.check_in >= stay.check_out { break }
     if next < run.check_in { parts.push(Stay { check_in: next, check_out: run.check_in }) }
     next = max(next, run.check_out)
@@ -86,7 +95,8 @@ pub fn Nights.without(self, other: Nights) -> Nights {
 pub fn Nights.overlaps(self, stay: Stay) -> Bool {
   claim result == any night: Int { @has(night) and stay.has(night) }
 
-  @runs.any(run => run.overlaps(stay))
+  first = @first_run_from(stay.check_in)
+  first < @runs.size and @runs[first].overlaps(stay)
 }
 
 // Whether the set has all of the stay's nights from `today` on.

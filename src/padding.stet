@@ -87,26 +87,37 @@ pub fn without_padding(
   padded = margins(blocks, snapshot.padding)
   guests = whole_guests(snapshot.entries, reservations)
   candidates = Set.of(separated.own.filter(entry => could_be_padding(entry, padded, guests, today)))
-  carried_on = carry_on(reservations, separated.own, candidates, earlier, today)
+
+  // One event may be cut into thousands of pieces, and most have no reservation's nights.
+  reserved = Set.of(reservations.map(entry => entry.stay.nights_from(today)))
+  var found = List<Entry>(), rest = List<Entry>()
+  for entry in separated.own {
+    if candidates.has(entry) and not reserved.has(entry.stay.nights_from(today)) {
+      found.push(entry)
+    } else {
+      rest.push(entry)
+    }
+  }
+
+  carried_on = carry_on(reservations, rest, candidates, earlier, today)
+  var own = List<Entry>()
+  for at, entry in rest {
+    if candidates.has(entry) and carried_on.partner_of(at) is none {
+      found.push(entry)
+    } else {
+      own.push(entry)
+    }
+  }
 
   // Sites that keep our UID all have the same padding, so it isn't one's copy of another's.
-  var echoes = separated.echoes.map(echo => {
+  echoes = separated.echoes.map(echo => {
     is_padding = echo.evidence is :uid
       and echo.entry.has_exported_uid()
       and could_be_padding(echo.entry, padded, guests, today)
     if is_padding { Echo { ..echo, evidence: :padding } } else { echo }
   })
 
-  var own = List<Entry>()
-  for at, entry in separated.own {
-    if candidates.has(entry) and carried_on.partner_of(at) is none {
-      echoes.push(Echo { entry, evidence: :padding })
-    } else {
-      own.push(entry)
-    }
-  }
-
-  Separated { own, echoes }
+  Separated { own, echoes: echoes + found.map(entry => Echo { entry, evidence: :padding }) }
 }
 
 fn could_be_padding(entry: Entry, padded: Nights, guests: Set<Entry>, today: Day) -> Bool {

@@ -102,6 +102,17 @@ try:
     assert fetch(0) == (SITES - 1) * EVENTS
     everything = event("all", 0, 2 * SITES * EVENTS, "Closed")
     upload("one event around every block", 0, [everything], status=422)
+
+    # With padding, so are the nights between them.
+    call("setup", "PUT", "/sites/site-0/padding", {"nights": 7}, status=204)
+    pieces = [event(long_uid(at), 2 * SITES * at, 2 * SITES * (at + 1), "Closed") for at in range(EVENTS)]
+    for events in [[everything], [everything], pieces, pieces]:
+        assert upload("padding around every block", 0, events)["changes"] == []
+        assert call("reviews", "GET", "/reviews")["feeds"][0]["lingering_echoes"] == []
+    assert len(call("feed", "GET", "/properties/loft/feeds/site-0")["echoes"]) >= 2 * (SITES - 1) * EVENTS
+    assert upload("guests in place of padding", 0, spread_out(0, "renamed"))["outcome"] == "applied"
+    call("setup", "PUT", "/sites/site-0/padding", {"nights": 0}, status=204)
+
     own_parts = [event("most", 0, 2 * (EVENTS - 10), "Closed")]
     assert upload("one event around many blocks", 0, own_parts)["changes"]
     assert upload("one event around many blocks", 0, own_parts)["changes"] == []
