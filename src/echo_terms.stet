@@ -154,3 +154,16 @@ pub spec fn Separated.is_worded_by(self, entries: [Entry]) -> Bool {
   (every entry in @own { is_worded_by(entry, entries) })
     and every echo in @echoes { is_worded_by(echo.entry, entries) }
 }
+
+// Whether each of the `parts` lies within one of `entries`, and only names a guest if that does.
+pub spec fn are_cut_from(parts: [Entry], entries: [Entry]) -> Bool {
+  every part in parts { is_cut_from(part, entries) }
+}
+
+pub spec fn is_cut_from(part: Entry, entries: [Entry]) -> Bool {
+  any whole in entries {
+    whole.stay.check_in <= part.stay.check_in
+      and part.stay.check_out <= whole.stay.check_out
+      and (whole.names_guest or not part.names_guest)
+  }
+}

@@ -47,6 +47,7 @@ pub data Background {
 pub fn separate(snapshot: Snapshot, background: Background) -> Separated {
   claim if snapshot.entries.is_empty() { result.own.is_empty() }
   claim result.is_worded_by(snapshot.entries)
+  claim are_cut_from(result.own, snapshot.entries)
 
   // A marked copy is never the site's own, and any other night is unless something explains it.
   claim every night: Int {
@@ -130,6 +131,7 @@ pub fn separate(snapshot: Snapshot, background: Background) -> Separated {
 
 pub fn without_marked(entries: [Entry], today: Day) -> Separated {
   claim result.is_worded_by(entries)
+  claim are_cut_from(result.own, entries)
   claim if entries.is_empty() { result.own.is_empty() }
   claim every entry in entries {
     if entry.mark is none { result.own.has(entry) }
@@ -258,6 +260,7 @@ fn could_be_renamed(reservation: Entry, entry: Entry, today: Day) -> Bool {
 // of its nights, so a second one is a double booking.
 fn without_blocks(so_far: Separated, snapshot: Snapshot, background: Background) -> Separated {
   claim result.is_worded_by(so_far.own)
+  claim are_cut_from(result.own, so_far.own)
   claim if so_far.own.is_empty() { result.own.is_empty() }
   claim every entry in so_far.own {
     if entry.names_guest { result.own.has(entry) }
@@ -487,6 +490,7 @@ fn rest_of_ruled_blocks(blocks: [Stay], pieces: [Entry], echoes: [Echo], today: 
 fn Separated.add_each_split(edit self, entries: [Entry], blocked: Nights, today: Day) {
   claim if entries.is_empty() { @own == old @own }
   claim every part in @own { (old @own).has(part) or is_worded_by(part, entries) }
+  claim every part in @own { (old @own).has(part) or is_cut_from(part, entries) }
   claim every echo in @echoes { (old @echoes).has(echo) or is_worded_by(echo.entry, entries) }
   claim every entry in old @own { @own.has(entry) }
   claim every night: Int {
@@ -721,6 +725,7 @@ pub fn copy_shown(shown: Nights, stay: Stay, today: Day) -> Stay? {
 // Adds the entry's nights that are among `copied` as echoes, and the rest as the site's own.
 fn Separated.add_split(edit self, entry: Entry, copied: Nights, evidence: Evidence, today: Day) {
   claim every kept in old @own { @own.has(kept) }
+  claim every part in @own { (old @own).has(part) or is_cut_from(part, [entry]) }
   claim every echo in @echoes { (old @echoes).has(echo) or is_worded_by(echo.entry, [entry]) }
   claim every night: Int {
     if night >= today {
@@ -752,6 +757,14 @@ fn Separated.add_split(edit self, entry: Entry, copied: Nights, evidence: Eviden
   }
 
   own = copied.outside(entry.stay)
+  prove every part in own {
+    covers(own, part.check_in) and covers(own, part.check_out - 1)
+  }
+
+  prove every part in own {
+    entry.stay.has(part.check_in) and entry.stay.has(part.check_out - 1)
+  }
+
   @own.append(parts_of(entry, own, today))
   for part in parts_of(entry, copied.inside(entry.stay), today) {
     @echoes.push(Echo { entry: part, evidence })

@@ -4,12 +4,15 @@ part feed_rules, feed_terms, harms, rulings
 import server/store
 import ./deliveries { after_fetch, Delivery, records_fetch }
 import ./echoes {
-  Background, copies, copy_shown, could_continue, could_replace, Echo, echo_by_dates, has_unmarked,
-  is_settled, is_worded_by, lists, lists_unmarked, nights_echoed, nights_shown, separate, show_all,
-  shows_block, was_echo,
+  are_cut_from, is_cut_from, Separated, Background, copies, copy_shown, could_continue,
+  could_replace, Echo, echo_by_dates, has_unmarked, is_settled, is_worded_by, lists, lists_unmarked,
+  nights_echoed, nights_shown, separate, show_all, shows_block, was_echo,
 }
 import ./nights { covers, Nights }
-import ./padding { ends_beyond_marks, margins, padded_blocks, without_padding }
+import ./padding {
+  ends_beyond_marks, is_beside, looks_like_padding, margins, may_be_guest, padded_blocks,
+  without_padding,
+}
 import ./snapshots { Entry, Snapshot }
 import ./stays { Day, Stay }
 import ./tracking { are_numbered, Change, is_followed, Reservation, track }
@@ -283,6 +286,7 @@ fn Feed.take_out_echoes(edit self, snapshot: Snapshot, elsewhere: Elsewhere) -> 
 
   claim if snapshot.entries.is_empty() { result.is_empty() }
   claim (old self).leaves_out_echoes(result, @echoes, snapshot, elsewhere)
+  claim (old self).leaves_out_padding(result, snapshot, elsewhere)
   claim (old self).keeps_guests(result, snapshot, elsewhere)
   claim every entry in result { is_worded_by(entry, snapshot.entries) }
   claim every echo in @echoes { is_worded_by(echo.entry, snapshot.entries) }
@@ -290,6 +294,27 @@ fn Feed.take_out_echoes(edit self, snapshot: Snapshot, elsewhere: Elsewhere) -> 
   claim every echo in @blanked_echoes {
     snapshot.entries.is_empty() and @reservation_count() > 0 and (old self).had_unruled(echo)
   }
+
+  (separated, padded) = @sort_out(snapshot, elsewhere)
+  @blanked_echoes = @echoes_blanked_by(snapshot)
+  if @blanked_echoes.is_empty() { @padded_blocks = padded }
+  @set_echoes(separated.echoes, snapshot.entries + ends_beyond_marks(snapshot))
+  @forget_withdrawn(snapshot)
+  separated.own
+}
+
+// Tells the site's own entries from its echoes and their padding. Also returns the padded blocks.
+fn Feed.sort_out(self, snapshot: Snapshot, elsewhere: Elsewhere) -> (Separated, List<Stay>) {
+  proved require @has_none_over(snapshot.today)
+  proved require every own: Entry {
+    if @has_reservation(own) { not snapshot.cancels(own) }
+  }
+
+  claim if snapshot.entries.is_empty() { result.0.own.is_empty() }
+  claim @leaves_out_echoes(result.0.own, result.0.echoes, snapshot, elsewhere)
+  claim @leaves_out_padding(result.0.own, snapshot, elsewhere)
+  claim @keeps_guests(result.0.own, snapshot, elsewhere)
+  claim result.0.is_worded_by(snapshot.entries)
 
   background = @background(snapshot, elsewhere)
   prove every entry in snapshot.entries {
@@ -307,13 +332,64 @@ fn Feed.take_out_echoes(edit self, snapshot: Snapshot, elsewhere: Elsewhere) -> 
   }
 
   so_far = separate(snapshot, background)
+  prove @leaves_out_echoes(so_far.own, so_far.echoes, snapshot, elsewhere)
+  prove @keeps_guests(so_far.own, snapshot, elsewhere)
+
   padded = padded_blocks(so_far.echoes, snapshot, background, @padded_blocks)
-  separated = without_padding(so_far, padded, snapshot, @reserved(), background.echoes)
-  @blanked_echoes = @echoes_blanked_by(snapshot)
-  if @blanked_echoes.is_empty() { @padded_blocks = padded }
-  @set_echoes(separated.echoes, snapshot.entries + ends_beyond_marks(snapshot))
-  @forget_withdrawn(snapshot)
-  separated.own
+  prove every block in padded {
+    every night: Int {
+      if is_beside(night, block, snapshot.padding) { @could_pad(night, snapshot) }
+    }
+  }
+
+  // The block's own nights are out of a padded echo by now, so just its margins are left.
+  prove every entry in snapshot.entries {
+    every block: Stay {
+      every night: Int {
+        if @only_pads(snapshot, elsewhere, entry, block)
+            and night >= snapshot.today
+            and block.has(night) {
+          entry.mark is not none or @only_echoes(snapshot, elsewhere, entry, night)
+        }
+      }
+    }
+  }
+
+  prove every entry in snapshot.entries {
+    every block: Stay {
+      every night: Int {
+        if @only_pads(snapshot, elsewhere, entry, block)
+            and night >= snapshot.today
+            and block.has(night) {
+          not lists(so_far.own, night)
+            and (entry.mark is not none or echo_by_dates(so_far.echoes, night))
+        }
+      }
+    }
+  }
+
+  prove every entry in snapshot.entries {
+    every block: Stay {
+      if @only_pads(snapshot, elsewhere, entry, block) and snapshot.padding > 0 {
+        padded.has(block)
+      }
+    }
+  }
+
+  reservations = @reserved()
+  prove every entry in snapshot.entries {
+    every block: Stay {
+      every part in so_far.own {
+        if @only_pads(snapshot, elsewhere, entry, block) and part.stay.overlaps(entry.stay) {
+          is_cut_from(part, [entry])
+            and looks_like_padding(part, [block], snapshot)
+            and not may_be_guest(part, snapshot, reservations)
+        }
+      }
+    }
+  }
+
+  (without_padding(so_far, padded, snapshot, reservations, background.echoes), padded)
 }
 
 fn Feed.echoes_blanked_by(self, snapshot: Snapshot) -> List<Echo> {
@@ -350,17 +426,7 @@ fn Feed.background(self, snapshot: Snapshot, elsewhere: Elsewhere) -> Background
   }
 
   // The site can only have copied the blocks that it had been sent by then.
-  claim every block in result.blocks {
-    any delivery in @deliveries {
-      delivery.block == block and delivery.sent_at - snapshot.taken_at < 1s
-    }
-  }
-
-  claim every delivery in @deliveries {
-    if delivery.sent_at.seconds() <= snapshot.taken_at.seconds() {
-      result.blocks.has(delivery.block)
-    }
-  }
+  claim @had_fetched(result.blocks, snapshot.taken_at)
 
   // The site may be sent a block for a missing reservation's nights, so an entry that has only
   // those nights in common with it could be that block's echo.

@@ -67,6 +67,25 @@ pub spec fn Feed.lists_no_echo(
   elsewhere: Elsewhere,
 ) -> Bool {
   before.leaves_out_echoes(@listed_entries(), @echoes, snapshot, elsewhere)
+    and before.leaves_out_padding(@listed_entries(), snapshot, elsewhere)
+}
+
+// No night of a padded echo is the site's own.
+spec fn Feed.leaves_out_padding(
+  self,
+  own: [Entry],
+  snapshot: Snapshot,
+  elsewhere: Elsewhere,
+) -> Bool {
+  every entry in snapshot.entries {
+    every block: Stay {
+      if @only_pads(snapshot, elsewhere, entry, block) {
+        every night: Int {
+          if night >= snapshot.today and entry.stay.has(night) { not lists(own, night) }
+        }
+      }
+    }
+  }
 }
 
 spec fn Feed.leaves_out_echoes(
@@ -108,10 +127,12 @@ pub spec fn Feed.lists_every_guest(
 }
 
 spec fn Feed.keeps_guests(self, own: [Entry], snapshot: Snapshot, elsewhere: Elsewhere) -> Bool {
-  // An unmarked night is the site's own, unless it could have copied that from somewhere.
+  // An unmarked night is the site's own, unless it could have copied that, or padded a block.
   has_nights = every night: Int {
     if night >= snapshot.today and lists_unmarked(snapshot.entries, night) {
-      lists(own, night) or @could_copy(night, snapshot.taken_at, elsewhere)
+      lists(own, night)
+        or @could_copy(night, snapshot.taken_at, elsewhere)
+        or @could_pad(night, snapshot)
     }
   }
 

@@ -40,6 +40,28 @@ spec fn Feed.could_copy(self, night: Int, taken_at: Moment, elsewhere: Elsewhere
     }
 }
 
+// Whether these are the blocks on record as fetched by `taken_at`.
+spec fn Feed.had_fetched(self, blocks: [Stay], taken_at: Moment) -> Bool {
+  (every block in blocks {
+    any delivery in @deliveries { delivery.block == block and delivery.sent_at - taken_at < 1s }
+  })
+    and every delivery in @deliveries {
+      if delivery.sent_at.seconds() <= taken_at.seconds() { blocks.has(delivery.block) }
+    }
+}
+
+// Whether the night is beside a block that the site had fetched, has the mark of, or was padding.
+spec fn Feed.could_pad(self, night: Int, snapshot: Snapshot) -> Bool {
+  any block: Stay {
+    is_beside(night, block, snapshot.padding)
+      and ((any delivery in @deliveries {
+        delivery.block == block and delivery.sent_at - snapshot.taken_at < 1s
+      })
+        or (any entry in snapshot.entries { entry.mark == some(block) })
+        or @padded_blocks.has(block))
+  }
+}
+
 // Whether the entry has the UID and nights of another site's, or of an earlier copy or ruled echo.
 spec fn Feed.may_be_copy(self, entry: Entry, elsewhere: Elsewhere, today: Day) -> Bool {
   (any original in elsewhere.reservations { copies(entry, original, today) })
@@ -124,4 +146,37 @@ spec fn Feed.only_echoes(
     and every other in snapshot.entries {
       other == entry or not other.stay.has(night) or @knows_copy(other, elsewhere, today)
     }
+}
+
+// Whether an unnamed entry is an echo of the whole block, that's no longer than the site's padding
+// makes it, and that has nothing in common with another entry or a reservation.
+spec fn Feed.only_pads(
+  self,
+  snapshot: Snapshot,
+  elsewhere: Elsewhere,
+  entry: Entry,
+  block: Stay,
+) -> Bool {
+  today = snapshot.today
+  fits = block.check_out > today
+    and entry.stay.includes(block, today)
+    and block.check_in - snapshot.padding <= entry.stay.check_in
+    and entry.stay.check_out <= block.check_out + snapshot.padding
+  is_apart = snapshot.entries.count_of(entry) == 1
+    and (every other in snapshot.entries { other == entry or not other.stay.overlaps(entry.stay) })
+    and every own: Entry {
+      if @has_reservation(own) {
+        not own.has_same_uid(entry) and not own.stay.overlaps(entry.stay)
+      }
+    }
+
+  was_fetched = (any delivery in @deliveries {
+    delivery.block == block and delivery.sent_at.seconds() <= snapshot.taken_at.seconds()
+  }) and every other in @deliveries { other.block == block or not other.block.overlaps(block) }
+
+  not entry.names_guest
+    and fits
+    and is_apart
+    and (entry.mark == some(block)
+      or (entry.mark is none and was_fetched and not @may_be_copy(entry, elsewhere, today)))
 }

@@ -1,12 +1,19 @@
 // Finds padding: the nights that a site closes on both sides of each block that it imports, as for
 // cleaning. If they counted as reservations, they'd be exported and padded in turn, without end.
 import ./echoes {
-  Background, copy_shown, Echo, is_among, nights_echoed, nights_shown, Separated, without_marked,
+  Background, copy_shown, Echo, echo_by_dates, is_among, nights_echoed, nights_shown, Separated,
+  show_all, without_marked,
 }
-import ./nights { Nights }
+import ./nights { covers, Nights }
 import ./pairing { Pairing }
 import ./snapshots { Entry, Padding, Snapshot }
 import ./stays { Day, Stay, stay_between }
+
+// Whether the night is among the `padding` nights just before or just after the block.
+pub spec fn is_beside(night: Int, block: Stay, padding: Padding) -> Bool {
+  block.check_in - padding <= night < block.check_in
+    or block.check_out <= night < block.check_out + padding
+}
 
 // Returns the blocks that may have padding, given the echoes that were `found` in the snapshot, and
 // the blocks that this returned `before`.
@@ -16,6 +23,24 @@ pub fn padded_blocks(
   background: Background,
   before: [Stay],
 ) -> List<Stay> {
+  claim every block in result {
+    background.blocks.has(block)
+      or before.has(block)
+      or any entry in snapshot.entries { entry.mark == some(block) }
+  }
+
+  claim every entry in snapshot.entries {
+    if snapshot.padding > 0 and entry.mark is some(block) and entry.stay.overlaps(block) {
+      result.has(block)
+    }
+  }
+
+  claim every block in background.blocks {
+    if snapshot.padding > 0 and is_only_fit(block, found, snapshot, background) {
+      result.has(block)
+    }
+  }
+
   if snapshot.padding == 0 { return [] }
 
   // Padding doesn't become a reservation just because its block is over, or that echo was ruled on.
@@ -27,14 +52,35 @@ pub fn padded_blocks(
       and margins([block], snapshot.padding).runs.any(margin => echoed_before.overlaps(margin))
   })
 
-  marked = found.filter(echo => echo.evidence is :mark).filter_map(echo => echo.entry.mark)
+  marked = snapshot.entries.filter_map(entry => {
+    block = try entry.mark
+    if entry.stay.overlaps(block) or block.is_over(snapshot.today) { some(block) } else { none }
+  })
+
   by_dates = blocks_echoed_by_dates(found, snapshot, background)
   Set.of(marked + by_dates + blocks_just_ended(snapshot, background) + kept).keys()
+}
+
+// Whether the block is shown in full, and its last night is an echo that no other block explains.
+spec fn is_only_fit(
+  block: Stay,
+  found: [Echo],
+  snapshot: Snapshot,
+  background: Background,
+) -> Bool {
+  show_all(snapshot.entries, block, snapshot.today)
+    and echo_by_dates(found, block.check_out - 1)
+    and every other in background.blocks { other == block or not other.has(block.check_out - 1) }
 }
 
 // Blocks overlap when one has replaced another. The edge of one that isn't really echoed could hide
 // a guest, so each echoed night is put down to the blocks that fit it best.
 fn blocks_echoed_by_dates(found: [Echo], snapshot: Snapshot, background: Background) -> List<Stay> {
+  claim every block in result { background.blocks.has(block) }
+  claim every block in background.blocks {
+    if is_only_fit(block, found, snapshot, background) { result.has(block) }
+  }
+
   today = snapshot.today
   by_dates = found.filter(echo => echo.evidence is :dates)
   echoed = Set.of(by_dates.map(echo => echo.entry.stay.nights_from(today)))
@@ -44,25 +90,40 @@ fn blocks_echoed_by_dates(found: [Echo], snapshot: Snapshot, background: Backgro
   echoed_exactly = current.filter(block => echoed.has(block.nights_from(today)))
   shown_in_full = background.blocks.filter(block => copy_shown(shown, block, today) is not none)
 
-  var blocks = List<Stay>(), unexplained = nights_echoed(by_dates)
-  for likely in [echoed_exactly, shown_in_full, current] {
-    explaining = likely.filter(block => unexplained.overlaps(block))
-    unexplained = unexplained.without(Nights.of(explaining))
-    blocks.append(explaining)
+  var unexplained = nights_echoed(by_dates)
+  best = explain(edit unexplained, echoed_exactly)
+  next_best = explain(edit unexplained, shown_in_full)
+  best + next_best + explain(edit unexplained, current)
+}
+
+// Returns the blocks that have any of the `nights`, and takes theirs out.
+fn explain(edit nights: Nights, blocks: [Stay]) -> List<Stay> {
+  claim every block in result { blocks.has(block) }
+  claim every night: Int {
+    if (old nights).has(night) {
+      if nights.has(night) { not covers(blocks, night) } else { covers(result, night) }
+    }
   }
 
-  blocks
+  explaining = blocks.filter(block => nights.overlaps(block))
+  nights = nights.without(Nights.of(explaining))
+  explaining
 }
 
 // An echo's past nights are dropped, but an event that still shows them echoes that block.
 fn blocks_just_ended(snapshot: Snapshot, background: Background) -> List<Stay> {
   closed = nights_shown(snapshot.entries.filter(entry => not entry.names_guest))
-  snapshot.entries.filter_map(entry => entry.mark).filter(block => block.is_over(snapshot.today))
-    + background.blocks.filter(block => block.is_over(snapshot.today) and closed.overlaps(block))
+  background.blocks.filter(block => block.is_over(snapshot.today) and closed.overlaps(block))
 }
 
 // Returns the `padding` nights just before and just after each block.
 pub fn margins(blocks: [Stay], padding: Padding) -> Nights {
+  claim every night: Int {
+    result.has(night)
+      == (stays.first_day <= night < stays.last_day
+        and any block in blocks { is_beside(night, block, padding) })
+  }
+
   before = blocks.filter_map(
     block => stay_between(max(block.check_in - padding, stays.first_day), block.check_in)
   )
@@ -81,27 +142,42 @@ pub fn without_padding(
   reservations: [Entry],
   earlier: [Echo],
 ) -> Separated {
+  claim every entry in result.own { separated.own.has(entry) }
+  claim every echo in separated.echoes { echo.evidence is :uid or result.echoes.has(echo) }
+  claim if separated.is_worded_by(snapshot.entries) { result.is_worded_by(snapshot.entries) }
+
+  // What it takes out looks like padding, and what it leaves doesn't, or may be a guest.
+  claim every entry in separated.own {
+    result.own.has(entry) or looks_like_padding(entry, blocks, snapshot)
+  }
+
+  claim every entry in result.own {
+    blocks.is_empty()
+      or not looks_like_padding(entry, blocks, snapshot)
+      or may_be_guest(entry, snapshot, reservations)
+  }
+
   if blocks.is_empty() { return separated }
 
   today = snapshot.today
-  padded = margins(blocks, snapshot.padding)
-  guests = whole_guests(snapshot.entries, reservations)
-  candidates = Set.of(separated.own.filter(entry => could_be_padding(entry, padded, guests, today)))
+  candidates = candidates_among(separated.own, blocks, snapshot, reservations)
 
   // One event may be cut into thousands of pieces, and most have no reservation's nights.
   reserved = Set.of(reservations.map(entry => entry.stay.nights_from(today)))
-  var found = List<Entry>(), rest = List<Entry>()
-  for entry in separated.own {
-    if candidates.has(entry) and not reserved.has(entry.stay.nights_from(today)) {
-      found.push(entry)
-    } else {
-      rest.push(entry)
-    }
-  }
+  var found = separated.own.filter(
+    entry => candidates.has(entry) and not reserved.has(entry.stay.nights_from(today))
+  )
+  rest = separated.own.filter(
+    entry => not candidates.has(entry) or reserved.has(entry.stay.nights_from(today))
+  )
 
   carried_on = carry_on(reservations, rest, candidates, earlier, today)
   var own = List<Entry>()
   for at, entry in rest {
+    invariant every kept in own { rest.has(kept) }
+    invariant every moved in found { separated.own.has(moved) }
+    invariant every i in 0..at { own.has(rest[i]) or candidates.has(rest[i]) }
+
     if candidates.has(entry) and carried_on.partner_of(at) is none {
       found.push(entry)
     } else {
@@ -110,23 +186,75 @@ pub fn without_padding(
   }
 
   // Sites that keep our UID all have the same padding, so it isn't one's copy of another's.
-  echoes = separated.echoes.map(echo => {
-    is_padding = echo.evidence is :uid
-      and echo.entry.has_exported_uid()
-      and could_be_padding(echo.entry, padded, guests, today)
+  copies = separated.echoes.filter(echo => echo.evidence is :uid and echo.entry.has_exported_uid())
+  shared = candidates_among(copies.map(echo => echo.entry), blocks, snapshot, reservations)
+  Separated { own, echoes: plus_padding(separated.echoes, shared, found) }
+}
+
+// Returns the echoes, with the `copies` among them counted as padding, and `more` of that added.
+fn plus_padding(echoes: [Echo], copies: Set<Entry>, more: [Entry]) -> List<Echo> {
+  claim every echo in echoes { echo.evidence is :uid or result.has(echo) }
+  claim every echo in result {
+    more.has(echo.entry) or any before in echoes { before.entry == echo.entry }
+  }
+
+  recounted = echoes.map(echo => {
+    is_padding = echo.evidence is :uid and copies.has(echo.entry)
     if is_padding { Echo { ..echo, evidence: :padding } } else { echo }
   })
 
-  Separated { own, echoes: echoes + found.map(entry => Echo { entry, evidence: :padding }) }
+  recounted + more.map(entry => Echo { entry, evidence: :padding })
 }
 
-fn could_be_padding(entry: Entry, padded: Nights, guests: Set<Entry>, today: Day) -> Bool {
-  not entry.names_guest and padded.has_rest_of(entry.stay, today) and not guests.has(entry)
+pub spec fn looks_like_padding(entry: Entry, blocks: [Stay], snapshot: Snapshot) -> Bool {
+  not entry.names_guest and every night: Int {
+    if night >= snapshot.today and entry.stay.has(night) {
+      any block in blocks { is_beside(night, block, snapshot.padding) }
+    }
+  }
+}
+
+// Whether it has a reservation's nights, or is a whole event with a name or a reservation's UID.
+pub spec fn may_be_guest(entry: Entry, snapshot: Snapshot, reservations: [Entry]) -> Bool {
+  (any own in reservations { own.stay.matches(entry.stay, snapshot.today) })
+    or any event in snapshot.entries { event.stay == entry.stay and is_guest(event, reservations) }
+}
+
+spec fn is_guest(event: Entry, reservations: [Entry]) -> Bool {
+  event.names_guest or any own in reservations { own.has_same_uid(event) }
+}
+
+// Returns the entries that are padding, unless they carry a reservation on.
+fn candidates_among(
+  entries: [Entry],
+  blocks: [Stay],
+  snapshot: Snapshot,
+  reservations: [Entry],
+) -> Set<Entry> {
+  claim every entry in entries {
+    if result.has(entry) {
+      looks_like_padding(entry, blocks, snapshot)
+    } else {
+      not looks_like_padding(entry, blocks, snapshot) or may_be_guest(entry, snapshot, reservations)
+    }
+  }
+
+  padded = margins(blocks, snapshot.padding)
+  guests = whole_guests(snapshot.entries, reservations)
+  Set.of(entries.filter(entry => {
+    not entry.names_guest
+      and padded.has_rest_of(entry.stay, snapshot.today)
+      and not guests.has(entry)
+  }))
 }
 
 // Returns the events that aren't padding for as long as they're whole. One that has a mark has lost
 // its name by now, even if it has none of that block's nights, so they're all made unnamed.
 fn whole_guests(events: [Entry], reservations: [Entry]) -> Set<Entry> {
+  claim every guest in result {
+    any event in events { event.stay == guest.stay and is_guest(event, reservations) }
+  }
+
   guests = events.filter(event => {
     event.names_guest or reservations.any(reservation => reservation.has_same_uid(event))
   })
