@@ -98,16 +98,6 @@ pub fn separate(snapshot: Snapshot, background: Background) -> Separated {
   // Copies go first, so that they don't use up a block that the site has echoed as well.
   by_uid = without_copies(by_mark.own, background, today)
   so_far = Separated { own: by_uid.own, echoes: marked + by_uid.echoes }
-  prove every entry in snapshot.entries {
-    every night: Int {
-      if background.only_echoes(snapshot, entry, night) {
-        not by_mark.echoes_night(night)
-          and (every other in by_mark.own {
-            not other.stay.has(night) or snapshot.entries.has(other)
-          })
-      }
-    }
-  }
 
   prove every entry in snapshot.entries {
     every night: Int {

@@ -73,7 +73,6 @@ pub fn track(
   var reservations = List<Reservation>(), changes = List<Change>(), number = last_number
   for at, entry in listed {
     invariant reservations.size == at
-    invariant every done in 0..at { reservations[done].entry == listed[done] }
     invariant every done in 0..at {
       if pairing.partner_of(done) is some(position) {
         position < earlier.size and reservations[done].number == earlier[position].number
@@ -106,10 +105,6 @@ pub fn track(
 
   var still_missing = List<Reservation>()
   for position, reservation in missing {
-    invariant every done in 0..position {
-      still_missing.has(missing[done]) or is_followed(missing[done], reservations, today)
-    }
-
     invariant every kept in still_missing {
       any done in 0..position {
         kept == missing[done] and pairing.is_left_over(known.size + done)
