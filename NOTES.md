@@ -1,13 +1,7 @@
 # Notes
 
 ## Open questions about the spec
-2. **How should a site be handled that pads its echoes, or calls them "Reserved", without our mark?** A padding night, or an echo that seems to name a guest, is a reservation, and is exported in turn. Two such sites keep a canceled stay alive between them. Named echoes at least show as a clash, but padding grows by a night each round and is listed nowhere. A setting for each site could allow for either.
-4. **Should a mark be believed if no such block was exported?** It is, and it can't be ruled on or reviewed. Marks aren't secret, so a guest whose note reaches the event's description could hide their own stay. A signed mark would stop that.
-5. **Should echoes count toward a snapshot's 1,000 events?** They do, so a site that echoes 1,000 blocks, or three years night by night, has every upload refused.
-6. **What if a copy looks just like a renamed reservation?** In one snapshot, a site may drop an unnamed reservation and first list another site's entry with the same nights and summary. That's taken for the reservation under a new UID, so it keeps the nights until an operator rules on it. The other reading could put a guest's nights on sale.
-7. **Whose echo is an event with the very UID and summary that we exported?** Every site is sent the same ones, so it's taken for that site's own, and a second unnamed entry on those nights is a clash. With any other UID or summary that another site reported first, it's a copy of that site's echo.
-8. **Is 5,000 the right limit on a feed's reservations, counting the missing ones?** Past it, a listed guest is refused until an operator confirms, which is an exception to rule 8. With no limit, one connector could make its feed too large to confirm, and stall `/clashes`.
-9. **Should a ruled echo be up for review once its nights are for sale?** It isn't, since an operator has settled it. But a site that hides its guests may sell those nights between two snapshots. Its calendar then looks the same, so the ruling stands and that guest holds nothing.
+None.
 
 ## Rules that must always hold
 1. A direct booking is never accepted for a night that's already taken.
@@ -20,6 +14,8 @@
 8. A guest whom a site lists holds their nights, even while its feed awaits confirmation, up to the feed's limit.
 9. A ruling changes only the entry that it names.
 10. A connector's replies and a blocking calendar reveal no name of another channel's guest.
+11. Padding holds no night, and closes none on another site.
+12. A named guest is never taken for padding.
 
 ## Other rules
 - A feed is empty when only echoes and past stays are left in it. So canceling a site's last reservation needs a confirmation, unless the site lists it as `STATUS:CANCELLED`.
@@ -39,11 +35,17 @@
 - A listed reservation is followed by its UID, or else by its summary together with a night that it keeps. A missing one needs its UID, or its summary together with the same nights from today on. But one that's listed as `STATUS:CANCELLED` is canceled, unless an upcoming event has its UID too.
 - A block explains one copy of each of its nights, besides any that came from another site's feed. A ruling on one piece of a split block leaves the others echoes. Once withdrawn, it stops explaining any when a later snapshot no longer shows all of it.
 - While the site still has a block, its echo stays the echo, even if the site stops showing the block's other nights. An unnamed entry that comes later is the guest.
+- A mark is believed even if no such block was exported.
+- An event with the very UID and summary that we exported is its site's own echo, and so is padding with that UID. A marked event with any other UID or summary, that another site reported first, is a copy of that site's echo.
+- Padding stays padding when its block is over, or that block's echo is ruled an echo. Once it's been padding, an entry doesn't carry on a reservation that had another UID.
+- What's left of a marked event once its block is taken out names no guest, so it can be padding. But a whole event that names a guest can't, even if it has a neighboring block's mark.
+- Where fetched blocks overlap, padding goes by a current one that's echoed exactly, or else by those that are shown in full.
+- If a snapshot drops a reservation and first lists a copy with the same nights and summary, that's the reservation under a new UID.
 - A copy is only known by its UID if that has an "@" or at least 16 bytes. It can't name a guest where its original didn't, unless it has the same summary. Whichever site reported it first has the original. For this, a feed remembers its last 1,000 canceled, moved or renamed stays, and its last 1,000 echoes that were dropped, were ruled reservations or were part of a longer event.
-- A site's own reservation isn't taken for a copy when it moves, is joined to another or is reinstated. But if it lists a dropped echo again with no block to explain it, and another site had copied that, it's a copy.
+- A site's own reservation isn't taken for a copy when it moves, is joined to another or is reinstated. But if it lists a dropped echo again with no block or padding to explain it, and another site had copied that, it's a copy.
 - If a missing reservation names no guest, its site may be sent a block for its nights. An unnamed entry that covers that block only brings it back if it has its UID.
-- A ruling lasts while the site lists the entry with those dates. A guest with no UID is known by their summary. If several entries have the UID and dates, it applies to the first. There's none on a marked copy, or on a feed with a missing reservation.
+- A ruling lasts while the site lists the entry with those dates. A guest with no UID is known by their summary. If several entries have the UID and dates, it applies to the first. There's none on a marked copy, or on a feed with a missing reservation. A ruled echo isn't up for review.
 - Blocks that touch are exported as one, with no names. A fetch ignores `Idempotency-Key`.
-- A property has at most 20 feeds. A snapshot has at most 4 MiB, 1,000 upcoming events, 1,000 reservations once its echoes are taken out, and UIDs of 1,024 bytes. A feed has at most 5,000 reservations, counting the missing ones, and an upload that would add more gets 422 until an operator confirms. A site has at most 50 phrases of 100 bytes.
+- A property has at most 20 feeds. A snapshot has at most 4 MiB, 1,000 upcoming events counting its echoes, 1,000 reservations once its echoes are taken out, and UIDs of 1,024 bytes. A feed has at most 5,000 reservations, counting the missing ones, and an upload that would add more gets 422 until an operator confirms. A site has at most 50 phrases of 100 bytes.
 - A guest's name has at most 200 bytes, and a longer summary is cut to that.
 - A property lists its first 1,000 clashes, with `has_more`, and keeps its latest 10,000 changes.
