@@ -16,9 +16,12 @@ None.
 10. A connector's replies and a blocking calendar reveal no name of another channel's guest.
 11. Padding holds no night, and closes none on another site.
 12. A named guest is never taken for padding.
+13. A closure holds no night, closes none on another site, and never hides an empty feed.
+14. A window never frees a night of a reservation that its site still lists.
+15. Only a ruling can make a named guest a closure.
 
 ## Other rules
-- A feed is empty when only echoes and past stays are left in it. So canceling a site's last reservation needs a confirmation, unless the site lists it as `STATUS:CANCELLED`.
+- A feed is empty when only echoes, closures and past stays are left in it. So canceling a site's last reservation needs a confirmation, unless the site lists it as `STATUS:CANCELLED`.
 - A blank calendar that makes reservations go missing isn't believed about echoes either. If the site lists them again before a confirmation, they're still echoes, but a ruled one is then only inferred, with evidence `uid`. A feed with no reservations can't be held, so its blank calendar is believed.
 - Snapshots are ordered by the `taken_at` that their connector sends. An old calendar with a new time can't be caught.
 - A site is sent no block for nights that it shows as closed itself without naming a guest, since that block's echo would keep the reservation alive. So if a clash is settled by canceling there, the site can sell those nights until its next upload and fetch.
@@ -40,6 +43,10 @@ None.
 - Padding stays padding when its block is over, or that block's echo is ruled an echo. Once it's been padding, an entry doesn't carry on a reservation that had another UID.
 - What's left of a marked event once its block is taken out names no guest, so it can be padding. But a whole event that names a guest can't, even if it has a neighboring block's mark.
 - Where fetched blocks overlap, padding goes by a current one that's echoed exactly, or else by those that are shown in full.
+- A feed's window counts from the date of a snapshot's `taken_at` at the property. With no notice and no horizon nothing is off sale, even if that date is tomorrow.
+- An unnamed entry's off-sale nights are a closure, once its other echoes are out and before its padding is. That leaves out the nights of the feed's unnamed reservations, and an event with a reservation's UID, unless that reservation came from an event that had a closure.
+- An echo's nights beyond the horizon of its feed's newest snapshot don't put it up for review.
+- A `closure` ruling is accepted, reported and kept as an `echo` ruling is.
 - If a snapshot drops a reservation and first lists a copy with the same nights and summary, that's the reservation under a new UID.
 - A copy is only known by its UID if that has an "@" or at least 16 bytes. It can't name a guest where its original didn't, unless it has the same summary. Whichever site reported it first has the original. For this, a feed remembers its last 1,000 canceled, moved or renamed stays, and its last 1,000 echoes that were dropped, were ruled reservations or were part of a longer event.
 - A site's own reservation isn't taken for a copy when it moves, is joined to another or is reinstated. But if it lists a dropped echo again with no block or padding to explain it, and another site had copied that, it's a copy.
