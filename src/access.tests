@@ -25,6 +25,7 @@ test "only an operator may use a route that isn't for connectors or links" {
       "DELETE /properties/loft/bookings/1",
       "POST /properties/loft/feeds",
       "POST /properties/loft/feeds/air/link",
+      "PUT /properties/loft/feeds/air/window",
       "POST /properties/loft/feeds/air/confirm-empty",
       "POST /properties/loft/feeds/air/rulings",
       "POST /sites",

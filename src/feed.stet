@@ -16,6 +16,7 @@ import ./padding {
 import ./snapshots { Entry, Snapshot }
 import ./stays { Day, Stay }
 import ./tracking { are_numbered, Change, is_followed, Reservation, track }
+import ./windows { Window }
 
 const max_former_kept = 1000
 
@@ -49,6 +50,9 @@ pub type Feed {
 
   // The blocks that the last calendar to be believed may have padded, since padding outlasts them.
   padded_blocks: List<Stay> = [],
+
+  // The window that the next snapshot will be judged by.
+  pub readonly window: Window = windows.always_on_sale,
 }
   claim every method {
     if (old self).is_numbered() { @is_numbered() }
@@ -156,6 +160,8 @@ pub fn Feed.apply(edit self, snapshot: Snapshot, elsewhere: Elsewhere) -> Receip
   @remember_vacated(before, snapshot.today)
   Receipt { outcome: if @missing.is_empty() { :applied } else { :held }, changes }
 }
+
+pub fn Feed.set_window(edit self, window: Window) { @window = window }
 
 pub fn Feed.reservation_count(self) -> Int { @listed.size + @missing.size }
 

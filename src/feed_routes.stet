@@ -8,6 +8,7 @@ import ./calendars
 import ./feed { Feed }
 import ./state { database, Name }
 import ./views { FeedView }
+import ./windows { Window }
 
 // Every booking is checked against all of a property's feeds, while other writes wait.
 const max_feeds_per_property = 20
@@ -15,6 +16,7 @@ const max_feeds_per_property = 20
 pub fn add_routes(edit router: http.Router<Text>) {
   router.write("POST /properties/:property/feeds", add)
   router.read("GET /properties/:property/feeds/:site", show)
+  router.write("PUT /properties/:property/feeds/:site/window", set_window)
 }
 
 data NewFeed is Json { site: Name }
@@ -39,5 +41,21 @@ fn show(caller: SignedIn<Text>, request: Request, property: Str, site: Str) -> F
   database.read(request, state => {
     today = error.found(state.properties.get(property)).day_at(now)
     views.of_feed(error.found(state.feeds.get((property, site))), today)
+  })
+}
+
+fn set_window(
+  operator: Staff<Text>,
+  request: Request,
+  property: Str,
+  site: Str,
+  window: Window,
+) -> Response {
+  database.write(request, operator, (state, _) => {
+    if not state.feeds.update((property, site), feed => feed.set_window(window)) {
+      fail error.not_found()
+    }
+
+    http.empty(204)
   })
 }

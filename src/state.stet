@@ -114,6 +114,7 @@ pub State is saved_state.Stored {
         and properties.all_changes(before.properties, (_, _, _) => false)
         and links.all_changes(before.links, (_, _, _) => false)
         and bookings.all_changes(before.bookings, (_, _, _) => false)
+        and feeds.all_changes(before.feeds, (_, was, now) => was?.window == now?.window)
 
       tx.guard_rule("only an operator changes the setup or the bookings", only_feeds)
 

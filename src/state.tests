@@ -2,6 +2,7 @@
 // would notice if a rule were weakened or removed.
 import ./feed { Elsewhere }
 import ./samples { guest, snapshot, stay }
+import ./windows { Window }
 
 fn feed_of(uid: Str, second: Int) -> Feed {
   var feed = Feed()
@@ -50,6 +51,13 @@ test "only an operator changes the setup or the bookings" {
   expect not is_allowed(air, connector_role, state => state.sites.put("bay", Site {
     key_hash: "h",
   }))
+
+  expect not is_allowed(air, connector_role, state => {
+    _ = state.feeds.update(("loft", "air"), feed => feed.set_window(Window {
+      notice: 2,
+      horizon: 9,
+    }))
+  })
 
   expect not is_allowed("", 0, state => state.links.put(("loft", "air"), Link { hash: "h" }))
   expect not is_allowed("", 0, state => state.properties.put("barn", Property { time_zone: "UTC" }))

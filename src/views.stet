@@ -8,6 +8,7 @@ import ./feed { Feed }
 import ./holds { Hold }
 import ./stays { date_of, Day, Stay }
 import ./tracking { Change, ChangeKind, Reservation }
+import ./windows { Window }
 
 pub data Dates { check_in: time.Date, check_out: time.Date }
 
@@ -79,6 +80,7 @@ pub fn of_change(change: Change) -> ChangeView {
 pub data FeedView {
   taken_at: Moment?,
   empty_since: Moment?,
+  window: Window,
   reservations: List<ReservationView>,
   missing: List<ReservationView>,  // those of `reservations` that a confirmation would cancel
   echoes: List<EchoView>,
@@ -90,6 +92,7 @@ pub fn of_feed(feed: Feed, today: Day) -> FeedView {
   FeedView {
     taken_at: feed.taken_at,
     empty_since: feed.held_since(today),
+    window: feed.window,
     reservations: (feed.listed + feed.missing).map(of_reservation),
     missing: feed.still_missing(today).map(of_reservation),
     echoes: feed.echoes.map(of_echo),
