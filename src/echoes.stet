@@ -16,20 +16,23 @@ pub type Evidence =
   | uid      // It has the UID and the nights of another site's reservation or echo.
   | ruling   // An operator said so.
   | padding  // It names no guest, and only has nights that the site closes beside an echoed block.
+  | window   // It names no guest, and only has nights that the site doesn't sell.
 
-// The entry's stay is cut down to the nights that are an echo.
+// The entry's stay is cut down to the nights that are an echo. A closure is kept as one too, since
+// it holds nothing, and may be copied or ruled on in the same ways.
 pub data Echo {
   entry: Entry,
   evidence: Evidence,
   is_relayed: Bool = false,  // The site got it, with its UID, from another site's feed.
+  is_closure: Bool = false,
 }
 
 // Whether it could be a real reservation that only looks like an echo, so that it needs a review if
-// its nights are for sale. Padding's are meant to be.
+// its nights are for sale. Padding's and closures' are meant to be.
 pub fn Echo.is_inferred(self) -> Bool {
   match @evidence {
     :dates | :uid => true
-    :mark | :ruling | :padding => false
+    :mark | :ruling | :padding | :window => false
   }
 }
 
@@ -563,11 +566,7 @@ fn without_remembered(
     })
 
     if followed.partner_of(at) is none and found_at is some(position) {
-      separated.echoes.push(Echo {
-        entry,
-        evidence: remembered.remove(position).evidence,
-        is_relayed: false,
-      })
+      separated.echoes.push(Echo { ..remembered.remove(position), entry, is_relayed: false })
     } else {
       separated.own.push(entry)
     }
@@ -761,7 +760,7 @@ fn Separated.add_split(edit self, entry: Entry, copied: Nights, evidence: Eviden
   }
 }
 
-fn parts_of(entry: Entry, stays: [Stay], today: Day) -> List<Entry> {
+pub fn parts_of(entry: Entry, stays: [Stay], today: Day) -> List<Entry> {
   claim every night: Int {
     if night >= today { lists(result, night) == covers(stays, night) }
   }

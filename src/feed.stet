@@ -2,6 +2,7 @@
 part feed_rules, feed_terms, harms, rulings
 
 import server/store
+import ./closures { without_closures }
 import ./deliveries { after_fetch, Delivery, records_fetch }
 import ./echoes {
   are_cut_from, is_cut_from, Separated, Background, copies, copy_shown, could_continue,
@@ -53,6 +54,9 @@ pub type Feed {
 
   // The window that the next snapshot will be judged by.
   pub readonly window: Window = windows.always_on_sale,
+
+  // The UIDs of the events that have had a closure, and so may roll on beside a reservation.
+  closure_uids: Set<Text> = Set(),
 }
   claim every method {
     if (old self).is_numbered() { @is_numbered() }
@@ -158,6 +162,7 @@ pub fn Feed.apply(edit self, snapshot: Snapshot, elsewhere: Elsewhere) -> Receip
   changes = @settle(own, snapshot) + canceled
   prove @listed_entries() == own
   @remember_vacated(before, snapshot.today)
+  @remember_closures(snapshot)
   Receipt { outcome: if @missing.is_empty() { :applied } else { :held }, changes }
 }
 
@@ -309,7 +314,8 @@ fn Feed.take_out_echoes(edit self, snapshot: Snapshot, elsewhere: Elsewhere) -> 
   separated.own
 }
 
-// Tells the site's own entries from its echoes and their padding. Also returns the padded blocks.
+// Tells the site's own entries from its echoes, closures and padding. Also returns the padded
+// blocks.
 fn Feed.sort_out(self, snapshot: Snapshot, elsewhere: Elsewhere) -> (Separated, List<Stay>) {
   proved require @has_none_over(snapshot.today)
   proved require every own: Entry {
@@ -395,7 +401,30 @@ fn Feed.sort_out(self, snapshot: Snapshot, elsewhere: Elsewhere) -> (Separated, 
     }
   }
 
-  (without_padding(so_far, padded, snapshot, reservations, background.echoes), padded)
+  unnamed = nights_shown(reservations.filter(entry => not entry.names_guest))
+  off_sale = @window.off_sale(snapshot.day).without(unnamed)
+  open = without_closures(so_far, off_sale, @guest_uids(), snapshot)
+  (without_padding(open, padded, snapshot, reservations, background.echoes), padded)
+}
+
+// An event with one of these UIDs is that guest, perhaps moved or extended, and gets no closure.
+fn Feed.guest_uids(self) -> Set<Text> {
+  Set.of(
+    @reserved().map(entry => entry.uid).filter(uid => uid != "" and not @closure_uids.has(uid))
+  )
+}
+
+// An event's closure may be hidden for a while, under reservations or echoes. It's only forgotten
+// once the event has no unnamed night off sale, and has left no missing reservation.
+fn Feed.remember_closures(edit self, snapshot: Snapshot) {
+  off_sale = @window.off_sale(snapshot.day)
+  rolling = snapshot.entries.filter(
+    event => not event.names_guest and off_sale.has_any_of(event.stay, snapshot.today)
+  )
+
+  earlier = (rolling + entries_of(@missing)).filter(entry => @closure_uids.has(entry.uid))
+  closures = @echoes.filter(echo => echo.is_closure)
+  @closure_uids = Set.of(earlier.map(entry => entry.uid) + closures.map(echo => echo.entry.uid))
 }
 
 fn Feed.echoes_blanked_by(self, snapshot: Snapshot) -> List<Echo> {
@@ -452,8 +481,8 @@ fn Feed.background(self, snapshot: Snapshot, elsewhere: Elsewhere) -> Background
 }
 
 // Leaves out other sites' echoes of this one's own entries, since an original isn't a copy of its
-// copy. Those entries are its reservations, even if they're reinstated, and its echoes of `blocks`,
-// with their padding.
+// copy. Those entries are its reservations, even if they're reinstated, its closures, and its
+// echoes of `blocks`, with their padding.
 fn Feed.not_from_here(self, echoes: [Echo], blocks: [Stay], snapshot: Snapshot) -> List<Entry> {
   claim every entry in result {
     any echo in echoes { echo.entry == entry }
@@ -468,7 +497,9 @@ fn Feed.not_from_here(self, echoes: [Echo], blocks: [Stay], snapshot: Snapshot) 
   reserved = Set.of(@reserved().map(entry => entry.uid) + @former.map(entry => entry.uid))
   (blocked, padded) = (Nights.of(blocks), margins(blocks, snapshot.padding))
   own_echoes = @echoes + @former_echoes.filter(echo => {
-    blocked.overlaps(echo.entry.stay) or padded.has_rest_of(echo.entry.stay, snapshot.today)
+    echo.is_closure
+      or blocked.overlaps(echo.entry.stay)
+      or padded.has_rest_of(echo.entry.stay, snapshot.today)
   })
 
   echoed = Set.of(own_echoes.filter(echo => not echo.is_relayed).map(echo => echo.entry.uid))

@@ -1,5 +1,5 @@
 // Sets of nights. A block may run for centuries, so a set is kept as runs and not night by night.
-import ./stays { Day, Stay }
+import ./stays { Day, Stay, stay_between }
 
 pub spec fn covers(stays: [Stay], night: Int) -> Bool {
   any stay in stays { stay.has(night) }
@@ -109,4 +109,9 @@ pub fn Nights.has_rest_of(self, stay: Stay, today: Day) -> Bool {
   prove every gap in gaps { covers(gaps, gap.check_out - 1) }
 
   gaps.all(gap => gap.is_over(today))
+}
+
+// Whether the set has any of the stay's nights from `today` on.
+pub fn Nights.has_any_of(self, stay: Stay, today: Day) -> Bool {
+  stay_between(max(stay.check_in, today), stay.check_out) is some(rest) and @overlaps(rest)
 }

@@ -1,16 +1,10 @@
 // Sites that close a few nights on both sides of every block that they import.
-import json
 import server/scenarios { kill, move_clock, Reply, start }
 import ./scenes {
   book_loft, count_clashes, count_reviews, event, list_at, Listing, march, operator, with_two_sites,
 }
 
 with scenarios
-
-fn Listing.set_padding(self, nights: Int) {
-  body = json.object().put("nights", nights).finish()
-  expect operator().put("/sites/{@site}/padding", body).status() == 204
-}
 
 // Uploads the events beside a stay of the site's own in April, so that its feed is never empty.
 fn Listing.report(self, events: [Text]) -> Reply {
@@ -54,15 +48,6 @@ fn describe(reply: Reply, list: Str, dates: Str, field: Str) -> List<Text> {
 fn changes_in(reply: Reply) -> List<Text> { describe(reply, "changes", "reservation.", "kind") }
 
 fn Listing.echoes(self) -> List<Text> { describe(@show(), "echoes", "", "evidence") }
-
-fn Listing.rule(self, uid: Str, check_in: Int, check_out: Int, verdict: Str) -> Reply {
-  body = json.object()
-    .put("uid", uid)
-    .put("check_in", march(check_in))
-    .put("check_out", march(check_out))
-    .put("verdict", verdict)
-  operator().post("{@path()}/rulings", body.finish())
-}
 
 // Runs a scene in which air has that much padding, and has fetched Dora's block of 10-14.
 fn with_dora(padding: Int, scene: fn(Listing, Listing)) {

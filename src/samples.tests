@@ -10,7 +10,7 @@ pub fn guest(uid: Str, check_in: Day, check_out: Day, summary: Str = "Reserved")
 }
 
 pub fn snapshot(entries: [Entry], today: Day = 0, taken_at: Moment = Moment.epoch()) -> Snapshot {
-  Snapshot { taken_at, today, digest: "", entries: copy entries, canceled_uids: Set() }
+  Snapshot { taken_at, day: today, today, digest: "", entries: copy entries, canceled_uids: Set() }
 }
 
 pub fn block(uid: Str, check_in: Day, check_out: Day) -> Entry {

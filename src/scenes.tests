@@ -5,7 +5,7 @@ import zone
 import server/scenarios { Reply, TestClient, anonymous, as_user, checkpoint, wait }
 import ./ical
 import ./main
-import ./stays { date_of }
+import ./stays { date_of, Stay }
 
 const operator_token = "an-operator-token-for-tests"
 
@@ -32,7 +32,10 @@ pub fn book_loft(check_in: Int, check_out: Int, client: TestClient = operator())
   client.post("/properties/loft/bookings", body)
 }
 
-pub fn march(day: Int) -> Text { "2027-03-{day.zero_pad(2)}" }
+pub const first_of_march = 20_878
+
+// Days past the 31st run on into the later months.
+pub fn march(day: Int) -> Text { "{date_of(first_of_march + day - 1)}" }
 
 pub fn connector(site: Str, key: Str) -> TestClient {
   as_user(site).with_header("authorization", "Bearer {key}")
@@ -62,6 +65,20 @@ pub fn Listing.confirm_empty(self, since: Str) -> Reply {
   operator().post("{@path()}/confirm-empty", json.object().put("empty_since", since).finish())
 }
 
+pub fn Listing.set_padding(self, nights: Int) {
+  body = json.object().put("nights", nights).finish()
+  expect operator().put("/sites/{@site}/padding", body).status() == 204
+}
+
+pub fn Listing.rule(self, uid: Str, check_in: Int, check_out: Int, verdict: Str) -> Reply {
+  body = json.object()
+    .put("uid", uid)
+    .put("check_in", march(check_in))
+    .put("check_out", march(check_out))
+    .put("verdict", verdict)
+  operator().post("{@path()}/rulings", body.finish())
+}
+
 pub fn Listing.show(self) -> Reply { @connector.get(@path()) }
 
 // Returns an event between two days of March 2027.
@@ -86,12 +103,15 @@ pub fn Listing.upload(self, events: [Text], taken_at: Moment? = none) -> Reply {
   @send(calendar_of(events), taken_at else later())
 }
 
-// Fetches the blocking calendar as the site would, and returns its blocks as days of the month.
+// Fetches the blocking calendar as the site would, and returns its blocks.
+pub fn Listing.fetch_stays(self) -> List<Stay> {
+  calendar = ical.read(anonymous().get(@calendar_path).body, zone.Zone.new_utc())
+  calendar.events.map(block => block.stay)
+}
+
+// The same, as days of the month.
 pub fn Listing.fetch_blocks(self) -> List<(Int, Int)> {
-  events = ical.read(anonymous().get(@calendar_path).body, zone.Zone.new_utc()).events
-  events.map(
-    block => (Int(date_of(block.stay.check_in).day), Int(date_of(block.stay.check_out).day))
-  )
+  @fetch_stays().map(block => (Int(date_of(block.check_in).day), Int(date_of(block.check_out).day)))
 }
 
 pub fn count_clashes() -> Int {

@@ -36,6 +36,7 @@ pub type Padding = Int where 0 <= it <= 7
 
 pub data Snapshot {
   taken_at: Moment,
+  day: Day,    // the date at the property when it was taken, which its feed's window counts from
   today: Day,  // the date at the property when it came, since past nights are forgotten by that
   digest: Text,
   entries: List<Entry>,      // those that aren't over, by date, with no repeats
@@ -61,6 +62,7 @@ pub fn snapshot_of(
   block_phrases: [Text],
   padding: Padding,
   taken_at: Moment,
+  day: Day,
   today: Day,
 ) -> Snapshot {
   wording = Wording(block_phrases)
@@ -74,6 +76,7 @@ pub fn snapshot_of(
   still_listed = Set.of(entries.map(entry => entry.uid))
   Snapshot {
     taken_at,
+    day,
     today,
     digest,
     entries,

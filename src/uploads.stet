@@ -192,6 +192,7 @@ pub fn read_snapshot(
     source.block_phrases,
     source.padding,
     taken_at,
+    home.day_at(taken_at),
     home.day_at(now),
   )
   check_count(snapshot.entries.size)

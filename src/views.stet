@@ -84,6 +84,7 @@ pub data FeedView {
   reservations: List<ReservationView>,
   missing: List<ReservationView>,  // those of `reservations` that a confirmation would cancel
   echoes: List<EchoView>,
+  closures: List<EchoView>,
 }
 
 pub FeedView is Json { writes_null = true }
@@ -95,7 +96,8 @@ pub fn of_feed(feed: Feed, today: Day) -> FeedView {
     window: feed.window,
     reservations: (feed.listed + feed.missing).map(of_reservation),
     missing: feed.still_missing(today).map(of_reservation),
-    echoes: feed.echoes.map(of_echo),
+    echoes: feed.echoes.filter(echo => not echo.is_closure).map(of_echo),
+    closures: feed.echoes.filter(echo => echo.is_closure).map(of_echo),
   }
 }
 

@@ -1,5 +1,7 @@
 // Selling windows. A site lists the nights outside its window as taken, though nobody has them.
 import json { Json }
+import ./nights { Nights }
+import ./stays { Day, stay_between }
 
 pub type Notice = Int where 0 <= it <= 30
 pub type Horizon = Int where 1 <= it <= 1095
@@ -11,3 +13,18 @@ pub data Window { notice: Notice, horizon: Horizon? }
 pub Window is Json { writes_null = true }
 
 pub const always_on_sale = Window { notice: 0, horizon: none }
+
+// Returns the nights that are off sale in a snapshot of that `day`.
+pub fn Window.off_sale(self, day: Day) -> Nights {
+  // Otherwise a connector's fast clock could take tonight off sale, on a feed with no window.
+  if self == always_on_sale { return Nights.of([]) }
+
+  too_soon = stay_between(stays.first_day, min(day + @notice, stays.last_day))
+  too_late = stay_between(@end_of_sale(day), stays.last_day)
+  Nights.of([too_soon, too_late].filter_map(run => run))
+}
+
+// Returns the first night that's beyond the horizon. No stay has the calendar's last one.
+pub fn Window.end_of_sale(self, day: Day) -> Day {
+  min(day + (@horizon else return stays.last_day), stays.last_day)
+}

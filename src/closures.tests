@@ -1,0 +1,195 @@
+// Sites that list the nights that they don't sell. Dates here are days from the scene's first.
+import time
+import server/scenarios { kill, move_clock, Reply, start }
+import ./scenes {
+  add_property, book_loft, count_clashes, count_reviews, event, first_of_march, later, list_loft_on,
+  Listing, operator, with_server, with_two_sites,
+}
+
+with scenarios
+
+fn Listing.set_window(self, notice: Int = 2, horizon: Int = 180) {
+  body = "\{\"notice\":{notice},\"horizon\":{horizon}}"
+  expect operator().put("{@path()}/window", body).status() == 204
+}
+
+fn with_window(scene: fn(Listing, Listing)) {
+  with_two_sites((air, bay) => {
+    air.set_window()
+    scene(air, bay)
+  })
+}
+
+fn entry(uid: Str, check_in: Int, check_out: Int, summary: Str = "Not available") -> Text {
+  event(uid, check_in + 1, check_out + 1, summary)
+}
+
+fn too_soon() -> Text { entry("n@air", 0, 2) }
+fn too_late() -> Text { entry("w@air", 180, 366) }
+fn ann() -> Text { entry("a@air", 10, 14, "Ann") }
+
+fn book(check_in: Int, check_out: Int) -> Reply { book_loft(check_in + 1, check_out + 1) }
+
+// Describes each item of a list by its days, and one other field.
+fn describe(reply: Reply, list: Str, dates: Str, field: Str) -> List<Text> {
+  described = List.filled_by(Size(reply.int_at("{list}.size")), at => {
+    days = ["in", "out"].map(end => {
+      date = time.Date.parse(reply.text_at("{list}.{at}.{dates}check_{end}")) else panic("no date")
+      "{date.day_number() - first_of_march}"
+    })
+
+    "{days.join("-")} {reply.text_at("{list}.{at}.{field}")}"
+  })
+
+  described.sorted()
+}
+
+fn changes_in(reply: Reply) -> List<Text> { describe(reply, "changes", "reservation.", "kind") }
+
+// Uploads the events, and returns the changes.
+fn Listing.report(self, events: [Text]) -> List<Text> { changes_in(@upload(events)) }
+
+fn Listing.closures(self) -> List<Text> { describe(@show(), "closures", "", "evidence") }
+fn Listing.echoes(self) -> List<Text> { describe(@show(), "echoes", "", "evidence") }
+fn Listing.reservations(self) -> List<Text> { describe(@show(), "reservations", "", "uid") }
+
+fn Listing.blocks(self) -> List<Text> {
+  @fetch_stays()
+    .map(block => "{block.check_in - first_of_march}-{block.check_out - first_of_march}")
+}
+
+test "closures hold nothing, close nothing elsewhere, and withhold no block from their site" {
+  with_window((air, bay) => {
+    expect air.report([too_soon(), too_late(), ann()]) == ["10-14 new"]
+    expect air.closures() == ["0-2 window", "180-366 window"] and air.echoes().is_empty()
+    expect bay.blocks() == ["10-14"] and count_reviews() == 0
+    expect book(0, 2).status() == 201 and book(200, 207).status() == 201
+    expect count_clashes() == 0 and air.blocks() == ["0-2", "200-207"]
+  })
+}
+
+test "a window counts from the snapshot's day, and a copy of a dropped closure is an echo" {
+  with_window((air, bay) => {
+    earlier = entry("w@air", 178, 364)
+    expect changes_in(air.upload([ann(), earlier], later() - 48h)) == ["10-14 new"]
+    expect air.report([ann(), too_late()]).is_empty()
+    expect bay.report([earlier]).is_empty() and bay.echoes() == ["178-364 uid"]
+  })
+}
+
+test "a snapshot's day is the date at the property" {
+  with_server(() => {
+    _ = add_property("loft", "Pacific/Honolulu")
+    air = list_loft_on("air")
+    air.set_window()
+    expect air.report([too_soon(), entry("w@air", 179, 365)]) == ["1-2 new"]
+  })
+}
+
+test "a fast clock takes no night off sale on a feed with no window" {
+  with_two_sites((air, _) => {
+    move_clock(14h + 57m)
+    expect changes_in(air.upload([too_soon()], later() + 4m)) == ["0-2 new"]
+  })
+}
+
+test "a stay isn't cut for having past nights" {
+  with_two_sites((air, _) => {
+    air.set_window(notice: 0)
+    expect air.report([entry("g@air", -3, 2)]) == ["-3-2 new"]
+  })
+}
+
+test "closures don't hide an empty feed" {
+  with_window((air, _) => {
+    _ = air.report([too_soon(), too_late(), ann()])
+    reply = air.upload([too_soon(), too_late()])
+    expect reply.text_at("outcome") == "held" and changes_in(reply).is_empty()
+    expect book(10, 14).status() == 409
+    expect changes_in(air.confirm_empty(air.show().text_at("empty_since"))) == ["10-14 canceled"]
+  })
+}
+
+test "what's left beside a closure is a reservation, and its event keeps the closure" {
+  with_window((air, _) => {
+    joined = entry("w@air", 177, 366)
+    expect air.report([joined]) == ["177-180 new"] and air.closures() == ["180-366 window"]
+    kill()
+    start([])
+    expect air.report([joined]).is_empty() and air.closures() == ["180-366 window"]
+
+    // That outlasts the reservation's going missing.
+    _ = air.report([])
+    _ = air.report([ann()])
+    expect air.report([ann(), joined]).is_empty() and air.closures() == ["180-366 window"]
+  })
+}
+
+test "closures come out after a block's echo, and before its padding" {
+  with_window((air, _) => {
+    air.set_padding(1)
+    _ = book(175, 179)
+    _ = air.blocks()
+    expect air.report([entry("w@air", 174, 366)]).is_empty()
+    expect air.echoes() == ["174-175 padding", "175-179 dates", "179-180 padding"]
+    expect air.closures() == ["180-366 window"]
+  })
+}
+
+test "an unnamed reservation keeps its nights, and may be extended off sale" {
+  with_two_sites((air, _) => {
+    _ = air.report([entry("g@air", 0, 1), entry("h@air", 200, 204)])
+    if each(false, true) { _ = air.report([]) }
+    air.set_window()
+    shown = [entry("g@air", 0, 2), entry("x@air", 180, 366), entry("b@air", 400, 403, "Bea")]
+    expect air.report(shown) == ["0-2 moved", "400-403 new"]
+    expect book(200, 204).text_at("held_by.site") == "air"
+    expect air.closures() == ["180-200 window", "204-366 window"]
+    expect air.report(shown).is_empty()
+  })
+}
+
+test "a closure over a guest who has just moved there is cut the same way next time" {
+  with_window((air, _) => {
+    _ = air.report([entry("g@air", 20, 24), too_late()])
+    shown = [entry("g@air", 200, 204), too_late()]
+    expect air.report(shown).has("200-204 moved")
+    expect air.report(shown).is_empty()
+  })
+}
+
+test "a closure that rolls over an unnamed guest is still a closure once they've left" {
+  with_window((air, _) => {
+    for today in 0..8 {
+      _ = air.report([ann(), entry("n@air", today, max(today + 2, 6))])
+      guest: List<Text> = if today < 6 { ["{max(today, 2)}-6 n@air"] } else { [] }
+      expect air.reservations() == ["10-14 a@air"] + guest
+      move_clock(24h)
+    }
+  })
+}
+
+test "a guest who passed for a closure is a guest in full once all of their nights are on sale" {
+  with_window((air, _) => {
+    expect air.report([entry("g@air", 178, 181)]) == ["178-180 new"]
+    move_clock(24h)
+    expect air.report([entry("g@air", 178, 181)]) == ["178-181 moved"]
+    expect air.report([entry("g@air", 178, 185)]) == ["178-185 moved"]
+  })
+}
+
+test "a named guest is no closure, even with a mark" {
+  with_window((air, _) => {
+    mark = "feed-reconciler.loft.2027-03-03.2027-03-05"
+    expect air.report([entry("h@air", 0, each(2, 4), "Hal\nDESCRIPTION:{mark}")]) == ["0-2 new"]
+  })
+}
+
+test "a closure doesn't become a copy of its copy" {
+  with_window((air, bay) => {
+    for site in [air, bay] { _ = site.report([too_late()]) }
+    if each(false, true) { _ = air.report([]) }
+    _ = air.report([too_late()])
+    expect air.closures() == ["180-366 window"]
+  })
+}
