@@ -193,3 +193,40 @@ test "a closure doesn't become a copy of its copy" {
     expect air.closures() == ["180-366 window"]
   })
 }
+
+// Runs a scene in which air's closure has the echo of Dora's 200-207. It's given her booking's
+// path.
+fn with_distant_booking(scene: fn(Listing, Text)) {
+  with_window((air, _) => {
+    id = book(200, 207).text_at("id")
+    _ = air.blocks()
+    expect air.report([too_late()]).is_empty() and air.echoes() == ["200-207 dates"]
+    expect air.closures() == ["180-200 window", "207-366 window"]
+    scene(air, "/properties/loft/bookings/{id}")
+  })
+}
+
+test "a block's echo stays one as the horizon passes over it" {
+  with_distant_booking((air, _) => {
+    air.set_window(horizon: 203)
+    shown: List<Text> =
+      each([entry("w@air", 200, 389)], [entry("e@air", 200, 207), entry("w@air", 203, 389)])
+
+    expect air.report(shown).is_empty() and count_clashes() == 0
+  })
+}
+
+test "an echo isn't up for review while it's beyond the horizon of the newest snapshot" {
+  with_distant_booking((air, booking) => {
+    _ = operator().delete(booking)
+    _ = air.blocks()
+    expect air.report([too_late()]).is_empty() and count_reviews() == 0
+
+    horizon = each(200, 201)
+    air.set_window(horizon: horizon)
+    move_clock(24h)
+    expect count_reviews() == 0
+    _ = air.upload([entry("w@air", 200, 366)], later() - 24h)
+    expect count_reviews() == horizon - 200
+  })
+}

@@ -22,9 +22,10 @@ import ./windows { Window }
 const max_former_kept = 1000
 
 pub type Feed {
-  // These two describe the newest snapshot.
+  // These three describe the newest snapshot.
   pub readonly taken_at: Moment? = none,
   digest: Text = "",
+  pub readonly end_of_sale: Day = stays.last_day,  // the first night beyond its horizon
 
   // Only reservations hold nights. They're `listed` in the newest snapshot, or else `missing`: they
   // vanished when the feed went suddenly empty, and nobody has accounted for them since.
@@ -140,6 +141,7 @@ pub fn Feed.apply(edit self, snapshot: Snapshot, elsewhere: Elsewhere) -> Receip
 
   @taken_at = snapshot.taken_at
   @digest = snapshot.digest
+  @end_of_sale = @window.end_of_sale(snapshot.day)
 
   @forget_ended(snapshot.today)
   before = @reserved()

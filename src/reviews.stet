@@ -47,7 +47,8 @@ pub data Doubts { empty_since: Moment?, lingering: List<Echo> }
 // Returns none if the feed needs no review.
 pub fn doubts_about(state: State, property: Str, feed: Feed, today: Day) -> Doubts? {
   claim every echo in feed.echoes {
-    (result is some(doubts) and doubts.lingering.has(echo)) == lingers(state, property, echo, today)
+    (result is some(doubts) and doubts.lingering.has(echo))
+      == lingers(state, property, feed, echo, today)
   }
 
   claim if any reservation in feed.missing { reservation.entry.stay.check_out > today } {
@@ -63,16 +64,18 @@ pub fn doubts_about(state: State, property: Str, feed: Feed, today: Day) -> Doub
 }
 
 // Whether it's an inferred echo that has a night for sale. If it's really a guest, that night may
-// be sold twice.
-spec fn lingers(state: State, property: Str, echo: Echo, today: Day) -> Bool {
+// be sold twice. But its site can't have sold a night beyond its horizon.
+spec fn lingers(state: State, property: Str, feed: Feed, echo: Echo, today: Day) -> Bool {
   echo.evidence is :dates | :uid and any night: Int {
-    night >= today and echo.entry.stay.has(night) and not is_taken(state, property, night)
+    today <= night < feed.end_of_sale
+      and echo.entry.stay.has(night)
+      and not is_taken(state, property, night)
   }
 }
 
 fn lingering_echoes(state: State, property: Str, feed: Feed, today: Day) -> List<Echo> {
   claim every echo: Echo {
-    result.has(echo) == (feed.echoes.has(echo) and lingers(state, property, echo, today))
+    result.has(echo) == (feed.echoes.has(echo) and lingers(state, property, feed, echo, today))
   }
 
   inferred = feed.echoes.filter(echo => echo.is_inferred())
@@ -82,7 +85,11 @@ fn lingering_echoes(state: State, property: Str, feed: Feed, today: Day) -> List
     if night >= today { taken.has(night) == is_taken(state, property, night) }
   }
 
-  inferred.filter(echo => not taken.has_rest_of(echo.entry.stay, today))
+  inferred.filter(echo => {
+    stay = echo.entry.stay
+    stay_between(stay.check_in, min(stay.check_out, feed.end_of_sale)) is some(on_sale)
+      and not taken.has_rest_of(on_sale, today)
+  })
 }
 
 data Confirmation is Json { empty_since: Moment }
