@@ -49,6 +49,10 @@ fn changes_in(reply: Reply) -> List<Text> { describe(reply, "changes", "reservat
 // Uploads the events, and returns the changes.
 fn Listing.report(self, events: [Text]) -> List<Text> { changes_in(@upload(events)) }
 
+fn Listing.decide(self, uid: Str, check_in: Int, check_out: Int, verdict: Str) -> List<Text> {
+  changes_in(@rule(uid, check_in + 1, check_out + 1, verdict))
+}
+
 fn Listing.closures(self) -> List<Text> { describe(@show(), "closures", "", "evidence") }
 fn Listing.echoes(self) -> List<Text> { describe(@show(), "echoes", "", "evidence") }
 fn Listing.reservations(self) -> List<Text> { describe(@show(), "reservations", "", "uid") }
@@ -228,5 +232,65 @@ test "an echo isn't up for review while it's beyond the horizon of the newest sn
     expect count_reviews() == 0
     _ = air.upload([entry("w@air", 200, 366)], later() - 24h)
     expect count_reviews() == horizon - 200
+  })
+}
+
+test "a closure that was counted as a reservation needs one ruling, which can be reversed" {
+  with_two_sites((air, _) => {
+    _ = air.report([ann(), too_late()])
+    air.set_window()
+    expect air.report([ann(), too_late()]).is_empty() and air.closures().is_empty()
+    expect air.decide("w@air", 180, 366, "closure") == ["180-366 canceled"]
+
+    rolled = [ann(), entry("w@air", 181, 367)]
+    expect air.report(rolled).is_empty() and air.closures() == ["181-367 window"]
+    expect air.decide("w@air", 181, 367, "reservation") == ["181-367 new"]
+    if each(true, false) {
+      expect air.report(rolled).is_empty() and air.closures().is_empty()
+    }
+
+    expect air.report([ann(), entry("w@air", 400, 410)]) == ["400-410 moved"]
+  })
+}
+
+test "a ruled closure needs no window, and its site is sent the blocks inside it" {
+  with_two_sites((air, bay) => {
+    shown = [ann(), entry("s@air", 50, 60)]
+    _ = air.report(shown)
+    _ = air.decide("s@air", 50, 60, "closure")
+    expect book(52, 55).status() == 201 and air.blocks() == ["52-55"]
+    expect air.report(shown).is_empty() and count_clashes() == 0
+    expect air.closures() == ["50-60 ruling"] and bay.blocks() == ["10-14", "52-55"]
+  })
+}
+
+test "a ruled closure outlasts a new UID, and is only an inferred echo after a blank calendar" {
+  with_two_sites((air, _) => {
+    _ = air.report([ann(), entry("s@air", 50, 60)])
+    _ = air.decide("s@air", 50, 60, "closure")
+    renamed = [ann(), entry("t@air", 50, 60)]
+    expect air.report(renamed).is_empty() and air.closures() == ["50-60 ruling"]
+
+    _ = air.report([])
+    expect air.report(renamed).is_empty() and air.echoes() == ["50-60 uid"] and count_reviews() == 1
+  })
+}
+
+test "a ruling can make a named guest a closure" {
+  with_window((air, _) => {
+    _ = air.report([ann()])
+    expect air.decide("a@air", 10, 14, "closure") == ["10-14 canceled"]
+    expect air.report([ann()]).is_empty() and air.closures() == ["10-14 ruling"]
+  })
+}
+
+test "an event rolls on as a closure once one of its pieces is ruled one" {
+  with_two_sites((air, _) => {
+    _ = book(175, 180)
+    _ = air.blocks()
+    expect air.report([entry("w@air", 170, 366)]) == ["170-175 new", "180-366 new"]
+    air.set_window()
+    _ = air.decide("w@air", 180, 366, "closure")
+    expect air.report([entry("w@air", 170, 367)]).is_empty()
   })
 }

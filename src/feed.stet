@@ -440,9 +440,8 @@ fn Feed.echoes_blanked_by(self, snapshot: Snapshot) -> List<Echo> {
   }
 
   // The site may really have dropped one and resold its nights, so a ruling becomes an inference.
-  @echoes.map(echo => Echo {
-    ..echo,
-    evidence: if echo.evidence is :ruling { :uid } else { echo.evidence },
+  @echoes.map(echo => {
+    if echo.evidence is :ruling { Echo { ..echo, evidence: :uid, is_closure: false } } else { echo }
   })
 }
 

@@ -1,7 +1,7 @@
-// An operator's ruling that one of a feed's entries is an echo, or a reservation.
+// An operator's ruling that one of a feed's entries is an echo, a closure or a reservation.
 part of feed
 
-pub type Verdict = echo | reservation
+pub type Verdict = echo | closure | reservation
 pub type RulingError = no_such_entry | has_mark | feed_is_empty
 
 // Settles what an entry is, for as long as the site goes on listing it.
@@ -14,7 +14,12 @@ pub fn Feed.rule(edit self, uid: Str, stay: Stay, verdict: Verdict, today: Day) 
     echoes: @echoes,
     last_number: @last_number,
     former_echoes: @former_echoes,
+    closure_uids: @closure_uids,
   })
+
+  claim every other: Text {
+    other == uid or @closure_uids.has(other) == (old @closure_uids).has(other)
+  }
 
   claim every echo in @former_echoes {
     (old @former_echoes).has(echo) or is_named(echo.entry, uid, stay)
@@ -24,7 +29,7 @@ pub fn Feed.rule(edit self, uid: Str, stay: Stay, verdict: Verdict, today: Day) 
 
   claim if succeeds {
     match verdict {
-      :echo => @is_ruled_echo(old self, uid, stay, result)
+      :echo | :closure => @is_ruled_echo(old self, uid, stay, verdict is :closure, result)
       :reservation => @is_ruled_reservation(old self, uid, stay, result)
     }
   }
@@ -38,18 +43,20 @@ pub fn Feed.rule(edit self, uid: Str, stay: Stay, verdict: Verdict, today: Day) 
 
   as_reservation = @listed.find_where(reservation => is_named(reservation.entry, uid, stay))
   as_echo = @echoes.find_where(echo => is_named(echo.entry, uid, stay))
-  match (verdict, as_reservation, as_echo) {
+  is_closure = verdict is :closure
+  changes: List<Change> = match (verdict, as_reservation, as_echo) {
     (_, none, none) => fail RulingError.no_such_entry
-    (:echo, some(at), _) => {
+    (:echo | :closure, some(at), _) => {
       reservation = @listed.remove(at)
       entry = reservation.entry
-      @echoes.push(Echo { entry, evidence: :ruling, is_relayed: @was_relayed(entry) })
+      @echoes.push(Echo { entry, evidence: :ruling, is_relayed: @was_relayed(entry), is_closure })
       [Change { kind: :canceled, reservation }]
     }
     (:reservation, some(_), none) => []
     (_, _, some(at)) if @echoes[at].evidence is :mark => fail RulingError.has_mark
-    (:echo, none, some(at)) => {
+    (:echo | :closure, none, some(at)) => {
       @echoes[at].evidence = :ruling
+      @echoes[at].is_closure = is_closure
       []
     }
     (:reservation, _, some(at)) => {
@@ -63,6 +70,15 @@ pub fn Feed.rule(edit self, uid: Str, stay: Stay, verdict: Verdict, today: Day) 
       [Change { kind: :new, reservation }]
     }
   }
+
+  // An event whose last closure is ruled a reservation is a guest like any other.
+  if @echoes.any(echo => echo.is_closure and echo.entry.uid == uid) {
+    @closure_uids.add(uid)
+  } else if verdict is :reservation {
+    _ = @closure_uids.swap_remove(uid)
+  }
+
+  changes
 }
 
 // If a ruling is reversed, a copy mustn't become the original of the echo that it came from.
@@ -82,14 +98,21 @@ spec fn Feed.may_rule(self, uid: Str, stay: Stay, verdict: Verdict, today: Day) 
     and any reservation in @missing { reservation.entry.stay.check_out > today }
   is_reserved = any reservation in @listed { is_named(reservation.entry, uid, stay) }
   not is_held and match @echoes.find_where(echo => is_named(echo.entry, uid, stay)) {
-    some(at) => @echoes[at].evidence is not :mark or (is_reserved and verdict is :echo)
+    some(at) => @echoes[at].evidence is not :mark or (is_reserved and verdict is not :reservation)
     none => is_reserved
   }
 }
 
 // Whether all that's changed is that one named reservation, or else one named echo, is a ruled
-// echo.
-spec fn Feed.is_ruled_echo(self, before: Feed, uid: Str, stay: Stay, changes: [Change]) -> Bool {
+// echo or closure.
+spec fn Feed.is_ruled_echo(
+  self,
+  before: Feed,
+  uid: Str,
+  stay: Stay,
+  is_closure: Bool,
+  changes: [Change],
+) -> Bool {
   if any reservation in before.listed { is_named(reservation.entry, uid, stay) } {
     any at, reservation in before.listed {
       is_named(reservation.entry, uid, stay)
@@ -100,6 +123,7 @@ spec fn Feed.is_ruled_echo(self, before: Feed, uid: Str, stay: Stay, changes: [C
               entry: reservation.entry,
               evidence: :ruling,
               is_relayed: before.was_relayed(reservation.entry),
+              is_closure,
             },
           ]
         and changes == [Change { kind: :canceled, reservation }]
@@ -107,7 +131,8 @@ spec fn Feed.is_ruled_echo(self, before: Feed, uid: Str, stay: Stay, changes: [C
   } else {
     @listed == before.listed and changes.is_empty() and any at, echo in before.echoes {
       is_named(echo.entry, uid, stay)
-        and @echoes == before.echoes.with_item_at(at, Echo { ..echo, evidence: :ruling })
+        and @echoes
+          == before.echoes.with_item_at(at, Echo { ..echo, evidence: :ruling, is_closure })
     }
   }
 }
