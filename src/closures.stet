@@ -1,7 +1,8 @@
 // Finds closures: the nights that a site lists as taken only because it doesn't sell them.
-import ./echoes { Echo, nights_shown, parts_of, Separated }
+import ./echoes { Background, Echo, nights_shown, parts_of, Separated, without_known_pieces }
 import ./nights { Nights }
 import ./snapshots { Entry, Snapshot }
+import ./stays { Day }
 
 // Moves the `off_sale` nights from the site's own entries to its closures. That leaves out the
 // events that name a guest, or have one of the `guest_uids`.
@@ -10,6 +11,7 @@ pub fn without_closures(
   off_sale: Nights,
   guest_uids: Set<Text>,
   snapshot: Snapshot,
+  background: Background,
 ) -> Separated {
   if off_sale.runs.is_empty() { return separated }
 
@@ -21,20 +23,27 @@ pub fn without_closures(
   guests = separated.own.filter(entry => not entry.names_guest and guest_uids.has(entry.uid))
   closable = off_sale.without(nights_shown(guests))
 
-  var rest = Separated { echoes: take separated.echoes }
+  today = snapshot.today
+  var whole = List<Entry>(), closed = List<Entry>(), pieces = List<Entry>()
   for entry in separated.own {
     is_guest = entry.names_guest or names.has(entry.summary) or guest_uids.has(entry.uid)
-    if is_guest or not closable.has_any_of(entry.stay, snapshot.today) {
-      rest.own.push(entry)
+    if not is_guest and closable.has_rest_of(entry.stay, today) {
+      closed.push(entry)
+    } else if not is_guest and closable.has_any_of(entry.stay, today) {
+      pieces.append(cut_at(closable, entry, today))
     } else {
-      rest.own.append(parts_of(entry, closable.outside(entry.stay), snapshot.today))
-      rest.echoes.append(
-        parts_of(entry, closable.inside(entry.stay), snapshot.today).map(closure_of)
-      )
+      whole.push(entry)
     }
   }
 
-  rest
+  rest = without_known_pieces(pieces, whole, separated.echoes, background, today)
+  closed.append(rest.own.filter(piece => closable.has_rest_of(piece.stay, today)))
+  left = rest.own.filter(piece => not closable.has_rest_of(piece.stay, today))
+  closures = closed.map(entry => Echo { entry, evidence: :window, is_closure: true })
+  Separated { own: whole + left, echoes: separated.echoes + rest.echoes + closures }
 }
 
-fn closure_of(entry: Entry) -> Echo { Echo { entry, evidence: :window, is_closure: true } }
+// Cuts the entry into pieces that are each all in the `nights`, or all outside them.
+fn cut_at(nights: Nights, entry: Entry, today: Day) -> List<Entry> {
+  parts_of(entry, nights.outside(entry.stay) + nights.inside(entry.stay), today)
+}

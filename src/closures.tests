@@ -294,3 +294,39 @@ test "an event rolls on as a closure once one of its pieces is ruled one" {
     expect air.report([entry("w@air", 170, 367)]).is_empty()
   })
 }
+
+test "a ruling lasts on either piece of an event that the window cuts" {
+  with_window((air, _) => {
+    _ = air.report([ann(), entry("w@air", 177, 366)])
+    (check_in, check_out) = each((177, 180), (180, 366))
+    verdict = each("echo", "closure")
+    _ = air.decide("w@air", check_in, check_out, verdict)
+    before = (air.echoes(), air.closures())
+    expect (if verdict == "echo" { before.0 } else { before.1 }).has(
+      "{check_in}-{check_out} ruling"
+    )
+
+    for uid in ["w@air", "w@air", "renamed@air"] {
+      expect air.report([ann(), entry(uid, 177, 366)]).is_empty()
+      expect (air.echoes(), air.closures()) == before
+    }
+  })
+}
+
+test "a ruling lasts on the piece of a closure that's over a guest who is listed apart" {
+  with_two_sites((air, _) => {
+    guests = [entry("g@air", 190, 194), entry("h@air", 200, 204)]
+    _ = air.report(guests)
+    air.set_window()
+    expect air.report(guests + [too_late()]) == ["190-194 new", "200-204 new"]
+    _ = air.decide("w@air", 200, 204, "closure")
+    expect air.report(guests + [too_late()]).is_empty()
+  })
+}
+
+test "a copy that's joined to a closure is still a copy" {
+  with_window((air, bay) => {
+    _ = bay.report([entry("g@bay", 177, 180)])
+    expect air.report([entry("g@bay", 177, 366)]).is_empty() and air.echoes() == ["177-180 uid"]
+  })
+}

@@ -122,6 +122,23 @@ pub fn separate(snapshot: Snapshot, background: Background) -> Separated {
   Separated { own: rest.own, echoes: so_far.echoes + by_dates.echoes + late.echoes + rest.echoes }
 }
 
+// Takes out the copies and earlier rulings among `pieces` that were cut after `separate`. It had
+// `found` those echoes, and the `others` are the entries that are still as it left them.
+pub fn without_known_pieces(
+  pieces: [Entry],
+  others: [Entry],
+  found: [Echo],
+  background: Background,
+  today: Day,
+) -> Separated {
+  if pieces.is_empty() { return Separated {} }
+
+  by_uid = without_copies(pieces, background, today)
+  known = found.filter(echo => echo.evidence is :uid | :ruling) + by_uid.echoes
+  rest = without_remembered(by_uid.own, known, background, today, others)
+  Separated { own: rest.own, echoes: by_uid.echoes + rest.echoes }
+}
+
 pub fn without_marked(entries: [Entry], today: Day) -> Separated {
   claim result.is_worded_by(entries)
   claim are_cut_from(result.own, entries)
@@ -526,12 +543,13 @@ fn Separated.add_each_split(edit self, entries: [Entry], blocked: Nights, today:
 }
 
 // Takes out the earlier copies and ruled echoes that weren't `found` by their UIDs, as when the
-// site has renamed them.
+// site has renamed them. A reservation may be among the `others`, which are left alone.
 fn without_remembered(
   entries: [Entry],
   found: [Echo],
   background: Background,
   today: Day,
+  others: [Entry] = [],
 ) -> Separated {
   claim result.is_worded_by(entries)
   claim every entry in result.own { entries.has(entry) }
@@ -548,7 +566,7 @@ fn without_remembered(
   var remembered = background.unseen_echoes(found, today)
   if remembered.is_empty() { return Separated { own: copy entries } }
 
-  followed = follow_reservations(background.reservations, entries, today)
+  followed = follow_reservations(background.reservations, others + entries, today)
   unlisted = followed.left_over()
   still_own = nights_shown(unlisted.filter(entry => not entry.names_guest))
   var separated = Separated {}
@@ -565,7 +583,7 @@ fn without_remembered(
         and (may_be_renamed or echo.entry.has_same_uid(entry))
     })
 
-    if followed.partner_of(at) is none and found_at is some(position) {
+    if followed.partner_of(others.size + at) is none and found_at is some(position) {
       separated.echoes.push(Echo { ..remembered.remove(position), entry, is_relayed: false })
     } else {
       separated.own.push(entry)

@@ -405,7 +405,7 @@ fn Feed.sort_out(self, snapshot: Snapshot, elsewhere: Elsewhere) -> (Separated, 
 
   unnamed = nights_shown(reservations.filter(entry => not entry.names_guest))
   off_sale = @window.off_sale(snapshot.day).without(unnamed)
-  open = without_closures(so_far, off_sale, @guest_uids(), snapshot)
+  open = without_closures(so_far, off_sale, @guest_uids(), snapshot, background)
   (without_padding(open, padded, snapshot, reservations, background.echoes), padded)
 }
 
