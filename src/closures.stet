@@ -5,15 +5,16 @@ import ./snapshots { Entry, Snapshot }
 import ./stays { Day }
 
 // Moves the `off_sale` nights from the site's own entries to its closures. That leaves out the
-// events that name a guest, or have one of the `guest_uids`.
+// events that name a guest, or have one of the `guest_uids`. Also returns the own entries that
+// are left over from a cut.
 pub fn without_closures(
   take separated: Separated,
   off_sale: Nights,
   guest_uids: Set<Text>,
   snapshot: Snapshot,
   background: Background,
-) -> Separated {
-  if off_sale.runs.is_empty() { return separated }
+) -> (Separated, Set<Entry>) {
+  if off_sale.runs.is_empty() { return (separated, Set()) }
 
   // A marked event has lost its name by now, so it's known by its summary.
   names = Set.of(snapshot.entries.filter(event => event.names_guest).map(event => event.summary))
@@ -40,7 +41,8 @@ pub fn without_closures(
   closed.append(rest.own.filter(piece => closable.has_rest_of(piece.stay, today)))
   left = rest.own.filter(piece => not closable.has_rest_of(piece.stay, today))
   closures = closed.map(entry => Echo { entry, evidence: :window, is_closure: true })
-  Separated { own: whole + left, echoes: separated.echoes + rest.echoes + closures }
+  echoes = separated.echoes + rest.echoes + closures
+  (Separated { own: whole + left, echoes }, Set.of(left))
 }
 
 // Cuts the entry into pieces that are each all in the `nights`, or all outside them.

@@ -330,3 +330,29 @@ test "a copy that's joined to a closure is still a copy" {
     expect air.report([entry("g@bay", 177, 366)]).is_empty() and air.echoes() == ["177-180 uid"]
   })
 }
+
+test "a reservation beside a closure isn't taken for padding when the horizon moves" {
+  with_window((air, _) => {
+    air.set_padding(2)
+    expect air.report([ann(), entry("w@air", 179, 366)]) == ["10-14 new", "179-180 new"]
+    _ = book(175, 179)
+    _ = air.blocks()
+    move_clock(24h)
+    shown = [ann(), entry(each("w@air", "renamed@air"), 173, 367)]
+    expect air.report(shown) == ["179-181 moved"]
+    expect air.report(shown).is_empty()
+  })
+}
+
+test "padding beside a closure is still padding over a guest who is listed apart, or has gone" {
+  with_window((air, _) => {
+    air.set_padding(2)
+    guest = entry("g@air", 178, 179)
+    _ = air.report([ann(), guest])
+    _ = book(175, 178)
+    _ = air.blocks()
+    shown = [ann(), entry("w@air", 173, 366)]
+    expect air.report(shown + [guest]).is_empty()
+    expect air.report(shown) == ["178-179 canceled"]
+  })
+}

@@ -405,8 +405,8 @@ fn Feed.sort_out(self, snapshot: Snapshot, elsewhere: Elsewhere) -> (Separated, 
 
   unnamed = nights_shown(reservations.filter(entry => not entry.names_guest))
   off_sale = @window.off_sale(snapshot.day).without(unnamed)
-  open = without_closures(so_far, off_sale, @guest_uids(), snapshot, background)
-  (without_padding(open, padded, snapshot, reservations, background.echoes), padded)
+  (open, remnants) = without_closures(so_far, off_sale, @guest_uids(), snapshot, background)
+  (without_padding(open, padded, snapshot, reservations, background.echoes, remnants), padded)
 }
 
 // An event with one of these UIDs is that guest, perhaps moved or extended, and gets no closure.

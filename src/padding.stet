@@ -134,13 +134,15 @@ pub fn margins(blocks: [Stay], padding: Padding) -> Nights {
 }
 
 // Moves the padding of `blocks` from the site's own entries to its echoes. `reservations` are all
-// of the feed's, including the missing ones, and `earlier` are its last snapshot's echoes.
+// of the feed's, including the missing ones, and `earlier` are its last snapshot's echoes. The
+// `remnants` are the entries that have had a closure cut off.
 pub fn without_padding(
   take separated: Separated,
   blocks: [Stay],
   snapshot: Snapshot,
   reservations: [Entry],
   earlier: [Echo],
+  remnants: Set<Entry>,
 ) -> Separated {
   claim every entry in result.own { separated.own.has(entry) }
   claim every echo in separated.echoes { echo.evidence is :uid or result.echoes.has(echo) }
@@ -163,7 +165,7 @@ pub fn without_padding(
   candidates = candidates_among(separated.own, blocks, snapshot, reservations)
 
   // One event may be cut into thousands of pieces, and most have no reservation's nights.
-  reserved = Set.of(reservations.map(entry => entry.stay.nights_from(today)))
+  reserved = Set.of((reservations + remnants.keys()).map(entry => entry.stay.nights_from(today)))
   var found = separated.own.filter(
     entry => candidates.has(entry) and not reserved.has(entry.stay.nights_from(today))
   )
@@ -171,7 +173,7 @@ pub fn without_padding(
     entry => not candidates.has(entry) or reserved.has(entry.stay.nights_from(today))
   )
 
-  carried_on = carry_on(reservations, rest, candidates, earlier, today)
+  carried_on = carry_on(reservations, rest, candidates, remnants, earlier, today)
   var own = List<Entry>()
   for at, entry in rest {
     invariant every kept in own { rest.has(kept) }
@@ -268,6 +270,7 @@ fn carry_on(
   reservations: [Entry],
   entries: [Entry],
   candidates: Set<Entry>,
+  remnants: Set<Entry>,
   earlier: [Echo],
   today: Day,
 ) -> Pairing {
@@ -281,6 +284,16 @@ fn carry_on(
   pairing.pair_where((a, b) => {
     a.stay.has_same_nights(b.stay, today)
       and a.summary == b.summary
+      and not is_among(b, standing, today)
+  })
+
+  // A remnant may only be short enough for padding because of the window, which mustn't free a
+  // reservation that's inside it.
+  pairing.pair_where((a, b) => {
+    not a.names_guest
+      and b.stay.check_in <= max(a.stay.check_in, today)
+      and a.stay.check_out <= b.stay.check_out
+      and remnants.has(b)
       and not is_among(b, standing, today)
   })
 
