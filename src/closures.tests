@@ -356,3 +356,36 @@ test "padding beside a closure is still padding over a guest who is listed apart
     expect air.report(shown) == ["178-179 canceled"]
   })
 }
+
+test "a guest whom the window cuts short doesn't swap places with a block's echo" {
+  with_window((air, _) => {
+    _ = book(179, 181)
+    _ = air.blocks()
+    _ = air.report([entry("e@air", 178, 180), entry("f@air", 178, 181)])
+    shown = [entry("x@air", 178, 181), entry("y@air", 179, 181)]
+    _ = air.report(shown)
+    expect air.report(shown).is_empty() and count_clashes() == 1
+  })
+}
+
+test "a guest who had a closure is still that guest when they move onto a block" {
+  with_window((air, _) => {
+    _ = book(50, 54)
+    _ = air.blocks()
+    _ = air.report([entry("g@air", 178, 182)])
+    expect air.report([entry("g@air", 50, 54)]) == ["50-54 moved"] and count_clashes() == 1
+  })
+}
+
+test "a closure that was hidden under a guest isn't that guest moved when it rolls onto a block" {
+  with_window((air, _) => {
+    _ = air.report([ann(), entry("n@air", 0, 6)])
+    move_clock(48h)
+    _ = air.report([ann(), entry("n@air", 2, 6)])
+    _ = book(6, 9)
+    _ = air.blocks()
+    move_clock(48h)
+    _ = air.report([ann(), entry("n@air", 5, 9)])
+    expect air.echoes() == ["6-9 dates"] and count_clashes() == 0
+  })
+}

@@ -45,6 +45,7 @@ pub data Background {
   blocks: List<Stay> = [],            // those that it had fetched when the snapshot was taken
   current_blocks: Set<Stay> = Set(),  // those of `blocks` that hadn't been withdrawn by then
   elsewhere: List<Entry> = [],        // other sites' reservations and echoes, as they are or were
+  rolling_uids: Set<Text> = Set(),    // those that had a closure, and are still partly off sale
 }
 
 pub fn separate(snapshot: Snapshot, background: Background) -> Separated {
@@ -307,6 +308,10 @@ fn without_blocks(so_far: Separated, snapshot: Snapshot, background: Background)
       .map(echo => echo.entry.stay.nights_from(today))
   )
 
+  // A reservation that a window has cut short isn't `followed`, but mustn't take over an echo.
+  closures = background.echoes.filter(echo => echo.evidence is :window)
+  cut_short = Set.of(closures.map(echo => echo.entry.uid))
+
   // An echo that's listed again has the first call on its block, whatever the entries' order.
   used_up = nights_shown(so_far.own.filter(entry => is_among(entry, standing, today)))
   unused = background.blocks.filter(block => not used_up.has_rest_of(block, today))
@@ -350,16 +355,19 @@ fn without_blocks(so_far: Separated, snapshot: Snapshot, background: Background)
 
     invariant every left in undecided { so_far.own[..at].has(left) }
 
+    // A closure's dates change without the guest beside it having moved.
+    rolls = background.rolling_uids.has(entry.uid)
     nights = entry.stay.nights_from(today)
     if entry.names_guest
         or followed.partner_of(at) is not none
-        or has_moved(entry, unlisted, background.echoes, today) {
+        or (not rolls and has_moved(entry, unlisted, background.echoes, today)) {
       separated.own.push(entry)
     } else if is_among(entry, standing, today) and not marked_nights.overlaps(entry.stay) {
       separated.echoes.push(Echo { entry, evidence: :dates })
     } else if uncopied.has(nights)
         and not marked_nights.overlaps(entry.stay)
-        and (echoed_before.has(nights) or not still_own.overlaps(entry.stay)) {
+        and ((echoed_before.has(nights) and not cut_short.has(entry.uid))
+          or not still_own.overlaps(entry.stay)) {
       _ = uncopied.swap_remove(nights)
       separated.echoes.push(Echo { entry, evidence: :dates })
     } else {
@@ -684,7 +692,7 @@ fn has_moved(entry: Entry, unlisted: [Entry], echoes: [Echo], today: Day) -> Boo
 
   before = unlisted.first_where(reservation => reservation.has_same_uid(entry)) else return false
   copy_shown(Nights.of([entry.stay]), before.stay, today) is none
-    and not echoes.any(echo => echo.entry.has_same_uid(entry))
+    and not echoes.any(echo => echo.evidence is not :window and echo.entry.has_same_uid(entry))
 }
 
 pub fn nights_shown(entries: [Entry]) -> Nights { Nights.of(entries.map(entry => entry.stay)) }

@@ -416,17 +416,25 @@ fn Feed.guest_uids(self) -> Set<Text> {
   )
 }
 
-// An event's closure may be hidden for a while, under reservations or echoes. It's only forgotten
-// once the event has no unnamed night off sale, and has left no missing reservation.
-fn Feed.remember_closures(edit self, snapshot: Snapshot) {
+// Returns the UIDs of the events that have had a closure, and still have an unnamed night off sale.
+fn Feed.rolling_uids(self, snapshot: Snapshot) -> Set<Text> {
   off_sale = @window.off_sale(snapshot.day)
   rolling = snapshot.entries.filter(
     event => not event.names_guest and off_sale.has_any_of(event.stay, snapshot.today)
   )
 
-  earlier = (rolling + entries_of(@missing)).filter(entry => @closure_uids.has(entry.uid))
-  closures = @echoes.filter(echo => echo.is_closure)
-  @closure_uids = Set.of(earlier.map(entry => entry.uid) + closures.map(echo => echo.entry.uid))
+  Set.of(rolling.map(event => event.uid)).intersection(@closure_uids)
+}
+
+// An event's closure may be hidden for a while under reservations or echoes, or go missing with its
+// reservation.
+fn Feed.remember_closures(edit self, snapshot: Snapshot) {
+  var uids = @rolling_uids(snapshot)
+  uids.extend(
+    @missing.map(reservation => reservation.entry.uid).filter(uid => @closure_uids.has(uid))
+  )
+  uids.extend(@echoes.filter(echo => echo.is_closure).map(echo => echo.entry.uid))
+  @closure_uids = uids
 }
 
 fn Feed.echoes_blanked_by(self, snapshot: Snapshot) -> List<Echo> {
@@ -478,6 +486,7 @@ fn Feed.background(self, snapshot: Snapshot, elsewhere: Elsewhere) -> Background
     elsewhere: elsewhere.reservations + @not_from_here(elsewhere.echoes, blocks, snapshot),
     blocks,
     current_blocks: Set.of(current.map(delivery => delivery.block)),
+    rolling_uids: @rolling_uids(snapshot),
   }
 }
 

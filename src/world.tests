@@ -14,6 +14,7 @@ import ./snapshots { Entry, Padding, Snapshot }
 import ./state { Booking, Property, State }
 import ./stays { date_of, Day, Stay }
 import ./uploads
+import ./windows { Window }
 
 type SiteNumber = Int where 0 <= it <= 2
 type Offset = Int where 0 <= it <= 9
@@ -50,6 +51,7 @@ data Site {
   style: Style,
   names_guests: Bool,
   padding: Padding = 0,
+  window: Window = windows.always_on_sale,
   sales: List<Sale> = [],
   imported: List<Stay> = [],
   copied: List<Event> = [],
@@ -147,6 +149,12 @@ fn Site.event(self, uid: Str, summary: Str, stay: Stay, today: Day, now: Moment)
 
 fn Site.shows_sales_apart(self) -> Bool { @names_guests or @style.shape is :as_given | :marked }
 
+// It lists the nights that it doesn't sell, as far as two weeks ahead.
+fn Site.closures(self, today: Day) -> List<Stay> {
+  ends = [(0, Int(@window.notice)), (@window.horizon else 14, 14)]
+  ends.filter_map(((start, end)) => stays.stay_between(today + start, today + end))
+}
+
 fn Site.events(self, today: Day, now: Moment) -> List<Event> {
   var events = List<Event?>(), closed = @echoed.map(block => widened(block, @padding))
   unnamed = "Closed on {@number}"
@@ -156,6 +164,14 @@ fn Site.events(self, today: Day, now: Moment) -> List<Event> {
       events.push(@event("{sale.number}@{@number}", summary, sale.stay, today, now))
     } else {
       closed.push(sale.stay)
+    }
+  }
+
+  for at, stay in @closures(today) {
+    if @style.shape is :as_given | :marked {
+      events.push(@event("from-window-{at}@{@number}", unnamed, stay, today, now))
+    } else {
+      closed.push(stay)
     }
   }
 
@@ -209,7 +225,9 @@ fn World.new(take sites: List<Site>) -> World {
   state.properties.insert("loft", home)
   for number in 0..3 {
     sites[number].number = number
-    state.feeds.insert(("loft", "{number}"), Feed())
+    var feed = Feed()
+    feed.set_window(sites[number].window)
+    state.feeds.insert(("loft", "{number}"), feed)
   }
 
   World { sites, state }
@@ -513,6 +531,22 @@ test "sites that pad their blocks hold just what they sold, if they report after
   for step in steps {
     world.take_step(step)
     world.report_everything()
+    world.expect_real_holds()
+  }
+}
+
+test "sites that list their closures hold just what they sold, however late they report" (
+  styles: [(Style, Length, Offset?); 3],
+  steps: List<Step>,
+) {
+  var world = World(styles.map(((style, length, offset)) => Site {
+    style,
+    names_guests: true,
+    window: Window { notice: length - 1, horizon: offset.map(days => length + days) },
+  }))
+
+  for step in steps {
+    world.take_step(step)
     world.expect_real_holds()
   }
 }

@@ -1,0 +1,123 @@
+// Feeds take generated calendars, as their windows change and the days pass.
+import ./feed { Elsewhere, Feed }
+import ./samples { block, guest, snapshot, stay }
+import ./snapshots { Entry, Snapshot }
+
+type Few = Int where 0 <= it <= 2
+type Night = Int where 0 <= it <= 9
+type Span = (Night, Night)  // the first and last nights from today, in either order
+
+data Event { nights: Span, is_named: Bool }
+
+// An event's UID is its position.
+data Round { is_next_day: Bool, days_late: Few, notice: Few, horizon: Night?, events: [Event?; 4] }
+
+fn Round.window(self) -> Window {
+  Window { notice: @notice, horizon: @horizon.map(days => max(days, @notice + 1)) }
+}
+
+fn stay_of(nights: Span, today: Day) -> stays.Stay {
+  stay(today + min(nights.0, nights.1), today + max(nights.0, nights.1) + 1)
+}
+
+fn Round.calendar(self, today: Day, taken_at: Moment) -> Snapshot {
+  var entries = List<Entry>()
+  for uid, listed in @events {
+    event = listed else continue
+    entry = if event.is_named { guest("{uid}", 0, 1) } else { block("{uid}", 0, 1) }
+    entries.push(Entry { ..entry, stay: stay_of(event.nights, today) })
+  }
+
+  entries.sort_by(entry => (entry.stay.check_in, entry.stay.check_out))
+  Snapshot { ..snapshot(entries, today, taken_at), day: today - @days_late }
+}
+
+fn reservations_of(feed: Feed, today: Day) -> List<Entry> {
+  (feed.listed + feed.missing).map(held => held.entry).filter(entry => entry.stay.check_out > today)
+}
+
+fn by_night(entries: [Entry], today: Day) -> Set<(Text, Int)> {
+  var nights = Set<(Text, Int)>()
+  for entry in entries {
+    for night in max(entry.stay.check_in, today)..entry.stay.check_out {
+      nights.add((entry.uid, night))
+    }
+  }
+
+  nights
+}
+
+fn nights_of(entries: [Entry], today: Day) -> Set<Int> {
+  Set.of(by_night(entries, today).map(((_, night)) => night))
+}
+
+test "closures and reservations match a model that goes night by night" (rounds: [Round; 5]) {
+  var feed = Feed(), today: Day = 0, had_closure = Set<Text>()
+  for at, round in rounds {
+    if round.is_next_day { today += 1 }
+    (window, calendar) = (round.window(), round.calendar(today, Moment.from_seconds(at)))
+    before = reservations_of(feed, today)
+    unnamed = calendar.entries.filter(event => not event.names_guest)
+    guests = unnamed.filter(
+      event => before.any(own => own.uid == event.uid) and not had_closure.has(event.uid)
+    )
+
+    reserved = nights_of(before.filter(own => not own.names_guest) + guests, today)
+    off_sale = by_night(unnamed, today).keys().filter(((_, night)) => {
+      ahead = night - calendar.day
+      ahead < window.notice or (window.horizon is some(days) and ahead >= days)
+    })
+
+    closures = Set.of(off_sale.filter(((_, night)) => not reserved.has(night)))
+    feed.set_window(window)
+    _ = feed.apply(calendar, Elsewhere {})
+    expect by_night(feed.echoes.map(echo => echo.entry), today) == closures
+    expect by_night(feed.listed.map(held => held.entry), today)
+      == by_night(calendar.entries, today).difference(closures)
+
+    had_closure.retain(uid => {
+      off_sale.any(shown => shown.0 == uid) or feed.missing.any(held => held.entry.uid == uid)
+    })
+
+    had_closure.extend(closures.map(((uid, _)) => uid))
+  }
+}
+
+test "beside blocks and padding, a window frees no listed reservation, and unsettles no repeat" (
+  rounds: [(Round, [Span; 2]?); 4],
+  padding: Few,
+) {
+  var feed = Feed(), today: Day = 0
+  for at, (round, fetched) in rounds {
+    if round.is_next_day { today += 1 }
+    now = Moment.from_seconds(3 * at)
+    if fetched is some(blocks) {
+      _ = feed.record_fetch(
+        Nights.of(blocks.map(nights => stay_of(nights, today))).runs,
+        now,
+        today,
+      )
+    }
+
+    calendar = Snapshot { ..round.calendar(today, now + 1s), padding }
+    var plain = copy feed
+    plain.set_window(always_on_sale)
+    _ = plain.apply(calendar, Elsewhere {})
+
+    // With no window, each of these would be inside a reservation that could be it.
+    still_listed = reservations_of(feed, today).filter(own => plain.listed.any(held => {
+      (held.entry.uid == own.uid or not (own.names_guest or calendar.uids().has(own.uid)))
+        and nights_of([held.entry], today).has_all(nights_of([own], today))
+    }))
+
+    feed.set_window(round.window())
+    _ = feed.apply(calendar, Elsewhere {})
+    expect nights_of(reservations_of(feed, today), today).has_all(nights_of(still_listed, today))
+
+    // With or without a window, padding may be guessed anew where unnamed entries overlap.
+    unnamed = calendar.entries.filter(event => not event.names_guest)
+    is_guess = padding > 0 and by_night(unnamed, today).size > nights_of(unnamed, today).size
+    again = feed.apply(Snapshot { ..calendar, taken_at: now + 2s }, Elsewhere {})
+    expect again.changes.is_empty() or is_guess
+  }
+}
