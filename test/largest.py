@@ -113,6 +113,30 @@ try:
     assert upload("guests in place of padding", 0, spread_out(0, "renamed"))["outcome"] == "applied"
     call("setup", "PUT", "/sites/site-0/padding", {"nights": 0}, status=204)
 
+    # With a window, most of those nights are closures, and the rest are padding.
+    feed = "/properties/loft/feeds/site-0"
+    call("setup", "PUT", "/sites/site-0/padding", {"nights": 7}, status=204)
+    call("window", "PUT", f"{feed}/window", {"notice": 30, "horizon": 1095}, status=204)
+    for events in [[everything], [everything], pieces, pieces]:
+        assert upload("closures around every block", 0, events)["changes"] == []
+        assert call("reviews", "GET", "/reviews")["feeds"][0]["lingering_echoes"] == []
+    closures = call("feed", "GET", feed)["closures"]
+    assert len(closures) >= (SITES - 2) * EVENTS
+    call("confirm", "POST", f"{feed}/confirm-empty", {"empty_since": call("feed", "GET", feed)["empty_since"]})
+    ruling = {key: closures[-1][key] for key in ["uid", "check_in", "check_out"]} | {"verdict": "closure"}
+    assert call("ruling", "POST", f"{feed}/rulings", ruling)["changes"] == []
+    assert upload("closures around every block", 0, pieces)["changes"] == []
+    call("window", "PUT", f"{feed}/window", {"notice": 0}, status=204)
+    call("setup", "PUT", "/sites/site-0/padding", {"nights": 0}, status=204)
+
+    unnamed = [guest.replace("g" * 200, "Closed") for guest in spread_out(0, "unnamed")]
+    assert len(upload("upload", 0, unnamed)["changes"]) == EVENTS
+    call("window", "PUT", f"{feed}/window", {"notice": 0, "horizon": 1}, status=204)
+    for events in [pieces, pieces, [everything], [everything]]:
+        assert upload("closures around every block and guest", 0, events)["changes"] == []
+    call("window", "PUT", f"{feed}/window", {"notice": 0}, status=204)
+    upload("upload", 0, spread_out(0, "renamed"))
+
     own_parts = [event("most", 0, 2 * (EVENTS - 10), "Closed")]
     assert upload("one event around many blocks", 0, own_parts)["changes"]
     assert upload("one event around many blocks", 0, own_parts)["changes"] == []
