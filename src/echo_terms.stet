@@ -155,7 +155,8 @@ pub spec fn Separated.is_worded_by(self, entries: [Entry]) -> Bool {
     and every echo in @echoes { is_worded_by(echo.entry, entries) }
 }
 
-// Whether each of the `parts` lies within one of `entries`, and only names a guest if that does.
+// Whether each of the `parts` lies within one of `entries`, has its words, and only names a guest
+// if that does.
 pub spec fn are_cut_from(parts: [Entry], entries: [Entry]) -> Bool {
   every part in parts { is_cut_from(part, entries) }
 }
@@ -164,6 +165,12 @@ pub spec fn is_cut_from(part: Entry, entries: [Entry]) -> Bool {
   any whole in entries {
     whole.stay.check_in <= part.stay.check_in
       and part.stay.check_out <= whole.stay.check_out
+      and whole.uid == part.uid
+      and whole.summary == part.summary
       and (whole.names_guest or not part.names_guest)
   }
+}
+
+pub spec fn Separated.has_none_by_window(self) -> Bool {
+  every echo in @echoes { echo.evidence is not :window }
 }

@@ -50,7 +50,7 @@ pub data Background {
 
 pub fn separate(snapshot: Snapshot, background: Background) -> Separated {
   claim if snapshot.entries.is_empty() { result.own.is_empty() }
-  claim result.is_worded_by(snapshot.entries)
+  claim result.is_worded_by(snapshot.entries) and result.has_none_by_window()
   claim are_cut_from(result.own, snapshot.entries)
 
   // A marked copy is never the site's own, and any other night is unless something explains it.
@@ -132,6 +132,14 @@ pub fn without_known_pieces(
   background: Background,
   today: Day,
 ) -> Separated {
+  claim result.is_worded_by(pieces) and result.has_none_by_window()
+  claim every piece in result.own { pieces.has(piece) }
+  claim every night: Int {
+    if night >= today and lists(pieces, night) {
+      lists(result.own, night) or background.explains(night)
+    }
+  }
+
   if pieces.is_empty() { return Separated {} }
 
   by_uid = without_copies(pieces, background, today)
@@ -141,7 +149,7 @@ pub fn without_known_pieces(
 }
 
 pub fn without_marked(entries: [Entry], today: Day) -> Separated {
-  claim result.is_worded_by(entries)
+  claim result.is_worded_by(entries) and result.has_none_by_window()
   claim are_cut_from(result.own, entries)
   claim if entries.is_empty() { result.own.is_empty() }
   claim every entry in entries {
@@ -206,7 +214,7 @@ fn Background.relays_mark(self, entry: Entry, today: Day) -> Bool {
 // Takes out the entries that are known by their UIDs, as when one site imports another's feed. A
 // new copy only passes for a reservation that's no longer listed if it has its summary too.
 fn without_copies(entries: [Entry], background: Background, today: Day) -> Separated {
-  claim result.is_worded_by(entries)
+  claim result.is_worded_by(entries) and result.has_none_by_window()
   claim every entry in result.own {
     entries.has(entry) and not background.knows_copy(entry, today)
   }
@@ -270,7 +278,7 @@ fn could_be_renamed(reservation: Entry, entry: Entry, today: Day) -> Bool {
 // Takes out the copies of blocks that have lost their marks. A block explains only one copy of each
 // of its nights, so a second one is a double booking.
 fn without_blocks(so_far: Separated, snapshot: Snapshot, background: Background) -> Separated {
-  claim result.is_worded_by(so_far.own)
+  claim result.is_worded_by(so_far.own) and result.has_none_by_window()
   claim are_cut_from(result.own, so_far.own)
   claim if so_far.own.is_empty() { result.own.is_empty() }
   claim every entry in so_far.own {
@@ -300,6 +308,12 @@ fn without_blocks(so_far: Separated, snapshot: Snapshot, background: Background)
   followed = follow_reservations(background.reservations, so_far.own, today, standing)
   unlisted = followed.left_over()
   still_own = nights_shown(unlisted.filter(entry => not entry.names_guest))
+  prove every night: Int {
+    if still_own.has(night) {
+      any own in background.reservations { not own.names_guest and own.stay.has(night) }
+    }
+  }
+
   direct = so_far.directly_marked()
   marked_nights = nights_echoed(direct)
   echoed_before = Set.of(
@@ -358,9 +372,14 @@ fn without_blocks(so_far: Separated, snapshot: Snapshot, background: Background)
     // A closure's dates change without the guest beside it having moved.
     rolls = background.rolling_uids.has(entry.uid)
     nights = entry.stay.nights_from(today)
-    if entry.names_guest
-        or followed.partner_of(at) is not none
-        or (not rolls and has_moved(entry, unlisted, background.echoes, today)) {
+    is_guest = entry.names_guest
+      or followed.partner_of(at) is not none
+      or (not rolls and has_moved(entry, unlisted, background.echoes, today))
+    prove every night: Int {
+      if so_far.leaves_echo(snapshot, background, entry, night) { not is_guest }
+    }
+
+    if is_guest {
       separated.own.push(entry)
     } else if is_among(entry, standing, today) and not marked_nights.overlaps(entry.stay) {
       separated.echoes.push(Echo { entry, evidence: :dates })
@@ -510,6 +529,7 @@ fn Separated.add_each_split(edit self, entries: [Entry], blocked: Nights, today:
   claim every part in @own { (old @own).has(part) or is_worded_by(part, entries) }
   claim every part in @own { (old @own).has(part) or is_cut_from(part, entries) }
   claim every echo in @echoes { (old @echoes).has(echo) or is_worded_by(echo.entry, entries) }
+  claim every echo in @echoes { (old @echoes).has(echo) or echo.evidence is :dates }
   claim every entry in old @own { @own.has(entry) }
   claim every night: Int {
     if night >= today {
@@ -559,7 +579,7 @@ fn without_remembered(
   today: Day,
   others: [Entry] = [],
 ) -> Separated {
-  claim result.is_worded_by(entries)
+  claim result.is_worded_by(entries) and result.has_none_by_window()
   claim every entry in result.own { entries.has(entry) }
   claim every entry in entries {
     result.own.has(entry) or background.has_original_of(entry, today)
@@ -742,6 +762,7 @@ fn Separated.add_split(edit self, entry: Entry, copied: Nights, evidence: Eviden
   claim every kept in old @own { @own.has(kept) }
   claim every part in @own { (old @own).has(part) or is_cut_from(part, [entry]) }
   claim every echo in @echoes { (old @echoes).has(echo) or is_worded_by(echo.entry, [entry]) }
+  claim every echo in @echoes { (old @echoes).has(echo) or echo.evidence == evidence }
   claim every night: Int {
     if night >= today {
       lists(@own, night)

@@ -2,7 +2,7 @@
 part feed_rules, feed_terms, harms, rulings
 
 import server/store
-import ./closures { without_closures }
+import ./closures { has_name, without_closures }
 import ./deliveries { after_fetch, Delivery, records_fetch }
 import ./echoes {
   are_cut_from, is_cut_from, Separated, Background, copies, copy_shown, could_continue,
@@ -129,6 +129,7 @@ pub fn Feed.apply(edit self, snapshot: Snapshot, elsewhere: Elsewhere) -> Receip
   }
 
   claim if result.outcome is :applied | :held { @doubts_only_blanks(old self, snapshot) }
+  claim if result.outcome is :applied | :held { @keeps_to_window(old self, snapshot) }
   claim if result.outcome is :applied | :held {
     reports_cancellations(result.changes, old self, snapshot)
       and @has_only_own_words(old self, snapshot, result.changes)
@@ -146,6 +147,7 @@ pub fn Feed.apply(edit self, snapshot: Snapshot, elsewhere: Elsewhere) -> Receip
   @forget_ended(snapshot.today)
   before = @reserved()
   canceled = @take_out_canceled(snapshot)
+  prove reports_cancellations(canceled, old self, snapshot)
   prove every entry in snapshot.entries {
     if (old self).knows_copy(entry, elsewhere, snapshot.today) {
       @knows_copy(entry, elsewhere, snapshot.today)
@@ -160,9 +162,29 @@ pub fn Feed.apply(edit self, snapshot: Snapshot, elsewhere: Elsewhere) -> Receip
     }
   }
 
+  prove every night: Int {
+    @could_close(night, snapshot) == (old self).could_close(night, snapshot)
+  }
+
+  prove every uid: Text {
+    @is_guest_uid(uid, snapshot) == (old self).is_guest_uid(uid, snapshot)
+  }
+
+  prove every entry in snapshot.entries {
+    every block: Stay {
+      if (old self).only_pads(snapshot, elsewhere, entry, block) {
+        @only_pads(snapshot, elsewhere, entry, block)
+      }
+    }
+  }
+
   own = @take_out_echoes(snapshot, elsewhere)
+  prove (old self).leaves_out_echoes(own, @echoes, snapshot, elsewhere)
+  prove (old self).leaves_out_padding(own, snapshot, elsewhere)
+  prove (old self).finds_closures(own, @echoes, snapshot)
   changes = @settle(own, snapshot) + canceled
   prove @listed_entries() == own
+  prove @frees_nothing_unconfirmed(old self, snapshot)
   @remember_vacated(before, snapshot.today)
   @remember_closures(snapshot)
   Receipt { outcome: if @missing.is_empty() { :applied } else { :held }, changes }
@@ -301,6 +323,7 @@ fn Feed.take_out_echoes(edit self, snapshot: Snapshot, elsewhere: Elsewhere) -> 
   claim (old self).leaves_out_echoes(result, @echoes, snapshot, elsewhere)
   claim (old self).leaves_out_padding(result, snapshot, elsewhere)
   claim (old self).keeps_guests(result, snapshot, elsewhere)
+  claim (old self).finds_closures(result, @echoes, snapshot)
   claim every entry in result { is_worded_by(entry, snapshot.entries) }
   claim every echo in @echoes { is_worded_by(echo.entry, snapshot.entries) }
   claim @remembers_blocks(old self, snapshot)
@@ -328,6 +351,7 @@ fn Feed.sort_out(self, snapshot: Snapshot, elsewhere: Elsewhere) -> (Separated, 
   claim @leaves_out_echoes(result.0.own, result.0.echoes, snapshot, elsewhere)
   claim @leaves_out_padding(result.0.own, snapshot, elsewhere)
   claim @keeps_guests(result.0.own, snapshot, elsewhere)
+  claim @finds_closures(result.0.own, result.0.echoes, snapshot)
   claim result.0.is_worded_by(snapshot.entries)
 
   background = @background(snapshot, elsewhere)
@@ -390,27 +414,104 @@ fn Feed.sort_out(self, snapshot: Snapshot, elsewhere: Elsewhere) -> (Separated, 
     }
   }
 
+  (open, remnants) = @sort_out_closures(so_far, snapshot, background)
+  prove @leaves_out_echoes(open.own, open.echoes, snapshot, elsewhere)
+  prove @keeps_guests(open.own, snapshot, elsewhere)
+  prove @finds_closures(open.own, open.echoes, snapshot)
+  prove are_cut_from(open.own, snapshot.entries)
+
   reservations = @reserved()
   prove every entry in snapshot.entries {
     every block: Stay {
-      every part in so_far.own {
+      every part in open.own {
         if @only_pads(snapshot, elsewhere, entry, block) and part.stay.overlaps(entry.stay) {
-          is_cut_from(part, [entry])
-            and looks_like_padding(part, [block], snapshot)
-            and not may_be_guest(part, snapshot, reservations)
+          is_cut_from(part, [entry]) and looks_like_padding(part, [block], snapshot)
         }
       }
     }
   }
 
-  unnamed = nights_shown(reservations.filter(entry => not entry.names_guest))
-  off_sale = @window.off_sale(snapshot.day).without(unnamed)
-  (open, remnants) = without_closures(so_far, off_sale, @guest_uids(), snapshot, background)
+  proof padded_echo_is_no_guest(self, snapshot, elsewhere, reservations)
   (without_padding(open, padded, snapshot, reservations, background.echoes, remnants), padded)
+}
+
+proof fn padded_echo_is_no_guest(
+  feed: Feed,
+  snapshot: Snapshot,
+  elsewhere: Elsewhere,
+  reservations: [Entry],
+) {
+  require feed.has_none_over(snapshot.today),
+    every own in reservations { feed.has_reservation(own) }
+  claim every entry in snapshot.entries {
+    every block: Stay {
+      every part: Entry {
+        if feed.only_pads(snapshot, elsewhere, entry, block) and is_cut_from(part, [entry]) {
+          not may_be_guest(part, snapshot, reservations)
+            and every own in reservations { not part.stay.includes(own.stay, snapshot.today) }
+        }
+      }
+    }
+  }
+}
+
+// Takes the closures out of the entries that are the site's own `so_far`. Also returns the entries
+// that are left over from a cut.
+fn Feed.sort_out_closures(
+  self,
+  take so_far: Separated,
+  snapshot: Snapshot,
+  background: Background,
+) -> (Separated, Set<Entry>) {
+  proved require @has_none_over(snapshot.today)
+  proved require every own: Entry {
+    if @has_reservation(own) { not snapshot.cancels(own) }
+  }
+
+  proved require are_cut_from(so_far.own, snapshot.entries) and so_far.has_none_by_window()
+  claim @finds_closures(result.0.own, result.0.echoes, snapshot)
+  claim are_cut_from(result.0.own, so_far.own)
+  claim every echo in so_far.echoes { result.0.echoes.has(echo) }
+  claim if so_far.is_worded_by(snapshot.entries) { result.0.is_worded_by(snapshot.entries) }
+  claim every entry in so_far.own {
+    if entry.names_guest { result.0.own.has(entry) }
+  }
+
+  claim every night: Int {
+    if night >= snapshot.today and lists(so_far.own, night) {
+      lists(result.0.own, night) or @could_close(night, snapshot) or background.explains(night)
+    }
+  }
+
+  // A closure over an unnamed reservation looks just like that guest.
+  unnamed = @reserved().filter(entry => not entry.names_guest)
+  off_sale = @window.off_sale(snapshot.day).without(nights_shown(unnamed))
+  prove every night: Int {
+    off_sale.has(night)
+      == (stays.first_day <= night < stays.last_day and @could_close(night, snapshot))
+  }
+
+  prove every entry in snapshot.entries {
+    if entry.stay.check_out > snapshot.today and @is_all_closure(entry, snapshot) {
+      off_sale.has(entry.stay.check_out - 1)
+    }
+  }
+
+  guest_uids = @guest_uids()
+  prove every uid: Text { guest_uids.has(uid) == @is_guest_uid(uid, snapshot) }
+
+  without_closures(so_far, off_sale, guest_uids, snapshot, background)
 }
 
 // An event with one of these UIDs is that guest, perhaps moved or extended, and gets no closure.
 fn Feed.guest_uids(self) -> Set<Text> {
+  claim every uid: Text {
+    result.has(uid)
+      == (uid != ""
+        and not @closure_uids.has(uid)
+        and any own: Entry { @has_reservation(own) and own.uid == uid })
+  }
+
   Set.of(
     @reserved().map(entry => entry.uid).filter(uid => uid != "" and not @closure_uids.has(uid))
   )
@@ -429,6 +530,11 @@ fn Feed.rolling_uids(self, snapshot: Snapshot) -> Set<Text> {
 // An event's closure may be hidden for a while under reservations or echoes, or go missing with its
 // reservation.
 fn Feed.remember_closures(edit self, snapshot: Snapshot) {
+  claim every uid in @closure_uids {
+    (old @closure_uids).has(uid)
+      or any echo in @echoes { echo.is_closure and echo.entry.uid == uid }
+  }
+
   var uids = @rolling_uids(snapshot)
   uids.extend(
     @missing.map(reservation => reservation.entry.uid).filter(uid => @closure_uids.has(uid))

@@ -117,6 +117,36 @@ spec fn Feed.leaves_out_echoes(
   has_no_copy and has_no_block
 }
 
+pub spec fn Feed.keeps_to_window(self, before: Feed, snapshot: Snapshot) -> Bool {
+  before.finds_closures(@listed_entries(), @echoes, snapshot)
+    and @window == before.window
+    and every night: Int {
+      if night < stays.last_day {
+        (night >= @end_of_sale) == @window.is_beyond_horizon(night, snapshot.day)
+      }
+    }
+}
+
+spec fn Feed.finds_closures(self, own: [Entry], echoes: [Echo], snapshot: Snapshot) -> Bool {
+  // Only a guest makes an off-sale night the site's own.
+  holds_no_closure = every night: Int {
+    if night >= snapshot.today and @could_close(night, snapshot) and lists(own, night) {
+      any entry in snapshot.entries { entry.stay.has(night) and @knows_guest(entry, snapshot) }
+    }
+  }
+
+  // A calendar of nothing but closures is an empty one.
+  shows_emptiness = own.is_empty() or any entry in snapshot.entries {
+    entry.stay.check_out <= snapshot.today or not @is_all_closure(entry, snapshot)
+  }
+
+  closes_no_guest = every echo in echoes {
+    if echo.evidence is :window { @is_all_closure(echo.entry, snapshot) }
+  }
+
+  holds_no_closure and shows_emptiness and closes_no_guest
+}
+
 pub spec fn Feed.lists_every_guest(
   self,
   before: Feed,
@@ -127,12 +157,13 @@ pub spec fn Feed.lists_every_guest(
 }
 
 spec fn Feed.keeps_guests(self, own: [Entry], snapshot: Snapshot, elsewhere: Elsewhere) -> Bool {
-  // An unmarked night is the site's own, unless it could have copied that, or padded a block.
+  // An unmarked night is the site's own, unless it could be a copy, padding or a closure.
   has_nights = every night: Int {
     if night >= snapshot.today and lists_unmarked(snapshot.entries, night) {
       lists(own, night)
         or @could_copy(night, snapshot.taken_at, elsewhere)
         or @could_pad(night, snapshot)
+        or @could_close(night, snapshot)
     }
   }
 

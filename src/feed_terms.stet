@@ -180,3 +180,30 @@ spec fn Feed.only_pads(
     and (entry.mark == some(block)
       or (entry.mark is none and was_fetched and not @may_be_copy(entry, elsewhere, today)))
 }
+
+// Whether the night is off sale, and no unnamed reservation has it that the snapshot doesn't
+// cancel.
+spec fn Feed.could_close(self, night: Int, snapshot: Snapshot) -> Bool {
+  @window.is_off_sale(night, snapshot.day) and every own: Entry {
+    if @reserves(own, snapshot.today) and not snapshot.cancels(own) {
+      own.names_guest or not own.stay.has(night)
+    }
+  }
+}
+
+// Whether it's the UID of a reservation whose event had no closure.
+spec fn Feed.is_guest_uid(self, uid: Text, snapshot: Snapshot) -> Bool {
+  uid != "" and not @closure_uids.has(uid) and any own: Entry {
+    @reserves(own, snapshot.today) and not snapshot.cancels(own) and own.uid == uid
+  }
+}
+
+spec fn Feed.knows_guest(self, entry: Entry, snapshot: Snapshot) -> Bool {
+  has_name(entry, snapshot) or @is_guest_uid(entry.uid, snapshot)
+}
+
+spec fn Feed.is_all_closure(self, entry: Entry, snapshot: Snapshot) -> Bool {
+  not @knows_guest(entry, snapshot) and every night: Int {
+    if night >= snapshot.today and entry.stay.has(night) { @could_close(night, snapshot) }
+  }
+}

@@ -96,3 +96,29 @@ pub fn other_guests_free_no_missing_night(
   _ = feed.apply(blank, elsewhere)
   _ = feed.apply(next, elsewhere)
 }
+
+// A site loses all of its guests, who had names, but goes on listing the nights that it doesn't
+// sell. That frees none of theirs.
+pub fn closures_hide_no_empty_feed(
+  edit feed: Feed,
+  snapshot: Snapshot,
+  elsewhere: Elsewhere,
+  night: Int,
+) {
+  proved require snapshot.canceled_uids.is_empty() and snapshot.today <= night
+  proved require every entry in snapshot.entries {
+    is_unsold(entry, feed.window, snapshot) and every own: Entry {
+      if feed.has_reservation(own) { own.names_guest and own.uid != entry.uid }
+    }
+  }
+
+  claim if (old feed).holds(night) { feed.holds(night) }
+
+  _ = feed.apply(snapshot, elsewhere)
+}
+
+spec fn is_unsold(entry: Entry, window: Window, snapshot: Snapshot) -> Bool {
+  not entry.names_guest and entry.stay.check_out > snapshot.today and every night: Int {
+    if entry.stay.has(night) { window.is_off_sale(night, snapshot.day) }
+  }
+}

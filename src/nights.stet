@@ -113,5 +113,7 @@ pub fn Nights.has_rest_of(self, stay: Stay, today: Day) -> Bool {
 
 // Whether the set has any of the stay's nights from `today` on.
 pub fn Nights.has_any_of(self, stay: Stay, today: Day) -> Bool {
+  claim result == any night: Int { night >= today and stay.has(night) and @has(night) }
+
   stay_between(max(stay.check_in, today), stay.check_out) is some(rest) and @overlaps(rest)
 }

@@ -146,6 +146,7 @@ pub fn without_padding(
 ) -> Separated {
   claim every entry in result.own { separated.own.has(entry) }
   claim every echo in separated.echoes { echo.evidence is :uid or result.echoes.has(echo) }
+  claim every echo in result.echoes { echo.evidence is :padding or separated.echoes.has(echo) }
   claim if separated.is_worded_by(snapshot.entries) { result.is_worded_by(snapshot.entries) }
 
   // What it takes out looks like padding, and what it leaves doesn't, or may be a guest.
@@ -157,6 +158,8 @@ pub fn without_padding(
     blocks.is_empty()
       or not looks_like_padding(entry, blocks, snapshot)
       or may_be_guest(entry, snapshot, reservations)
+      or (remnants.has(entry)
+        and any own in reservations { entry.stay.includes(own.stay, snapshot.today) })
   }
 
   if blocks.is_empty() { return separated }
@@ -165,12 +168,16 @@ pub fn without_padding(
   candidates = candidates_among(separated.own, blocks, snapshot, reservations)
 
   // One event may be cut into thousands of pieces, and most have no reservation's nights.
-  reserved = Set.of((reservations + remnants.keys()).map(entry => entry.stay.nights_from(today)))
+  reserved = Set.of(reservations.map(entry => entry.stay.nights_from(today)))
   var found = separated.own.filter(
-    entry => candidates.has(entry) and not reserved.has(entry.stay.nights_from(today))
+    entry => candidates.has(entry)
+      and not reserved.has(entry.stay.nights_from(today))
+      and not remnants.has(entry)
   )
   rest = separated.own.filter(
-    entry => not candidates.has(entry) or reserved.has(entry.stay.nights_from(today))
+    entry => not candidates.has(entry)
+      or reserved.has(entry.stay.nights_from(today))
+      or remnants.has(entry)
   )
 
   carried_on = carry_on(reservations, rest, candidates, remnants, earlier, today)
@@ -196,6 +203,7 @@ pub fn without_padding(
 // Returns the echoes, with the `copies` among them counted as padding, and `more` of that added.
 fn plus_padding(echoes: [Echo], copies: Set<Entry>, more: [Entry]) -> List<Echo> {
   claim every echo in echoes { echo.evidence is :uid or result.has(echo) }
+  claim every echo in result { echo.evidence is :padding or echoes.has(echo) }
   claim every echo in result {
     more.has(echo.entry) or any before in echoes { before.entry == echo.entry }
   }

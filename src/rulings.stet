@@ -44,12 +44,13 @@ pub fn Feed.rule(edit self, uid: Str, stay: Stay, verdict: Verdict, today: Day) 
   as_reservation = @listed.find_where(reservation => is_named(reservation.entry, uid, stay))
   as_echo = @echoes.find_where(echo => is_named(echo.entry, uid, stay))
   is_closure = verdict is :closure
-  changes: List<Change> = match (verdict, as_reservation, as_echo) {
+  match (verdict, as_reservation, as_echo) {
     (_, none, none) => fail RulingError.no_such_entry
     (:echo | :closure, some(at), _) => {
       reservation = @listed.remove(at)
       entry = reservation.entry
       @echoes.push(Echo { entry, evidence: :ruling, is_relayed: @was_relayed(entry), is_closure })
+      if is_closure { @closure_uids.add(uid) }
       [Change { kind: :canceled, reservation }]
     }
     (:reservation, some(_), none) => []
@@ -57,6 +58,7 @@ pub fn Feed.rule(edit self, uid: Str, stay: Stay, verdict: Verdict, today: Day) 
     (:echo | :closure, none, some(at)) => {
       @echoes[at].evidence = :ruling
       @echoes[at].is_closure = is_closure
+      if is_closure { @closure_uids.add(uid) }
       []
     }
     (:reservation, _, some(at)) => {
@@ -64,21 +66,17 @@ pub fn Feed.rule(edit self, uid: Str, stay: Stay, verdict: Verdict, today: Day) 
       @former_echoes.push(echo)
       keep_latest(edit @former_echoes)
 
+      // An event that has no closure left is a guest like any other.
+      if not @echoes.any(other => other.is_closure and other.entry.uid == uid) {
+        _ = @closure_uids.swap_remove(uid)
+      }
+
       @last_number += 1
       reservation = Reservation { number: @last_number, entry: echo.entry }
       @listed.push(reservation)
       [Change { kind: :new, reservation }]
     }
   }
-
-  // An event whose last closure is ruled a reservation is a guest like any other.
-  if @echoes.any(echo => echo.is_closure and echo.entry.uid == uid) {
-    @closure_uids.add(uid)
-  } else if verdict is :reservation {
-    _ = @closure_uids.swap_remove(uid)
-  }
-
-  changes
 }
 
 // If a ruling is reversed, a copy mustn't become the original of the echo that it came from.

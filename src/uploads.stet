@@ -90,6 +90,7 @@ pub fn apply_snapshot(
       and reports_cancellations(result.changes, before, snapshot)
       and saved.lists_no_echo(before, snapshot, elsewhere)
       and saved.lists_every_guest(before, snapshot, elsewhere)
+      and saved.keeps_to_window(before, snapshot)
       and saved.remembers_blocks(before, snapshot)
       and saved.has_only_own_words(before, snapshot, result.changes)
       and (saved.is_numbered() or not before.is_numbered())

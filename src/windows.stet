@@ -14,8 +14,21 @@ pub Window is Json { writes_null = true }
 
 pub const always_on_sale = Window { notice: 0, horizon: none }
 
+pub spec fn Window.is_beyond_horizon(self, night: Int, day: Day) -> Bool {
+  @horizon is some(days) and night >= day + days
+}
+
+pub spec fn Window.is_off_sale(self, night: Int, day: Day) -> Bool {
+  (@notice > 0 or @horizon is not none)
+    and (night < day + @notice or @is_beyond_horizon(night, day))
+}
+
 // Returns the nights that are off sale in a snapshot of that `day`.
 pub fn Window.off_sale(self, day: Day) -> Nights {
+  claim every night: Int {
+    result.has(night) == (stays.first_day <= night < stays.last_day and @is_off_sale(night, day))
+  }
+
   // Otherwise a connector's fast clock could take tonight off sale, on a feed with no window.
   if self == always_on_sale { return Nights.of([]) }
 
@@ -26,5 +39,9 @@ pub fn Window.off_sale(self, day: Day) -> Nights {
 
 // Returns the first night that's beyond the horizon. No stay has the calendar's last one.
 pub fn Window.end_of_sale(self, day: Day) -> Day {
+  claim every night: Int {
+    if night < stays.last_day { (night >= result) == @is_beyond_horizon(night, day) }
+  }
+
   min(day + (@horizon else return stays.last_day), stays.last_day)
 }
