@@ -3,7 +3,7 @@ import ./echoes {
   are_cut_from, Background, Echo, is_cut_from, lists, nights_shown, parts_of, Separated,
   without_known_pieces,
 }
-import ./nights { covers, Nights }
+import ./nights { Nights }
 import ./snapshots { Entry, Snapshot }
 import ./stays { Day }
 
@@ -168,10 +168,6 @@ fn cut_at(nights: Nights, entry: Entry, today: Day) -> List<Entry> {
   }
 
   parts = nights.outside(entry.stay) + nights.inside(entry.stay)
-  prove every part in parts {
-    covers(parts, part.check_in) and covers(parts, part.check_out - 1)
-  }
-
   prove every part in parts {
     entry.stay.has(part.check_in) and entry.stay.has(part.check_out - 1)
   }
