@@ -1,7 +1,7 @@
 # Notes
 
 ## Open questions about the spec
-None.
+- For how long has a reservation "come from an event that had a closure"? Here it goes by the UID. It lasts while that event is unnamed and has a night off sale, or the reservation is missing. It ends if the event's last closure is ruled a `reservation`. After that, the guest may move or extend off sale like any other.
 
 ## Rules that must always hold
 1. A direct booking is never accepted for a night that's already taken.
@@ -45,11 +45,14 @@ None.
 - Where fetched blocks overlap, padding goes by a current one that's echoed exactly, or else by those that are shown in full.
 - A feed's window counts from the date of a snapshot's `taken_at` at the property. With no notice and no horizon nothing is off sale, even if that date is tomorrow.
 - An unnamed entry's off-sale nights are a closure, once its other echoes are out and before its padding is. That leaves out the nights of the feed's unnamed reservations, and an event with a reservation's UID, unless that reservation came from an event that had a closure.
+- The nights that an unnamed guest moves or extends onto are kept from other events' closures in that same snapshot.
+- No piece of an event whose summary names a guest is a closure by `window`, even beyond a marked block.
+- What's left beside a closure isn't padding if it has all of an unnamed reservation that nothing else carries on, unless it was padding already.
 - An echo's nights beyond the horizon of its feed's newest snapshot don't put it up for review.
-- A `closure` ruling is accepted, reported and kept as an `echo` ruling is.
+- A `closure` ruling is accepted, reported and kept as an `echo` ruling is. So if it's back after a blank calendar that was held, it's an inferred `uid` echo.
 - If a snapshot drops a reservation and first lists a copy with the same nights and summary, that's the reservation under a new UID.
 - A copy is only known by its UID if that has an "@" or at least 16 bytes. It can't name a guest where its original didn't, unless it has the same summary. Whichever site reported it first has the original. For this, a feed remembers its last 1,000 canceled, moved or renamed stays, and its last 1,000 echoes that were dropped, were ruled reservations or were part of a longer event.
-- A site's own reservation isn't taken for a copy when it moves, is joined to another or is reinstated. But if it lists a dropped echo again with no block or padding to explain it, and another site had copied that, it's a copy.
+- A site's own reservation or closure isn't taken for a copy when it moves, is joined to another or is reinstated. But if it lists a dropped echo again with no block or padding to explain it, and another site had copied that, it's a copy.
 - If a missing reservation names no guest, its site may be sent a block for its nights. An unnamed entry that covers that block only brings it back if it has its UID.
 - A ruling lasts while the site lists the entry with those dates. A guest with no UID is known by their summary. If several entries have the UID and dates, it applies to the first. There's none on a marked copy, or on a feed with a missing reservation. A ruled echo isn't up for review.
 - Blocks that touch are exported as one, with no names. A fetch ignores `Idempotency-Key`.
