@@ -52,7 +52,7 @@
 - A `closure` ruling is accepted, reported and kept as an `echo` ruling is. So if it's back after a blank calendar that was held, it's an inferred `uid` echo.
 - If a snapshot drops a reservation and first lists a copy with the same nights and summary, that's the reservation under a new UID.
 - A copy is only known by its UID if that has an "@" or at least 16 bytes. It can't name a guest where its original didn't, unless it has the same summary. Whichever site reported it first has the original. For this, a feed remembers its last 1,000 canceled, moved or renamed stays, and its last 1,000 echoes that were dropped, were ruled reservations or were part of a longer event.
-- A site's own reservation or closure isn't taken for a copy when it moves, is joined to another or is reinstated. But if it lists a dropped echo again with no block or padding to explain it, and another site had copied that, it's a copy.
+- A site's own reservation isn't taken for a copy when it moves, is joined to another or is reinstated, and nor is a closure that it lists again. But if it lists a dropped echo again with no block or padding to explain it, and another site had copied that, it's a copy.
 - If a missing reservation names no guest, its site may be sent a block for its nights. An unnamed entry that covers that block only brings it back if it has its UID.
 - A ruling lasts while the site lists the entry with those dates. A guest with no UID is known by their summary. If several entries have the UID and dates, it applies to the first. There's none on a marked copy, or on a feed with a missing reservation. A ruled echo isn't up for review.
 - Blocks that touch are exported as one, with no names. A fetch ignores `Idempotency-Key`.
