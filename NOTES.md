@@ -1,7 +1,7 @@
 # Notes
 
 ## Open questions about the spec
-- For how long has a reservation "come from an event that had a closure"? Here it goes by the UID. It lasts while that event is unnamed and has a night off sale, or the reservation is missing. It ends if the event's last closure is ruled a `reservation`. After that, the guest may move or extend off sale like any other.
+- May a connector see other channels' guests in its upload's `clashes`? They're asked for in the form that `/clashes` uses, which has each hold's `summary`, but rule 10 forbids that. Here the rule wins: with a connector's key, another channel's `summary` is `""`, unless it's just "blocked", "busy", "closed", "not available" or "unavailable", in any case. A longer block's is left blank too, since it may be "Blocked for Bea". The other fields are the same, and an operator's upload shows everything.
 
 ## Rules that must always hold
 1. A direct booking is never accepted for a night that's already taken.
@@ -19,6 +19,8 @@
 13. A closure holds no night, closes none on another site, and never hides an empty feed.
 14. A window never frees a night of a reservation that its site still lists.
 15. Only a ruling can make a named guest a closure.
+16. An upload's reply lists every clash that its feed is in, up to the limit, and no other.
+17. Reporting clashes changes nothing that's stored.
 
 ## Other rules
 - A feed is empty when only echoes, closures and past stays are left in it. So canceling a site's last reservation needs a confirmation, unless the site lists it as `STATUS:CANCELLED`.
@@ -45,6 +47,7 @@
 - Where fetched blocks overlap, padding goes by a current one that's echoed exactly, or else by those that are shown in full.
 - A feed's window counts from the date of a snapshot's `taken_at` at the property. With no notice and no horizon nothing is off sale, even if that date is tomorrow.
 - An unnamed entry's off-sale nights are a closure, once its other echoes are out and before its padding is. That leaves out the nights of the feed's unnamed reservations, and an event with a reservation's UID, unless that reservation came from an event that had a closure.
+- Whether a reservation came from an event that had a closure goes by the UID. It lasts while that event is unnamed and has a night off sale, or the reservation is missing. It ends if the event's last closure is ruled a `reservation`. After that, the guest may move or extend off sale like any other.
 - The nights that an unnamed guest moves or extends onto are kept from other events' closures in that same snapshot.
 - No piece of an event whose summary names a guest is a closure by `window`, even beyond a marked block.
 - What's left beside a closure isn't padding if it has all of an unnamed reservation that nothing else carries on, unless it was padding already.
@@ -59,3 +62,4 @@
 - A property has at most 20 feeds. A snapshot has at most 4 MiB, 1,000 upcoming events counting its echoes, 1,000 reservations once its echoes are taken out, and UIDs of 1,024 bytes. A feed has at most 5,000 reservations, counting the missing ones, and an upload that would add more gets 422 until an operator confirms. A site has at most 50 phrases of 100 bytes.
 - A guest's name has at most 200 bytes, and a longer summary is cut to that.
 - A property lists its first 1,000 clashes, with `has_more`, and keeps its latest 10,000 changes.
+- An upload's reply lists its feed's first 1,000 clashes, with `has_more`. They're read once the upload is saved, so they may show a change that raced with it. A retry with the same `Idempotency-Key` gets the first `outcome` and `changes`, with the clashes as they stand now.
