@@ -8,7 +8,7 @@ import ./stays { Day }
 import ./views { HoldView, Paging }
 
 // A thousand holds on one night would make half a million pairs.
-const max_listed_per_property = 1000
+const max_listed = 1000
 
 pub fn add_routes(edit router: http.Router<Text>) { router.read("GET /clashes", list) }
 
@@ -23,11 +23,19 @@ spec fn is_double_booking(a: Hold, b: Hold) -> Bool {
       or (a.names_guest and b.names_guest and not a.is_missing and not b.is_missing))
 }
 
-pub fn clashes_of(state: State, property: Str, today: Day) -> Found {
+// With no site, every hold is wanted.
+fn is_wanted(hold: Hold, site: Str?) -> Bool { site is none or hold.site == site }
+
+spec fn is_wanted_clash(a: Hold, b: Hold, site: Str?) -> Bool {
+  is_double_booking(a, b) and (site is none or a.site == site or b.site == site)
+}
+
+// Returns the property's clashes, or just those that one of the `site`'s reservations is in.
+pub fn clashes_of(state: State, property: Str, today: Day, site: Str? = none) -> Found {
   claim every clash in result.clashes {
     is_upcoming(state, property, clash.first, today)
       and is_upcoming(state, property, clash.second, today)
-      and is_double_booking(clash.first, clash.second)
+      and is_wanted_clash(clash.first, clash.second, site)
   }
 
   // No reservation clashes with itself.
@@ -44,7 +52,7 @@ pub fn clashes_of(state: State, property: Str, today: Day) -> Found {
         if is_upcoming(state, property, a, today)
             and is_upcoming(state, property, b, today)
             and a != b
-            and is_double_booking(a, b) {
+            and is_wanted_clash(a, b, site) {
           result.clashes.has(Clash { first: a, second: b })
             or result.clashes.has(Clash { first: b, second: a })
         }
@@ -52,9 +60,9 @@ pub fn clashes_of(state: State, property: Str, today: Day) -> Found {
     }
   }
 
-  var clashes = clashes_among(holds_of(state, property, today), max_listed_per_property + 1)
-  has_more = clashes.size > max_listed_per_property
-  clashes.truncate(max_listed_per_property)
+  var clashes = clashes_among(holds_of(state, property, today), site, max_listed + 1)
+  has_more = clashes.size > max_listed
+  clashes.truncate(max_listed)
   Found { clashes, has_more }
 }
 
@@ -63,8 +71,8 @@ spec fn is_upcoming(state: State, property: Str, hold: Hold, today: Day) -> Bool
 }
 
 // Returns at most `limit` clashes, in the order that their first stays begin.
-fn clashes_among(holds: [Hold], limit: Size) -> List<Clash> {
-  claim are_real(result, holds)
+fn clashes_among(holds: [Hold], site: Str?, limit: Size) -> List<Clash> {
+  claim are_real(result, holds, site)
   claim every clash in result {
     clash.first != clash.second or is_repeated(holds, clash.first)
   }
@@ -72,37 +80,42 @@ fn clashes_among(holds: [Hold], limit: Size) -> List<Clash> {
   claim if result.size < limit {
     every a in holds {
       every b in holds {
-        if a != b and is_double_booking(a, b) {
+        if a != b and is_wanted_clash(a, b, site) {
           result.has(Clash { first: a, second: b }) or result.has(Clash { first: b, second: a })
         }
       }
     }
   }
 
-  sweep(holds.sorted_by(hold => hold.stay.check_in), limit)
+  sweep(holds.sorted_by(hold => hold.stay.check_in), site, limit)
 }
 
-fn sweep(by_date: [Hold], limit: Size) -> List<Clash> {
+fn sweep(by_date: [Hold], site: Str?, limit: Size) -> List<Clash> {
   proved require every i in 0..by_date.size {
     every j in i..by_date.size { by_date[i].stay.check_in <= by_date[j].stay.check_in }
   }
 
-  claim are_real(result, by_date)
+  claim are_real(result, by_date, site)
   claim every clash in result {
     clash.first != clash.second or is_repeated(by_date, clash.first)
   }
 
   claim if result.size < limit {
-    every i in 0..by_date.size { lists_clashes_of(result, by_date, i, by_date.size) }
+    every i in 0..by_date.size { lists_clashes_of(result, by_date, site, i, by_date.size) }
   }
 
+  next_wanted = next_wanted_after(by_date, site)
   var clashes = List<Clash>()
   for at, first in by_date {
     // Each hold is only compared with later ones, and none overlaps it after the first that
     // doesn't.
-    invariant every i in 0..at { lists_clashes_of(clashes, by_date, i, by_date.size) }
+    invariant every i in 0..at { lists_clashes_of(clashes, by_date, site, i, by_date.size) }
 
-    for later in at + 1..by_date.size {
+    var later = at
+    loop {
+      // The other channels may have billions of clashes among themselves, so those aren't visited.
+      later = if is_wanted(first, site) { later + 1 } else { next_wanted[later] }
+      if later == by_date.size { break }
       second = by_date[later]
       if not first.stay.overlaps(second.stay) { break }
       if first.site == second.site and not (is_listed_guest(first) and is_listed_guest(second)) {
@@ -117,20 +130,31 @@ fn sweep(by_date: [Hold], limit: Size) -> List<Clash> {
   clashes
 }
 
+// Returns, for each hold, the position of the next one that's wanted, or else the list's size.
+fn next_wanted_after(holds: [Hold], site: Str?) -> List<Size> {
+  var positions = List<Size>.filled(holds.size, 0), next = holds.size
+  for at in reverse 0..holds.size {
+    positions[at] = next
+    if is_wanted(holds[at], site) { next = at }
+  }
+
+  positions
+}
+
 fn is_listed_guest(hold: Hold) -> Bool { hold.names_guest and not hold.is_missing }
 
-spec fn are_real(clashes: [Clash], holds: [Hold]) -> Bool {
+spec fn are_real(clashes: [Clash], holds: [Hold], site: Str?) -> Bool {
   every clash in clashes {
     holds.has(clash.first)
       and holds.has(clash.second)
-      and is_double_booking(clash.first, clash.second)
+      and is_wanted_clash(clash.first, clash.second, site)
   }
 }
 
 // Whether `clashes` has each one between the hold at `at` and a later hold before `end`.
-spec fn lists_clashes_of(clashes: [Clash], holds: [Hold], at: Int, end: Int) -> Bool {
+spec fn lists_clashes_of(clashes: [Clash], holds: [Hold], site: Str?, at: Int, end: Int) -> Bool {
   every later in 0..holds.size {
-    if 0 <= at < later < end and is_double_booking(holds[at], holds[later]) {
+    if 0 <= at < later < end and is_wanted_clash(holds[at], holds[later], site) {
       clashes.has(Clash { first: holds[at], second: holds[later] })
     }
   }

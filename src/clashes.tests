@@ -1,4 +1,5 @@
 import server/scenarios { move_clock }
+import ./samples { stay }
 import ./scenes { book_loft, event, operator, with_two_sites }
 
 with scenarios
@@ -46,4 +47,45 @@ test "a list that's cut short says so" {
     expect found.int_at("properties.0.clashes.size") == 1000
     expect found.json_at("properties.0.has_more") == "true"
   })
+}
+
+type Few = Int where 0 <= it <= 3
+type Limit = Int where 0 <= it <= 30
+data Drawn { site: Few?, start: Few, length: Few, names_guest: Bool, is_missing: Bool }
+
+// Tries every pair, in the order that their stays begin.
+fn slow_clashes(holds: [Hold]) -> List<Clash> {
+  by_date = holds.sorted_by(hold => hold.stay.check_in)
+  var clashes = List<Clash>()
+  for at, first in by_date {
+    for second in by_date[at + 1..] {
+      are_guests = [first, second].all(hold => hold.names_guest and not hold.is_missing)
+      if second.stay.check_in < first.stay.check_out and (first.site != second.site or are_guests) {
+        clashes.push(Clash { first, second })
+      }
+    }
+  }
+
+  clashes
+}
+
+test "a feed's clashes are the first of the property's that it's in, in the same order" (
+  drawn: List<Drawn>,
+  limit: Limit,
+) {
+  holds = List.filled_by(drawn.size, at => Hold {
+    site: drawn[at].site.map(number => "{number}"),
+    id: "{at}",
+    summary: "",
+    names_guest: drawn[at].names_guest,
+    stay: stay(2 * drawn[at].start, 2 * drawn[at].start + 1 + drawn[at].length),
+    is_missing: drawn[at].is_missing,
+  })
+
+  every_clash = slow_clashes(holds)
+  expect clashes_among(holds, none, limit) == every_clash.first_items(limit)
+  for site in ["0", "1", "2", "3"] {
+    own = every_clash.filter(clash => clash.first.site == site or clash.second.site == site)
+    expect clashes_among(holds, site, limit) == own.first_items(limit)
+  }
 }
