@@ -160,7 +160,19 @@ spec fn lists_clashes_of(clashes: [Clash], holds: [Hold], site: Str?, at: Int, e
   }
 }
 
-data ClashView { first: HoldView, second: HoldView }
+pub data ClashView { first: HoldView, second: HoldView }
+
+// `connector` is the site whose connector is asking, or none for an operator.
+pub fn Clash.view(self, connector: Str? = none) -> ClashView {
+  match connector {
+    none => ClashView { first: views.of_hold(@first), second: views.of_hold(@second) }
+    some(site) => ClashView {
+      first: views.of_hold_for_site(@first, site),
+      second: views.of_hold_for_site(@second, site),
+    }
+  }
+}
+
 data PropertyClashes { property: Text, clashes: List<ClashView>, has_more: Bool }
 data AllClashes { properties: List<PropertyClashes>, next: Text? }
 AllClashes is Json { writes_null = true }
@@ -171,10 +183,7 @@ fn list(_: Staff<Text>, request: Request, paging: Paging) -> AllClashes {
     page = state.properties.all().page(paging.from, paging.limit, (name, property) => {
       found = clashes_of(state, name, property.day_at(now))
       if found.clashes.is_empty() { return none }
-      clashes = found.clashes.map(clash => {
-        ClashView { first: views.of_hold(clash.first), second: views.of_hold(clash.second) }
-      })
-
+      clashes = found.clashes.map(clash => clash.view())
       some(PropertyClashes { property: name, clashes, has_more: found.has_more })
     })
 

@@ -29,6 +29,9 @@ pub fn Wording.names_guest(self, summary: Str) -> Bool {
     and not @phrases.any(phrase => text.contains(phrase))
 }
 
+// Any other summary could have a name in it, even a block's, such as "Blocked for Bea".
+pub fn is_just_block_phrase(summary: Str) -> Bool { usual_block_phrases.has(summary.lower_ascii()) }
+
 pub fn has_word(phrase: Str) -> Bool { not spaced_words(phrase).is_blank() }
 
 // Returns the words in lower case, with one space on each side of each.

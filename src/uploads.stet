@@ -1,14 +1,16 @@
 // The route that connectors upload snapshots to.
 import error
+import format
 import json { Json }
 import server/http { Request, Response, SignedIn }
 import server/verbs { Verbs }
 import ./access
+import ./clashes { clashes_of, ClashView }
 import ./feed { Elsewhere, Outcome, Receipt, reports_cancellations }
 import ./history
 import ./ical
 import ./snapshots { Entry, Snapshot, snapshot_of }
-import ./state { database, Property, Site, State }
+import ./state { database, operator_role, Property, Site, State }
 import ./views { ChangeView }
 import ./echoes { Echo }
 
@@ -29,6 +31,7 @@ pub fn add_routes(edit router: http.Router<Text>) {
 
 data Taken is http.Query { taken_at: Moment }
 data Uploaded is Json { outcome: Outcome, changes: List<ChangeView> }
+data Report is Json { uploaded: format.Flat<Uploaded>, clashes: List<ClashView>, has_more: Bool }
 
 fn upload(
   caller: SignedIn<Text>,
@@ -49,7 +52,7 @@ fn upload(
   source = error.found(database.state().sites.get(site))
   snapshot =
     request.compute(() => read_snapshot(body.bytes, property, home, source, taken.taken_at, now))
-  database.write(request, caller, (state, tx) => {
+  response = database.write(request, caller, (state, tx) => {
     receipt = apply_snapshot(edit state, property, site, snapshot, tx.now)
     if receipt.outcome is :conflicting {
       fail error.conflict(
@@ -61,6 +64,25 @@ fn upload(
     changes = receipt.changes.map(views.of_change)
     http.json_of(200, Uploaded { outcome: receipt.outcome, changes })
   })
+
+  if response.status != 200 { return response }
+
+  // The change's own response is stored under any idempotency key, so the clashes are added
+  // afterwards. `database.read` isn't used, since it could refuse an upload that's been saved.
+  found = clashes_of(database.state(), property, home.day_at(Clock.now()), site)
+  connector: Str? = if caller.role >= operator_role { none } else { site }
+  report = http.json_of(200, Report {
+    uploaded: format.Flat(uploaded_in(response)),
+    clashes: found.clashes.map(clash => clash.view(connector)),
+    has_more: found.has_more,
+  })
+
+  if response.is_repeat { report.as_repeat() } else { report }
+}
+
+fn uploaded_in(response: Response) -> Uploaded {
+  body = response.bytes() else panic("an upload's response has a body")
+  json.decode<Uploaded>(body) catch _ { panic("an upload's response reads back") }
 }
 
 pub fn apply_snapshot(

@@ -6,6 +6,7 @@ import server/http
 import ./echoes { Echo, Evidence }
 import ./feed { Feed }
 import ./holds { Hold }
+import ./labels { is_just_block_phrase }
 import ./stays { date_of, Day, Stay }
 import ./tracking { Change, ChangeKind, Reservation }
 import ./windows { Window }
@@ -65,6 +66,12 @@ pub fn of_hold(hold: Hold) -> HoldView {
     names_guest: hold.names_guest,
     stay: format.Flat(dates(hold.stay)),
   }
+}
+
+// Returns what a site's connector may see of a hold, which is no name of another channel's guest.
+pub fn of_hold_for_site(hold: Hold, site: Str) -> HoldView {
+  is_shown = hold.site == site or (not hold.names_guest and is_just_block_phrase(hold.summary))
+  HoldView { ..of_hold(hold), summary: if is_shown { hold.summary } else { "" } }
 }
 
 pub data ChangeView { kind: ChangeKind, reservation: ReservationView, was: Dates? }

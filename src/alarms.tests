@@ -1,0 +1,159 @@
+// The clashes in the reply to an upload. Dates here are days from the scene's first.
+import time
+import server/scenarios { Reply }
+import ./scenes {
+  add_property, book_loft, changes_in, count_clashes, event, first_of_march, later, list_loft_on,
+  Listing, operator, with_server,
+}
+
+with scenarios
+
+// Runs a scene with air, bkg and vrbo, which upload with their own keys.
+fn with_three_sites(scene: fn(Listing, Listing, Listing)) {
+  with_server(() => {
+    _ = add_property("loft", "UTC")
+    scene(list_loft_on("air"), list_loft_on("bkg"), list_loft_on("vrbo"))
+  })
+}
+
+fn Listing.by_operator(self) -> Listing { Listing { ..self, connector: operator() } }
+
+fn entry(uid: Str, check_in: Int, check_out: Int, summary: Str = "Not available") -> Text {
+  event(uid, check_in + 1, check_out + 1, summary)
+}
+
+fn ann(check_in: Int, check_out: Int) -> Text { entry("a@air", check_in, check_out, "Ann") }
+
+fn book(check_in: Int, check_out: Int) {
+  expect book_loft(check_in + 1, check_out + 1).status() == 201
+}
+
+fn describe(reply: Reply, hold: Str) -> Text {
+  days = ["in", "out"].map(end => {
+    date = time.Date.parse(reply.text_at("{hold}.check_{end}")) else panic("no date")
+    "{date.day_number() - first_of_march}"
+  })
+
+  is_direct = reply.json_at("{hold}.site") == "null"
+  channel = if is_direct { "direct" } else { reply.text_at("{hold}.site") }
+  "{channel} {days.join("-")} '{reply.text_at("{hold}.summary")}'"
+}
+
+// Describes a reply's clashes, which have to be all that its feed has.
+fn clashes_in(reply: Reply) -> List<Text> {
+  expect reply.json_at("has_more") == "false"
+  List.filled_by(Size(reply.int_at("clashes.size")), at => {
+    "{describe(reply, "clashes.{at}.first")}, {describe(reply, "clashes.{at}.second")}"
+  })
+}
+
+test "an upload's reply lists the clash that it brings in, until that's mended" {
+  with_three_sites((air, _, _) => {
+    book(10, 14)
+    reply = air.by_operator().upload([ann(12, 16)])
+    expect reply.text_at("outcome") == "applied" and changes_in(reply) == ["Ann new"]
+    expect clashes_in(reply) == ["direct 10-14 'Dora', air 12-16 'Ann'"]
+    expect reply.json_at("clashes") == operator().get("/clashes").json_at("properties.0.clashes")
+
+    mended = air.by_operator().upload([ann(14, 16)])
+    expect changes_in(mended) == ["Ann moved"] and clashes_in(mended).is_empty()
+  })
+}
+
+test "a clash between two other channels isn't listed" {
+  with_three_sites((air, _, vrbo) => {
+    book(10, 14)
+    _ = vrbo.by_operator().upload([entry("b@vrbo", 12, 16, "Bea")])
+    expect clashes_in(air.upload([ann(20, 24)])).is_empty() and count_clashes() == 1
+  })
+}
+
+test "a clash between a feed's own guests is listed, even by a repeated or a stale upload" {
+  with_three_sites((air, _, _) => {
+    (older, taken_at) = (later(), later())
+    guests = [ann(10, 14), entry("c@air", 13, 15, "Cy")]
+    clash = "air 10-14 'Ann', air 13-15 'Cy'"
+    expect clashes_in(air.upload(guests, taken_at)) == [clash]
+
+    (repeated, stale) = (air.upload(guests, taken_at), air.upload([], older))
+    expect repeated.text_at("outcome") == "repeated" and stale.text_at("outcome") == "stale"
+    for reply in [repeated, stale] {
+      expect clashes_in(reply) == [clash] and changes_in(reply).is_empty()
+    }
+  })
+}
+
+test "a missing reservation's clash is listed until a confirmation" {
+  with_three_sites((air, _, vrbo) => {
+    _ = vrbo.by_operator().upload([entry("v@vrbo", 10, 14)])
+    clash = "vrbo 10-14 'Not available', air 12-16 'Ann'"
+    expect clashes_in(air.upload([ann(12, 16)])) == [clash]
+
+    held = air.upload([])
+    expect held.text_at("outcome") == "held" and clashes_in(held) == [clash]
+
+    expect air.confirm_empty(air.show().text_at("empty_since")).status() == 200
+    blank = air.upload([])
+    expect blank.text_at("outcome") == "applied" and clashes_in(blank).is_empty()
+  })
+}
+
+test "an echo or a closure raises no alarm" {
+  with_three_sites((air, _, _) => {
+    expect operator().put("{air.path()}/window", `{"notice":0,"horizon":180}`).status() == 204
+    book(10, 14)
+    _ = air.fetch_blocks()
+    book(200, 207)
+    reply = air.upload([entry("e@air", 10, 14), entry("w@air", 180, 366)])
+    expect changes_in(reply).is_empty() and clashes_in(reply).is_empty()
+  })
+}
+
+fn guests_on_one_stay(count: Size) -> List<Text> {
+  List.filled_by(count, i => entry("{i}@vrbo", 10, 14, "Guest {i}"))
+}
+
+test "only a feed's own clashes count toward its limit" {
+  with_three_sites((air, bkg, vrbo) => {
+    full = vrbo.by_operator().upload(guests_on_one_stay(46))
+    expect full.int_at("clashes.size") == 1000 and full.json_at("has_more") == "true"
+    expect full.json_at("clashes") == operator().get("/clashes").json_at("properties.0.clashes")
+
+    _ = bkg.by_operator().upload([entry("k@bkg", 30, 34)])
+    expect clashes_in(air.by_operator().upload([ann(32, 36)]))
+      == ["bkg 30-34 'Not available', air 32-36 'Ann'"]
+  })
+}
+
+test "a feed with just 1,000 clashes has no more" {
+  with_three_sites((air, _, vrbo) => {
+    _ = vrbo.upload(guests_on_one_stay(40))
+    reply = air.upload(List.filled_by(25, i => entry("{i}@air", 10, 14)))
+    expect reply.int_at("clashes.size") == 1000 and reply.json_at("has_more") == "false"
+  })
+}
+
+test "a connector is told of each clash, but not who another channel's guest is" {
+  with_three_sites((air, _, vrbo) => {
+    book(10, 14)
+    _ = vrbo.upload([entry("b@vrbo", 15, 18, each("Bea", "Blocked for Bea", "Bea Busy"))])
+    reply = air.upload([ann(12, 16)])
+    expect clashes_in(reply)
+      == ["direct 10-14 '', air 12-16 'Ann'", "air 12-16 'Ann', vrbo 15-18 ''"]
+
+    // Nothing else differs from what an operator is told.
+    in_full = air.by_operator().upload([ann(12, 16)])
+    bea = in_full.json_at("clashes.1.second.summary")
+    expect bea.contains("Bea")
+    expect reply.json_at("clashes")
+      == in_full.json_at("clashes").replace(`"Dora"`, `""`).replace(bea, `""`)
+  })
+}
+
+test "a direct guest's name is hidden even if it reads as a block" {
+  with_three_sites((air, _, _) => {
+    booking = `{"guest":"Busy","check_in":"2027-03-11","check_out":"2027-03-15"}`
+    _ = operator().post("/properties/loft/bookings", booking)
+    expect clashes_in(air.upload([ann(12, 16)])) == ["direct 10-14 '', air 12-16 'Ann'"]
+  })
+}
