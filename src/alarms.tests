@@ -1,6 +1,7 @@
 // The clashes in the reply to an upload. Dates here are days from the scene's first.
+import tasks
 import time
-import server/scenarios { Reply }
+import server/scenarios { Reply, set_disk_fault }
 import ./scenes {
   add_property, book_loft, changes_in, count_clashes, event, first_of_march, later, list_loft_on,
   Listing, operator, with_server,
@@ -155,5 +156,68 @@ test "a direct guest's name is hidden even if it reads as a block" {
     booking = `{"guest":"Busy","check_in":"2027-03-11","check_out":"2027-03-15"}`
     _ = operator().post("/properties/loft/bookings", booking)
     expect clashes_in(air.upload([ann(12, 16)])) == ["direct 10-14 '', air 12-16 'Ann'"]
+  })
+}
+
+test "a retry with an Idempotency-Key gets the first changes, and the clashes as they stand" {
+  with_three_sites((air, _, vrbo) => {
+    book(10, 14)
+    keyed = Listing { ..air, connector: air.connector.with_header("idempotency-key", "k") }
+    taken_at = later()
+    first = keyed.upload([ann(12, 16)], taken_at)
+    expect keyed.upload([ann(12, 16)], taken_at).body == first.body
+
+    _ = vrbo.upload([entry("v@vrbo", 15, 18)])
+    retry = keyed.upload([ann(12, 16)], taken_at)
+    expect retry.text_at("outcome") == "applied" and changes_in(retry) == ["Ann new"]
+    expect clashes_in(retry) == clashes_in(first) + ["air 12-16 'Ann', vrbo 15-18 'Not available'"]
+    expect keyed.upload([ann(12, 17)], taken_at).text_at("error") == "key_reused"
+  })
+}
+
+test "reporting clashes saves nothing, so it works on a full disk" {
+  with_three_sites((air, _, _) => {
+    book(10, 14)
+    (older, taken_at) = (later(), later())
+    first = air.upload([ann(12, 16)], taken_at)
+    set_disk_fault(:full)
+    for sent_at in [taken_at, older] {
+      expect clashes_in(air.upload([ann(12, 16)], sent_at)) == clashes_in(first)
+    }
+
+    expect air.upload([ann(12, 16)]).status() == 507
+  })
+}
+
+test "whatever fails while two sites sell the same nights, one of them raises the alarm" {
+  with_three_sites((air, _, vrbo) => {
+    taken_at = later()
+    sales = [(air, ann(12, 16)), (vrbo, entry("v@vrbo", 10, 14))]
+    clash = "vrbo 10-14 'Not available', air 12-16 'Ann'"
+    replies = simulate(() => tasks.map_index(2, i => {
+      sales[i].0.by_operator().upload([sales[i].1], taken_at)
+    }))
+
+    if replies.all(reply => reply.end is :status(200)) {
+      expect replies.any(reply => clashes_in(reply) == [clash])
+    }
+
+    // A job that lost its reply sends the upload again.
+    _ = air.upload([sales[0].1], taken_at)
+    for (site, sale) in reverse sales {
+      expect clashes_in(site.by_operator().upload([sale], taken_at)) == [clash]
+    }
+  })
+}
+
+test "an upload that races with its own retry lists its clash both times" {
+  with_three_sites((air, _, _) => {
+    book(10, 14)
+    taken_at = later()
+    for reply in simulate(() => tasks.map_index(2, _ => air.upload([ann(12, 16)], taken_at))) {
+      if reply.end is :status(200) {
+        expect clashes_in(reply) == ["direct 10-14 '', air 12-16 'Ann'"]
+      }
+    }
   })
 }

@@ -451,6 +451,7 @@ fn World.expect_real_holds(self) {
   }
 
   @expect_real_clashes()
+  for number in 0..3 { @expect_real_clashes("{number}") }
 }
 
 data Guest { channel: Text, stay: Stay, is_missing: Bool = false }
@@ -490,12 +491,15 @@ fn by_night(pairs: [(Guest, Guest)], today: Day) -> List<Text> {
   described.sorted()
 }
 
-fn World.expect_real_clashes(self) {
+// This is about all of the property's clashes, or else just the `site`'s.
+fn World.expect_real_clashes(self, site: Str? = none) {
   today = @today()
-  found = clashes.clashes_of(@state, "loft", today)
+  found = clashes.clashes_of(@state, "loft", today, site)
   listed =
     by_night(found.clashes.map(clash => (guest_of(clash.first), guest_of(clash.second))), today)
-  real = by_night(@double_bookings(), today)
+  pairs =
+    @double_bookings().filter(((a, b)) => site is none or site == a.channel or site == b.channel)
+  real = by_night(pairs, today)
   if found.has_more {
     expect found.clashes.size == 1000 and real.size > listed.size
     expect Set.of(real).has_all(Set.of(listed))
