@@ -148,7 +148,9 @@ try:
     fetch(0)
 
     overlapping = [event(long_uid(number), 0, 2 * SITES * EVENTS) for number in range(EVENTS)]
-    upload("every event on every night", 2, overlapping)
+    reply = upload("every event on every night", 2, overlapping)
+    assert len(reply["clashes"]) == 1000 and reply["has_more"]
+    assert {clash["first"]["summary"] for clash in reply["clashes"]} == {"Closed"}
     assert call("clashes", "GET", "/clashes")["properties"][0]["has_more"]
 
     # Every site lists the same events, twice over, so each copy has the most originals to match.
@@ -179,6 +181,13 @@ try:
     path = "/properties/loft/feeds/site-1/confirm-empty"
     assert len(call("confirm", "POST", path, {"empty_since": since})["changes"]) == ROUNDS * EVENTS
     assert len(upload("upload", 1, [event("last", 0, 1)])["changes"]) == 1
+
+    # A feed's one clash comes after some 180 million that it isn't in.
+    for site in range(1, SITES):
+        upload("guests on one night", site, [event(f"{site}-{number}", 0, 1) for number in range(EVENTS)])
+    reply = upload("one clash among many", 0, [event("a", 2, 4, "Ann"), event("c", 3, 5, "Cy")])
+    assert [[hold["summary"] for hold in clash.values()] for clash in reply["clashes"]] == [["Ann", "Cy"]]
+    assert not reply["has_more"]
 
     server.terminate()
     assert server.wait(30) == 0, "the server didn't stop cleanly"
