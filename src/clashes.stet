@@ -113,8 +113,13 @@ fn sweep(by_date: [Hold], site: Str?, limit: Size) -> List<Clash> {
 
     var later = at
     loop {
+      invariant at <= later < by_date.size
+      invariant every i in 0..at { lists_clashes_of(clashes, by_date, site, i, by_date.size) }
+      invariant lists_clashes_of(clashes, by_date, site, at, later + 1)
+
       // The other channels may have billions of clashes among themselves, so those aren't visited.
       later = if is_wanted(first, site) { later + 1 } else { next_wanted[later] }
+      prove lists_clashes_of(clashes, by_date, site, at, later)
       if later == by_date.size { break }
       second = by_date[later]
       if not first.stay.overlaps(second.stay) { break }
@@ -125,6 +130,8 @@ fn sweep(by_date: [Hold], site: Str?, limit: Size) -> List<Clash> {
       if clashes.size == limit { return clashes }
       clashes.push(Clash { first, second })
     }
+
+    prove lists_clashes_of(clashes, by_date, site, at, by_date.size)
   }
 
   clashes
@@ -132,13 +139,25 @@ fn sweep(by_date: [Hold], site: Str?, limit: Size) -> List<Clash> {
 
 // Returns, for each hold, the position of the next one that's wanted, or else the list's size.
 fn next_wanted_after(holds: [Hold], site: Str?) -> List<Size> {
+  claim result.size == holds.size
+  claim every at in 0..holds.size { is_next_wanted(holds, site, at, result[at]) }
+
   var positions = List<Size>.filled(holds.size, 0), next = holds.size
   for at in reverse 0..holds.size {
+    invariant is_next_wanted(holds, site, at - 1, next)
+    invariant every i in at..holds.size { is_next_wanted(holds, site, i, positions[i]) }
+
     positions[at] = next
     if is_wanted(holds[at], site) { next = at }
   }
 
   positions
+}
+
+spec fn is_next_wanted(holds: [Hold], site: Str?, at: Int, next: Int) -> Bool {
+  at < next <= holds.size and every i in 0..holds.size {
+    if at < i <= next { is_wanted(holds[i], site) == (i == next) }
+  }
 }
 
 fn is_listed_guest(hold: Hold) -> Bool { hold.names_guest and not hold.is_missing }
@@ -164,12 +183,24 @@ pub data ClashView { first: HoldView, second: HoldView }
 
 // `connector` is the site whose connector is asking, or none for an operator.
 pub fn Clash.view(self, connector: Str? = none) -> ClashView {
+  claim shows(result.first, @first, connector) and shows(result.second, @second, connector)
+
   match connector {
     none => ClashView { first: views.of_hold(@first), second: views.of_hold(@second) }
     some(site) => ClashView {
       first: views.of_hold_for_site(@first, site),
       second: views.of_hold_for_site(@second, site),
     }
+  }
+}
+
+// Only a summary is ever left out, and a connector is never shown that of another channel's guest.
+spec fn shows(view: HoldView, hold: Hold, connector: Str?) -> Bool {
+  if connector is none or hold.site == connector {
+    view == views.of_hold(hold)
+  } else {
+    view == HoldView { ..views.of_hold(hold), summary: "" }
+      or (view == views.of_hold(hold) and not hold.names_guest)
   }
 }
 
