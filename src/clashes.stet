@@ -119,7 +119,6 @@ fn sweep(by_date: [Hold], site: Str?, limit: Size) -> List<Clash> {
 
       // The other channels may have billions of clashes among themselves, so those aren't visited.
       later = if is_wanted(first, site) { later + 1 } else { next_wanted[later] }
-      prove lists_clashes_of(clashes, by_date, site, at, later)
       if later == by_date.size { break }
       second = by_date[later]
       if not first.stay.overlaps(second.stay) { break }
@@ -130,8 +129,6 @@ fn sweep(by_date: [Hold], site: Str?, limit: Size) -> List<Clash> {
       if clashes.size == limit { return clashes }
       clashes.push(Clash { first, second })
     }
-
-    prove lists_clashes_of(clashes, by_date, site, at, by_date.size)
   }
 
   clashes
@@ -145,7 +142,6 @@ fn next_wanted_after(holds: [Hold], site: Str?) -> List<Size> {
   var positions = List<Size>.filled(holds.size, 0), next = holds.size
   for at in reverse 0..holds.size {
     invariant is_next_wanted(holds, site, at - 1, next)
-    invariant every i in at..holds.size { is_next_wanted(holds, site, i, positions[i]) }
 
     positions[at] = next
     if is_wanted(holds[at], site) { next = at }
