@@ -85,10 +85,16 @@ fn without_stamps(body: Str) -> Text {
   body.lines().filter(line => not line.starts_with("DTSTAMP:")).join("\n")
 }
 
+// A booking's id is random, so it differs between the runs whatever its guest is called.
+fn with_bookings_numbered(take body: Text, ids: [Text]) -> Text {
+  for number, id in ids { body = body.replace(id, "booking {number}") }
+  body
+}
+
 // Returns all that bay is sent. It always calls its own guests Abara, so in one run it has guessed
 // the others' names.
 fn seen_by_bay(steps: [Step], surname: Str) -> List<Text> {
-  var seen = List<Reply>()
+  var seen = List<Reply>(), booking_ids = List<Text>()
   with_two_sites((air, bay) => {
     var on_air = List<Listed>()
     for number, step in steps {
@@ -106,7 +112,10 @@ fn seen_by_bay(steps: [Step], surname: Str) -> List<Text> {
         :bay_resends(calendar) => for sent in [on_air, calendar] {
           seen.push(bay.upload(events_of(sent, "Abara"), taken_at))
         }
-        :book(start, length) => _ = book(surname, 10 + 2 * start, 11 + 2 * start + length)
+        :book(start, length) => {
+          booked = book(surname, 10 + 2 * start, 11 + 2 * start + length)
+          if booked.status() == 201 { booking_ids.push(booked.text_at("id")) }
+        }
         :confirm_air => if air.show().int_at("missing.size") > 0 {
           _ = air.confirm_empty(air.show().text_at("empty_since"))
         }
@@ -116,11 +125,22 @@ fn seen_by_bay(steps: [Step], surname: Str) -> List<Text> {
     }
   })
 
-  seen.map(reply => "{reply.status()} {without_stamps(reply.body)}")
+  seen.map(
+    reply => "{reply.status()} {with_bookings_numbered(without_stamps(reply.body), booking_ids)}"
+  )
 }
 
 test "a connector's replies and its calendar never depend on the others' names" (steps: Steps) {
   seen = seen_by_bay(steps, "Zielinski")
   expect not seen.any(reply => reply.contains("Zielinski"))
   expect seen == seen_by_bay(steps, "Abara")
+}
+
+test "nor does a clash with a direct booking" {
+  steps: List<Step> = [
+    :book(0, 0),
+    :bay_uploads([Listed { uid: 0, start: 0, length: 0, guest: 0 }]),
+  ]
+  seen = seen_by_bay(steps, "Zielinski")
+  expect seen.any(reply => reply.contains("booking 0")) and seen == seen_by_bay(steps, "Abara")
 }
