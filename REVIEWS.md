@@ -47,3 +47,48 @@ Each follows a rule in README.md or NOTES.md, but could hurt.
 - The echo was called "Reserved" before that became a block phrase.
 
 **Small:** a retry with an `Idempotency-Key` gets 409 `already_done`, and no clashes, if the first reply was very large (1.4 MB did, and 0.9 MB didn't). NOTES.md doesn't say so. Sending it without the key gives `repeated`.
+
+## 2027-01-08, at 4c19bf8
+A second review, of what the first left out. Dates and summaries are written as above, and every case was seen on the built server. In the bugs, air also lists Zed, 40–44, and vrbo lists Yan, 50–54, unless it says otherwise.
+
+**Tried:** data saved by three earlier builds, with held feeds and rulings; paging through 700 properties and a full history; 400 large uploads, for growth on disk; odd zone names and forms of `taken_at`; an `Idempotency-Key` reused on another request; `HEAD` on a calendar link; and a horizon that rolls for five days. Those found no bug. Also sites that copy each other both ways, phrases in other scripts, and about 5,000 random scenes that rule on entries and then send the same calendar again. No such repeat freed a night, but some undid a ruling.
+
+### Bugs, worst first
+
+**1. A copy that comes back to its own site keeps a canceled stay alive, and hides an empty feed.**
+- Input: air and vrbo import each other's feeds, keeping the UIDs. Air uploads `a@air`, "Ann", 10–14. Vrbo uploads its unnamed copy, `a@air`, 10–14. Air uploads Ann and its copy of that copy. Ann cancels, so from then on each site uploads just the unnamed `a@air`, with fetches between.
+- Right: air's unnamed entry has the UID and nights of vrbo's echo, so it's an echo, and Ann is canceled. SPEC.md and rule 4 say that an echo never keeps a canceled reservation alive, even by way of another site.
+- Seen: the copy is reported `new` beside Ann. When Ann goes, it's the copy that's reported `canceled`. Three rounds later air still holds 10–14, a third site is sent that block, a direct booking gets 409, and there's no clash or review. Listing Ann as `STATUS:CANCELLED` doesn't free the nights either.
+- If air instead loses both Ann and Zed, and lists only the copy, that's `applied` and not `held`. Zed is canceled with no confirmation, and a booking for 40–44 gets 201.
+- While both are listed, an `echo` ruling lands on Ann, and the same calendar then undoes it.
+
+**2. A named guest is taken for a block when a site's phrase is in Hindi or Thai.**
+- Input: give air the block phrase "बंद" (*band*, "closed") and a notice of 2. It uploads `g@air`, "बिंदु शर्मा" (Bindu Sharma), 0–2.
+- Right: she's `new`, and holds 0–2. NOTES.md says that phrases match as whole words, and her name doesn't have that word, even as a part. See also rules 8 and 15.
+- Seen: she's a closure by `window`. Vrbo is sent no block for her, a direct booking for 0–2 gets 201, and there's no clash or review.
+- With no window, on a fetched block for Dora's 10–14, she's a `dates` echo and there's no clash. "राम" there is a clash. The Thai phrase "ปิด" hides "ปูดี" in the same way. Even a usual phrase hides "Jan Busý", if its accent is a separate character (U+0301).
+
+**3. A reinstated guest is taken for a copy of her own copy.**
+- Input: air uploads `a@air`, "Ann", 10–14, and vrbo uploads the same event as a copy. Ann moves to 20–24, which vrbo reports first, and then air. She cancels, and both drop her. Air then lists her again on 20–24.
+- Right: she's `new`, as she is if air was first to report the move. NOTES.md says that a site's own reservation isn't taken for a copy when it moves or is reinstated. No other site lists her.
+- Seen: no changes. She's a `uid` echo, a third site is sent no block for her, and a direct booking for 20–24 gets 201. She's in `/reviews` until that booking, which takes her out of it.
+
+**4. A ruling on one piece of an event undoes the ruling on another.**
+- Input: book Dora for 10–14. Air fetches, and uploads `e@air`, 10–40. Rule 14–40 a `closure`, which outlasts another upload. Then rule 10–14 a `reservation`, and upload the same calendar again.
+- Right: no changes. Air holds 10–14, and 14–40 is still a closure. A ruling lasts while the site lists the entry, and changes only the entry that it names (rules 9 and 13).
+- Seen: the reservation is `moved` to 10–40, and the closure is gone. Vrbo is sent those 26 nights, and a direct booking for 20–24 gets 409. An `echo` ruling is lost in the same way. Unlike the first review's bug 2, it needs no window.
+
+### Gaps for the owner to decide
+Each follows a rule or looks deliberate, but could hurt.
+
+**A double booking isn't listed, or a guest's night is sold:**
+- *A block that begins tonight hides an unnamed guest who arrives tomorrow.* Book Dora for 0–4. Air fetches, and uploads `g@air`, 1–4. That's a `dates` echo, with no clash, though the same case ten days later is a clash. A test asks for this, but README.md says that an echo shows all of its block, and NOTES.md gives no exception.
+- *A site that's a day ahead frees tonight.* It's evening in Los Angeles, and already tomorrow in UTC. Air drops past nights, so Ann's 0–4 becomes 1–4. She's `moved`, and tonight can be booked while she's in the house. The same trimming undoes a ruled closure, and makes a clash of another site's copy.
+- *A mark takes nights from a guest who is already known.* Air's `g@air`, 12–16, clashes with Dora's 10–14. Air joins the two as 10–16, under our block's UID. The guest is `moved` to 14–16, and the clash is gone. If Dora cancels, 12–14 can be booked, with no review. Without the mark, the guest and the clash both stay.
+- *Two sites that make their UIDs from the dates hide each other's guests.* With the same UID, such as `20400310-20400314`, and the same nights, vrbo's Bea is a copy of air's Ann, although the names differ.
+
+**Nights stay closed:**
+- *Two properties with linked calendars keep a canceled booking alive.* One's marked block is a reservation in the other's feed, and that one's block comes back as a reservation in turn. Nothing is in `/reviews`.
+- *A ruling on a named entry is lost when its UID changes.* So on a site that changes UIDs, an echo called "Dora" is a clash again at the next upload.
+- *Some spellings of a phrase don't match,* so the echo is a clash: "KAPALI" for "kapalı", "ΚΛΕΙΣΤΟ" for "κλειστό", and "não disponível" with its accents as separate characters.
+- *`STATUS:CANCELLED` needs a UID.* A site's last guest who has none is `held`, though NOTES.md says that this needs no confirmation.
