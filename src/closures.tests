@@ -389,3 +389,16 @@ test "a closure that was hidden under a guest isn't that guest moved when it rol
     expect air.echoes() == ["6-9 dates"] and count_clashes() == 0
   })
 }
+
+test "a guest whose name differs from a block phrase by a vowel sign or an accent is no closure" {
+  with_window((air, _) => {
+    _ = operator().put("/sites/air/block-phrases", `{"phrases":["बंद","ปิด"]}`)
+    if each(true, false) {
+      name = each("बिंदु शर्मा", "ปูดี", "Jan Busy\u{301}")
+      expect air.report([entry("g@air", 0, 2, name)]) == ["0-2 new"] and book(0, 2).status() == 409
+    } else {
+      expect air.report([entry("g@air", 0, 2, each("बंद", "ปิด"))]).is_empty()
+      expect air.closures() == ["0-2 window"]
+    }
+  })
+}
