@@ -44,3 +44,40 @@ test "a summary made of guests' words names one, unless Block is all that it say
   expect not Wording([]).names_guest("{summary} {phrase} {summary}")
   expect not Wording(["block"]).names_guest("{summary} block {summary}")
 }
+
+table Letter | text: Str {
+  latin      | "n"
+  hindi      | "ब"
+  thai       | "ป"
+  arabic     | "م"
+}
+
+table Sign     | text: Str {
+  plain        | ""
+  acute        | "\u{301}"
+  tilde        | "\u{303}"
+  hindi_i      | "\u{93f}"
+  hindi_nasal  | "\u{902}"
+  hindi_both   | "\u{93f}\u{902}"
+  thai_i       | "\u{e34}"
+  arabic_a     | "\u{64e}"
+  after_joiner | "\u{200d}\u{94d}"
+}
+
+test "words with the same letters match just when their vowel signs and accents do" (
+  letters: [(Letter, Sign); 3],
+  other_signs: [Sign?; 3],
+) {
+  var phrase = "", word = ""
+  for at, (letter, sign) in letters {
+    phrase += "{letter.text}{sign.text}"
+    word += "{letter.text}{(other_signs[at] else sign).text}"
+  }
+
+  expect Wording([phrase]).names_guest("Ann {word}.") == (word != phrase)
+}
+
+test "the marks that make an emoji are no part of a word" {
+  summary = each("⛔\u{fe0f}Blocked", "Blocked\u{fe0f}", "1\u{fe0f}\u{20e3}Blocked")
+  expect not Wording([]).names_guest(summary)
+}
