@@ -35,7 +35,7 @@
 - A calendar that's cut off, or has a recurring or unreadable event, is refused whole, with the line's number.
 - Events with the same UID, summary and dates are one event, even if they have no UID.
 - Times of day become dates at the property. An event from midnight to midnight, or in an unknown zone, keeps its dates as written. One within a single day takes that night.
-- An entry names a guest unless its summary is blank, or its only word is "block", or it has one of its site's phrases, or "blocked", "busy", "closed", "not available" or "unavailable", as whole words.
+- An entry names a guest unless its summary is blank, or its only word is "block", or it has one of its site's phrases, or "blocked", "busy", "closed", "not available" or "unavailable", as whole words. A vowel sign or an accent is part of its word, in any script, even when it's a separate character.
 - An entry that names no guest and isn't an echo holds its nights like any reservation, so an owner's block on two sites is a clash. On one site, two entries only clash if both name a guest.
 - A listed reservation is followed by its UID, or else by its summary together with a night that it keeps. A missing one needs its UID, or its summary together with the same nights from today on. But one that's listed as `STATUS:CANCELLED` is canceled, unless an upcoming event has its UID too.
 - A block explains one copy of each of its nights, besides any that came from another site's feed. A ruling on one piece of a split block leaves the others echoes. Once withdrawn, it stops explaining any when a later snapshot no longer shows all of it.

@@ -36,15 +36,27 @@ pub fn has_word(phrase: Str) -> Bool { not spaced_words(phrase).is_blank() }
 
 // Returns the words in lower case, with one space on each side of each.
 fn spaced_words(text: Str) -> Text {
-  var words = " "
+  var words = " ", is_after_word = false
   for char in unicode.lower(text).chars {
     if unicode.is_letter(char) or char.is_digit() {
       words.push_char(char)
-    } else if not words.ends_with(" ") {
-      words.push(' ')
+      is_after_word = true
+    } else if is_after_word and is_sign(char) {
+      // An invisible joiner may come between a letter and its sign.
+      if words.ends_with(" ") { _ = words.pop() }
+      words.push_char(char)
+    } else {
+      if not words.ends_with(" ") { words.push(' ') }
+      is_after_word = is_after_word and unicode.is_default_ignorable(char)
     }
   }
 
   if not words.ends_with(" ") { words.push(' ') }
   words
+}
+
+// Whether it's a vowel sign or an accent, written as a character of its own.
+fn is_sign(char: Char) -> Bool {
+  unicode.category(char) is :nonspacing_mark | :spacing_mark
+    and not unicode.is_default_ignorable(char)
 }
