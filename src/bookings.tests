@@ -1,6 +1,6 @@
 import tasks
 import server/scenarios { move_clock }
-import ./scenes { add_property, book_loft, operator, with_server }
+import ./scenes { add_property, book_loft, march, operator, with_server }
 
 with scenarios
 
@@ -48,4 +48,21 @@ test "when several guests want the same night at once, one gets it" {
     statuses = simulate(only: [], () => tasks.map_index(3, i => book_loft(10 + i, 13).status()))
     expect statuses.sorted() == [201, 409, 409]
   })
+}
+
+test "a booking needs a guest's name, which white space isn't" {
+  with_server(() => {
+    _ = add_property("loft")
+    for guest in ["", " ", "\t\r\n", "\u{a0}\u{3000}"] {
+      refusal = book_for(guest)
+      expect refusal.status() == 400 and refusal.text_at("field") == "guest"
+    }
+
+    expect book_for("Dora Lee").status() == 201
+  })
+}
+
+fn book_for(guest: Str) -> scenarios.Reply {
+  body = json.object().put("guest", guest).put("check_in", march(10)).put("check_out", march(15))
+  operator().post("/properties/loft/bookings", body.finish())
 }
