@@ -60,6 +60,6 @@
 - A ruling lasts while the site lists the entry with those dates. A guest with no UID is known by their summary. If several entries have the UID and dates, it applies to the first. There's none on a marked copy, or on a feed with a missing reservation. A ruled echo isn't up for review.
 - Blocks that touch are exported as one, with no names. A fetch ignores `Idempotency-Key`.
 - A property has at most 20 feeds. A snapshot has at most 4 MiB, 1,000 upcoming events counting its echoes, 1,000 reservations once its echoes are taken out, and UIDs of 1,024 bytes. A feed has at most 5,000 reservations, counting the missing ones, and an upload that would add more gets 422 until an operator confirms. A site has at most 50 phrases of 100 bytes.
-- A guest's name has at most 200 bytes, and a longer summary is cut to that.
+- A guest's name has at most 200 bytes, and a longer summary is cut to that. A direct booking's can't be empty, or only white space.
 - A property lists its first 1,000 clashes, with `has_more`, and keeps its latest 10,000 changes.
 - An upload's reply lists its feed's first 1,000 clashes, with `has_more`. They're read once the upload is saved, so they may show a change that raced with it. A retry with the same `Idempotency-Key` gets the first `outcome` and `changes`, with the clashes as they stand now.

@@ -2,6 +2,7 @@
 import error
 import json { Json }
 import time
+import unicode
 import server/http { Created, Reply, Request, Response, Staff }
 import server/verbs { Verbs }
 import ./holds { Hold, holds_of, is_taken }
@@ -42,7 +43,10 @@ pub fn book(edit state: State, property: Str, id: Str, booking: Booking, today: 
   :booked
 }
 
-data NewBooking is Json { guest: GuestName, check_in: time.Date, check_out: time.Date }
+// This isn't a rule of GuestName, since a booking that's already saved may break it.
+type NewGuestName = GuestName where not unicode.trim(it).is_empty(), "can't be blank"
+
+data NewBooking is Json { guest: NewGuestName, check_in: time.Date, check_out: time.Date }
 data Taken is Json { error: Text, message: Text, held_by: HoldView }
 
 fn add(operator: Staff<Text>, request: Request, property: Str, new: NewBooking) -> Response {
