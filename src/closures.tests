@@ -402,3 +402,43 @@ test "a guest whose name differs from a block phrase by a vowel sign or an accen
     }
   })
 }
+
+fn zed() -> Text { entry("z@air", 40, 44, "Zed") }
+
+// The site has sold the four nights before its horizon, and lists them with its closure.
+fn Listing.expect_four_nights(self, shown: [Text]) {
+  expect @report(shown) == ["176-180 new"]
+  for _ in 0..2 { expect @report(shown).is_empty() }
+  expect book(200, 204).status() == 201
+}
+
+test "a closure that's remembered as an echo isn't a reservation when it's uploaded again" {
+  with_two_sites((air, _) => {
+    _ = air.report([too_late(), zed()])
+    air.set_window(notice: 0)
+    verdict = each("closure", "echo")
+    _ = air.decide("w@air", 180, 366, verdict)
+    if verdict == "closure" { _ = air.report([]) }
+    air.expect_four_nights([entry("w@air", 176, 366), zed()])
+  })
+}
+
+test "a closure that passes for a renamed copy isn't a reservation when it's uploaded again" {
+  with_two_sites((air, bay) => {
+    for site in [air, bay] { site.set_window(notice: 0) }
+    bays = entry("w@bay", 180, 366)
+    _ = bay.report([bays])
+    _ = air.report([too_late(), bays])
+    air.expect_four_nights([entry("j@air", 176, 366)])
+  })
+}
+
+test "a ruled echo off sale is one when it's uploaded again, after rulings on the piece beside it" {
+  with_window((air, _) => {
+    shown = [entry("w@air", 176, 366), zed()]
+    _ = air.report(shown)
+    _ = air.decide("w@air", 180, 366, "echo")
+    for verdict in ["echo", "reservation"] { _ = air.decide("w@air", 176, 180, verdict) }
+    expect air.report(shown).is_empty() and air.echoes() == ["180-366 ruling"]
+  })
+}
