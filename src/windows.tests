@@ -1,5 +1,5 @@
 // Feeds take generated calendars, as their windows change and the days pass.
-import ./feed { Elsewhere, Feed }
+import ./feed { Elsewhere, Feed, Verdict }
 import ./samples { block, guest, snapshot, stay }
 import ./snapshots { Entry, Snapshot }
 
@@ -119,5 +119,46 @@ test "beside blocks and padding, a window frees no listed reservation, and unset
     is_guess = padding > 0 and by_night(unnamed, today).size > nights_of(unnamed, today).size
     again = feed.apply(Snapshot { ..calendar, taken_at: now + 2s }, Elsewhere {})
     expect again.changes.is_empty() or is_guess
+  }
+}
+
+// Events begin and end on few days, so that their pieces often have each other's nights.
+type Edge = Int where 0 <= it <= 3
+
+data Turn {
+  events: [(Edge, Edge)?; 3],  // another site has the last one too
+  is_renamed: Bool,
+  ruling: (Edge, Verdict)?,
+}
+
+fn Turn.entries(self) -> List<Entry> {
+  var entries = List<Entry>()
+  for at, nights in @events {
+    uid = if at == 2 { "copy@bay" } else { "{at}-{@is_renamed}@air" }
+    entries.push(Entry { ..block(uid, 0, 1), stay: stay_of(nights else continue, 0) })
+  }
+
+  entries.sorted_by(entry => (entry.stay.check_in, entry.stay.check_out))
+}
+
+test "whatever was ruled, copied or blank before, a window cuts a repeated calendar the same way" (
+  turns: [Turn; 6],
+  has_notice: Bool,
+) {
+  var feed = Feed()
+  feed.set_window(Window { notice: if has_notice { 1 } else { 0 }, horizon: 3 })
+  for at, turn in turns {
+    (entries, now) = (turn.entries(), Moment.from_seconds(2 * at))
+    elsewhere = Elsewhere { reservations: entries.filter(entry => entry.uid == "copy@bay") }
+    _ = feed.apply(snapshot(entries, 0, now), elsewhere)
+
+    var again = copy feed
+    expect again.apply(snapshot(entries, 0, now + 1s), elsewhere).changes.is_empty()
+    expect again.missing == feed.missing and again.empty_since == feed.empty_since
+
+    shown = feed.listed.map(held => held.entry) + feed.echoes.map(echo => echo.entry)
+    if turn.ruling is some((which, verdict)) and which < shown.size and feed.missing.is_empty() {
+      _ = feed.rule(shown[which].uid, shown[which].stay, verdict, 0)
+    }
   }
 }
