@@ -531,16 +531,31 @@ fn Feed.rolling_uids(self, snapshot: Snapshot) -> Set<Text> {
 // reservation.
 fn Feed.remember_closures(edit self, snapshot: Snapshot) {
   claim every uid in @closure_uids {
-    (old @closure_uids).has(uid)
-      or any echo in @echoes { echo.is_closure and echo.entry.uid == uid }
+    (old @closure_uids).has(uid) or any echo in @echoes {
+      echo.entry.uid == uid
+        and (echo.is_closure
+          or (echo.evidence is :uid | :ruling and @is_unnamed_off_sale(echo.entry, snapshot)))
+    }
   }
 
   var uids = @rolling_uids(snapshot)
   uids.extend(
     @missing.map(reservation => reservation.entry.uid).filter(uid => @closure_uids.has(uid))
   )
-  uids.extend(@echoes.filter(echo => echo.is_closure).map(echo => echo.entry.uid))
+  uids.extend(@closures_shown(snapshot.day, snapshot.today).map(echo => echo.entry.uid))
   @closure_uids = uids
+}
+
+// This includes the copies and ruled echoes that would otherwise be closures in a snapshot of that
+// `day`, since only the window may part them from a reservation.
+fn Feed.closures_shown(self, day: Day, today: Day) -> List<Echo> {
+  off_sale = @window.off_sale(day)
+  @echoes.filter(echo => {
+    echo.is_closure
+      or (echo.evidence is :uid | :ruling
+        and not echo.entry.names_guest
+        and off_sale.has_rest_of(echo.entry.stay, today))
+  })
 }
 
 fn Feed.echoes_blanked_by(self, snapshot: Snapshot) -> List<Echo> {

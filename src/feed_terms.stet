@@ -207,3 +207,11 @@ spec fn Feed.is_all_closure(self, entry: Entry, snapshot: Snapshot) -> Bool {
     if night >= snapshot.today and entry.stay.has(night) { @could_close(night, snapshot) }
   }
 }
+
+spec fn Feed.is_unnamed_off_sale(self, entry: Entry, snapshot: Snapshot) -> Bool {
+  not entry.names_guest and every night: Int {
+    if night >= snapshot.today and entry.stay.has(night) {
+      @window.is_off_sale(night, snapshot.day)
+    }
+  }
+}

@@ -67,7 +67,7 @@ pub fn Feed.rule(edit self, uid: Str, stay: Stay, verdict: Verdict, today: Day) 
       keep_latest(edit @former_echoes)
 
       // An event that has no closure left is a guest like any other.
-      if not @echoes.any(other => other.is_closure and other.entry.uid == uid) {
+      if not @closures_shown(today, today).any(other => other.entry.uid == uid) {
         _ = @closure_uids.swap_remove(uid)
       }
 
