@@ -442,3 +442,34 @@ test "a ruled echo off sale is one when it's uploaded again, after rulings on th
     expect air.report(shown).is_empty() and air.echoes() == ["180-366 ruling"]
   })
 }
+
+test "a closure over a guest who is listed by another entry is no second reservation" {
+  with_two_sites((air, _) => {
+    _ = air.report([entry("g@air", 1, 5), zed()])
+    air.set_window()
+    (uid, check_out) = (each("g@air", "renamed@air"), each(5, 6))
+    changes = air.report([entry(uid, 1, check_out), zed(), too_soon()])
+    expect changes.join("") == if check_out == 5 { "" } else { "1-6 moved" }
+    expect air.reservations() == ["1-{check_out} {uid}", "40-44 z@air"]
+    expect air.closures() == ["0-2 window"]
+  })
+}
+
+test "a closure over a guest who is missing is no second reservation" {
+  with_two_sites((air, _) => {
+    _ = air.report([entry("g@air", 1, each(2, 5)), zed()])
+    _ = air.report([])
+    air.set_window()
+    expect air.report([zed(), too_soon()]).is_empty() and air.closures() == ["0-2 window"]
+    expect air.show().text_at("missing.0.uid") == "g@air"
+  })
+}
+
+test "a missing guest who is partly on sale comes back, even renamed and joined to a closure" {
+  with_two_sites((air, _) => {
+    _ = air.report([entry("g@air", 1, 5)])
+    _ = air.report([])
+    air.set_window()
+    expect air.report([entry("j@air", 0, 5)]).is_empty() and air.reservations() == ["1-5 j@air"]
+  })
+}
