@@ -162,3 +162,40 @@ test "whatever was ruled, copied or blank before, a window cuts a repeated calen
     }
   }
 }
+
+// Returns a feed that has the first round's events as reservations, and then the next one's window.
+fn feed_before(first: Round, next: Round) -> Feed {
+  var feed = Feed()
+  _ = feed.apply(first.calendar(0, Moment.epoch()), Elsewhere {})
+  feed.set_window(next.window())
+  feed
+}
+
+// Returns an event for each run of those nights that's off sale.
+fn closures_on(nights: Span, feed: Feed, calendar: Snapshot) -> List<Entry> {
+  feed.window.off_sale(calendar.day).inside(stay_of(nights, calendar.today)).map(run => Entry {
+    ..block("closure-{run.check_in}", run.check_in, run.check_out),
+    summary: "Not available",
+  })
+}
+
+test "closures make no difference to guests who are listed apart from them, or are missing" (
+  first: Round,
+  next: Round,
+  closed: Span,
+  was_blank: Bool,
+) {
+  var feed = feed_before(first, next), calendar = next.calendar(0, Moment.from_seconds(2))
+  if was_blank {
+    _ = feed.apply(snapshot([], 0, Moment.from_seconds(1)), Elsewhere {})
+  }
+
+  uids = calendar.uids()
+  calendar.entries += feed.listed.map(held => held.entry).filter(own => not uids.has(own.uid))
+
+  var plain = copy feed
+  expected = plain.apply(calendar, Elsewhere {})
+  calendar.entries += closures_on(closed, feed, calendar)
+  expect feed.apply(calendar, Elsewhere {}) == expected
+  expect feed.listed == plain.listed and feed.missing == plain.missing
+}
