@@ -1,9 +1,10 @@
 // Finds closures: the nights that a site lists as taken only because it doesn't sell them.
+import ./claimants { Claimant, find_claimants, Guests }
 import ./echoes {
   are_cut_from, Background, Echo, is_cut_from, lists, nights_shown, parts_of, Separated,
   without_known_pieces,
 }
-import ./nights { Nights }
+import ./nights { covers, Nights }
 import ./snapshots { Entry, Snapshot }
 import ./stays { Day }
 
@@ -29,13 +30,22 @@ spec fn is_outside(entry: Entry, nights: Nights, today: Day) -> Bool {
   }
 }
 
+// Whether each of the part's nights is on sale, or kept by the claimant.
+spec fn is_open(part: Entry, claimant: Claimant, off_sale: Nights, today: Day) -> Bool {
+  every night: Int {
+    if night >= today and part.stay.has(night) and off_sale.has(night) {
+      covers(claimant.kept, night)
+    }
+  }
+}
+
 // Moves the `off_sale` nights from the site's own entries to its closures. That leaves out the
-// events that name a guest, or have one of the `guest_uids`. Also returns the own entries that
-// are left over from a cut.
+// events that name a guest or have one's UID, and the nights that an entry keeps for an unnamed
+// guest. Also returns the own entries that are left over from a cut.
 pub fn without_closures(
   take separated: Separated,
   off_sale: Nights,
-  guest_uids: Set<Text>,
+  guests: Guests,
   snapshot: Snapshot,
   background: Background,
 ) -> (Separated, Set<Entry>) {
@@ -45,7 +55,7 @@ pub fn without_closures(
 
   // It takes out no guest, and no night that's on sale unless that may be an echo.
   claim every entry in separated.own {
-    if is_exempt(entry, guest_uids, snapshot) { result.0.own.has(entry) }
+    if is_exempt(entry, guests.uids, snapshot) { result.0.own.has(entry) }
   }
 
   claim every night: Int {
@@ -56,7 +66,7 @@ pub fn without_closures(
 
   claim every echo in result.0.echoes {
     if echo.evidence is :window and not separated.echoes.has(echo) {
-      not is_exempt(echo.entry, guest_uids, snapshot)
+      not is_exempt(echo.entry, guests.uids, snapshot)
         and is_within(echo.entry, off_sale, snapshot.today)
     }
   }
@@ -64,90 +74,102 @@ pub fn without_closures(
   // It only leaves an off-sale night that a guest has.
   claim every night: Int {
     if night >= snapshot.today and off_sale.has(night) and lists(result.0.own, night) {
-      any entry in separated.own {
-        entry.stay.has(night) and is_exempt(entry, guest_uids, snapshot)
+      lists(guests.unnamed, night) or any entry in separated.own {
+        entry.stay.has(night) and is_exempt(entry, guests.uids, snapshot)
       }
     }
   }
 
-  claim result.0.own.is_empty() or off_sale.runs.is_empty() or any entry in separated.own {
-    is_exempt(entry, guest_uids, snapshot) or not is_within(entry, off_sale, snapshot.today)
-  }
-
   if off_sale.runs.is_empty() { return (separated, Set()) }
 
-  // An unnamed guest's new nights count at once, or the same calendar would be cut differently next
-  // time.
-  guests = separated.own.filter(entry => not entry.names_guest and guest_uids.has(entry.uid))
-  closable = off_sale.without(nights_shown(guests))
-  prove (any entry in separated.own { is_exempt(entry, guest_uids, snapshot) })
-    or every night: Int { closable.has(night) == off_sale.has(night) }
-
   today = snapshot.today
-  Sorted { whole, closed, pieces } = sort_out(separated.own, closable, guest_uids, snapshot)
-  rest = without_known_pieces(pieces, whole, separated.echoes, background, today)
-  cut_off = rest.own.filter(piece => closable.has_rest_of(piece.stay, today))
-  left = rest.own.filter(piece => not closable.has_rest_of(piece.stay, today))
-  prove every entry in whole {
-    is_exempt(entry, guest_uids, snapshot) or not is_within(entry, closable, today)
-  }
-
-  prove left.is_empty() or any entry in separated.own { not is_within(entry, closable, today) }
+  claimants = find_claimants(separated.own, guests, off_sale, today)
+  Sorted { whole, closed, kept, pieces } = sort_out(claimants, off_sale, guests.uids, snapshot)
+  rest = without_known_pieces(pieces, whole + kept, separated.echoes, background, today)
+  cut_off = rest.own.filter(piece => off_sale.has_rest_of(piece.stay, today))
+  on_sale = rest.own.filter(piece => not off_sale.has_rest_of(piece.stay, today))
+  left = (kept + on_sale).sorted_by(piece => piece.stay.check_in)
 
   closures = (closed + cut_off).map(entry => Echo { entry, evidence: :window, is_closure: true })
   echoes = separated.echoes + rest.echoes + closures
   (Separated { own: whole + left, echoes }, Set.of(left))
 }
 
-// Entries that have no closure, entries that are all closure, and the pieces of the rest.
-data Sorted { whole: List<Entry> = [], closed: List<Entry> = [], pieces: List<Entry> = [] }
+data Sorted {
+  whole: List<Entry> = [],   // the entries that have no closure
+  closed: List<Entry> = [],  // those that are all closure
+  kept: List<Entry> = [],    // the pieces of the rest that keep an off-sale night for a guest
+  pieces: List<Entry> = [],  // their other pieces, which are each all on sale or all off sale
+}
 
 fn sort_out(
-  entries: [Entry],
-  closable: Nights,
+  claimants: [Claimant],
+  off_sale: Nights,
   guest_uids: Set<Text>,
   snapshot: Snapshot,
 ) -> Sorted {
-  claim every entry in entries {
-    if is_exempt(entry, guest_uids, snapshot) { result.whole.has(entry) }
+  claim every claimant in claimants {
+    if is_exempt(claimant.entry, guest_uids, snapshot) { result.whole.has(claimant.entry) }
   }
 
   claim every entry in result.whole {
-    entries.has(entry)
-      and (is_exempt(entry, guest_uids, snapshot)
-        or (not is_within(entry, closable, snapshot.today)
-          and is_outside(entry, closable, snapshot.today)))
+    any claimant in claimants {
+      claimant.entry == entry
+        and (is_exempt(entry, guest_uids, snapshot)
+          or is_open(entry, claimant, off_sale, snapshot.today))
+    }
   }
 
   claim every entry in result.closed {
-    entries.has(entry)
+    (any claimant in claimants { claimant.entry == entry })
       and not is_exempt(entry, guest_uids, snapshot)
-      and is_within(entry, closable, snapshot.today)
+      and is_within(entry, off_sale, snapshot.today)
+  }
+
+  claim every piece in result.kept {
+    any claimant in claimants {
+      is_cut_from(piece, [claimant.entry]) and is_open(piece, claimant, off_sale, snapshot.today)
+    }
   }
 
   claim every piece in result.pieces {
-    is_cut_from(piece, entries)
+    (any claimant in claimants { is_cut_from(piece, [claimant.entry]) })
       and not is_exempt(piece, guest_uids, snapshot)
-      and (is_within(piece, closable, snapshot.today)
-        or is_outside(piece, closable, snapshot.today))
+      and (is_within(piece, off_sale, snapshot.today)
+        or is_outside(piece, off_sale, snapshot.today))
   }
 
-  claim every night: Int {
-    if night >= snapshot.today and lists(entries, night) {
-      lists(result.whole, night) or lists(result.pieces, night) or closable.has(night)
+  claim every claimant in claimants {
+    every night: Int {
+      if night >= snapshot.today and claimant.entry.stay.has(night) {
+        lists(result.whole, night)
+          or lists(result.kept, night)
+          or if off_sale.has(night) {
+            not covers(claimant.kept, night)
+          } else {
+            lists(result.pieces, night)
+          }
+      }
     }
   }
 
   // A marked event has lost its name by now, so it's known by its summary.
   names = Set.of(snapshot.entries.filter(event => event.names_guest).map(event => event.summary))
+  today = snapshot.today
   var sorted = Sorted {}
-  for entry in entries {
+  for claimant in claimants {
+    entry = claimant.entry
     is_guest = entry.names_guest or names.has(entry.summary) or guest_uids.has(entry.uid)
     prove is_guest == is_exempt(entry, guest_uids, snapshot)
-    if not is_guest and closable.has_rest_of(entry.stay, snapshot.today) {
+    closable = off_sale.without(Nights.of(claimant.kept))
+    if not is_guest and closable.has_rest_of(entry.stay, today) {
       sorted.closed.push(entry)
-    } else if not is_guest and closable.has_any_of(entry.stay, snapshot.today) {
-      sorted.pieces.append(cut_at(closable, entry, snapshot.today))
+    } else if not is_guest and closable.has_any_of(entry.stay, today) {
+      for piece in cut_at(closable, entry, today) {
+        is_kept =
+          off_sale.has_any_of(piece.stay, today) and not closable.has_any_of(piece.stay, today)
+        if is_kept { sorted.kept.push(piece) } else { sorted.pieces.push(piece) }
+      }
     } else {
       sorted.whole.push(entry)
     }

@@ -143,12 +143,14 @@ test "closures come out after a block's echo, and before its padding" {
 test "an unnamed reservation keeps its nights, and may be extended off sale" {
   with_two_sites((air, _) => {
     _ = air.report([entry("g@air", 0, 1), entry("h@air", 200, 204)])
-    if each(false, true) { _ = air.report([]) }
+    is_missing = each(false, true)
+    if is_missing { _ = air.report([]) }
     air.set_window()
     shown = [entry("g@air", 0, 2), entry("x@air", 180, 366), entry("b@air", 400, 403, "Bea")]
     expect air.report(shown) == ["0-2 moved", "400-403 new"]
     expect book(200, 204).text_at("held_by.site") == "air"
-    expect air.closures() == ["180-200 window", "204-366 window"]
+    expect air.closures().join(", ")
+      == if is_missing { "180-366 window" } else { "180-200 window, 204-366 window" }
     expect air.report(shown).is_empty()
   })
 }
@@ -313,14 +315,13 @@ test "a ruling lasts on either piece of an event that the window cuts" {
   })
 }
 
-test "a ruling lasts on the piece of a closure that's over a guest who is listed apart" {
+test "a ruling lasts on the piece of a closure that's over a guest who has gone" {
   with_two_sites((air, _) => {
-    guests = [entry("g@air", 190, 194), entry("h@air", 200, 204)]
-    _ = air.report(guests)
+    _ = air.report([ann(), entry("g@air", 190, 194), entry("h@air", 200, 204)])
     air.set_window()
-    expect air.report(guests + [too_late()]) == ["190-194 new", "200-204 new"]
-    _ = air.decide("w@air", 200, 204, "closure")
-    expect air.report(guests + [too_late()]).is_empty()
+    expect air.report([ann(), too_late()]).is_empty()
+    expect air.decide("w@air", 200, 204, "closure") == ["200-204 canceled"]
+    expect air.report([ann(), too_late()]).is_empty()
   })
 }
 
@@ -471,5 +472,37 @@ test "a missing guest who is partly on sale comes back, even renamed and joined 
     _ = air.report([])
     air.set_window()
     expect air.report([entry("j@air", 0, 5)]).is_empty() and air.reservations() == ["1-5 j@air"]
+  })
+}
+
+test "a guest who shortens their stay takes no night from another whom a closure covers" {
+  with_two_sites((air, _) => {
+    _ = air.report([entry("g@air", 0, 2), entry("h@air", 1, 3), zed()])
+    air.set_window()
+    _ = air.report([entry("g@air", 0, 1), too_soon(), zed()])
+    expect air.reservations() == ["0-1 g@air", "1-2 n@air", "40-44 z@air"]
+  })
+}
+
+test "a repeat changes nothing when two missing reservations share a UID, and one has moved" {
+  with_window((air, _) => {
+    _ = air.report([entry("g@air", 0, 4)])
+    _ = air.decide("g@air", 0, 2, "reservation")
+    _ = air.report([])
+    shown = [too_soon(), entry("g@air", 6, 8)]
+    outcome = air.upload(shown).text_at("outcome")
+    again = air.upload(shown)
+    expect again.text_at("outcome") == outcome and changes_in(again).is_empty()
+  })
+}
+
+test "a piece that keeps a guest's night isn't taken for a dropped copy with its dates" {
+  with_two_sites((air, bay) => {
+    bays = entry("b@bay", 0, 180)
+    _ = bay.report([bays])
+    _ = air.report([entry("g@air", 0, 2), bays])
+    air.set_window()
+    expect air.report([entry("j@air", 0, 366)]) == ["0-180 moved"]
+    expect air.report([entry("j@air", 0, 366)]).is_empty()
   })
 }

@@ -2,6 +2,7 @@
 part feed_rules, feed_terms, harms, rulings
 
 import server/store
+import ./claimants { Guests }
 import ./closures { has_name, without_closures }
 import ./deliveries { after_fetch, Delivery, records_fetch }
 import ./echoes {
@@ -483,24 +484,14 @@ fn Feed.sort_out_closures(
     }
   }
 
-  // A closure over an unnamed reservation looks just like that guest.
-  unnamed = @reserved().filter(entry => not entry.names_guest)
-  off_sale = @window.off_sale(snapshot.day).without(nights_shown(unnamed))
-  prove every night: Int {
-    off_sale.has(night)
-      == (stays.first_day <= night < stays.last_day and @could_close(night, snapshot))
+  guests = Guests {
+    unnamed: @reserved().filter(entry => not entry.names_guest),
+    expected: Set.of(entries_of(@listed)),
+    uids: @guest_uids(),
   }
 
-  prove every entry in snapshot.entries {
-    if entry.stay.check_out > snapshot.today and @is_all_closure(entry, snapshot) {
-      off_sale.has(entry.stay.check_out - 1)
-    }
-  }
-
-  guest_uids = @guest_uids()
-  prove every uid: Text { guest_uids.has(uid) == @is_guest_uid(uid, snapshot) }
-
-  without_closures(so_far, off_sale, guest_uids, snapshot, background)
+  prove every uid: Text { guests.uids.has(uid) == @is_guest_uid(uid, snapshot) }
+  without_closures(so_far, @window.off_sale(snapshot.day), guests, snapshot, background)
 }
 
 // An event with one of these UIDs is that guest, perhaps moved or extended, and gets no closure.

@@ -141,7 +141,9 @@ spec fn Feed.finds_closures(self, own: [Entry], echoes: [Echo], snapshot: Snapsh
   }
 
   closes_no_guest = every echo in echoes {
-    if echo.evidence is :window { @is_all_closure(echo.entry, snapshot) }
+    if echo.evidence is :window {
+      not @knows_guest(echo.entry, snapshot) and @is_unnamed_off_sale(echo.entry, snapshot)
+    }
   }
 
   holds_no_closure and shows_emptiness and closes_no_guest

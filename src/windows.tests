@@ -1,5 +1,5 @@
 // Feeds take generated calendars, as their windows change and the days pass.
-import ./feed { Elsewhere, Feed, Verdict }
+import ./feed { Elsewhere, Feed, Receipt, Verdict }
 import ./samples { block, guest, snapshot, stay }
 import ./snapshots { Entry, Snapshot }
 
@@ -51,6 +51,21 @@ fn nights_of(entries: [Entry], today: Day) -> Set<Int> {
   Set.of(by_night(entries, today).map(((_, night)) => night))
 }
 
+// Whether the event with the reservation's UID shares a night with it, or can only be it moved.
+fn is_apart(own: Entry, reservations: [Entry], guests: [Entry], calendar: Snapshot) -> Bool {
+  by_night(calendar.entries, calendar.today).has_any(by_night([own], calendar.today))
+    or (guests.any(event => event.uid == own.uid)
+      and reservations.count(other => other.uid == own.uid) == 1)
+}
+
+// Whether that event has the missing guest's very nights, or has them and no others on sale.
+fn could_bring_back(uid: Str, own: Entry, calendar: Snapshot, off_sale: [(Text, Int)]) -> Bool {
+  shown = nights_of(calendar.entries.filter(event => event.uid == uid), calendar.today)
+  on_sale = shown.difference(Set.of(off_sale.map(((_, night)) => night)))
+  nights = nights_of([own], calendar.today)
+  shown == nights or (shown.has_all(nights) and nights.has_all(on_sale) and not on_sale.is_empty())
+}
+
 test "closures and reservations match a model that goes night by night" (rounds: [Round; 5]) {
   var feed = Feed(), today: Day = 0, had_closure = Set<Text>()
   for at, round in rounds {
@@ -62,18 +77,35 @@ test "closures and reservations match a model that goes night by night" (rounds:
       event => before.any(own => own.uid == event.uid) and not had_closure.has(event.uid)
     )
 
-    reserved = nights_of(before.filter(own => not own.names_guest) + guests, today)
+    reserved = by_night(before.filter(own => not own.names_guest) + guests, today)
     off_sale = by_night(unnamed, today).keys().filter(((_, night)) => {
       ahead = night - calendar.day
       ahead < window.notice or (window.horizon is some(days) and ahead >= days)
     })
 
-    closures = Set.of(off_sale.filter(((_, night)) => not reserved.has(night)))
+    was_listed = feed.listed.map(held => held.entry)
     feed.set_window(window)
     _ = feed.apply(calendar, Elsewhere {})
+    listed = by_night(feed.listed.map(held => held.entry), today)
+
+    // Any other night is a closure, unless its event stands in for a guest who has left their own.
+    // If several events could, the model leaves open which does.
+    strays =
+      before.filter(own => not own.names_guest and not is_apart(own, before, guests, calendar))
+    others = Set.of(off_sale).difference(reserved)
+    (stand_ins, closures) = (others.intersection(listed), others.difference(listed))
+    for (uid, night) in stand_ins {
+      there = strays.filter(own => nights_of([own], today).has(night))
+      expect stand_ins.count(shown => shown.1 == night) <= there.size
+      expect there.any(own => was_listed.has(own) or could_bring_back(uid, own, calendar, off_sale))
+    }
+
+    gone = was_listed.filter(own => not own.names_guest and not calendar.uids().has(own.uid))
+    expect nights_of(feed.listed.map(held => held.entry), today)
+      .has_all(nights_of(gone, today).intersection(nights_of(unnamed, today)))
+
     expect by_night(feed.echoes.map(echo => echo.entry), today) == closures
-    expect by_night(feed.listed.map(held => held.entry), today)
-      == by_night(calendar.entries, today).difference(closures)
+    expect listed == by_night(calendar.entries, today).difference(closures)
 
     had_closure.retain(uid => {
       off_sale.any(shown => shown.0 == uid) or feed.missing.any(held => held.entry.uid == uid)
@@ -179,6 +211,10 @@ fn closures_on(nights: Span, feed: Feed, calendar: Snapshot) -> List<Entry> {
   })
 }
 
+fn unordered(receipt: Receipt) -> List<Text> {
+  receipt.changes.map(change => "{change.kind} {change.reservation.entry}").sorted()
+}
+
 test "closures make no difference to guests who are listed apart from them, or are missing" (
   first: Round,
   next: Round,
@@ -196,6 +232,7 @@ test "closures make no difference to guests who are listed apart from them, or a
   var plain = copy feed
   expected = plain.apply(calendar, Elsewhere {})
   calendar.entries += closures_on(closed, feed, calendar)
-  expect feed.apply(calendar, Elsewhere {}) == expected
-  expect feed.listed == plain.listed and feed.missing == plain.missing
+  expect unordered(feed.apply(calendar, Elsewhere {})) == unordered(expected)
+  expect Set.of(reservations_of(feed, 0)) == Set.of(reservations_of(plain, 0))
+  expect feed.missing == plain.missing
 }
