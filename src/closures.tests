@@ -506,3 +506,62 @@ test "a piece that keeps a guest's night isn't taken for a dropped copy with its
     expect air.report([entry("j@air", 0, 366)]).is_empty()
   })
 }
+
+fn Listing.missing(self) -> List<Text> { describe(@show(), "missing", "", "uid") }
+
+fn Listing.confirm(self) -> List<Text> {
+  changes_in(@confirm_empty(@show().text_at("empty_since")))
+}
+
+// Uploads the events, and returns the outcome and then the changes.
+fn Listing.receipt(self, events: [Text]) -> List<Text> {
+  reply = @upload(events)
+  [reply.text_at("outcome")] + changes_in(reply)
+}
+
+test "a closure over an unnamed guest doesn't hide an empty feed" {
+  with_two_sites((air, _) => {
+    _ = air.report([entry("g@air", 1, 3), ann()])
+    air.set_window()
+    for _ in 0..2 { expect air.receipt([too_soon()]) == ["held"] }
+    expect air.missing() == ["1-3 g@air", "10-14 a@air"] and air.closures() == ["0-2 window"]
+    expect book(2, 3).status() == 409 and book(10, 14).status() == 409
+    expect air.confirm() == ["1-3 canceled", "10-14 canceled"]
+    expect air.receipt([too_soon()]) == ["applied"] and air.reservations().is_empty()
+  })
+}
+
+test "an unnamed guest off sale stays listed by their UID, but doesn't hide an empty feed" {
+  with_two_sites((air, _) => {
+    _ = air.report([entry("g@air", 0, 1), ann()])
+    air.set_window()
+    shown = [entry("g@air", 0, 2)]
+    expect air.receipt(shown) == ["held", "0-2 moved"] and air.missing() == ["10-14 a@air"]
+    since = air.show().text_at("empty_since")
+    expect air.receipt(shown) == ["held"]
+    expect changes_in(air.confirm_empty(since)) == ["10-14 canceled"]
+    expect air.receipt(shown) == ["applied"] and air.reservations() == ["0-2 g@air"]
+  })
+}
+
+test "a guest with another UID needs their summary and very nights to stay listed in an empty feed" {
+  with_two_sites((air, _) => {
+    (check_in, summary) = (each(0, 1), each("Not available", "Closed"))
+    _ = air.report([entry("g@air", check_in, 2, summary)])
+    air.set_window()
+    is_same = check_in == 0 and summary == "Not available"
+    expect air.receipt([too_soon()]) == [if is_same { "applied" } else { "held" }]
+  })
+}
+
+test "a closure that's joined to a padded echo doesn't hide an empty feed" {
+  with_two_sites((air, _) => {
+    _ = air.report([entry("g@air", 1, 2), ann()])
+    air.set_window()
+    air.set_padding(1)
+    _ = book(3, 6)
+    _ = air.blocks()
+    for _ in 0..2 { expect air.receipt([entry("j@air", 0, 7)]) == ["held"] }
+    expect air.missing() == ["1-2 g@air", "10-14 a@air"]
+  })
+}
