@@ -97,22 +97,23 @@ pub fn other_guests_free_no_missing_night(
   _ = feed.apply(next, elsewhere)
 }
 
-// A site loses all of its guests, who had names, but goes on listing the nights that it doesn't
-// sell. That frees none of theirs.
+// A site loses all of its guests, named or not, but goes on listing the nights that it doesn't
+// sell. That frees no night of a reservation, unless the site has reused its UID.
 pub fn closures_hide_no_empty_feed(
   edit feed: Feed,
   snapshot: Snapshot,
   elsewhere: Elsewhere,
+  reservation: Reservation,
   night: Int,
 ) {
-  proved require snapshot.canceled_uids.is_empty() and snapshot.today <= night
+  proved require feed.listed.has(reservation) or feed.missing.has(reservation)
+  proved require reservation.entry.stay.has(night) and snapshot.today <= night
+  proved require not snapshot.cancels(reservation.entry)
   proved require every entry in snapshot.entries {
-    is_unsold(entry, feed.window, snapshot) and every own: Entry {
-      if feed.has_reservation(own) { own.names_guest and own.uid != entry.uid }
-    }
+    is_unsold(entry, feed.window, snapshot) and not entry.has_same_uid(reservation.entry)
   }
 
-  claim if (old feed).holds(night) { feed.holds(night) }
+  claim feed.holds(night)
 
   _ = feed.apply(snapshot, elsewhere)
 }
