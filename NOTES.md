@@ -23,7 +23,7 @@
 17. Reporting clashes changes nothing that's stored.
 
 ## Other rules
-- A feed is empty when only echoes, closures and past stays are left in it. So canceling a site's last reservation needs a confirmation, unless the site lists it as `STATUS:CANCELLED`.
+- A feed is empty when only echoes, closures, past stays and unnamed entries' off-sale nights are left in it. What's left of a marked event counts as unnamed. So canceling a site's last reservation needs a confirmation, unless the site lists it as `STATUS:CANCELLED`.
 - A blank calendar that makes reservations go missing isn't believed about echoes either. If the site lists them again before a confirmation, they're still echoes, but a ruled one is then only inferred, with evidence `uid`. A feed with no reservations can't be held, so its blank calendar is believed.
 - Snapshots are ordered by the `taken_at` that their connector sends. An old calendar with a new time can't be caught.
 - A site is sent no block for nights that it shows as closed itself without naming a guest, since that block's echo would keep the reservation alive. So if a clash is settled by canceling there, the site can sell those nights until its next upload and fetch.
@@ -48,7 +48,7 @@
 - A feed's window counts from the date of a snapshot's `taken_at` at the property. With no notice and no horizon nothing is off sale, even if that date is tomorrow.
 - An unnamed entry's off-sale nights are a closure, once its other echoes are out and before its padding is. That leaves out the nights of an unnamed reservation that it stands for, and an event with a reservation's UID, unless that reservation came from an event that had a closure.
 - Whether a reservation came from an event that had a closure goes by the UID. For this, an unnamed copy or ruled echo that's all off sale counts as a closure. It lasts while that event is unnamed and has a night off sale, or the reservation is missing. It ends if the event's last closure is ruled a `reservation`. After that, the guest may move or extend off sale like any other.
-- An entry stands for an unnamed reservation that has its UID, or else its summary and very nights. One that's partly on sale may also be joined to a closure. If no entry does, and the reservation isn't missing, each of its nights goes to one unnamed entry that covers it, first to those with a night on sale.
+- An entry stands for an unnamed reservation that has its UID, or else its summary and very nights. One that's partly on sale may also be joined to a closure. If no entry does, the reservation isn't missing and the feed isn't empty, each of its nights goes to one unnamed entry that covers it, first to those with a night on sale.
 - No piece of an event whose summary names a guest is a closure by `window`, even beyond a marked block.
 - What's left beside a closure isn't padding if it has all of an unnamed reservation that nothing else carries on, unless it was padding already.
 - An echo's nights beyond the horizon of its feed's newest snapshot don't put it up for review.

@@ -17,7 +17,7 @@ import ./padding {
 }
 import ./snapshots { Entry, Snapshot }
 import ./stays { Day, Stay }
-import ./tracking { are_numbered, Change, is_followed, Reservation, track }
+import ./tracking { are_numbered, cancellations_of, Change, is_followed, Reservation, track }
 import ./windows { Window }
 
 const max_former_kept = 1000
@@ -309,10 +309,6 @@ fn Feed.take_out_canceled(edit self, snapshot: Snapshot) -> List<Change> {
   cancellations_of(canceled)
 }
 
-fn cancellations_of(reservations: [Reservation]) -> List<Change> {
-  reservations.map(reservation => Change { kind: :canceled, reservation })
-}
-
 // Records the snapshot's echoes, and returns the site's own entries.
 fn Feed.take_out_echoes(edit self, snapshot: Snapshot, elsewhere: Elsewhere) -> List<Entry> {
   proved require @has_none_over(snapshot.today)
@@ -320,6 +316,7 @@ fn Feed.take_out_echoes(edit self, snapshot: Snapshot, elsewhere: Elsewhere) -> 
     if @has_reservation(own) { not snapshot.cancels(own) }
   }
 
+  claim are_cut_from(result, snapshot.entries)
   claim if snapshot.entries.is_empty() { result.is_empty() }
   claim (old self).leaves_out_echoes(result, @echoes, snapshot, elsewhere)
   claim (old self).leaves_out_padding(result, snapshot, elsewhere)
@@ -332,7 +329,14 @@ fn Feed.take_out_echoes(edit self, snapshot: Snapshot, elsewhere: Elsewhere) -> 
     snapshot.entries.is_empty() and @reservation_count() > 0 and (old self).had_unruled(echo)
   }
 
-  (separated, padded) = @sort_out(snapshot, elsewhere)
+  // A closure only stands in for a guest whom the site doesn't list apart if the feed isn't empty.
+  var sorted = @sort_out(snapshot, elsewhere, trusts_site: true)
+  if @may_only_stand_in(sorted.0.own, snapshot) {
+    doubted = @sort_out(snapshot, elsewhere, trusts_site: false)
+    if @is_left_empty(doubted.0.own, snapshot) { sorted = doubted }
+  }
+
+  (separated, padded) = sorted
   @blanked_echoes = @echoes_blanked_by(snapshot)
   if @blanked_echoes.is_empty() { @padded_blocks = padded }
   @set_echoes(separated.echoes, snapshot.entries + ends_beyond_marks(snapshot))
@@ -340,14 +344,26 @@ fn Feed.take_out_echoes(edit self, snapshot: Snapshot, elsewhere: Elsewhere) -> 
   separated.own
 }
 
+fn Feed.may_only_stand_in(self, own: [Entry], snapshot: Snapshot) -> Bool {
+  off_sale = @window.off_sale(snapshot.day)
+  not own.is_empty()
+    and own.all(entry => not entry.names_guest and off_sale.has_any_of(entry.stay, snapshot.today))
+}
+
 // Tells the site's own entries from its echoes, closures and padding. Also returns the padded
-// blocks.
-fn Feed.sort_out(self, snapshot: Snapshot, elsewhere: Elsewhere) -> (Separated, List<Stay>) {
+// blocks. If it `trusts_site`, it takes a listed guest whom a closure covers to be there still.
+fn Feed.sort_out(
+  self,
+  snapshot: Snapshot,
+  elsewhere: Elsewhere,
+  trusts_site: Bool,
+) -> (Separated, List<Stay>) {
   proved require @has_none_over(snapshot.today)
   proved require every own: Entry {
     if @has_reservation(own) { not snapshot.cancels(own) }
   }
 
+  claim are_cut_from(result.0.own, snapshot.entries)
   claim if snapshot.entries.is_empty() { result.0.own.is_empty() }
   claim @leaves_out_echoes(result.0.own, result.0.echoes, snapshot, elsewhere)
   claim @leaves_out_padding(result.0.own, snapshot, elsewhere)
@@ -415,7 +431,7 @@ fn Feed.sort_out(self, snapshot: Snapshot, elsewhere: Elsewhere) -> (Separated, 
     }
   }
 
-  (open, remnants) = @sort_out_closures(so_far, snapshot, background)
+  (open, remnants) = @sort_out_closures(so_far, snapshot, background, trusts_site)
   prove @leaves_out_echoes(open.own, open.echoes, snapshot, elsewhere)
   prove @keeps_guests(open.own, snapshot, elsewhere)
   prove @finds_closures(open.own, open.echoes, snapshot)
@@ -463,6 +479,7 @@ fn Feed.sort_out_closures(
   take so_far: Separated,
   snapshot: Snapshot,
   background: Background,
+  trusts_site: Bool,
 ) -> (Separated, Set<Entry>) {
   proved require @has_none_over(snapshot.today)
   proved require every own: Entry {
@@ -486,7 +503,7 @@ fn Feed.sort_out_closures(
 
   guests = Guests {
     unnamed: @reserved().filter(entry => not entry.names_guest),
-    expected: Set.of(entries_of(@listed)),
+    expected: if trusts_site { Set.of(entries_of(@listed)) } else { Set() },
     uids: @guest_uids(),
   }
 
@@ -679,8 +696,10 @@ fn Feed.forget_ended(edit self, today: Day) {
 fn Feed.settle(edit self, own: [Entry], snapshot: Snapshot) -> List<Change> {
   claim @accounts_for(result, old self)
   claim @listed.size == own.size and every at in 0..own.size { @listed[at].entry == own[at] }
-  claim if own.is_empty() {
-    every reservation in old @listed { @missing.has(reservation) }
+  claim if @is_empty_with(own, snapshot) {
+    every reservation in old @listed {
+      @missing.has(reservation) or is_followed(reservation, @listed, snapshot.today)
+    }
   }
 
   claim every reservation in old @missing {
@@ -688,44 +707,34 @@ fn Feed.settle(edit self, own: [Entry], snapshot: Snapshot) -> List<Change> {
   }
 
   claim every reservation in @missing {
-    (old @missing).has(reservation) or (own.is_empty() and (old @listed).has(reservation))
+    (old @missing).has(reservation)
+      or (@is_empty_with(own, snapshot) and (old @listed).has(reservation))
   }
 
-  claim if own.is_empty() and (old self).reservation_count() > 0 { not @missing.is_empty() }
-  claim if own.is_empty() and not (old @listed).is_empty() {
-    @empty_since == some(snapshot.taken_at)
-  } else if @missing.is_empty() {
-    @empty_since is none
-  } else {
-    @empty_since == old @empty_since
-  }
+  claim @is_dated(old self, snapshot)
 
-  // Echoes don't count, or they'd hide that the site has lost all of its own reservations.
-  if own.is_empty() and not @listed.is_empty() {
+  is_empty = @is_left_empty(own, snapshot)
+  tracked = track(@listed, own, snapshot.today, @last_number, @missing, is_empty)
+  were_missing = Set.of(@missing)
+  if tracked.missing.any(reservation => not were_missing.has(reservation)) {
     @empty_since = snapshot.taken_at
-    @missing.append(replace(edit @listed, []))
+  } else if tracked.missing.is_empty() {
+    @empty_since = none
   }
 
-  changes = @follow(own, snapshot.today)
-  if @missing.is_empty() { @empty_since = none }
-  changes
-}
-
-// Makes the listed reservations match the site's own entries.
-fn Feed.follow(edit self, own: [Entry], today: Day) -> List<Change> {
-  claim @accounts_for(result, old self)
-  claim @listed.size == own.size and @taken_at == old @taken_at and @empty_since == old @empty_since
-  claim every at in 0..own.size { @listed[at].entry == own[at] }
-  claim every reservation in @missing { (old @missing).has(reservation) }
-  claim every reservation in old @missing {
-    @missing.has(reservation) or is_followed(reservation, @listed, today)
-  }
-
-  tracked = track(@listed, own, today, @last_number, @missing)
   @listed = tracked.reservations
   @missing = tracked.missing
   @last_number = tracked.last_number
   tracked.changes
+}
+
+// Echoes aren't among the site's `own` entries, or they'd hide that it has lost all of its guests.
+// An unnamed guest's off-sale nights don't count either, since a closure looks just like them.
+fn Feed.is_left_empty(self, own: [Entry], snapshot: Snapshot) -> Bool {
+  claim result == @is_empty_with(own, snapshot)
+
+  off_sale = @window.off_sale(snapshot.day)
+  own.all(entry => not entry.names_guest and off_sale.has_rest_of(entry.stay, snapshot.today))
 }
 
 fn Feed.remember_vacated(edit self, before: [Entry], today: Day) {

@@ -3,11 +3,14 @@
 part of feed
 
 pub spec fn Feed.frees_nothing_unconfirmed(self, before: Feed, snapshot: Snapshot) -> Bool {
-  // An empty snapshot only drops reservations that are over, or that it lists as canceled. The same
-  // goes for any other that leaves the feed with none listed.
-  outlasts_emptiness = if snapshot.entries.is_empty() or @listed.is_empty() {
+  // A snapshot that leaves the feed empty only drops reservations that are over, or that it lists
+  // as canceled. One with nothing but unnamed entries' off-sale nights always leaves it empty.
+  is_empty = @is_empty_with(@listed_entries(), snapshot)
+  outlasts_emptiness = if is_empty or @is_empty_with(snapshot.entries, snapshot) {
     every reservation in before.listed {
-      @missing.has(reservation) or is_over_or_canceled(reservation, snapshot)
+      @missing.has(reservation)
+        or is_followed(reservation, @listed, snapshot.today)
+        or is_over_or_canceled(reservation, snapshot)
     }
   }
 
@@ -18,25 +21,24 @@ pub spec fn Feed.frees_nothing_unconfirmed(self, before: Feed, snapshot: Snapsho
       or is_over_or_canceled(reservation, snapshot)
   }
 
-  // Reservations only go missing when none is listed.
+  // Reservations only go missing when the feed is empty.
   misses_no_other = every reservation in @missing {
     not is_over_or_canceled(reservation, snapshot)
-      and (before.missing.has(reservation)
-        or (before.listed.has(reservation) and @listed.is_empty()))
+      and (before.missing.has(reservation) or (before.listed.has(reservation) and is_empty))
   }
 
-  // An earlier confirmation stops counting just when more go missing, or none is left.
-  has_more_missing = @listed.is_empty()
-    and any reservation in before.listed { not is_over_or_canceled(reservation, snapshot) }
-  is_dated = if has_more_missing {
+  outlasts_emptiness and keeps_missing and misses_no_other and @is_dated(before, snapshot)
+}
+
+// An earlier confirmation stops counting just when more go missing, or none is left.
+spec fn Feed.is_dated(self, before: Feed, snapshot: Snapshot) -> Bool {
+  if any reservation in @missing { not before.missing.has(reservation) } {
     @empty_since == some(snapshot.taken_at)
   } else if @missing.is_empty() {
     @empty_since is none
   } else {
     @empty_since == before.empty_since
   }
-
-  outlasts_emptiness and keeps_missing and misses_no_other and is_dated
 }
 
 // Echoes only outlast a calendar that doesn't show them if it's blank and held, and rulings don't.

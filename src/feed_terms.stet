@@ -215,3 +215,7 @@ spec fn Feed.is_unnamed_off_sale(self, entry: Entry, snapshot: Snapshot) -> Bool
     }
   }
 }
+
+spec fn Feed.is_empty_with(self, entries: [Entry], snapshot: Snapshot) -> Bool {
+  every entry in entries { @is_unnamed_off_sale(entry, snapshot) }
+}

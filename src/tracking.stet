@@ -41,13 +41,15 @@ pub spec fn are_numbered(listed: [Reservation], missing: [Reservation], last_num
 }
 
 // Returns the reservations that `listed` stands for. New ones are numbered after `last_number`. One
-// that isn't listed is canceled if it's `known`, but stays `missing` if it's that.
+// that isn't listed is canceled if it's `known`, but stays `missing` if it's that. If the feed
+// `is_empty`, the known ones are treated as missing too.
 pub fn track(
   known: [Reservation],
   listed: [Entry],
   today: Day,
   last_number: Int,
   missing: [Reservation] = [],
+  is_empty: Bool = false,
 ) -> Tracked {
   // However they're paired, the reservations are exactly what the site lists.
   claim result.reservations.size == listed.size
@@ -57,7 +59,16 @@ pub fn track(
     known.has(change.reservation) or result.reservations.has(change.reservation)
   }
 
-  claim every reservation in result.missing { missing.has(reservation) }
+  claim every reservation in result.missing {
+    missing.has(reservation) or (is_empty and known.has(reservation))
+  }
+
+  claim if is_empty {
+    every reservation in known {
+      result.missing.has(reservation) or is_followed(reservation, result.reservations, today)
+    }
+  }
+
   claim every reservation in missing {
     result.missing.has(reservation) or is_followed(reservation, result.reservations, today)
   }
@@ -68,8 +79,9 @@ pub fn track(
 
   spec were_numbered = are_numbered(known, missing, last_number)
   earlier = known + missing
+  first_missing = if is_empty { 0 } else { known.size }
 
-  pairing = pair(earlier, known.size, listed, today)
+  pairing = pair(earlier, first_missing, listed, today)
   var reservations = List<Reservation>(), changes = List<Change>(), number = last_number
   for at, entry in listed {
     invariant reservations.size == at
@@ -99,10 +111,6 @@ pub fn track(
     }
   }
 
-  for position, reservation in known {
-    if pairing.is_left_over(position) { changes.push(Change { kind: :canceled, reservation }) }
-  }
-
   var still_missing = List<Reservation>()
   for position, reservation in missing {
     invariant every kept in still_missing {
@@ -114,7 +122,21 @@ pub fn track(
     if pairing.is_left_over(known.size + position) { still_missing.push(reservation) }
   }
 
+  var dropped = List<Reservation>()
+  for position, reservation in known {
+    invariant every kept in dropped {
+      any done in 0..position { kept == known[done] and pairing.is_left_over(done) }
+    }
+
+    if pairing.is_left_over(position) { dropped.push(reservation) }
+  }
+
+  if is_empty { still_missing.append(dropped) } else { changes.append(cancellations_of(dropped)) }
   Tracked { reservations, missing: still_missing, changes, last_number: number }
+}
+
+pub fn cancellations_of(reservations: [Reservation]) -> List<Change> {
+  reservations.map(reservation => Change { kind: :canceled, reservation })
 }
 
 // The `earlier` reservations from `first_missing` on are the missing ones.

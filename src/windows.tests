@@ -83,9 +83,10 @@ test "closures and reservations match a model that goes night by night" (rounds:
       ahead < window.notice or (window.horizon is some(days) and ahead >= days)
     })
 
-    was_listed = feed.listed.map(held => held.entry)
+    is_empty = off_sale.size == by_night(calendar.entries, today).size
+    (was_listed, was_missing) = (feed.listed.map(held => held.entry), feed.missing)
     feed.set_window(window)
-    _ = feed.apply(calendar, Elsewhere {})
+    changes = feed.apply(calendar, Elsewhere {}).changes
     listed = by_night(feed.listed.map(held => held.entry), today)
 
     // Any other night is a closure, unless its event stands in for a guest who has left their own.
@@ -97,12 +98,22 @@ test "closures and reservations match a model that goes night by night" (rounds:
     for (uid, night) in stand_ins {
       there = strays.filter(own => nights_of([own], today).has(night))
       expect stand_ins.count(shown => shown.1 == night) <= there.size
-      expect there.any(own => was_listed.has(own) or could_bring_back(uid, own, calendar, off_sale))
+      expect there.any(
+        own => (was_listed.has(own) and not is_empty)
+          or could_bring_back(uid, own, calendar, off_sale)
+      )
     }
 
-    gone = was_listed.filter(own => not own.names_guest and not calendar.uids().has(own.uid))
-    expect nights_of(feed.listed.map(held => held.entry), today)
-      .has_all(nights_of(gone, today).intersection(nights_of(unnamed, today)))
+    gone = was_listed.filter(own => not calendar.uids().has(own.uid))
+    if is_empty {
+      expect nights_of(reservations_of(feed, today), today).has_all(nights_of(gone, today))
+      expect changes.all(change => change.kind is not :canceled)
+    } else {
+      covered = nights_of(gone.filter(own => not own.names_guest), today)
+        .intersection(nights_of(unnamed, today))
+      expect nights_of(feed.listed.map(held => held.entry), today).has_all(covered)
+      expect feed.missing.all(held => was_missing.has(held))
+    }
 
     expect by_night(feed.echoes.map(echo => echo.entry), today) == closures
     expect listed == by_night(calendar.entries, today).difference(closures)
