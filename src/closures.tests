@@ -8,11 +8,6 @@ import ./scenes {
 
 with scenarios
 
-fn Listing.set_window(self, notice: Int = 2, horizon: Int = 180) {
-  body = "\{\"notice\":{notice},\"horizon\":{horizon}}"
-  expect operator().put("{@path()}/window", body).status() == 204
-}
-
 fn with_window(scene: fn(Listing, Listing)) {
   with_two_sites((air, bay) => {
     air.set_window()

@@ -70,6 +70,11 @@ pub fn Listing.set_padding(self, nights: Int) {
   expect operator().put("/sites/{@site}/padding", body).status() == 204
 }
 
+pub fn Listing.set_window(self, notice: Int = 2, horizon: Int = 180) {
+  body = "\{\"notice\":{notice},\"horizon\":{horizon}}"
+  expect operator().put("{@path()}/window", body).status() == 204
+}
+
 pub fn Listing.rule(self, uid: Str, check_in: Int, check_out: Int, verdict: Str) -> Reply {
   body = json.object()
     .put("uid", uid)

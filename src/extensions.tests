@@ -1,0 +1,116 @@
+// Guests who extend on their check-out day. Dates here are days from that one, which is the scene's
+// second.
+import server/scenarios { kill, move_clock, Reply, start }
+import ./scenes { book_loft, count_clashes, event, later, list_at, Listing, with_two_sites }
+
+with scenarios
+
+fn entry(uid: Str, check_in: Int, check_out: Int, summary: Str = "Not available") -> Text {
+  event(uid, check_in + 2, check_out + 2, summary)
+}
+
+fn zed() -> Text { entry("z@air", 40, 44, "Zed") }
+fn book(check_in: Int, check_out: Int) -> Int { book_loft(check_in + 2, check_out + 2).status() }
+fn changes_in(reply: Reply) -> List<Text> { list_at(reply, "changes", "reservation.id", "kind") }
+
+// Uploads the events beside Zed, and returns the changes.
+fn Listing.report(self, events: [Text]) -> List<Text> { changes_in(@upload(events + [zed()])) }
+
+// Runs a scene that starts on the day before air's first guest checks out.
+fn with_guest(summary: Str, scene: fn(Listing, Listing)) {
+  with_two_sites((air, bay) => {
+    guest = entry("g@air", -3, 0, summary)
+    expect changes_in(air.upload([guest])) == ["1 new"] and air.report([guest]) == ["2 new"]
+    air.set_window()
+    scene(air, bay)
+  })
+}
+
+test "a guest who extends on their check-out day is moved, and holds their nights" {
+  summary = each("Not available", "Ann")
+  with_guest(summary, (air, _) => {
+    move_clock(24h)
+    extended = entry("g@air", each(-3, 0), 2, summary)
+    expect air.report([extended]) == ["1 moved"] and book(0, 2) == 409
+    expect air.report([extended]).is_empty()
+  })
+}
+
+test "an extension may arrive just after either midnight of the check-out day" {
+  with_guest("Not available", (air, _) => {
+    air.set_window(notice: 3)
+    move_clock(each(0h, 24h) + 14h + 59m + 30s)
+    taken_at = later()
+    move_clock(1m)
+    expect changes_in(air.upload([entry("g@air", -3, 2), zed()], taken_at)) == ["1 moved"]
+    expect book(1, 2) == 409
+  })
+}
+
+test "a stay is known on its check-out day, whatever was uploaded or confirmed earlier" {
+  with_guest("Not available", (air, _) => {
+    if each(false, true) { _ = air.upload([]) }
+    move_clock(24h)
+    extended = entry("g@air", -3, 2)
+    if each(false, true) { _ = air.report([extended]) }
+    _ = air.report([entry("g@air", -3, 0), entry("n@air", 0, 2)])
+    _ = air.upload([])
+    _ = air.confirm_empty(air.show().text_at("empty_since"))
+    kill()
+    start([])
+    expect changes_in(air.upload([extended, entry("n@air", 0, 2)])) == ["1 moved"]
+    expect book(0, 2) == 409
+  })
+}
+
+test "an extension on the check-out day isn't padding, even if it's joined to the echo" {
+  with_two_sites((air, _) => {
+    air.set_padding(1)
+    _ = book(1, 5)
+    _ = air.fetch_blocks()
+    echo = entry("e@air", 1, 5)
+    _ = air.report([entry("g@air", -3, 0), echo])
+    id = air.show().text_at("reservations.1.id")
+    move_clock(24h)
+    shown: List<Text> = each([entry("g@air", -3, 1), echo], [entry("g@air", -3, 6)])
+    expect air.report(shown) == ["{id} moved"] and air.report(shown).is_empty()
+    expect book(0, 1) == 409 and book(5, 6) == 201
+  })
+}
+
+test "an extension on the check-out day isn't a copy, even if its copy is reported first" {
+  with_guest("Ann", (air, bay) => {
+    move_clock(24h)
+    extended = entry("g@air", -3, 2, "Ann")
+    _ = bay.upload([extended])
+    expect air.report([extended]) == ["1 moved"]
+  })
+}
+
+test "a stay that isn't extended on its check-out day is simply over" {
+  with_guest("Not available", (air, _) => {
+    move_clock(24h)
+    reply = air.upload([entry("g@air", -3, 0), entry("n@air", 0, 2), zed()])
+    expect reply.text_at("outcome") == "applied" and changes_in(reply).is_empty()
+    expect book(0, 2) == 201
+    _ = air.upload([])
+    expect list_at(air.show(), "missing", "id", "summary") == ["2 Zed"]
+    expect air.report([entry("g@air", 20, 24)]) == ["3 new"]
+  })
+}
+
+test "an echo that's joined to a stay on its check-out day doesn't extend it" {
+  with_guest("Not available", (air, _) => {
+    _ = book(0, 4)
+    _ = air.fetch_blocks()
+    move_clock(24h)
+    expect air.report([entry("g@air", each(-3, 0), 4)]).is_empty() and count_clashes() == 0
+  })
+}
+
+test "a stay is forgotten after its check-out day" {
+  with_guest("Ann", (air, _) => {
+    move_clock(48h)
+    expect air.report([entry("g@air", -3, 2, "Ann")]) == ["3 new"]
+  })
+}
