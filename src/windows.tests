@@ -247,3 +247,39 @@ test "closures make no difference to guests who are listed apart from them, or a
   expect Set.of(reservations_of(feed, 0)) == Set.of(reservations_of(plain, 0))
   expect feed.missing == plain.missing
 }
+
+test "a guest who extends by their check-out day holds every night, whatever else is listed" (
+  first: Round,
+  earlier: [Round?; 2],
+  last: Round,
+  days_left: Few,
+  more_nights: Night,
+  is_named: Bool,
+  padding: Few,
+) {
+  (today, check_out) = (5, 5 + days_left)
+  known = if is_named { guest("known", 0, check_out, "Kim") } else { block("known", 0, check_out) }
+  extended = Entry { ..known, stay: stay(each(0, today), check_out + more_nights + 1) }
+  var feed = Feed(), calendar = first.calendar(0, Moment.epoch())
+  calendar.entries.push(known)
+  _ = feed.apply(calendar, Elsewhere {})
+  number = feed.listed.first_where(held => held.entry == known)?.number
+
+  // A stay that's over is left out of its snapshot.
+  for at, round in earlier {
+    calendar = (round else continue).calendar(today, Moment.from_seconds(at + 1))
+    if days_left > 0 { calendar.entries.push(known) }
+    _ = feed.apply(calendar, Elsewhere {})
+  }
+
+  // The next guest's block begins just as this one leaves.
+  next = stay(extended.stay.check_out, 30)
+  calendar = Snapshot { ..last.calendar(today, Moment.from_seconds(3)), padding }
+  calendar.entries += [extended, Entry { ..block("echo", next.check_in, 30), mark: next }]
+  feed.set_window(last.window())
+  changes = feed.apply(calendar, Elsewhere {}).changes
+  expect changes
+      .filter(change => change.reservation.number == number)
+      .map(change => (change.reservation.entry, change.was))
+    == [(extended, some(known.stay))]
+}
