@@ -21,6 +21,7 @@
 15. Only a ruling can make a named guest a closure.
 16. An upload's reply lists every clash that its feed is in, up to the limit, and no other.
 17. Reporting clashes changes nothing that's stored.
+18. A known guest who extends by their check-out day holds all of their nights.
 
 ## Other rules
 - A feed is empty when only echoes, closures, past stays and unnamed entries' off-sale nights are left in it. What's left of a marked event counts as unnamed. So canceling a site's last reservation needs a confirmation, unless the site lists it as `STATUS:CANCELLED`.
@@ -29,6 +30,7 @@
 - A site is sent no block for nights that it shows as closed itself without naming a guest, since that block's echo would keep the reservation alive. So if a clash is settled by canceling there, the site can sell those nights until its next upload and fetch.
 - An event that has no mark, names no guest and covers a block that its site had fetched is an echo. If it outlives the block, it's listed for review, and an operator can rule that it's real.
 - A stay takes the nights from `check_in` up to the day before `check_out`. "Today" is the date at the property, and stays that are over are ignored, without counting as canceled.
+- A stay that's over is extended by an entry that has its UID and tonight, in a snapshot that comes on its check-out day, or was taken by then and comes on the next. That holds even if it was missing, or an earlier extension was dropped. Its UID on later nights is a `new` guest.
 - A direct booking can't begin before today. It's accepted even if a feed has never been uploaded.
 - Names of properties and sites are 1 to 64 lower-case letters, digits and hyphens. Neither they nor their feeds can be removed, and a time zone can't be changed.
 - `taken_at` may be at most 5 minutes ahead. A different calendar with the newest snapshot's `taken_at` gets 409.
@@ -47,7 +49,7 @@
 - Where fetched blocks overlap, padding goes by a current one that's echoed exactly, or else by those that are shown in full.
 - A feed's window counts from the date of a snapshot's `taken_at` at the property. With no notice and no horizon nothing is off sale, even if that date is tomorrow.
 - An unnamed entry's off-sale nights are a closure, once its other echoes are out and before its padding is. That leaves out the nights of an unnamed reservation that it stands for, and an event with a reservation's UID, unless that reservation came from an event that had a closure.
-- Whether a reservation came from an event that had a closure goes by the UID. For this, an unnamed copy or ruled echo that's all off sale counts as a closure. It lasts while that event is unnamed and has a night off sale, or the reservation is missing. It ends if the event's last closure is ruled a `reservation`. After that, the guest may move or extend off sale like any other.
+- Whether a reservation came from an event that had a closure goes by the UID. For this, an unnamed copy or ruled echo that's all off sale counts as a closure. It lasts while that event is unnamed and has a night off sale, or the reservation is missing, or is unlisted on its check-out day. It ends if the event's last closure is ruled a `reservation`. After that, the guest may move or extend off sale like any other.
 - An entry stands for an unnamed reservation that has its UID, or else its summary and very nights. One that's partly on sale may also be joined to a closure. If no entry does, the reservation isn't missing and the feed isn't empty, each of its nights goes to one unnamed entry that covers it, first to those with a night on sale.
 - No piece of an event whose summary names a guest is a closure by `window`, even beyond a marked block.
 - What's left beside a closure isn't padding if it has all of an unnamed reservation that nothing else carries on, unless it was padding already.

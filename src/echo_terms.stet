@@ -91,8 +91,7 @@ spec fn is_alone(entry: Entry, entries: [Entry], night: Int) -> Bool {
 pub spec fn could_continue(entry: Entry, reservation: Entry, night: Int, today: Day) -> Bool {
   if entry.uid != "" and entry.uid == reservation.uid {
     reservation.stay.has(night)
-      or reservation.stay.check_out <= today
-      or not entry.stay.includes(reservation.stay, today)
+      or (reservation.stay.check_out > today and not entry.stay.includes(reservation.stay, today))
   } else {
     reservation.stay.has(night) and not reservation.names_guest
   }

@@ -40,7 +40,7 @@ pub data Separated { own: List<Entry> = [], echoes: List<Echo> = [] }
 
 // What was known before the snapshot came.
 pub data Background {
-  reservations: List<Entry> = [],     // the site's own
+  reservations: List<Entry> = [],     // the site's own, even if they're over but extended
   echoes: List<Echo> = [],            // those in its last snapshot
   blocks: List<Stay> = [],            // those that it had fetched when the snapshot was taken
   current_blocks: Set<Stay> = Set(),  // those of `blocks` that hadn't been withdrawn by then
@@ -236,13 +236,15 @@ fn without_copies(entries: [Entry], background: Background, today: Day) -> Separ
 
   others = entries.filter(entry => not background.is_copy(entry, today))
   unlisted = follow_reservations(background.reservations, others, today).left_over()
+  upcoming = background.reservations.filter(own => not own.stay.is_over(today))
   settled = background.echoes.filter(
     echo => echo.evidence is :ruling or (echo.evidence is :uid and echo.is_relayed)
   )
 
   var separated = Separated {}
   for entry in entries {
-    if same_echo(entry, settled, today) is some(echo) and not background.reserves_uid_of(entry) {
+    if same_echo(entry, settled, today) is some(echo)
+        and not upcoming.any(own => own.has_same_uid(entry)) {
       separated.echoes.push(Echo { ..echo, entry })
     } else if background.is_copy(entry, today)
         and not unlisted.any(reservation => could_be_renamed(reservation, entry, today)) {
@@ -705,13 +707,14 @@ fn has_moved(entry: Entry, unlisted: [Entry], echoes: [Echo], today: Day) -> Boo
     any reservation in unlisted {
       entry.uid != ""
         and entry.uid == reservation.uid
-        and (reservation.stay.check_out <= today
-          or not entry.stay.includes(reservation.stay, today))
+        and reservation.stay.check_out > today
+        and not entry.stay.includes(reservation.stay, today)
     }
   }
 
   before = unlisted.first_where(reservation => reservation.has_same_uid(entry)) else return false
-  copy_shown(Nights.of([entry.stay]), before.stay, today) is none
+  not before.stay.is_over(today)
+    and copy_shown(Nights.of([entry.stay]), before.stay, today) is none
     and not echoes.any(echo => echo.evidence is not :window and echo.entry.has_same_uid(entry))
 }
 

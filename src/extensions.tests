@@ -114,3 +114,26 @@ test "a stay is forgotten after its check-out day" {
     expect air.report([entry("g@air", -3, 2, "Ann")]) == ["3 new"]
   })
 }
+
+test "a closure that was joined to a guest doesn't extend them on their check-out day" {
+  with_two_sites((air, _) => {
+    _ = air.report([entry("g@air", -1, 0)])
+    air.set_window()
+    expect air.report([entry("n@air", -1, 1)]).is_empty()
+    move_clock(24h)
+    if each(false, true) { _ = air.upload([]) }
+    expect air.report([entry("n@air", 0, 2)]).is_empty() and book(0, 2) == 201
+  })
+}
+
+test "a ruling lasts on an extension from the check-out day" {
+  with_guest("Not available", (air, _) => {
+    move_clock(24h)
+    extended = entry("g@air", -3, 9)
+    _ = air.report([extended])
+    expect changes_in(air.rule("g@air", -1, 11, each("echo", "closure"))) == ["1 canceled"]
+    expect book(4, 6) == 201
+    _ = air.fetch_blocks()
+    expect air.report([extended]).is_empty()
+  })
+}

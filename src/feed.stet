@@ -1,5 +1,5 @@
 // What's known about one property's calendar on one site.
-part feed_rules, feed_terms, harms, rulings
+part departures, feed_rules, feed_terms, harms, rulings
 
 import server/store
 import ./claimants { Guests }
@@ -59,6 +59,9 @@ pub type Feed {
 
   // The UIDs of the events that have had a closure, and so may roll on beside a reservation.
   closure_uids: Set<Text> = Set(),
+
+  // The stays that have just ended, by their numbers, since their guests may still extend them.
+  departed: Map<Int, Entry> = Map(),
 }
   claim every method {
     if (old self).is_numbered() { @is_numbered() }
@@ -145,14 +148,13 @@ pub fn Feed.apply(edit self, snapshot: Snapshot, elsewhere: Elsewhere) -> Receip
   @digest = snapshot.digest
   @end_of_sale = @window.end_of_sale(snapshot.day)
 
-  @forget_ended(snapshot.today)
+  @retire_ended(snapshot.today)
+  @departed.retain((_, entry) => snapshot.may_extend(entry))
   before = @reserved()
   canceled = @take_out_canceled(snapshot)
   prove reports_cancellations(canceled, old self, snapshot)
   prove every entry in snapshot.entries {
-    if (old self).knows_copy(entry, elsewhere, snapshot.today) {
-      @knows_copy(entry, elsewhere, snapshot.today)
-    }
+    if (old self).knows_copy(entry, elsewhere, snapshot) { @knows_copy(entry, elsewhere, snapshot) }
   }
 
   prove every entry in snapshot.entries {
@@ -237,7 +239,7 @@ pub fn Feed.confirm_empty(edit self, since: Moment, today: Day) -> List<Change>?
   claim @taken_at == old @taken_at and @digest == old @digest
 
   if @empty_since != some(since) { return none }
-  @forget_ended(today)
+  @retire_ended(today)
   before = @reserved()
   changes = cancellations_of(replace(edit @missing, []))
   @empty_since = none
@@ -311,10 +313,7 @@ fn Feed.take_out_canceled(edit self, snapshot: Snapshot) -> List<Change> {
 
 // Records the snapshot's echoes, and returns the site's own entries.
 fn Feed.take_out_echoes(edit self, snapshot: Snapshot, elsewhere: Elsewhere) -> List<Entry> {
-  proved require @has_none_over(snapshot.today)
-  proved require every own: Entry {
-    if @has_reservation(own) { not snapshot.cancels(own) }
-  }
+  proved require @is_ready_for(snapshot)
 
   claim are_cut_from(result, snapshot.entries)
   claim if snapshot.entries.is_empty() { result.is_empty() }
@@ -358,10 +357,7 @@ fn Feed.sort_out(
   elsewhere: Elsewhere,
   trusts_site: Bool,
 ) -> (Separated, List<Stay>) {
-  proved require @has_none_over(snapshot.today)
-  proved require every own: Entry {
-    if @has_reservation(own) { not snapshot.cancels(own) }
-  }
+  proved require @is_ready_for(snapshot)
 
   claim are_cut_from(result.0.own, snapshot.entries)
   claim if snapshot.entries.is_empty() { result.0.own.is_empty() }
@@ -373,9 +369,7 @@ fn Feed.sort_out(
 
   background = @background(snapshot, elsewhere)
   prove every entry in snapshot.entries {
-    if @knows_copy(entry, elsewhere, snapshot.today) {
-      background.knows_copy(entry, snapshot.today)
-    }
+    if @knows_copy(entry, elsewhere, snapshot) { background.knows_copy(entry, snapshot.today) }
   }
 
   prove every entry in snapshot.entries {
@@ -449,7 +443,10 @@ fn Feed.sort_out(
   }
 
   proof padded_echo_is_no_guest(self, snapshot, elsewhere, reservations)
-  (without_padding(open, padded, snapshot, reservations, background.echoes, remnants), padded)
+  extensions = @extensions_among(open.own, snapshot.today)
+  rest =
+    without_padding(open, padded, snapshot, reservations, background.echoes, remnants, extensions)
+  (rest, padded)
 }
 
 proof fn padded_echo_is_no_guest(
@@ -481,10 +478,7 @@ fn Feed.sort_out_closures(
   background: Background,
   trusts_site: Bool,
 ) -> (Separated, Set<Entry>) {
-  proved require @has_none_over(snapshot.today)
-  proved require every own: Entry {
-    if @has_reservation(own) { not snapshot.cancels(own) }
-  }
+  proved require @is_ready_for(snapshot)
 
   proved require are_cut_from(so_far.own, snapshot.entries) and so_far.has_none_by_window()
   claim @finds_closures(result.0.own, result.0.echoes, snapshot)
@@ -504,7 +498,7 @@ fn Feed.sort_out_closures(
   guests = Guests {
     unnamed: @reserved().filter(entry => not entry.names_guest),
     expected: if trusts_site { Set.of(entries_of(@listed)) } else { Set() },
-    uids: @guest_uids(),
+    uids: @guest_uids(snapshot),
   }
 
   prove every uid: Text { guests.uids.has(uid) == @is_guest_uid(uid, snapshot) }
@@ -512,17 +506,13 @@ fn Feed.sort_out_closures(
 }
 
 // An event with one of these UIDs is that guest, perhaps moved or extended, and gets no closure.
-fn Feed.guest_uids(self) -> Set<Text> {
-  claim every uid: Text {
-    result.has(uid)
-      == (uid != ""
-        and not @closure_uids.has(uid)
-        and any own: Entry { @has_reservation(own) and own.uid == uid })
-  }
+fn Feed.guest_uids(self, snapshot: Snapshot) -> Set<Text> {
+  proved require @is_ready_for(snapshot)
 
-  Set.of(
-    @reserved().map(entry => entry.uid).filter(uid => uid != "" and not @closure_uids.has(uid))
-  )
+  claim every uid: Text { result.has(uid) == @is_guest_uid(uid, snapshot) }
+
+  guests = @reserved() + entries_of(@extended_by(snapshot.entries, snapshot.today))
+  Set.of(guests.map(entry => entry.uid).filter(uid => uid != "" and not @closure_uids.has(uid)))
 }
 
 // Returns the UIDs of the events that have had a closure, and still have an unnamed night off sale.
@@ -535,8 +525,8 @@ fn Feed.rolling_uids(self, snapshot: Snapshot) -> Set<Text> {
   Set.of(rolling.map(event => event.uid)).intersection(@closure_uids)
 }
 
-// An event's closure may be hidden for a while under reservations or echoes, or go missing with its
-// reservation.
+// An event's closure may be hidden for a while under reservations or echoes, or vanish while its
+// reservation is missing or has just ended.
 fn Feed.remember_closures(edit self, snapshot: Snapshot) {
   claim every uid in @closure_uids {
     (old @closure_uids).has(uid) or any echo in @echoes {
@@ -546,10 +536,10 @@ fn Feed.remember_closures(edit self, snapshot: Snapshot) {
     }
   }
 
+  shown = snapshot.uids()
+  unlisted = entries_of(@missing) + @departed.values().filter(entry => not shown.has(entry.uid))
   var uids = @rolling_uids(snapshot)
-  uids.extend(
-    @missing.map(reservation => reservation.entry.uid).filter(uid => @closure_uids.has(uid))
-  )
+  uids.extend(unlisted.map(entry => entry.uid).filter(uid => @closure_uids.has(uid)))
   uids.extend(@closures_shown(snapshot.day, snapshot.today).map(echo => echo.entry.uid))
   @closure_uids = uids
 }
@@ -583,10 +573,14 @@ fn Feed.echoes_blanked_by(self, snapshot: Snapshot) -> List<Echo> {
 }
 
 fn Feed.background(self, snapshot: Snapshot, elsewhere: Elsewhere) -> Background {
-  proved require @has_none_over(snapshot.today)
+  proved require @is_ready_for(snapshot)
 
   claim result.echoes == @last_echoes()
-  claim every own in result.reservations { @reserves(own, snapshot.today) }
+  claim every own in result.reservations {
+    @reserves(own, snapshot.today)
+      or (own.stay.check_out <= snapshot.today and @is_extended_uid(own.uid, snapshot))
+  }
+
   claim every entry in elsewhere.reservations { result.elsewhere.has(entry) }
   claim every echo in elsewhere.echoes {
     result.elsewhere.has(echo.entry)
@@ -605,12 +599,13 @@ fn Feed.background(self, snapshot: Snapshot, elsewhere: Elsewhere) -> Background
   // those nights in common with it could be that block's echo.
   uids = snapshot.uids()
   relisted = @missing.filter(reservation => uids.has(reservation.entry.uid))
+  extended = @extended_by(snapshot.entries, snapshot.today)
 
   sent = @deliveries.filter(delivery => delivery.was_sent_by(snapshot.taken_at))
   current = sent.filter(delivery => delivery.was_current_at(snapshot.taken_at))
   blocks = sent.map(delivery => delivery.block)
   Background {
-    reservations: entries_of(@listed) + entries_of(relisted),
+    reservations: entries_of(@listed) + entries_of(relisted) + entries_of(extended),
     echoes: @echoes + @blanked_echoes,
     elsewhere: elsewhere.reservations + @not_from_here(elsewhere.echoes, blocks, snapshot),
     blocks,
@@ -684,14 +679,6 @@ fn own_echo_nights(echoes: [Echo]) -> Nights {
   nights_echoed(echoes.filter(echo => not echo.is_relayed))
 }
 
-// A stay that's over has ended, and wasn't canceled.
-fn Feed.forget_ended(edit self, today: Day) {
-  @listed.retain(reservation => not reservation.entry.stay.is_over(today))
-  @missing.retain(reservation => not reservation.entry.stay.is_over(today))
-  @former.retain(entry => not entry.stay.is_over(today))
-  @former_echoes.retain(echo => not echo.entry.stay.is_over(today))
-}
-
 // Brings the reservations up to date with the site's `own` entries in the snapshot.
 fn Feed.settle(edit self, own: [Entry], snapshot: Snapshot) -> List<Change> {
   claim @accounts_for(result, old self)
@@ -714,7 +701,8 @@ fn Feed.settle(edit self, own: [Entry], snapshot: Snapshot) -> List<Change> {
   claim @is_dated(old self, snapshot)
 
   is_empty = @is_left_empty(own, snapshot)
-  tracked = track(@listed, own, snapshot.today, @last_number, @missing, is_empty)
+  known = @listed + @resumed_by(own, snapshot.today)
+  tracked = track(known, own, snapshot.today, @last_number, @missing, is_empty)
   were_missing = Set.of(@missing)
   if tracked.missing.any(reservation => not were_missing.has(reservation)) {
     @empty_since = snapshot.taken_at

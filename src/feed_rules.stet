@@ -101,7 +101,7 @@ spec fn Feed.leaves_out_echoes(
   has_no_copy = every night: Int {
     if night >= snapshot.today and lists(own, night) {
       any entry in snapshot.entries {
-        has_unmarked(entry, night) and not @knows_copy(entry, elsewhere, snapshot.today)
+        has_unmarked(entry, night) and not @knows_copy(entry, elsewhere, snapshot)
       }
     }
   }

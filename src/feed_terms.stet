@@ -1,7 +1,10 @@
 // The terms that the claims about a feed are written in.
 part of feed
 
-pub spec fn Feed.is_numbered(self) -> Bool { are_numbered(@listed, @missing, @last_number) }
+pub spec fn Feed.is_numbered(self) -> Bool {
+  are_numbered(@listed, @missing, @last_number)
+    and every number, _ in @departed { number <= @last_number }
+}
 
 pub spec fn Feed.holds(self, night: Int) -> Bool {
   @lists(night) or any reservation in @missing { reservation.entry.stay.has(night) }
@@ -99,8 +102,10 @@ spec fn Feed.reserves(self, entry: Entry, today: Day) -> Bool {
 }
 
 // Whether an unmarked entry is known by its UID to be an echo.
-spec fn Feed.knows_copy(self, entry: Entry, elsewhere: Elsewhere, today: Day) -> Bool {
+spec fn Feed.knows_copy(self, entry: Entry, elsewhere: Elsewhere, snapshot: Snapshot) -> Bool {
+  today = snapshot.today
   entry.mark is none
+    and not @is_extended_uid(entry.uid, snapshot)
     and (every own: Entry {
       if @reserves(own, today) { not could_replace(entry, own, today) }
     })
@@ -124,6 +129,16 @@ spec fn Feed.has_none_over(self, today: Day) -> Bool {
     and every reservation in @missing { reservation.entry.stay.check_out > today }
 }
 
+// Whether its reservations that are over or canceled are out, and so are the stays that can no
+// longer be extended.
+spec fn Feed.is_ready_for(self, snapshot: Snapshot) -> Bool {
+  @has_none_over(snapshot.today)
+    and (every own: Entry {
+      if @has_reservation(own) { not snapshot.cancels(own) }
+    })
+    and every _, own in @departed { snapshot.may_extend(own) }
+}
+
 // Whether the site only has the night as this entry's echo of a block that it had fetched, and in
 // known copies.
 spec fn Feed.only_echoes(
@@ -144,7 +159,7 @@ spec fn Feed.only_echoes(
       }
     })
     and every other in snapshot.entries {
-      other == entry or not other.stay.has(night) or @knows_copy(other, elsewhere, today)
+      other == entry or not other.stay.has(night) or @knows_copy(other, elsewhere, snapshot)
     }
 }
 
@@ -163,6 +178,7 @@ spec fn Feed.only_pads(
     and block.check_in - snapshot.padding <= entry.stay.check_in
     and entry.stay.check_out <= block.check_out + snapshot.padding
   is_apart = snapshot.entries.count_of(entry) == 1
+    and not @is_extended_uid(entry.uid, snapshot)
     and (every other in snapshot.entries { other == entry or not other.stay.overlaps(entry.stay) })
     and every own: Entry {
       if @has_reservation(own) {

@@ -46,6 +46,12 @@ pub data Snapshot {
 
 pub fn Snapshot.cancels(self, entry: Entry) -> Bool { @canceled_uids.has(entry.uid) }
 
+// Whether it came on that stay's check-out day, or was taken by then and came on the next.
+pub fn Snapshot.may_extend(self, entry: Entry) -> Bool {
+  check_out = entry.stay.check_out
+  check_out == @today or (@day <= check_out and check_out + 1 == @today)
+}
+
 pub fn Snapshot.uids(self) -> Set<Text> {
   claim every uid: Text {
     result.has(uid) == (uid != "" and any entry in @entries { entry.uid == uid })

@@ -42,7 +42,7 @@ pub spec fn are_numbered(listed: [Reservation], missing: [Reservation], last_num
 
 // Returns the reservations that `listed` stands for. New ones are numbered after `last_number`. One
 // that isn't listed is canceled if it's `known`, but stays `missing` if it's that. If the feed
-// `is_empty`, the known ones are treated as missing too.
+// `is_empty`, the known ones are treated as missing too. A known one that's over is neither.
 pub fn track(
   known: [Reservation],
   listed: [Entry],
@@ -65,7 +65,9 @@ pub fn track(
 
   claim if is_empty {
     every reservation in known {
-      result.missing.has(reservation) or is_followed(reservation, result.reservations, today)
+      reservation.entry.stay.check_out <= today
+        or result.missing.has(reservation)
+        or is_followed(reservation, result.reservations, today)
     }
   }
 
@@ -128,7 +130,9 @@ pub fn track(
       any done in 0..position { kept == known[done] and pairing.is_left_over(done) }
     }
 
-    if pairing.is_left_over(position) { dropped.push(reservation) }
+    if pairing.is_left_over(position) and not reservation.entry.stay.is_over(today) {
+      dropped.push(reservation)
+    }
   }
 
   if is_empty { still_missing.append(dropped) } else { changes.append(cancellations_of(dropped)) }
@@ -150,6 +154,9 @@ fn pair(earlier: [Reservation], first_missing: Size, listed: [Entry], today: Day
 
   var pairing = Pairing(earlier.map(reservation => reservation.entry), copy listed)
   pairing.pair_where((a, b) => a.stay.has_same_nights(b.stay, today) and a.has_same_uid(b))
+  pairing.pair_where(
+    (a, b) => a.stay.is_over(today) and b.stay.check_in <= today and a.has_same_uid(b)
+  )
   pairing.pair_where((a, b) => a.has_same_uid(b))
   pairing.pair_where((a, b) => a.stay.has_same_nights(b.stay, today) and a.summary == b.summary)
 

@@ -67,15 +67,21 @@ fn could_bring_back(uid: Str, own: Entry, calendar: Snapshot, off_sale: [(Text, 
 }
 
 test "closures and reservations match a model that goes night by night" (rounds: [Round; 5]) {
-  var feed = Feed(), today: Day = 0, had_closure = Set<Text>()
+  var feed = Feed(), today: Day = 0, had_closure = Set<Text>(), ended = Map<Int, Entry>()
   for at, round in rounds {
     if round.is_next_day { today += 1 }
     (window, calendar) = (round.window(), round.calendar(today, Moment.from_seconds(at)))
     before = reservations_of(feed, today)
     unnamed = calendar.entries.filter(event => not event.names_guest)
-    guests = unnamed.filter(
-      event => before.any(own => own.uid == event.uid) and not had_closure.has(event.uid)
-    )
+    for held in feed.listed + feed.missing {
+      if held.entry.stay.check_out <= today { ended[held.number] = held.entry }
+    }
+
+    ended.retain((_, own) => own.stay.check_out >= max(calendar.day, today - 1))
+    guests = unnamed.filter(event => {
+      known = if event.stay.check_in == today { before + ended.values() } else { before }
+      known.any(own => own.uid == event.uid) and not had_closure.has(event.uid)
+    })
 
     reserved = by_night(before.filter(own => not own.names_guest) + guests, today)
     off_sale = by_night(unnamed, today).keys().filter(((_, night)) => {
@@ -119,7 +125,9 @@ test "closures and reservations match a model that goes night by night" (rounds:
     expect listed == by_night(calendar.entries, today).difference(closures)
 
     had_closure.retain(uid => {
-      off_sale.any(shown => shown.0 == uid) or feed.missing.any(held => held.entry.uid == uid)
+      off_sale.any(shown => shown.0 == uid)
+        or feed.missing.any(held => held.entry.uid == uid)
+        or (ended.any((_, own) => own.uid == uid) and not calendar.uids().has(uid))
     })
 
     had_closure.extend(closures.map(((uid, _)) => uid))
