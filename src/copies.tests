@@ -278,3 +278,96 @@ test "a renamed reservation isn't taken for a dropped copy that had just its nig
     expect book_loft(10, 14).status() == 409
   })
 }
+
+fn returned_copy() -> Text { event("a@air", 10, 14, "Not available") }
+
+// Runs a scene in which air lists a guest, whose event it's given, and its copy of bay's copy of
+// her. Her name may come before or after the copy's summary.
+fn with_returned_copy(scene: fn(Listing, Listing, Text)) {
+  with_two_sites((air, bay) => {
+    guest = event("a@air", 10, 14, each("Ann", "Zoe"))
+    _ = air.report([guest])
+    _ = bay.upload([returned_copy()])
+    expect changes_in(air.report([guest, returned_copy()])).is_empty()
+    expect air.echoes() == ["a@air uid"]
+    scene(air, bay, guest)
+  })
+}
+
+fn changes_by_id(reply: Reply) -> List<Text> { list_at(reply, "changes", "reservation.id", "kind") }
+
+test "a returned copy doesn't keep a canceled stay alive, even if it's dropped for a while" {
+  with_returned_copy((air, bay, _) => {
+    shown = each([returned_copy()], List<Text>())
+    expect changes_by_id(air.report(shown)) == ["1 canceled"]
+    for _ in 0..2 {
+      for site in [air, bay] { _ = site.fetch_blocks() }
+      expect changes_in(air.report([returned_copy()])).is_empty()
+      expect changes_in(bay.upload([returned_copy()])).is_empty()
+    }
+
+    expect list_loft_on("cove").fetch_blocks() == [(25, 26)] and book_loft(10, 14).status() == 201
+  })
+}
+
+test "a returned copy doesn't hide an empty feed, or bring its missing guest back" {
+  with_returned_copy((air, _, guest) => {
+    if each(false, true) { _ = air.upload([]) }
+    for _ in 0..2 {
+      expect air.upload([returned_copy()]).text_at("outcome") == "held"
+    }
+
+    expect list_at(air.show(), "missing", "id", "uid") == ["1 a@air", "2 own@air"]
+    reply = air.report([guest, returned_copy()])
+    expect reply.text_at("outcome") == "applied" and changes_in(reply).is_empty()
+  })
+}
+
+test "a returned copy doesn't keep a guest who is listed as canceled" {
+  with_returned_copy((air, _, guest) => {
+    if each(false, true) { _ = air.upload([]) }
+    canceled = guest.replace("END:VEVENT", "STATUS:CANCELLED\nEND:VEVENT")
+    expect changes_by_id(air.upload([canceled, returned_copy()])) == ["1 canceled"]
+  })
+}
+
+test "a returned copy doesn't keep the nights that its guest has moved from" {
+  with_returned_copy((air, _, guest) => {
+    moved = guest.replace("0310", "0312")
+    expect changes_by_id(air.report([moved, returned_copy()])) == ["1 moved"]
+    expect book_loft(10, 12).status() == 201
+  })
+}
+
+test "a ruling lasts on a returned copy" {
+  with_returned_copy((air, _, guest) => {
+    is_real = each(true, false)
+    shown: List<Text> = if is_real { [guest, returned_copy()] } else { [returned_copy()] }
+    _ = air.report(shown)
+    expect air.rule("a@air", 10, 14, if is_real { "reservation" } else { "echo" }).status() == 200
+    expect changes_in(air.report(shown)).is_empty()
+    expect air.echoes().join("") == if is_real { "" } else { "a@air ruling" }
+  })
+}
+
+test "a returned copy is a reservation until another site reports it, and its guest keeps her id" {
+  with_two_sites((air, bay) => {
+    guest = event("a@air", 10, 14, each("Ann", "Zoe"))
+    _ = air.report([guest])
+    expect changes_by_id(air.report([guest, returned_copy()])) == ["3 new"]
+    _ = bay.upload([returned_copy()])
+    expect changes_by_id(air.report([guest, returned_copy()])) == ["3 canceled"]
+  })
+}
+
+test "a returned copy is its guest if it first appears as she goes, or she's unnamed too" {
+  with_two_sites((air, bay) => {
+    is_named = each(true, false)
+    guest = event("a@air", 10, 14, if is_named { "Ann" } else { "Closed" })
+    _ = air.report([guest])
+    _ = bay.upload([returned_copy()])
+    if not is_named { _ = air.report([guest, returned_copy()]) }
+    _ = air.report([returned_copy()])
+    expect air.echoes().is_empty() and book_loft(10, 14).status() == 409
+  })
+}
