@@ -55,6 +55,7 @@ data Site {
   sales: List<Sale> = [],
   imported: List<Stay> = [],
   copied: List<Event> = [],
+  copies_own_guests: Bool = false,
 
   // It may leave out of its echoes the nights that it already had closed when it fetched them.
   skips_closed_nights: Bool = false,
@@ -138,6 +139,18 @@ fn Site.import_blocks(edit self, blocks: [Stay]) {
   } else {
     @imported
   }
+}
+
+// Its copy of its own guest has no name. One that first appears without her is a known limit.
+fn Site.copy_events(edit self, events: [Event], today: Day) {
+  own = events.filter(event => event.author == @number and @copies_own_guests)
+  returned = own.map(event => Event { ..event, summary: "Busy" }).filter(event => {
+    @copied.has(event) or @sales.any(sale => {
+      event.uid == "{sale.number}@{@number}" and sale.stay.has_same_nights(event.stay, today)
+    })
+  })
+
+  @copied = events.filter(event => event.author != @number) + returned
 }
 
 fn Site.event(self, uid: Str, summary: Str, stay: Stay, today: Day, now: Moment) -> Event? {
@@ -288,8 +301,7 @@ fn World.take_step(edit self, step: Step) {
     // A copy that's reported before its original is a known limit, so only what's reported is
     // copied.
     :copy_feed(number, source) => if source != number {
-      @sites[number].copied =
-        @sites[source].newest_uploaded.events.filter(event => event.author != number)
+      @sites[number].copy_events(copy @sites[source].newest_uploaded.events, today)
       @sites[source].was_copied = true
       @take_step(:take_snapshot(number))
     }
@@ -524,6 +536,24 @@ test "sites that name their guests hold just what they sold, however late they r
   for step in steps {
     world.take_step(step)
     world.expect_exact()
+  }
+}
+
+test "sites that copy their own guests back hold just what they sold, if they report each step" (
+  styles: [Style; 3],
+  first_sales: [(Offset, Length); 2],
+  steps: List<Step>,
+) {
+  var world =
+    World(styles.map(style => Site { style, names_guests: true, copies_own_guests: true }))
+  opening = first_sales[..].map(((offset, length)) => Step.sell(0, offset, length))
+    + [Step.copy_feed(1, 0), :copy_feed(0, 1)]
+
+  // A ruling can't tell a guest from her copy.
+  for step in opening + steps.filter(step => step is not :rule(_, _) | :rule_after_mistake(_, _)) {
+    world.take_step(step)
+    world.report_everything()
+    world.expect_real_holds()
   }
 }
 
