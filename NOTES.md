@@ -39,7 +39,7 @@
 - Times of day become dates at the property. An event from midnight to midnight, or in an unknown zone, keeps its dates as written. One within a single day takes that night.
 - An entry names a guest unless its summary is blank, or its only word is "block", or it has one of its site's phrases, or "blocked", "busy", "closed", "not available" or "unavailable", as whole words. A vowel sign or an accent is part of its word, in any script, even when it's a separate character.
 - An entry that names no guest and isn't an echo holds its nights like any reservation, so an owner's block on two sites is a clash. On one site, two entries only clash if both name a guest.
-- A listed reservation is followed by its UID, or else by its summary together with a night that it keeps. A missing one needs its UID, or its summary together with the same nights from today on. But one that's listed as `STATUS:CANCELLED` is canceled, unless an upcoming event has its UID too.
+- A listed reservation is followed by its UID, or else by its summary together with a night that it keeps. A missing one needs its UID, or its summary together with the same nights from today on. But one that's listed as `STATUS:CANCELLED` is canceled, unless an upcoming event has its UID too, and isn't its returned copy.
 - A block explains one copy of each of its nights, besides any that came from another site's feed. A ruling on one piece of a split block leaves the others echoes. Once withdrawn, it stops explaining any when a later snapshot no longer shows all of it.
 - While the site still has a block, its echo stays the echo, even if the site stops showing the block's other nights. An unnamed entry that comes later is the guest.
 - A mark is believed even if no such block was exported.
@@ -58,6 +58,7 @@
 - If a snapshot drops a reservation and first lists a copy with the same nights and summary, that's the reservation under a new UID.
 - A copy is only known by its UID if that has an "@" or at least 16 bytes. It can't name a guest where its original didn't, unless it has the same summary. Whichever site reported it first has the original. For this, a feed remembers its last 1,000 canceled, moved or renamed stays, and its last 1,000 echoes that were dropped, were ruled reservations or were part of a longer event.
 - A site's own reservation isn't taken for a copy when it moves, is joined to another or is reinstated, and nor is a closure that it lists again. But if it lists a dropped echo again with no block or padding to explain it, and another site had copied that, it's a copy.
+- A named guest's returned copy is still an echo if she moves, or if the site drops it and lists it again. One that was a reservation, since no other site had reported it, is canceled once one does, unless it was ruled a `reservation`.
 - If a missing reservation names no guest, its site may be sent a block for its nights. An unnamed entry that covers that block only brings it back if it has its UID.
 - A ruling lasts while the site lists the entry with those dates. A guest with no UID is known by their summary. If several entries have the UID and dates, it applies to the first. There's none on a marked copy, or on a feed with a missing reservation. A ruled echo isn't up for review.
 - Blocks that touch are exported as one, with no names. A fetch ignores `Idempotency-Key`.

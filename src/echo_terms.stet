@@ -20,14 +20,18 @@ pub spec fn Background.explains(self, night: Int) -> Bool {
 }
 
 spec fn Background.has_original(self, night: Int) -> Bool {
-  lists(@elsewhere, night) or any echo in @echoes {
-    echo.evidence is :uid | :ruling and echo.entry.stay.has(night)
-  }
+  lists(@elsewhere, night)
+    or (any entry in @returned { entry.stay.has(night) })
+    or any echo in @echoes {
+      echo.evidence is :uid | :ruling and echo.entry.stay.has(night)
+    }
 }
 
 // Whether the entry has the UID and nights of another site's, or of an earlier copy or ruled echo.
 pub spec fn Background.may_be_copy(self, entry: Entry, today: Day) -> Bool {
-  (any original in @elsewhere { copies(entry, original, today) }) or was_echo(entry, @echoes, today)
+  (any original in @elsewhere { copies(entry, original, today) })
+    or was_echo(entry, @echoes, today)
+    or @returned.has(entry)
 }
 
 pub spec fn was_echo(entry: Entry, echoes: [Echo], today: Day) -> Bool {

@@ -46,6 +46,7 @@ pub data Background {
   current_blocks: Set<Stay> = Set(),  // those of `blocks` that hadn't been withdrawn by then
   elsewhere: List<Entry> = [],        // other sites' reservations and echoes, as they are or were
   rolling_uids: Set<Text> = Set(),    // those that had a closure, and are still partly off sale
+  returned: Set<Entry> = Set(),       // the snapshot's copies of the site's own named guests
 }
 
 pub fn separate(snapshot: Snapshot, background: Background) -> Separated {
@@ -234,20 +235,22 @@ fn without_copies(entries: [Entry], background: Background, today: Day) -> Separ
 
   claim every echo in result.echoes { entries.has(echo.entry) and echo.evidence is not :mark }
 
-  others = entries.filter(entry => not background.is_copy(entry, today))
+  others = entries.filter(
+    entry => not background.returned.has(entry) and not background.is_copy(entry, today)
+  )
   unlisted = follow_reservations(background.reservations, others, today).left_over()
   upcoming = background.reservations.filter(own => not own.stay.is_over(today))
-  settled = background.echoes.filter(
-    echo => echo.evidence is :ruling or (echo.evidence is :uid and echo.is_relayed)
-  )
+  settled = settled_among(background.echoes)
 
   var separated = Separated {}
   for entry in entries {
+    is_returned = background.returned.has(entry)
     if same_echo(entry, settled, today) is some(echo)
-        and not upcoming.any(own => own.has_same_uid(entry)) {
+        and (is_returned or not upcoming.any(own => own.has_same_uid(entry))) {
       separated.echoes.push(Echo { ..echo, entry })
-    } else if background.is_copy(entry, today)
-        and not unlisted.any(reservation => could_be_renamed(reservation, entry, today)) {
+    } else if is_returned
+        or (background.is_copy(entry, today)
+          and not unlisted.any(reservation => could_be_renamed(reservation, entry, today))) {
       separated.echoes.push(Echo { entry, evidence: :uid, is_relayed: true })
     } else {
       separated.own.push(entry)
@@ -257,8 +260,13 @@ fn without_copies(entries: [Entry], background: Background, today: Day) -> Separ
   separated
 }
 
+// Returns the copies and the ruled echoes, which stay echoes for as long as they're listed.
+pub fn settled_among(echoes: [Echo]) -> List<Echo> {
+  echoes.filter(echo => echo.evidence is :ruling or (echo.evidence is :uid and echo.is_relayed))
+}
+
 // Finds this very entry among the `echoes`.
-fn same_echo(entry: Entry, echoes: [Echo], today: Day) -> read Echo? {
+pub fn same_echo(entry: Entry, echoes: [Echo], today: Day) -> read Echo? {
   echoes.first_where(
     echo => is_listed_again(echo.entry, entry, today) and echo.entry.has_same_uid(entry)
   )
@@ -644,9 +652,11 @@ fn Echo.is_repeated_by(self, again: Echo, today: Day) -> Bool {
 }
 
 spec fn Background.has_original_of(self, entry: Entry, today: Day) -> Bool {
-  (any original in @elsewhere { is_copy_of(entry, original, today) }) or any echo in @echoes {
-    echo.evidence is :uid | :ruling and is_listed_again(echo.entry, entry, today)
-  }
+  @returned.has(entry)
+    or (any original in @elsewhere { is_copy_of(entry, original, today) })
+    or any echo in @echoes {
+      echo.evidence is :uid | :ruling and is_listed_again(echo.entry, entry, today)
+    }
 }
 
 // A guest who has no UID is known by their summary.
@@ -660,7 +670,7 @@ fn is_listed_again(before: Entry, entry: Entry, today: Day) -> Bool {
 
 // Two sites may both use a short UID such as "17". And a copy never says more than its original,
 // though the same words may name a guest on only one of the sites.
-fn is_copy_of(entry: Entry, original: Entry, today: Day) -> Bool {
+pub fn is_copy_of(entry: Entry, original: Entry, today: Day) -> Bool {
   entry.stay.has_same_nights(original.stay, today)
     and entry.has_same_uid(original)
     and (entry.uid.has('@') or entry.uid.size >= 16)

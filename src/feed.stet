@@ -1,5 +1,5 @@
 // What's known about one property's calendar on one site.
-part departures, feed_rules, feed_terms, harms, rulings
+part departures, feed_rules, feed_terms, harms, returns, rulings
 
 import server/store
 import ./claimants { Guests }
@@ -8,7 +8,8 @@ import ./deliveries { after_fetch, Delivery, records_fetch }
 import ./echoes {
   are_cut_from, is_cut_from, Separated, Background, copies, copy_shown, could_continue,
   could_replace, Echo, echo_by_dates, has_unmarked, is_settled, is_worded_by, lists, lists_unmarked,
-  nights_echoed, nights_shown, separate, show_all, shows_block, was_echo,
+  nights_echoed, nights_shown, is_copy_of, same_echo, separate, settled_among, show_all,
+  shows_block, was_echo,
 }
 import ./nights { covers, Nights }
 import ./padding {
@@ -611,6 +612,7 @@ fn Feed.background(self, snapshot: Snapshot, elsewhere: Elsewhere) -> Background
     blocks,
     current_blocks: Set.of(current.map(delivery => delivery.block)),
     rolling_uids: @rolling_uids(snapshot),
+    returned: @returned_copies(snapshot, elsewhere),
   }
 }
 

@@ -39,9 +39,10 @@ pub data Snapshot {
   day: Day,    // the date at the property when it was taken, which its feed's window counts from
   today: Day,  // the date at the property when it came, since past nights are forgotten by that
   digest: Text,
-  entries: List<Entry>,      // those that aren't over, by date, with no repeats
-  canceled_uids: Set<Text>,  // those listed as canceled, unless an entry has them too
-  padding: Padding = 0,      // its site's, when it came
+  entries: List<Entry>,              // those that aren't over, by date, with no repeats
+  canceled_uids: Set<Text>,          // those listed as canceled, unless an entry has them too
+  disputed_uids: Set<Text> = Set(),  // those listed as canceled, that an entry has too
+  padding: Padding = 0,              // its site's, when it came
 }
 
 pub fn Snapshot.cancels(self, entry: Entry) -> Bool { @canceled_uids.has(entry.uid) }
@@ -87,6 +88,7 @@ pub fn snapshot_of(
     digest,
     entries,
     canceled_uids: canceled_uids.difference(still_listed),
+    disputed_uids: canceled_uids.intersection(still_listed),
     padding,
   }
 }

@@ -153,6 +153,12 @@ fn pair(earlier: [Reservation], first_missing: Size, listed: [Entry], today: Day
   }
 
   var pairing = Pairing(earlier.map(reservation => reservation.entry), copy listed)
+
+  // A guest and an unnamed copy of her may have the same UID and nights.
+  pairing.pair_where((a, b) => {
+    a.stay.has_same_nights(b.stay, today) and a.names_guest == b.names_guest and a.has_same_uid(b)
+  })
+
   pairing.pair_where((a, b) => a.stay.has_same_nights(b.stay, today) and a.has_same_uid(b))
   pairing.pair_where(
     (a, b) => a.stay.is_over(today) and b.stay.check_in <= today and a.has_same_uid(b)

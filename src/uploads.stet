@@ -105,16 +105,17 @@ pub fn apply_snapshot(
       and (old state).feeds.row((property, site)) is some(before)
       and not (before.taken_at is some(newest) and snapshot.taken_at <= newest) {
     elsewhere = originals_elsewhere(old state, property, site, snapshot.uids())
+    taken = before.with_cancellations(snapshot, elsewhere)
     state.feeds.row((property, site)) is some(saved)
       and result.outcome == (if saved.missing.is_empty() { :applied } else { :held })
-      and saved.frees_nothing_unconfirmed(before, snapshot)
-      and saved.doubts_only_blanks(before, snapshot)
-      and reports_cancellations(result.changes, before, snapshot)
-      and saved.lists_no_echo(before, snapshot, elsewhere)
-      and saved.lists_every_guest(before, snapshot, elsewhere)
-      and saved.keeps_to_window(before, snapshot)
-      and saved.remembers_blocks(before, snapshot)
-      and saved.has_only_own_words(before, snapshot, result.changes)
+      and saved.frees_nothing_unconfirmed(before, taken)
+      and saved.doubts_only_blanks(before, taken)
+      and reports_cancellations(result.changes, before, taken)
+      and saved.lists_no_echo(before, taken, elsewhere)
+      and saved.lists_every_guest(before, taken, elsewhere)
+      and saved.keeps_to_window(before, taken)
+      and saved.remembers_blocks(before, taken)
+      and saved.has_only_own_words(before, taken, result.changes)
       and (saved.is_numbered() or not before.is_numbered())
   }
 
@@ -130,7 +131,8 @@ pub fn apply_snapshot(
 
   var feed = error.found(state.feeds.get((property, site)))
   count_before = feed.reservation_count()
-  receipt = feed.apply(snapshot, originals_elsewhere(state, property, site, snapshot.uids()))
+  originals = originals_elsewhere(state, property, site, snapshot.uids())
+  receipt = feed.apply(feed.with_cancellations(snapshot, originals), originals)
   if receipt.outcome is :repeated | :stale | :conflicting { return receipt }
 
   // Taking the echoes out of one event may leave many reservations.
