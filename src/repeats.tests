@@ -1,0 +1,138 @@
+// The same calendar is uploaded again, after any mix of what a feed remembers.
+import ./echoes { Echo }
+import ./feed { Elsewhere, Feed, Verdict }
+import ./nights { Nights }
+import ./samples { block, guest, snapshot, stay }
+import ./snapshots { Entry, Snapshot }
+import ./stays { Day, Stay }
+import ./windows { Window }
+
+type Few = Int where 0 <= it <= 2
+type Night = Int where 0 <= it <= 5
+type Span = (Night, Night)  // the first and last nights from today, in either order
+
+data Round {
+  is_next_day: Bool,
+  is_renamed: Bool,
+  fetched: Span??,
+  events: [Span?; 2],
+  copied: Span?,
+  ann: (Span, Bool, Bool)?,  // whether she's listed, and whether her returned copy is
+  ruling: (Night, Verdict)?,
+}
+
+fn stay_of(nights: Span, today: Day) -> Stay {
+  stay(today + min(nights.0, nights.1), today + max(nights.0, nights.1) + 1)
+}
+
+fn Round.entries(self, has_uids: Bool, today: Day) -> List<Entry> {
+  var shown = List<(Entry, Span)>()
+  for at, nights in @events {
+    uid = if has_uids { "{at}-{@is_renamed}@air" } else { "" }
+    shown.push((block(uid, 0, 1), nights else continue))
+  }
+
+  if @copied is some(nights) { shown.push((block("copy@bay", 0, 1), nights)) }
+  if @ann is some((nights, is_listed, is_copied)) {
+    if is_listed { shown.push((guest("ann@air", 0, 1), nights)) }
+    if is_copied { shown.push((block("ann@air", 0, 1), nights)) }
+  }
+
+  var entries = shown.map(((entry, nights)) => Entry { ..entry, stay: stay_of(nights, today) })
+  entries.sort_by(entry => (entry.stay.check_in, entry.stay.check_out))
+  entries.dedup()
+  entries
+}
+
+// This is README.md's limit on overlapping entries.
+fn may_be_cut_anew(calendar: Snapshot) -> Bool {
+  unnamed = calendar.entries.filter(entry => not entry.names_guest)
+  unnamed.any(a => unnamed.any(b => {
+    a != b and a.stay.overlaps(b.stay) and (calendar.padding > 0 or a.uid == b.uid)
+  }))
+}
+
+test "a repeat changes nothing, among blocks, padding, closures, copies and rulings" (
+  rounds: [Round; 5],
+  has_uids: Bool,
+  padding: Few,
+  notice: Few,
+  horizon: Few?,
+  window_from: Few,
+) {
+  var feed = Feed(), today: Day = 0, copies = List<Echo>()
+  for at, round in rounds {
+    now = Moment.from_seconds(3 * at)
+    if round.is_next_day { today += 1 }
+    if at == window_from {
+      feed.set_window(Window { notice, horizon: horizon.map(days => days + 3) })
+    }
+
+    if round.fetched is some(nights) {
+      _ = feed.record_fetch(
+        [nights].filter_map(span => span.map(it => stay_of(it, today))),
+        now,
+        today,
+      )
+    }
+
+    entries = round.entries(has_uids, today)
+    elsewhere = Elsewhere {
+      reservations: entries.filter(entry => entry.uid == "copy@bay"),
+      echoes: copies,
+    }
+
+    calendar = Snapshot { ..snapshot(entries, today, now + 1s), padding }
+    _ = feed.apply(calendar, elsewhere)
+    if not may_be_cut_anew(calendar) {
+      var again = copy feed
+      expect again.apply(Snapshot { ..calendar, taken_at: now + 2s }, elsewhere).changes.is_empty()
+      expect again.missing == feed.missing and again.empty_since == feed.empty_since
+    }
+
+    for ann in entries.filter(entry => entry.names_guest) {
+      copies.push(Echo {
+        entry: Entry { ..ann, names_guest: false },
+        evidence: :uid,
+        is_relayed: true,
+      })
+    }
+
+    known = feed.listed.map(held => held.entry) + feed.echoes.map(echo => echo.entry)
+    if round.ruling is some((which, verdict)) and which < known.size and feed.missing.is_empty() {
+      _ = feed.rule(known[which].uid, known[which].stay, verdict, today)
+    }
+  }
+}
+
+// Uploads each calendar after a fetch of its blocks, and expects a repeat of the last to change
+// nothing.
+fn expect_settled(edit feed: Feed, rounds: [(List<Stay>, List<Entry>)], elsewhere: Elsewhere) {
+  for at, (blocks, entries) in rounds + rounds.last_items(1) {
+    now = Moment.from_seconds(2 * at + 1)
+    _ = feed.record_fetch(blocks, now, 0)
+    changes = feed.apply(snapshot(entries, 0, now + 1s), elsewhere).changes
+    expect at < rounds.size or changes.is_empty()
+  }
+}
+
+test "a block doesn't cut up a renamed copy in a repeat, once the guest on its nights has gone" {
+  (original, zed) = (block("copy@bay", 3, 9), guest("z@air", 40, 44))
+  var feed = Feed()
+  expect_settled(
+    edit feed,
+    [([], [block("g@air", 3, 5), original, zed]), ([stay(4, 5)], [block("x@air", 3, 9), zed])],
+    Elsewhere { reservations: [original] },
+  )
+}
+
+test "two events that the window cuts don't swap a block's echo in a repeat" {
+  var feed = Feed()
+  _ = feed.apply(snapshot([block("g@air", -1, 4)]), Elsewhere {})
+  feed.set_window(Window { notice: 0, horizon: 3 })
+  expect_settled(
+    edit feed,
+    [([stay(1, 4)], [block("x@air", 0, 4), block("g@air", 0, 6)])],
+    Elsewhere {},
+  )
+}
