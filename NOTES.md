@@ -60,6 +60,7 @@
 - A site's own reservation isn't taken for a copy when it moves, is joined to another or is reinstated, and nor is a closure that it lists again. But if it lists a dropped echo again with no block or padding to explain it, and another site had copied that, it's a copy.
 - A named guest's returned copy is still an echo if she moves, or if the site drops it and lists it again. One that was a reservation, since no other site had reported it, is canceled once one does, unless it was ruled a `reservation`.
 - If a missing reservation names no guest, its site may be sent a block for its nights. An unnamed entry that covers that block only brings it back if it has its UID.
+- A block that left a copy or a ruled entry whole in one snapshot doesn't make reservations of its pieces in the next.
 - A ruling lasts while the site lists the entry with those dates. A guest with no UID is known by their summary. If several entries have the UID and dates, it applies to the first. There's none on a marked copy, or on a feed with a missing reservation. A ruled echo isn't up for review.
 - Blocks that touch are exported as one, with no names. A fetch ignores `Idempotency-Key`.
 - A property has at most 20 feeds. A snapshot has at most 4 MiB, 1,000 upcoming events counting its echoes, 1,000 reservations once its echoes are taken out, and UIDs of 1,024 bytes. A feed has at most 5,000 reservations, counting the missing ones, and an upload that would add more gets 422 until an operator confirms. A site has at most 50 phrases of 100 bytes.

@@ -11,9 +11,13 @@ pub data Claimant { entry: Entry, kept: List<Stay> }
 
 // The reservations that a feed had before the snapshot.
 pub data Guests {
-  unnamed: List<Entry>,
+  all: List<Entry>,
   expected: Set<Entry>,  // those that are taken to be listed still, if any entry covers them
   uids: Set<Text>,       // An event with one of these is that guest, and gets no closure.
+}
+
+pub spec fn Guests.has_unnamed(self, night: Int) -> Bool {
+  any guest in @all { not guest.names_guest and guest.stay.has(night) }
 }
 
 pub fn find_claimants(
@@ -23,9 +27,10 @@ pub fn find_claimants(
   today: Day,
 ) -> List<Claimant> {
   claim result.size == entries.size and every at, entry in entries { result[at].entry == entry }
-  claim keep_only(result, guests.unnamed)
+  claim keep_only(result, guests)
 
-  at_risk = guests.unnamed.filter(guest => off_sale.has_any_of(guest.stay, today))
+  at_risk =
+    guests.all.filter(guest => not guest.names_guest and off_sale.has_any_of(guest.stay, today))
   var claimants = entries.map(entry => Claimant {
     entry,
     kept: at_risk.filter(guest => continues(entry, guest)).map(guest => guest.stay),
@@ -34,7 +39,7 @@ pub fn find_claimants(
   // The guests that are left may have moved, or have a new UID.
   strays = at_risk.filter(guest => not entries.any(entry => continues(entry, guest)))
   if strays.is_empty() { return claimants }
-  spare = entries.filter(entry => not guests.unnamed.any(guest => continues(entry, guest)))
+  spare = entries.filter(entry => not guests.all.any(guest => continues(entry, guest)))
   moved = moved_uids(spare, guests, off_sale, today)
   unmoved = strays.filter(guest => not moved.has(guest.uid))
   unknown = Set.of(spare.filter(entry => not guests.uids.has(entry.uid)))
@@ -57,10 +62,10 @@ pub fn find_claimants(
   claimants
 }
 
-pub spec fn keep_only(claimants: [Claimant], guests: [Entry]) -> Bool {
+pub spec fn keep_only(claimants: [Claimant], guests: Guests) -> Bool {
   every claimant in claimants {
     every night: Int {
-      if covers(claimant.kept, night) { lists(guests, night) }
+      if covers(claimant.kept, night) { guests.has_unnamed(night) }
     }
   }
 }
@@ -77,7 +82,7 @@ fn moved_uids(spare: [Entry], guests: Guests, off_sale: Nights, today: Day) -> S
   }
 
   var counts = Map<Text, Int>()
-  for guest in guests.unnamed { counts.increment(guest.uid) }
+  for guest in guests.all { counts.increment(guest.uid) }
   own = spare.filter(entry => {
     entry.names_guest or guests.uids.has(entry.uid) or not off_sale.has_rest_of(entry.stay, today)
   })

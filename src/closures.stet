@@ -74,7 +74,7 @@ pub fn without_closures(
   // It only leaves an off-sale night that a guest has.
   claim every night: Int {
     if night >= snapshot.today and off_sale.has(night) and lists(result.0.own, night) {
-      lists(guests.unnamed, night) or any entry in separated.own {
+      guests.has_unnamed(night) or any entry in separated.own {
         entry.stay.has(night) and is_exempt(entry, guests.uids, snapshot)
       }
     }
@@ -85,7 +85,7 @@ pub fn without_closures(
   today = snapshot.today
   claimants = find_claimants(separated.own, guests, off_sale, today)
   Sorted { whole, closed, kept, pieces } = sort_out(claimants, off_sale, guests.uids, snapshot)
-  rest = without_known_pieces(pieces, whole + kept, separated.echoes, background, today)
+  rest = without_known_pieces(pieces, whole + kept, separated.echoes, background, snapshot)
   cut_off = rest.own.filter(piece => off_sale.has_rest_of(piece.stay, today))
   on_sale = rest.own.filter(piece => not off_sale.has_rest_of(piece.stay, today))
   left = (kept + on_sale).sorted_by(piece => piece.stay.check_in)

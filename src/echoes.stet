@@ -41,9 +41,11 @@ pub data Separated { own: List<Entry> = [], echoes: List<Echo> = [] }
 // What was known before the snapshot came.
 pub data Background {
   reservations: List<Entry> = [],     // the site's own, even if they're over but extended
+  known_by_uid: List<Entry> = [],     // those whose UIDs are listed, and that a closure could cover
   echoes: List<Echo> = [],            // those in its last snapshot
   blocks: List<Stay> = [],            // those that it had fetched when the snapshot was taken
   current_blocks: Set<Stay> = Set(),  // those of `blocks` that hadn't been withdrawn by then
+  earlier_blocks: List<Stay> = [],    // those of `blocks` that it had by its last snapshot too
   elsewhere: List<Entry> = [],        // other sites' reservations and echoes, as they are or were
   rolling_uids: Set<Text> = Set(),    // those that had a closure, and are still partly off sale
   returned: Set<Entry> = Set(),       // the snapshot's copies of the site's own named guests
@@ -120,7 +122,7 @@ pub fn separate(snapshot: Snapshot, background: Background) -> Separated {
 
   // What's left of a split entry may be a copy too.
   late = without_copies(by_dates.own, background, today)
-  rest = without_remembered(late.own, by_uid.echoes + late.echoes, background, today)
+  rest = without_remembered(late.own, by_uid.echoes + late.echoes, background, snapshot)
   Separated { own: rest.own, echoes: so_far.echoes + by_dates.echoes + late.echoes + rest.echoes }
 }
 
@@ -131,21 +133,21 @@ pub fn without_known_pieces(
   others: [Entry],
   found: [Echo],
   background: Background,
-  today: Day,
+  snapshot: Snapshot,
 ) -> Separated {
   claim result.is_worded_by(pieces) and result.has_none_by_window()
   claim every piece in result.own { pieces.has(piece) }
   claim every night: Int {
-    if night >= today and lists(pieces, night) {
+    if night >= snapshot.today and lists(pieces, night) {
       lists(result.own, night) or background.explains(night)
     }
   }
 
   if pieces.is_empty() { return Separated {} }
 
-  by_uid = without_copies(pieces, background, today)
+  by_uid = without_copies(pieces, background, snapshot.today)
   known = found.filter(echo => echo.evidence is :uid | :ruling) + by_uid.echoes
-  rest = without_remembered(by_uid.own, known, background, today, others)
+  rest = without_remembered(by_uid.own, known, background, snapshot, others)
   Separated { own: rest.own, echoes: by_uid.echoes + rest.echoes }
 }
 
@@ -315,7 +317,9 @@ fn without_blocks(so_far: Separated, snapshot: Snapshot, background: Background)
 
   today = snapshot.today
   standing = background.standing_echoes(today)
-  followed = follow_reservations(background.reservations, so_far.own, today, standing)
+  followed = follow_reservations(
+    background.reservations, so_far.own, today, standing, background.known_by_uid,
+  )
   unlisted = followed.left_over()
   still_own = nights_shown(unlisted.filter(entry => not entry.names_guest))
   prove every night: Int {
@@ -586,27 +590,29 @@ fn without_remembered(
   entries: [Entry],
   found: [Echo],
   background: Background,
-  today: Day,
+  snapshot: Snapshot,
   others: [Entry] = [],
 ) -> Separated {
   claim result.is_worded_by(entries) and result.has_none_by_window()
   claim every entry in result.own { entries.has(entry) }
   claim every entry in entries {
-    result.own.has(entry) or background.has_original_of(entry, today)
+    result.own.has(entry) or background.has_original_of(entry, snapshot.today)
   }
 
   claim every entry in entries {
     if entry.names_guest {
-      result.own.has(entry) or background.may_be_copy(entry, today)
+      result.own.has(entry) or background.may_be_copy(entry, snapshot.today)
     }
   }
 
+  today = snapshot.today
   var remembered = background.unseen_echoes(found, today)
   if remembered.is_empty() { return Separated { own: copy entries } }
 
   followed = follow_reservations(background.reservations, others + entries, today)
   unlisted = followed.left_over()
   still_own = nights_shown(unlisted.filter(entry => not entry.names_guest))
+  cut_up = echoes_cut_up(remembered, entries, snapshot, background)
   var separated = Separated {}
   for at, entry in entries {
     invariant every echo in remembered {
@@ -621,14 +627,51 @@ fn without_remembered(
         and (may_be_renamed or echo.entry.has_same_uid(entry))
     })
 
-    if followed.partner_of(others.size + at) is none and found_at is some(position) {
+    if followed.partner_of(others.size + at) is not none {
+      separated.own.push(entry)
+    } else if found_at is some(position) {
       separated.echoes.push(Echo { ..remembered.remove(position), entry, is_relayed: false })
+    } else if cut_up.first_where(echo => is_piece_of(entry, echo.entry, today)) is some(echo) {
+      separated.echoes.push(Echo { ..echo, entry, is_relayed: false })
     } else {
       separated.own.push(entry)
     }
   }
 
   separated
+}
+
+// Returns those of the `remembered` echoes that are still listed in full, but may be in `pieces`. A
+// block that left one whole last time cuts it up once no reservation shares their nights.
+fn echoes_cut_up(
+  remembered: [Echo],
+  pieces: [Entry],
+  snapshot: Snapshot,
+  background: Background,
+) -> List<Echo> {
+  claim every echo in result { remembered.has(echo) }
+
+  (blocked, today) = (Nights.of(background.earlier_blocks), snapshot.today)
+  remembered.filter(echo => {
+    whole = echo.entry
+    if not blocked.overlaps(whole.stay) { return false }
+    if not snapshot.entries.any(event => is_piece_of(whole, event, today)) { return false }
+
+    // A piece may only reach past it if the window is about to cut that off.
+    background.rolling_uids.has(whole.uid) or pieces.all(piece => {
+      not piece.stay.overlaps(whole.stay)
+        or piece.uid != whole.uid
+        or is_piece_of(piece, whole, today)
+    })
+  })
+}
+
+fn is_piece_of(piece: Entry, whole: Entry, today: Day) -> Bool {
+  whole.stay.check_in <= max(piece.stay.check_in, today)
+    and piece.stay.check_out <= whole.stay.check_out
+    and not piece.names_guest
+    and not whole.names_guest
+    and piece.uid == whole.uid
 }
 
 // Returns the last snapshot's copies and ruled echoes that aren't among those already `found`.
@@ -684,6 +727,7 @@ fn follow_reservations(
   entries: [Entry],
   today: Day,
   standing: [Entry] = [],
+  known_by_uid: [Entry] = [],
 ) -> Pairing {
   claim result.earlier == reservations and result.later == entries
   claim every at, entry in entries {
@@ -695,7 +739,8 @@ fn follow_reservations(
   }
 
   // One that's part of a longer entry with its UID hasn't been renamed.
-  joined = Set.of(reservations.filter(own => entries.any(entry => own.is_part_of(entry))))
+  not_renamed =
+    Set.of(reservations.filter(own => entries.any(entry => own.is_part_of(entry))) + known_by_uid)
 
   var pairing = Pairing(copy reservations, copy entries)
   pairing.pair_where((a, b) => a.stay.has_same_nights(b.stay, today) and a.has_same_uid(b))
@@ -704,7 +749,7 @@ fn follow_reservations(
       and not a.names_guest
       and not b.names_guest
       and not is_among(b, standing, today)
-      and not joined.has(a)
+      and not not_renamed.has(a)
   })
 
   pairing

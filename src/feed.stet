@@ -145,10 +145,6 @@ pub fn Feed.apply(edit self, snapshot: Snapshot, elsewhere: Elsewhere) -> Receip
     return Receipt { outcome: if snapshot.digest == @digest { :repeated } else { :conflicting } }
   }
 
-  @taken_at = snapshot.taken_at
-  @digest = snapshot.digest
-  @end_of_sale = @window.end_of_sale(snapshot.day)
-
   @retire_ended(snapshot.today)
   @departed.retain((_, entry) => snapshot.may_extend(entry))
   before = @reserved()
@@ -191,6 +187,10 @@ pub fn Feed.apply(edit self, snapshot: Snapshot, elsewhere: Elsewhere) -> Receip
   prove @frees_nothing_unconfirmed(old self, snapshot)
   @remember_vacated(before, snapshot.today)
   @remember_closures(snapshot)
+
+  @taken_at = snapshot.taken_at
+  @digest = snapshot.digest
+  @end_of_sale = @window.end_of_sale(snapshot.day)
   Receipt { outcome: if @missing.is_empty() { :applied } else { :held }, changes }
 }
 
@@ -329,7 +329,7 @@ fn Feed.take_out_echoes(edit self, snapshot: Snapshot, elsewhere: Elsewhere) -> 
     snapshot.entries.is_empty() and @reservation_count() > 0 and (old self).had_unruled(echo)
   }
 
-  // A closure only stands in for a guest whom the site doesn't list apart if the feed isn't empty.
+  // If the feed would be empty but for guests whom it doesn't list apart, they've gone missing.
   var sorted = @sort_out(snapshot, elsewhere, trusts_site: true)
   if @may_only_stand_in(sorted.0.own, snapshot) {
     doubted = @sort_out(snapshot, elsewhere, trusts_site: false)
@@ -497,7 +497,7 @@ fn Feed.sort_out_closures(
   }
 
   guests = Guests {
-    unnamed: @reserved().filter(entry => not entry.names_guest),
+    all: @reserved(),
     expected: if trusts_site { Set.of(entries_of(@listed)) } else { Set() },
     uids: @guest_uids(snapshot),
   }
@@ -600,17 +600,24 @@ fn Feed.background(self, snapshot: Snapshot, elsewhere: Elsewhere) -> Background
   // those nights in common with it could be that block's echo.
   uids = snapshot.uids()
   relisted = @missing.filter(reservation => uids.has(reservation.entry.uid))
+  reservations = entries_of(@listed) + entries_of(relisted)
   extended = @extended_by(snapshot.entries, snapshot.today)
+  off_sale = @window.off_sale(snapshot.day)
 
   sent = @deliveries.filter(delivery => delivery.was_sent_by(snapshot.taken_at))
   current = sent.filter(delivery => delivery.was_current_at(snapshot.taken_at))
+  earlier = sent.filter(delivery => @taken_at is some(last) and delivery.was_sent_by(last))
   blocks = sent.map(delivery => delivery.block)
   Background {
-    reservations: entries_of(@listed) + entries_of(relisted) + entries_of(extended),
+    reservations: reservations + entries_of(extended),
+    known_by_uid: reservations.filter(
+      own => off_sale.has_any_of(own.stay, snapshot.today) and uids.has(own.uid)
+    ),
     echoes: @echoes + @blanked_echoes,
     elsewhere: elsewhere.reservations + @not_from_here(elsewhere.echoes, blocks, snapshot),
     blocks,
     current_blocks: Set.of(current.map(delivery => delivery.block)),
+    earlier_blocks: earlier.map(delivery => delivery.block),
     rolling_uids: @rolling_uids(snapshot),
     returned: @returned_copies(snapshot, elsewhere),
   }

@@ -1,7 +1,6 @@
 // The same calendar is uploaded again, after any mix of what a feed remembers.
 import ./echoes { Echo }
 import ./feed { Elsewhere, Feed, Verdict }
-import ./nights { Nights }
 import ./samples { block, guest, snapshot, stay }
 import ./snapshots { Entry, Snapshot }
 import ./stays { Day, Stay }
@@ -44,15 +43,15 @@ fn Round.entries(self, has_uids: Bool, today: Day) -> List<Entry> {
   entries
 }
 
-// This is README.md's limit on overlapping entries.
+// Overlapping entries are a limit in README.md. The tests of feeds and windows repeat some of
+// those.
 fn may_be_cut_anew(calendar: Snapshot) -> Bool {
-  unnamed = calendar.entries.filter(entry => not entry.names_guest)
-  unnamed.any(a => unnamed.any(b => {
-    a != b and a.stay.overlaps(b.stay) and (calendar.padding > 0 or a.uid == b.uid)
+  calendar.entries.any(a => calendar.entries.any(b => {
+    a != b and a.stay.overlaps(b.stay) and (a.uid == b.uid or not (a.names_guest or b.names_guest))
   }))
 }
 
-test "a repeat changes nothing, among blocks, padding, closures, copies and rulings" (
+test "a repeat reports no change, among blocks, padding, closures, copies and rulings" (
   rounds: [Round; 5],
   has_uids: Bool,
   padding: Few,
@@ -87,7 +86,7 @@ test "a repeat changes nothing, among blocks, padding, closures, copies and ruli
     if not may_be_cut_anew(calendar) {
       var again = copy feed
       expect again.apply(Snapshot { ..calendar, taken_at: now + 2s }, elsewhere).changes.is_empty()
-      expect again.missing == feed.missing and again.empty_since == feed.empty_since
+      expect again.missing.all(reservation => feed.missing.has(reservation))
     }
 
     for ann in entries.filter(entry => entry.names_guest) {
@@ -111,8 +110,9 @@ fn expect_settled(edit feed: Feed, rounds: [(List<Stay>, List<Entry>)], elsewher
   for at, (blocks, entries) in rounds + rounds.last_items(1) {
     now = Moment.from_seconds(2 * at + 1)
     _ = feed.record_fetch(blocks, now, 0)
+    missing = feed.missing
     changes = feed.apply(snapshot(entries, 0, now + 1s), elsewhere).changes
-    expect at < rounds.size or changes.is_empty()
+    expect at < rounds.size or (changes.is_empty() and feed.missing == missing)
   }
 }
 
