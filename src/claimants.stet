@@ -31,22 +31,32 @@ pub fn find_claimants(
 
   at_risk =
     guests.all.filter(guest => not guest.names_guest and off_sale.has_any_of(guest.stay, today))
-  var claimants = entries.map(entry => Claimant {
-    entry,
-    kept: at_risk.filter(guest => continues(entry, guest)).map(guest => guest.stay),
+
+  // One event may be cut into thousands of pieces, and most have no guest's nights.
+  reserved = nights_shown(guests.all)
+  near = entries.filter(entry => reserved.overlaps(entry.stay))
+  var claimants = entries.map(entry => {
+    if not reserved.overlaps(entry.stay) { return Claimant { entry, kept: [] } }
+    Claimant {
+      entry,
+      kept: at_risk.filter(guest => continues(entry, guest)).map(guest => guest.stay),
+    }
   })
 
   // The guests that are left may have moved, or have a new UID.
-  strays = at_risk.filter(guest => not entries.any(entry => continues(entry, guest)))
+  strays = at_risk.filter(guest => not near.any(entry => continues(entry, guest)))
   if strays.is_empty() { return claimants }
-  spare = entries.filter(entry => not guests.all.any(guest => continues(entry, guest)))
+  taken = Set.of(near.filter(entry => guests.all.any(guest => continues(entry, guest))))
+  spare = entries.filter(entry => not taken.has(entry))
   moved = moved_uids(spare, guests, off_sale, today)
   unmoved = strays.filter(guest => not moved.has(guest.uid))
-  unknown = Set.of(spare.filter(entry => not guests.uids.has(entry.uid)))
   var renamed = Pairing(unmoved, copy entries)
-  renamed.pair_where(
-    (guest, entry) => renames(entry, guest, off_sale, today) and unknown.has(entry)
-  )
+  renamed.pair_where((guest, entry) => {
+    renames(entry, guest, off_sale, today)
+      and not taken.has(entry)
+      and not guests.uids.has(entry.uid)
+  })
+
   for at, edit claimant in claimants {
     if renamed.partner_of(at) is some(position) { claimant.kept.push(unmoved[position].stay) }
   }

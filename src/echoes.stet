@@ -237,10 +237,15 @@ fn without_copies(entries: [Entry], background: Background, today: Day) -> Separ
 
   claim every echo in result.echoes { entries.has(echo.entry) and echo.evidence is not :mark }
 
-  others = entries.filter(
-    entry => not background.returned.has(entry) and not background.is_copy(entry, today)
-  )
-  unlisted = follow_reservations(background.reservations, others, today).left_over()
+  var unlisted = List<Entry>()
+  if entries.any(entry => background.is_copy(entry, today)) {
+    others = entries.filter(
+      entry => not background.returned.has(entry) and not background.is_copy(entry, today)
+    )
+
+    unlisted = follow_reservations(background.reservations, others, today).left_over()
+  }
+
   upcoming = background.reservations.filter(own => not own.stay.is_over(today))
   settled = settled_among(background.echoes)
 
@@ -330,15 +335,15 @@ fn without_blocks(so_far: Separated, snapshot: Snapshot, background: Background)
 
   direct = so_far.directly_marked()
   marked_nights = nights_echoed(direct)
-  echoed_before = Set.of(
-    background.echoes
-      .filter(echo => not echo.is_relayed)
-      .map(echo => echo.entry.stay.nights_from(today))
-  )
+  echoed_before = Set.of(background.echoes.filter_map(echo => {
+    if echo.is_relayed { none } else { some(echo.entry.stay.nights_from(today)) }
+  }))
 
   // A reservation that a window has cut short isn't `followed`, but mustn't take over an echo.
-  closures = background.echoes.filter(echo => echo.evidence is :window)
-  cut_short = Set.of(closures.map(echo => echo.entry.uid))
+  var cut_short = Set<Text>()
+  for echo in background.echoes {
+    if echo.evidence is :window { cut_short.add(echo.entry.uid) }
+  }
 
   // An echo that's listed again has the first call on its block, whatever the entries' order.
   used_up = nights_shown(so_far.own.filter(entry => is_among(entry, standing, today)))
@@ -460,7 +465,7 @@ fn still_reserved(own: Nights, entries: [Entry], earlier: [Echo]) -> Nights {
   }
 
   shown_twice = nights_shown_twice(entries.filter(entry => not entry.names_guest))
-  was_echoed = nights_echoed(earlier.filter(echo => echo.evidence is :dates))
+  was_echoed = nights_where(earlier, echo => echo.evidence is :dates)
   Nights.of(own.without(shown_twice).runs + own.without(was_echoed).runs)
 }
 
@@ -473,9 +478,10 @@ fn Background.standing_echoes(self, today: Day) -> List<Entry> {
   }
 
   current = @current_nights()
-  @echoes
-    .filter(echo => echo.evidence is :dates and current.has_rest_of(echo.entry.stay, today))
-    .map(echo => echo.entry)
+  @echoes.filter_map(echo => {
+    is_standing = echo.evidence is :dates and current.has_rest_of(echo.entry.stay, today)
+    if is_standing { some(echo.entry) } else { none }
+  })
 }
 
 // A site may only have imported the nights that it hadn't closed, and have opened the rest since.
@@ -492,7 +498,8 @@ fn Background.blocks_and_remnants(self, snapshot: Snapshot, found: [Echo]) -> Li
   unseen = @unseen_echoes(found, today)
     .filter(echo => echo.evidence is :ruling or not echo.is_relayed)
     .map(echo => echo.entry.stay)
-  inferred = @echoes.filter(echo => echo.evidence is :dates).map(echo => echo.entry.stay)
+  inferred =
+    @echoes.filter_map(echo => if echo.evidence is :dates { some(echo.entry.stay) } else { none })
   @blocks
     + inferred.flat_map(stay => current.inside(stay))
     + unseen.filter(stay => current.has_rest_of(stay, today) and shown.overlaps(stay))
@@ -564,11 +571,9 @@ fn Separated.add_each_split(edit self, entries: [Entry], blocked: Nights, today:
     }
   }
 
-  var unexplained = copy blocked
+  var seen = Nights.of([])
   for at, entry in entries {
-    invariant every night: Int {
-      unexplained.has(night) == (blocked.has(night) and not lists(entries[..at], night))
-    }
+    invariant every night: Int { seen.has(night) == lists(entries[..at], night) }
 
     invariant every only in entries {
       every night: Int {
@@ -579,8 +584,8 @@ fn Separated.add_each_split(edit self, entries: [Entry], blocked: Nights, today:
       }
     }
 
-    @add_split(entry, unexplained, :dates, today)
-    unexplained = unexplained.without(Nights.of([entry.stay]))
+    @add_split(entry, Nights.of(blocked.inside(entry.stay)).without(seen), :dates, today)
+    seen = Nights.of(seen.runs + [entry.stay])
   }
 }
 
@@ -795,6 +800,10 @@ pub fn nights_echoed(echoes: [Echo]) -> Nights {
   }
 
   Nights.of(echoes.map(echo => echo.entry.stay))
+}
+
+pub fn nights_where(echoes: [Echo], is_wanted: fn(Echo) -> Bool) -> Nights {
+  Nights.of(echoes.filter_map(echo => if is_wanted(echo) { some(echo.entry.stay) } else { none }))
 }
 
 // Returns what's left of `stay` if all of that is shown, and otherwise none. Its past nights may be

@@ -8,8 +8,8 @@ import ./deliveries { after_fetch, Delivery, records_fetch }
 import ./echoes {
   are_cut_from, is_cut_from, Separated, Background, copies, copy_shown, could_continue,
   could_replace, Echo, echo_by_dates, has_unmarked, is_settled, is_worded_by, lists, lists_unmarked,
-  nights_echoed, nights_shown, is_copy_of, same_echo, separate, settled_among, show_all,
-  shows_block, was_echo,
+  nights_where, nights_shown, is_copy_of, same_echo, separate, settled_among, show_all, shows_block,
+  was_echo,
 }
 import ./nights { covers, Nights }
 import ./padding {
@@ -637,6 +637,8 @@ fn Feed.not_from_here(self, echoes: [Echo], blocks: [Stay], snapshot: Snapshot) 
       or any own in @reserved() { own.uid == echo.entry.uid }
   }
 
+  if echoes.is_empty() { return [] }
+
   reserved = Set.of(@reserved().map(entry => entry.uid) + @former.map(entry => entry.uid))
   (blocked, padded) = (Nights.of(blocks), margins(blocks, snapshot.padding))
   own_echoes = @echoes + @former_echoes.filter(echo => {
@@ -658,9 +660,19 @@ fn Feed.set_echoes(edit self, take echoes: List<Echo>, entries: [Entry]) {
     Echo { ..part, entry }
   })
 
-  current = Set.of(echoes + joined)
-  @former_echoes.append(replace(edit @echoes, echoes))
-  @former_echoes.retain(echo => not current.has(echo))
+  // These are found by their dates, since there may be too many to copy into a set.
+  var positions = Map<Stay, List<Size>>()
+  for at, echo in echoes { positions.get_or_insert(echo.entry.stay, []).push(at) }
+
+  still_joined = Set.of(joined)
+  var former = replace(edit @former_echoes, []) + replace(edit @echoes, [])
+  former.retain(
+    echo => not (positions.get(echo.entry.stay) is some(found)
+        and found.any(at => echoes[at] == echo))
+      and not still_joined.has(echo)
+  )
+  @echoes = echoes
+  @former_echoes = former
   @former_echoes.append(joined)
   keep_latest(edit @former_echoes)
 }
@@ -685,7 +697,7 @@ fn Feed.forget_withdrawn(edit self, snapshot: Snapshot) {
 fn own_echo_nights(echoes: [Echo]) -> Nights {
   claim every block: Stay { result.overlaps(block) == has_own_echo(echoes, block) }
 
-  nights_echoed(echoes.filter(echo => not echo.is_relayed))
+  nights_where(echoes, echo => not echo.is_relayed)
 }
 
 // Brings the reservations up to date with the site's `own` entries in the snapshot.
