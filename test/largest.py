@@ -132,8 +132,18 @@ try:
     unnamed = [guest.replace("g" * 200, "Closed") for guest in spread_out(0, "unnamed")]
     assert len(upload("upload", 0, unnamed)["changes"]) == EVENTS
     call("window", "PUT", f"{feed}/window", {"notice": 0, "horizon": 1}, status=204)
-    for events in [pieces, pieces, [everything], [everything]]:
-        assert upload("closures around every block and guest", 0, events)["changes"] == []
+
+    # While a named guest keeps the feed from being empty, the closures stand in for the others.
+    ann = event("ann", -3, -2, "Ann")
+    assert len(upload("upload", 0, [ann] + unnamed[1:])["changes"]) == 2
+    joined = [event(long_uid(0), 0, 4 * SITES, "Closed")] + pieces[2:]
+    for events in [joined, joined, [everything], [everything]]:
+        assert upload("closures around every block and guest", 0, [ann] + events)["changes"] == []
+    for events in [pieces, pieces]:
+        reply = upload("closures over every lost guest", 0, events)
+        assert reply["outcome"] == "held" and reply["changes"] == []
+    since = {"empty_since": call("feed", "GET", feed)["empty_since"]}
+    assert len(call("confirm", "POST", f"{feed}/confirm-empty", since)["changes"]) == EVENTS
     call("window", "PUT", f"{feed}/window", {"notice": 0}, status=204)
     upload("upload", 0, spread_out(0, "renamed"))
 
@@ -165,6 +175,12 @@ try:
         since = call("feed", "GET", path)["empty_since"]
         call("confirm", "POST", f"{path}/confirm-empty", {"empty_since": since})
     assert call("reviews", "GET", "/reviews")["feeds"] == []
+
+    # As many guests as fit come back to their own site as unnamed copies, and then all but one go.
+    guests = events[:EVENTS // 2]
+    returned = [guest.replace("g" * 200, "Closed") for guest in guests]
+    assert len(upload("returned copies", 3, guests + returned)["changes"]) == EVENTS // 2
+    assert len(upload("returned copies", 3, guests[:1] + returned)["changes"]) == EVENTS // 2 - 1
 
     # Missing reservations pile up to the limit, and only then keep a new guest out.
     assert upload("an empty feed", 1, [])["outcome"] == "held"
