@@ -20,6 +20,28 @@ pub spec fn Guests.has_unnamed(self, night: Int) -> Bool {
   any guest in @all { not guest.names_guest and guest.stay.has(night) }
 }
 
+pub spec fn Guests.has_under(self, uid: Text, night: Int) -> Bool {
+  uid != "" and any guest in @all {
+    not guest.names_guest and guest.uid == uid and guest.stay.has(night)
+  }
+}
+
+// Whether an expected guest has the night, whose UID isn't among the `entries`.
+pub spec fn Guests.expects(self, entries: [Entry], night: Int) -> Bool {
+  any guest in @all {
+    @expected.has(guest)
+      and not guest.names_guest
+      and guest.stay.has(night)
+      and every entry in entries { not entry.has_same_uid(guest) }
+  }
+}
+
+spec fn is_kept(claimants: [Claimant], night: Int) -> Bool {
+  any claimant in claimants {
+    claimant.entry.stay.has(night) and covers(claimant.kept, night)
+  }
+}
+
 pub fn find_claimants(
   entries: [Entry],
   guests: Guests,
@@ -28,48 +50,205 @@ pub fn find_claimants(
 ) -> List<Claimant> {
   claim result.size == entries.size and every at, entry in entries { result[at].entry == entry }
   claim keep_only(result, guests)
-
-  at_risk =
-    guests.all.filter(guest => not guest.names_guest and off_sale.has_any_of(guest.stay, today))
-
-  // One event may be cut into thousands of pieces, and most have no guest's nights.
-  reserved = nights_shown(guests.all)
-  near = entries.filter(entry => reserved.overlaps(entry.stay))
-  var claimants = entries.map(entry => {
-    if not reserved.overlaps(entry.stay) { return Claimant { entry, kept: [] } }
-    Claimant {
-      entry,
-      kept: at_risk.filter(guest => continues(entry, guest)).map(guest => guest.stay),
+  claim every entry in entries {
+    every night: Int {
+      if night >= today
+          and off_sale.has(night)
+          and entry.stay.has(night)
+          and guests.has_under(entry.uid, night) {
+        is_kept(result, night)
+      }
     }
-  })
+  }
 
-  // The guests that are left may have moved, or have a new UID.
-  strays = at_risk.filter(guest => not near.any(entry => continues(entry, guest)))
-  if strays.is_empty() { return claimants }
-  taken = Set.of(near.filter(entry => guests.all.any(guest => continues(entry, guest))))
-  spare = entries.filter(entry => not taken.has(entry))
-  moved = moved_uids(spare, guests, off_sale, today)
-  unmoved = strays.filter(guest => not moved.has(guest.uid))
-  var renamed = Pairing(unmoved, copy entries)
+  claim every night: Int {
+    if night >= today
+        and off_sale.has(night)
+        and lists(entries, night)
+        and guests.expects(entries, night) {
+      is_kept(result, night) or any entry in entries {
+        entry.stay.has(night) and (entry.names_guest or guests.uids.has(entry.uid))
+      }
+    }
+  }
+
+  var claimants = claim_by_uid(entries, guests)
+  unlisted = claim_renamed(edit claimants, guests, off_sale, today)
+  prove keep_only(claimants, guests)
+  spec before = claimants
+
+  expected = nights_shown(unlisted.filter(guest => guests.expected.has(guest)))
+  var left = expected.without(nights_claimed(claimants, guests))
+  prove every night: Int {
+    if left.has(night) { guests.has_unnamed(night) }
+  }
+
+  prove every night: Int {
+    if night >= today and off_sale.has(night) and guests.expects(entries, night) {
+      expected.has(night) or is_kept(claimants, night)
+    }
+  }
+
+  // Those with a night on sale come first, since they're reservations in any case.
+  share_out(edit claimants, edit left, stay => not off_sale.has_rest_of(stay, today))
+  prove keep_only(claimants, guests)
+  share_out(edit claimants, edit left, _ => true)
+  prove every night: Int {
+    if is_kept(before, night) { is_kept(claimants, night) }
+  }
+
+  claimants
+}
+
+fn claim_by_uid(entries: [Entry], guests: Guests) -> List<Claimant> {
+  claim result.size == entries.size and every at, entry in entries { result[at].entry == entry }
+  claim keep_only(result, guests)
+  claim every entry in entries {
+    every night: Int {
+      if entry.stay.has(night) and guests.has_under(entry.uid, night) { is_kept(result, night) }
+    }
+  }
+
+  unnamed = guests.all.filter(guest => not guest.names_guest)
+  reserved = nights_shown(unnamed)
+  entries.map(entry => {
+    // One event may be cut into thousands of pieces, and most have no guest's nights.
+    if not reserved.overlaps(entry.stay) { return Claimant { entry, kept: [] } }
+    kept = unnamed.filter(guest => continues(entry, guest)).map(guest => guest.stay)
+    Claimant { entry, kept }
+  })
+}
+
+// Gives their nights to the entries that are off-sale guests under new UIDs. Returns the unnamed,
+// off-sale guests whom no entry lists.
+fn claim_renamed(
+  edit claimants: List<Claimant>,
+  guests: Guests,
+  off_sale: Nights,
+  today: Day,
+) -> List<Entry> {
+  claim claimants.size == (old claimants).size
+    and every at, before in old claimants { claimants[at].entry == before.entry }
+  claim if keep_only(old claimants, guests) { keep_only(claimants, guests) }
+  claim every night: Int {
+    if is_kept(old claimants, night) { is_kept(claimants, night) }
+  }
+
+  claim every guest in result { guests.all.has(guest) and not guest.names_guest }
+  claim every guest in guests.all {
+    every night: Int {
+      if is_at_risk(guest, night, off_sale, today) {
+        result.has(guest)
+          or is_kept(claimants, night)
+          or any claimant in old claimants { claimant.entry.has_same_uid(guest) }
+      }
+    }
+  }
+
+  entries = claimants.map(claimant => claimant.entry)
+  reserved = nights_shown(guests.all)
+  taken = Set.of(
+    entries.filter(
+      entry => reserved.overlaps(entry.stay) and guests.all.any(guest => continues(entry, guest))
+    )
+  )
+  prove every entry in taken { entries.has(entry) }
+  strays = find_strays(entries, taken, guests, off_sale, today)
+  var renamed = Pairing(strays, entries)
   renamed.pair_where((guest, entry) => {
     renames(entry, guest, off_sale, today)
       and not taken.has(entry)
       and not guests.uids.has(entry.uid)
   })
 
-  for at, edit claimant in claimants {
-    if renamed.partner_of(at) is some(position) { claimant.kept.push(unmoved[position].stay) }
+  spec before = claimants
+  for at in 0..claimants.size {
+    invariant claimants.size == before.size
+    invariant every i in 0..before.size {
+      claimants[i].entry == before[i].entry and every night: Int {
+        covers(claimants[i].kept, night)
+          == (covers(before[i].kept, night)
+            or (i < at
+              and renamed.partner_of(i) is some(position)
+              and strays[position].stay.has(night)))
+      }
+    }
+
+    if renamed.partner_of(at) is some(position) { claimants[at].kept.push(strays[position].stay) }
   }
 
-  accounted_for = claimants.flat_map(
-    claimant => Nights.of(claimant.kept).inside(claimant.entry.stay)
-  )
-    + entries
-      .filter(entry => not entry.names_guest and guests.uids.has(entry.uid))
-      .map(entry => entry.stay)
-  unlisted = nights_shown(renamed.left_over().filter(guest => guests.expected.has(guest)))
-  share_out(edit claimants, unlisted.without(Nights.of(accounted_for)), off_sale, today)
-  claimants
+  prove every position, guest in strays {
+    every night: Int {
+      if night >= today and guest.stay.has(night) and not renamed.is_left_over(position) {
+        is_kept(claimants, night)
+      }
+    }
+  }
+
+  renamed.left_over()
+}
+
+// Returns the unnamed, off-sale guests who aren't listed under their UIDs, where they were or
+// elsewhere. The `taken` entries are those that continue a guest.
+fn find_strays(
+  entries: [Entry],
+  taken: Set<Entry>,
+  guests: Guests,
+  off_sale: Nights,
+  today: Day,
+) -> List<Entry> {
+  claim every guest in result { guests.all.has(guest) and not guest.names_guest }
+  claim every guest in guests.all {
+    every night: Int {
+      if is_at_risk(guest, night, off_sale, today) {
+        result.has(guest)
+          or (any entry in entries { entry.has_same_uid(guest) })
+          or any entry in taken { entry.has_same_uid(guest) }
+      }
+    }
+  }
+
+  moved = moved_uids(entries.filter(entry => not taken.has(entry)), guests, off_sale, today)
+  guests.all.filter(guest => {
+    not guest.names_guest
+      and off_sale.has_any_of(guest.stay, today)
+      and not moved.has(guest.uid)
+      and not taken.any(entry => continues(entry, guest))
+  })
+}
+
+spec fn is_at_risk(guest: Entry, night: Int, off_sale: Nights, today: Day) -> Bool {
+  not guest.names_guest and night >= today and guest.stay.has(night) and off_sale.has(night)
+}
+
+// Returns the nights that unnamed entries have, and keep whether or not they're on sale.
+fn nights_claimed(claimants: [Claimant], guests: Guests) -> Nights {
+  claim every night: Int {
+    if result.has(night) {
+      is_kept(claimants, night) or any claimant in claimants {
+        claimant.entry.stay.has(night) and guests.uids.has(claimant.entry.uid)
+      }
+    }
+  }
+
+  var stays = List<Stay>()
+  for Claimant { entry, kept } in claimants {
+    invariant every night: Int {
+      if covers(stays, night) {
+        is_kept(claimants, night) or any claimant in claimants {
+          claimant.entry.stay.has(night) and guests.uids.has(claimant.entry.uid)
+        }
+      }
+    }
+
+    if not entry.names_guest and guests.uids.has(entry.uid) {
+      stays.push(entry.stay)
+    } else {
+      stays.append(Nights.of(kept).inside(entry.stay))
+    }
+  }
+
+  Nights.of(stays)
 }
 
 pub spec fn keep_only(claimants: [Claimant], guests: Guests) -> Bool {
@@ -103,6 +282,8 @@ fn moved_uids(spare: [Entry], guests: Guests, off_sale: Nights, today: Day) -> S
 // Whether the entry has the guest's summary and very nights. One who is partly on sale may also
 // have been joined to a closure.
 fn renames(entry: Entry, guest: Entry, off_sale: Nights, today: Day) -> Bool {
+  claim if result { entry.stay.includes(guest.stay, today) }
+
   (first, end) = guest.stay.nights_from(today)
   if entry.stay.check_in > first or entry.stay.check_out < end { return false }
   if entry.summary != guest.summary { return false }
@@ -111,18 +292,54 @@ fn renames(entry: Entry, guest: Entry, off_sale: Nights, today: Day) -> Bool {
       and Nights.of(off_sale.runs + [guest.stay]).has_rest_of(entry.stay, today))
 }
 
-// Gives each of the nights to one unnamed entry that has it. Those with a night on sale come first,
-// since they're reservations in any case.
-fn share_out(edit claimants: List<Claimant>, take nights: Nights, off_sale: Nights, today: Day) {
-  for is_off_sale in [false, true] {
-    for edit claimant in claimants {
-      stay = claimant.entry.stay
-      if not claimant.entry.names_guest
-          and nights.overlaps(stay)
-          and off_sale.has_rest_of(stay, today) == is_off_sale {
-        claimant.kept.append(nights.inside(stay))
-        nights = nights.without(Nights.of([stay]))
+// Takes out of `nights` each one that an eligible, unnamed entry has, and gives it to the first.
+fn share_out(
+  edit claimants: List<Claimant>,
+  edit nights: Nights,
+  is_eligible: pure fn(Stay) -> Bool,
+) {
+  claim claimants.size == (old claimants).size
+  claim every at, before in old claimants { claimants[at].gains_only(before, old nights) }
+  claim every night: Int {
+    if nights.has(night) {
+      (old nights).has(night) and every claimant in claimants {
+        claimant.entry.names_guest
+          or not claimant.entry.stay.has(night)
+          or not is_eligible(claimant.entry.stay)
       }
+    } else {
+      not (old nights).has(night) or is_kept(claimants, night)
+    }
+  }
+
+  for at in 0..claimants.size {
+    invariant claimants.size == (old claimants).size
+    invariant every i, before in old claimants { claimants[i].gains_only(before, old nights) }
+    invariant every night: Int {
+      if nights.has(night) {
+        (old nights).has(night) and every i in 0..at {
+          entry = claimants[i].entry
+          entry.names_guest or not entry.stay.has(night) or not is_eligible(entry.stay)
+        }
+      } else {
+        not (old nights).has(night) or is_kept(claimants, night)
+      }
+    }
+
+    stay = claimants[at].entry.stay
+    if not claimants[at].entry.names_guest and nights.overlaps(stay) and is_eligible(stay) {
+      claimants[at].kept.append(nights.inside(stay))
+      nights = nights.without(Nights.of([stay]))
+    }
+  }
+}
+
+spec fn Claimant.gains_only(self, before: Claimant, nights: Nights) -> Bool {
+  @entry == before.entry and every night: Int {
+    if covers(before.kept, night) {
+      covers(@kept, night)
+    } else {
+      nights.has(night) or not covers(@kept, night)
     }
   }
 }

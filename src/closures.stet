@@ -71,6 +71,17 @@ pub fn without_closures(
     }
   }
 
+  // Nor does it take an unnamed guest's night from their own event, or from every other.
+  claim every entry in separated.own {
+    every night: Int {
+      if night >= snapshot.today
+          and entry.stay.has(night)
+          and (guests.has_under(entry.uid, night) or guests.expects(separated.own, night)) {
+        lists(result.0.own, night) or background.explains(night)
+      }
+    }
+  }
+
   // It only leaves an off-sale night that a guest has.
   claim every night: Int {
     if night >= snapshot.today and off_sale.has(night) and lists(result.0.own, night) {
@@ -157,7 +168,21 @@ fn sort_out(
   names = Set.of(snapshot.entries.filter(event => event.names_guest).map(event => event.summary))
   today = snapshot.today
   var sorted = Sorted {}
-  for claimant in claimants {
+  for at, claimant in claimants {
+    invariant every i in 0..at {
+      every night: Int {
+        if night >= today and claimants[i].entry.stay.has(night) {
+          lists(sorted.whole, night)
+            or lists(sorted.kept, night)
+            or if off_sale.has(night) {
+              not covers(claimants[i].kept, night)
+            } else {
+              lists(sorted.pieces, night)
+            }
+        }
+      }
+    }
+
     entry = claimant.entry
     is_guest = entry.names_guest or names.has(entry.summary) or guest_uids.has(entry.uid)
     prove is_guest == is_exempt(entry, guest_uids, snapshot)
@@ -165,17 +190,40 @@ fn sort_out(
     if not is_guest and closable.has_rest_of(entry.stay, today) {
       sorted.closed.push(entry)
     } else if not is_guest and closable.has_any_of(entry.stay, today) {
-      for piece in cut_at(closable, entry, today) {
-        is_kept =
-          off_sale.has_any_of(piece.stay, today) and not closable.has_any_of(piece.stay, today)
-        if is_kept { sorted.kept.push(piece) } else { sorted.pieces.push(piece) }
-      }
+      (kept, pieces) = cut_up(claimant, off_sale, today)
+      sorted.kept.append(kept)
+      sorted.pieces.append(pieces)
     } else {
       sorted.whole.push(entry)
     }
   }
 
   sorted
+}
+
+// Returns the pieces of its entry that keep an off-sale night, and then the others.
+fn cut_up(claimant: Claimant, off_sale: Nights, today: Day) -> (List<Entry>, List<Entry>) {
+  claim are_cut_from(result.0, [claimant.entry]) and are_cut_from(result.1, [claimant.entry])
+  claim every piece in result.0 { is_open(piece, claimant, off_sale, today) }
+  claim every piece in result.1 {
+    is_within(piece, off_sale, today) or is_outside(piece, off_sale, today)
+  }
+
+  claim every night: Int {
+    if night >= today and claimant.entry.stay.has(night) and not lists(result.0, night) {
+      lists(result.1, night) and not (off_sale.has(night) and covers(claimant.kept, night))
+    }
+  }
+
+  closable = off_sale.without(Nights.of(claimant.kept))
+  pieces = cut_at(closable, claimant.entry, today)
+  kept = pieces.filter(
+    piece => off_sale.has_any_of(piece.stay, today) and not closable.has_any_of(piece.stay, today)
+  )
+  others = pieces.filter(
+    piece => not off_sale.has_any_of(piece.stay, today) or closable.has_any_of(piece.stay, today)
+  )
+  (kept, others)
 }
 
 // Cuts the entry into pieces that are each all in the `nights`, or all outside them.

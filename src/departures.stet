@@ -3,9 +3,7 @@ part of feed
 
 // A stay that's over has ended, and wasn't canceled.
 fn Feed.retire_ended(edit self, today: Day) {
-  ended = (@listed + @missing).filter(reservation => reservation.entry.stay.is_over(today))
-  for reservation in ended { @departed[reservation.number] = reservation.entry }
-
+  @departed.append((@listed + @missing).filter(held => held.entry.stay.is_over(today)))
   @listed.retain(reservation => not reservation.entry.stay.is_over(today))
   @missing.retain(reservation => not reservation.entry.stay.is_over(today))
   @former.retain(entry => not entry.stay.is_over(today))
@@ -14,45 +12,51 @@ fn Feed.retire_ended(edit self, today: Day) {
 
 // Returns the departed stays that the `entries` extend, by listing their UIDs for tonight.
 fn Feed.extended_by(self, entries: [Entry], today: Day) -> List<Reservation> {
-  claim every reservation: Reservation {
-    result.has(reservation)
-      == (@departed.get(reservation.number) == some(reservation.entry)
-        and has_tonight(entries, reservation.entry.uid, today))
+  claim every ended: Reservation {
+    result.has(ended) == (@departed.has(ended) and has_tonight(entries, ended.entry.uid, today))
   }
-
-  claim result.all_distinct(reservation => reservation.number)
 
   tonight = Set.of(entries.filter(entry => entry.stay.check_in <= today).map(entry => entry.uid))
-  @departed.filter_map((number, entry) => {
-    if entry.uid != "" and tonight.has(entry.uid) { Reservation { number, entry } } else { none }
-  })
+  @departed.filter(ended => ended.entry.uid != "" and tonight.has(ended.entry.uid))
 }
 
-// Returns those of the `entries` that extend a departed stay.
-fn Feed.extensions_among(self, entries: [Entry], today: Day) -> Set<Entry> {
-  claim every entry in result {
-    entries.has(entry)
-      and entry.uid != ""
-      and entry.stay.check_in <= today
-      and any number: Int { @departed.get(number) is some(own) and own.uid == entry.uid }
-  }
+fn Feed.extended_uids(self, snapshot: Snapshot) -> Set<Text> {
+  proved require @is_ready_for(snapshot)
 
-  uids = Set.of(@extended_by(entries, today).map(ended => ended.entry.uid))
-  Set.of(entries.filter(entry => entry.stay.check_in <= today and uids.has(entry.uid)))
+  claim every uid: Text { result.has(uid) == @is_extended_uid(uid, snapshot) }
+
+  prove every ended in @departed { @has_just_ended(ended.entry, snapshot) }
+  Set.of(@extended_by(snapshot.entries, snapshot.today).map(ended => ended.entry.uid))
 }
 
 // Returns the departed stays that the site's `own` entries bring back. A stay remains among the
 // departed once it's back, in case the site takes the extension away and then lists it again.
 fn Feed.resumed_by(self, own: [Entry], today: Day) -> List<Reservation> {
-  claim every reservation in result { @departed.get(reservation.number) == some(reservation.entry) }
+  claim every ended in result { @departed.has(ended) }
   claim if @is_numbered() { are_numbered(@listed + result, @missing, @last_number) }
 
   current = @listed + @missing
-  numbers = Set.of(current.map(reservation => reservation.number))
   staying = current.filter(reservation => reservation.entry.stay.check_in <= today)
   uids = Set.of(staying.map(reservation => reservation.entry.uid))
-  @extended_by(own, today)
-    .filter(ended => not numbers.has(ended.number) and not uids.has(ended.entry.uid))
+  var numbers = Set.of(current.map(reservation => reservation.number))
+  var resumed = List<Reservation>()
+  for ended in @extended_by(own, today).reversed() {
+    invariant every back in resumed {
+      @departed.has(back)
+        and numbers.has(back.number)
+        and every other in current { other.number != back.number }
+    }
+
+    invariant every other in current { numbers.has(other.number) }
+    invariant resumed.all_distinct(back => back.number)
+
+    if not uids.has(ended.entry.uid) and not numbers.has(ended.number) {
+      numbers.add(ended.number)
+      resumed.push(ended)
+    }
+  }
+
+  resumed
 }
 
 spec fn has_tonight(entries: [Entry], uid: Text, today: Day) -> Bool {
@@ -63,7 +67,7 @@ spec fn has_tonight(entries: [Entry], uid: Text, today: Day) -> Bool {
 spec fn Feed.has_just_ended(self, own: Entry, snapshot: Snapshot) -> Bool {
   snapshot.may_extend(own)
     and ((@has_reservation(own) and own.stay.check_out <= snapshot.today)
-      or any number: Int { @departed.get(number) == some(own) })
+      or any ended in @departed { ended.entry == own })
 }
 
 // Whether the snapshot lists, for tonight, the UID of a stay that has just ended.

@@ -5,6 +5,10 @@ pub spec fn lists(entries: [Entry], night: Int) -> Bool {
   any entry in entries { entry.stay.has(night) }
 }
 
+pub spec fn lists_under(entries: [Entry], uid: Text, night: Int) -> Bool {
+  any entry in entries { entry.uid == uid and entry.stay.has(night) }
+}
+
 // Whether the entry has the night, other than as a marked copy of one of our blocks.
 pub spec fn has_unmarked(entry: Entry, night: Int) -> Bool {
   entry.stay.has(night) and not (entry.mark is some(block) and block.has(night))
@@ -17,6 +21,15 @@ pub spec fn lists_unmarked(entries: [Entry], night: Int) -> Bool {
 // Whether something was known to have the night, which the site could have copied.
 pub spec fn Background.explains(self, night: Int) -> Bool {
   covers(@blocks, night) or @has_original(night)
+}
+
+// Whether it explains every night of the `entries` that aren't `kept`.
+spec fn Background.explains_all_but(self, kept: [Entry], entries: [Entry], today: Day) -> Bool {
+  every entry in entries {
+    kept.has(entry) or every night: Int {
+      if night >= today and entry.stay.has(night) { @has_original(night) }
+    }
+  }
 }
 
 spec fn Background.has_original(self, night: Int) -> Bool {
@@ -55,7 +68,9 @@ pub spec fn copies(entry: Entry, original: Entry, today: Day) -> Bool {
 // Whether the entry could be the site's own reservation, moved or under a new UID.
 pub spec fn could_replace(entry: Entry, reservation: Entry, today: Day) -> Bool {
   entry.uid == reservation.uid
-    or (entry.summary == reservation.summary and entry.stay.matches(reservation.stay, today))
+    or (reservation.stay.check_out > today
+      and entry.summary == reservation.summary
+      and entry.stay.matches(reservation.stay, today))
 }
 
 // Whether this very entry was already found to be a copy, or ruled an echo.

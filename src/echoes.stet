@@ -67,6 +67,14 @@ pub fn separate(snapshot: Snapshot, background: Background) -> Separated {
     }
   }
 
+  claim every entry in snapshot.entries {
+    every night: Int {
+      if night >= snapshot.today and entry.mark is none and entry.stay.has(night) {
+        lists_under(result.own, entry.uid, night) or background.explains(night)
+      }
+    }
+  }
+
   // A copy that's known by its UID is never the site's own.
   claim every night: Int {
     if night >= snapshot.today and lists(result.own, night) {
@@ -123,6 +131,25 @@ pub fn separate(snapshot: Snapshot, background: Background) -> Separated {
   // What's left of a split entry may be a copy too.
   late = without_copies(by_dates.own, background, today)
   rest = without_remembered(late.own, by_uid.echoes + late.echoes, background, snapshot)
+  prove background.explains_all_but(so_far.own, by_mark.own, today)
+  prove background.explains_all_but(late.own, by_dates.own, today)
+  prove background.explains_all_but(rest.own, by_dates.own, today)
+  prove every entry in so_far.own {
+    every night: Int {
+      if night >= today and lists_under(by_dates.own, entry.uid, night) {
+        lists_under(rest.own, entry.uid, night) or background.has_original(night)
+      }
+    }
+  }
+
+  prove every entry in snapshot.entries {
+    every night: Int {
+      if night >= today and entry.mark is none and entry.stay.has(night) {
+        so_far.own.has(entry) or background.has_original(night)
+      }
+    }
+  }
+
   Separated { own: rest.own, echoes: so_far.echoes + by_dates.echoes + late.echoes + rest.echoes }
 }
 
@@ -237,16 +264,16 @@ fn without_copies(entries: [Entry], background: Background, today: Day) -> Separ
 
   claim every echo in result.echoes { entries.has(echo.entry) and echo.evidence is not :mark }
 
+  upcoming = background.reservations.filter(own => not own.stay.is_over(today))
   var unlisted = List<Entry>()
   if entries.any(entry => background.is_copy(entry, today)) {
     others = entries.filter(
       entry => not background.returned.has(entry) and not background.is_copy(entry, today)
     )
 
-    unlisted = follow_reservations(background.reservations, others, today).left_over()
+    unlisted = follow_reservations(upcoming, others, today).left_over()
   }
 
-  upcoming = background.reservations.filter(own => not own.stay.is_over(today))
   settled = settled_among(background.echoes)
 
   var separated = Separated {}
@@ -320,6 +347,14 @@ fn without_blocks(so_far: Separated, snapshot: Snapshot, background: Background)
     }
   }
 
+  claim every entry in so_far.own {
+    every night: Int {
+      if night >= snapshot.today and entry.stay.has(night) {
+        lists_under(result.own, entry.uid, night) or covers(background.blocks, night)
+      }
+    }
+  }
+
   today = snapshot.today
   standing = background.standing_echoes(today)
   followed = follow_reservations(
@@ -353,6 +388,16 @@ fn without_blocks(so_far: Separated, snapshot: Snapshot, background: Background)
   for at, entry in so_far.own {
     invariant every i in 0..at {
       if so_far.own[i].names_guest { separated.own.has(so_far.own[i]) }
+    }
+
+    invariant every i in 0..at {
+      every night: Int {
+        if night >= today and so_far.own[i].stay.has(night) {
+          separated.own.has(so_far.own[i])
+            or undecided.has(so_far.own[i])
+            or covers(background.blocks, night)
+        }
+      }
     }
 
     invariant every nights in uncopied {
@@ -571,9 +616,25 @@ fn Separated.add_each_split(edit self, entries: [Entry], blocked: Nights, today:
     }
   }
 
+  claim every entry in entries {
+    every night: Int {
+      if night >= today and entry.stay.has(night) {
+        lists_under(@own, entry.uid, night) or blocked.has(night)
+      }
+    }
+  }
+
   var seen = Nights.of([])
   for at, entry in entries {
     invariant every night: Int { seen.has(night) == lists(entries[..at], night) }
+
+    invariant every i in 0..at {
+      every night: Int {
+        if night >= today and entries[i].stay.has(night) {
+          lists_under(@own, entries[i].uid, night) or blocked.has(night)
+        }
+      }
+    }
 
     invariant every only in entries {
       every night: Int {
@@ -600,9 +661,7 @@ fn without_remembered(
 ) -> Separated {
   claim result.is_worded_by(entries) and result.has_none_by_window()
   claim every entry in result.own { entries.has(entry) }
-  claim every entry in entries {
-    result.own.has(entry) or background.has_original_of(entry, snapshot.today)
-  }
+  claim background.explains_all_but(result.own, entries, snapshot.today)
 
   claim every entry in entries {
     if entry.names_guest {
@@ -842,6 +901,12 @@ fn Separated.add_split(edit self, entry: Entry, copied: Nights, evidence: Eviden
       or (part == Entry { ..entry, stay: part.stay } and every night: Int {
         if part.stay.has(night) { entry.stay.has(night) and not copied.has(night) }
       })
+  }
+
+  claim every night: Int {
+    if night >= today and entry.stay.has(night) {
+      lists_under(@own, entry.uid, night) or copied.has(night)
+    }
   }
 
   claim every other: Entry {

@@ -61,8 +61,8 @@ pub type Feed {
   // The UIDs of the events that have had a closure, and so may roll on beside a reservation.
   closure_uids: Set<Text> = Set(),
 
-  // The stays that have just ended, by their numbers, since their guests may still extend them.
-  departed: Map<Int, Entry> = Map(),
+  // The stays that have just ended, since their guests may still extend them.
+  departed: List<Reservation> = [],
 }
   claim every method {
     if (old self).is_numbered() { @is_numbered() }
@@ -146,10 +146,18 @@ pub fn Feed.apply(edit self, snapshot: Snapshot, elsewhere: Elsewhere) -> Receip
   }
 
   @retire_ended(snapshot.today)
-  @departed.retain((_, entry) => snapshot.may_extend(entry))
+  @departed.retain(ended => snapshot.may_extend(ended.entry))
   before = @reserved()
   canceled = @take_out_canceled(snapshot)
   prove reports_cancellations(canceled, old self, snapshot)
+  prove every own: Entry {
+    @has_just_ended(own, snapshot) == (old self).has_just_ended(own, snapshot)
+  }
+
+  prove every uid: Text {
+    @is_extended_uid(uid, snapshot) == (old self).is_extended_uid(uid, snapshot)
+  }
+
   prove every entry in snapshot.entries {
     if (old self).knows_copy(entry, elsewhere, snapshot) { @knows_copy(entry, elsewhere, snapshot) }
   }
@@ -320,7 +328,7 @@ fn Feed.take_out_echoes(edit self, snapshot: Snapshot, elsewhere: Elsewhere) -> 
   claim if snapshot.entries.is_empty() { result.is_empty() }
   claim (old self).leaves_out_echoes(result, @echoes, snapshot, elsewhere)
   claim (old self).leaves_out_padding(result, snapshot, elsewhere)
-  claim (old self).keeps_guests(result, snapshot, elsewhere)
+  claim (old self).keeps_guests(result, snapshot, elsewhere, not @is_empty_with(result, snapshot))
   claim (old self).finds_closures(result, @echoes, snapshot)
   claim every entry in result { is_worded_by(entry, snapshot.entries) }
   claim every echo in @echoes { is_worded_by(echo.entry, snapshot.entries) }
@@ -364,7 +372,7 @@ fn Feed.sort_out(
   claim if snapshot.entries.is_empty() { result.0.own.is_empty() }
   claim @leaves_out_echoes(result.0.own, result.0.echoes, snapshot, elsewhere)
   claim @leaves_out_padding(result.0.own, snapshot, elsewhere)
-  claim @keeps_guests(result.0.own, snapshot, elsewhere)
+  claim @keeps_guests(result.0.own, snapshot, elsewhere, trusts_site)
   claim @finds_closures(result.0.own, result.0.echoes, snapshot)
   claim result.0.is_worded_by(snapshot.entries)
 
@@ -383,7 +391,7 @@ fn Feed.sort_out(
 
   so_far = separate(snapshot, background)
   prove @leaves_out_echoes(so_far.own, so_far.echoes, snapshot, elsewhere)
-  prove @keeps_guests(so_far.own, snapshot, elsewhere)
+  prove @keeps_guests(so_far.own, snapshot, elsewhere, trusts_site)
 
   padded = padded_blocks(so_far.echoes, snapshot, background, @padded_blocks)
   prove every block in padded {
@@ -428,7 +436,7 @@ fn Feed.sort_out(
 
   (open, remnants) = @sort_out_closures(so_far, snapshot, background, trusts_site)
   prove @leaves_out_echoes(open.own, open.echoes, snapshot, elsewhere)
-  prove @keeps_guests(open.own, snapshot, elsewhere)
+  prove @keeps_guests(open.own, snapshot, elsewhere, trusts_site)
   prove @finds_closures(open.own, open.echoes, snapshot)
   prove are_cut_from(open.own, snapshot.entries)
 
@@ -444,9 +452,9 @@ fn Feed.sort_out(
   }
 
   proof padded_echo_is_no_guest(self, snapshot, elsewhere, reservations)
-  extensions = @extensions_among(open.own, snapshot.today)
+  extended = @extended_uids(snapshot)
   rest =
-    without_padding(open, padded, snapshot, reservations, background.echoes, remnants, extensions)
+    without_padding(open, padded, snapshot, reservations, background.echoes, remnants, extended)
   (rest, padded)
 }
 
@@ -492,7 +500,20 @@ fn Feed.sort_out_closures(
 
   claim every night: Int {
     if night >= snapshot.today and lists(so_far.own, night) {
-      lists(result.0.own, night) or @could_close(night, snapshot) or background.explains(night)
+      lists(result.0.own, night)
+        or background.explains(night)
+        or (@window.is_off_sale(night, snapshot.day)
+          and not (trusts_site and @has_lost_guest(night, snapshot)))
+    }
+  }
+
+  claim every entry in so_far.own {
+    every night: Int {
+      if night >= snapshot.today
+          and entry.stay.has(night)
+          and @keeps_under(entry.uid, night, snapshot) {
+        lists(result.0.own, night) or background.explains(night)
+      }
     }
   }
 
@@ -512,8 +533,13 @@ fn Feed.guest_uids(self, snapshot: Snapshot) -> Set<Text> {
 
   claim every uid: Text { result.has(uid) == @is_guest_uid(uid, snapshot) }
 
-  guests = @reserved() + entries_of(@extended_by(snapshot.entries, snapshot.today))
-  Set.of(guests.map(entry => entry.uid).filter(uid => uid != "" and not @closure_uids.has(uid)))
+  reserved = Set.of(@reserved().map(entry => entry.uid).filter(uid => uid != ""))
+  prove every own in @reserved() { @reserves(own, snapshot.today) and not snapshot.cancels(own) }
+  prove every uid in reserved {
+    any own in @reserved() { own.uid == uid }
+  }
+
+  reserved.union(@extended_uids(snapshot)).difference(@closure_uids)
 }
 
 // Returns the UIDs of the events that have had a closure, and still have an unnamed night off sale.
@@ -538,7 +564,7 @@ fn Feed.remember_closures(edit self, snapshot: Snapshot) {
   }
 
   shown = snapshot.uids()
-  unlisted = entries_of(@missing) + @departed.values().filter(entry => not shown.has(entry.uid))
+  unlisted = entries_of(@missing) + entries_of(@departed).filter(entry => not shown.has(entry.uid))
   var uids = @rolling_uids(snapshot)
   uids.extend(unlisted.map(entry => entry.uid).filter(uid => @closure_uids.has(uid)))
   uids.extend(@closures_shown(snapshot.day, snapshot.today).map(echo => echo.entry.uid))
@@ -580,6 +606,12 @@ fn Feed.background(self, snapshot: Snapshot, elsewhere: Elsewhere) -> Background
   claim every own in result.reservations {
     @reserves(own, snapshot.today)
       or (own.stay.check_out <= snapshot.today and @is_extended_uid(own.uid, snapshot))
+  }
+
+  claim every entry in result.returned {
+    snapshot.entries.has(entry)
+      and not entry.names_guest
+      and @may_be_copy(entry, elsewhere, snapshot.today)
   }
 
   claim every entry in elsewhere.reservations { result.elsewhere.has(entry) }
@@ -702,6 +734,8 @@ fn own_echo_nights(echoes: [Echo]) -> Nights {
 
 // Brings the reservations up to date with the site's `own` entries in the snapshot.
 fn Feed.settle(edit self, own: [Entry], snapshot: Snapshot) -> List<Change> {
+  proved require @is_ready_for(snapshot)
+
   claim @accounts_for(result, old self)
   claim @listed.size == own.size and every at in 0..own.size { @listed[at].entry == own[at] }
   claim if @is_empty_with(own, snapshot) {
@@ -719,6 +753,7 @@ fn Feed.settle(edit self, own: [Entry], snapshot: Snapshot) -> List<Change> {
       or (@is_empty_with(own, snapshot) and (old @listed).has(reservation))
   }
 
+  claim if own.is_empty() and (old self).reservation_count() > 0 { not @missing.is_empty() }
   claim @is_dated(old self, snapshot)
 
   is_empty = @is_left_empty(own, snapshot)

@@ -137,18 +137,13 @@ spec fn Feed.finds_closures(self, own: [Entry], echoes: [Echo], snapshot: Snapsh
     }
   }
 
-  // A calendar of nothing but closures is an empty one.
-  shows_emptiness = own.is_empty() or any entry in snapshot.entries {
-    entry.stay.check_out <= snapshot.today or not @is_all_closure(entry, snapshot)
-  }
-
   closes_no_guest = every echo in echoes {
     if echo.evidence is :window {
       not @knows_guest(echo.entry, snapshot) and @is_unnamed_off_sale(echo.entry, snapshot)
     }
   }
 
-  holds_no_closure and shows_emptiness and closes_no_guest
+  holds_no_closure and closes_no_guest
 }
 
 pub spec fn Feed.lists_every_guest(
@@ -157,17 +152,29 @@ pub spec fn Feed.lists_every_guest(
   snapshot: Snapshot,
   elsewhere: Elsewhere,
 ) -> Bool {
-  before.keeps_guests(@listed_entries(), snapshot, elsewhere)
+  own = @listed_entries()
+  before.keeps_guests(
+    own,
+    snapshot,
+    elsewhere,
+    trusts_site: not before.is_empty_with(own, snapshot),
+  )
 }
 
-spec fn Feed.keeps_guests(self, own: [Entry], snapshot: Snapshot, elsewhere: Elsewhere) -> Bool {
+spec fn Feed.keeps_guests(
+  self,
+  own: [Entry],
+  snapshot: Snapshot,
+  elsewhere: Elsewhere,
+  trusts_site: Bool,
+) -> Bool {
   // An unmarked night is the site's own, unless it could be a copy, padding or a closure.
   has_nights = every night: Int {
     if night >= snapshot.today and lists_unmarked(snapshot.entries, night) {
       lists(own, night)
         or @could_copy(night, snapshot.taken_at, elsewhere)
         or @could_pad(night, snapshot)
-        or @could_close(night, snapshot)
+        or @may_close(night, snapshot, trusts_site)
     }
   }
 

@@ -3,7 +3,7 @@ part of feed
 
 pub spec fn Feed.is_numbered(self) -> Bool {
   are_numbered(@listed, @missing, @last_number)
-    and every number, _ in @departed { number <= @last_number }
+    and every ended in @departed { ended.number <= @last_number }
 }
 
 pub spec fn Feed.holds(self, night: Int) -> Bool {
@@ -136,7 +136,7 @@ spec fn Feed.is_ready_for(self, snapshot: Snapshot) -> Bool {
     and (every own: Entry {
       if @has_reservation(own) { not snapshot.cancels(own) }
     })
-    and every _, own in @departed { snapshot.may_extend(own) }
+    and every ended in @departed { snapshot.may_extend(ended.entry) }
 }
 
 // Whether the site only has the night as this entry's echo of a block that it had fetched, and in
@@ -207,21 +207,47 @@ spec fn Feed.could_close(self, night: Int, snapshot: Snapshot) -> Bool {
   }
 }
 
-// Whether it's the UID of a reservation whose event had no closure.
-spec fn Feed.is_guest_uid(self, uid: Text, snapshot: Snapshot) -> Bool {
-  uid != "" and not @closure_uids.has(uid) and any own: Entry {
-    @reserves(own, snapshot.today) and not snapshot.cancels(own) and own.uid == uid
+// Whether the night is off sale, and no entry keeps it for a guest. If it `trusts_site`, any entry
+// keeps that of a listed guest whose UID has gone.
+spec fn Feed.may_close(self, night: Int, snapshot: Snapshot, trusts_site: Bool) -> Bool {
+  @window.is_off_sale(night, snapshot.day)
+    and not (trusts_site and @has_lost_guest(night, snapshot))
+    and every entry in snapshot.entries {
+      if entry.mark is none and entry.stay.has(night) {
+        not @keeps_under(entry.uid, night, snapshot)
+      }
+    }
+}
+
+spec fn Feed.keeps_under(self, uid: Text, night: Int, snapshot: Snapshot) -> Bool {
+  @is_guest_uid(uid, snapshot)
+    or (uid != "" and any own: Entry {
+      @reserves(own, snapshot.today) and is_unnamed_on(own, night, snapshot) and own.uid == uid
+    })
+}
+
+spec fn Feed.has_lost_guest(self, night: Int, snapshot: Snapshot) -> Bool {
+  night >= snapshot.today and any reservation in @listed {
+    is_unnamed_on(reservation.entry, night, snapshot)
+      and every entry in snapshot.entries { not entry.has_same_uid(reservation.entry) }
   }
+}
+
+spec fn is_unnamed_on(own: Entry, night: Int, snapshot: Snapshot) -> Bool {
+  not own.names_guest and own.stay.has(night) and not snapshot.cancels(own)
+}
+
+// Whether it's the UID of a reservation or an extended stay, whose event had no closure.
+spec fn Feed.is_guest_uid(self, uid: Text, snapshot: Snapshot) -> Bool {
+  uid != ""
+    and not @closure_uids.has(uid)
+    and (@is_extended_uid(uid, snapshot) or any own: Entry {
+      @reserves(own, snapshot.today) and not snapshot.cancels(own) and own.uid == uid
+    })
 }
 
 spec fn Feed.knows_guest(self, entry: Entry, snapshot: Snapshot) -> Bool {
   has_name(entry, snapshot) or @is_guest_uid(entry.uid, snapshot)
-}
-
-spec fn Feed.is_all_closure(self, entry: Entry, snapshot: Snapshot) -> Bool {
-  not @knows_guest(entry, snapshot) and every night: Int {
-    if night >= snapshot.today and entry.stay.has(night) { @could_close(night, snapshot) }
-  }
 }
 
 spec fn Feed.is_unnamed_off_sale(self, entry: Entry, snapshot: Snapshot) -> Bool {

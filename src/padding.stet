@@ -135,8 +135,8 @@ pub fn margins(blocks: [Stay], padding: Padding) -> Nights {
 
 // Moves the padding of `blocks` from the site's own entries to its echoes. `reservations` are all
 // of the feed's, including the missing ones, and `earlier` are its last snapshot's echoes. The
-// `remnants` are the entries that have had a closure cut off, and the `extensions` are those that
-// carry on a stay that had ended.
+// `remnants` are the entries that have had a closure cut off. An entry that has tonight and one of
+// the `extended` UIDs carries on a stay that had ended.
 pub fn without_padding(
   take separated: Separated,
   blocks: [Stay],
@@ -144,7 +144,7 @@ pub fn without_padding(
   reservations: [Entry],
   earlier: [Echo],
   remnants: Set<Entry>,
-  extensions: Set<Entry>,
+  extended: Set<Text>,
 ) -> Separated {
   claim every entry in result.own { separated.own.has(entry) }
   claim every echo in separated.echoes { echo.evidence is :uid or result.echoes.has(echo) }
@@ -160,7 +160,7 @@ pub fn without_padding(
     blocks.is_empty()
       or not looks_like_padding(entry, blocks, snapshot)
       or may_be_guest(entry, snapshot, reservations)
-      or extensions.has(entry)
+      or extended.has(entry.uid)
       or (remnants.has(entry)
         and any own in reservations { entry.stay.includes(own.stay, snapshot.today) })
   }
@@ -168,8 +168,10 @@ pub fn without_padding(
   if blocks.is_empty() { return separated }
 
   today = snapshot.today
+  extensions =
+    separated.own.filter(entry => entry.stay.check_in <= today and extended.has(entry.uid))
   candidates =
-    candidates_among(separated.own, blocks, snapshot, reservations).difference(extensions)
+    candidates_among(separated.own, blocks, snapshot, reservations).difference(Set.of(extensions))
 
   // One event may be cut into thousands of pieces, and most have no reservation's nights.
   reserved = Set.of(reservations.map(entry => entry.stay.nights_from(today)))

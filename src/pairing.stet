@@ -63,6 +63,9 @@ pub fn Pairing.is_left_over(self, earlier_position: Size) -> Bool {
 // Returns the earlier entries that are still single.
 pub fn Pairing.left_over(self) -> List<Entry> {
   claim every entry in result { @earlier.has(entry) }
+  claim every position, entry in @earlier {
+    if @is_left_over(position) { result.has(entry) }
+  }
 
   var single = List<Entry>()
   for position, entry in @earlier {

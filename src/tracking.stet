@@ -56,11 +56,13 @@ pub fn track(
   claim every at in 0..listed.size { result.reservations[at].entry == listed[at] }
 
   claim every change in result.changes {
-    known.has(change.reservation) or result.reservations.has(change.reservation)
+    (known.has(change.reservation) and change.reservation.entry.stay.check_out > today)
+      or result.reservations.has(change.reservation)
   }
 
   claim every reservation in result.missing {
-    missing.has(reservation) or (is_empty and known.has(reservation))
+    missing.has(reservation)
+      or (is_empty and known.has(reservation) and reservation.entry.stay.check_out > today)
   }
 
   claim if is_empty {

@@ -67,19 +67,19 @@ fn could_bring_back(uid: Str, own: Entry, calendar: Snapshot, off_sale: [(Text, 
 }
 
 test "closures and reservations match a model that goes night by night" (rounds: [Round; 5]) {
-  var feed = Feed(), today: Day = 0, had_closure = Set<Text>(), ended = Map<Int, Entry>()
+  var feed = Feed(), today: Day = 0, had_closure = Set<Text>(), ended = List<Entry>()
   for at, round in rounds {
     if round.is_next_day { today += 1 }
     (window, calendar) = (round.window(), round.calendar(today, Moment.from_seconds(at)))
     before = reservations_of(feed, today)
     unnamed = calendar.entries.filter(event => not event.names_guest)
     for held in feed.listed + feed.missing {
-      if held.entry.stay.check_out <= today { ended[held.number] = held.entry }
+      if held.entry.stay.check_out <= today { ended.push(held.entry) }
     }
 
-    ended.retain((_, own) => own.stay.check_out >= max(calendar.day, today - 1))
+    ended.retain(own => own.stay.check_out >= max(calendar.day, today - 1))
     guests = unnamed.filter(event => {
-      known = if event.stay.check_in == today { before + ended.values() } else { before }
+      known = if event.stay.check_in == today { before + ended } else { before }
       known.any(own => own.uid == event.uid) and not had_closure.has(event.uid)
     })
 
@@ -127,7 +127,7 @@ test "closures and reservations match a model that goes night by night" (rounds:
     had_closure.retain(uid => {
       off_sale.any(shown => shown.0 == uid)
         or feed.missing.any(held => held.entry.uid == uid)
-        or (ended.any((_, own) => own.uid == uid) and not calendar.uids().has(uid))
+        or (ended.any(own => own.uid == uid) and not calendar.uids().has(uid))
     })
 
     had_closure.extend(closures.map(((uid, _)) => uid))
