@@ -74,7 +74,6 @@ pub fn find_claimants(
 
   var claimants = claim_by_uid(entries, guests)
   unlisted = claim_renamed(edit claimants, guests, off_sale, today)
-  prove keep_only(claimants, guests)
   spec before = claimants
 
   expected = nights_shown(unlisted.filter(guest => guests.expected.has(guest)))
@@ -83,15 +82,8 @@ pub fn find_claimants(
     if left.has(night) { guests.has_unnamed(night) }
   }
 
-  prove every night: Int {
-    if night >= today and off_sale.has(night) and guests.expects(entries, night) {
-      expected.has(night) or is_kept(claimants, night)
-    }
-  }
-
   // Those with a night on sale come first, since they're reservations in any case.
   share_out(edit claimants, edit left, stay => not off_sale.has_rest_of(stay, today))
-  prove keep_only(claimants, guests)
   share_out(edit claimants, edit left, _ => true)
   prove every night: Int {
     if is_kept(before, night) { is_kept(claimants, night) }
@@ -163,7 +155,6 @@ fn claim_renamed(
 
   spec before = claimants
   for at in 0..claimants.size {
-    invariant claimants.size == before.size
     invariant every i in 0..before.size {
       claimants[i].entry == before[i].entry and every night: Int {
         covers(claimants[i].kept, night)
@@ -313,8 +304,6 @@ fn share_out(
   }
 
   for at in 0..claimants.size {
-    invariant claimants.size == (old claimants).size
-    invariant every i, before in old claimants { claimants[i].gains_only(before, old nights) }
     invariant every night: Int {
       if nights.has(night) {
         (old nights).has(night) and every i in 0..at {

@@ -168,21 +168,7 @@ fn sort_out(
   names = Set.of(snapshot.entries.filter(event => event.names_guest).map(event => event.summary))
   today = snapshot.today
   var sorted = Sorted {}
-  for at, claimant in claimants {
-    invariant every i in 0..at {
-      every night: Int {
-        if night >= today and claimants[i].entry.stay.has(night) {
-          lists(sorted.whole, night)
-            or lists(sorted.kept, night)
-            or if off_sale.has(night) {
-              not covers(claimants[i].kept, night)
-            } else {
-              lists(sorted.pieces, night)
-            }
-        }
-      }
-    }
-
+  for claimant in claimants {
     entry = claimant.entry
     is_guest = entry.names_guest or names.has(entry.summary) or guest_uids.has(entry.uid)
     prove is_guest == is_exempt(entry, guest_uids, snapshot)

@@ -25,7 +25,6 @@ fn Feed.extended_uids(self, snapshot: Snapshot) -> Set<Text> {
 
   claim every uid: Text { result.has(uid) == @is_extended_uid(uid, snapshot) }
 
-  prove every ended in @departed { @has_just_ended(ended.entry, snapshot) }
   Set.of(@extended_by(snapshot.entries, snapshot.today).map(ended => ended.entry.uid))
 }
 

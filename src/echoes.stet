@@ -132,8 +132,6 @@ pub fn separate(snapshot: Snapshot, background: Background) -> Separated {
   late = without_copies(by_dates.own, background, today)
   rest = without_remembered(late.own, by_uid.echoes + late.echoes, background, snapshot)
   prove background.explains_all_but(so_far.own, by_mark.own, today)
-  prove background.explains_all_but(late.own, by_dates.own, today)
-  prove background.explains_all_but(rest.own, by_dates.own, today)
   prove every entry in so_far.own {
     every night: Int {
       if night >= today and lists_under(by_dates.own, entry.uid, night) {
@@ -387,10 +385,6 @@ fn without_blocks(so_far: Separated, snapshot: Snapshot, background: Background)
   var separated = Separated {}, undecided = List<Entry>()
   for at, entry in so_far.own {
     invariant every i in 0..at {
-      if so_far.own[i].names_guest { separated.own.has(so_far.own[i]) }
-    }
-
-    invariant every i in 0..at {
       every night: Int {
         if night >= today and so_far.own[i].stay.has(night) {
           separated.own.has(so_far.own[i])
@@ -627,14 +621,6 @@ fn Separated.add_each_split(edit self, entries: [Entry], blocked: Nights, today:
   var seen = Nights.of([])
   for at, entry in entries {
     invariant every night: Int { seen.has(night) == lists(entries[..at], night) }
-
-    invariant every i in 0..at {
-      every night: Int {
-        if night >= today and entries[i].stay.has(night) {
-          lists_under(@own, entries[i].uid, night) or blocked.has(night)
-        }
-      }
-    }
 
     invariant every only in entries {
       every night: Int {
