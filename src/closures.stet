@@ -100,6 +100,18 @@ pub fn without_closures(
   cut_off = rest.own.filter(piece => off_sale.has_rest_of(piece.stay, today))
   on_sale = rest.own.filter(piece => not off_sale.has_rest_of(piece.stay, today))
   left = (kept + on_sale).sorted_by(piece => piece.stay.check_in)
+  prove every night: Int {
+    if night >= today and off_sale.has(night) and lists(left, night) { guests.has_unnamed(night) }
+  }
+
+  prove every entry in whole {
+    every night: Int {
+      if night >= today and off_sale.has(night) and entry.stay.has(night) {
+        guests.has_unnamed(night)
+          or (separated.own.has(entry) and is_exempt(entry, guests.uids, snapshot))
+      }
+    }
+  }
 
   closures = (closed + cut_off).map(entry => Echo { entry, evidence: :window, is_closure: true })
   echoes = separated.echoes + rest.echoes + closures
