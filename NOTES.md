@@ -1,13 +1,14 @@
 # Notes
 
 ## Open questions about the spec
-- May a connector see other channels' guests in its upload's `clashes`? They're asked for in the form that `/clashes` uses, which has each hold's `summary`, but rule 10 forbids that. Here the rule wins: with a connector's key, another channel's `summary` is `""`, unless it's just "blocked", "busy", "closed", "not available" or "unavailable", in any case. A longer block's is left blank too, since it may be "Blocked for Bea". The other fields are the same, and an operator's upload shows everything.
+- May README.md's limit on overlapping entries be wider than it was? A repeat can also report a change when they don't share a UID and aren't padded, mostly if they share a block's nights. Apart from those, it can bring back an unnamed guest who has just gone missing beside a block or its padding, and very rarely reports that as a move. Each took under 1 in 10,000 random runs of five crowded calendars. Here they're given as limits.
+- Should rule 18 cover an unnamed guest whose own event has had a closure, as when they booked inside the notice? An extension of theirs looks just like that closure rolling on. Here its off-sale nights are a closure, on any day.
 
 ## Rules that must always hold
 1. A direct booking is never accepted for a night that's already taken.
-2. Uploading the same snapshot twice changes nothing.
+2. Uploading the same snapshot twice changes nothing. With nothing else changed, nor does the same calendar under a newer `taken_at`, apart from README.md's limits.
 3. An older snapshot never overrides a newer one.
-4. An echo never keeps a canceled reservation alive, even when it reaches a site by way of another.
+4. An echo never keeps a canceled reservation alive, or hides an empty feed, even when it reaches a site by way of another.
 5. A reservation that vanished when its feed went empty keeps its nights until the site accounts for it or an operator confirms. A guest with another UID and other nights never frees them.
 6. Every taken night is closed on the other sites, and no free night is.
 7. Every real double booking is listed as a clash, and an echo never is.
@@ -66,4 +67,5 @@
 - A property has at most 20 feeds. A snapshot has at most 4 MiB, 1,000 upcoming events counting its echoes, 1,000 reservations once its echoes are taken out, and UIDs of 1,024 bytes. A feed has at most 5,000 reservations, counting the missing ones, and an upload that would add more gets 422 until an operator confirms. A site has at most 50 phrases of 100 bytes.
 - A guest's name has at most 200 bytes, and a longer summary is cut to that. A direct booking's can't be empty, or only white space.
 - A property lists its first 1,000 clashes, with `has_more`, and keeps its latest 10,000 changes.
-- An upload's reply lists its feed's first 1,000 clashes, with `has_more`. They're read once the upload is saved, so they may show a change that raced with it. A retry with the same `Idempotency-Key` gets the first `outcome` and `changes`, with the clashes as they stand now.
+- An upload's reply lists its feed's first 1,000 clashes, with `has_more`. They're read once the upload is saved, so they may show a change that raced with it. A retry with the same `Idempotency-Key` gets the first `outcome` and `changes`, with the clashes as they stand now. But if those changes took over about 1 MB, it gets 409 `already_done`, and should be sent again without the key.
+- In a connector's `clashes`, another channel's block has a blank `summary` if it says more than a usual phrase, since it may be "Blocked for Bea".

@@ -22,12 +22,14 @@ def start():
     return server
 
 
-def call(label, method, path, body=None, token=OPERATOR, status=200):
+def call(label, method, path, body=None, token=OPERATOR, status=200, key=None):
     is_json = isinstance(body, dict)
     data = (json.dumps(body) if is_json else body).encode() if body else None
     headers = {"content-type": "application/json" if is_json else "text/calendar"}
     if token:
         headers["authorization"] = f"Bearer {token}"
+    if key:
+        headers["idempotency-key"] = key
     request = urllib.request.Request(os.environ["URL"] + path, data, headers, method=method)
     began = time.monotonic()
     try:
@@ -49,11 +51,14 @@ def event(uid, check_in, check_out, summary="Reserved"):
     return f"BEGIN:VEVENT\nUID:{uid}\nSUMMARY:{summary}\n{dates}\nEND:VEVENT\n"
 
 
-def upload(label, site, events, status=200):
-    taken_at = datetime.datetime.now(datetime.timezone.utc).strftime("%Y-%m-%dT%H:%M:%S.%fZ")
-    path = f"/properties/loft/feeds/site-{site}/snapshots?taken_at={taken_at}"
+def now():
+    return datetime.datetime.now(datetime.timezone.utc).strftime("%Y-%m-%dT%H:%M:%S.%fZ")
+
+
+def upload(label, site, events, status=200, taken_at=None, key=None):
+    path = f"/properties/loft/feeds/site-{site}/snapshots?taken_at={taken_at or now()}"
     calendar = "BEGIN:VCALENDAR\n" + "".join(events) + "END:VCALENDAR\n"
-    return call(label, "POST", path, calendar, keys[site], status)
+    return call(label, "POST", path, calendar, keys[site], status, key)
 
 
 def long_uid(*parts):
@@ -158,10 +163,16 @@ try:
     fetch(0)
 
     overlapping = [event(long_uid(number), 0, 2 * SITES * EVENTS) for number in range(EVENTS)]
-    reply = upload("every event on every night", 2, overlapping)
+    taken_at = now()
+    reply = upload("every event on every night", 2, overlapping, taken_at=taken_at, key="k")
     assert len(reply["clashes"]) == 1000 and reply["has_more"]
     assert {clash["first"]["summary"] for clash in reply["clashes"]} == {"Closed"}
     assert call("clashes", "GET", "/clashes")["properties"][0]["has_more"]
+
+    # That reply was too large to keep, so a retry only works without its key.
+    assert upload("retry", 2, overlapping, 409, taken_at, key="k")["error"] == "already_done"
+    retry = upload("retry", 2, overlapping, taken_at=taken_at)
+    assert retry["outcome"] == "repeated" and retry["clashes"] == reply["clashes"]
 
     # Every site lists the same events, twice over, so each copy has the most originals to match.
     for version in ["copied", "copied again"]:
