@@ -101,8 +101,17 @@ fn claim_by_uid(entries: [Entry], guests: Guests) -> List<Claimant> {
     }
   }
 
-  unnamed = guests.all.filter(guest => not guest.names_guest)
+  unnamed = with_uids_among(guests.all, entries).filter(guest => not guest.names_guest)
   reserved = nights_shown(unnamed)
+  prove every entry in entries {
+    every night: Int {
+      if entry.stay.has(night) and guests.has_under(entry.uid, night) {
+        reserved.has(night)
+          and any guest in unnamed { entry.has_same_uid(guest) and guest.stay.has(night) }
+      }
+    }
+  }
+
   entries.map(entry => {
     // One event may be cut into thousands of pieces, and most have no guest's nights.
     if not reserved.overlaps(entry.stay) { return Claimant { entry, kept: [] } }
@@ -138,10 +147,11 @@ fn claim_renamed(
   }
 
   entries = claimants.map(claimant => claimant.entry)
-  reserved = nights_shown(guests.all)
+  known = with_uids_among(guests.all, entries)
+  reserved = nights_shown(known)
   taken = Set.of(
     entries.filter(
-      entry => reserved.overlaps(entry.stay) and guests.all.any(guest => continues(entry, guest))
+      entry => reserved.overlaps(entry.stay) and known.any(guest => continues(entry, guest))
     )
   )
   prove every entry in taken { entries.has(entry) }
@@ -200,11 +210,16 @@ fn find_strays(
   }
 
   moved = moved_uids(entries.filter(entry => not taken.has(entry)), guests, off_sale, today)
+  in_place = Set.of(
+    with_uids_among(guests.all, entries)
+      .filter(guest => taken.any(entry => continues(entry, guest)))
+  )
+
   guests.all.filter(guest => {
     not guest.names_guest
       and off_sale.has_any_of(guest.stay, today)
       and not moved.has(guest.uid)
-      and not taken.any(entry => continues(entry, guest))
+      and not in_place.has(guest)
   })
 }
 
@@ -250,6 +265,16 @@ pub spec fn keep_only(claimants: [Claimant], guests: Guests) -> Bool {
   }
 }
 
+// UIDs may be long, so this saves comparing every guest's with every entry's.
+fn with_uids_among(guests: [Entry], entries: [Entry]) -> List<Entry> {
+  claim every guest: Entry {
+    result.has(guest) == (guests.has(guest) and any entry in entries { entry.uid == guest.uid })
+  }
+
+  uids = Set.of(entries.map(entry => entry.uid))
+  guests.filter(guest => uids.has(guest.uid))
+}
+
 fn continues(entry: Entry, guest: Entry) -> Bool {
   entry.stay.overlaps(guest.stay) and entry.has_same_uid(guest)
 }
@@ -279,8 +304,15 @@ fn renames(entry: Entry, guest: Entry, off_sale: Nights, today: Day) -> Bool {
   if entry.stay.check_in > first or entry.stay.check_out < end { return false }
   if entry.summary != guest.summary { return false }
   entry.stay.has_same_nights(guest.stay, today)
-    or (not off_sale.has_rest_of(guest.stay, today)
-      and Nights.of(off_sale.runs + [guest.stay]).has_rest_of(entry.stay, today))
+    or (not spans(off_sale, first, end)
+      and spans(off_sale, max(entry.stay.check_in, today), first)
+      and spans(off_sale, end, entry.stay.check_out))
+}
+
+// Whether the set has every night from `first` until `end`. Unlike `has_rest_of`, it allocates
+// nothing.
+fn spans(nights: Nights, first: Day, end: Day) -> Bool {
+  first >= end or nights.runs.any(run => run.check_in <= first and end <= run.check_out)
 }
 
 // Takes out of `nights` each one that an eligible, unnamed entry has, and gives it to the first.
