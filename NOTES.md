@@ -31,7 +31,7 @@
 - A site is sent no block for nights that it shows as closed itself without naming a guest, since that block's echo would keep the reservation alive. So if a clash is settled by canceling there, the site can sell those nights until its next upload and fetch.
 - An event that has no mark, names no guest and covers a block that its site had fetched is an echo. If it outlives the block, it's listed for review, and an operator can rule that it's real.
 - A stay takes the nights from `check_in` up to the day before `check_out`. "Today" is the date at the property, and stays that are over are ignored, without counting as canceled.
-- A stay that's over is extended by an entry that has its UID and tonight, in a snapshot that comes on its check-out day, or was taken by then and comes on the next. That holds even if it was missing, or an earlier extension was dropped. Its UID on later nights is a `new` guest.
+- A stay that's over is extended by an entry that has its UID and tonight, in a snapshot that comes on its check-out day, or was taken by then and comes on the next. That holds even if it was missing, or an earlier extension was dropped. Its UID on later nights is a `new` guest, who may then move to tonight.
 - A direct booking can't begin before today. It's accepted even if a feed has never been uploaded.
 - Names of properties and sites are 1 to 64 lower-case letters, digits and hyphens. Neither they nor their feeds can be removed, and a time zone can't be changed.
 - `taken_at` may be at most 5 minutes ahead. A different calendar with the newest snapshot's `taken_at` gets 409.

@@ -39,7 +39,7 @@ fn Feed.resumed_by(self, own: [Entry], today: Day) -> List<Reservation> {
   uids = Set.of(staying.map(reservation => reservation.entry.uid))
   var numbers = Set.of(current.map(reservation => reservation.number))
   var resumed = List<Reservation>()
-  for ended in @extended_by(own, today).reversed() {
+  for ended in @extended_by(without_moves(own, current, today), today).reversed() {
     invariant every back in resumed {
       @departed.has(back)
         and numbers.has(back.number)
@@ -56,6 +56,18 @@ fn Feed.resumed_by(self, own: [Entry], today: Day) -> List<Reservation> {
   }
 
   resumed
+}
+
+// Leaves out the entries that have no past night, and so could be any of the `current` reservations
+// with their UID, unless there are too few of those.
+fn without_moves(entries: [Entry], current: [Reservation], today: Day) -> List<Entry> {
+  var surplus = Map<Text, Int>()
+  for entry in entries { surplus.increment(entry.uid) }
+  for reservation in current { surplus.get_or_insert(reservation.entry.uid, 0) -= 1 }
+
+  entries.filter(
+    entry => entry.stay.check_in < today or (surplus.get(entry.uid) is some(count) and count > 0)
+  )
 }
 
 spec fn has_tonight(entries: [Entry], uid: Text, today: Day) -> Bool {

@@ -137,3 +137,13 @@ test "a ruling lasts on an extension from the check-out day" {
     expect air.report([extended]).is_empty()
   })
 }
+
+test "a later guest with a stay's UID who moves to its check-out day doesn't extend it" {
+  with_guest("Ann", (air, _) => {
+    move_clock(24h)
+    expect air.report([entry("g@air", 5, 7, "Bea")]) == ["3 new"]
+    if each(false, true) { _ = air.upload([]) }
+    reply = air.upload([entry("g@air", 0, 2, "Bea"), zed()])
+    expect reply.text_at("outcome") == "applied" and changes_in(reply) == ["3 moved"]
+  })
+}
