@@ -136,3 +136,16 @@ test "two events that the window cuts don't swap a block's echo in a repeat" {
     Elsewhere {},
   )
 }
+
+test "padding stays padding in a repeat that takes its block's echo for a copy" {
+  echo = block("copy@bay", 0, 1)
+  var feed = Feed()
+  _ = feed.record_fetch([echo.stay], Moment.epoch(), 0)
+  _ = feed.apply(snapshot([block("copy@bay", 0, 3)]), Elsewhere {})
+  entries = [echo, block("x@air", 1, 2), guest("z@air", 40, 44)]
+  for second in 1..4 {
+    calendar = Snapshot { ..snapshot(entries, 0, Moment.from_seconds(second)), padding: 1 }
+    changes = feed.apply(calendar, Elsewhere { reservations: [echo] }).changes
+    expect second == 1 or changes.is_empty()
+  }
+}
