@@ -45,7 +45,7 @@
 - While the site still has a block, its echo stays the echo, even if the site stops showing the block's other nights. An unnamed entry that comes later is the guest.
 - A mark is believed even if no such block was exported.
 - An event with the very UID and summary that we exported is its site's own echo, and so is padding with that UID. A marked event with any other UID or summary, that another site reported first, is a copy of that site's echo.
-- Padding stays padding when its block is over, or that block's echo is ruled an echo. Once it's been padding, an entry doesn't carry on a reservation that had another UID.
+- Padding stays padding when its block is over, or that block's echo is ruled an echo or comes to be taken for a copy. Once it's been padding, an entry doesn't carry on a reservation that had another UID.
 - What's left of a marked event once its block is taken out names no guest, so it can be padding. But a whole event that names a guest can't, even if it has a neighboring block's mark.
 - Where fetched blocks overlap, padding goes by a current one that's echoed exactly, or else by those that are shown in full.
 - A feed's window counts from the date of a snapshot's `taken_at` at the property. With no notice and no horizon nothing is off sale, even if that date is tomorrow.

@@ -1,8 +1,8 @@
 // Finds padding: the nights that a site closes on both sides of each block that it imports, as for
 // cleaning. If they counted as reservations, they'd be exported and padded in turn, without end.
 import ./echoes {
-  Background, copy_shown, Echo, echo_by_dates, is_among, nights_echoed, nights_shown, Separated,
-  show_all, without_marked,
+  Background, copy_shown, Echo, echo_by_dates, is_among, nights_echoed, nights_shown, nights_where,
+  Separated, show_all, without_marked,
 }
 import ./nights { covers, Nights }
 import ./pairing { Pairing }
@@ -47,8 +47,19 @@ pub fn padded_blocks(
   echoed_before = nights_echoed(background.echoes)
   ruled =
     nights_echoed(found.filter(echo => echo.evidence is :ruling | :uid and not echo.is_relayed))
+
+  // Nor because the very same echo is now taken for a copy.
+  copies = found.filter(echo => echo.evidence is :uid).map(echo => echo.entry)
+  (copied, known) = (nights_shown(copies), Set.of(copies))
+  otherwise = nights_where(
+    background.echoes,
+    echo => echo.evidence is not :padding and not known.has(echo.entry),
+  )
+
   kept = before.filter(block => {
-    (block.is_over(snapshot.today) or ruled.overlaps(block))
+    (block.is_over(snapshot.today)
+        or ruled.overlaps(block)
+        or (copied.overlaps(block) and not otherwise.overlaps(block)))
       and margins([block], snapshot.padding).runs.any(margin => echoed_before.overlaps(margin))
   })
 
