@@ -43,6 +43,24 @@ pub fn padded_blocks(
 
   if snapshot.padding == 0 { return [] }
 
+  kept = still_padded(before, found, snapshot, background)
+  marked = snapshot.entries.filter_map(entry => {
+    block = try entry.mark
+    if entry.stay.overlaps(block) or block.is_over(snapshot.today) { some(block) } else { none }
+  })
+
+  by_dates = blocks_echoed_by_dates(found, snapshot, background)
+  Set.of(marked + by_dates + blocks_just_ended(snapshot, background) + kept).keys()
+}
+
+fn still_padded(
+  before: [Stay],
+  found: [Echo],
+  snapshot: Snapshot,
+  background: Background,
+) -> List<Stay> {
+  claim every block in result { before.has(block) }
+
   // Padding doesn't become a reservation just because its block is over, or that echo was ruled on.
   echoed_before = nights_echoed(background.echoes)
   ruled =
@@ -56,20 +74,12 @@ pub fn padded_blocks(
     echo => echo.evidence is not :padding and not known.has(echo.entry),
   )
 
-  kept = before.filter(block => {
+  before.filter(block => {
     (block.is_over(snapshot.today)
         or ruled.overlaps(block)
         or (copied.overlaps(block) and not otherwise.overlaps(block)))
       and margins([block], snapshot.padding).runs.any(margin => echoed_before.overlaps(margin))
   })
-
-  marked = snapshot.entries.filter_map(entry => {
-    block = try entry.mark
-    if entry.stay.overlaps(block) or block.is_over(snapshot.today) { some(block) } else { none }
-  })
-
-  by_dates = blocks_echoed_by_dates(found, snapshot, background)
-  Set.of(marked + by_dates + blocks_just_ended(snapshot, background) + kept).keys()
 }
 
 // Whether the block is shown in full, and its last night is an echo that no other block explains.
