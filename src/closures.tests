@@ -560,3 +560,13 @@ test "a closure that's joined to a padded echo doesn't hide an empty feed" {
     expect air.missing() == ["1-2 g@air", "10-14 a@air"]
   })
 }
+
+test "a closure with one missing guest's UID and another's nights frees no night of either" {
+  with_two_sites((air, _) => {
+    _ = air.report([entry("g@air", 0, 2)])
+    air.set_window()
+    expect air.report([entry("g@air", 0, 2), entry("n@air", 0, 6)]) == ["2-6 new"]
+    _ = air.report([])
+    expect air.receipt([too_soon()]) == ["held"] and book(2, 6).status() == 409
+  })
+}
