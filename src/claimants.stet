@@ -156,11 +156,10 @@ fn claim_renamed(
   )
   prove every entry in taken { entries.has(entry) }
   strays = find_strays(entries, taken, guests, off_sale, today)
+  known_uids = Set.of(known.map(guest => guest.uid).filter(uid => uid != "")).union(guests.uids)
   var renamed = Pairing(strays, entries)
   renamed.pair_where((guest, entry) => {
-    renames(entry, guest, off_sale, today)
-      and not taken.has(entry)
-      and not guests.uids.has(entry.uid)
+    renames(entry, guest, off_sale, today) and not known_uids.has(entry.uid)
   })
 
   spec before = claimants
