@@ -570,3 +570,14 @@ test "a closure with one missing guest's UID and another's nights frees no night
     expect air.receipt([too_soon()]) == ["held"] and book(2, 6).status() == 409
   })
 }
+
+test "a ruling on one piece of an event doesn't make a returned copy of the rest" {
+  with_window((air, bay) => {
+    unnamed = entry("a@air", 0, 4)
+    _ = air.report([entry("a@air", 0, 4, "Ann"), unnamed])
+    _ = air.decide("a@air", 0, 2, "echo")
+    _ = bay.report([unnamed])
+    _ = air.report([unnamed])
+    expect air.receipt([unnamed]) == ["applied"]
+  })
+}
