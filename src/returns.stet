@@ -25,19 +25,19 @@ fn Feed.returned_copies(self, snapshot: Snapshot, elsewhere: Elsewhere) -> Set<E
   Set.of(suspects.filter(entry => {
     if same_echo(entry, standing, today) is not none { return true }
 
-    // An earlier echo that's a reservation now was ruled one.
+    // If an earlier echo has a reservation in it, it was ruled one, or was only partly an echo.
     is_told_from_her = if same_echo(entry, dropped, today) is not none {
-      not reserved.any(own => not own.names_guest and is_twin(own, entry, today))
+      not reserved.any(
+        own => not own.names_guest and own.stay.overlaps(entry.stay) and own.has_same_uid(entry)
+      )
     } else {
-      guests.any(guest => is_twin(guest, entry, today))
+      guests.any(
+        guest => guest.stay.has_same_nights(entry.stay, today) and guest.has_same_uid(entry)
+      )
     }
 
     is_told_from_her and elsewhere.has_original_of(entry, today)
   }))
-}
-
-fn is_twin(a: Entry, b: Entry, today: Day) -> Bool {
-  a.stay.has_same_nights(b.stay, today) and a.has_same_uid(b)
 }
 
 fn Elsewhere.has_original_of(self, entry: Entry, today: Day) -> Bool {
