@@ -581,3 +581,13 @@ test "a ruling on one piece of an event doesn't make a returned copy of the rest
     expect air.receipt([unnamed]) == ["applied"]
   })
 }
+
+test "a closure that rolls onto a missing guest's very nights doesn't bring them back" {
+  with_two_sites((air, _) => {
+    _ = air.report([entry("g@air", 1, 3)])
+    air.set_window()
+    _ = air.report([too_soon()])
+    move_clock(24h)
+    expect air.receipt([entry("n@air", 1, 3)]) == ["held"] and air.closures() == ["1-3 window"]
+  })
+}
