@@ -51,7 +51,7 @@
 - A feed's window counts from the date of a snapshot's `taken_at` at the property. With no notice and no horizon nothing is off sale, even if that date is tomorrow.
 - An unnamed entry's off-sale nights are a closure, once its other echoes are out and before its padding is. That leaves out the nights of an unnamed reservation that it stands for, and an event with a reservation's UID, unless that reservation came from an event that had a closure.
 - Whether a reservation came from an event that had a closure goes by the UID. For this, an unnamed copy or ruled echo that's all off sale counts as a closure. It lasts while that event is unnamed and has a night off sale, or the reservation is missing, or is unlisted on its check-out day. It ends if the event's last closure is ruled a `reservation`. After that, the guest may move or extend off sale like any other.
-- An entry stands for an unnamed reservation that has its UID, or else its summary and very nights. One that's partly on sale may also be joined to a closure. If no entry does, the reservation isn't missing and the feed isn't empty, each of its nights goes to one unnamed entry that covers it, first to those with a night on sale.
+- An entry stands for an unnamed reservation that has its UID, or else its summary and very nights. One that's partly on sale may also be joined to a closure. But an event that has had a closure only stands for a missing one by its UID. If no entry does, the reservation isn't missing and the feed isn't empty, each of its nights goes to one unnamed entry that covers it, first to those with a night on sale.
 - No piece of an event whose summary names a guest is a closure by `window`, even beyond a marked block.
 - What's left beside a closure isn't padding if it has all of an unnamed reservation that nothing else carries on, unless it was padding already.
 - An echo's nights beyond the horizon of its feed's newest snapshot don't put it up for review.

@@ -14,6 +14,8 @@ pub data Guests {
   all: List<Entry>,
   expected: Set<Entry>,  // those that are taken to be listed still, if any entry covers them
   uids: Set<Text>,       // An event with one of these is that guest, and gets no closure.
+  missing: Set<Entry>,
+  closure_uids: Set<Text>,  // An event with one of these isn't a missing guest renamed.
 }
 
 pub spec fn Guests.has_unnamed(self, night: Int) -> Bool {
@@ -159,7 +161,9 @@ fn claim_renamed(
   known_uids = Set.of(known.map(guest => guest.uid).filter(uid => uid != "")).union(guests.uids)
   var renamed = Pairing(strays, entries)
   renamed.pair_where((guest, entry) => {
-    renames(entry, guest, off_sale, today) and not known_uids.has(entry.uid)
+    renames(entry, guest, off_sale, today)
+      and not known_uids.has(entry.uid)
+      and not (entry.uid != "" and guests.closure_uids.has(entry.uid) and guests.missing.has(guest))
   })
 
   spec before = claimants

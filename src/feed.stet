@@ -521,6 +521,8 @@ fn Feed.sort_out_closures(
     all: @reserved(),
     expected: if trusts_site { Set.of(entries_of(@listed)) } else { Set() },
     uids: @guest_uids(snapshot),
+    missing: Set.of(entries_of(@missing)),
+    closure_uids: @closure_uids,
   }
 
   prove every uid: Text { guests.uids.has(uid) == @is_guest_uid(uid, snapshot) }
