@@ -66,12 +66,12 @@ fn still_padded(
   ruled =
     nights_echoed(found.filter(echo => echo.evidence is :ruling | :uid and not echo.is_relayed))
 
-  // Nor because the very same echo is now taken for a copy.
-  copies = found.filter(echo => echo.evidence is :uid).map(echo => echo.entry)
-  (copied, known) = (nights_shown(copies), Set.of(copies))
+  // Nor because the event that echoed it is now taken for a copy.
+  copies = found.filter(echo => echo.evidence is :uid and echo.is_relayed).map(echo => echo.entry)
+  (copied, uids) = (nights_shown(copies), Set.of(copies.map(entry => entry.uid)))
   otherwise = nights_where(
     background.echoes,
-    echo => echo.evidence is not :padding and not known.has(echo.entry),
+    echo => echo.evidence is not :padding and not uids.has(echo.entry.uid),
   )
 
   before.filter(block => {

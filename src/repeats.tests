@@ -149,3 +149,20 @@ test "padding stays padding in a repeat that takes its block's echo for a copy" 
     expect second == 1 or changes.is_empty()
   }
 }
+
+test "padding stays padding in a repeat that takes the pieces of its block's echo for one copy" {
+  echo = block("copy@bay", 3, 5)
+  var feed = Feed()
+  _ = feed.apply(snapshot([block("copy@bay", 4, 6)]), Elsewhere {})
+  for fetched in [stay(2, 4), stay(2, 5)] {
+    _ = feed.record_fetch([fetched], Moment.from_seconds(1), 0)
+  }
+
+  _ = feed.apply(snapshot([block("copy@bay", 2, 6)], 0, Moment.from_seconds(2)), Elsewhere {})
+  entries = [guest("a@air", 2, 3), echo, block("x@air", 5, 6)]
+  for second in 3..6 {
+    calendar = Snapshot { ..snapshot(entries, 0, Moment.from_seconds(second)), padding: 1 }
+    changes = feed.apply(calendar, Elsewhere { reservations: [echo] }).changes
+    expect second == 3 or changes.is_empty()
+  }
+}
