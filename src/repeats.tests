@@ -166,3 +166,11 @@ test "padding stays padding in a repeat that takes the pieces of its block's ech
     expect second == 3 or changes.is_empty()
   }
 }
+
+test "a closure on a block's very nights doesn't make an echo of a guest there in a repeat" {
+  var feed = Feed()
+  _ = feed.apply(snapshot([block("g@air", 0, 1), block("h@air", 0, 1)]), Elsewhere {})
+  feed.set_window(Window { notice: 2, horizon: none })
+  entries: List<Entry> = [block("j@air", 0, 2), block("n@air", 0, 2), block("h@air", 0, 3)]
+  expect_settled(edit feed, [([stay(0, 2)], entries)], Elsewhere {})
+}
