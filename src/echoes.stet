@@ -369,7 +369,8 @@ fn without_blocks(so_far: Separated, snapshot: Snapshot, background: Background)
   direct = so_far.directly_marked()
   marked_nights = nights_echoed(direct)
   echoed_before = Set.of(background.echoes.filter_map(echo => {
-    if echo.is_relayed { none } else { some(echo.entry.stay.nights_from(today)) }
+    is_own_echo = not echo.is_relayed and echo.evidence is not :window
+    if is_own_echo { some(echo.entry.stay.nights_from(today)) } else { none }
   }))
 
   // A reservation that a window has cut short isn't `followed`, but mustn't take over an echo.
