@@ -291,3 +291,15 @@ test "a guest who extends by their check-out day holds every night, whatever els
       .map(change => (change.reservation.entry, change.was))
     == [(extended, some(known.stay))]
 }
+
+test "a window doesn't make an echo of a guest who extends onto the very nights that another left" {
+  var feed = Feed()
+  _ = feed.record_fetch([stay(0, 3)], Moment.epoch(), 0)
+  _ = feed.apply(snapshot([block("e", 0, 3), block("g", 0, 3), block("h", 0, 2)]), Elsewhere {})
+  feed.set_window(Window { notice: 0, horizon: 2 })
+  _ = feed.apply(
+    snapshot([block("h", 0, 3), guest("g", 2, 3)], 0, Moment.from_seconds(1)),
+    Elsewhere {},
+  )
+  expect reservations_of(feed, 0).has(block("h", 0, 3))
+}
