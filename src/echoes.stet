@@ -368,10 +368,17 @@ fn without_blocks(so_far: Separated, snapshot: Snapshot, background: Background)
 
   direct = so_far.directly_marked()
   marked_nights = nights_echoed(direct)
+
+  // Where a guest and an echo had the very same nights, an entry on them could be either.
+  in_doubt = Set.of(
+    background.known_by_uid
+      .filter(own => not own.names_guest)
+      .map(own => own.stay.nights_from(today))
+  )
   echoed_before = Set.of(background.echoes.filter_map(echo => {
     is_own_echo = not echo.is_relayed and echo.evidence is not :window
     if is_own_echo { some(echo.entry.stay.nights_from(today)) } else { none }
-  }))
+  })).difference(in_doubt)
 
   // A reservation that a window has cut short isn't `followed`, but mustn't take over an echo.
   var cut_short = Set<Text>()
