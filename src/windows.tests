@@ -303,3 +303,14 @@ test "a window doesn't make an echo of a guest who extends onto the very nights 
   )
   expect reservations_of(feed, 0).has(block("h", 0, 3))
 }
+
+test "padding doesn't take a renamed guest's off-sale night from the entry that carries them on" {
+  echo = block("e", 2, 4)
+  var feed = Feed()
+  _ = feed.record_fetch([stay(3, 4)], Moment.epoch(), 0)
+  _ = feed.apply(Snapshot { ..snapshot([block("g", 1, 3), echo], 1), padding: 1 }, Elsewhere {})
+  feed.set_window(Window { notice: 1, horizon: none })
+  calendar = snapshot([echo, block("renamed", 2, 4)], 2, Moment.from_seconds(1))
+  _ = feed.apply(Snapshot { ..calendar, padding: 1 }, Elsewhere {})
+  expect reservations_of(feed, 2) == [block("renamed", 2, 4)]
+}
