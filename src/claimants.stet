@@ -1,6 +1,6 @@
 // Works out which entries stand for a feed's unnamed guests, and so keep those guests' nights when
 // they're off sale. A closure over such a guest looks just like them.
-import ./echoes { lists, nights_shown }
+import ./echoes { is_among, lists, nights_shown }
 import ./nights { covers, Nights }
 import ./pairing { Pairing }
 import ./snapshots { Entry }
@@ -15,6 +15,7 @@ pub data Guests {
   expected: Set<Entry>,  // those that are taken to be listed still, if any entry covers them
   uids: Set<Text>,       // An event with one of these is that guest, and gets no closure.
   missing: Set<Entry>,
+  padding: List<Entry>,     // the last snapshot's on their nights, which is likely to stay padding
   closure_uids: Set<Text>,  // An event with one of these isn't a missing guest renamed.
 }
 
@@ -85,7 +86,11 @@ pub fn find_claimants(
   }
 
   // Those with a night on sale come first, since they're reservations in any case.
-  share_out(edit claimants, edit left, stay => not off_sale.has_rest_of(stay, today))
+  share_out(edit claimants, edit left, entry => {
+    not off_sale.has_rest_of(entry.stay, today) and not is_among(entry, guests.padding, today)
+  })
+
+  share_out(edit claimants, edit left, entry => not is_among(entry, guests.padding, today))
   share_out(edit claimants, edit left, _ => true)
   prove every night: Int {
     if is_kept(before, night) { is_kept(claimants, night) }
@@ -163,6 +168,7 @@ fn claim_renamed(
   renamed.pair_where((guest, entry) => {
     renames(entry, guest, off_sale, today)
       and not known_uids.has(entry.uid)
+      and not is_among(entry, guests.padding, today)
       and not (entry.uid != "" and guests.closure_uids.has(entry.uid) and guests.missing.has(guest))
   })
 
@@ -322,7 +328,7 @@ fn spans(nights: Nights, first: Day, end: Day) -> Bool {
 fn share_out(
   edit claimants: List<Claimant>,
   edit nights: Nights,
-  is_eligible: pure fn(Stay) -> Bool,
+  is_eligible: pure fn(Entry) -> Bool,
 ) {
   claim claimants.size == (old claimants).size
   claim every at, before in old claimants { claimants[at].gains_only(before, old nights) }
@@ -331,7 +337,7 @@ fn share_out(
       (old nights).has(night) and every claimant in claimants {
         claimant.entry.names_guest
           or not claimant.entry.stay.has(night)
-          or not is_eligible(claimant.entry.stay)
+          or not is_eligible(claimant.entry)
       }
     } else {
       not (old nights).has(night) or is_kept(claimants, night)
@@ -343,7 +349,7 @@ fn share_out(
       if nights.has(night) {
         (old nights).has(night) and every i in 0..at {
           entry = claimants[i].entry
-          entry.names_guest or not entry.stay.has(night) or not is_eligible(entry.stay)
+          entry.names_guest or not entry.stay.has(night) or not is_eligible(entry)
         }
       } else {
         not (old nights).has(night) or is_kept(claimants, night)
@@ -351,7 +357,9 @@ fn share_out(
     }
 
     stay = claimants[at].entry.stay
-    if not claimants[at].entry.names_guest and nights.overlaps(stay) and is_eligible(stay) {
+    if not claimants[at].entry.names_guest
+        and nights.overlaps(stay)
+        and is_eligible(claimants[at].entry) {
       claimants[at].kept.append(nights.inside(stay))
       nights = nights.without(Nights.of([stay]))
     }

@@ -517,11 +517,19 @@ fn Feed.sort_out_closures(
     }
   }
 
+  reserved = nights_shown(@reserved())
+  padding = background.echoes.filter(
+    echo => echo.evidence is :padding
+      and echo.entry.uid != ""
+      and reserved.overlaps(echo.entry.stay)
+  )
+
   guests = Guests {
     all: @reserved(),
     expected: if trusts_site { Set.of(entries_of(@listed)) } else { Set() },
     uids: @guest_uids(snapshot),
     missing: Set.of(entries_of(@missing)),
+    padding: padding.map(echo => echo.entry),
     closure_uids: @closure_uids,
   }
 
