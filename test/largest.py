@@ -4,6 +4,7 @@ import datetime
 import json
 import os
 import subprocess
+import sys
 import time
 import urllib.error
 import urllib.request
@@ -75,40 +76,9 @@ def fetch(site):
     return call("fetch", "GET", links[site], token=None).count("BEGIN:VEVENT")
 
 
-server = start()
-try:
-    call("setup", "POST", "/properties", {"name": "loft", "time_zone": "Asia/Tokyo"}, status=201)
-    keys, links = [], []
-    for site in range(SITES):
-        name = f"site-{site}"
-        keys.append(call("setup", "POST", "/sites", {"name": name}, status=201)["key"])
-        listed = call("setup", "POST", "/properties/loft/feeds", {"site": name}, status=201)
-        links.append(listed["calendar_path"])
-
-    phrases = {"phrases": [f"{number}".rjust(100, "p") for number in range(50)]}
-    call("setup", "PUT", "/sites/site-0/block-phrases", phrases, status=204)
-    past = "BEGIN:VEVENT\nSUMMARY:Ann\nDTSTART;TZID=Europe/Paris:20200101T150000\nEND:VEVENT\n"
-    count = (MAX_BODY - 100) // len(past)
-    assert upload("a full body of past events", 0, [past] * count)["changes"] == []
-    upload("a full body of nesting", 0, ["BEGIN:X\n"] * (MAX_BODY // 8 - 10), status=400)
-
-    for version, expected in [("first", EVENTS), ("renamed", 0)]:
-        for site in range(SITES):
-            assert len(upload("upload", site, spread_out(site, version))["changes"]) == expected
-
-    assert call("clashes", "GET", "/clashes")["properties"] == []
-    assert len(call("property", "GET", "/properties/loft")["holds"]) == SITES * EVENTS
-    assert len(call("changes", "GET", "/properties/loft/changes?limit=200")["changes"]) == 200
-    for night, status in [(0, 409), (1, 201)]:
-        booking = {"guest": "Dora", "check_in": f"{day(night)}", "check_out": f"{day(night + 1)}"}
-        call("booking", "POST", "/properties/loft/bookings", booking, status=status)
-
-    # A site that closes a long period has its blocks as echoes inside that one event.
-    assert fetch(0) == (SITES - 1) * EVENTS
-    everything = event("all", 0, 2 * SITES * EVENTS, "Closed")
-    upload("one event around every block", 0, [everything], status=422)
-
-    # With padding, so are the nights between them.
+def cut_around_every_block(everything):
+    """This takes half a minute, so only slow/largest.sh asks for it."""
+    # With padding, the nights between the blocks are echoes too.
     call("setup", "PUT", "/sites/site-0/padding", {"nights": 7}, status=204)
     pieces = [event(long_uid(at), 2 * SITES * at, 2 * SITES * (at + 1), "Closed") for at in range(EVENTS)]
     for events in [[everything], [everything], pieces, pieces]:
@@ -151,6 +121,43 @@ try:
     assert len(call("confirm", "POST", f"{feed}/confirm-empty", since)["changes"]) == EVENTS
     call("window", "PUT", f"{feed}/window", {"notice": 0}, status=204)
     upload("upload", 0, spread_out(0, "renamed"))
+
+
+server = start()
+try:
+    call("setup", "POST", "/properties", {"name": "loft", "time_zone": "Asia/Tokyo"}, status=201)
+    keys, links = [], []
+    for site in range(SITES):
+        name = f"site-{site}"
+        keys.append(call("setup", "POST", "/sites", {"name": name}, status=201)["key"])
+        listed = call("setup", "POST", "/properties/loft/feeds", {"site": name}, status=201)
+        links.append(listed["calendar_path"])
+
+    phrases = {"phrases": [f"{number}".rjust(100, "p") for number in range(50)]}
+    call("setup", "PUT", "/sites/site-0/block-phrases", phrases, status=204)
+    past = "BEGIN:VEVENT\nSUMMARY:Ann\nDTSTART;TZID=Europe/Paris:20200101T150000\nEND:VEVENT\n"
+    count = (MAX_BODY - 100) // len(past)
+    assert upload("a full body of past events", 0, [past] * count)["changes"] == []
+    upload("a full body of nesting", 0, ["BEGIN:X\n"] * (MAX_BODY // 8 - 10), status=400)
+
+    for version, expected in [("first", EVENTS), ("renamed", 0)]:
+        for site in range(SITES):
+            assert len(upload("upload", site, spread_out(site, version))["changes"]) == expected
+
+    assert call("clashes", "GET", "/clashes")["properties"] == []
+    assert len(call("property", "GET", "/properties/loft")["holds"]) == SITES * EVENTS
+    assert len(call("changes", "GET", "/properties/loft/changes?limit=200")["changes"]) == 200
+    for night, status in [(0, 409), (1, 201)]:
+        booking = {"guest": "Dora", "check_in": f"{day(night)}", "check_out": f"{day(night + 1)}"}
+        call("booking", "POST", "/properties/loft/bookings", booking, status=status)
+
+    # A site that closes a long period has its blocks as echoes inside that one event.
+    assert fetch(0) == (SITES - 1) * EVENTS
+    everything = event("all", 0, 2 * SITES * EVENTS, "Closed")
+    upload("one event around every block", 0, [everything], status=422)
+
+    if "--full" in sys.argv:
+        cut_around_every_block(everything)
 
     own_parts = [event("most", 0, 2 * (EVENTS - 10), "Closed")]
     assert upload("one event around many blocks", 0, own_parts)["changes"]
