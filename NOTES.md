@@ -1,9 +1,5 @@
 # Notes
 
-## Open questions about the spec
-- May README.md's limit on overlapping entries be wider than it was? A repeat can also report a change when they don't share a UID and aren't padded, mostly if they share a block's nights. Apart from those, it can bring back an unnamed guest who has just gone missing beside a block or its padding, and very rarely reports that as a move. Each took under 1 in 10,000 random runs of five crowded calendars. Here they're given as limits.
-- Should rule 18 cover an unnamed guest whose own event has had a closure, as when they booked inside the notice? An extension of theirs looks just like that closure rolling on. Here its off-sale nights are a closure, on any day.
-
 ## Rules that must always hold
 1. A direct booking is never accepted for a night that's already taken.
 2. Uploading the same snapshot twice changes nothing. With nothing else changed, nor does the same calendar under a newer `taken_at`, apart from README.md's limits.
@@ -22,7 +18,7 @@
 15. Only a ruling can make a named guest a closure.
 16. An upload's reply lists every clash that its feed is in, up to the limit, and no other.
 17. Reporting clashes changes nothing that's stored.
-18. A known guest who extends by their check-out day holds all of their nights.
+18. A known guest who extends by their check-out day holds all of their nights. The exception, which is among README.md's limits, is an unnamed guest whose own event has had a closure, and who extends onto nights that are off sale.
 
 ## Other rules
 - A feed is empty when only echoes, closures, past stays and unnamed entries' off-sale nights are left in it. What's left of a marked event counts as unnamed. So canceling a site's last reservation needs a confirmation, unless the site lists it as `STATUS:CANCELLED`.
