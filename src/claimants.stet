@@ -1,5 +1,6 @@
 // Works out which entries stand for a feed's unnamed guests, and so keep those guests' nights when
 // they're off sale. A closure over such a guest looks just like them.
+import ./closures { could_have_closure }
 import ./echoes { is_among, lists, nights_shown }
 import ./nights { covers, Nights }
 import ./pairing { Pairing }
@@ -225,8 +226,7 @@ fn find_strays(
   )
 
   guests.all.filter(guest => {
-    not guest.names_guest
-      and off_sale.has_any_of(guest.stay, today)
+    could_have_closure(guest, off_sale, today)
       and not moved.has(guest.uid)
       and not in_place.has(guest)
   })

@@ -1,12 +1,24 @@
 // Finds closures: the nights that a site lists as taken only because it doesn't sell them.
+//
+// One event may have both a closure and a reservation, and its closure rolls on every day. So that
+// this isn't taken for the reservation moving, a feed remembers which UIDs have had a closure.
 import ./claimants { Claimant, find_claimants, Guests }
 import ./echoes {
-  are_cut_from, Background, Echo, is_cut_from, lists, nights_shown, parts_of, Separated,
-  without_known_pieces,
+  are_cut_from, Background, Echo, is_cut_from, lists, parts_of, Separated, without_known_pieces,
 }
 import ./nights { covers, Nights }
 import ./snapshots { Entry, Snapshot }
 import ./stays { Day }
+
+// Whether the entry is unnamed, and all of its nights from `today` on are off sale.
+pub fn could_be_closure(entry: Entry, off_sale: Nights, today: Day) -> Bool {
+  not entry.names_guest and off_sale.has_rest_of(entry.stay, today)
+}
+
+// Whether the entry is unnamed, and any of its nights from `today` on is off sale.
+pub fn could_have_closure(entry: Entry, off_sale: Nights, today: Day) -> Bool {
+  not entry.names_guest and off_sale.has_any_of(entry.stay, today)
+}
 
 // Whether the entry names a guest, is part of an event that does, or has one of the `guest_uids`.
 spec fn is_exempt(entry: Entry, guest_uids: Set<Text>, snapshot: Snapshot) -> Bool {
@@ -241,4 +253,47 @@ fn cut_at(nights: Nights, entry: Entry, today: Day) -> List<Entry> {
   }
 
   parts_of(entry, parts, today)
+}
+
+// Returns the UIDs that count as having had a closure, once the snapshot has left a feed with these
+// `echoes`. One from `before` is kept while its closure may be hidden under reservations or echoes,
+// and while its event is away, because its reservation is `missing` or has just `ended`.
+pub fn closure_uids_after(
+  before: Set<Text>,
+  snapshot: Snapshot,
+  off_sale: Nights,
+  echoes: [Echo],
+  missing: [Entry],
+  ended: [Entry],
+) -> Set<Text> {
+  claim every uid in result {
+    before.has(uid) or any echo in echoes {
+      echo.entry.uid == uid
+        and (echo.is_closure
+          or (echo.evidence is :uid | :ruling
+            and not echo.entry.names_guest
+            and is_within(echo.entry, off_sale, snapshot.today)))
+    }
+  }
+
+  shown = snapshot.uids()
+  away = missing + ended.filter(entry => not shown.has(entry.uid))
+  closures = echoes.filter(echo => counts_as_closure(echo, off_sale, snapshot.today))
+  var uids = rolling_uids(before, snapshot, off_sale)
+  uids.extend(away.map(entry => entry.uid).filter(uid => before.has(uid)))
+  uids.extend(closures.map(echo => echo.entry.uid))
+  uids
+}
+
+// Returns those of the `closure_uids` whose events could still have a closure.
+pub fn rolling_uids(closure_uids: Set<Text>, snapshot: Snapshot, off_sale: Nights) -> Set<Text> {
+  rolling = snapshot.entries.filter(event => could_have_closure(event, off_sale, snapshot.today))
+  Set.of(rolling.map(event => event.uid)).intersection(closure_uids)
+}
+
+// Whether the echo's event has had a closure by it. A copy or a ruled echo counts if it would
+// otherwise be one, since only the window may part it from a reservation.
+pub fn counts_as_closure(echo: Echo, off_sale: Nights, today: Day) -> Bool {
+  echo.is_closure
+    or (echo.evidence is :uid | :ruling and could_be_closure(echo.entry, off_sale, today))
 }

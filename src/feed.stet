@@ -3,12 +3,15 @@ part departures, feed_rules, feed_terms, harms, returns, rulings
 
 import server/store
 import ./claimants { Guests }
-import ./closures { has_name, without_closures }
+import ./closures {
+  closure_uids_after, could_be_closure, could_have_closure, counts_as_closure, has_name,
+  rolling_uids, without_closures,
+}
 import ./deliveries { after_fetch, Delivery, records_fetch }
 import ./echoes {
-  are_cut_from, is_cut_from, Separated, Background, copies, copy_shown, could_continue,
-  could_replace, Echo, echo_by_dates, has_unmarked, is_settled, is_worded_by, lists, lists_unmarked,
-  nights_where, nights_shown, is_copy_of, same_echo, separate, settled_among, show_all, shows_block,
+  are_cut_from, Background, copies, copy_shown, could_continue, could_replace, Echo, echo_by_dates,
+  has_unmarked, is_copy_of, is_cut_from, is_settled, is_worded_by, lists, lists_unmarked,
+  nights_shown, nights_where, same_echo, separate, Separated, settled_among, show_all, shows_block,
   was_echo,
 }
 import ./nights { covers, Nights }
@@ -194,7 +197,9 @@ pub fn Feed.apply(edit self, snapshot: Snapshot, elsewhere: Elsewhere) -> Receip
   prove @listed_entries() == own
   prove @frees_nothing_unconfirmed(old self, snapshot)
   @remember_vacated(before, snapshot.today)
-  @remember_closures(snapshot)
+  off_sale = @window.off_sale(snapshot.day)
+  (missing, ended) = (entries_of(@missing), entries_of(@departed))
+  @closure_uids = closure_uids_after(@closure_uids, snapshot, off_sale, @echoes, missing, ended)
 
   @taken_at = snapshot.taken_at
   @digest = snapshot.digest
@@ -354,8 +359,7 @@ fn Feed.take_out_echoes(edit self, snapshot: Snapshot, elsewhere: Elsewhere) -> 
 
 fn Feed.may_only_stand_in(self, own: [Entry], snapshot: Snapshot) -> Bool {
   off_sale = @window.off_sale(snapshot.day)
-  not own.is_empty()
-    and own.all(entry => not entry.names_guest and off_sale.has_any_of(entry.stay, snapshot.today))
+  not own.is_empty() and own.all(entry => could_have_closure(entry, off_sale, snapshot.today))
 }
 
 // Tells the site's own entries from its echoes, closures and padding. Also returns the padded
@@ -552,47 +556,6 @@ fn Feed.guest_uids(self, snapshot: Snapshot) -> Set<Text> {
   reserved.union(@extended_uids(snapshot)).difference(@closure_uids)
 }
 
-// Returns the UIDs of the events that have had a closure, and still have an unnamed night off sale.
-fn Feed.rolling_uids(self, snapshot: Snapshot) -> Set<Text> {
-  off_sale = @window.off_sale(snapshot.day)
-  rolling = snapshot.entries.filter(
-    event => not event.names_guest and off_sale.has_any_of(event.stay, snapshot.today)
-  )
-
-  Set.of(rolling.map(event => event.uid)).intersection(@closure_uids)
-}
-
-// An event's closure may be hidden for a while under reservations or echoes, or vanish while its
-// reservation is missing or has just ended.
-fn Feed.remember_closures(edit self, snapshot: Snapshot) {
-  claim every uid in @closure_uids {
-    (old @closure_uids).has(uid) or any echo in @echoes {
-      echo.entry.uid == uid
-        and (echo.is_closure
-          or (echo.evidence is :uid | :ruling and @is_unnamed_off_sale(echo.entry, snapshot)))
-    }
-  }
-
-  shown = snapshot.uids()
-  unlisted = entries_of(@missing) + entries_of(@departed).filter(entry => not shown.has(entry.uid))
-  var uids = @rolling_uids(snapshot)
-  uids.extend(unlisted.map(entry => entry.uid).filter(uid => @closure_uids.has(uid)))
-  uids.extend(@closures_shown(snapshot.day, snapshot.today).map(echo => echo.entry.uid))
-  @closure_uids = uids
-}
-
-// This includes the copies and ruled echoes that would otherwise be closures in a snapshot of that
-// `day`, since only the window may part them from a reservation.
-fn Feed.closures_shown(self, day: Day, today: Day) -> List<Echo> {
-  off_sale = @window.off_sale(day)
-  @echoes.filter(echo => {
-    echo.is_closure
-      or (echo.evidence is :uid | :ruling
-        and not echo.entry.names_guest
-        and off_sale.has_rest_of(echo.entry.stay, today))
-  })
-}
-
 fn Feed.echoes_blanked_by(self, snapshot: Snapshot) -> List<Echo> {
   claim every echo in result {
     snapshot.entries.is_empty() and @reservation_count() > 0 and @had_unruled(echo)
@@ -660,7 +623,7 @@ fn Feed.background(self, snapshot: Snapshot, elsewhere: Elsewhere) -> Background
     blocks,
     current_blocks: Set.of(current.map(delivery => delivery.block)),
     earlier_blocks: earlier.map(delivery => delivery.block),
-    rolling_uids: @rolling_uids(snapshot),
+    rolling_uids: rolling_uids(@closure_uids, snapshot, off_sale),
     returned: @returned_copies(snapshot, elsewhere),
   }
 }
@@ -788,7 +751,7 @@ fn Feed.is_left_empty(self, own: [Entry], snapshot: Snapshot) -> Bool {
   claim result == @is_empty_with(own, snapshot)
 
   off_sale = @window.off_sale(snapshot.day)
-  own.all(entry => not entry.names_guest and off_sale.has_rest_of(entry.stay, snapshot.today))
+  own.all(entry => could_be_closure(entry, off_sale, snapshot.today))
 }
 
 fn Feed.remember_vacated(edit self, before: [Entry], today: Day) {

@@ -67,7 +67,10 @@ pub fn Feed.rule(edit self, uid: Str, stay: Stay, verdict: Verdict, today: Day) 
       keep_latest(edit @former_echoes)
 
       // An event that has no closure left is a guest like any other.
-      if not @closures_shown(today, today).any(other => other.entry.uid == uid) {
+      off_sale = @window.off_sale(today)
+      if not @echoes.any(
+        rest => rest.entry.uid == uid and counts_as_closure(rest, off_sale, today)
+      ) {
         _ = @closure_uids.swap_remove(uid)
       }
 
