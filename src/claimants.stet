@@ -309,19 +309,14 @@ fn moved_uids(spare: [Entry], guests: Guests, off_sale: Nights, today: Day) -> S
 fn renames(entry: Entry, guest: Entry, off_sale: Nights, today: Day) -> Bool {
   claim if result { entry.stay.includes(guest.stay, today) }
 
-  (first, end) = guest.stay.nights_from(today)
-  if entry.stay.check_in > first or entry.stay.check_out < end { return false }
-  if entry.summary != guest.summary { return false }
-  entry.stay.has_same_nights(guest.stay, today)
-    or (not spans(off_sale, first, end)
-      and spans(off_sale, max(entry.stay.check_in, today), first)
-      and spans(off_sale, end, entry.stay.check_out))
-}
+  if not entry.stay.has_rest_of(guest.stay, today) or entry.summary != guest.summary {
+    return false
+  }
 
-// Whether the set has every night from `first` until `end`. Unlike `has_rest_of`, it allocates
-// nothing.
-fn spans(nights: Nights, first: Day, end: Day) -> Bool {
-  first >= end or nights.runs.any(run => run.check_in <= first and end <= run.check_out)
+  entry.stay.has_same_nights(guest.stay, today)
+    or (not off_sale.has_rest_of(guest.stay, today)
+      and off_sale.has_all_between(max(entry.stay.check_in, today), guest.stay.check_in)
+      and off_sale.has_all_between(guest.stay.check_out, entry.stay.check_out))
 }
 
 // Takes out of `nights` each one that an eligible, unnamed entry has, and gives it to the first.

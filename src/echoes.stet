@@ -725,8 +725,7 @@ fn echoes_cut_up(
 }
 
 fn is_piece_of(piece: Entry, whole: Entry, today: Day) -> Bool {
-  whole.stay.check_in <= max(piece.stay.check_in, today)
-    and piece.stay.check_out <= whole.stay.check_out
+  whole.stay.has_rest_of(piece.stay, today)
     and not piece.names_guest
     and not whole.names_guest
     and piece.uid == whole.uid

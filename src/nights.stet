@@ -105,10 +105,22 @@ pub fn Nights.has_rest_of(self, stay: Stay, today: Day) -> Bool {
     if night >= today and stay.has(night) { @has(night) }
   }
 
-  gaps = @outside(stay)
-  prove every gap in gaps { covers(gaps, gap.check_out - 1) }
+  (first, end) = stay.nights_from(today)
+  @has_all_between(first, end)
+}
 
-  gaps.all(gap => gap.is_over(today))
+// Whether the set has every night from `first` until `end`. There may be none.
+pub fn Nights.has_all_between(self, first: Day, end: Day) -> Bool {
+  claim result == every night: Int {
+    if first <= night < end { @has(night) }
+  }
+
+  if first >= end { return true }
+  at = @first_run_from(first)
+  prove @has(first) == (at < @runs.size and @runs[at].check_in <= first)
+  prove at == @runs.size or not @has(@runs[at].check_out)
+
+  at < @runs.size and @runs[at].check_in <= first and end <= @runs[at].check_out
 }
 
 // Whether the set has any of the stay's nights from `today` on.

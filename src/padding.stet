@@ -326,8 +326,7 @@ fn carry_on(
   // reservation that's inside it.
   pairing.pair_where((a, b) => {
     not a.names_guest
-      and b.stay.check_in <= max(a.stay.check_in, today)
-      and a.stay.check_out <= b.stay.check_out
+      and b.stay.has_rest_of(a.stay, today)
       and remnants.has(b)
       and not is_among(b, standing, today)
   })

@@ -25,10 +25,7 @@ pub fn Entry.has_exported_uid(self) -> Bool {
 }
 
 pub fn Entry.is_part_of(self, whole: Entry) -> Bool {
-  @stay != whole.stay
-    and whole.stay.check_in <= @stay.check_in
-    and @stay.check_out <= whole.stay.check_out
-    and @has_same_uid(whole)
+  @stay != whole.stay and whole.stay.has_all_of(@stay) and @has_same_uid(whole)
 }
 
 // How many nights a site closes on each side of every block that it imports.

@@ -39,6 +39,16 @@ pub fn Stay.has_same_nights(self, other: Stay, today: Day) -> Bool {
   @nights_from(today) == other.nights_from(today)
 }
 
+pub fn Stay.has_all_of(self, other: Stay) -> Bool { @has_rest_of(other, other.check_in) }
+
+// Whether it has all of the other's nights from `today` on.
+pub fn Stay.has_rest_of(self, other: Stay, today: Day) -> Bool {
+  claim result == @includes(other, today)
+
+  (first, end) = other.nights_from(today)
+  @check_in <= first and end <= @check_out
+}
+
 // Whether it has all of the other's nights from `today` on.
 pub spec fn Stay.includes(self, other: Stay, today: Day) -> Bool {
   @check_in <= max(other.check_in, today) and other.check_out <= @check_out
