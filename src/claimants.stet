@@ -1,7 +1,8 @@
 // Works out which entries stand for a feed's unnamed guests, and so keep those guests' nights when
 // they're off sale. A closure over such a guest looks just like them.
 import ./closures { could_have_closure }
-import ./echoes { is_among, lists, nights_shown }
+import ./echoes { lists }
+import ./entries { is_unchanged, nights_shown }
 import ./nights { covers, Nights }
 import ./pairing { Pairing }
 import ./snapshots { Entry }
@@ -88,10 +89,10 @@ pub fn find_claimants(
 
   // Those with a night on sale come first, since they're reservations in any case.
   share_out(edit claimants, edit left, entry => {
-    not off_sale.has_rest_of(entry.stay, today) and not is_among(entry, guests.padding, today)
+    not off_sale.has_rest_of(entry.stay, today) and not is_unchanged(entry, guests.padding, today)
   })
 
-  share_out(edit claimants, edit left, entry => not is_among(entry, guests.padding, today))
+  share_out(edit claimants, edit left, entry => not is_unchanged(entry, guests.padding, today))
   share_out(edit claimants, edit left, _ => true)
   prove every night: Int {
     if is_kept(before, night) { is_kept(claimants, night) }
@@ -169,7 +170,7 @@ fn claim_renamed(
   renamed.pair_where((guest, entry) => {
     renames(entry, guest, off_sale, today)
       and not known_uids.has(entry.uid)
-      and not is_among(entry, guests.padding, today)
+      and not is_unchanged(entry, guests.padding, today)
       and not (entry.uid != "" and guests.closure_uids.has(entry.uid) and guests.missing.has(guest))
   })
 

@@ -4,8 +4,9 @@
 // this isn't taken for the reservation moving, a feed remembers which UIDs have had a closure.
 import ./claimants { Claimant, find_claimants, Guests }
 import ./echoes {
-  are_cut_from, Background, Echo, is_cut_from, lists, parts_of, Separated, without_known_pieces,
+  are_cut_from, Background, Echo, is_cut_from, lists, Separated, without_known_pieces,
 }
+import ./entries { parts_of }
 import ./nights { covers, Nights }
 import ./snapshots { Entry, Snapshot }
 import ./stays { Day }

@@ -3,6 +3,10 @@
 // It works night by night, since a site may join an echo and a reservation into one entry.
 part echo_terms
 
+import ./entries {
+  is_part_of_longer, is_same_by_uid, is_same_or_renamed, is_unchanged, is_unnamed_within,
+  nights_shown, nights_shown_twice, parts_of,
+}
 import ./marks
 import ./nights { covers, Nights }
 import ./pairing { Pairing }
@@ -228,7 +232,7 @@ pub fn without_marked(entries: [Entry], today: Day) -> Separated {
 // a summary that isn't ours can show that. It stays a copy even once the original is forgotten.
 fn Background.relays_mark(self, entry: Entry, today: Day) -> Bool {
   was_relayed = @echoes.any(
-    echo => echo.is_relayed and echo.evidence is :mark and is_among(entry, [echo.entry], today)
+    echo => echo.is_relayed and echo.evidence is :mark and is_unchanged(entry, [echo.entry], today)
   )
 
   has_our_uid = entry.has_exported_uid()
@@ -277,7 +281,7 @@ fn without_copies(entries: [Entry], background: Background, today: Day) -> Separ
   var separated = Separated {}
   for entry in entries {
     is_returned = background.returned.has(entry)
-    if same_echo(entry, settled, today) is some(echo)
+    if find_by_uid(entry, settled, today) is some(echo)
         and (is_returned or not upcoming.any(own => own.has_same_uid(entry))) {
       separated.echoes.push(Echo { ..echo, entry })
     } else if is_returned
@@ -297,11 +301,8 @@ pub fn settled_among(echoes: [Echo]) -> List<Echo> {
   echoes.filter(echo => echo.evidence is :ruling or (echo.evidence is :uid and echo.is_relayed))
 }
 
-// Finds this very entry among the `echoes`.
-pub fn same_echo(entry: Entry, echoes: [Echo], today: Day) -> read Echo? {
-  echoes.first_where(
-    echo => is_listed_again(echo.entry, entry, today) and echo.entry.has_same_uid(entry)
-  )
+pub fn find_by_uid(entry: Entry, echoes: [Echo], today: Day) -> read Echo? {
+  echoes.first_where(echo => is_same_by_uid(entry, echo.entry, today))
 }
 
 // A reservation doesn't become a copy when it moves, even if another site reports that first.
@@ -314,7 +315,7 @@ fn Background.reserves_uid_of(self, entry: Entry) -> Bool {
 }
 
 fn could_be_renamed(reservation: Entry, entry: Entry, today: Day) -> Bool {
-  is_listed_again(reservation, entry, today) and reservation.summary == entry.summary
+  is_same_or_renamed(entry, reservation, today) and reservation.summary == entry.summary
 }
 
 // Takes out the copies of blocks that have lost their marks. A block explains only one copy of each
@@ -387,7 +388,7 @@ fn without_blocks(so_far: Separated, snapshot: Snapshot, background: Background)
   }
 
   // An echo that's listed again has the first call on its block, whatever the entries' order.
-  used_up = nights_shown(so_far.own.filter(entry => is_among(entry, standing, today)))
+  used_up = nights_shown(so_far.own.filter(entry => is_unchanged(entry, standing, today)))
   unused = background.blocks.filter(block => not used_up.has_rest_of(block, today))
   var uncopied = Set.of(unused.map(block => block.nights_from(today)))
   var separated = Separated {}, undecided = List<Entry>()
@@ -447,7 +448,7 @@ fn without_blocks(so_far: Separated, snapshot: Snapshot, background: Background)
 
     if is_guest {
       separated.own.push(entry)
-    } else if is_among(entry, standing, today) and not marked_nights.overlaps(entry.stay) {
+    } else if is_unchanged(entry, standing, today) and not marked_nights.overlaps(entry.stay) {
       separated.echoes.push(Echo { entry, evidence: :dates })
     } else if uncopied.has(nights)
         and not marked_nights.overlaps(entry.stay)
@@ -554,15 +555,6 @@ fn Background.blocks_and_remnants(self, snapshot: Snapshot, found: [Echo]) -> Li
 
 fn Background.current_nights(self) -> Nights {
   Nights.of(@blocks.filter(block => @current_blocks.has(block)))
-}
-
-// Whether it's one of the `echoes`, unchanged but for its past nights.
-pub fn is_among(entry: Entry, echoes: [Entry], today: Day) -> Bool {
-  echoes.any(echo => {
-    echo.stay.has_same_nights(entry.stay, today)
-      and echo.uid == entry.uid
-      and echo.summary == entry.summary
-  })
 }
 
 // The site may have split a block, or joined it to its own nights. But one that it only shows part
@@ -681,7 +673,7 @@ fn without_remembered(
     may_be_renamed = not unlisted.any(reservation => reservation.has_same_uid(entry))
       and not still_own.has_rest_of(entry.stay, today)
     found_at = remembered.find_where(echo => {
-      is_listed_again(echo.entry, entry, today)
+      is_same_or_renamed(entry, echo.entry, today)
         and (may_be_renamed or echo.entry.has_same_uid(entry))
     })
 
@@ -689,7 +681,8 @@ fn without_remembered(
       separated.own.push(entry)
     } else if found_at is some(position) {
       separated.echoes.push(Echo { ..remembered.remove(position), entry, is_relayed: false })
-    } else if cut_up.first_where(echo => is_piece_of(entry, echo.entry, today)) is some(echo) {
+    } else if cut_up.first_where(echo => is_unnamed_within(entry, echo.entry, today))
+        is some(echo) {
       separated.echoes.push(Echo { ..echo, entry, is_relayed: false })
     } else {
       separated.own.push(entry)
@@ -713,22 +706,15 @@ fn echoes_cut_up(
   remembered.filter(echo => {
     whole = echo.entry
     if not blocked.overlaps(whole.stay) { return false }
-    if not snapshot.entries.any(event => is_piece_of(whole, event, today)) { return false }
+    if not snapshot.entries.any(event => is_unnamed_within(whole, event, today)) { return false }
 
     // A piece may only reach past it if the window is about to cut that off.
     background.rolling_uids.has(whole.uid) or pieces.all(piece => {
       not piece.stay.overlaps(whole.stay)
         or piece.uid != whole.uid
-        or is_piece_of(piece, whole, today)
+        or is_unnamed_within(piece, whole, today)
     })
   })
-}
-
-fn is_piece_of(piece: Entry, whole: Entry, today: Day) -> Bool {
-  whole.stay.has_rest_of(piece.stay, today)
-    and not piece.names_guest
-    and not whole.names_guest
-    and piece.uid == whole.uid
 }
 
 // Returns the last snapshot's copies and ruled echoes that aren't among those already `found`.
@@ -739,33 +725,26 @@ fn Background.unseen_echoes(self, found: [Echo], today: Day) -> List<Echo> {
   @echoes.filter(echo => {
     echo.evidence is :uid | :ruling
       and not found.any(
-        again => echo.is_repeated_by(again, today) and again.entry.uid == echo.entry.uid
+        again => repeats_with_evidence(again, echo, today) and again.entry.uid == echo.entry.uid
       )
       and not renamed.any(
-        again => echo.is_repeated_by(again, today) and again.entry.summary == echo.entry.summary
+        again => repeats_with_evidence(again, echo, today)
+          and again.entry.summary == echo.entry.summary
       )
   })
 }
 
-fn Echo.is_repeated_by(self, again: Echo, today: Day) -> Bool {
-  again.evidence == @evidence and is_listed_again(@entry, again.entry, today)
+// Whether it's the echo from `before`, perhaps renamed, and has the same evidence.
+fn repeats_with_evidence(again: Echo, before: Echo, today: Day) -> Bool {
+  again.evidence == before.evidence and is_same_or_renamed(again.entry, before.entry, today)
 }
 
 spec fn Background.has_original_of(self, entry: Entry, today: Day) -> Bool {
   @returned.has(entry)
     or (any original in @elsewhere { is_copy_of(entry, original, today) })
     or any echo in @echoes {
-      echo.evidence is :uid | :ruling and is_listed_again(echo.entry, entry, today)
+      echo.evidence is :uid | :ruling and is_same_or_renamed(entry, echo.entry, today)
     }
-}
-
-// A guest who has no UID is known by their summary.
-fn is_listed_again(before: Entry, entry: Entry, today: Day) -> Bool {
-  before.stay.has_same_nights(entry.stay, today)
-    and before.names_guest == entry.names_guest
-    and (before.has_same_uid(entry)
-      or not entry.names_guest
-      or (before.uid == entry.uid and before.summary == entry.summary))
 }
 
 // Two sites may both use a short UID such as "17". And a copy never says more than its original,
@@ -796,8 +775,9 @@ fn follow_reservations(
   }
 
   // One that's part of a longer entry with its UID hasn't been renamed.
-  not_renamed =
-    Set.of(reservations.filter(own => entries.any(entry => own.is_part_of(entry))) + known_by_uid)
+  not_renamed = Set.of(
+    reservations.filter(own => entries.any(entry => is_part_of_longer(own, entry))) + known_by_uid
+  )
 
   var pairing = Pairing(copy reservations, copy entries)
   pairing.pair_where((a, b) => a.stay.has_same_nights(b.stay, today) and a.has_same_uid(b))
@@ -805,7 +785,7 @@ fn follow_reservations(
     a.stay.has_same_nights(b.stay, today)
       and not a.names_guest
       and not b.names_guest
-      and not is_among(b, standing, today)
+      and not is_unchanged(b, standing, today)
       and not not_renamed.has(a)
   })
 
@@ -828,22 +808,6 @@ fn has_moved(entry: Entry, unlisted: [Entry], echoes: [Echo], today: Day) -> Boo
   not before.stay.is_over(today)
     and copy_shown(Nights.of([entry.stay]), before.stay, today) is none
     and not echoes.any(echo => echo.evidence is not :window and echo.entry.has_same_uid(entry))
-}
-
-pub fn nights_shown(entries: [Entry]) -> Nights { Nights.of(entries.map(entry => entry.stay)) }
-
-fn nights_shown_twice(entries: [Entry]) -> Nights {
-  var overlaps = List<Stay>(), reach: Day? = none
-  for stay in entries.map(entry => entry.stay).sorted_by(stay => stay.check_in) {
-    end = reach else stay.check_in
-    if stay_between(stay.check_in, min(end, stay.check_out)) is some(overlap) {
-      overlaps.push(overlap)
-    }
-
-    reach = max(end, stay.check_out)
-  }
-
-  Nights.of(overlaps)
 }
 
 pub fn nights_echoed(echoes: [Echo]) -> Nights {
@@ -930,12 +894,4 @@ fn Separated.add_split(edit self, entry: Entry, copied: Nights, evidence: Eviden
   for part in parts_of(entry, copied.inside(entry.stay), today) {
     @echoes.push(Echo { entry: part, evidence })
   }
-}
-
-pub fn parts_of(entry: Entry, stays: [Stay], today: Day) -> List<Entry> {
-  claim every night: Int {
-    if night >= today { lists(result, night) == covers(stays, night) }
-  }
-
-  stays.filter(stay => not stay.is_over(today)).map(stay => Entry { ..entry, stay })
 }

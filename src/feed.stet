@@ -10,10 +10,10 @@ import ./closures {
 import ./deliveries { after_fetch, Delivery, records_fetch }
 import ./echoes {
   are_cut_from, Background, copies, copy_shown, could_continue, could_replace, Echo, echo_by_dates,
-  has_unmarked, is_copy_of, is_cut_from, is_settled, is_worded_by, lists, lists_unmarked,
-  nights_shown, nights_where, same_echo, separate, Separated, settled_among, show_all, shows_block,
-  was_echo,
+  find_by_uid, has_unmarked, is_copy_of, is_cut_from, is_settled, is_worded_by, lists,
+  lists_unmarked, nights_where, separate, Separated, settled_among, show_all, shows_block, was_echo,
 }
+import ./entries { is_part_of_longer, nights_shown }
 import ./nights { covers, Nights }
 import ./padding {
   ends_beyond_marks, is_beside, looks_like_padding, margins, may_be_guest, padded_blocks,
@@ -661,7 +661,7 @@ fn Feed.not_from_here(self, echoes: [Echo], blocks: [Stay], snapshot: Snapshot) 
 
 fn Feed.set_echoes(edit self, take echoes: List<Echo>, entries: [Entry]) {
   joined = entries.filter_map(entry => {
-    part = try echoes.first_where(echo => echo.entry.is_part_of(entry))
+    part = try echoes.first_where(echo => is_part_of_longer(echo.entry, entry))
     Echo { ..part, entry }
   })
 

@@ -1,9 +1,10 @@
 // Finds padding: the nights that a site closes on both sides of each block that it imports, as for
 // cleaning. If they counted as reservations, they'd be exported and padded in turn, without end.
 import ./echoes {
-  Background, copy_shown, Echo, echo_by_dates, is_among, nights_echoed, nights_shown, nights_where,
-  Separated, show_all, without_marked,
+  Background, copy_shown, Echo, echo_by_dates, nights_echoed, nights_where, Separated, show_all,
+  without_marked,
 }
+import ./entries { is_unchanged, nights_shown }
 import ./nights { covers, Nights }
 import ./pairing { Pairing }
 import ./snapshots { Entry, Padding, Snapshot }
@@ -319,7 +320,7 @@ fn carry_on(
   pairing.pair_where((a, b) => {
     a.stay.has_same_nights(b.stay, today)
       and a.summary == b.summary
-      and not is_among(b, standing, today)
+      and not is_unchanged(b, standing, today)
   })
 
   // A remnant may only be short enough for padding because of the window, which mustn't free a
@@ -328,7 +329,7 @@ fn carry_on(
     not a.names_guest
       and b.stay.has_rest_of(a.stay, today)
       and remnants.has(b)
-      and not is_among(b, standing, today)
+      and not is_unchanged(b, standing, today)
   })
 
   pairing

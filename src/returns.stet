@@ -23,10 +23,10 @@ fn Feed.returned_copies(self, snapshot: Snapshot, elsewhere: Elsewhere) -> Set<E
 
   (standing, dropped) = (settled_among(@echoes + @blanked_echoes), settled_among(@former_echoes))
   Set.of(suspects.filter(entry => {
-    if same_echo(entry, standing, today) is not none { return true }
+    if find_by_uid(entry, standing, today) is not none { return true }
 
     // If an earlier echo has a reservation in it, it was ruled one, or was only partly an echo.
-    is_told_from_her = if same_echo(entry, dropped, today) is not none {
+    is_told_from_her = if find_by_uid(entry, dropped, today) is not none {
       not reserved.any(
         own => not own.names_guest and own.stay.overlaps(entry.stay) and own.has_same_uid(entry)
       )

@@ -24,10 +24,6 @@ pub fn Entry.has_exported_uid(self) -> Bool {
   @mark is some(block) and marks.is_exported_uid(@uid, block)
 }
 
-pub fn Entry.is_part_of(self, whole: Entry) -> Bool {
-  @stay != whole.stay and whole.stay.has_all_of(@stay) and @has_same_uid(whole)
-}
-
 // How many nights a site closes on each side of every block that it imports.
 pub type Padding = Int where 0 <= it <= 7
 

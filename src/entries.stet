@@ -1,0 +1,71 @@
+// Questions about entries that several steps of sorting a snapshot ask. Sites drop past nights, so
+// nights are compared from `today` on.
+import ./echoes { lists }
+import ./nights { covers, Nights }
+import ./snapshots { Entry }
+import ./stays { Day, Stay, stay_between }
+
+// Whether it's one of the `earlier` entries, with the same nights, summary and UID, or lack of one.
+pub fn is_unchanged(entry: Entry, earlier: [Entry], today: Day) -> Bool {
+  earlier.any(before => {
+    before.stay.has_same_nights(entry.stay, today)
+      and before.uid == entry.uid
+      and before.summary == entry.summary
+  })
+}
+
+// Whether it has the UID and nights that it had `before`. Its summary may have changed, so long as
+// it hasn't gained or lost a guest's name.
+pub fn is_same_by_uid(entry: Entry, before: Entry, today: Day) -> Bool {
+  before.stay.has_same_nights(entry.stay, today)
+    and before.names_guest == entry.names_guest
+    and before.has_same_uid(entry)
+}
+
+// Like `is_same_by_uid`, but an unnamed entry may have any UID, and a guest who has none is known
+// by their summary.
+pub fn is_same_or_renamed(entry: Entry, before: Entry, today: Day) -> Bool {
+  before.stay.has_same_nights(entry.stay, today)
+    and before.names_guest == entry.names_guest
+    and (not entry.names_guest
+      or before.has_same_uid(entry)
+      or (before.uid == entry.uid and before.summary == entry.summary))
+}
+
+// Whether it lies within a longer entry that has its UID. Past nights count here too.
+pub fn is_part_of_longer(part: Entry, whole: Entry) -> Bool {
+  part.stay != whole.stay and whole.stay.has_all_of(part.stay) and part.has_same_uid(whole)
+}
+
+// Whether it's all or part of the `whole`, where both are unnamed, and have the same UID or none.
+pub fn is_unnamed_within(piece: Entry, whole: Entry, today: Day) -> Bool {
+  whole.stay.has_rest_of(piece.stay, today)
+    and not piece.names_guest
+    and not whole.names_guest
+    and piece.uid == whole.uid
+}
+
+pub fn nights_shown(entries: [Entry]) -> Nights { Nights.of(entries.map(entry => entry.stay)) }
+
+pub fn nights_shown_twice(entries: [Entry]) -> Nights {
+  var overlaps = List<Stay>(), reach: Day? = none
+  for stay in entries.map(entry => entry.stay).sorted_by(stay => stay.check_in) {
+    end = reach else stay.check_in
+    if stay_between(stay.check_in, min(end, stay.check_out)) is some(overlap) {
+      overlaps.push(overlap)
+    }
+
+    reach = max(end, stay.check_out)
+  }
+
+  Nights.of(overlaps)
+}
+
+// Returns a piece of the entry for each of the `stays` that isn't over.
+pub fn parts_of(entry: Entry, stays: [Stay], today: Day) -> List<Entry> {
+  claim every night: Int {
+    if night >= today { lists(result, night) == covers(stays, night) }
+  }
+
+  stays.filter(stay => not stay.is_over(today)).map(stay => Entry { ..entry, stay })
+}
