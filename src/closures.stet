@@ -3,11 +3,11 @@
 // One event may have both a closure and a reservation, and its closure rolls on every day. So that
 // this isn't taken for the reservation moving, a feed remembers which UIDs have had a closure.
 import ./claimants { Claimant, find_claimants, Guests }
-import ./echoes {
-  are_cut_from, Background, Echo, is_cut_from, lists, Separated, without_known_pieces,
-}
+import ./copies { without_copies }
+import ./echoes { are_cut_from, Background, Echo, is_cut_from, lists, Separated }
 import ./entries { parts_of }
 import ./nights { covers, Nights }
+import ./remembered_echoes { without_remembered }
 import ./snapshots { Entry, Snapshot }
 import ./stays { Day }
 
@@ -254,6 +254,31 @@ fn cut_at(nights: Nights, entry: Entry, today: Day) -> List<Entry> {
   }
 
   parts_of(entry, parts, today)
+}
+
+// Takes out the copies and earlier rulings among `pieces` that were cut after `separate`. It had
+// `found` those echoes, and the `others` are the entries that are still as it left them.
+fn without_known_pieces(
+  pieces: [Entry],
+  others: [Entry],
+  found: [Echo],
+  background: Background,
+  snapshot: Snapshot,
+) -> Separated {
+  claim result.is_worded_by(pieces) and result.has_none_by_window()
+  claim every piece in result.own { pieces.has(piece) }
+  claim every night: Int {
+    if night >= snapshot.today and lists(pieces, night) {
+      lists(result.own, night) or background.explains(night)
+    }
+  }
+
+  if pieces.is_empty() { return Separated {} }
+
+  by_uid = without_copies(pieces, background, snapshot.today)
+  known = found.filter(echo => echo.evidence is :uid | :ruling) + by_uid.echoes
+  rest = without_remembered(by_uid.own, known, background, snapshot, others)
+  Separated { own: rest.own, echoes: by_uid.echoes + rest.echoes }
 }
 
 // Returns the UIDs that count as having had a closure, once the snapshot has left a feed with these

@@ -24,7 +24,7 @@ pub spec fn Background.explains(self, night: Int) -> Bool {
 }
 
 // Whether it explains every night of the `entries` that aren't `kept`.
-spec fn Background.explains_all_but(self, kept: [Entry], entries: [Entry], today: Day) -> Bool {
+pub spec fn Background.explains_all_but(self, kept: [Entry], entries: [Entry], today: Day) -> Bool {
   every entry in entries {
     kept.has(entry) or every night: Int {
       if night >= today and entry.stay.has(night) { @has_original(night) }
@@ -32,7 +32,7 @@ spec fn Background.explains_all_but(self, kept: [Entry], entries: [Entry], today
   }
 }
 
-spec fn Background.has_original(self, night: Int) -> Bool {
+pub spec fn Background.has_original(self, night: Int) -> Bool {
   lists(@elsewhere, night)
     or (any entry in @returned { entry.stay.has(night) })
     or any echo in @echoes {
@@ -42,7 +42,7 @@ spec fn Background.has_original(self, night: Int) -> Bool {
 
 // Whether the entry has the UID and nights of another site's, or of an earlier copy or ruled echo.
 pub spec fn Background.may_be_copy(self, entry: Entry, today: Day) -> Bool {
-  (any original in @elsewhere { copies(entry, original, today) })
+  (any original in @elsewhere { duplicates(entry, original, today) })
     or was_echo(entry, @echoes, today)
     or @returned.has(entry)
 }
@@ -58,7 +58,7 @@ pub spec fn was_echo(entry: Entry, echoes: [Echo], today: Day) -> Bool {
 }
 
 // Whether the entry has the original's UID and nights, and that can't be chance.
-pub spec fn copies(entry: Entry, original: Entry, today: Day) -> Bool {
+pub spec fn duplicates(entry: Entry, original: Entry, today: Day) -> Bool {
   entry.uid == original.uid
     and (entry.uid.has('@') or entry.uid.size >= 16)
     and entry.stay.matches(original.stay, today)
@@ -88,7 +88,7 @@ pub spec fn Background.knows_copy(self, entry: Entry, today: Day) -> Bool {
   entry.mark is none
     and (every reservation in @reservations { not could_replace(entry, reservation, today) })
     and (is_settled(entry, @echoes, today)
-      or any original in @elsewhere { copies(entry, original, today) })
+      or any original in @elsewhere { duplicates(entry, original, today) })
 }
 
 // Whether the entries have every night that's left of the block.
@@ -99,7 +99,7 @@ pub spec fn show_all(entries: [Entry], block: Stay, today: Day) -> Bool {
 }
 
 // Whether this entry has the night, and no other does.
-spec fn is_alone(entry: Entry, entries: [Entry], night: Int) -> Bool {
+pub spec fn is_alone(entry: Entry, entries: [Entry], night: Int) -> Bool {
   entry.stay.has(night)
     and entries.count_of(entry) == 1
     and every other in entries { other == entry or not other.stay.has(night) }
@@ -145,12 +145,12 @@ pub spec fn echo_by_dates(echoes: [Echo], night: Int) -> Bool {
   }
 }
 
-spec fn Separated.echoes_night(self, night: Int) -> Bool {
+pub spec fn Separated.echoes_night(self, night: Int) -> Bool {
   any echo in @echoes { echo.entry.stay.has(night) }
 }
 
 // Whether the entry is all that's left on a night of a block, once marks and copies are taken out.
-spec fn Separated.leaves_echo(
+pub spec fn Separated.leaves_echo(
   self,
   snapshot: Snapshot,
   background: Background,

@@ -2,16 +2,18 @@
 part departures, feed_rules, feed_terms, harms, returns, rulings
 
 import server/store
+import ./block_echoes { copy_shown }
 import ./claimants { Guests }
 import ./closures {
   closure_uids_after, could_be_closure, could_have_closure, counts_as_closure, has_name,
   rolling_uids, without_closures,
 }
+import ./copies { find_by_uid, is_copy_of, settled_among }
 import ./deliveries { after_fetch, Delivery, records_fetch }
 import ./echoes {
-  are_cut_from, Background, copies, copy_shown, could_continue, could_replace, Echo, echo_by_dates,
-  find_by_uid, has_unmarked, is_copy_of, is_cut_from, is_settled, is_worded_by, lists,
-  lists_unmarked, nights_where, separate, Separated, settled_among, show_all, shows_block, was_echo,
+  are_cut_from, Background, could_continue, could_replace, duplicates, Echo, echo_by_dates,
+  has_unmarked, is_cut_from, is_settled, is_worded_by, lists, lists_unmarked, nights_where,
+  separate, Separated, show_all, shows_block, was_echo,
 }
 import ./entries { is_part_of_longer, nights_shown }
 import ./nights { covers, Nights }

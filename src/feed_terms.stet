@@ -67,8 +67,8 @@ spec fn Feed.could_pad(self, night: Int, snapshot: Snapshot) -> Bool {
 
 // Whether the entry has the UID and nights of another site's, or of an earlier copy or ruled echo.
 spec fn Feed.may_be_copy(self, entry: Entry, elsewhere: Elsewhere, today: Day) -> Bool {
-  (any original in elsewhere.reservations { copies(entry, original, today) })
-    or (any echo in elsewhere.echoes { copies(entry, echo.entry, today) })
+  (any original in elsewhere.reservations { duplicates(entry, original, today) })
+    or (any echo in elsewhere.echoes { duplicates(entry, echo.entry, today) })
     or was_echo(entry, @last_echoes(), today)
 }
 
@@ -110,9 +110,9 @@ spec fn Feed.knows_copy(self, entry: Entry, elsewhere: Elsewhere, snapshot: Snap
       if @reserves(own, today) { not could_replace(entry, own, today) }
     })
     and (is_settled(entry, @last_echoes(), today)
-      or (any original in elsewhere.reservations { copies(entry, original, today) })
+      or (any original in elsewhere.reservations { duplicates(entry, original, today) })
       or any echo in elsewhere.echoes {
-        copies(entry, echo.entry, today) and not @could_be_source_of(echo)
+        duplicates(entry, echo.entry, today) and not @could_be_source_of(echo)
       })
 }
 

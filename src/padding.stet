@@ -1,10 +1,11 @@
 // Finds padding: the nights that a site closes on both sides of each block that it imports, as for
 // cleaning. If they counted as reservations, they'd be exported and padded in turn, without end.
+import ./block_echoes { copy_shown }
 import ./echoes {
-  Background, copy_shown, Echo, echo_by_dates, nights_echoed, nights_where, Separated, show_all,
-  without_marked,
+  Background, Echo, echo_by_dates, nights_echoed, nights_where, Separated, show_all,
 }
 import ./entries { is_unchanged, nights_shown }
+import ./marked_echoes { without_marked }
 import ./nights { covers, Nights }
 import ./pairing { Pairing }
 import ./snapshots { Entry, Padding, Snapshot }
