@@ -1,6 +1,7 @@
 // Finds the echoes of blocks that have lost their marks, and so are only known by their dates.
+import ./background { Background }
 import ./echoes {
-  are_cut_from, Background, Echo, echo_by_dates, follow_reservations, is_alone, lists, lists_under,
+  are_cut_from, Echo, echo_by_dates, follow_reservations, is_alone, lists, lists_under,
   nights_echoed, nights_where, Separated, show_all,
 }
 import ./entries { is_unchanged, nights_shown, nights_shown_twice }
@@ -47,14 +48,15 @@ pub fn without_blocks(so_far: Separated, snapshot: Snapshot, background: Backgro
 
   today = snapshot.today
   standing = standing_echoes(background, today)
-  followed = follow_reservations(
-    background.reservations, so_far.own, today, standing, background.known_by_uid,
-  )
+  (expected, uids) = (background.expected(), snapshot.uids())
+  known_by_uid =
+    expected.filter(own => background.off_sale.has_any_of(own.stay, today) and uids.has(own.uid))
+  followed = follow_reservations(expected, so_far.own, today, standing, known_by_uid)
   unlisted = followed.left_over()
   still_own = nights_shown(unlisted.filter(entry => not entry.names_guest))
   prove every night: Int {
     if still_own.has(night) {
-      any own in background.reservations { not own.names_guest and own.stay.has(night) }
+      any own in expected { not own.names_guest and own.stay.has(night) }
     }
   }
 
@@ -62,11 +64,8 @@ pub fn without_blocks(so_far: Separated, snapshot: Snapshot, background: Backgro
   marked_nights = nights_echoed(direct)
 
   // Where a guest and an echo had the very same nights, an entry on them could be either.
-  in_doubt = Set.of(
-    background.known_by_uid
-      .filter(own => not own.names_guest)
-      .map(own => own.stay.nights_from(today))
-  )
+  in_doubt =
+    Set.of(known_by_uid.filter(own => not own.names_guest).map(own => own.stay.nights_from(today)))
   echoed_before = Set.of(background.echoes.filter_map(echo => {
     is_own_echo = not echo.is_relayed and echo.evidence is not :window
     if is_own_echo { some(echo.entry.stay.nights_from(today)) } else { none }

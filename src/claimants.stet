@@ -1,5 +1,6 @@
 // Works out which entries stand for a feed's unnamed guests, and so keep those guests' nights when
 // they're off sale. A closure over such a guest looks just like them.
+import ./background { Background }
 import ./closures { could_have_closure }
 import ./echoes { lists }
 import ./entries { is_unchanged, nights_shown }
@@ -11,36 +12,6 @@ import ./stays { Day, Stay }
 // An entry, and the nights that it keeps even if they're off sale.
 pub data Claimant { entry: Entry, kept: List<Stay> }
 
-// The reservations that a feed had before the snapshot.
-pub data Guests {
-  all: List<Entry>,
-  expected: Set<Entry>,  // those that are taken to be listed still, if any entry covers them
-  uids: Set<Text>,       // An event with one of these is that guest, and gets no closure.
-  missing: Set<Entry>,
-  padding: List<Entry>,     // the last snapshot's on their nights, which is likely to stay padding
-  closure_uids: Set<Text>,  // An event with one of these isn't a missing guest renamed.
-}
-
-pub spec fn Guests.has_unnamed(self, night: Int) -> Bool {
-  any guest in @all { not guest.names_guest and guest.stay.has(night) }
-}
-
-pub spec fn Guests.has_under(self, uid: Text, night: Int) -> Bool {
-  uid != "" and any guest in @all {
-    not guest.names_guest and guest.uid == uid and guest.stay.has(night)
-  }
-}
-
-// Whether an expected guest has the night, whose UID isn't among the `entries`.
-pub spec fn Guests.expects(self, entries: [Entry], night: Int) -> Bool {
-  any guest in @all {
-    @expected.has(guest)
-      and not guest.names_guest
-      and guest.stay.has(night)
-      and every entry in entries { not entry.has_same_uid(guest) }
-  }
-}
-
 spec fn is_kept(claimants: [Claimant], night: Int) -> Bool {
   any claimant in claimants {
     claimant.entry.stay.has(night) and covers(claimant.kept, night)
@@ -49,18 +20,18 @@ spec fn is_kept(claimants: [Claimant], night: Int) -> Bool {
 
 pub fn find_claimants(
   entries: [Entry],
-  guests: Guests,
-  off_sale: Nights,
+  background: Background,
   today: Day,
+  trusts_site: Bool,
 ) -> List<Claimant> {
   claim result.size == entries.size and every at, entry in entries { result[at].entry == entry }
-  claim keep_only(result, guests)
+  claim keep_only(result, background)
   claim every entry in entries {
     every night: Int {
       if night >= today
-          and off_sale.has(night)
+          and background.off_sale.has(night)
           and entry.stay.has(night)
-          and guests.has_under(entry.uid, night) {
+          and background.has_unnamed_under(entry.uid, night) {
         is_kept(result, night)
       }
     }
@@ -68,31 +39,37 @@ pub fn find_claimants(
 
   claim every night: Int {
     if night >= today
-        and off_sale.has(night)
+        and background.off_sale.has(night)
         and lists(entries, night)
-        and guests.expects(entries, night) {
+        and trusts_site
+        and background.has_lost(entries, night) {
       is_kept(result, night) or any entry in entries {
-        entry.stay.has(night) and (entry.names_guest or guests.uids.has(entry.uid))
+        entry.stay.has(night) and (entry.names_guest or background.exempt_uids.has(entry.uid))
       }
     }
   }
 
-  var claimants = claim_by_uid(entries, guests)
-  unlisted = claim_renamed(edit claimants, guests, off_sale, today)
-  spec before = claimants
+  var claimants = claim_by_uid(entries, background)
+  unlisted = claim_renamed(edit claimants, background, today)
+  if not trusts_site { return claimants }
 
-  expected = nights_shown(unlisted.filter(guest => guests.expected.has(guest)))
-  var left = expected.without(nights_claimed(claimants, guests))
+  spec before = claimants
+  listed = Set.of(background.listed)
+  lost = nights_shown(unlisted.filter(guest => listed.has(guest)))
+  var left = lost.without(nights_claimed(claimants, background))
   prove every night: Int {
-    if left.has(night) { guests.has_unnamed(night) }
+    if left.has(night) { background.has_unnamed(night) }
   }
+
+  padding = background.padding_on_reservations()
 
   // Those with a night on sale come first, since they're reservations in any case.
   share_out(edit claimants, edit left, entry => {
-    not off_sale.has_rest_of(entry.stay, today) and not is_unchanged(entry, guests.padding, today)
+    not background.off_sale.has_rest_of(entry.stay, today)
+      and not is_unchanged(entry, padding, today)
   })
 
-  share_out(edit claimants, edit left, entry => not is_unchanged(entry, guests.padding, today))
+  share_out(edit claimants, edit left, entry => not is_unchanged(entry, padding, today))
   share_out(edit claimants, edit left, _ => true)
   prove every night: Int {
     if is_kept(before, night) { is_kept(claimants, night) }
@@ -101,20 +78,22 @@ pub fn find_claimants(
   claimants
 }
 
-fn claim_by_uid(entries: [Entry], guests: Guests) -> List<Claimant> {
+fn claim_by_uid(entries: [Entry], background: Background) -> List<Claimant> {
   claim result.size == entries.size and every at, entry in entries { result[at].entry == entry }
-  claim keep_only(result, guests)
+  claim keep_only(result, background)
   claim every entry in entries {
     every night: Int {
-      if entry.stay.has(night) and guests.has_under(entry.uid, night) { is_kept(result, night) }
+      if entry.stay.has(night) and background.has_unnamed_under(entry.uid, night) {
+        is_kept(result, night)
+      }
     }
   }
 
-  unnamed = with_uids_among(guests.all, entries).filter(guest => not guest.names_guest)
+  unnamed = with_uids_among(entries, background).filter(guest => not guest.names_guest)
   reserved = nights_shown(unnamed)
   prove every entry in entries {
     every night: Int {
-      if entry.stay.has(night) and guests.has_under(entry.uid, night) {
+      if entry.stay.has(night) and background.has_unnamed_under(entry.uid, night) {
         reserved.has(night)
           and any guest in unnamed { entry.has_same_uid(guest) and guest.stay.has(night) }
       }
@@ -133,21 +112,20 @@ fn claim_by_uid(entries: [Entry], guests: Guests) -> List<Claimant> {
 // off-sale guests whom no entry lists.
 fn claim_renamed(
   edit claimants: List<Claimant>,
-  guests: Guests,
-  off_sale: Nights,
+  background: Background,
   today: Day,
 ) -> List<Entry> {
   claim claimants.size == (old claimants).size
     and every at, before in old claimants { claimants[at].entry == before.entry }
-  claim if keep_only(old claimants, guests) { keep_only(claimants, guests) }
+  claim if keep_only(old claimants, background) { keep_only(claimants, background) }
   claim every night: Int {
     if is_kept(old claimants, night) { is_kept(claimants, night) }
   }
 
-  claim every guest in result { guests.all.has(guest) and not guest.names_guest }
-  claim every guest in guests.all {
+  claim every guest in result { background.has_reservation(guest) and not guest.names_guest }
+  claim every guest: Entry {
     every night: Int {
-      if is_at_risk(guest, night, off_sale, today) {
+      if is_at_risk(guest, night, background, today) {
         result.has(guest)
           or is_kept(claimants, night)
           or any claimant in old claimants { claimant.entry.has_same_uid(guest) }
@@ -156,7 +134,7 @@ fn claim_renamed(
   }
 
   entries = claimants.map(claimant => claimant.entry)
-  known = with_uids_among(guests.all, entries)
+  known = with_uids_among(entries, background)
   reserved = nights_shown(known)
   taken = Set.of(
     entries.filter(
@@ -164,14 +142,16 @@ fn claim_renamed(
     )
   )
   prove every entry in taken { entries.has(entry) }
-  strays = find_strays(entries, taken, guests, off_sale, today)
-  known_uids = Set.of(known.map(guest => guest.uid).filter(uid => uid != "")).union(guests.uids)
+  strays = find_strays(entries, taken, background, today)
+  known_uids =
+    Set.of(known.map(guest => guest.uid).filter(uid => uid != "")).union(background.exempt_uids)
+  (padding, missing) = (background.padding_on_reservations(), Set.of(background.missing))
   var renamed = Pairing(strays, entries)
   renamed.pair_where((guest, entry) => {
-    renames(entry, guest, off_sale, today)
+    renames(entry, guest, background.off_sale, today)
       and not known_uids.has(entry.uid)
-      and not is_unchanged(entry, guests.padding, today)
-      and not (entry.uid != "" and guests.closure_uids.has(entry.uid) and guests.missing.has(guest))
+      and not is_unchanged(entry, padding, today)
+      and not (entry.uid != "" and background.closure_uids.has(entry.uid) and missing.has(guest))
   })
 
   spec before = claimants
@@ -205,14 +185,13 @@ fn claim_renamed(
 fn find_strays(
   entries: [Entry],
   taken: Set<Entry>,
-  guests: Guests,
-  off_sale: Nights,
+  background: Background,
   today: Day,
 ) -> List<Entry> {
-  claim every guest in result { guests.all.has(guest) and not guest.names_guest }
-  claim every guest in guests.all {
+  claim every guest in result { background.has_reservation(guest) and not guest.names_guest }
+  claim every guest: Entry {
     every night: Int {
-      if is_at_risk(guest, night, off_sale, today) {
+      if is_at_risk(guest, night, background, today) {
         result.has(guest)
           or (any entry in entries { entry.has_same_uid(guest) })
           or any entry in taken { entry.has_same_uid(guest) }
@@ -220,29 +199,33 @@ fn find_strays(
     }
   }
 
-  moved = moved_uids(entries.filter(entry => not taken.has(entry)), guests, off_sale, today)
+  moved = moved_uids(entries.filter(entry => not taken.has(entry)), background, today)
   in_place = Set.of(
-    with_uids_among(guests.all, entries)
+    with_uids_among(entries, background)
       .filter(guest => taken.any(entry => continues(entry, guest)))
   )
 
-  guests.all.filter(guest => {
-    could_have_closure(guest, off_sale, today)
+  background.reservations().filter(guest => {
+    could_have_closure(guest, background.off_sale, today)
       and not moved.has(guest.uid)
       and not in_place.has(guest)
   })
 }
 
-spec fn is_at_risk(guest: Entry, night: Int, off_sale: Nights, today: Day) -> Bool {
-  not guest.names_guest and night >= today and guest.stay.has(night) and off_sale.has(night)
+spec fn is_at_risk(guest: Entry, night: Int, background: Background, today: Day) -> Bool {
+  background.has_reservation(guest)
+    and not guest.names_guest
+    and night >= today
+    and guest.stay.has(night)
+    and background.off_sale.has(night)
 }
 
 // Returns the nights that unnamed entries have, and keep whether or not they're on sale.
-fn nights_claimed(claimants: [Claimant], guests: Guests) -> Nights {
+fn nights_claimed(claimants: [Claimant], background: Background) -> Nights {
   claim every night: Int {
     if result.has(night) {
       is_kept(claimants, night) or any claimant in claimants {
-        claimant.entry.stay.has(night) and guests.uids.has(claimant.entry.uid)
+        claimant.entry.stay.has(night) and background.exempt_uids.has(claimant.entry.uid)
       }
     }
   }
@@ -252,12 +235,12 @@ fn nights_claimed(claimants: [Claimant], guests: Guests) -> Nights {
     invariant every night: Int {
       if covers(stays, night) {
         is_kept(claimants, night) or any claimant in claimants {
-          claimant.entry.stay.has(night) and guests.uids.has(claimant.entry.uid)
+          claimant.entry.stay.has(night) and background.exempt_uids.has(claimant.entry.uid)
         }
       }
     }
 
-    if not entry.names_guest and guests.uids.has(entry.uid) {
+    if not entry.names_guest and background.exempt_uids.has(entry.uid) {
       stays.push(entry.stay)
     } else {
       stays.append(Nights.of(kept).inside(entry.stay))
@@ -267,22 +250,24 @@ fn nights_claimed(claimants: [Claimant], guests: Guests) -> Nights {
   Nights.of(stays)
 }
 
-pub spec fn keep_only(claimants: [Claimant], guests: Guests) -> Bool {
+pub spec fn keep_only(claimants: [Claimant], background: Background) -> Bool {
   every claimant in claimants {
     every night: Int {
-      if covers(claimant.kept, night) { guests.has_unnamed(night) }
+      if covers(claimant.kept, night) { background.has_unnamed(night) }
     }
   }
 }
 
-// UIDs may be long, so this saves comparing every guest's with every entry's.
-fn with_uids_among(guests: [Entry], entries: [Entry]) -> List<Entry> {
+// Returns the reservations whose UIDs the entries have. UIDs may be long, so this saves comparing
+// every reservation's with every entry's.
+fn with_uids_among(entries: [Entry], background: Background) -> List<Entry> {
   claim every guest: Entry {
-    result.has(guest) == (guests.has(guest) and any entry in entries { entry.uid == guest.uid })
+    result.has(guest)
+      == (background.has_reservation(guest) and any entry in entries { entry.uid == guest.uid })
   }
 
   uids = Set.of(entries.map(entry => entry.uid))
-  guests.filter(guest => uids.has(guest.uid))
+  background.reservations().filter(guest => uids.has(guest.uid))
 }
 
 fn continues(entry: Entry, guest: Entry) -> Bool {
@@ -291,15 +276,17 @@ fn continues(entry: Entry, guest: Entry) -> Bool {
 
 // Returns the UIDs of the guests who have moved to one of the `spare` entries. If guests share one,
 // there's no telling which has.
-fn moved_uids(spare: [Entry], guests: Guests, off_sale: Nights, today: Day) -> Set<Text> {
+fn moved_uids(spare: [Entry], background: Background, today: Day) -> Set<Text> {
   claim every uid in result {
     uid != "" and any entry in spare { entry.uid == uid }
   }
 
   var counts = Map<Text, Int>()
-  for guest in guests.all { counts.increment(guest.uid) }
+  for guest in background.reservations() { counts.increment(guest.uid) }
   own = spare.filter(entry => {
-    entry.names_guest or guests.uids.has(entry.uid) or not off_sale.has_rest_of(entry.stay, today)
+    entry.names_guest
+      or background.exempt_uids.has(entry.uid)
+      or not background.off_sale.has_rest_of(entry.stay, today)
   })
 
   Set.of(own.map(entry => entry.uid).filter(uid => uid != "" and counts.get(uid) == 1))

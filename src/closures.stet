@@ -2,9 +2,10 @@
 //
 // One event may have both a closure and a reservation, and its closure rolls on every day. So that
 // this isn't taken for the reservation moving, a feed remembers which UIDs have had a closure.
-import ./claimants { Claimant, find_claimants, Guests }
+import ./background { Background }
+import ./claimants { Claimant, find_claimants }
 import ./copies { without_copies }
-import ./echoes { are_cut_from, Background, Echo, is_cut_from, lists, Separated }
+import ./echoes { are_cut_from, Echo, is_cut_from, lists, Separated }
 import ./entries { parts_of }
 import ./nights { covers, Nights }
 import ./remembered_echoes { without_remembered }
@@ -52,15 +53,14 @@ spec fn is_open(part: Entry, claimant: Claimant, off_sale: Nights, today: Day) -
   }
 }
 
-// Moves the `off_sale` nights from the site's own entries to its closures. That leaves out the
+// Moves the off-sale nights from the site's own entries to its closures. That leaves out the
 // events that name a guest or have one's UID, and the nights that an entry keeps for an unnamed
 // guest. Also returns the own entries that are left over from a cut.
 pub fn without_closures(
   take separated: Separated,
-  off_sale: Nights,
-  guests: Guests,
   snapshot: Snapshot,
   background: Background,
+  trusts_site: Bool,
 ) -> (Separated, Set<Entry>) {
   claim are_cut_from(result.0.own, separated.own)
   claim every echo in separated.echoes { result.0.echoes.has(echo) }
@@ -68,19 +68,19 @@ pub fn without_closures(
 
   // It takes out no guest, and no night that's on sale unless that may be an echo.
   claim every entry in separated.own {
-    if is_exempt(entry, guests.uids, snapshot) { result.0.own.has(entry) }
+    if is_exempt(entry, background.exempt_uids, snapshot) { result.0.own.has(entry) }
   }
 
   claim every night: Int {
     if night >= snapshot.today and lists(separated.own, night) {
-      lists(result.0.own, night) or off_sale.has(night) or background.explains(night)
+      lists(result.0.own, night) or background.off_sale.has(night) or background.explains(night)
     }
   }
 
   claim every echo in result.0.echoes {
     if echo.evidence is :window and not separated.echoes.has(echo) {
-      not is_exempt(echo.entry, guests.uids, snapshot)
-        and is_within(echo.entry, off_sale, snapshot.today)
+      not is_exempt(echo.entry, background.exempt_uids, snapshot)
+        and is_within(echo.entry, background.off_sale, snapshot.today)
     }
   }
 
@@ -89,7 +89,8 @@ pub fn without_closures(
     every night: Int {
       if night >= snapshot.today
           and entry.stay.has(night)
-          and (guests.has_under(entry.uid, night) or guests.expects(separated.own, night)) {
+          and (background.has_unnamed_under(entry.uid, night)
+            or (trusts_site and background.has_lost(separated.own, night))) {
         lists(result.0.own, night) or background.explains(night)
       }
     }
@@ -97,31 +98,35 @@ pub fn without_closures(
 
   // It only leaves an off-sale night that a guest has.
   claim every night: Int {
-    if night >= snapshot.today and off_sale.has(night) and lists(result.0.own, night) {
-      guests.has_unnamed(night) or any entry in separated.own {
-        entry.stay.has(night) and is_exempt(entry, guests.uids, snapshot)
+    if night >= snapshot.today and background.off_sale.has(night) and lists(result.0.own, night) {
+      background.has_unnamed(night) or any entry in separated.own {
+        entry.stay.has(night) and is_exempt(entry, background.exempt_uids, snapshot)
       }
     }
   }
 
+  off_sale = background.off_sale
   if off_sale.runs.is_empty() { return (separated, Set()) }
 
   today = snapshot.today
-  claimants = find_claimants(separated.own, guests, off_sale, today)
-  Sorted { whole, closed, kept, pieces } = sort_out(claimants, off_sale, guests.uids, snapshot)
+  claimants = find_claimants(separated.own, background, today, trusts_site)
+  Sorted { whole, closed, kept, pieces } =
+    sort_out(claimants, off_sale, background.exempt_uids, snapshot)
   rest = without_known_pieces(pieces, whole + kept, separated.echoes, background, snapshot)
   cut_off = rest.own.filter(piece => off_sale.has_rest_of(piece.stay, today))
   on_sale = rest.own.filter(piece => not off_sale.has_rest_of(piece.stay, today))
   left = (kept + on_sale).sorted_by(piece => piece.stay.check_in)
   prove every night: Int {
-    if night >= today and off_sale.has(night) and lists(left, night) { guests.has_unnamed(night) }
+    if night >= today and off_sale.has(night) and lists(left, night) {
+      background.has_unnamed(night)
+    }
   }
 
   prove every entry in whole {
     every night: Int {
       if night >= today and off_sale.has(night) and entry.stay.has(night) {
-        guests.has_unnamed(night)
-          or (separated.own.has(entry) and is_exempt(entry, guests.uids, snapshot))
+        background.has_unnamed(night)
+          or (separated.own.has(entry) and is_exempt(entry, background.exempt_uids, snapshot))
       }
     }
   }

@@ -1,5 +1,6 @@
 // Finds the echoes that are known by their UIDs: copies of other sites' entries, and ruled echoes.
-import ./echoes { Background, Echo, follow_reservations, Separated }
+import ./background { Background }
+import ./echoes { Echo, follow_reservations, Separated }
 import ./entries { is_same_by_uid, is_same_or_renamed }
 import ./snapshots { Entry }
 import ./stays { Day }
@@ -27,11 +28,13 @@ pub fn without_copies(entries: [Entry], background: Background, today: Day) -> S
 
   claim every echo in result.echoes { entries.has(echo.entry) and echo.evidence is not :mark }
 
-  upcoming = background.reservations.filter(own => not own.stay.is_over(today))
+  expected = background.expected()
+  upcoming = expected.filter(own => not own.stay.is_over(today))
   var unlisted = List<Entry>()
-  if entries.any(entry => is_copy(background, entry, today)) {
+  if entries.any(entry => is_copy(entry, background.elsewhere, expected, today)) {
     others = entries.filter(
-      entry => not background.returned.has(entry) and not is_copy(background, entry, today)
+      entry => not background.returned.has(entry)
+        and not is_copy(entry, background.elsewhere, expected, today)
     )
 
     unlisted = follow_reservations(upcoming, others, today).left_over()
@@ -46,7 +49,7 @@ pub fn without_copies(entries: [Entry], background: Background, today: Day) -> S
         and (is_returned or not upcoming.any(own => own.has_same_uid(entry))) {
       separated.echoes.push(Echo { ..echo, entry })
     } else if is_returned
-        or (is_copy(background, entry, today)
+        or (is_copy(entry, background.elsewhere, expected, today)
           and not unlisted.any(reservation => could_be_renamed(reservation, entry, today))) {
       separated.echoes.push(Echo { entry, evidence: :uid, is_relayed: true })
     } else {
@@ -66,10 +69,10 @@ pub fn find_by_uid(entry: Entry, echoes: [Echo], today: Day) -> read Echo? {
   echoes.first_where(echo => is_same_by_uid(entry, echo.entry, today))
 }
 
-// A reservation doesn't become a copy when it moves, even if another site reports that first.
-fn is_copy(background: Background, entry: Entry, today: Day) -> Bool {
-  background.elsewhere.any(original => is_copy_of(entry, original, today))
-    and not background.reservations.any(reservation => reservation.has_same_uid(entry))
+// An `expected` stay doesn't become a copy when it moves, even if another site reports that first.
+fn is_copy(entry: Entry, originals: [Entry], expected: [Entry], today: Day) -> Bool {
+  originals.any(original => is_copy_of(entry, original, today))
+    and not expected.any(own => own.has_same_uid(entry))
 }
 
 // Two sites may both use a short UID such as "17". And a copy never says more than its original,

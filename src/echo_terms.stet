@@ -18,35 +18,6 @@ pub spec fn lists_unmarked(entries: [Entry], night: Int) -> Bool {
   any entry in entries { has_unmarked(entry, night) }
 }
 
-// Whether something was known to have the night, which the site could have copied.
-pub spec fn Background.explains(self, night: Int) -> Bool {
-  covers(@blocks, night) or @has_original(night)
-}
-
-// Whether it explains every night of the `entries` that aren't `kept`.
-pub spec fn Background.explains_all_but(self, kept: [Entry], entries: [Entry], today: Day) -> Bool {
-  every entry in entries {
-    kept.has(entry) or every night: Int {
-      if night >= today and entry.stay.has(night) { @has_original(night) }
-    }
-  }
-}
-
-pub spec fn Background.has_original(self, night: Int) -> Bool {
-  lists(@elsewhere, night)
-    or (any entry in @returned { entry.stay.has(night) })
-    or any echo in @echoes {
-      echo.evidence is :uid | :ruling and echo.entry.stay.has(night)
-    }
-}
-
-// Whether the entry has the UID and nights of another site's, or of an earlier copy or ruled echo.
-pub spec fn Background.may_be_copy(self, entry: Entry, today: Day) -> Bool {
-  (any original in @elsewhere { duplicates(entry, original, today) })
-    or was_echo(entry, @echoes, today)
-    or @returned.has(entry)
-}
-
 pub spec fn was_echo(entry: Entry, echoes: [Echo], today: Day) -> Bool {
   any echo in echoes {
     echo.evidence is :uid | :ruling
@@ -81,14 +52,6 @@ pub spec fn is_settled(entry: Entry, echoes: [Echo], today: Day) -> Bool {
       and echo.entry.names_guest == entry.names_guest
       and echo.entry.stay.matches(entry.stay, today)
   }
-}
-
-// Whether an unmarked entry is known by its UID to be an echo.
-pub spec fn Background.knows_copy(self, entry: Entry, today: Day) -> Bool {
-  entry.mark is none
-    and (every reservation in @reservations { not could_replace(entry, reservation, today) })
-    and (is_settled(entry, @echoes, today)
-      or any original in @elsewhere { duplicates(entry, original, today) })
 }
 
 // Whether the entries have every night that's left of the block.
@@ -127,15 +90,6 @@ pub spec fn shows_block(snapshot: Snapshot, entry: Entry, block: Stay, night: In
     and block.has(night)
     and show_all(snapshot.entries, block, snapshot.today)
     and (entry.stay.includes(block, snapshot.today) or is_alone(entry, snapshot.entries, night))
-}
-
-// Whether the site only has the night as this entry's echo of a block, and in known copies.
-pub spec fn Background.only_echoes(self, snapshot: Snapshot, entry: Entry, night: Int) -> Bool {
-  (any block in @blocks { shows_block(snapshot, entry, block, night) })
-    and (every own in @reservations { not could_continue(entry, own, night, snapshot.today) })
-    and every other in snapshot.entries {
-      other == entry or not other.stay.has(night) or @knows_copy(other, snapshot.today)
-    }
 }
 
 // Whether the night is recorded as the site's own echo of a block.

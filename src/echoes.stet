@@ -3,6 +3,7 @@
 // It works night by night, since a site may join an echo and a reservation into one entry.
 part echo_terms
 
+import ./background { Background }
 import ./block_echoes { without_blocks }
 import ./copies { without_copies }
 import ./entries { is_part_of_longer, is_unchanged, parts_of }
@@ -41,19 +42,6 @@ pub fn Echo.is_inferred(self) -> Bool {
 }
 
 pub data Separated { own: List<Entry> = [], echoes: List<Echo> = [] }
-
-// What was known before the snapshot came.
-pub data Background {
-  reservations: List<Entry> = [],     // the site's own, even if they're over but extended
-  known_by_uid: List<Entry> = [],     // those whose UIDs are listed, and that a closure could cover
-  echoes: List<Echo> = [],            // those in its last snapshot
-  blocks: List<Stay> = [],            // those that it had fetched when the snapshot was taken
-  current_blocks: Set<Stay> = Set(),  // those of `blocks` that hadn't been withdrawn by then
-  earlier_blocks: List<Stay> = [],    // those of `blocks` that it had by its last snapshot too
-  elsewhere: List<Entry> = [],        // other sites' reservations and echoes, as they are or were
-  rolling_uids: Set<Text> = Set(),    // those that had a closure, and are still partly off sale
-  returned: Set<Entry> = Set(),       // the snapshot's copies of the site's own named guests
-}
 
 pub fn separate(snapshot: Snapshot, background: Background) -> Separated {
   claim if snapshot.entries.is_empty() { result.own.is_empty() }

@@ -27,7 +27,7 @@ test "a mark only speaks for the nights of its block" {
 }
 
 fn fetched(reservations: List<Entry> = []) -> Background {
-  Background { reservations, blocks: [stay(10, 15)] }
+  Background { listed: reservations, blocks: [stay(10, 15)] }
 }
 
 test "an unmarked copy is an echo only if the site had the block, and names no guest" {
@@ -89,7 +89,7 @@ test "an entry with another site's UID and nights is a copy, unless that could b
 
 test "a reservation stays real when another site has the same one" {
   original = guest("a@air", 10, 15)
-  expect describe([original], Background { reservations: [original], elsewhere: [original] })
+  expect describe([original], Background { listed: [original], elsewhere: [original] })
     == "own 10-15"
 }
 
@@ -102,7 +102,7 @@ test "part of a split block may have the dates of an older one" {
 test "an echo stays one beside a reservation that's part of a longer entry" {
   echoes: List<Echo> = [Echo { entry: block("y", 15, 16), evidence: :dates }]
   blocks: List<Stay> = [stay(10, 15), stay(15, 16)]
-  background = Background { reservations: [block("x", 15, 18)], echoes, blocks }
+  background = Background { listed: [block("x", 15, 18)], echoes, blocks }
   expect describe([block("x", 10, 18), block("y", 15, 16)], background)
     == "own 15-18, dates 15-16, dates 10-15"
 }
@@ -134,7 +134,7 @@ test "a copy on the same nights doesn't turn a joined reservation into an echo" 
 
 test "a copy doesn't pass for a canceled reservation" {
   duplicate = Entry { ..block("a@air", 10, 15), summary: "Busy" }
-  background = Background { reservations: [block("x", 10, 15)], elsewhere: [duplicate] }
+  background = Background { listed: [block("x", 10, 15)], elsewhere: [duplicate] }
   expect describe([duplicate], background) == "uid 10-15"
 }
 

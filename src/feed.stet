@@ -2,8 +2,8 @@
 part departures, feed_rules, feed_terms, harms, returns, rulings
 
 import server/store
+import ./background { Background }
 import ./block_echoes { copy_shown }
-import ./claimants { Guests }
 import ./closures {
   closure_uids_after, could_be_closure, could_have_closure, counts_as_closure, has_name,
   rolling_uids, without_closures,
@@ -11,9 +11,9 @@ import ./closures {
 import ./copies { find_by_uid, is_copy_of, settled_among }
 import ./deliveries { after_fetch, Delivery, records_fetch }
 import ./echoes {
-  are_cut_from, Background, could_continue, could_replace, duplicates, Echo, echo_by_dates,
-  has_unmarked, is_cut_from, is_settled, is_worded_by, lists, lists_unmarked, nights_where,
-  separate, Separated, show_all, shows_block, was_echo,
+  are_cut_from, could_continue, could_replace, duplicates, Echo, echo_by_dates, has_unmarked,
+  is_cut_from, is_settled, is_worded_by, lists, lists_unmarked, nights_where, separate, Separated,
+  show_all, shows_block, was_echo,
 }
 import ./entries { is_part_of_longer, nights_shown }
 import ./nights { covers, Nights }
@@ -399,7 +399,7 @@ fn Feed.sort_out(
   prove @leaves_out_echoes(so_far.own, so_far.echoes, snapshot, elsewhere)
   prove @keeps_guests(so_far.own, snapshot, elsewhere, trusts_site)
 
-  padded = padded_blocks(so_far.echoes, snapshot, background, @padded_blocks)
+  padded = padded_blocks(so_far.echoes, snapshot, background)
   prove every block in padded {
     every night: Int {
       if is_beside(night, block, snapshot.padding) { @could_pad(night, snapshot) }
@@ -440,13 +440,12 @@ fn Feed.sort_out(
     }
   }
 
-  (open, remnants) = @sort_out_closures(so_far, snapshot, background, trusts_site)
+  (open, remnants) = without_closures(so_far, snapshot, background, trusts_site)
   prove @leaves_out_echoes(open.own, open.echoes, snapshot, elsewhere)
   prove @keeps_guests(open.own, snapshot, elsewhere, trusts_site)
   prove @finds_closures(open.own, open.echoes, snapshot)
   prove are_cut_from(open.own, snapshot.entries)
 
-  reservations = @reserved()
   prove every entry in snapshot.entries {
     every block: Stay {
       every part in open.own {
@@ -457,90 +456,29 @@ fn Feed.sort_out(
     }
   }
 
-  proof padded_echo_is_no_guest(self, snapshot, elsewhere, reservations)
-  extended = @extended_uids(snapshot)
-  rest =
-    without_padding(open, padded, snapshot, reservations, background.echoes, remnants, extended)
-  (rest, padded)
+  proof padded_echo_is_no_guest(self, snapshot, elsewhere, background)
+  (without_padding(open, padded, snapshot, background, remnants), padded)
 }
 
 proof fn padded_echo_is_no_guest(
   feed: Feed,
   snapshot: Snapshot,
   elsewhere: Elsewhere,
-  reservations: [Entry],
+  background: Background,
 ) {
   require feed.has_none_over(snapshot.today),
-    every own in reservations { feed.has_reservation(own) }
+    every own: Entry { background.has_reservation(own) == feed.has_reservation(own) }
   claim every entry in snapshot.entries {
     every block: Stay {
       every part: Entry {
         if feed.only_pads(snapshot, elsewhere, entry, block) and is_cut_from(part, [entry]) {
-          not may_be_guest(part, snapshot, reservations)
-            and every own in reservations { not part.stay.includes(own.stay, snapshot.today) }
+          not may_be_guest(part, snapshot, background) and every own: Entry {
+            not (background.has_reservation(own) and part.stay.includes(own.stay, snapshot.today))
+          }
         }
       }
     }
   }
-}
-
-// Takes the closures out of the entries that are the site's own `so_far`. Also returns the entries
-// that are left over from a cut.
-fn Feed.sort_out_closures(
-  self,
-  take so_far: Separated,
-  snapshot: Snapshot,
-  background: Background,
-  trusts_site: Bool,
-) -> (Separated, Set<Entry>) {
-  proved require @is_ready_for(snapshot)
-
-  proved require are_cut_from(so_far.own, snapshot.entries) and so_far.has_none_by_window()
-  claim @finds_closures(result.0.own, result.0.echoes, snapshot)
-  claim are_cut_from(result.0.own, so_far.own)
-  claim every echo in so_far.echoes { result.0.echoes.has(echo) }
-  claim if so_far.is_worded_by(snapshot.entries) { result.0.is_worded_by(snapshot.entries) }
-  claim every entry in so_far.own {
-    if entry.names_guest { result.0.own.has(entry) }
-  }
-
-  claim every night: Int {
-    if night >= snapshot.today and lists(so_far.own, night) {
-      lists(result.0.own, night)
-        or background.explains(night)
-        or (@window.is_off_sale(night, snapshot.day)
-          and not (trusts_site and @has_lost_guest(night, snapshot)))
-    }
-  }
-
-  claim every entry in so_far.own {
-    every night: Int {
-      if night >= snapshot.today
-          and entry.stay.has(night)
-          and @keeps_under(entry.uid, night, snapshot) {
-        lists(result.0.own, night) or background.explains(night)
-      }
-    }
-  }
-
-  reserved = nights_shown(@reserved())
-  padding = background.echoes.filter(
-    echo => echo.evidence is :padding
-      and echo.entry.uid != ""
-      and reserved.overlaps(echo.entry.stay)
-  )
-
-  guests = Guests {
-    all: @reserved(),
-    expected: if trusts_site { Set.of(entries_of(@listed)) } else { Set() },
-    uids: @guest_uids(snapshot),
-    missing: Set.of(entries_of(@missing)),
-    padding: padding.map(echo => echo.entry),
-    closure_uids: @closure_uids,
-  }
-
-  prove every uid: Text { guests.uids.has(uid) == @is_guest_uid(uid, snapshot) }
-  without_closures(so_far, @window.off_sale(snapshot.day), guests, snapshot, background)
 }
 
 // An event with one of these UIDs is that guest, perhaps moved or extended, and gets no closure.
@@ -578,9 +516,24 @@ fn Feed.background(self, snapshot: Snapshot, elsewhere: Elsewhere) -> Background
   proved require @is_ready_for(snapshot)
 
   claim result.echoes == @last_echoes()
-  claim every own in result.reservations {
-    @reserves(own, snapshot.today)
-      or (own.stay.check_out <= snapshot.today and @is_extended_uid(own.uid, snapshot))
+  claim result.padded_blocks == @padded_blocks
+  claim result.listed == @listed_entries()
+  claim every own: Entry { result.has_reservation(own) == @has_reservation(own) }
+  claim every own: Entry {
+    if result.expects(own) {
+      @reserves(own, snapshot.today)
+        or (own.stay.check_out <= snapshot.today and @is_extended_uid(own.uid, snapshot))
+    }
+  }
+
+  claim every uid: Text {
+    result.is_extended_uid(uid) == @is_extended_uid(uid, snapshot)
+  }
+
+  claim every uid: Text { result.exempt_uids.has(uid) == @is_guest_uid(uid, snapshot) }
+  claim every night: Int {
+    result.off_sale.has(night)
+      == (stays.first_day <= night < stays.last_day and @window.is_off_sale(night, snapshot.day))
   }
 
   claim every entry in result.returned {
@@ -603,30 +556,28 @@ fn Feed.background(self, snapshot: Snapshot, elsewhere: Elsewhere) -> Background
   // The site can only have copied the blocks that it had been sent by then.
   claim @had_fetched(result.blocks, snapshot.taken_at)
 
-  // The site may be sent a block for a missing reservation's nights, so an entry that has only
-  // those nights in common with it could be that block's echo.
   uids = snapshot.uids()
-  relisted = @missing.filter(reservation => uids.has(reservation.entry.uid))
-  reservations = entries_of(@listed) + entries_of(relisted)
-  extended = @extended_by(snapshot.entries, snapshot.today)
   off_sale = @window.off_sale(snapshot.day)
-
   sent = @deliveries.filter(delivery => delivery.was_sent_by(snapshot.taken_at))
   current = sent.filter(delivery => delivery.was_current_at(snapshot.taken_at))
   earlier = sent.filter(delivery => @taken_at is some(last) and delivery.was_sent_by(last))
   blocks = sent.map(delivery => delivery.block)
   Background {
-    reservations: reservations + entries_of(extended),
-    known_by_uid: reservations.filter(
-      own => off_sale.has_any_of(own.stay, snapshot.today) and uids.has(own.uid)
-    ),
+    listed: entries_of(@listed),
+    missing: entries_of(@missing),
+    relisted: entries_of(@missing.filter(reservation => uids.has(reservation.entry.uid))),
+    extended: entries_of(@extended_by(snapshot.entries, snapshot.today)),
     echoes: @echoes + @blanked_echoes,
     elsewhere: elsewhere.reservations + @not_from_here(elsewhere.echoes, blocks, snapshot),
+    returned: @returned_copies(snapshot, elsewhere),
     blocks,
     current_blocks: Set.of(current.map(delivery => delivery.block)),
     earlier_blocks: earlier.map(delivery => delivery.block),
+    padded_blocks: @padded_blocks,
+    off_sale,
+    closure_uids: @closure_uids,
     rolling_uids: rolling_uids(@closure_uids, snapshot, off_sale),
-    returned: @returned_copies(snapshot, elsewhere),
+    exempt_uids: @guest_uids(snapshot),
   }
 }
 

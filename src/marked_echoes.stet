@@ -1,6 +1,7 @@
 // Finds the echoes that have the mark of one of our blocks.
+import ./background { Background }
 import ./copies { is_copy_of }
-import ./echoes { are_cut_from, Background, has_unmarked, lists, lists_unmarked, Separated }
+import ./echoes { are_cut_from, has_unmarked, lists, lists_unmarked, Separated }
 import ./entries { is_unchanged }
 import ./marks
 import ./nights { Nights }

@@ -1,9 +1,8 @@
 // Finds padding: the nights that a site closes on both sides of each block that it imports, as for
 // cleaning. If they counted as reservations, they'd be exported and padded in turn, without end.
+import ./background { Background }
 import ./block_echoes { copy_shown }
-import ./echoes {
-  Background, Echo, echo_by_dates, nights_echoed, nights_where, Separated, show_all,
-}
+import ./echoes { Echo, echo_by_dates, nights_echoed, nights_where, Separated, show_all }
 import ./entries { is_unchanged, nights_shown }
 import ./marked_echoes { without_marked }
 import ./nights { covers, Nights }
@@ -17,17 +16,11 @@ pub spec fn is_beside(night: Int, block: Stay, padding: Padding) -> Bool {
     or block.check_out <= night < block.check_out + padding
 }
 
-// Returns the blocks that may have padding, given the echoes that were `found` in the snapshot, and
-// the blocks that this returned `before`.
-pub fn padded_blocks(
-  found: [Echo],
-  snapshot: Snapshot,
-  background: Background,
-  before: [Stay],
-) -> List<Stay> {
+// Returns the blocks that may have padding, given the echoes that were `found` in the snapshot.
+pub fn padded_blocks(found: [Echo], snapshot: Snapshot, background: Background) -> List<Stay> {
   claim every block in result {
     background.blocks.has(block)
-      or before.has(block)
+      or background.padded_blocks.has(block)
       or any entry in snapshot.entries { entry.mark == some(block) }
   }
 
@@ -45,7 +38,7 @@ pub fn padded_blocks(
 
   if snapshot.padding == 0 { return [] }
 
-  kept = still_padded(before, found, snapshot, background)
+  kept = still_padded(found, snapshot, background)
   marked = snapshot.entries.filter_map(entry => {
     block = try entry.mark
     if entry.stay.overlaps(block) or block.is_over(snapshot.today) { some(block) } else { none }
@@ -55,13 +48,8 @@ pub fn padded_blocks(
   Set.of(marked + by_dates + blocks_just_ended(snapshot, background) + kept).keys()
 }
 
-fn still_padded(
-  before: [Stay],
-  found: [Echo],
-  snapshot: Snapshot,
-  background: Background,
-) -> List<Stay> {
-  claim every block in result { before.has(block) }
+fn still_padded(found: [Echo], snapshot: Snapshot, background: Background) -> List<Stay> {
+  claim every block in result { background.padded_blocks.has(block) }
 
   // Padding doesn't become a reservation just because its block is over, or that echo was ruled on.
   echoed_before = nights_echoed(background.echoes)
@@ -76,7 +64,7 @@ fn still_padded(
     echo => echo.evidence is not :padding and not uids.has(echo.entry.uid),
   )
 
-  before.filter(block => {
+  background.padded_blocks.filter(block => {
     (block.is_over(snapshot.today)
         or ruled.overlaps(block)
         or (copied.overlaps(block) and not otherwise.overlaps(block)))
@@ -156,18 +144,14 @@ pub fn margins(blocks: [Stay], padding: Padding) -> Nights {
   Nights.of(before + after)
 }
 
-// Moves the padding of `blocks` from the site's own entries to its echoes. `reservations` are all
-// of the feed's, including the missing ones, and `earlier` are its last snapshot's echoes. The
-// `remnants` are the entries that have had a closure cut off. An entry that has tonight and one of
-// the `extended` UIDs carries on a stay that had ended.
+// Moves the padding of `blocks` from the site's own entries to its echoes. The `remnants` are the
+// entries that have had a closure cut off.
 pub fn without_padding(
   take separated: Separated,
   blocks: [Stay],
   snapshot: Snapshot,
-  reservations: [Entry],
-  earlier: [Echo],
+  background: Background,
   remnants: Set<Entry>,
-  extended: Set<Text>,
 ) -> Separated {
   claim every entry in result.own { separated.own.has(entry) }
   claim every echo in separated.echoes { echo.evidence is :uid or result.echoes.has(echo) }
@@ -182,22 +166,24 @@ pub fn without_padding(
   claim every entry in result.own {
     blocks.is_empty()
       or not looks_like_padding(entry, blocks, snapshot)
-      or may_be_guest(entry, snapshot, reservations)
-      or extended.has(entry.uid)
-      or (remnants.has(entry)
-        and any own in reservations { entry.stay.includes(own.stay, snapshot.today) })
+      or may_be_guest(entry, snapshot, background)
+      or background.is_extended_uid(entry.uid)
+      or (remnants.has(entry) and any own: Entry {
+        background.has_reservation(own) and entry.stay.includes(own.stay, snapshot.today)
+      })
   }
 
   if blocks.is_empty() { return separated }
 
   today = snapshot.today
+  extended = Set.of(background.extended.map(ended => ended.uid))
   extensions =
     separated.own.filter(entry => entry.stay.check_in <= today and extended.has(entry.uid))
   candidates =
-    candidates_among(separated.own, blocks, snapshot, reservations).difference(Set.of(extensions))
+    candidates_among(separated.own, blocks, snapshot, background).difference(Set.of(extensions))
 
   // One event may be cut into thousands of pieces, and most have no reservation's nights.
-  reserved = Set.of(reservations.map(entry => entry.stay.nights_from(today)))
+  reserved = Set.of(background.reservations().map(entry => entry.stay.nights_from(today)))
   var found = separated.own.filter(
     entry => candidates.has(entry)
       and not reserved.has(entry.stay.nights_from(today))
@@ -209,7 +195,7 @@ pub fn without_padding(
       or remnants.has(entry)
   )
 
-  carried_on = carry_on(reservations, rest, candidates, remnants, earlier, today)
+  carried_on = carry_on(rest, candidates, remnants, background, today)
   var own = List<Entry>()
   for at, entry in rest {
     invariant every kept in own { rest.has(kept) }
@@ -225,7 +211,7 @@ pub fn without_padding(
 
   // Sites that keep our UID all have the same padding, so it isn't one's copy of another's.
   copies = separated.echoes.filter(echo => echo.evidence is :uid and echo.entry.has_exported_uid())
-  shared = candidates_among(copies.map(echo => echo.entry), blocks, snapshot, reservations)
+  shared = candidates_among(copies.map(echo => echo.entry), blocks, snapshot, background)
   Separated { own, echoes: plus_padding(separated.echoes, shared, found) }
 }
 
@@ -254,13 +240,15 @@ pub spec fn looks_like_padding(entry: Entry, blocks: [Stay], snapshot: Snapshot)
 }
 
 // Whether it has a reservation's nights, or is a whole event with a name or a reservation's UID.
-pub spec fn may_be_guest(entry: Entry, snapshot: Snapshot, reservations: [Entry]) -> Bool {
-  (any own in reservations { own.stay.matches(entry.stay, snapshot.today) })
-    or any event in snapshot.entries { event.stay == entry.stay and is_guest(event, reservations) }
+pub spec fn may_be_guest(entry: Entry, snapshot: Snapshot, background: Background) -> Bool {
+  (any own: Entry {
+    background.has_reservation(own) and own.stay.matches(entry.stay, snapshot.today)
+  }) or any event in snapshot.entries { event.stay == entry.stay and is_guest(event, background) }
 }
 
-spec fn is_guest(event: Entry, reservations: [Entry]) -> Bool {
-  event.names_guest or any own in reservations { own.has_same_uid(event) }
+spec fn is_guest(event: Entry, background: Background) -> Bool {
+  event.names_guest
+    or any own: Entry { background.has_reservation(own) and own.has_same_uid(event) }
 }
 
 // Returns the entries that are padding, unless they carry a reservation on.
@@ -268,18 +256,18 @@ fn candidates_among(
   entries: [Entry],
   blocks: [Stay],
   snapshot: Snapshot,
-  reservations: [Entry],
+  background: Background,
 ) -> Set<Entry> {
   claim every entry in entries {
     if result.has(entry) {
       looks_like_padding(entry, blocks, snapshot)
     } else {
-      not looks_like_padding(entry, blocks, snapshot) or may_be_guest(entry, snapshot, reservations)
+      not looks_like_padding(entry, blocks, snapshot) or may_be_guest(entry, snapshot, background)
     }
   }
 
   padded = margins(blocks, snapshot.padding)
-  guests = whole_guests(snapshot.entries, reservations)
+  guests = whole_guests(snapshot.entries, background)
   Set.of(entries.filter(entry => {
     not entry.names_guest
       and padded.has_rest_of(entry.stay, snapshot.today)
@@ -289,11 +277,12 @@ fn candidates_among(
 
 // Returns the events that aren't padding for as long as they're whole. One that has a mark has lost
 // its name by now, even if it has none of that block's nights, so they're all made unnamed.
-fn whole_guests(events: [Entry], reservations: [Entry]) -> Set<Entry> {
+fn whole_guests(events: [Entry], background: Background) -> Set<Entry> {
   claim every guest in result {
-    any event in events { event.stay == guest.stay and is_guest(event, reservations) }
+    any event in events { event.stay == guest.stay and is_guest(event, background) }
   }
 
+  reservations = background.reservations()
   guests = events.filter(event => {
     event.names_guest or reservations.any(reservation => reservation.has_same_uid(event))
   })
@@ -304,18 +293,14 @@ fn whole_guests(events: [Entry], reservations: [Entry]) -> Set<Entry> {
 // Pairs reservations with the entries that carry them on. One of the `candidates` for padding needs
 // the same nights for that, and if it was padding before, it isn't a reservation under a new UID.
 fn carry_on(
-  reservations: [Entry],
   entries: [Entry],
   candidates: Set<Entry>,
   remnants: Set<Entry>,
-  earlier: [Echo],
+  background: Background,
   today: Day,
 ) -> Pairing {
-  standing = earlier
-    .filter(echo => echo.evidence is :padding and echo.entry.uid != "")
-    .map(echo => echo.entry)
-
-  var pairing = Pairing(copy reservations, copy entries)
+  standing = background.padding_on_reservations()
+  var pairing = Pairing(background.reservations(), copy entries)
   pairing.pair_where((a, b) => a.stay.has_same_nights(b.stay, today) and a.has_same_uid(b))
   pairing.pair_where((a, b) => a.has_same_uid(b) and not candidates.has(b))
   pairing.pair_where((a, b) => {

@@ -1,5 +1,6 @@
 // Finds the copies and ruled echoes of the last snapshot that are now renamed, or in pieces.
-import ./echoes { Background, Echo, follow_reservations, Separated }
+import ./background { Background }
+import ./echoes { Echo, follow_reservations, Separated }
 import ./entries { is_same_or_renamed, is_unnamed_within, nights_shown }
 import ./nights { Nights }
 import ./snapshots { Entry, Snapshot }
@@ -28,7 +29,7 @@ pub fn without_remembered(
   var remembered = unseen_echoes(background, found, today)
   if remembered.is_empty() { return Separated { own: copy entries } }
 
-  followed = follow_reservations(background.reservations, others + entries, today)
+  followed = follow_reservations(background.expected(), others + entries, today)
   unlisted = followed.left_over()
   still_own = nights_shown(unlisted.filter(entry => not entry.names_guest))
   cut_up = echoes_cut_up(remembered, entries, snapshot, background)
