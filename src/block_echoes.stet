@@ -15,7 +15,6 @@ import ./stays { Day, Stay, stay_between }
 pub fn without_blocks(so_far: Separated, snapshot: Snapshot, background: Background) -> Separated {
   claim result.is_worded_by(so_far.own) and result.has_none_by_window()
   claim are_cut_from(result.own, so_far.own)
-  claim if so_far.own.is_empty() { result.own.is_empty() }
   claim every entry in so_far.own {
     if entry.names_guest { result.own.has(entry) }
   }

@@ -44,7 +44,6 @@ pub fn Echo.is_inferred(self) -> Bool {
 pub data Separated { own: List<Entry> = [], echoes: List<Echo> = [] }
 
 pub fn separate(snapshot: Snapshot, background: Background) -> Separated {
-  claim if snapshot.entries.is_empty() { result.own.is_empty() }
   claim result.is_worded_by(snapshot.entries) and result.has_none_by_window()
   claim are_cut_from(result.own, snapshot.entries)
 

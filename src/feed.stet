@@ -332,7 +332,6 @@ fn Feed.take_out_echoes(edit self, snapshot: Snapshot, elsewhere: Elsewhere) -> 
   proved require @is_ready_for(snapshot)
 
   claim are_cut_from(result, snapshot.entries)
-  claim if snapshot.entries.is_empty() { result.is_empty() }
   claim (old self).leaves_out_echoes(result, @echoes, snapshot, elsewhere)
   claim (old self).leaves_out_padding(result, snapshot, elsewhere)
   claim (old self).keeps_guests(result, snapshot, elsewhere, not @is_empty_with(result, snapshot))
@@ -375,7 +374,6 @@ fn Feed.sort_out(
   proved require @is_ready_for(snapshot)
 
   claim are_cut_from(result.0.own, snapshot.entries)
-  claim if snapshot.entries.is_empty() { result.0.own.is_empty() }
   claim @leaves_out_echoes(result.0.own, result.0.echoes, snapshot, elsewhere)
   claim @leaves_out_padding(result.0.own, snapshot, elsewhere)
   claim @keeps_guests(result.0.own, snapshot, elsewhere, trusts_site)

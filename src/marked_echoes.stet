@@ -11,7 +11,6 @@ import ./stays { Day }
 pub fn without_marked(entries: [Entry], today: Day) -> Separated {
   claim result.is_worded_by(entries) and result.has_none_by_window()
   claim are_cut_from(result.own, entries)
-  claim if entries.is_empty() { result.own.is_empty() }
   claim every entry in entries {
     if entry.mark is none { result.own.has(entry) }
   }
