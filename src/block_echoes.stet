@@ -180,7 +180,7 @@ fn nights_explained(so_far: Separated, snapshot: Snapshot, background: Backgroun
   }
 
   today = snapshot.today
-  blocks = blocks_and_remnants(background, snapshot, so_far.echoes)
+  blocks = blocks_and_echoed_parts(background, snapshot, so_far.echoes)
 
   // A copy from another feed may stand in for part of a block, but isn't an echo of all of it.
   not_copied = so_far.own + directly_marked(so_far).map(echo => echo.entry)
@@ -224,7 +224,11 @@ fn standing_echoes(background: Background, today: Day) -> List<Entry> {
 // A site may only have imported the nights that it hadn't closed, and have opened the rest since.
 // So what it has echoed of a current block counts as a block, even if it's been renamed or joined.
 // So does a ruled or remembered echo that wasn't `found` by its UID, if a block would cut it up.
-fn blocks_and_remnants(background: Background, snapshot: Snapshot, found: [Echo]) -> List<Stay> {
+fn blocks_and_echoed_parts(
+  background: Background,
+  snapshot: Snapshot,
+  found: [Echo],
+) -> List<Stay> {
   claim every block in background.blocks { result.has(block) }
   claim every night: Int {
     if night >= snapshot.today and covers(result, night) { covers(background.blocks, night) }

@@ -22,7 +22,7 @@ pub fn find_claimants(
   entries: [Entry],
   background: Background,
   today: Day,
-  trusts_site: Bool,
+  is_empty: Bool,
 ) -> List<Claimant> {
   claim result.size == entries.size and every at, entry in entries { result[at].entry == entry }
   claim keep_only(result, background)
@@ -41,7 +41,7 @@ pub fn find_claimants(
     if night >= today
         and background.off_sale.has(night)
         and lists(entries, night)
-        and trusts_site
+        and not is_empty
         and background.has_lost(entries, night) {
       is_kept(result, night) or any entry in entries {
         entry.stay.has(night) and (entry.names_guest or background.exempt_uids.has(entry.uid))
@@ -51,7 +51,7 @@ pub fn find_claimants(
 
   var claimants = claim_by_uid(entries, background)
   unlisted = claim_renamed(edit claimants, background, today)
-  if not trusts_site { return claimants }
+  if is_empty { return claimants }
 
   spec before = claimants
   listed = Set.of(background.listed)

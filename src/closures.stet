@@ -55,29 +55,29 @@ spec fn is_open(part: Entry, claimant: Claimant, off_sale: Nights, today: Day) -
 
 // Moves the off-sale nights from the site's own entries to its closures. That leaves out the
 // events that name a guest or have one's UID, and the nights that an entry keeps for an unnamed
-// guest. Also returns the own entries that are left over from a cut.
+// guest. Fewer entries do that if the feed `is_empty`.
 pub fn without_closures(
   take separated: Separated,
   snapshot: Snapshot,
   background: Background,
-  trusts_site: Bool,
-) -> (Separated, Set<Entry>) {
-  claim are_cut_from(result.0.own, separated.own)
-  claim every echo in separated.echoes { result.0.echoes.has(echo) }
-  claim if separated.is_worded_by(snapshot.entries) { result.0.is_worded_by(snapshot.entries) }
+  is_empty: Bool,
+) -> Separated {
+  claim are_cut_from(result.own, separated.own)
+  claim every echo in separated.echoes { result.echoes.has(echo) }
+  claim if separated.is_worded_by(snapshot.entries) { result.is_worded_by(snapshot.entries) }
 
   // It takes out no guest, and no night that's on sale unless that may be an echo.
   claim every entry in separated.own {
-    if is_exempt(entry, background.exempt_uids, snapshot) { result.0.own.has(entry) }
+    if is_exempt(entry, background.exempt_uids, snapshot) { result.own.has(entry) }
   }
 
   claim every night: Int {
     if night >= snapshot.today and lists(separated.own, night) {
-      lists(result.0.own, night) or background.off_sale.has(night) or background.explains(night)
+      lists(result.own, night) or background.off_sale.has(night) or background.explains(night)
     }
   }
 
-  claim every echo in result.0.echoes {
+  claim every echo in result.echoes {
     if echo.evidence is :window and not separated.echoes.has(echo) {
       not is_exempt(echo.entry, background.exempt_uids, snapshot)
         and is_within(echo.entry, background.off_sale, snapshot.today)
@@ -90,15 +90,15 @@ pub fn without_closures(
       if night >= snapshot.today
           and entry.stay.has(night)
           and (background.has_unnamed_under(entry.uid, night)
-            or (trusts_site and background.has_lost(separated.own, night))) {
-        lists(result.0.own, night) or background.explains(night)
+            or (not is_empty and background.has_lost(separated.own, night))) {
+        lists(result.own, night) or background.explains(night)
       }
     }
   }
 
   // It only leaves an off-sale night that a guest has.
   claim every night: Int {
-    if night >= snapshot.today and background.off_sale.has(night) and lists(result.0.own, night) {
+    if night >= snapshot.today and background.off_sale.has(night) and lists(result.own, night) {
       background.has_unnamed(night) or any entry in separated.own {
         entry.stay.has(night) and is_exempt(entry, background.exempt_uids, snapshot)
       }
@@ -106,12 +106,12 @@ pub fn without_closures(
   }
 
   off_sale = background.off_sale
-  if off_sale.runs.is_empty() { return (separated, Set()) }
+  if off_sale.runs.is_empty() { return separated }
 
   today = snapshot.today
-  claimants = find_claimants(separated.own, background, today, trusts_site)
-  Sorted { whole, closed, kept, pieces } =
-    sort_out(claimants, off_sale, background.exempt_uids, snapshot)
+  claimants = find_claimants(separated.own, background, today, is_empty)
+  Cuts { whole, closed, kept, pieces } =
+    cut_by_window(claimants, off_sale, background.exempt_uids, snapshot)
   rest = without_known_pieces(pieces, whole + kept, separated.echoes, background, snapshot)
   cut_off = rest.own.filter(piece => off_sale.has_rest_of(piece.stay, today))
   on_sale = rest.own.filter(piece => not off_sale.has_rest_of(piece.stay, today))
@@ -133,22 +133,22 @@ pub fn without_closures(
 
   closures = (closed + cut_off).map(entry => Echo { entry, evidence: :window, is_closure: true })
   echoes = separated.echoes + rest.echoes + closures
-  (Separated { own: whole + left, echoes }, Set.of(left))
+  Separated { own: whole + left, echoes, remnants: Set.of(left) }
 }
 
-data Sorted {
+data Cuts {
   whole: List<Entry> = [],   // the entries that have no closure
   closed: List<Entry> = [],  // those that are all closure
   kept: List<Entry> = [],    // the pieces of the rest that keep an off-sale night for a guest
   pieces: List<Entry> = [],  // their other pieces, which are each all on sale or all off sale
 }
 
-fn sort_out(
+fn cut_by_window(
   claimants: [Claimant],
   off_sale: Nights,
   guest_uids: Set<Text>,
   snapshot: Snapshot,
-) -> Sorted {
+) -> Cuts {
   claim every claimant in claimants {
     if is_exempt(claimant.entry, guest_uids, snapshot) { result.whole.has(claimant.entry) }
   }
@@ -197,24 +197,24 @@ fn sort_out(
   // A marked event has lost its name by now, so it's known by its summary.
   names = Set.of(snapshot.entries.filter(event => event.names_guest).map(event => event.summary))
   today = snapshot.today
-  var sorted = Sorted {}
+  var cuts = Cuts {}
   for claimant in claimants {
     entry = claimant.entry
     is_guest = entry.names_guest or names.has(entry.summary) or guest_uids.has(entry.uid)
     prove is_guest == is_exempt(entry, guest_uids, snapshot)
     closable = off_sale.without(Nights.of(claimant.kept))
     if not is_guest and closable.has_rest_of(entry.stay, today) {
-      sorted.closed.push(entry)
+      cuts.closed.push(entry)
     } else if not is_guest and closable.has_any_of(entry.stay, today) {
       (kept, pieces) = cut_up(claimant, off_sale, today)
-      sorted.kept.append(kept)
-      sorted.pieces.append(pieces)
+      cuts.kept.append(kept)
+      cuts.pieces.append(pieces)
     } else {
-      sorted.whole.push(entry)
+      cuts.whole.push(entry)
     }
   }
 
-  sorted
+  cuts
 }
 
 // Returns the pieces of its entry that keep an off-sale night, and then the others.
@@ -261,8 +261,8 @@ fn cut_at(nights: Nights, entry: Entry, today: Day) -> List<Entry> {
   parts_of(entry, parts, today)
 }
 
-// Takes out the copies and earlier rulings among `pieces` that were cut after `separate`. It had
-// `found` those echoes, and the `others` are the entries that are still as it left them.
+// Takes out the copies and earlier rulings among the `pieces` that the window has cut. Earlier
+// steps `found` those echoes, and the `others` are the rest of the site's own entries.
 fn without_known_pieces(
   pieces: [Entry],
   others: [Entry],

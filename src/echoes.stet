@@ -1,16 +1,10 @@
-// Tells a site's own reservations from echoes, which are its copies of other channels' stays.
-//
-// It works night by night, since a site may join an echo and a reservation into one entry.
+// Echoes, which are a site's copies of other channels' stays. sorting.stet says how they're found.
 part echo_terms
 
 import ./background { Background }
-import ./block_echoes { without_blocks }
-import ./copies { without_copies }
 import ./entries { is_part_of_longer, is_unchanged, parts_of }
-import ./marked_echoes { relays_mark, without_marked }
 import ./nights { covers, Nights }
 import ./pairing { Pairing }
-import ./remembered_echoes { without_remembered }
 import ./snapshots { Entry, Snapshot }
 import ./stays { Day, Stay }
 
@@ -41,105 +35,11 @@ pub fn Echo.is_inferred(self) -> Bool {
   }
 }
 
-pub data Separated { own: List<Entry> = [], echoes: List<Echo> = [] }
-
-pub fn separate(snapshot: Snapshot, background: Background) -> Separated {
-  claim result.is_worded_by(snapshot.entries) and result.has_none_by_window()
-  claim are_cut_from(result.own, snapshot.entries)
-
-  // A marked copy is never the site's own, and any other night is unless something explains it.
-  claim every night: Int {
-    if night >= snapshot.today {
-      if lists_unmarked(snapshot.entries, night) {
-        lists(result.own, night) or background.explains(night)
-      } else {
-        not lists(result.own, night)
-      }
-    }
-  }
-
-  claim every entry in snapshot.entries {
-    every night: Int {
-      if night >= snapshot.today and entry.mark is none and entry.stay.has(night) {
-        lists_under(result.own, entry.uid, night) or background.explains(night)
-      }
-    }
-  }
-
-  // A copy that's known by its UID is never the site's own.
-  claim every night: Int {
-    if night >= snapshot.today and lists(result.own, night) {
-      any entry in snapshot.entries {
-        has_unmarked(entry, night) and not background.knows_copy(entry, snapshot.today)
-      }
-    }
-  }
-
-  // Nor is an unmarked echo of a block, whether it's whole, split or joined.
-  claim every entry in snapshot.entries {
-    every night: Int {
-      if background.only_echoes(snapshot, entry, night) {
-        not lists(result.own, night)
-          and (echo_by_dates(result.echoes, night) or background.may_be_copy(entry, snapshot.today))
-      }
-    }
-  }
-
-  // A named guest is never taken for an echo because of their dates.
-  claim every entry in snapshot.entries {
-    if entry.names_guest
-        and entry.mark is none
-        and not background.may_be_copy(entry, snapshot.today) {
-      result.own.has(entry)
-    }
-  }
-
-  today = snapshot.today
-  by_mark = without_marked(snapshot.entries, today)
-  marked = by_mark.echoes.map(echo => Echo {
-    ..echo,
-    is_relayed: relays_mark(background, echo.entry, today),
-  })
-
-  // Copies go first, so that they don't use up a block that the site has echoed as well.
-  by_uid = without_copies(by_mark.own, background, today)
-  so_far = Separated { own: by_uid.own, echoes: marked + by_uid.echoes }
-
-  prove every entry in snapshot.entries {
-    every night: Int {
-      if background.only_echoes(snapshot, entry, night) {
-        if so_far.own.has(entry) {
-          so_far.leaves_echo(snapshot, background, entry, night)
-        } else {
-          not lists(so_far.own, night) and background.may_be_copy(entry, snapshot.today)
-        }
-      }
-    }
-  }
-
-  by_dates = without_blocks(so_far, snapshot, background)
-
-  // What's left of a split entry may be a copy too.
-  late = without_copies(by_dates.own, background, today)
-  rest = without_remembered(late.own, by_uid.echoes + late.echoes, background, snapshot)
-  prove background.explains_all_but(so_far.own, by_mark.own, today)
-  prove every entry in so_far.own {
-    every night: Int {
-      if night >= today and lists_under(by_dates.own, entry.uid, night) {
-        lists_under(rest.own, entry.uid, night) or background.has_original(night)
-      }
-    }
-  }
-
-  prove every entry in snapshot.entries {
-    every night: Int {
-      if night >= today and entry.mark is none and entry.stay.has(night) {
-        so_far.own.has(entry) or background.has_original(night)
-      }
-    }
-  }
-
-  Separated { own: rest.own, echoes: so_far.echoes + by_dates.echoes + late.echoes + rest.echoes }
+// What a step of sorting leaves as the site's `own`, and the echoes that have been taken out.
+pub data Separated {
+  own: List<Entry> = [],
+  echoes: List<Echo> = [],
+  remnants: Set<Entry> = Set(),  // those of `own` that have had a closure cut off
 }
 
 // Takes the first entry that has each of the `blocked` nights for its echo.

@@ -1,26 +1,28 @@
 // What's known about one property's calendar on one site.
-part departures, feed_rules, feed_terms, harms, returns, rulings
+part departures, feed_rules, feed_terms, harms, returns, rulings, sorting, sorting_proofs
 
 import server/store
 import ./background { Background }
-import ./block_echoes { copy_shown }
+import ./block_echoes { copy_shown, without_blocks }
 import ./closures {
   closure_uids_after, could_be_closure, could_have_closure, counts_as_closure, has_name,
   rolling_uids, without_closures,
 }
-import ./copies { find_by_uid, is_copy_of, settled_among }
+import ./copies { find_by_uid, is_copy_of, settled_among, without_copies }
 import ./deliveries { after_fetch, Delivery, records_fetch }
 import ./echoes {
   are_cut_from, could_continue, could_replace, duplicates, Echo, echo_by_dates, has_unmarked,
-  is_cut_from, is_settled, is_worded_by, lists, lists_unmarked, nights_where, separate, Separated,
-  show_all, shows_block, was_echo,
+  is_cut_from, is_settled, is_worded_by, lists, lists_under, lists_unmarked, nights_where,
+  Separated, show_all, shows_block, was_echo,
 }
 import ./entries { is_part_of_longer, nights_shown }
+import ./marked_echoes { with_relays_noted, without_marked }
 import ./nights { covers, Nights }
 import ./padding {
   ends_beyond_marks, is_beside, looks_like_padding, margins, may_be_guest, padded_blocks,
   without_padding,
 }
+import ./remembered_echoes { without_remembered }
 import ./snapshots { Entry, Snapshot }
 import ./stays { Day, Stay }
 import ./tracking { are_numbered, cancellations_of, Change, is_followed, Reservation, track }
@@ -334,7 +336,7 @@ fn Feed.take_out_echoes(edit self, snapshot: Snapshot, elsewhere: Elsewhere) -> 
   claim are_cut_from(result, snapshot.entries)
   claim (old self).leaves_out_echoes(result, @echoes, snapshot, elsewhere)
   claim (old self).leaves_out_padding(result, snapshot, elsewhere)
-  claim (old self).keeps_guests(result, snapshot, elsewhere, not @is_empty_with(result, snapshot))
+  claim (old self).keeps_guests(result, snapshot, elsewhere, @is_empty_with(result, snapshot))
   claim (old self).finds_closures(result, @echoes, snapshot)
   claim every entry in result { is_worded_by(entry, snapshot.entries) }
   claim every echo in @echoes { is_worded_by(echo.entry, snapshot.entries) }
@@ -343,140 +345,12 @@ fn Feed.take_out_echoes(edit self, snapshot: Snapshot, elsewhere: Elsewhere) -> 
     snapshot.entries.is_empty() and @reservation_count() > 0 and (old self).had_unruled(echo)
   }
 
-  // If the feed would be empty but for guests whom it doesn't list apart, they've gone missing.
-  var sorted = @sort_out(snapshot, elsewhere, trusts_site: true)
-  if @may_only_stand_in(sorted.0.own, snapshot) {
-    doubted = @sort_out(snapshot, elsewhere, trusts_site: false)
-    if @is_left_empty(doubted.0.own, snapshot) { sorted = doubted }
-  }
-
-  (separated, padded) = sorted
+  sorted = @sort(snapshot, elsewhere)
   @blanked_echoes = @echoes_blanked_by(snapshot)
-  if @blanked_echoes.is_empty() { @padded_blocks = padded }
-  @set_echoes(separated.echoes, snapshot.entries + ends_beyond_marks(snapshot))
+  if @blanked_echoes.is_empty() { @padded_blocks = sorted.padded_blocks }
+  @set_echoes(sorted.echoes, snapshot.entries + ends_beyond_marks(snapshot))
   @forget_withdrawn(snapshot)
-  separated.own
-}
-
-fn Feed.may_only_stand_in(self, own: [Entry], snapshot: Snapshot) -> Bool {
-  off_sale = @window.off_sale(snapshot.day)
-  not own.is_empty() and own.all(entry => could_have_closure(entry, off_sale, snapshot.today))
-}
-
-// Tells the site's own entries from its echoes, closures and padding. Also returns the padded
-// blocks. If it `trusts_site`, it takes a listed guest whom a closure covers to be there still.
-fn Feed.sort_out(
-  self,
-  snapshot: Snapshot,
-  elsewhere: Elsewhere,
-  trusts_site: Bool,
-) -> (Separated, List<Stay>) {
-  proved require @is_ready_for(snapshot)
-
-  claim are_cut_from(result.0.own, snapshot.entries)
-  claim @leaves_out_echoes(result.0.own, result.0.echoes, snapshot, elsewhere)
-  claim @leaves_out_padding(result.0.own, snapshot, elsewhere)
-  claim @keeps_guests(result.0.own, snapshot, elsewhere, trusts_site)
-  claim @finds_closures(result.0.own, result.0.echoes, snapshot)
-  claim result.0.is_worded_by(snapshot.entries)
-
-  background = @background(snapshot, elsewhere)
-  prove every entry in snapshot.entries {
-    if @knows_copy(entry, elsewhere, snapshot) { background.knows_copy(entry, snapshot.today) }
-  }
-
-  prove every entry in snapshot.entries {
-    every night: Int {
-      if @only_echoes(snapshot, elsewhere, entry, night) {
-        background.only_echoes(snapshot, entry, night)
-      }
-    }
-  }
-
-  so_far = separate(snapshot, background)
-  prove @leaves_out_echoes(so_far.own, so_far.echoes, snapshot, elsewhere)
-  prove @keeps_guests(so_far.own, snapshot, elsewhere, trusts_site)
-
-  padded = padded_blocks(so_far.echoes, snapshot, background)
-  prove every block in padded {
-    every night: Int {
-      if is_beside(night, block, snapshot.padding) { @could_pad(night, snapshot) }
-    }
-  }
-
-  // The block's own nights are out of a padded echo by now, so just its margins are left.
-  prove every entry in snapshot.entries {
-    every block: Stay {
-      every night: Int {
-        if @only_pads(snapshot, elsewhere, entry, block)
-            and night >= snapshot.today
-            and block.has(night) {
-          entry.mark is not none or @only_echoes(snapshot, elsewhere, entry, night)
-        }
-      }
-    }
-  }
-
-  prove every entry in snapshot.entries {
-    every block: Stay {
-      every night: Int {
-        if @only_pads(snapshot, elsewhere, entry, block)
-            and night >= snapshot.today
-            and block.has(night) {
-          not lists(so_far.own, night)
-            and (entry.mark is not none or echo_by_dates(so_far.echoes, night))
-        }
-      }
-    }
-  }
-
-  prove every entry in snapshot.entries {
-    every block: Stay {
-      if @only_pads(snapshot, elsewhere, entry, block) and snapshot.padding > 0 {
-        padded.has(block)
-      }
-    }
-  }
-
-  (open, remnants) = without_closures(so_far, snapshot, background, trusts_site)
-  prove @leaves_out_echoes(open.own, open.echoes, snapshot, elsewhere)
-  prove @keeps_guests(open.own, snapshot, elsewhere, trusts_site)
-  prove @finds_closures(open.own, open.echoes, snapshot)
-  prove are_cut_from(open.own, snapshot.entries)
-
-  prove every entry in snapshot.entries {
-    every block: Stay {
-      every part in open.own {
-        if @only_pads(snapshot, elsewhere, entry, block) and part.stay.overlaps(entry.stay) {
-          is_cut_from(part, [entry]) and looks_like_padding(part, [block], snapshot)
-        }
-      }
-    }
-  }
-
-  proof padded_echo_is_no_guest(self, snapshot, elsewhere, background)
-  (without_padding(open, padded, snapshot, background, remnants), padded)
-}
-
-proof fn padded_echo_is_no_guest(
-  feed: Feed,
-  snapshot: Snapshot,
-  elsewhere: Elsewhere,
-  background: Background,
-) {
-  require feed.has_none_over(snapshot.today),
-    every own: Entry { background.has_reservation(own) == feed.has_reservation(own) }
-  claim every entry in snapshot.entries {
-    every block: Stay {
-      every part: Entry {
-        if feed.only_pads(snapshot, elsewhere, entry, block) and is_cut_from(part, [entry]) {
-          not may_be_guest(part, snapshot, background) and every own: Entry {
-            not (background.has_reservation(own) and part.stay.includes(own.stay, snapshot.today))
-          }
-        }
-      }
-    }
-  }
+  sorted.own
 }
 
 // An event with one of these UIDs is that guest, perhaps moved or extended, and gets no closure.
@@ -694,15 +568,6 @@ fn Feed.settle(edit self, own: [Entry], snapshot: Snapshot) -> List<Change> {
   @missing = tracked.missing
   @last_number = tracked.last_number
   tracked.changes
-}
-
-// Echoes aren't among the site's `own` entries, or they'd hide that it has lost all of its guests.
-// An unnamed guest's off-sale nights don't count either, since a closure looks just like them.
-fn Feed.is_left_empty(self, own: [Entry], snapshot: Snapshot) -> Bool {
-  claim result == @is_empty_with(own, snapshot)
-
-  off_sale = @window.off_sale(snapshot.day)
-  own.all(entry => could_be_closure(entry, off_sale, snapshot.today))
 }
 
 fn Feed.remember_vacated(edit self, before: [Entry], today: Day) {

@@ -153,12 +153,7 @@ pub spec fn Feed.lists_every_guest(
   elsewhere: Elsewhere,
 ) -> Bool {
   own = @listed_entries()
-  before.keeps_guests(
-    own,
-    snapshot,
-    elsewhere,
-    trusts_site: not before.is_empty_with(own, snapshot),
-  )
+  before.keeps_guests(own, snapshot, elsewhere, before.is_empty_with(own, snapshot))
 }
 
 spec fn Feed.keeps_guests(
@@ -166,7 +161,7 @@ spec fn Feed.keeps_guests(
   own: [Entry],
   snapshot: Snapshot,
   elsewhere: Elsewhere,
-  trusts_site: Bool,
+  is_empty: Bool,
 ) -> Bool {
   // An unmarked night is the site's own, unless it could be a copy, padding or a closure.
   has_nights = every night: Int {
@@ -174,7 +169,7 @@ spec fn Feed.keeps_guests(
       lists(own, night)
         or @could_copy(night, snapshot.taken_at, elsewhere)
         or @could_pad(night, snapshot)
-        or @may_close(night, snapshot, trusts_site)
+        or @may_close(night, snapshot, is_empty)
     }
   }
 

@@ -207,11 +207,11 @@ spec fn Feed.could_close(self, night: Int, snapshot: Snapshot) -> Bool {
   }
 }
 
-// Whether the night is off sale, and no entry keeps it for a guest. If it `trusts_site`, any entry
-// keeps that of a listed guest whose UID has gone.
-spec fn Feed.may_close(self, night: Int, snapshot: Snapshot, trusts_site: Bool) -> Bool {
+// Whether the night is off sale, and no entry keeps it for a guest. Unless the feed `is_empty`,
+// any entry keeps that of a listed guest whose UID has gone.
+spec fn Feed.may_close(self, night: Int, snapshot: Snapshot, is_empty: Bool) -> Bool {
   @window.is_off_sale(night, snapshot.day)
-    and not (trusts_site and @has_lost_guest(night, snapshot))
+    and (is_empty or not @has_lost_guest(night, snapshot))
     and every entry in snapshot.entries {
       if entry.mark is none and entry.stay.has(night) {
         not @keeps_under(entry.uid, night, snapshot)

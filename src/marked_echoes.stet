@@ -1,7 +1,7 @@
 // Finds the echoes that have the mark of one of our blocks.
 import ./background { Background }
 import ./copies { is_copy_of }
-import ./echoes { are_cut_from, has_unmarked, lists, lists_unmarked, Separated }
+import ./echoes { are_cut_from, Echo, has_unmarked, lists, lists_unmarked, Separated }
 import ./entries { is_unchanged }
 import ./marks
 import ./nights { Nights }
@@ -55,9 +55,14 @@ pub fn without_marked(entries: [Entry], today: Day) -> Separated {
   separated
 }
 
+// Notes which of the `marked` echoes came by way of another site.
+pub fn with_relays_noted(marked: [Echo], background: Background, today: Day) -> List<Echo> {
+  marked.map(echo => Echo { ..echo, is_relayed: relays_mark(background, echo.entry, today) })
+}
+
 // Whether a marked entry is a copy of another site's echo. If it has the UID that we exported, only
 // a summary that isn't ours can show that. It stays a copy even once the original is forgotten.
-pub fn relays_mark(background: Background, entry: Entry, today: Day) -> Bool {
+fn relays_mark(background: Background, entry: Entry, today: Day) -> Bool {
   was_relayed = background.echoes.any(
     echo => echo.is_relayed and echo.evidence is :mark and is_unchanged(entry, [echo.entry], today)
   )

@@ -144,14 +144,12 @@ pub fn margins(blocks: [Stay], padding: Padding) -> Nights {
   Nights.of(before + after)
 }
 
-// Moves the padding of `blocks` from the site's own entries to its echoes. The `remnants` are the
-// entries that have had a closure cut off.
+// Moves the padding of `blocks` from the site's own entries to its echoes.
 pub fn without_padding(
   take separated: Separated,
   blocks: [Stay],
   snapshot: Snapshot,
   background: Background,
-  remnants: Set<Entry>,
 ) -> Separated {
   claim every entry in result.own { separated.own.has(entry) }
   claim every echo in separated.echoes { echo.evidence is :uid or result.echoes.has(echo) }
@@ -168,7 +166,7 @@ pub fn without_padding(
       or not looks_like_padding(entry, blocks, snapshot)
       or may_be_guest(entry, snapshot, background)
       or background.is_extended_uid(entry.uid)
-      or (remnants.has(entry) and any own: Entry {
+      or (separated.remnants.has(entry) and any own: Entry {
         background.has_reservation(own) and entry.stay.includes(own.stay, snapshot.today)
       })
   }
@@ -187,15 +185,15 @@ pub fn without_padding(
   var found = separated.own.filter(
     entry => candidates.has(entry)
       and not reserved.has(entry.stay.nights_from(today))
-      and not remnants.has(entry)
+      and not separated.remnants.has(entry)
   )
   rest = separated.own.filter(
     entry => not candidates.has(entry)
       or reserved.has(entry.stay.nights_from(today))
-      or remnants.has(entry)
+      or separated.remnants.has(entry)
   )
 
-  carried_on = carry_on(rest, candidates, remnants, background, today)
+  carried_on = carry_on(rest, candidates, separated.remnants, background, today)
   var own = List<Entry>()
   for at, entry in rest {
     invariant every kept in own { rest.has(kept) }

@@ -2,7 +2,7 @@ import ./samples { block, guest, snapshot, stay }
 
 // Describes the site's own stays, and then its echoes.
 fn describe(entries: [Entry], background: Background = Background {}, today: Day = 0) -> Text {
-  separated = separate(snapshot(entries, today), background)
+  separated = without_echoes(snapshot(entries, today), background)
   own = separated.own.map(entry => "own {entry.stay.check_in}-{entry.stay.check_out}")
   echoes = separated.echoes.map(echo => {
     "{echo.evidence.name} {echo.entry.stay.check_in}-{echo.entry.stay.check_out}"
