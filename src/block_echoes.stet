@@ -1,17 +1,27 @@
 // Finds the echoes of blocks that have lost their marks, and so are only known by their dates.
+//
+// A block explains only one copy of each of its nights, so a second one is a double booking. Each
+// entry is decided by the first of these rules that fits it:
+//
+// 1. It's a reservation if it names a guest, or carries a reservation on.
+// 2. It's an echo if it was one last time and its block is still current, or if it's the first to
+//    have just the nights of a block. But it can't share a night with a marked echo, and in the
+//    second case it can't be one that may be a lost reservation.
+// 3. It's cut up. A night is an echo if its block is shown in full, and hasn't been used up by
+//    another echo or kept by a lost reservation.
+//
+// An unnamed reservation is *lost* if no entry carries it on with just the nights that it had.
 import ./background { Background }
 import ./echoes {
-  are_cut_from, Echo, echo_by_dates, follow_reservations, is_alone, lists, lists_under,
-  nights_echoed, nights_where, Separated, show_all,
+  are_cut_from, Echo, echo_by_dates, is_alone, lists, lists_under, nights_echoed, nights_where,
+  Separated, show_all,
 }
-import ./entries { is_unchanged, nights_shown, nights_shown_twice }
+import ./entries { follow_reservations, is_unchanged, nights_shown, nights_shown_twice }
 import ./nights { covers, Nights }
 import ./remembered_echoes { unseen_echoes }
 import ./snapshots { Entry, Snapshot }
 import ./stays { Day, Stay, stay_between }
 
-// Takes out the copies of blocks that have lost their marks. A block explains only one copy of each
-// of its nights, so a second one is a double booking.
 pub fn without_blocks(so_far: Separated, snapshot: Snapshot, background: Background) -> Separated {
   claim result.is_worded_by(so_far.own) and result.has_none_by_window()
   claim are_cut_from(result.own, so_far.own)
@@ -45,129 +55,209 @@ pub fn without_blocks(so_far: Separated, snapshot: Snapshot, background: Backgro
     }
   }
 
-  today = snapshot.today
-  standing = standing_echoes(background, today)
-  (expected, uids) = (background.expected(), snapshot.uids())
-  known_by_uid =
-    expected.filter(own => background.off_sale.has_any_of(own.stay, today) and uids.has(own.uid))
-  followed = follow_reservations(expected, so_far.own, today, standing, known_by_uid)
-  unlisted = followed.left_over()
-  still_own = nights_shown(unlisted.filter(entry => not entry.names_guest))
-  prove every night: Int {
-    if still_own.has(night) {
-      any own in expected { not own.names_guest and own.stay.has(night) }
-    }
-  }
-
-  direct = directly_marked(so_far)
-  marked_nights = nights_echoed(direct)
-
-  // Where a guest and an echo had the very same nights, an entry on them could be either.
-  in_doubt =
-    Set.of(known_by_uid.filter(own => not own.names_guest).map(own => own.stay.nights_from(today)))
-  echoed_before = Set.of(background.echoes.filter_map(echo => {
-    is_own_echo = not echo.is_relayed and echo.evidence is not :window
-    if is_own_echo { some(echo.entry.stay.nights_from(today)) } else { none }
-  })).difference(in_doubt)
-
-  // A reservation that a window has cut short isn't `followed`, but mustn't take over an echo.
-  var cut_short = Set<Text>()
-  for echo in background.echoes {
-    if echo.evidence is :window { cut_short.add(echo.entry.uid) }
-  }
-
-  // An echo that's listed again has the first call on its block, whatever the entries' order.
-  used_up = nights_shown(so_far.own.filter(entry => is_unchanged(entry, standing, today)))
-  unused = background.blocks.filter(block => not used_up.has_rest_of(block, today))
-  var uncopied = Set.of(unused.map(block => block.nights_from(today)))
-  var separated = Separated {}, undecided = List<Entry>()
-  for at, entry in so_far.own {
-    invariant every i in 0..at {
-      every night: Int {
-        if night >= today and so_far.own[i].stay.has(night) {
-          separated.own.has(so_far.own[i])
-            or undecided.has(so_far.own[i])
-            or covers(background.blocks, night)
-        }
-      }
-    }
-
-    invariant every nights in uncopied {
-      any block in background.blocks { block.nights_from(today) == nights }
-    }
-
-    invariant every night: Int {
-      if night >= today {
-        if lists(so_far.own[..at], night) {
-          lists(separated.own, night) or lists(undecided, night) or covers(background.blocks, night)
-        } else {
-          not lists(separated.own, night) and not lists(undecided, night)
-        }
-      }
-    }
-
-    invariant every echo: Entry {
-      every night: Int {
-        if so_far.leaves_echo(snapshot, background, echo, night) {
-          not lists(separated.own, night)
-            and (if separated.echoes_night(night) {
-              not lists(undecided, night)
-            } else {
-              undecided.count_of(echo) == so_far.own[..at].count_of(echo)
-            })
-        }
-      }
-    }
-
-    invariant every echo in separated.echoes {
-      echo.evidence is :dates and not echo.is_relayed and so_far.own[..at].has(echo.entry)
-    }
-
-    invariant every left in undecided { so_far.own[..at].has(left) }
-
-    // A closure's dates change without the guest beside it having moved.
-    rolls = background.rolling_uids.has(entry.uid)
-    nights = entry.stay.nights_from(today)
-    is_guest = entry.names_guest
-      or followed.partner_of(at) is not none
-      or (not rolls and has_moved(entry, unlisted, background.echoes, today))
-    prove every night: Int {
-      if so_far.leaves_echo(snapshot, background, entry, night) { not is_guest }
-    }
-
-    if is_guest {
-      separated.own.push(entry)
-    } else if is_unchanged(entry, standing, today) and not marked_nights.overlaps(entry.stay) {
-      separated.echoes.push(Echo { entry, evidence: :dates })
-    } else if uncopied.has(nights)
-        and not marked_nights.overlaps(entry.stay)
-        and ((echoed_before.has(nights) and not cut_short.has(entry.uid))
-          or not still_own.overlaps(entry.stay)) {
-      _ = uncopied.swap_remove(nights)
-      separated.echoes.push(Echo { entry, evidence: :dates })
-    } else {
-      undecided.push(entry)
-    }
-  }
-
-  unexplained = nights_explained(so_far, snapshot, background)
-    .without(still_reserved(still_own, so_far.own, background.echoes))
-    .without(nights_echoed(direct + separated.echoes))
+  due = echoes_of_current_blocks(background, snapshot.today)
+  followed = set_aside_reservations(so_far.own, due, snapshot, background)
+  whole = without_whole_echoes(followed, due, so_far, snapshot, background)
+  unused = nights_explained(so_far, snapshot, background)
+    .without(still_reserved(followed.lost, so_far.own, background.echoes))
+    .without(nights_echoed(directly_marked(so_far) + whole.echoes))
 
   prove every entry in so_far.own {
     every night: Int {
-      if so_far.leaves_echo(snapshot, background, entry, night)
-          and not separated.echoes_night(night) {
-        not still_own.has(night) and unexplained.has(night) and is_alone(entry, undecided, night)
+      if so_far.leaves_echo(snapshot, background, entry, night) {
+        not lists(followed.reservations, night) and is_alone(entry, followed.others, night)
       }
     }
   }
 
-  separated.add_each_split(undecided, unexplained, today)
+  prove every entry in so_far.own {
+    every night: Int {
+      if so_far.leaves_echo(snapshot, background, entry, night) {
+        if whole.echoes_night(night) {
+          not lists(whole.own, night)
+        } else {
+          not followed.lost.has(night) and unused.has(night) and is_alone(entry, whole.own, night)
+        }
+      }
+    }
+  }
+
+  var separated = Separated { own: followed.reservations, echoes: whole.echoes }
+  separated.add_each_split(whole.own, unused, snapshot.today)
   separated
 }
 
-// Returns the nights on which a block could explain one of the entries that are left.
+data Followed {
+  reservations: List<Entry>,  // the entries that are reservations, whatever blocks they cover
+  others: List<Entry>,
+  lost: Nights,  // the lost reservations' nights
+}
+
+// This is rule 1. An entry carries a reservation on if it has its nights, or is it with new dates.
+fn set_aside_reservations(
+  entries: [Entry],
+  due: [Entry],
+  snapshot: Snapshot,
+  background: Background,
+) -> Followed {
+  claim every entry: Entry {
+    result.reservations.count_of(entry) + result.others.count_of(entry) == entries.count_of(entry)
+  }
+
+  claim every entry in result.others { not entry.names_guest }
+  claim every entry in result.reservations {
+    every night: Int { not background.only_echoes(snapshot, entry, night) }
+  }
+
+  claim every night: Int {
+    if result.lost.has(night) {
+      any own: Entry {
+        background.expects(own) and not own.names_guest and own.stay.has(night)
+      }
+    }
+  }
+
+  today = snapshot.today
+  known_by_uid = known_only_by_uid(snapshot, background)
+  pairing = follow_reservations(background.expected(), entries, today, due, known_by_uid)
+  unlisted = pairing.left_over()
+  var reservations = List<Entry>(), others = List<Entry>()
+  for at, entry in entries {
+    invariant every counted: Entry {
+      reservations.count_of(counted) + others.count_of(counted) == entries[..at].count_of(counted)
+    }
+
+    // A closure's dates change without the reservation beside it having moved.
+    rolls = background.rolling_uids.has(entry.uid)
+    is_reservation = entry.names_guest
+      or pairing.partner_of(at) is not none
+      or (not rolls and has_moved(entry, unlisted, background.echoes, today))
+    if is_reservation { reservations.push(entry) } else { others.push(entry) }
+  }
+
+  lost = nights_shown(unlisted.filter(own => not own.names_guest))
+  Followed { reservations, others, lost }
+}
+
+// Returns the reservations that a closure could cover, and whose UIDs the snapshot has. Another
+// entry with the same nights could be that closure, so it isn't taken for one of them renamed.
+fn known_only_by_uid(snapshot: Snapshot, background: Background) -> List<Entry> {
+  uids = snapshot.uids()
+  background.expected().filter(own => {
+    background.off_sale.has_any_of(own.stay, snapshot.today) and uids.has(own.uid)
+  })
+}
+
+// Whether the entry is one of the `unlisted` reservations with new dates. If it still has all of
+// the old ones, or had an echo in it before, the site may only have joined or parted the two.
+fn has_moved(entry: Entry, unlisted: [Entry], echoes: [Echo], today: Day) -> Bool {
+  claim if result {
+    any reservation in unlisted {
+      entry.uid != ""
+        and entry.uid == reservation.uid
+        and reservation.stay.check_out > today
+        and not entry.stay.includes(reservation.stay, today)
+    }
+  }
+
+  before = unlisted.first_where(reservation => reservation.has_same_uid(entry)) else return false
+  not before.stay.is_over(today)
+    and copy_shown(Nights.of([entry.stay]), before.stay, today) is none
+    and not echoes.any(echo => echo.evidence is not :window and echo.entry.has_same_uid(entry))
+}
+
+// This is rule 2. The echoes that are `due` are last time's, of blocks that are still current.
+fn without_whole_echoes(
+  followed: Followed,
+  due: [Entry],
+  so_far: Separated,
+  snapshot: Snapshot,
+  background: Background,
+) -> Separated {
+  claim every entry: Entry {
+    result.own.count_of(entry) + result.echoes.count(echo => echo.entry == entry)
+      == followed.others.count_of(entry)
+  }
+
+  claim every echo in result.echoes {
+    echo.evidence is :dates and not echo.is_relayed and followed.others.has(echo.entry)
+  }
+
+  claim every entry in followed.others {
+    result.own.has(entry) or every night: Int {
+      if night >= snapshot.today and entry.stay.has(night) {
+        lists(due, night) or covers(background.blocks, night)
+      }
+    }
+  }
+
+  today = snapshot.today
+  marked = nights_echoed(directly_marked(so_far))
+  doubtful = may_be_lost_reservations(followed, snapshot, background)
+  var spare = spare_blocks(background.blocks, so_far.own, due, today)
+  var separated = Separated {}
+  for entry in followed.others {
+    invariant every nights in spare {
+      any block in background.blocks { block.nights_from(today) == nights }
+    }
+
+    is_echo = not marked.overlaps(entry.stay)
+      and (is_unchanged(entry, due, today)
+        or (not doubtful.has(entry) and spare.swap_remove(entry.stay.nights_from(today))))
+    if is_echo {
+      separated.echoes.push(Echo { entry, evidence: :dates })
+    } else {
+      separated.own.push(entry)
+    }
+  }
+
+  separated
+}
+
+// Returns the nights of each block that a new echo could use. One that's `due`, and is among the
+// `entries`, has the first call on its block, whatever their order.
+fn spare_blocks(blocks: [Stay], entries: [Entry], due: [Entry], today: Day) -> Set<(Day, Day)> {
+  claim every nights in result {
+    any block in blocks { block.nights_from(today) == nights }
+  }
+
+  echoed = nights_shown(entries.filter(entry => is_unchanged(entry, due, today)))
+  spare = blocks.filter(block => not echoed.has_rest_of(block, today))
+  Set.of(spare.map(block => block.nights_from(today)))
+}
+
+// Returns the entries that share a night with a lost reservation, unless they have just the nights
+// of one of the site's own echoes in its last snapshot. A window can make that misleading, so it
+// doesn't count if a reservation off sale had those nights too, or the window cut that entry's
+// event.
+fn may_be_lost_reservations(
+  followed: Followed,
+  snapshot: Snapshot,
+  background: Background,
+) -> Set<Entry> {
+  sharing = followed.others.filter(entry => followed.lost.overlaps(entry.stay))
+  if sharing.is_empty() { return Set() }
+
+  today = snapshot.today
+  var echoed = Set<(Day, Day)>(), cut_uids = Set<Text>()
+  for echo in background.echoes {
+    if echo.evidence is :window {
+      cut_uids.add(echo.entry.uid)
+    } else if not echo.is_relayed {
+      echoed.add(echo.entry.stay.nights_from(today))
+    }
+  }
+
+  for own in known_only_by_uid(snapshot, background) {
+    if not own.names_guest { echoed.swap_remove(own.stay.nights_from(today)) }
+  }
+
+  Set.of(sharing.filter(entry => {
+    not echoed.has(entry.stay.nights_from(today)) or cut_uids.has(entry.uid)
+  }))
+}
+
+// For rule 3, returns the nights on which a block could explain one of the entries that are left.
 fn nights_explained(so_far: Separated, snapshot: Snapshot, background: Background) -> Nights {
   claim every night: Int {
     if night >= snapshot.today and result.has(night) { covers(background.blocks, night) }
@@ -195,19 +285,19 @@ fn directly_marked(so_far: Separated) -> List<Echo> {
   so_far.echoes.filter(echo => echo.evidence is :mark and not echo.is_relayed)
 }
 
-// A night that was the site's `own` stays that, unless it was an echo too and is still shown twice.
-fn still_reserved(own: Nights, entries: [Entry], earlier: [Echo]) -> Nights {
+// A lost reservation keeps a night, unless that was an echo too and is still shown twice.
+fn still_reserved(lost: Nights, entries: [Entry], earlier: [Echo]) -> Nights {
   claim every night: Int {
-    if result.has(night) { own.has(night) }
+    if result.has(night) { lost.has(night) }
   }
 
   shown_twice = nights_shown_twice(entries.filter(entry => not entry.names_guest))
   was_echoed = nights_where(earlier, echo => echo.evidence is :dates)
-  Nights.of(own.without(shown_twice).runs + own.without(was_echoed).runs)
+  Nights.of(lost.without(shown_twice).runs + lost.without(was_echoed).runs)
 }
 
 // Returns the last snapshot's echoes of blocks that the site still has, and so still has to show.
-fn standing_echoes(background: Background, today: Day) -> List<Entry> {
+fn echoes_of_current_blocks(background: Background, today: Day) -> List<Entry> {
   claim every entry in result {
     every night: Int {
       if night >= today and entry.stay.has(night) { covers(background.blocks, night) }
@@ -216,8 +306,8 @@ fn standing_echoes(background: Background, today: Day) -> List<Entry> {
 
   current = current_nights(background)
   background.echoes.filter_map(echo => {
-    is_standing = echo.evidence is :dates and current.has_rest_of(echo.entry.stay, today)
-    if is_standing { some(echo.entry) } else { none }
+    is_current = echo.evidence is :dates and current.has_rest_of(echo.entry.stay, today)
+    if is_current { some(echo.entry) } else { none }
   })
 }
 
@@ -279,24 +369,6 @@ fn rest_of_ruled_blocks(blocks: [Stay], pieces: [Entry], echoes: [Echo], today: 
   ruled = echoes.filter(echo => echo.evidence is :ruling and not echo.is_relayed)
   if ruled.is_empty() { return Nights.of([]) }
   blocks_shown(blocks, pieces + ruled.map(echo => echo.entry), today).without(nights_echoed(ruled))
-}
-
-// Whether the entry is one of the `unlisted` reservations with new dates. If it still has all of
-// the old ones, or had an echo in it before, the site may only have joined or parted the two.
-fn has_moved(entry: Entry, unlisted: [Entry], echoes: [Echo], today: Day) -> Bool {
-  claim if result {
-    any reservation in unlisted {
-      entry.uid != ""
-        and entry.uid == reservation.uid
-        and reservation.stay.check_out > today
-        and not entry.stay.includes(reservation.stay, today)
-    }
-  }
-
-  before = unlisted.first_where(reservation => reservation.has_same_uid(entry)) else return false
-  not before.stay.is_over(today)
-    and copy_shown(Nights.of([entry.stay]), before.stay, today) is none
-    and not echoes.any(echo => echo.evidence is not :window and echo.entry.has_same_uid(entry))
 }
 
 // Returns what's left of `stay` if all of that is shown, and otherwise none. Its past nights may be

@@ -1,7 +1,7 @@
 // Finds the echoes that are known by their UIDs: copies of other sites' entries, and ruled echoes.
 import ./background { Background }
-import ./echoes { Echo, follow_reservations, Separated }
-import ./entries { is_same_by_uid, is_same_or_renamed }
+import ./echoes { Echo, Separated }
+import ./entries { follow_reservations, is_same_by_uid, is_same_or_renamed }
 import ./snapshots { Entry }
 import ./stays { Day }
 

@@ -2,9 +2,8 @@
 part echo_terms
 
 import ./background { Background }
-import ./entries { is_part_of_longer, is_unchanged, parts_of }
+import ./entries { parts_of }
 import ./nights { covers, Nights }
-import ./pairing { Pairing }
 import ./snapshots { Entry, Snapshot }
 import ./stays { Day, Stay }
 
@@ -93,42 +92,6 @@ pub fn Separated.add_each_split(edit self, entries: [Entry], blocked: Nights, to
     @add_split(entry, Nights.of(blocked.inside(entry.stay)).without(seen), :dates, today)
     seen = Nights.of(seen.runs + [entry.stay])
   }
-}
-
-// Pairs reservations with the entries that still list them. What was real once stays real, but
-// a `standing` echo isn't a reservation under a new UID.
-pub fn follow_reservations(
-  reservations: [Entry],
-  entries: [Entry],
-  today: Day,
-  standing: [Entry] = [],
-  known_by_uid: [Entry] = [],
-) -> Pairing {
-  claim result.earlier == reservations and result.later == entries
-  claim every at, entry in entries {
-    if result.partner_of(at) is not none {
-      any own in reservations {
-        own.stay.matches(entry.stay, today) and (own.has_same_uid(entry) or not own.names_guest)
-      }
-    }
-  }
-
-  // One that's part of a longer entry with its UID hasn't been renamed.
-  not_renamed = Set.of(
-    reservations.filter(own => entries.any(entry => is_part_of_longer(own, entry))) + known_by_uid
-  )
-
-  var pairing = Pairing(copy reservations, copy entries)
-  pairing.pair_where((a, b) => a.stay.has_same_nights(b.stay, today) and a.has_same_uid(b))
-  pairing.pair_where((a, b) => {
-    a.stay.has_same_nights(b.stay, today)
-      and not a.names_guest
-      and not b.names_guest
-      and not is_unchanged(b, standing, today)
-      and not not_renamed.has(a)
-  })
-
-  pairing
 }
 
 pub fn nights_echoed(echoes: [Echo]) -> Nights {

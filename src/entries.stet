@@ -2,6 +2,7 @@
 // nights are compared from `today` on.
 import ./echoes { lists }
 import ./nights { covers, Nights }
+import ./pairing { Pairing }
 import ./snapshots { Entry }
 import ./stays { Day, Stay, stay_between }
 
@@ -43,6 +44,42 @@ pub fn is_unnamed_within(piece: Entry, whole: Entry, today: Day) -> Bool {
     and not piece.names_guest
     and not whole.names_guest
     and piece.uid == whole.uid
+}
+
+// Pairs reservations with the entries that still list them. An unnamed one may have a new UID,
+// unless it's `known_by_uid`, or the entry is one of the echoes that are `due` to be listed again.
+pub fn follow_reservations(
+  reservations: [Entry],
+  entries: [Entry],
+  today: Day,
+  due: [Entry] = [],
+  known_by_uid: [Entry] = [],
+) -> Pairing {
+  claim result.earlier == reservations and result.later == entries
+  claim every at, entry in entries {
+    if result.partner_of(at) is not none {
+      any own in reservations {
+        own.stay.matches(entry.stay, today) and (own.has_same_uid(entry) or not own.names_guest)
+      }
+    }
+  }
+
+  // One that's part of a longer entry with its UID hasn't been renamed.
+  not_renamed = Set.of(
+    reservations.filter(own => entries.any(entry => is_part_of_longer(own, entry))) + known_by_uid
+  )
+
+  var pairing = Pairing(copy reservations, copy entries)
+  pairing.pair_where((a, b) => a.stay.has_same_nights(b.stay, today) and a.has_same_uid(b))
+  pairing.pair_where((a, b) => {
+    a.stay.has_same_nights(b.stay, today)
+      and not a.names_guest
+      and not b.names_guest
+      and not is_unchanged(b, due, today)
+      and not not_renamed.has(a)
+  })
+
+  pairing
 }
 
 pub fn nights_shown(entries: [Entry]) -> Nights { Nights.of(entries.map(entry => entry.stay)) }

@@ -1,7 +1,7 @@
 // Finds the copies and ruled echoes of the last snapshot that are now renamed, or in pieces.
 import ./background { Background }
-import ./echoes { Echo, follow_reservations, Separated }
-import ./entries { is_same_or_renamed, is_unnamed_within, nights_shown }
+import ./echoes { Echo, Separated }
+import ./entries { follow_reservations, is_same_or_renamed, is_unnamed_within, nights_shown }
 import ./nights { Nights }
 import ./snapshots { Entry, Snapshot }
 import ./stays { Day }
