@@ -18,6 +18,9 @@ spec fn is_kept(claimants: [Claimant], night: Int) -> Bool {
   }
 }
 
+// A reservation's nights go to the entries with its UID, or else to one that's it renamed. If
+// there's neither, it's lost, and each of its nights goes to one unnamed entry that covers it. But
+// nothing stands in like that for a missing reservation, or if the feed `is_empty`.
 pub fn find_claimants(
   entries: [Entry],
   background: Background,
@@ -62,20 +65,28 @@ pub fn find_claimants(
   }
 
   padding = background.padding_on_reservations()
+  for rank in Rank.all {
+    share_out(edit claimants, edit left, entry => {
+      rank_of(entry, padding, background.off_sale, today) == rank
+    })
+  }
 
-  // Those with a night on sale come first, since they're reservations in any case.
-  share_out(edit claimants, edit left, entry => {
-    not background.off_sale.has_rest_of(entry.stay, today)
-      and not is_unchanged(entry, padding, today)
-  })
-
-  share_out(edit claimants, edit left, entry => not is_unchanged(entry, padding, today))
-  share_out(edit claimants, edit left, _ => true)
   prove every night: Int {
     if is_kept(before, night) { is_kept(claimants, night) }
   }
 
   claimants
+}
+
+// The order in which entries are given a lost reservation's nights.
+type Rank =
+  | partly_on_sale  // It's a reservation in any case, so this doesn't add one.
+  | off_sale
+  | padding  // The next step will take it for padding again, which frees any night that it's given.
+
+fn rank_of(entry: Entry, padding: [Entry], off_sale: Nights, today: Day) -> Rank {
+  if is_unchanged(entry, padding, today) { return :padding }
+  if off_sale.has_rest_of(entry.stay, today) { :off_sale } else { :partly_on_sale }
 }
 
 fn claim_by_uid(entries: [Entry], background: Background) -> List<Claimant> {

@@ -48,28 +48,33 @@ pub fn padded_blocks(found: [Echo], snapshot: Snapshot, background: Background) 
   Set.of(marked + by_dates + blocks_just_ended(snapshot, background) + kept).keys()
 }
 
+// Padding doesn't become a reservation just because its block can no longer be found by a mark or
+// by dates. So a block that had an echo beside it last time stays padded if it's over, or its echo
+// has been ruled on, or its echo is now taken for a copy.
 fn still_padded(found: [Echo], snapshot: Snapshot, background: Background) -> List<Stay> {
   claim every block in result { background.padded_blocks.has(block) }
 
-  // Padding doesn't become a reservation just because its block is over, or that echo was ruled on.
-  echoed_before = nights_echoed(background.echoes)
-  ruled =
-    nights_echoed(found.filter(echo => echo.evidence is :ruling | :uid and not echo.is_relayed))
+  echoed = nights_echoed(background.echoes)
+  had_padding = background.padded_blocks.filter(block => {
+    margins([block], snapshot.padding).runs.any(margin => echoed.overlaps(margin))
+  })
 
-  // Nor because the event that echoed it is now taken for a copy.
+  // A ruled echo has evidence `uid` once it's back from a blank calendar.
+  ruled = nights_where(found, echo => echo.evidence is :ruling | :uid and not echo.is_relayed)
+  copied = now_echoed_by_copies(had_padding, found, background.echoes)
+  had_padding.filter(block => {
+    block.is_over(snapshot.today) or ruled.overlaps(block) or copied.has(block)
+  })
+}
+
+// Returns the blocks that a copy has been `found` on, unless one of the `earlier` echoes on that
+// block came from an event that isn't now a copy. Another block's padding doesn't count as one.
+fn now_echoed_by_copies(blocks: [Stay], found: [Echo], earlier: [Echo]) -> Set<Stay> {
   copies = found.filter(echo => echo.evidence is :uid and echo.is_relayed).map(echo => echo.entry)
   (copied, uids) = (nights_shown(copies), Set.of(copies.map(entry => entry.uid)))
-  otherwise = nights_where(
-    background.echoes,
-    echo => echo.evidence is not :padding and not uids.has(echo.entry.uid),
-  )
-
-  background.padded_blocks.filter(block => {
-    (block.is_over(snapshot.today)
-        or ruled.overlaps(block)
-        or (copied.overlaps(block) and not otherwise.overlaps(block)))
-      and margins([block], snapshot.padding).runs.any(margin => echoed_before.overlaps(margin))
-  })
+  by_other_events =
+    nights_where(earlier, echo => echo.evidence is not :padding and not uids.has(echo.entry.uid))
+  Set.of(blocks.filter(block => copied.overlaps(block) and not by_other_events.overlaps(block)))
 }
 
 // Whether the block is shown in full, and its last night is an echo that no other block explains.
