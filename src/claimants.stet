@@ -1,5 +1,5 @@
-// Works out which entries stand for a feed's unnamed guests, and so keep those guests' nights when
-// they're off sale. A closure over such a guest looks just like them.
+// Works out which entries stand for a feed's unnamed reservations, and so keep their nights when
+// those are off sale. A closure over such a reservation looks just like it.
 import ./background { Background }
 import ./closures { could_have_closure }
 import ./echoes { lists }
@@ -58,7 +58,7 @@ pub fn find_claimants(
 
   spec before = claimants
   listed = Set.of(background.listed)
-  lost = nights_shown(unlisted.filter(guest => listed.has(guest)))
+  lost = nights_shown(unlisted.filter(own => listed.has(own)))
   var left = lost.without(nights_claimed(claimants, background))
   prove every night: Int {
     if left.has(night) { background.has_unnamed(night) }
@@ -100,27 +100,27 @@ fn claim_by_uid(entries: [Entry], background: Background) -> List<Claimant> {
     }
   }
 
-  unnamed = with_uids_among(entries, background).filter(guest => not guest.names_guest)
+  unnamed = with_uids_among(entries, background).filter(own => not own.names_guest)
   reserved = nights_shown(unnamed)
   prove every entry in entries {
     every night: Int {
       if entry.stay.has(night) and background.has_unnamed_under(entry.uid, night) {
         reserved.has(night)
-          and any guest in unnamed { entry.has_same_uid(guest) and guest.stay.has(night) }
+          and any own in unnamed { entry.has_same_uid(own) and own.stay.has(night) }
       }
     }
   }
 
   entries.map(entry => {
-    // One event may be cut into thousands of pieces, and most have no guest's nights.
+    // One event may be cut into thousands of pieces, and most have no reservation's nights.
     if not reserved.overlaps(entry.stay) { return Claimant { entry, kept: [] } }
-    kept = unnamed.filter(guest => continues(entry, guest)).map(guest => guest.stay)
+    kept = unnamed.filter(own => continues(entry, own)).map(own => own.stay)
     Claimant { entry, kept }
   })
 }
 
-// Gives their nights to the entries that are off-sale guests under new UIDs. Returns the unnamed,
-// off-sale guests whom no entry lists.
+// Gives their nights to the entries that are off-sale reservations under new UIDs. Returns the
+// unnamed, off-sale reservations that no entry lists.
 fn claim_renamed(
   edit claimants: List<Claimant>,
   background: Background,
@@ -133,13 +133,13 @@ fn claim_renamed(
     if is_kept(old claimants, night) { is_kept(claimants, night) }
   }
 
-  claim every guest in result { background.has_reservation(guest) and not guest.names_guest }
-  claim every guest: Entry {
+  claim every own in result { background.has_reservation(own) and not own.names_guest }
+  claim every own: Entry {
     every night: Int {
-      if is_at_risk(guest, night, background, today) {
-        result.has(guest)
+      if is_at_risk(own, night, background, today) {
+        result.has(own)
           or is_kept(claimants, night)
-          or any claimant in old claimants { claimant.entry.has_same_uid(guest) }
+          or any claimant in old claimants { claimant.entry.has_same_uid(own) }
       }
     }
   }
@@ -149,20 +149,20 @@ fn claim_renamed(
   reserved = nights_shown(known)
   taken = Set.of(
     entries.filter(
-      entry => reserved.overlaps(entry.stay) and known.any(guest => continues(entry, guest))
+      entry => reserved.overlaps(entry.stay) and known.any(own => continues(entry, own))
     )
   )
   prove every entry in taken { entries.has(entry) }
   strays = find_strays(entries, taken, background, today)
   known_uids =
-    Set.of(known.map(guest => guest.uid).filter(uid => uid != "")).union(background.exempt_uids)
+    Set.of(known.map(own => own.uid).filter(uid => uid != "")).union(background.exempt_uids)
   (padding, missing) = (background.padding_on_reservations(), Set.of(background.missing))
   var renamed = Pairing(strays, entries)
-  renamed.pair_where((guest, entry) => {
-    renames(entry, guest, background.off_sale, today)
+  renamed.pair_where((own, entry) => {
+    renames(entry, own, background.off_sale, today)
       and not known_uids.has(entry.uid)
       and not is_unchanged(entry, padding, today)
-      and not (entry.uid != "" and background.closure_uids.has(entry.uid) and missing.has(guest))
+      and not (entry.uid != "" and background.closure_uids.has(entry.uid) and missing.has(own))
   })
 
   spec before = claimants
@@ -180,9 +180,9 @@ fn claim_renamed(
     if renamed.partner_of(at) is some(position) { claimants[at].kept.push(strays[position].stay) }
   }
 
-  prove every position, guest in strays {
+  prove every position, own in strays {
     every night: Int {
-      if night >= today and guest.stay.has(night) and not renamed.is_left_over(position) {
+      if night >= today and own.stay.has(night) and not renamed.is_left_over(position) {
         is_kept(claimants, night)
       }
     }
@@ -191,43 +191,42 @@ fn claim_renamed(
   renamed.left_over()
 }
 
-// Returns the unnamed, off-sale guests who aren't listed under their UIDs, where they were or
-// elsewhere. The `taken` entries are those that continue a guest.
+// Returns the unnamed, off-sale reservations that aren't listed under their UIDs, where they were
+// or elsewhere. The `taken` entries are those that continue a reservation.
 fn find_strays(
   entries: [Entry],
   taken: Set<Entry>,
   background: Background,
   today: Day,
 ) -> List<Entry> {
-  claim every guest in result { background.has_reservation(guest) and not guest.names_guest }
-  claim every guest: Entry {
+  claim every own in result { background.has_reservation(own) and not own.names_guest }
+  claim every own: Entry {
     every night: Int {
-      if is_at_risk(guest, night, background, today) {
-        result.has(guest)
-          or (any entry in entries { entry.has_same_uid(guest) })
-          or any entry in taken { entry.has_same_uid(guest) }
+      if is_at_risk(own, night, background, today) {
+        result.has(own)
+          or (any entry in entries { entry.has_same_uid(own) })
+          or any entry in taken { entry.has_same_uid(own) }
       }
     }
   }
 
   moved = moved_uids(entries.filter(entry => not taken.has(entry)), background, today)
   in_place = Set.of(
-    with_uids_among(entries, background)
-      .filter(guest => taken.any(entry => continues(entry, guest)))
+    with_uids_among(entries, background).filter(own => taken.any(entry => continues(entry, own)))
   )
 
-  background.reservations().filter(guest => {
-    could_have_closure(guest, background.off_sale, today)
-      and not moved.has(guest.uid)
-      and not in_place.has(guest)
+  background.reservations().filter(own => {
+    could_have_closure(own, background.off_sale, today)
+      and not moved.has(own.uid)
+      and not in_place.has(own)
   })
 }
 
-spec fn is_at_risk(guest: Entry, night: Int, background: Background, today: Day) -> Bool {
-  background.has_reservation(guest)
-    and not guest.names_guest
+spec fn is_at_risk(own: Entry, night: Int, background: Background, today: Day) -> Bool {
+  background.has_reservation(own)
+    and not own.names_guest
     and night >= today
-    and guest.stay.has(night)
+    and own.stay.has(night)
     and background.off_sale.has(night)
 }
 
@@ -272,50 +271,48 @@ pub spec fn keep_only(claimants: [Claimant], background: Background) -> Bool {
 // Returns the reservations whose UIDs the entries have. UIDs may be long, so this saves comparing
 // every reservation's with every entry's.
 fn with_uids_among(entries: [Entry], background: Background) -> List<Entry> {
-  claim every guest: Entry {
-    result.has(guest)
-      == (background.has_reservation(guest) and any entry in entries { entry.uid == guest.uid })
+  claim every own: Entry {
+    result.has(own)
+      == (background.has_reservation(own) and any entry in entries { entry.uid == own.uid })
   }
 
   uids = Set.of(entries.map(entry => entry.uid))
-  background.reservations().filter(guest => uids.has(guest.uid))
+  background.reservations().filter(own => uids.has(own.uid))
 }
 
-fn continues(entry: Entry, guest: Entry) -> Bool {
-  entry.stay.overlaps(guest.stay) and entry.has_same_uid(guest)
+fn continues(entry: Entry, own: Entry) -> Bool {
+  entry.stay.overlaps(own.stay) and entry.has_same_uid(own)
 }
 
-// Returns the UIDs of the guests who have moved to one of the `spare` entries. If guests share one,
-// there's no telling which has.
+// Returns the UIDs of the reservations that have moved to one of the `spare` entries. If
+// reservations share one, there's no telling which has.
 fn moved_uids(spare: [Entry], background: Background, today: Day) -> Set<Text> {
   claim every uid in result {
     uid != "" and any entry in spare { entry.uid == uid }
   }
 
   var counts = Map<Text, Int>()
-  for guest in background.reservations() { counts.increment(guest.uid) }
-  own = spare.filter(entry => {
+  for own in background.reservations() { counts.increment(own.uid) }
+  moved = spare.filter(entry => {
     entry.names_guest
       or background.exempt_uids.has(entry.uid)
       or not background.off_sale.has_rest_of(entry.stay, today)
   })
 
-  Set.of(own.map(entry => entry.uid).filter(uid => uid != "" and counts.get(uid) == 1))
+  Set.of(moved.map(entry => entry.uid).filter(uid => uid != "" and counts.get(uid) == 1))
 }
 
-// Whether the entry has the guest's summary and very nights. One who is partly on sale may also
-// have been joined to a closure.
-fn renames(entry: Entry, guest: Entry, off_sale: Nights, today: Day) -> Bool {
-  claim if result { entry.stay.includes(guest.stay, today) }
+// Whether the entry has the reservation's summary and very nights. One that is partly on sale may
+// also have been joined to a closure.
+fn renames(entry: Entry, own: Entry, off_sale: Nights, today: Day) -> Bool {
+  claim if result { entry.stay.includes(own.stay, today) }
 
-  if not entry.stay.has_rest_of(guest.stay, today) or entry.summary != guest.summary {
-    return false
-  }
+  if not entry.stay.has_rest_of(own.stay, today) or entry.summary != own.summary { return false }
 
-  entry.stay.has_same_nights(guest.stay, today)
-    or (not off_sale.has_rest_of(guest.stay, today)
-      and off_sale.has_all_between(max(entry.stay.check_in, today), guest.stay.check_in)
-      and off_sale.has_all_between(guest.stay.check_out, entry.stay.check_out))
+  entry.stay.has_same_nights(own.stay, today)
+    or (not off_sale.has_rest_of(own.stay, today)
+      and off_sale.has_all_between(max(entry.stay.check_in, today), own.stay.check_in)
+      and off_sale.has_all_between(own.stay.check_out, entry.stay.check_out))
 }
 
 // Takes out of `nights` each one that an eligible, unnamed entry has, and gives it to the first.

@@ -22,9 +22,9 @@ pub fn could_have_closure(entry: Entry, off_sale: Nights, today: Day) -> Bool {
   not entry.names_guest and off_sale.has_any_of(entry.stay, today)
 }
 
-// Whether the entry names a guest, is part of an event that does, or has one of the `guest_uids`.
-spec fn is_exempt(entry: Entry, guest_uids: Set<Text>, snapshot: Snapshot) -> Bool {
-  has_name(entry, snapshot) or guest_uids.has(entry.uid)
+// Whether the entry names a guest, is part of an event that does, or has one of the `exempt_uids`.
+spec fn is_exempt(entry: Entry, exempt_uids: Set<Text>, snapshot: Snapshot) -> Bool {
+  has_name(entry, snapshot) or exempt_uids.has(entry.uid)
 }
 
 pub spec fn has_name(entry: Entry, snapshot: Snapshot) -> Bool {
@@ -54,8 +54,8 @@ spec fn is_open(part: Entry, claimant: Claimant, off_sale: Nights, today: Day) -
 }
 
 // Moves the off-sale nights from the site's own entries to its closures. That leaves out the
-// events that name a guest or have one's UID, and the nights that an entry keeps for an unnamed
-// guest. Fewer entries do that if the feed `is_empty`.
+// events that name a guest or have an exempt UID, and the nights that an entry keeps for an unnamed
+// reservation. `find_claimants` says which those are, and how they depend on `is_empty`.
 pub fn without_closures(
   take separated: Separated,
   snapshot: Snapshot,
@@ -66,7 +66,7 @@ pub fn without_closures(
   claim every echo in separated.echoes { result.echoes.has(echo) }
   claim if separated.is_worded_by(snapshot.entries) { result.is_worded_by(snapshot.entries) }
 
-  // It takes out no guest, and no night that's on sale unless that may be an echo.
+  // It takes out no exempt entry, and no night that's on sale unless that may be an echo.
   claim every entry in separated.own {
     if is_exempt(entry, background.exempt_uids, snapshot) { result.own.has(entry) }
   }
@@ -84,7 +84,7 @@ pub fn without_closures(
     }
   }
 
-  // Nor does it take an unnamed guest's night from their own event, or from every other.
+  // Nor does it take an unnamed reservation's night from its own event, or from every other.
   claim every entry in separated.own {
     every night: Int {
       if night >= snapshot.today
@@ -96,7 +96,7 @@ pub fn without_closures(
     }
   }
 
-  // It only leaves an off-sale night that a guest has.
+  // It only leaves an off-sale night that an unnamed reservation or an exempt entry has.
   claim every night: Int {
     if night >= snapshot.today and background.off_sale.has(night) and lists(result.own, night) {
       background.has_unnamed(night) or any entry in separated.own {
@@ -139,31 +139,31 @@ pub fn without_closures(
 data Cuts {
   whole: List<Entry> = [],   // the entries that have no closure
   closed: List<Entry> = [],  // those that are all closure
-  kept: List<Entry> = [],    // the pieces of the rest that keep an off-sale night for a guest
+  kept: List<Entry> = [],    // the pieces of the rest that keep a reservation's off-sale night
   pieces: List<Entry> = [],  // their other pieces, which are each all on sale or all off sale
 }
 
 fn cut_by_window(
   claimants: [Claimant],
   off_sale: Nights,
-  guest_uids: Set<Text>,
+  exempt_uids: Set<Text>,
   snapshot: Snapshot,
 ) -> Cuts {
   claim every claimant in claimants {
-    if is_exempt(claimant.entry, guest_uids, snapshot) { result.whole.has(claimant.entry) }
+    if is_exempt(claimant.entry, exempt_uids, snapshot) { result.whole.has(claimant.entry) }
   }
 
   claim every entry in result.whole {
     any claimant in claimants {
       claimant.entry == entry
-        and (is_exempt(entry, guest_uids, snapshot)
+        and (is_exempt(entry, exempt_uids, snapshot)
           or is_open(entry, claimant, off_sale, snapshot.today))
     }
   }
 
   claim every entry in result.closed {
     (any claimant in claimants { claimant.entry == entry })
-      and not is_exempt(entry, guest_uids, snapshot)
+      and not is_exempt(entry, exempt_uids, snapshot)
       and is_within(entry, off_sale, snapshot.today)
   }
 
@@ -175,7 +175,7 @@ fn cut_by_window(
 
   claim every piece in result.pieces {
     (any claimant in claimants { is_cut_from(piece, [claimant.entry]) })
-      and not is_exempt(piece, guest_uids, snapshot)
+      and not is_exempt(piece, exempt_uids, snapshot)
       and (is_within(piece, off_sale, snapshot.today)
         or is_outside(piece, off_sale, snapshot.today))
   }
@@ -200,12 +200,12 @@ fn cut_by_window(
   var cuts = Cuts {}
   for claimant in claimants {
     entry = claimant.entry
-    is_guest = entry.names_guest or names.has(entry.summary) or guest_uids.has(entry.uid)
-    prove is_guest == is_exempt(entry, guest_uids, snapshot)
+    stays_whole = entry.names_guest or names.has(entry.summary) or exempt_uids.has(entry.uid)
+    prove stays_whole == is_exempt(entry, exempt_uids, snapshot)
     closable = off_sale.without(Nights.of(claimant.kept))
-    if not is_guest and closable.has_rest_of(entry.stay, today) {
+    if not stays_whole and closable.has_rest_of(entry.stay, today) {
       cuts.closed.push(entry)
-    } else if not is_guest and closable.has_any_of(entry.stay, today) {
+    } else if not stays_whole and closable.has_any_of(entry.stay, today) {
       (kept, pieces) = cut_up(claimant, off_sale, today)
       cuts.kept.append(kept)
       cuts.pieces.append(pieces)

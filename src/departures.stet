@@ -1,4 +1,4 @@
-// Stays that have just ended. A guest may still extend one on their check-out day.
+// Stays that have just ended. One may still be extended on its check-out day.
 part of feed
 
 // A stay that's over has ended, and wasn't canceled.

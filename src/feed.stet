@@ -20,7 +20,7 @@ import ./entries { is_part_of_longer, nights_shown }
 import ./marked_echoes { with_relays_noted, without_marked }
 import ./nights { covers, Nights }
 import ./padding {
-  ends_beyond_marks, is_beside, looks_like_padding, margins, may_be_guest, padded_blocks,
+  ends_beyond_marks, is_beside, looks_like_padding, margins, may_be_reservation, padded_blocks,
   without_padding,
 }
 import ./remembered_echoes { without_remembered }
@@ -67,7 +67,7 @@ pub type Feed {
   // The UIDs of the events that have had a closure, and so may roll on beside a reservation.
   closure_uids: Set<Text> = Set(),
 
-  // The stays that have just ended, since their guests may still extend them.
+  // The stays that have just ended, since they may still be extended.
   departed: List<Reservation> = [],
 }
   claim every method {
@@ -132,7 +132,7 @@ pub fn Feed.apply(edit self, snapshot: Snapshot, elsewhere: Elsewhere) -> Receip
     (result.outcome is :held) == (not @missing.is_empty())
       and @frees_nothing_unconfirmed(old self, snapshot)
       and @lists_no_echo(old self, snapshot, elsewhere)
-      and @lists_every_guest(old self, snapshot, elsewhere)
+      and @lists_every_reservation(old self, snapshot, elsewhere)
       and @remembers_blocks(old self, snapshot)
   }
 
@@ -178,7 +178,7 @@ pub fn Feed.apply(edit self, snapshot: Snapshot, elsewhere: Elsewhere) -> Receip
   }
 
   prove every uid: Text {
-    @is_guest_uid(uid, snapshot) == (old self).is_guest_uid(uid, snapshot)
+    @is_exempt_uid(uid, snapshot) == (old self).is_exempt_uid(uid, snapshot)
   }
 
   prove every entry in snapshot.entries {
@@ -193,7 +193,7 @@ pub fn Feed.apply(edit self, snapshot: Snapshot, elsewhere: Elsewhere) -> Receip
   prove (old self).leaves_out_echoes(own, @echoes, snapshot, elsewhere)
   prove (old self).leaves_out_padding(own, snapshot, elsewhere)
   prove (old self).finds_closures(own, @echoes, snapshot)
-  changes = @settle(own, snapshot) + canceled
+  changes = @update_reservations(own, snapshot) + canceled
   prove @listed_entries() == own
   prove @frees_nothing_unconfirmed(old self, snapshot)
   @remember_vacated(before, snapshot.today)
@@ -308,7 +308,7 @@ fn Feed.take_out_echoes(edit self, snapshot: Snapshot, elsewhere: Elsewhere) -> 
   claim are_cut_from(result, snapshot.entries)
   claim (old self).leaves_out_echoes(result, @echoes, snapshot, elsewhere)
   claim (old self).leaves_out_padding(result, snapshot, elsewhere)
-  claim (old self).keeps_guests(result, snapshot, elsewhere, @is_empty_with(result, snapshot))
+  claim (old self).keeps_reservations(result, snapshot, elsewhere, @is_empty_with(result, snapshot))
   claim (old self).finds_closures(result, @echoes, snapshot)
   claim every entry in result { is_worded_by(entry, snapshot.entries) }
   claim every echo in @echoes { is_worded_by(echo.entry, snapshot.entries) }
@@ -326,7 +326,7 @@ fn Feed.take_out_echoes(edit self, snapshot: Snapshot, elsewhere: Elsewhere) -> 
 }
 
 // Brings the reservations up to date with the site's `own` entries in the snapshot.
-fn Feed.settle(edit self, own: [Entry], snapshot: Snapshot) -> List<Change> {
+fn Feed.update_reservations(edit self, own: [Entry], snapshot: Snapshot) -> List<Change> {
   proved require @is_ready_for(snapshot)
 
   claim @accounts_for(result, old self)

@@ -46,7 +46,7 @@ fn Feed.background(self, snapshot: Snapshot, elsewhere: Elsewhere) -> Background
     result.is_extended_uid(uid) == @is_extended_uid(uid, snapshot)
   }
 
-  claim every uid: Text { result.exempt_uids.has(uid) == @is_guest_uid(uid, snapshot) }
+  claim every uid: Text { result.exempt_uids.has(uid) == @is_exempt_uid(uid, snapshot) }
   claim every night: Int {
     result.off_sale.has(night)
       == (stays.first_day <= night < stays.last_day and @window.is_off_sale(night, snapshot.day))
@@ -93,15 +93,15 @@ fn Feed.background(self, snapshot: Snapshot, elsewhere: Elsewhere) -> Background
     off_sale,
     closure_uids: @closure_uids,
     rolling_uids: rolling_uids(@closure_uids, snapshot, off_sale),
-    exempt_uids: @guest_uids(snapshot),
+    exempt_uids: @exempt_uids(snapshot),
   }
 }
 
-// An event with one of these UIDs is that guest, perhaps moved or extended, and gets no closure.
-fn Feed.guest_uids(self, snapshot: Snapshot) -> Set<Text> {
+// An event with one of these UIDs is that stay, perhaps moved or extended, and gets no closure.
+fn Feed.exempt_uids(self, snapshot: Snapshot) -> Set<Text> {
   proved require @is_ready_for(snapshot)
 
-  claim every uid: Text { result.has(uid) == @is_guest_uid(uid, snapshot) }
+  claim every uid: Text { result.has(uid) == @is_exempt_uid(uid, snapshot) }
 
   reserved = Set.of(@reserved().map(entry => entry.uid).filter(uid => uid != ""))
   prove every own in @reserved() { @reserves(own, snapshot.today) and not snapshot.cancels(own) }

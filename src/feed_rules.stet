@@ -130,33 +130,33 @@ pub spec fn Feed.keeps_to_window(self, before: Feed, snapshot: Snapshot) -> Bool
 }
 
 spec fn Feed.finds_closures(self, own: [Entry], echoes: [Echo], snapshot: Snapshot) -> Bool {
-  // Only a guest makes an off-sale night the site's own.
+  // Only an unnamed reservation or an exempt event makes an off-sale night the site's own.
   holds_no_closure = every night: Int {
     if night >= snapshot.today and @could_close(night, snapshot) and lists(own, night) {
-      any entry in snapshot.entries { entry.stay.has(night) and @knows_guest(entry, snapshot) }
+      any entry in snapshot.entries { entry.stay.has(night) and @is_exempt(entry, snapshot) }
     }
   }
 
-  closes_no_guest = every echo in echoes {
+  closes_no_other = every echo in echoes {
     if echo.evidence is :window {
-      not @knows_guest(echo.entry, snapshot) and @is_unnamed_off_sale(echo.entry, snapshot)
+      not @is_exempt(echo.entry, snapshot) and @is_unnamed_off_sale(echo.entry, snapshot)
     }
   }
 
-  holds_no_closure and closes_no_guest
+  holds_no_closure and closes_no_other
 }
 
-pub spec fn Feed.lists_every_guest(
+pub spec fn Feed.lists_every_reservation(
   self,
   before: Feed,
   snapshot: Snapshot,
   elsewhere: Elsewhere,
 ) -> Bool {
   own = @listed_entries()
-  before.keeps_guests(own, snapshot, elsewhere, before.is_empty_with(own, snapshot))
+  before.keeps_reservations(own, snapshot, elsewhere, before.is_empty_with(own, snapshot))
 }
 
-spec fn Feed.keeps_guests(
+spec fn Feed.keeps_reservations(
   self,
   own: [Entry],
   snapshot: Snapshot,
@@ -198,7 +198,7 @@ pub spec fn Feed.remembers_blocks(self, before: Feed, snapshot: Snapshot) -> Boo
     }
   }
 
-  // Any other could hide a guest who's been sold its nights.
+  // Any other could hide a new reservation on its nights.
   keeps_no_other = every kept in @deliveries {
     (any delivery in before.deliveries {
       delivery == Delivery { ..kept, block: delivery.block }

@@ -207,11 +207,11 @@ spec fn Feed.could_close(self, night: Int, snapshot: Snapshot) -> Bool {
   }
 }
 
-// Whether the night is off sale, and no entry keeps it for a guest. Unless the feed `is_empty`,
-// any entry keeps that of a listed guest whose UID has gone.
+// Whether the night is off sale, and no entry keeps it for a reservation. Unless the feed
+// `is_empty`, any entry keeps that of a listed one whose UID has gone.
 spec fn Feed.may_close(self, night: Int, snapshot: Snapshot, is_empty: Bool) -> Bool {
   @window.is_off_sale(night, snapshot.day)
-    and (is_empty or not @has_lost_guest(night, snapshot))
+    and (is_empty or not @has_lost_reservation(night, snapshot))
     and every entry in snapshot.entries {
       if entry.mark is none and entry.stay.has(night) {
         not @keeps_under(entry.uid, night, snapshot)
@@ -220,13 +220,13 @@ spec fn Feed.may_close(self, night: Int, snapshot: Snapshot, is_empty: Bool) -> 
 }
 
 spec fn Feed.keeps_under(self, uid: Text, night: Int, snapshot: Snapshot) -> Bool {
-  @is_guest_uid(uid, snapshot)
+  @is_exempt_uid(uid, snapshot)
     or (uid != "" and any own: Entry {
       @reserves(own, snapshot.today) and is_unnamed_on(own, night, snapshot) and own.uid == uid
     })
 }
 
-spec fn Feed.has_lost_guest(self, night: Int, snapshot: Snapshot) -> Bool {
+spec fn Feed.has_lost_reservation(self, night: Int, snapshot: Snapshot) -> Bool {
   night >= snapshot.today and any reservation in @listed {
     is_unnamed_on(reservation.entry, night, snapshot)
       and every entry in snapshot.entries { not entry.has_same_uid(reservation.entry) }
@@ -238,7 +238,7 @@ spec fn is_unnamed_on(own: Entry, night: Int, snapshot: Snapshot) -> Bool {
 }
 
 // Whether it's the UID of a reservation or an extended stay, whose event had no closure.
-spec fn Feed.is_guest_uid(self, uid: Text, snapshot: Snapshot) -> Bool {
+spec fn Feed.is_exempt_uid(self, uid: Text, snapshot: Snapshot) -> Bool {
   uid != ""
     and not @closure_uids.has(uid)
     and (@is_extended_uid(uid, snapshot) or any own: Entry {
@@ -246,8 +246,8 @@ spec fn Feed.is_guest_uid(self, uid: Text, snapshot: Snapshot) -> Bool {
     })
 }
 
-spec fn Feed.knows_guest(self, entry: Entry, snapshot: Snapshot) -> Bool {
-  has_name(entry, snapshot) or @is_guest_uid(entry.uid, snapshot)
+spec fn Feed.is_exempt(self, entry: Entry, snapshot: Snapshot) -> Bool {
+  has_name(entry, snapshot) or @is_exempt_uid(entry.uid, snapshot)
 }
 
 spec fn Feed.is_unnamed_off_sale(self, entry: Entry, snapshot: Snapshot) -> Bool {

@@ -75,9 +75,9 @@ pub fn blank_calendars_free_no_night(
   for blank in blanks { _ = feed.apply(blank, elsewhere) }
 }
 
-// A feed goes blank, and then lists any guests at all. If that calendar doesn't have an earlier
+// A feed goes blank, and then lists any stays at all. If that calendar doesn't have an earlier
 // reservation's UID, the feed still holds each of its nights that hasn't passed.
-pub fn other_guests_free_no_missing_night(
+pub fn other_stays_free_no_missing_night(
   edit feed: Feed,
   blank: Snapshot,
   next: Snapshot,
@@ -97,8 +97,8 @@ pub fn other_guests_free_no_missing_night(
   _ = feed.apply(next, elsewhere)
 }
 
-// A site loses all of its guests, named or not, but goes on listing the nights that it doesn't
-// sell. That frees no night of a reservation, unless the site has reused its UID.
+// A site loses all of its reservations, named or not, but goes on listing the nights that it
+// doesn't sell. That frees no night of a reservation, unless the site has reused its UID.
 pub fn closures_hide_no_empty_feed(
   edit feed: Feed,
   snapshot: Snapshot,

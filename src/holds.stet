@@ -97,7 +97,7 @@ spec fn are_distinct(holds: [Hold]) -> Bool {
   }
 }
 
-// Two guests of one site are two holds, even with the same nights and the same summary.
+// Two reservations of one site are two holds, even with the same nights and the same summary.
 pub proof fn no_hold_stands_for_two(feed: Feed, hold: Hold, first: Size, second: Size) {
   require feed.is_numbered(), first < second < feed.listed.size
   claim not (hold.is_for(feed.listed[first]) and hold.is_for(feed.listed[second]))

@@ -90,7 +90,7 @@ spec fn is_only_fit(
 }
 
 // Blocks overlap when one has replaced another. The edge of one that isn't really echoed could hide
-// a guest, so each echoed night is put down to the blocks that fit it best.
+// a reservation, so each echoed night is put down to the blocks that fit it best.
 fn blocks_echoed_by_dates(found: [Echo], snapshot: Snapshot, background: Background) -> List<Stay> {
   claim every block in result { background.blocks.has(block) }
   claim every block in background.blocks {
@@ -161,7 +161,7 @@ pub fn without_padding(
   claim every echo in result.echoes { echo.evidence is :padding or separated.echoes.has(echo) }
   claim if separated.is_worded_by(snapshot.entries) { result.is_worded_by(snapshot.entries) }
 
-  // What it takes out looks like padding, and what it leaves doesn't, or may be a guest.
+  // What it takes out looks like padding, and what it leaves doesn't, or may be a reservation.
   claim every entry in separated.own {
     result.own.has(entry) or looks_like_padding(entry, blocks, snapshot)
   }
@@ -169,7 +169,7 @@ pub fn without_padding(
   claim every entry in result.own {
     blocks.is_empty()
       or not looks_like_padding(entry, blocks, snapshot)
-      or may_be_guest(entry, snapshot, background)
+      or may_be_reservation(entry, snapshot, background)
       or background.is_extended_uid(entry.uid)
       or (separated.remnants.has(entry) and any own: Entry {
         background.has_reservation(own) and entry.stay.includes(own.stay, snapshot.today)
@@ -243,13 +243,16 @@ pub spec fn looks_like_padding(entry: Entry, blocks: [Stay], snapshot: Snapshot)
 }
 
 // Whether it has a reservation's nights, or is a whole event with a name or a reservation's UID.
-pub spec fn may_be_guest(entry: Entry, snapshot: Snapshot, background: Background) -> Bool {
+pub spec fn may_be_reservation(entry: Entry, snapshot: Snapshot, background: Background) -> Bool {
   (any own: Entry {
     background.has_reservation(own) and own.stay.matches(entry.stay, snapshot.today)
-  }) or any event in snapshot.entries { event.stay == entry.stay and is_guest(event, background) }
+  })
+    or any event in snapshot.entries {
+      event.stay == entry.stay and is_named_or_known(event, background)
+    }
 }
 
-spec fn is_guest(event: Entry, background: Background) -> Bool {
+spec fn is_named_or_known(event: Entry, background: Background) -> Bool {
   event.names_guest
     or any own: Entry { background.has_reservation(own) and own.has_same_uid(event) }
 }
@@ -265,32 +268,35 @@ fn candidates_among(
     if result.has(entry) {
       looks_like_padding(entry, blocks, snapshot)
     } else {
-      not looks_like_padding(entry, blocks, snapshot) or may_be_guest(entry, snapshot, background)
+      not looks_like_padding(entry, blocks, snapshot)
+        or may_be_reservation(entry, snapshot, background)
     }
   }
 
   padded = margins(blocks, snapshot.padding)
-  guests = whole_guests(snapshot.entries, background)
+  exempt = exempt_events(snapshot.entries, background)
   Set.of(entries.filter(entry => {
     not entry.names_guest
       and padded.has_rest_of(entry.stay, snapshot.today)
-      and not guests.has(entry)
+      and not exempt.has(entry)
   }))
 }
 
 // Returns the events that aren't padding for as long as they're whole. One that has a mark has lost
 // its name by now, even if it has none of that block's nights, so they're all made unnamed.
-fn whole_guests(events: [Entry], background: Background) -> Set<Entry> {
-  claim every guest in result {
-    any event in events { event.stay == guest.stay and is_guest(event, background) }
+fn exempt_events(events: [Entry], background: Background) -> Set<Entry> {
+  claim every exempt in result {
+    any event in events {
+      event.stay == exempt.stay and is_named_or_known(event, background)
+    }
   }
 
   reservations = background.reservations()
-  guests = events.filter(event => {
+  exempt = events.filter(event => {
     event.names_guest or reservations.any(reservation => reservation.has_same_uid(event))
   })
 
-  Set.of(guests.map(event => Entry { ..event, names_guest: false }))
+  Set.of(exempt.map(event => Entry { ..event, names_guest: false }))
 }
 
 // Pairs reservations with the entries that carry them on. One of the `candidates` for padding needs
@@ -302,14 +308,14 @@ fn carry_on(
   background: Background,
   today: Day,
 ) -> Pairing {
-  standing = background.padding_on_reservations()
+  old_padding = background.padding_on_reservations()
   var pairing = Pairing(background.reservations(), copy entries)
   pairing.pair_where((a, b) => a.stay.has_same_nights(b.stay, today) and a.has_same_uid(b))
   pairing.pair_where((a, b) => a.has_same_uid(b) and not candidates.has(b))
   pairing.pair_where((a, b) => {
     a.stay.has_same_nights(b.stay, today)
       and a.summary == b.summary
-      and not is_unchanged(b, standing, today)
+      and not is_unchanged(b, old_padding, today)
   })
 
   // A remnant may only be short enough for padding because of the window, which mustn't free a
@@ -318,7 +324,7 @@ fn carry_on(
     not a.names_guest
       and b.stay.has_rest_of(a.stay, today)
       and remnants.has(b)
-      and not is_unchanged(b, standing, today)
+      and not is_unchanged(b, old_padding, today)
   })
 
   pairing

@@ -21,9 +21,9 @@ fn Feed.returned_copies(self, snapshot: Snapshot, elsewhere: Elsewhere) -> Set<E
   )
   if suspects.is_empty() { return Set() }
 
-  (standing, dropped) = (settled_among(@echoes + @blanked_echoes), settled_among(@former_echoes))
+  (settled, dropped) = (settled_among(@echoes + @blanked_echoes), settled_among(@former_echoes))
   Set.of(suspects.filter(entry => {
-    if find_by_uid(entry, standing, today) is not none { return true }
+    if find_by_uid(entry, settled, today) is not none { return true }
 
     // If an earlier echo has a reservation in it, it was ruled one, or was only partly an echo.
     is_told_from_her = if find_by_uid(entry, dropped, today) is not none {

@@ -63,8 +63,8 @@ pub fn doubts_about(state: State, property: Str, feed: Feed, today: Day) -> Doub
   Doubts { empty_since, lingering }
 }
 
-// Whether it's an inferred echo that has a night for sale. If it's really a guest, that night may
-// be sold twice. But its site can't have sold a night beyond its horizon.
+// Whether it's an inferred echo that has a night for sale. If it's really a reservation, that night
+// may be sold twice. But its site can't have sold a night beyond its horizon.
 spec fn lingers(state: State, property: Str, feed: Feed, echo: Echo, today: Day) -> Bool {
   echo.evidence is :dates | :uid and any night: Int {
     today <= night < feed.end_of_sale

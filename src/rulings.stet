@@ -22,7 +22,7 @@ pub fn Feed.rule(edit self, uid: Str, stay: Stay, verdict: Verdict, today: Day) 
   }
 
   claim every echo in @former_echoes {
-    (old @former_echoes).has(echo) or is_named(echo.entry, uid, stay)
+    (old @former_echoes).has(echo) or has_uid_and_stay(echo.entry, uid, stay)
   }
 
   claim if (old @former_echoes).size < 1000 { (old @former_echoes).is_prefix_of(@former_echoes) }
@@ -41,8 +41,8 @@ pub fn Feed.rule(edit self, uid: Str, stay: Stay, verdict: Verdict, today: Day) 
 
   if @held_since(today) is not none { fail RulingError.feed_is_empty }
 
-  as_reservation = @listed.find_where(reservation => is_named(reservation.entry, uid, stay))
-  as_echo = @echoes.find_where(echo => is_named(echo.entry, uid, stay))
+  as_reservation = @listed.find_where(reservation => has_uid_and_stay(reservation.entry, uid, stay))
+  as_echo = @echoes.find_where(echo => has_uid_and_stay(echo.entry, uid, stay))
   is_closure = verdict is :closure
   match (verdict, as_reservation, as_echo) {
     (_, none, none) => fail RulingError.no_such_entry
@@ -66,7 +66,7 @@ pub fn Feed.rule(edit self, uid: Str, stay: Stay, verdict: Verdict, today: Day) 
       @former_echoes.push(echo)
       keep_latest(edit @former_echoes)
 
-      // An event that has no closure left is a guest like any other.
+      // An event that has no closure left is a reservation like any other.
       off_sale = @window.off_sale(today)
       if not @echoes.any(
         rest => rest.entry.uid == uid and counts_as_closure(rest, off_sale, today)
@@ -87,7 +87,7 @@ fn Feed.was_relayed(self, entry: Entry) -> Bool {
   @former_echoes.last_where(echo => echo.entry.has_same_uid(entry))?.is_relayed == true
 }
 
-fn is_named(entry: Entry, uid: Str, stay: Stay) -> Bool {
+fn has_uid_and_stay(entry: Entry, uid: Str, stay: Stay) -> Bool {
   claim result == (entry.uid == uid and entry.stay == stay)
 
   entry.uid == uid and entry.stay == stay
@@ -97,15 +97,15 @@ fn is_named(entry: Entry, uid: Str, stay: Stay) -> Bool {
 spec fn Feed.may_rule(self, uid: Str, stay: Stay, verdict: Verdict, today: Day) -> Bool {
   is_held = @empty_since is not none
     and any reservation in @missing { reservation.entry.stay.check_out > today }
-  is_reserved = any reservation in @listed { is_named(reservation.entry, uid, stay) }
-  not is_held and match @echoes.find_where(echo => is_named(echo.entry, uid, stay)) {
+  is_reserved = any reservation in @listed { has_uid_and_stay(reservation.entry, uid, stay) }
+  not is_held and match @echoes.find_where(echo => has_uid_and_stay(echo.entry, uid, stay)) {
     some(at) => @echoes[at].evidence is not :mark or (is_reserved and verdict is not :reservation)
     none => is_reserved
   }
 }
 
-// Whether all that's changed is that one named reservation, or else one named echo, is a ruled
-// echo or closure.
+// Whether all that's changed is that one such reservation, or else one such echo, is a ruled echo
+// or closure.
 spec fn Feed.is_ruled_echo(
   self,
   before: Feed,
@@ -114,9 +114,9 @@ spec fn Feed.is_ruled_echo(
   is_closure: Bool,
   changes: [Change],
 ) -> Bool {
-  if any reservation in before.listed { is_named(reservation.entry, uid, stay) } {
+  if any reservation in before.listed { has_uid_and_stay(reservation.entry, uid, stay) } {
     any at, reservation in before.listed {
-      is_named(reservation.entry, uid, stay)
+      has_uid_and_stay(reservation.entry, uid, stay)
         and @listed == before.listed.without(at)
         and @echoes
           == before.echoes + [
@@ -131,14 +131,14 @@ spec fn Feed.is_ruled_echo(
     }
   } else {
     @listed == before.listed and changes.is_empty() and any at, echo in before.echoes {
-      is_named(echo.entry, uid, stay)
+      has_uid_and_stay(echo.entry, uid, stay)
         and @echoes
           == before.echoes.with_item_at(at, Echo { ..echo, evidence: :ruling, is_closure })
     }
   }
 }
 
-// Whether all that's changed is that one named echo, if there was any, is a new reservation.
+// Whether all that's changed is that one such echo, if there was any, is a new reservation.
 spec fn Feed.is_ruled_reservation(
   self,
   before: Feed,
@@ -146,11 +146,11 @@ spec fn Feed.is_ruled_reservation(
   stay: Stay,
   changes: [Change],
 ) -> Bool {
-  if any echo in before.echoes { is_named(echo.entry, uid, stay) } {
+  if any echo in before.echoes { has_uid_and_stay(echo.entry, uid, stay) } {
     @listed.last() is some(reservation)
       and @listed == before.listed + [reservation]
       and changes == [Change { kind: :new, reservation }]
-      and is_named(reservation.entry, uid, stay)
+      and has_uid_and_stay(reservation.entry, uid, stay)
       and any at, echo in before.echoes {
         echo.entry == reservation.entry and @echoes == before.echoes.without(at)
       }

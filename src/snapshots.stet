@@ -9,7 +9,8 @@ import ./stays { Day, Stay }
 
 const kept_summary_bytes = 200
 
-// Something that takes nights in a site's calendar.
+// Something that takes nights in a site's calendar. In this code, a *guest* is an entry that names
+// one, and any other is *unnamed*. A reservation may be either.
 pub data Entry {
   uid: Text,  // empty if the site gave none
   summary: Text,

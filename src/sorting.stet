@@ -39,14 +39,14 @@ fn Feed.sort_as_if(self, snapshot: Snapshot, elsewhere: Elsewhere, is_empty: Boo
 
   background = @background(snapshot, elsewhere)
   so_far = without_echoes(snapshot, background)
-  prove @keeps_guests(so_far.own, snapshot, elsewhere, is_empty)
+  prove @keeps_reservations(so_far.own, snapshot, elsewhere, is_empty)
   proof padded_echo_loses_its_block(self, snapshot, elsewhere, so_far)
 
   padded = padded_blocks(so_far.echoes, snapshot, background)
   prove @are_padded(padded, snapshot, elsewhere)
 
   open = without_closures(so_far, snapshot, background, is_empty)
-  prove @keeps_guests(open.own, snapshot, elsewhere, is_empty)
+  prove @keeps_reservations(open.own, snapshot, elsewhere, is_empty)
   prove @finds_closures(open.own, open.echoes, snapshot)
   proof padded_echo_leaves_only_padding(self, snapshot, elsewhere, background, open)
 
@@ -153,8 +153,8 @@ fn Feed.could_all_be_stand_ins(self, own: [Entry], snapshot: Snapshot) -> Bool {
   not own.is_empty() and own.all(entry => could_have_closure(entry, off_sale, snapshot.today))
 }
 
-// Echoes aren't among the site's `own` entries, or they'd hide that it has lost all of its guests.
-// An unnamed guest's off-sale nights don't count either, since a closure looks just like them.
+// Echoes aren't among the site's `own` entries, or they'd hide that it has lost every reservation.
+// An unnamed one's off-sale nights don't count either, since a closure looks just like them.
 fn Feed.is_left_empty(self, own: [Entry], snapshot: Snapshot) -> Bool {
   claim result == @is_empty_with(own, snapshot)
 

@@ -11,7 +11,7 @@ spec fn Feed.sorts_into(
   are_cut_from(sorted.own, snapshot.entries)
     and @leaves_out_echoes(sorted.own, sorted.echoes, snapshot, elsewhere)
     and @leaves_out_padding(sorted.own, snapshot, elsewhere)
-    and @keeps_guests(sorted.own, snapshot, elsewhere, is_empty)
+    and @keeps_reservations(sorted.own, snapshot, elsewhere, is_empty)
     and @finds_closures(sorted.own, sorted.echoes, snapshot)
     and every echo in sorted.echoes { is_worded_by(echo.entry, snapshot.entries) }
 }
@@ -93,7 +93,7 @@ proof fn padded_echo_leaves_only_padding(
     every block: Stay {
       every part: Entry {
         if feed.only_pads(snapshot, elsewhere, entry, block) and is_cut_from(part, [entry]) {
-          not may_be_guest(part, snapshot, background) and every own: Entry {
+          not may_be_reservation(part, snapshot, background) and every own: Entry {
             if background.has_reservation(own) { not part.stay.includes(own.stay, snapshot.today) }
           }
         }

@@ -21,15 +21,15 @@ pub data Tracked {
 // Whether one of `listed` carries the missing reservation on.
 pub spec fn is_followed(missing: Reservation, listed: [Reservation], today: Day) -> Bool {
   any after in listed {
-    after.number == missing.number and is_same_guest(missing.entry, after.entry, today)
+    after.number == missing.number and is_same_stay(missing.entry, after.entry, today)
   }
 }
 
-spec fn is_same_guest(a: Entry, b: Entry, today: Day) -> Bool {
+spec fn is_same_stay(a: Entry, b: Entry, today: Day) -> Bool {
   (a.uid != "" and a.uid == b.uid) or (a.summary == b.summary and a.stay.matches(b.stay, today))
 }
 
-// Whether each reservation has a number of its own. That may be all that tells two guests apart.
+// Whether each reservation has a number of its own. That may be all that tells two of them apart.
 pub spec fn are_numbered(listed: [Reservation], missing: [Reservation], last_number: Int) -> Bool {
   listed.all_distinct(reservation => reservation.number)
     and missing.all_distinct(reservation => reservation.number)
@@ -150,7 +150,7 @@ fn pair(earlier: [Reservation], first_missing: Size, listed: [Entry], today: Day
   claim result.later == listed and result.earlier.size == earlier.size
   claim every at, entry in listed {
     if result.partner_of(at) is some(position) and position >= first_missing {
-      is_same_guest(earlier[position].entry, entry, today)
+      is_same_stay(earlier[position].entry, entry, today)
     }
   }
 
@@ -168,7 +168,7 @@ fn pair(earlier: [Reservation], first_missing: Size, listed: [Entry], today: Day
   pairing.pair_where((a, b) => a.has_same_uid(b))
   pairing.pair_where((a, b) => a.stay.has_same_nights(b.stay, today) and a.summary == b.summary)
 
-  // A site may give every guest one summary, so this is too weak to free a missing one's nights.
+  // A site may give every stay one summary, so this is too weak to free a missing one's nights.
   pairing.pair_where(
     (a, b) => a.stay.overlaps(b.stay) and a.summary == b.summary,
     only_first: first_missing,

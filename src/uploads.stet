@@ -112,7 +112,7 @@ pub fn apply_snapshot(
       and saved.doubts_only_blanks(before, taken)
       and reports_cancellations(result.changes, before, taken)
       and saved.lists_no_echo(before, taken, elsewhere)
-      and saved.lists_every_guest(before, taken, elsewhere)
+      and saved.lists_every_reservation(before, taken, elsewhere)
       and saved.keeps_to_window(before, taken)
       and saved.remembers_blocks(before, taken)
       and saved.has_only_own_words(before, taken, result.changes)
