@@ -39,7 +39,7 @@ fn main() {
   operators = config.tokens_from_env("OPERATOR_TOKENS")
   http_config = http.Config {
     max_body: 65_536,
-    cpu: 2s,  // A change to a property with every feed full takes about 0.3 s.
+    cpu: 2s,  // The largest uploads, to a property with every feed full, take up to 1.4 s.
     staff_role: operator_role,
     logged_params: ["property", "site"],
   }

@@ -33,10 +33,14 @@ pub data Snapshot {
   day: Day,    // the date at the property when it was taken, which its feed's window counts from
   today: Day,  // the date at the property when it came, since past nights are forgotten by that
   digest: Text,
-  entries: List<Entry>,              // those that aren't over, by date, with no repeats
-  canceled_uids: Set<Text>,          // those listed as canceled, unless an entry has them too
-  disputed_uids: Set<Text> = Set(),  // those listed as canceled, that an entry has too
-  padding: Padding = 0,              // its site's, when it came
+  entries: List<Entry>,  // those that aren't over, by date, with no repeats
+  padding: Padding = 0,  // its site's, when it came
+
+  // The UIDs whose reservations it cancels. At first, they're those that it lists as canceled and
+  // that no entry has. The rest are disputed, and `Feed.with_cancellations` adds any that it
+  // upholds.
+  canceled_uids: Set<Text>,
+  disputed_uids: Set<Text> = Set(),
 }
 
 pub fn Snapshot.cancels(self, entry: Entry) -> Bool { @canceled_uids.has(entry.uid) }
