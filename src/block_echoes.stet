@@ -104,7 +104,9 @@ fn set_aside_reservations(
     result.reservations.count_of(entry) + result.others.count_of(entry) == entries.count_of(entry)
   }
 
-  claim every entry in result.others { not entry.names_guest }
+  claim every entry in entries { result.reservations.has(entry) or result.others.has(entry) }
+  claim every entry in result.reservations { entries.has(entry) }
+  claim every entry in result.others { entries.has(entry) and not entry.names_guest }
   claim every entry in result.reservations {
     every night: Int { not background.only_echoes(snapshot, entry, night) }
   }
@@ -174,9 +176,22 @@ fn without_whole_echoes(
   snapshot: Snapshot,
   background: Background,
 ) -> Separated {
+  claim every entry in result.own { followed.others.has(entry) }
   claim every entry: Entry {
     result.own.count_of(entry) + result.echoes.count(echo => echo.entry == entry)
       == followed.others.count_of(entry)
+  }
+
+  claim every entry in followed.others {
+    every night: Int {
+      if is_alone(entry, followed.others, night) {
+        if result.echoes_night(night) {
+          not lists(result.own, night)
+        } else {
+          is_alone(entry, result.own, night)
+        }
+      }
+    }
   }
 
   claim every echo in result.echoes {

@@ -5,7 +5,7 @@
 import ./background { Background }
 import ./claimants { Claimant, find_claimants }
 import ./copies { without_copies }
-import ./echoes { are_cut_from, Echo, is_cut_from, lists, Separated }
+import ./echoes { are_cut_from, Echo, is_cut_from, is_worded_by, lists, Separated }
 import ./entries { parts_of }
 import ./nights { covers, Nights }
 import ./remembered_echoes { without_remembered }
@@ -112,6 +112,8 @@ pub fn without_closures(
   claimants = find_claimants(separated.own, background, today, is_empty)
   Cuts { whole, closed, kept, pieces } =
     cut_by_window(claimants, off_sale, background.exempt_uids, snapshot)
+  prove are_cut_from(whole, separated.own) and are_cut_from(closed, separated.own)
+  prove are_cut_from(kept, separated.own) and are_cut_from(pieces, separated.own)
   rest = without_known_pieces(pieces, whole + kept, separated.echoes, background, snapshot)
   cut_off = rest.own.filter(piece => off_sale.has_rest_of(piece.stay, today))
   on_sale = rest.own.filter(piece => not off_sale.has_rest_of(piece.stay, today))
@@ -132,6 +134,18 @@ pub fn without_closures(
   }
 
   closures = (closed + cut_off).map(entry => Echo { entry, evidence: :window, is_closure: true })
+  prove are_cut_from(left, separated.own)
+  prove every echo in rest.echoes + closures { is_worded_by(echo.entry, separated.own) }
+  prove every claimant in claimants {
+    every night: Int {
+      if night >= today
+          and claimant.entry.stay.has(night)
+          and (covers(claimant.kept, night) or not off_sale.has(night)) {
+        lists(whole, night) or lists(left, night) or background.explains(night)
+      }
+    }
+  }
+
   echoes = separated.echoes + rest.echoes + closures
   Separated { own: whole + left, echoes, remnants: Set.of(left) }
 }

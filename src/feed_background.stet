@@ -69,8 +69,19 @@ fn Feed.background(self, snapshot: Snapshot, elsewhere: Elsewhere) -> Background
     elsewhere.reservations.has(entry) or any echo in elsewhere.echoes { echo.entry == entry }
   }
 
+  claim every entry in snapshot.entries {
+    if @knows_copy(entry, elsewhere, snapshot) { result.knows_copy(entry, snapshot.today) }
+  }
+
   // The site can only have copied the blocks that it had been sent by then.
   claim @had_fetched(result.blocks, snapshot.taken_at)
+  claim every entry in snapshot.entries {
+    every night: Int {
+      if @only_echoes(snapshot, elsewhere, entry, night) {
+        result.only_echoes(snapshot, entry, night)
+      }
+    }
+  }
 
   uids = snapshot.uids()
   off_sale = @window.off_sale(snapshot.day)

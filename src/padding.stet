@@ -184,6 +184,7 @@ pub fn without_padding(
     separated.own.filter(entry => entry.stay.check_in <= today and extended.has(entry.uid))
   candidates =
     candidates_among(separated.own, blocks, snapshot, background).difference(Set.of(extensions))
+  prove every entry in extensions { background.is_extended_uid(entry.uid) }
 
   // One event may be cut into thousands of pieces, and most have no reservation's nights.
   reserved = Set.of(background.reservations().map(entry => entry.stay.nights_from(today)))
@@ -204,6 +205,9 @@ pub fn without_padding(
     invariant every kept in own { rest.has(kept) }
     invariant every moved in found { separated.own.has(moved) }
     invariant every i in 0..at { own.has(rest[i]) or candidates.has(rest[i]) }
+    invariant every kept in own {
+      not candidates.has(kept) or could_carry_on(kept, separated.remnants, background, today)
+    }
 
     if candidates.has(entry) and carried_on.partner_of(at) is none {
       found.push(entry)
@@ -308,6 +312,13 @@ fn carry_on(
   background: Background,
   today: Day,
 ) -> Pairing {
+  claim result.later == entries
+  claim every at, entry in entries {
+    if result.partner_of(at) is not none and candidates.has(entry) {
+      could_carry_on(entry, remnants, background, today)
+    }
+  }
+
   old_padding = background.padding_on_reservations()
   var pairing = Pairing(background.reservations(), copy entries)
   pairing.pair_where((a, b) => a.stay.has_same_nights(b.stay, today) and a.has_same_uid(b))
@@ -328,6 +339,19 @@ fn carry_on(
   })
 
   pairing
+}
+
+spec fn could_carry_on(
+  entry: Entry,
+  remnants: Set<Entry>,
+  background: Background,
+  today: Day,
+) -> Bool {
+  any own: Entry {
+    background.has_reservation(own)
+      and (own.stay.matches(entry.stay, today)
+        or (remnants.has(entry) and entry.stay.includes(own.stay, today)))
+  }
 }
 
 // Returns the padded ends of the marked events. Another site's copy is cut into just these, though

@@ -39,13 +39,17 @@ fn Feed.sort_as_if(self, snapshot: Snapshot, elsewhere: Elsewhere, is_empty: Boo
 
   background = @background(snapshot, elsewhere)
   so_far = without_echoes(snapshot, background)
+  prove @leaves_out_echoes(so_far.own, so_far.echoes, snapshot, elsewhere)
   prove @keeps_reservations(so_far.own, snapshot, elsewhere, is_empty)
   proof padded_echo_loses_its_block(self, snapshot, elsewhere, so_far)
 
   padded = padded_blocks(so_far.echoes, snapshot, background)
   prove @are_padded(padded, snapshot, elsewhere)
 
+  proof background_has_unnamed_nights(self, snapshot, background, so_far.own)
   open = without_closures(so_far, snapshot, background, is_empty)
+  prove are_cut_from(open.own, snapshot.entries)
+  prove @leaves_out_echoes(open.own, open.echoes, snapshot, elsewhere)
   prove @keeps_reservations(open.own, snapshot, elsewhere, is_empty)
   prove @finds_closures(open.own, open.echoes, snapshot)
   proof padded_echo_leaves_only_padding(self, snapshot, elsewhere, background, open)

@@ -35,6 +35,33 @@ spec fn Feed.are_padded(self, blocks: [Stay], snapshot: Snapshot, elsewhere: Els
   has_no_other and has_each
 }
 
+// What a feed's terms say of its unnamed reservations, its background's terms say too.
+proof fn background_has_unnamed_nights(
+  feed: Feed,
+  snapshot: Snapshot,
+  background: Background,
+  entries: [Entry],
+) {
+  require feed.is_ready_for(snapshot), are_cut_from(entries, snapshot.entries)
+  require background.listed == feed.listed_entries()
+  require every own: Entry { background.has_reservation(own) == feed.has_reservation(own) }
+  claim every night: Int {
+    if feed.could_close(night, snapshot) { not background.has_unnamed(night) }
+  }
+
+  claim every night: Int {
+    if feed.has_lost_reservation(night, snapshot) { background.has_lost(entries, night) }
+  }
+
+  claim every uid: Text {
+    every night: Int {
+      if feed.keeps_under(uid, night, snapshot) {
+        feed.is_exempt_uid(uid, snapshot) or background.has_unnamed_under(uid, night)
+      }
+    }
+  }
+}
+
 proof fn padded_echo_loses_its_block(
   feed: Feed,
   snapshot: Snapshot,
