@@ -1,4 +1,3 @@
-import json
 import server/access_test { Customer }
 import server/request_search
 import server/scenarios { anonymous }
@@ -48,15 +47,10 @@ test "only an operator may use a route that isn't for connectors or links" {
 // Takes one site through a reservation, an echo, a ruling and an empty feed.
 fn set_up_site(name: Str) -> Customer {
   listing = list_loft_on(name)
-  _ = book_loft(1, 3)
+  _ = book_loft(0, 2)
   _ = anonymous().get(listing.calendar_path)
-  _ = listing.upload([event("{name}-guest", 10, 15), event("{name}-echo", 1, 3, "Closed")])
-  ruling = json.object()
-    .put("uid", "{name}-echo")
-    .put("check_in", "2027-03-01")
-    .put("check_out", "2027-03-03")
-    .put("verdict", "echo")
-  _ = operator().post("{listing.path()}/rulings", ruling.finish())
+  _ = listing.upload([event("{name}-guest", 10, 15), event("{name}-echo", 0, 2, "Closed")])
+  _ = listing.rule("{name}-echo", 0, 2, "echo")
   _ = listing.upload([])
   _ = listing.confirm_empty(listing.show().text_at("empty_since"))
   _ = listing.upload([event("{name}-guest", 20, 25)])

@@ -1,10 +1,9 @@
-// The clashes in the reply to an upload. Dates here are days from the scene's first.
+// The clashes in the reply to an upload.
 import tasks
-import time
 import server/scenarios { Reply, set_disk_fault }
 import ./scenes {
-  add_property, book_loft, changes_in, count_clashes, event, first_of_march, later, list_loft_on,
-  Listing, operator, with_server,
+  add_property, book_loft, changes_in, count_clashes, event, field_at, later, list_loft_on, Listing,
+  operator, unnamed, with_server,
 }
 
 with scenarios
@@ -19,38 +18,25 @@ fn with_three_sites(scene: fn(Listing, Listing, Listing)) {
 
 fn Listing.by_operator(self) -> Listing { Listing { ..self, connector: operator() } }
 
-fn entry(uid: Str, check_in: Int, check_out: Int, summary: Str = "Not available") -> Text {
-  event(uid, check_in + 1, check_out + 1, summary)
-}
+fn ann(check_in: Int, check_out: Int) -> Text { event("a@air", check_in, check_out, "Ann") }
 
-fn ann(check_in: Int, check_out: Int) -> Text { entry("a@air", check_in, check_out, "Ann") }
-
-fn book(check_in: Int, check_out: Int) {
-  expect book_loft(check_in + 1, check_out + 1).status() == 201
-}
-
-fn describe(reply: Reply, hold: Str) -> Text {
-  days = ["in", "out"].map(end => {
-    date = time.Date.parse(reply.text_at("{hold}.check_{end}")) else panic("no date")
-    "{date.day_number() - first_of_march}"
-  })
-
+fn hold_at(reply: Reply, hold: Str) -> Text {
   is_direct = reply.json_at("{hold}.site") == "null"
   channel = if is_direct { "direct" } else { reply.text_at("{hold}.site") }
-  "{channel} {days.join("-")} '{reply.text_at("{hold}.summary")}'"
+  "{channel} {field_at(reply, "{hold}.days")} '{reply.text_at("{hold}.summary")}'"
 }
 
 // Describes a reply's clashes, which have to be all that its feed has.
 fn clashes_in(reply: Reply) -> List<Text> {
   expect reply.json_at("has_more") == "false"
   List.filled_by(Size(reply.int_at("clashes.size")), at => {
-    "{describe(reply, "clashes.{at}.first")}, {describe(reply, "clashes.{at}.second")}"
+    "{hold_at(reply, "clashes.{at}.first")}, {hold_at(reply, "clashes.{at}.second")}"
   })
 }
 
 test "an upload's reply lists the clash that it brings in, until that's mended" {
   with_three_sites((air, _, _) => {
-    book(10, 14)
+    expect book_loft(10, 14).status() == 201
     reply = air.by_operator().upload([ann(12, 16)])
     expect reply.text_at("outcome") == "applied" and changes_in(reply) == ["Ann new"]
     expect clashes_in(reply) == ["direct 10-14 'Dora', air 12-16 'Ann'"]
@@ -63,8 +49,8 @@ test "an upload's reply lists the clash that it brings in, until that's mended" 
 
 test "a clash between two other channels isn't listed" {
   with_three_sites((air, _, vrbo) => {
-    book(10, 14)
-    _ = vrbo.by_operator().upload([entry("b@vrbo", 12, 16, "Bea")])
+    expect book_loft(10, 14).status() == 201
+    _ = vrbo.by_operator().upload([event("b@vrbo", 12, 16, "Bea")])
     expect clashes_in(air.upload([ann(20, 24)])).is_empty() and count_clashes() == 1
   })
 }
@@ -72,7 +58,7 @@ test "a clash between two other channels isn't listed" {
 test "a clash between a feed's own guests is listed, even by a repeated or a stale upload" {
   with_three_sites((air, _, _) => {
     (older, taken_at) = (later(), later())
-    guests = [ann(10, 14), entry("c@air", 13, 15, "Cy")]
+    guests = [ann(10, 14), event("c@air", 13, 15, "Cy")]
     clash = "air 10-14 'Ann', air 13-15 'Cy'"
     expect clashes_in(air.upload(guests, taken_at)) == [clash]
 
@@ -86,7 +72,7 @@ test "a clash between a feed's own guests is listed, even by a repeated or a sta
 
 test "a missing reservation's clash is listed until a confirmation" {
   with_three_sites((air, _, vrbo) => {
-    _ = vrbo.by_operator().upload([entry("v@vrbo", 10, 14)])
+    _ = vrbo.by_operator().upload([unnamed("v@vrbo", 10, 14)])
     clash = "vrbo 10-14 'Not available', air 12-16 'Ann'"
     expect clashes_in(air.upload([ann(12, 16)])) == [clash]
 
@@ -102,16 +88,16 @@ test "a missing reservation's clash is listed until a confirmation" {
 test "an echo or a closure raises no alarm" {
   with_three_sites((air, _, _) => {
     expect operator().put("{air.path()}/window", `{"notice":0,"horizon":180}`).status() == 204
-    book(10, 14)
+    expect book_loft(10, 14).status() == 201
     _ = air.fetch_blocks()
-    book(200, 207)
-    reply = air.upload([entry("e@air", 10, 14), entry("w@air", 180, 366)])
+    expect book_loft(200, 207).status() == 201
+    reply = air.upload([unnamed("e@air", 10, 14), unnamed("w@air", 180, 366)])
     expect changes_in(reply).is_empty() and clashes_in(reply).is_empty()
   })
 }
 
 fn guests_on_one_stay(count: Size) -> List<Text> {
-  List.filled_by(count, i => entry("{i}@vrbo", 10, 14, "Guest {i}"))
+  List.filled_by(count, i => event("{i}@vrbo", 10, 14, "Guest {i}"))
 }
 
 test "only a feed's own clashes count toward its limit" {
@@ -120,7 +106,7 @@ test "only a feed's own clashes count toward its limit" {
     expect full.int_at("clashes.size") == 1000 and full.json_at("has_more") == "true"
     expect full.json_at("clashes") == operator().get("/clashes").json_at("properties.0.clashes")
 
-    _ = bkg.by_operator().upload([entry("k@bkg", 30, 34)])
+    _ = bkg.by_operator().upload([unnamed("k@bkg", 30, 34)])
     expect clashes_in(air.by_operator().upload([ann(32, 36)]))
       == ["bkg 30-34 'Not available', air 32-36 'Ann'"]
   })
@@ -129,15 +115,15 @@ test "only a feed's own clashes count toward its limit" {
 test "a feed with just 1,000 clashes has no more" {
   with_three_sites((air, _, vrbo) => {
     _ = vrbo.upload(guests_on_one_stay(40))
-    reply = air.upload(List.filled_by(25, i => entry("{i}@air", 10, 14)))
+    reply = air.upload(List.filled_by(25, i => unnamed("{i}@air", 10, 14)))
     expect reply.int_at("clashes.size") == 1000 and reply.json_at("has_more") == "false"
   })
 }
 
 test "a connector is told of each clash, but not who another channel's guest is" {
   with_three_sites((air, _, vrbo) => {
-    book(10, 14)
-    _ = vrbo.upload([entry("b@vrbo", 15, 18, each("Bea", "Blocked for Bea", "Bea Busy"))])
+    expect book_loft(10, 14).status() == 201
+    _ = vrbo.upload([event("b@vrbo", 15, 18, each("Bea", "Blocked for Bea", "Bea Busy"))])
     reply = air.upload([ann(12, 16)])
     expect clashes_in(reply)
       == ["direct 10-14 '', air 12-16 'Ann'", "air 12-16 'Ann', vrbo 15-18 ''"]
@@ -153,21 +139,20 @@ test "a connector is told of each clash, but not who another channel's guest is"
 
 test "a direct guest's name is hidden even if it reads as a block" {
   with_three_sites((air, _, _) => {
-    booking = `{"guest":"Busy","check_in":"2027-03-11","check_out":"2027-03-15"}`
-    _ = operator().post("/properties/loft/bookings", booking)
+    _ = book_loft(10, 14, "Busy")
     expect clashes_in(air.upload([ann(12, 16)])) == ["direct 10-14 '', air 12-16 'Ann'"]
   })
 }
 
 test "a retry with an Idempotency-Key gets the first changes, and the clashes as they stand" {
   with_three_sites((air, _, vrbo) => {
-    book(10, 14)
+    expect book_loft(10, 14).status() == 201
     keyed = Listing { ..air, connector: air.connector.with_header("idempotency-key", "k") }
     taken_at = later()
     first = keyed.upload([ann(12, 16)], taken_at)
     expect keyed.upload([ann(12, 16)], taken_at).body == first.body
 
-    _ = vrbo.upload([entry("v@vrbo", 15, 18)])
+    _ = vrbo.upload([unnamed("v@vrbo", 15, 18)])
     retry = keyed.upload([ann(12, 16)], taken_at)
     expect retry.text_at("outcome") == "applied" and changes_in(retry) == ["Ann new"]
     expect clashes_in(retry) == clashes_in(first) + ["air 12-16 'Ann', vrbo 15-18 'Not available'"]
@@ -177,7 +162,7 @@ test "a retry with an Idempotency-Key gets the first changes, and the clashes as
 
 test "reporting clashes saves nothing, so it works on a full disk" {
   with_three_sites((air, _, _) => {
-    book(10, 14)
+    expect book_loft(10, 14).status() == 201
     (older, taken_at) = (later(), later())
     first = air.upload([ann(12, 16)], taken_at)
     set_disk_fault(:full)
@@ -192,7 +177,7 @@ test "reporting clashes saves nothing, so it works on a full disk" {
 test "whatever fails while two sites sell the same nights, one of them raises the alarm" {
   with_three_sites((air, _, vrbo) => {
     taken_at = later()
-    sales = [(air, ann(12, 16)), (vrbo, entry("v@vrbo", 10, 14))]
+    sales = [(air, ann(12, 16)), (vrbo, unnamed("v@vrbo", 10, 14))]
     clash = "vrbo 10-14 'Not available', air 12-16 'Ann'"
     replies = simulate(() => tasks.map_index(2, i => {
       sales[i].0.by_operator().upload([sales[i].1], taken_at)
@@ -212,7 +197,7 @@ test "whatever fails while two sites sell the same nights, one of them raises th
 
 test "an upload that races with its own retry lists its clash both times" {
   with_three_sites((air, _, _) => {
-    book(10, 14)
+    expect book_loft(10, 14).status() == 201
     taken_at = later()
     for reply in simulate(() => tasks.map_index(2, _ => air.upload([ann(12, 16)], taken_at))) {
       if reply.end is :status(200) {

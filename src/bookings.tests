@@ -1,6 +1,6 @@
 import tasks
 import server/scenarios { move_clock }
-import ./scenes { add_property, book_loft, march, operator, with_server }
+import ./scenes { add_property, book_loft, operator, with_server }
 
 with scenarios
 
@@ -35,10 +35,10 @@ test "a booking needs a property, and at least one night that hasn't passed ther
 
     // It's 05:00 on the 2nd in UTC, and still the evening of the 1st at the property.
     move_clock(20h)
-    expect book_loft(1, 2).status() == 201
-    expect book_loft(1, 2).status() == 409
+    expect book_loft(0, 1).status() == 201
+    expect book_loft(0, 1).status() == 409
     move_clock(4h)
-    expect book_loft(1, 2).text_at("error") == "in_the_past"
+    expect book_loft(0, 1).text_at("error") == "in_the_past"
   })
 }
 
@@ -54,15 +54,10 @@ test "a booking needs a guest's name, which white space isn't" {
   with_server(() => {
     _ = add_property("loft")
     for guest in ["", " ", "\t\r\n", "\u{a0}\u{3000}"] {
-      refusal = book_for(guest)
+      refusal = book_loft(10, 15, guest)
       expect refusal.status() == 400 and refusal.text_at("field") == "guest"
     }
 
-    expect book_for("Dora Lee").status() == 201
+    expect book_loft(10, 15, "Dora Lee").status() == 201
   })
-}
-
-fn book_for(guest: Str) -> scenarios.Reply {
-  body = json.object().put("guest", guest).put("check_in", march(10)).put("check_out", march(15))
-  operator().post("/properties/loft/bookings", body.finish())
 }

@@ -1,5 +1,5 @@
 import server/scenarios { anonymous, checkpoint, count_writes_containing }
-import ./scenes { book_loft, event, operator, with_two_sites }
+import ./scenes { book_loft, event, ical_date, operator, with_two_sites }
 
 with scenarios
 
@@ -48,7 +48,7 @@ test "a fetch is never answered from an earlier one, even with the same Idempote
     site = anonymous().with_header("idempotency-key", "k")
     _ = site.get(air.calendar_path)
     _ = book_loft(10, 15)
-    expect site.get(air.calendar_path).contains("DTSTART;VALUE=DATE:20270310")
+    expect site.get(air.calendar_path).contains("DTSTART;VALUE=DATE:{ical_date(10)}")
 
     _ = operator().post("{air.path()}/link", "")
     expect site.get(air.calendar_path).status() == 404

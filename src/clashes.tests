@@ -1,6 +1,6 @@
 import server/scenarios { move_clock }
 import ./samples { stay }
-import ./scenes { book_loft, event, operator, with_two_sites }
+import ./scenes { book_loft, date, event, operator, with_two_sites }
 
 with scenarios
 
@@ -13,7 +13,7 @@ test "two channels that sell the same night clash, until one of them cancels" {
     expect found.text_at("properties.0.property") == "loft"
     expect found.int_at("properties.0.clashes.size") == 2
     expect found.text_at("properties.0.clashes.0.first.site") == "air"
-    expect found.text_at("properties.0.clashes.0.second.check_in") == "2027-03-14"
+    expect found.text_at("properties.0.clashes.0.second.check_in") == date(14)
     expect found.json_at("properties.0.clashes.1.first.site") == "null"
 
     _ = bay.upload([event("c", 16, 20)])
@@ -32,8 +32,8 @@ test "a site clashes with itself only if it names two guests" {
 
 test "a clash ends when its last night has passed" {
   with_two_sites((air, bay) => {
-    _ = air.upload([event("a", 1, 5)])
-    _ = bay.upload([event("b", 1, 2)])
+    _ = air.upload([event("a", 0, 4)])
+    _ = bay.upload([event("b", 0, 1)])
     expect operator().get("/clashes").int_at("properties.size") == 1
     move_clock(24h)
     expect operator().get("/clashes").int_at("properties.size") == 0

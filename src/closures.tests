@@ -1,9 +1,8 @@
-// Sites that list the nights that they don't sell. Dates here are days from the scene's first.
-import time
+// Sites that list the nights that they don't sell.
 import server/scenarios { kill, move_clock, Reply, start }
 import ./scenes {
-  add_property, book_loft, count_clashes, count_reviews, event, first_of_march, later, list_loft_on,
-  Listing, operator, with_server, with_two_sites,
+  add_property, book_loft, count_clashes, count_reviews, event, later, list_at, list_loft_on,
+  Listing, mark_of, operator, unnamed, with_server, with_two_sites,
 }
 
 with scenarios
@@ -15,61 +14,42 @@ fn with_window(scene: fn(Listing, Listing)) {
   })
 }
 
-fn entry(uid: Str, check_in: Int, check_out: Int, summary: Str = "Not available") -> Text {
-  event(uid, check_in + 1, check_out + 1, summary)
-}
+fn too_soon() -> Text { unnamed("n@air", 0, 2) }
+fn too_late() -> Text { unnamed("w@air", 180, 366) }
+fn ann() -> Text { event("a@air", 10, 14, "Ann") }
 
-fn too_soon() -> Text { entry("n@air", 0, 2) }
-fn too_late() -> Text { entry("w@air", 180, 366) }
-fn ann() -> Text { entry("a@air", 10, 14, "Ann") }
-
-fn book(check_in: Int, check_out: Int) -> Reply { book_loft(check_in + 1, check_out + 1) }
-
-// Describes each item of a list by its days, and one other field.
-fn describe(reply: Reply, list: Str, dates: Str, field: Str) -> List<Text> {
-  described = List.filled_by(Size(reply.int_at("{list}.size")), at => {
-    days = ["in", "out"].map(end => {
-      date = time.Date.parse(reply.text_at("{list}.{at}.{dates}check_{end}")) else panic("no date")
-      "{date.day_number() - first_of_march}"
-    })
-
-    "{days.join("-")} {reply.text_at("{list}.{at}.{field}")}"
-  })
-
-  described.sorted()
-}
-
-fn changes_in(reply: Reply) -> List<Text> { describe(reply, "changes", "reservation.", "kind") }
+fn changes_in(reply: Reply) -> List<Text> { list_at(reply, "changes", "reservation.days", "kind") }
 
 // Uploads the events, and returns the changes.
 fn Listing.report(self, events: [Text]) -> List<Text> { changes_in(@upload(events)) }
 
 fn Listing.decide(self, uid: Str, check_in: Int, check_out: Int, verdict: Str) -> List<Text> {
-  changes_in(@rule(uid, check_in + 1, check_out + 1, verdict))
+  changes_in(@rule(uid, check_in, check_out, verdict))
 }
 
-fn Listing.closures(self) -> List<Text> { describe(@show(), "closures", "", "evidence") }
-fn Listing.echoes(self) -> List<Text> { describe(@show(), "echoes", "", "evidence") }
-fn Listing.reservations(self) -> List<Text> { describe(@show(), "reservations", "", "uid") }
+fn Listing.closures(self) -> List<Text> {
+  list_at(@show(), "closures", "days", "evidence").sorted()
+}
 
-fn Listing.blocks(self) -> List<Text> {
-  @fetch_stays()
-    .map(block => "{block.check_in - first_of_march}-{block.check_out - first_of_march}")
+fn Listing.echoes(self) -> List<Text> { list_at(@show(), "echoes", "days", "evidence").sorted() }
+
+fn Listing.reservations(self) -> List<Text> {
+  list_at(@show(), "reservations", "days", "uid").sorted()
 }
 
 test "closures hold nothing, close nothing elsewhere, and withhold no block from their site" {
   with_window((air, bay) => {
     expect air.report([too_soon(), too_late(), ann()]) == ["10-14 new"]
     expect air.closures() == ["0-2 window", "180-366 window"] and air.echoes().is_empty()
-    expect bay.blocks() == ["10-14"] and count_reviews() == 0
-    expect book(0, 2).status() == 201 and book(200, 207).status() == 201
-    expect count_clashes() == 0 and air.blocks() == ["0-2", "200-207"]
+    expect bay.fetch_blocks() == [(10, 14)] and count_reviews() == 0
+    expect book_loft(0, 2).status() == 201 and book_loft(200, 207).status() == 201
+    expect count_clashes() == 0 and air.fetch_blocks() == [(0, 2), (200, 207)]
   })
 }
 
 test "a window counts from the snapshot's day, and a copy of a dropped closure is an echo" {
   with_window((air, bay) => {
-    earlier = entry("w@air", 178, 364)
+    earlier = unnamed("w@air", 178, 364)
     expect changes_in(air.upload([ann(), earlier], later() - 48h)) == ["10-14 new"]
     expect air.report([ann(), too_late()]).is_empty()
     expect bay.report([earlier]).is_empty() and bay.echoes() == ["178-364 uid"]
@@ -81,7 +61,7 @@ test "a snapshot's day is the date at the property" {
     _ = add_property("loft", "Pacific/Honolulu")
     air = list_loft_on("air")
     air.set_window()
-    expect air.report([too_soon(), entry("w@air", 179, 365)]) == ["1-2 new"]
+    expect air.report([too_soon(), unnamed("w@air", 179, 365)]) == ["1-2 new"]
   })
 }
 
@@ -95,7 +75,7 @@ test "a fast clock takes no night off sale on a feed with no window" {
 test "a stay isn't cut for having past nights" {
   with_two_sites((air, _) => {
     air.set_window(notice: 0)
-    expect air.report([entry("g@air", -3, 2)]) == ["-3-2 new"]
+    expect air.report([unnamed("g@air", -3, 2)]) == ["-3-2 new"]
   })
 }
 
@@ -104,14 +84,14 @@ test "closures don't hide an empty feed" {
     _ = air.report([too_soon(), too_late(), ann()])
     reply = air.upload([too_soon(), too_late()])
     expect reply.text_at("outcome") == "held" and changes_in(reply).is_empty()
-    expect book(10, 14).status() == 409
+    expect book_loft(10, 14).status() == 409
     expect changes_in(air.confirm_empty(air.show().text_at("empty_since"))) == ["10-14 canceled"]
   })
 }
 
 test "what's left beside a closure is a reservation, and its event keeps the closure" {
   with_window((air, _) => {
-    joined = entry("w@air", 177, 366)
+    joined = unnamed("w@air", 177, 366)
     expect air.report([joined]) == ["177-180 new"] and air.closures() == ["180-366 window"]
     kill()
     start([])
@@ -127,9 +107,9 @@ test "what's left beside a closure is a reservation, and its event keeps the clo
 test "closures come out after a block's echo, and before its padding" {
   with_window((air, _) => {
     air.set_padding(1)
-    _ = book(175, 179)
-    _ = air.blocks()
-    expect air.report([entry("w@air", 174, 366)]).is_empty()
+    _ = book_loft(175, 179)
+    _ = air.fetch_blocks()
+    expect air.report([unnamed("w@air", 174, 366)]).is_empty()
     expect air.echoes() == ["174-175 padding", "175-179 dates", "179-180 padding"]
     expect air.closures() == ["180-366 window"]
   })
@@ -137,13 +117,13 @@ test "closures come out after a block's echo, and before its padding" {
 
 test "an unnamed reservation keeps its nights, and may be extended off sale" {
   with_two_sites((air, _) => {
-    _ = air.report([entry("g@air", 0, 1), entry("h@air", 200, 204)])
+    _ = air.report([unnamed("g@air", 0, 1), unnamed("h@air", 200, 204)])
     is_missing = each(false, true)
     if is_missing { _ = air.report([]) }
     air.set_window()
-    shown = [entry("g@air", 0, 2), entry("x@air", 180, 366), entry("b@air", 400, 403, "Bea")]
-    expect air.report(shown) == ["0-2 moved", "400-403 new"]
-    expect book(200, 204).text_at("held_by.site") == "air"
+    shown = [unnamed("g@air", 0, 2), unnamed("x@air", 180, 366), event("b@air", 400, 403, "Bea")]
+    expect air.report(shown).sorted() == ["0-2 moved", "400-403 new"]
+    expect book_loft(200, 204).text_at("held_by.site") == "air"
     expect air.closures().join(", ")
       == if is_missing { "180-366 window" } else { "180-200 window, 204-366 window" }
     expect air.report(shown).is_empty()
@@ -152,8 +132,8 @@ test "an unnamed reservation keeps its nights, and may be extended off sale" {
 
 test "a closure over a guest who has just moved there is cut the same way next time" {
   with_window((air, _) => {
-    _ = air.report([entry("g@air", 20, 24), too_late()])
-    shown = [entry("g@air", 200, 204), too_late()]
+    _ = air.report([unnamed("g@air", 20, 24), too_late()])
+    shown = [unnamed("g@air", 200, 204), too_late()]
     expect air.report(shown).has("200-204 moved")
     expect air.report(shown).is_empty()
   })
@@ -162,7 +142,7 @@ test "a closure over a guest who has just moved there is cut the same way next t
 test "a closure that rolls over an unnamed guest is still a closure once they've left" {
   with_window((air, _) => {
     for today in 0..8 {
-      _ = air.report([ann(), entry("n@air", today, max(today + 2, 6))])
+      _ = air.report([ann(), unnamed("n@air", today, max(today + 2, 6))])
       guest: List<Text> = if today < 6 { ["{max(today, 2)}-6 n@air"] } else { [] }
       expect air.reservations() == ["10-14 a@air"] + guest
       move_clock(24h)
@@ -172,17 +152,17 @@ test "a closure that rolls over an unnamed guest is still a closure once they've
 
 test "a guest who passed for a closure is a guest in full once all of their nights are on sale" {
   with_window((air, _) => {
-    expect air.report([entry("g@air", 178, 181)]) == ["178-180 new"]
+    expect air.report([unnamed("g@air", 178, 181)]) == ["178-180 new"]
     move_clock(24h)
-    expect air.report([entry("g@air", 178, 181)]) == ["178-181 moved"]
-    expect air.report([entry("g@air", 178, 185)]) == ["178-185 moved"]
+    expect air.report([unnamed("g@air", 178, 181)]) == ["178-181 moved"]
+    expect air.report([unnamed("g@air", 178, 185)]) == ["178-185 moved"]
   })
 }
 
 test "a named guest is no closure, even with a mark" {
   with_window((air, _) => {
-    mark = "feed-reconciler.loft.2027-03-03.2027-03-05"
-    expect air.report([entry("h@air", 0, each(2, 4), "Hal\nDESCRIPTION:{mark}")]) == ["0-2 new"]
+    mark = mark_of(2, 4)
+    expect air.report([event("h@air", 0, each(2, 4), "Hal\nDESCRIPTION:{mark}")]) == ["0-2 new"]
   })
 }
 
@@ -199,8 +179,8 @@ test "a closure doesn't become a copy of its copy" {
 // path.
 fn with_distant_booking(scene: fn(Listing, Text)) {
   with_window((air, _) => {
-    id = book(200, 207).text_at("id")
-    _ = air.blocks()
+    id = book_loft(200, 207).text_at("id")
+    _ = air.fetch_blocks()
     expect air.report([too_late()]).is_empty() and air.echoes() == ["200-207 dates"]
     expect air.closures() == ["180-200 window", "207-366 window"]
     scene(air, "/properties/loft/bookings/{id}")
@@ -211,7 +191,7 @@ test "a block's echo stays one as the horizon passes over it" {
   with_distant_booking((air, _) => {
     air.set_window(horizon: 203)
     shown: List<Text> =
-      each([entry("w@air", 200, 389)], [entry("e@air", 200, 207), entry("w@air", 203, 389)])
+      each([unnamed("w@air", 200, 389)], [unnamed("e@air", 200, 207), unnamed("w@air", 203, 389)])
 
     expect air.report(shown).is_empty() and count_clashes() == 0
   })
@@ -220,14 +200,14 @@ test "a block's echo stays one as the horizon passes over it" {
 test "an echo isn't up for review while it's beyond the horizon of the newest snapshot" {
   with_distant_booking((air, booking) => {
     _ = operator().delete(booking)
-    _ = air.blocks()
+    _ = air.fetch_blocks()
     expect air.report([too_late()]).is_empty() and count_reviews() == 0
 
     horizon = each(200, 201)
     air.set_window(horizon: horizon)
     move_clock(24h)
     expect count_reviews() == 0
-    _ = air.upload([entry("w@air", 200, 366)], later() - 24h)
+    _ = air.upload([unnamed("w@air", 200, 366)], later() - 24h)
     expect count_reviews() == horizon - 200
   })
 }
@@ -239,33 +219,33 @@ test "a closure that was counted as a reservation needs one ruling, which can be
     expect air.report([ann(), too_late()]).is_empty() and air.closures().is_empty()
     expect air.decide("w@air", 180, 366, "closure") == ["180-366 canceled"]
 
-    rolled = [ann(), entry("w@air", 181, 367)]
+    rolled = [ann(), unnamed("w@air", 181, 367)]
     expect air.report(rolled).is_empty() and air.closures() == ["181-367 window"]
     expect air.decide("w@air", 181, 367, "reservation") == ["181-367 new"]
     if each(true, false) {
       expect air.report(rolled).is_empty() and air.closures().is_empty()
     }
 
-    expect air.report([ann(), entry("w@air", 400, 410)]) == ["400-410 moved"]
+    expect air.report([ann(), unnamed("w@air", 400, 410)]) == ["400-410 moved"]
   })
 }
 
 test "a ruled closure needs no window, and its site is sent the blocks inside it" {
   with_two_sites((air, bay) => {
-    shown = [ann(), entry("s@air", 50, 60)]
+    shown = [ann(), unnamed("s@air", 50, 60)]
     _ = air.report(shown)
     _ = air.decide("s@air", 50, 60, "closure")
-    expect book(52, 55).status() == 201 and air.blocks() == ["52-55"]
+    expect book_loft(52, 55).status() == 201 and air.fetch_blocks() == [(52, 55)]
     expect air.report(shown).is_empty() and count_clashes() == 0
-    expect air.closures() == ["50-60 ruling"] and bay.blocks() == ["10-14", "52-55"]
+    expect air.closures() == ["50-60 ruling"] and bay.fetch_blocks() == [(10, 14), (52, 55)]
   })
 }
 
 test "a ruled closure outlasts a new UID, and is only an inferred echo after a blank calendar" {
   with_two_sites((air, _) => {
-    _ = air.report([ann(), entry("s@air", 50, 60)])
+    _ = air.report([ann(), unnamed("s@air", 50, 60)])
     _ = air.decide("s@air", 50, 60, "closure")
-    renamed = [ann(), entry("t@air", 50, 60)]
+    renamed = [ann(), unnamed("t@air", 50, 60)]
     expect air.report(renamed).is_empty() and air.closures() == ["50-60 ruling"]
 
     _ = air.report([])
@@ -283,18 +263,18 @@ test "a ruling can make a named guest a closure" {
 
 test "an event rolls on as a closure once one of its pieces is ruled one" {
   with_two_sites((air, _) => {
-    _ = book(175, 180)
-    _ = air.blocks()
-    expect air.report([entry("w@air", 170, 366)]) == ["170-175 new", "180-366 new"]
+    _ = book_loft(175, 180)
+    _ = air.fetch_blocks()
+    expect air.report([unnamed("w@air", 170, 366)]) == ["170-175 new", "180-366 new"]
     air.set_window()
     _ = air.decide("w@air", 180, 366, "closure")
-    expect air.report([entry("w@air", 170, 367)]).is_empty()
+    expect air.report([unnamed("w@air", 170, 367)]).is_empty()
   })
 }
 
 test "a ruling lasts on either piece of an event that the window cuts" {
   with_window((air, _) => {
-    _ = air.report([ann(), entry("w@air", 177, 366)])
+    _ = air.report([ann(), unnamed("w@air", 177, 366)])
     (check_in, check_out) = each((177, 180), (180, 366))
     verdict = each("echo", "closure")
     _ = air.decide("w@air", check_in, check_out, verdict)
@@ -304,7 +284,7 @@ test "a ruling lasts on either piece of an event that the window cuts" {
     )
 
     for uid in ["w@air", "w@air", "renamed@air"] {
-      expect air.report([ann(), entry(uid, 177, 366)]).is_empty()
+      expect air.report([ann(), unnamed(uid, 177, 366)]).is_empty()
       expect (air.echoes(), air.closures()) == before
     }
   })
@@ -312,7 +292,7 @@ test "a ruling lasts on either piece of an event that the window cuts" {
 
 test "a ruling lasts on the piece of a closure that's over a guest who has gone" {
   with_two_sites((air, _) => {
-    _ = air.report([ann(), entry("g@air", 190, 194), entry("h@air", 200, 204)])
+    _ = air.report([ann(), unnamed("g@air", 190, 194), unnamed("h@air", 200, 204)])
     air.set_window()
     expect air.report([ann(), too_late()]).is_empty()
     expect air.decide("w@air", 200, 204, "closure") == ["200-204 canceled"]
@@ -322,19 +302,19 @@ test "a ruling lasts on the piece of a closure that's over a guest who has gone"
 
 test "a copy that's joined to a closure is still a copy" {
   with_window((air, bay) => {
-    _ = bay.report([entry("g@bay", 177, 180)])
-    expect air.report([entry("g@bay", 177, 366)]).is_empty() and air.echoes() == ["177-180 uid"]
+    _ = bay.report([unnamed("g@bay", 177, 180)])
+    expect air.report([unnamed("g@bay", 177, 366)]).is_empty() and air.echoes() == ["177-180 uid"]
   })
 }
 
 test "a reservation beside a closure isn't taken for padding when the horizon moves" {
   with_window((air, _) => {
     air.set_padding(2)
-    expect air.report([ann(), entry("w@air", 179, 366)]) == ["10-14 new", "179-180 new"]
-    _ = book(175, 179)
-    _ = air.blocks()
+    expect air.report([ann(), unnamed("w@air", 179, 366)]) == ["10-14 new", "179-180 new"]
+    _ = book_loft(175, 179)
+    _ = air.fetch_blocks()
     move_clock(24h)
-    shown = [ann(), entry(each("w@air", "renamed@air"), 173, 367)]
+    shown = [ann(), unnamed(each("w@air", "renamed@air"), 173, 367)]
     expect air.report(shown) == ["179-181 moved"]
     expect air.report(shown).is_empty()
   })
@@ -343,11 +323,11 @@ test "a reservation beside a closure isn't taken for padding when the horizon mo
 test "padding beside a closure is still padding over a guest who is listed apart, or has gone" {
   with_window((air, _) => {
     air.set_padding(2)
-    guest = entry("g@air", 178, 179)
+    guest = unnamed("g@air", 178, 179)
     _ = air.report([ann(), guest])
-    _ = book(175, 178)
-    _ = air.blocks()
-    shown = [ann(), entry("w@air", 173, 366)]
+    _ = book_loft(175, 178)
+    _ = air.fetch_blocks()
+    shown = [ann(), unnamed("w@air", 173, 366)]
     expect air.report(shown + [guest]).is_empty()
     expect air.report(shown) == ["178-179 canceled"]
   })
@@ -355,10 +335,10 @@ test "padding beside a closure is still padding over a guest who is listed apart
 
 test "a guest whom the window cuts short doesn't swap places with a block's echo" {
   with_window((air, _) => {
-    _ = book(179, 181)
-    _ = air.blocks()
-    _ = air.report([entry("e@air", 178, 180), entry("f@air", 178, 181)])
-    shown = [entry("x@air", 178, 181), entry("y@air", 179, 181)]
+    _ = book_loft(179, 181)
+    _ = air.fetch_blocks()
+    _ = air.report([unnamed("e@air", 178, 180), unnamed("f@air", 178, 181)])
+    shown = [unnamed("x@air", 178, 181), unnamed("y@air", 179, 181)]
     _ = air.report(shown)
     expect air.report(shown).is_empty() and count_clashes() == 1
   })
@@ -366,22 +346,22 @@ test "a guest whom the window cuts short doesn't swap places with a block's echo
 
 test "a guest who had a closure is still that guest when they move onto a block" {
   with_window((air, _) => {
-    _ = book(50, 54)
-    _ = air.blocks()
-    _ = air.report([entry("g@air", 178, 182)])
-    expect air.report([entry("g@air", 50, 54)]) == ["50-54 moved"] and count_clashes() == 1
+    _ = book_loft(50, 54)
+    _ = air.fetch_blocks()
+    _ = air.report([unnamed("g@air", 178, 182)])
+    expect air.report([unnamed("g@air", 50, 54)]) == ["50-54 moved"] and count_clashes() == 1
   })
 }
 
 test "a closure that was hidden under a guest isn't that guest moved when it rolls onto a block" {
   with_window((air, _) => {
-    _ = air.report([ann(), entry("n@air", 0, 6)])
+    _ = air.report([ann(), unnamed("n@air", 0, 6)])
     move_clock(48h)
-    _ = air.report([ann(), entry("n@air", 2, 6)])
-    _ = book(6, 9)
-    _ = air.blocks()
+    _ = air.report([ann(), unnamed("n@air", 2, 6)])
+    _ = book_loft(6, 9)
+    _ = air.fetch_blocks()
     move_clock(48h)
-    _ = air.report([ann(), entry("n@air", 5, 9)])
+    _ = air.report([ann(), unnamed("n@air", 5, 9)])
     expect air.echoes() == ["6-9 dates"] and count_clashes() == 0
   })
 }
@@ -391,21 +371,22 @@ test "a guest whose name differs from a block phrase by a vowel sign or an accen
     _ = operator().put("/sites/air/block-phrases", `{"phrases":["बंद","ปิด"]}`)
     if each(true, false) {
       name = each("बिंदु शर्मा", "ปูดี", "Jan Busy\u{301}")
-      expect air.report([entry("g@air", 0, 2, name)]) == ["0-2 new"] and book(0, 2).status() == 409
+      expect air.report([event("g@air", 0, 2, name)]) == ["0-2 new"]
+        and book_loft(0, 2).status() == 409
     } else {
-      expect air.report([entry("g@air", 0, 2, each("बंद", "ปิด"))]).is_empty()
+      expect air.report([event("g@air", 0, 2, each("बंद", "ปิด"))]).is_empty()
       expect air.closures() == ["0-2 window"]
     }
   })
 }
 
-fn zed() -> Text { entry("z@air", 40, 44, "Zed") }
+fn zed() -> Text { event("z@air", 40, 44, "Zed") }
 
 // The site has sold the four nights before its horizon, and lists them with its closure.
 fn Listing.expect_four_nights(self, shown: [Text]) {
   expect @report(shown) == ["176-180 new"]
   for _ in 0..2 { expect @report(shown).is_empty() }
-  expect book(200, 204).status() == 201
+  expect book_loft(200, 204).status() == 201
 }
 
 test "a closure that's remembered as an echo isn't a reservation when it's uploaded again" {
@@ -415,23 +396,23 @@ test "a closure that's remembered as an echo isn't a reservation when it's uploa
     verdict = each("closure", "echo")
     _ = air.decide("w@air", 180, 366, verdict)
     if verdict == "closure" { _ = air.report([]) }
-    air.expect_four_nights([entry("w@air", 176, 366), zed()])
+    air.expect_four_nights([unnamed("w@air", 176, 366), zed()])
   })
 }
 
 test "a closure that passes for a renamed copy isn't a reservation when it's uploaded again" {
   with_two_sites((air, bay) => {
     for site in [air, bay] { site.set_window(notice: 0) }
-    bays = entry("w@bay", 180, 366)
+    bays = unnamed("w@bay", 180, 366)
     _ = bay.report([bays])
     _ = air.report([too_late(), bays])
-    air.expect_four_nights([entry("j@air", 176, 366)])
+    air.expect_four_nights([unnamed("j@air", 176, 366)])
   })
 }
 
 test "a ruled echo off sale is one when it's uploaded again, after rulings on the piece beside it" {
   with_window((air, _) => {
-    shown = [entry("w@air", 176, 366), zed()]
+    shown = [unnamed("w@air", 176, 366), zed()]
     _ = air.report(shown)
     _ = air.decide("w@air", 180, 366, "echo")
     for verdict in ["echo", "reservation"] { _ = air.decide("w@air", 176, 180, verdict) }
@@ -441,10 +422,10 @@ test "a ruled echo off sale is one when it's uploaded again, after rulings on th
 
 test "a closure over a guest who is listed by another entry is no second reservation" {
   with_two_sites((air, _) => {
-    _ = air.report([entry("g@air", 1, 5), zed()])
+    _ = air.report([unnamed("g@air", 1, 5), zed()])
     air.set_window()
     (uid, check_out) = (each("g@air", "renamed@air"), each(5, 6))
-    changes = air.report([entry(uid, 1, check_out), zed(), too_soon()])
+    changes = air.report([unnamed(uid, 1, check_out), zed(), too_soon()])
     expect changes.join("") == if check_out == 5 { "" } else { "1-6 moved" }
     expect air.reservations() == ["1-{check_out} {uid}", "40-44 z@air"]
     expect air.closures() == ["0-2 window"]
@@ -453,7 +434,7 @@ test "a closure over a guest who is listed by another entry is no second reserva
 
 test "a closure over a guest who is missing is no second reservation" {
   with_two_sites((air, _) => {
-    _ = air.report([entry("g@air", 1, each(2, 5)), zed()])
+    _ = air.report([unnamed("g@air", 1, each(2, 5)), zed()])
     _ = air.report([])
     air.set_window()
     expect air.report([zed(), too_soon()]).is_empty() and air.closures() == ["0-2 window"]
@@ -463,28 +444,28 @@ test "a closure over a guest who is missing is no second reservation" {
 
 test "a missing guest who is partly on sale comes back, even renamed and joined to a closure" {
   with_two_sites((air, _) => {
-    _ = air.report([entry("g@air", 1, 5)])
+    _ = air.report([unnamed("g@air", 1, 5)])
     _ = air.report([])
     air.set_window()
-    expect air.report([entry("j@air", 0, 5)]).is_empty() and air.reservations() == ["1-5 j@air"]
+    expect air.report([unnamed("j@air", 0, 5)]).is_empty() and air.reservations() == ["1-5 j@air"]
   })
 }
 
 test "a guest who shortens their stay takes no night from another whom a closure covers" {
   with_two_sites((air, _) => {
-    _ = air.report([entry("g@air", 0, 2), entry("h@air", 1, 3), zed()])
+    _ = air.report([unnamed("g@air", 0, 2), unnamed("h@air", 1, 3), zed()])
     air.set_window()
-    _ = air.report([entry("g@air", 0, 1), too_soon(), zed()])
+    _ = air.report([unnamed("g@air", 0, 1), too_soon(), zed()])
     expect air.reservations() == ["0-1 g@air", "1-2 n@air", "40-44 z@air"]
   })
 }
 
 test "a repeat changes nothing when two missing reservations share a UID, and one has moved" {
   with_window((air, _) => {
-    _ = air.report([entry("g@air", 0, 4)])
+    _ = air.report([unnamed("g@air", 0, 4)])
     _ = air.decide("g@air", 0, 2, "reservation")
     _ = air.report([])
-    shown = [too_soon(), entry("g@air", 6, 8)]
+    shown = [too_soon(), unnamed("g@air", 6, 8)]
     outcome = air.upload(shown).text_at("outcome")
     again = air.upload(shown)
     expect again.text_at("outcome") == outcome and changes_in(again).is_empty()
@@ -493,16 +474,16 @@ test "a repeat changes nothing when two missing reservations share a UID, and on
 
 test "a piece that keeps a guest's night isn't taken for a dropped copy with its dates" {
   with_two_sites((air, bay) => {
-    bays = entry("b@bay", 0, 180)
+    bays = unnamed("b@bay", 0, 180)
     _ = bay.report([bays])
-    _ = air.report([entry("g@air", 0, 2), bays])
+    _ = air.report([unnamed("g@air", 0, 2), bays])
     air.set_window()
-    expect air.report([entry("j@air", 0, 366)]) == ["0-180 moved"]
-    expect air.report([entry("j@air", 0, 366)]).is_empty()
+    expect air.report([unnamed("j@air", 0, 366)]) == ["0-180 moved"]
+    expect air.report([unnamed("j@air", 0, 366)]).is_empty()
   })
 }
 
-fn Listing.missing(self) -> List<Text> { describe(@show(), "missing", "", "uid") }
+fn Listing.missing(self) -> List<Text> { list_at(@show(), "missing", "days", "uid").sorted() }
 
 fn Listing.confirm(self) -> List<Text> {
   changes_in(@confirm_empty(@show().text_at("empty_since")))
@@ -516,21 +497,21 @@ fn Listing.receipt(self, events: [Text]) -> List<Text> {
 
 test "a closure over an unnamed guest doesn't hide an empty feed" {
   with_two_sites((air, _) => {
-    _ = air.report([entry("g@air", 1, 3), ann()])
+    _ = air.report([unnamed("g@air", 1, 3), ann()])
     air.set_window()
     for _ in 0..2 { expect air.receipt([too_soon()]) == ["held"] }
     expect air.missing() == ["1-3 g@air", "10-14 a@air"] and air.closures() == ["0-2 window"]
-    expect book(2, 3).status() == 409 and book(10, 14).status() == 409
-    expect air.confirm() == ["1-3 canceled", "10-14 canceled"]
+    expect book_loft(2, 3).status() == 409 and book_loft(10, 14).status() == 409
+    expect air.confirm().sorted() == ["1-3 canceled", "10-14 canceled"]
     expect air.receipt([too_soon()]) == ["applied"] and air.reservations().is_empty()
   })
 }
 
 test "an unnamed guest off sale stays listed by their UID, but doesn't hide an empty feed" {
   with_two_sites((air, _) => {
-    _ = air.report([entry("g@air", 0, 1), ann()])
+    _ = air.report([unnamed("g@air", 0, 1), ann()])
     air.set_window()
-    shown = [entry("g@air", 0, 2)]
+    shown = [unnamed("g@air", 0, 2)]
     expect air.receipt(shown) == ["held", "0-2 moved"] and air.missing() == ["10-14 a@air"]
     since = air.show().text_at("empty_since")
     expect air.receipt(shown) == ["held"]
@@ -542,7 +523,7 @@ test "an unnamed guest off sale stays listed by their UID, but doesn't hide an e
 test "a guest with another UID needs their summary and very nights to stay listed in an empty feed" {
   with_two_sites((air, _) => {
     (check_in, summary) = (each(0, 1), each("Not available", "Closed"))
-    _ = air.report([entry("g@air", check_in, 2, summary)])
+    _ = air.report([event("g@air", check_in, 2, summary)])
     air.set_window()
     is_same = check_in == 0 and summary == "Not available"
     expect air.receipt([too_soon()]) == [if is_same { "applied" } else { "held" }]
@@ -551,43 +532,43 @@ test "a guest with another UID needs their summary and very nights to stay liste
 
 test "a closure that's joined to a padded echo doesn't hide an empty feed" {
   with_two_sites((air, _) => {
-    _ = air.report([entry("g@air", 1, 2), ann()])
+    _ = air.report([unnamed("g@air", 1, 2), ann()])
     air.set_window()
     air.set_padding(1)
-    _ = book(3, 6)
-    _ = air.blocks()
-    for _ in 0..2 { expect air.receipt([entry("j@air", 0, 7)]) == ["held"] }
+    _ = book_loft(3, 6)
+    _ = air.fetch_blocks()
+    for _ in 0..2 { expect air.receipt([unnamed("j@air", 0, 7)]) == ["held"] }
     expect air.missing() == ["1-2 g@air", "10-14 a@air"]
   })
 }
 
 test "a closure with one missing guest's UID and another's nights frees no night of either" {
   with_two_sites((air, _) => {
-    _ = air.report([entry("g@air", 0, 2)])
+    _ = air.report([unnamed("g@air", 0, 2)])
     air.set_window()
-    expect air.report([entry("g@air", 0, 2), entry("n@air", 0, 6)]) == ["2-6 new"]
+    expect air.report([unnamed("g@air", 0, 2), unnamed("n@air", 0, 6)]) == ["2-6 new"]
     _ = air.report([])
-    expect air.receipt([too_soon()]) == ["held"] and book(2, 6).status() == 409
+    expect air.receipt([too_soon()]) == ["held"] and book_loft(2, 6).status() == 409
   })
 }
 
 test "a ruling on one piece of an event doesn't make a returned copy of the rest" {
   with_window((air, bay) => {
-    unnamed = entry("a@air", 0, 4)
-    _ = air.report([entry("a@air", 0, 4, "Ann"), unnamed])
+    returned = unnamed("a@air", 0, 4)
+    _ = air.report([event("a@air", 0, 4, "Ann"), returned])
     _ = air.decide("a@air", 0, 2, "echo")
-    _ = bay.report([unnamed])
-    _ = air.report([unnamed])
-    expect air.receipt([unnamed]) == ["applied"]
+    _ = bay.report([returned])
+    _ = air.report([returned])
+    expect air.receipt([returned]) == ["applied"]
   })
 }
 
 test "a closure that rolls onto a missing guest's very nights doesn't bring them back" {
   with_two_sites((air, _) => {
-    _ = air.report([entry("g@air", 1, 3)])
+    _ = air.report([unnamed("g@air", 1, 3)])
     air.set_window()
     _ = air.report([too_soon()])
     move_clock(24h)
-    expect air.receipt([entry("n@air", 1, 3)]) == ["held"] and air.closures() == ["1-3 window"]
+    expect air.receipt([unnamed("n@air", 1, 3)]) == ["held"] and air.closures() == ["1-3 window"]
   })
 }

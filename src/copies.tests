@@ -1,8 +1,8 @@
 // Bay imports air's feed as well as our blocking calendar, and keeps air's UIDs.
 import server/scenarios { Reply }
 import ./scenes {
-  book_loft, changes_in, count_clashes, event, list_at, list_loft_on, Listing, operator,
-  with_two_sites,
+  book_loft, changes_in, count_clashes, event, ical_date, list_at, list_loft_on, Listing, mark_of,
+  operator, with_two_sites,
 }
 
 with scenarios
@@ -98,7 +98,7 @@ test "a copy of a copy is known, even once the first site has forgotten its echo
   with_two_sites((air, bay) => {
     _ = book_and_echo(air)
     _ = bay.report([airs_echo()])
-    mark = "feed-reconciler.loft.2027-03-10.2027-03-14"
+    mark = mark_of(10, 14)
     for round in 0..3 {
       _ = air.report(List.filled_by(500, i => event("{mark}-{round}-{i}", 10, 14, "Closed")))
     }
@@ -117,7 +117,7 @@ test "a reservation stays one when it's copied, even if it's moved back or reins
     _ = bay.report([ann])
     expect changes_in(air.report([ann])).is_empty()
 
-    _ = air.report(each([event("ann@air", 1, 3, "Ann")], List<Text>()))
+    _ = air.report(each([event("ann@air", 0, 2, "Ann")], List<Text>()))
     _ = air.report([ann])
     expect air.echoes().is_empty() and book_loft(10, 14).text_at("held_by.site") == "air"
   })
@@ -126,7 +126,7 @@ test "a reservation stays one when it's copied, even if it's moved back or reins
 test "a reservation stays one when its copy is the first to show that it was moved or renamed" {
   with_two_sites((air, bay) => {
     _ = air.report([event("x@air", 10, 14, "Closed")])
-    changed = each(event("x@air", 1, 3, "Closed"), event("y@air", 10, 14, "Closed"))
+    changed = each(event("x@air", 0, 2, "Closed"), event("y@air", 10, 14, "Closed"))
     _ = bay.report([changed])
     _ = air.report([changed])
     expect air.echoes().is_empty() and count_clashes() == 1
@@ -140,8 +140,7 @@ test "a copy that's reported before its original is a reservation, until it's ru
     for site in [bay, air, bay] { _ = site.report([airs_echo()]) }
     expect bay.echoes().is_empty() and count_clashes() == 1
 
-    ruling = `{"uid":"e1@air","check_in":"2027-03-10","check_out":"2027-03-14","verdict":"echo"}`
-    _ = operator().post("{bay.path()}/rulings", ruling)
+    _ = bay.rule("e1@air", 10, 14, "echo")
     _ = bay.fetch_blocks()
     _ = bay.report([airs_echo(), event("e2@bay", 10, 14, "Blocked")])
     expect bay.echoes() == ["e1@air ruling", "e2@bay dates"] and count_clashes() == 0
@@ -162,7 +161,7 @@ test "a copy of an echo doesn't pass for the unnamed reservation that caused it"
 test "a copy is known if its original has since been renamed, or was joined to an echo" {
   with_two_sites((air, bay) => {
     _ = book_and_echo(air)
-    (ann, joined) = (event("ann@air", 1, 3, "Ann"), event("e1@air", 8, 14, "Not available"))
+    (ann, joined) = (event("ann@air", 0, 2, "Ann"), event("e1@air", 8, 14, "Not available"))
     _ = air.report([ann, joined])
     _ = air.report([ann.replace("ann@", "ann-2@"), joined])
     expect changes_in(bay.report([ann, joined])) == ["Reserved new"]
@@ -181,7 +180,7 @@ test "a copy is known even if only its original's site has those words for a blo
 
 test "a marked echo uses up its site's block, unless it was copied from another site" {
   with_two_sites((air, bay) => {
-    mark = "feed-reconciler.loft.2027-03-10.2027-03-14"
+    mark = mark_of(10, 14)
     (marked, is_copied) = each(
       (event(mark, 10, 14, "Blocked"), false),
       (event(mark, 10, 14, "Not available"), true),
@@ -199,7 +198,7 @@ test "a marked echo uses up its site's block, unless it was copied from another 
 
 test "a marked copy stays a copy after the other site's feed has forgotten the original" {
   with_two_sites((air, bay) => {
-    mark = "feed-reconciler.loft.2027-03-10.2027-03-14"
+    mark = mark_of(10, 14)
     marked = event("{mark}-air", 10, 14, "Blocked")
     _ = book_loft(10, 14)
     for site in [air, bay] { _ = site.fetch_blocks() }
@@ -221,8 +220,7 @@ test "ruling on one piece of a split block doesn't make a reservation of another
     _ = bay.fetch_blocks()
     shown = [ann, event("x@bay", 10, 12, "Closed"), event("y@bay", 12, 14, "Closed")]
     _ = bay.report(shown)
-    ruling = `{"uid":"y@bay","check_in":"2027-03-12","check_out":"2027-03-14","verdict":"echo"}`
-    expect operator().post("{bay.path()}/rulings", ruling).status() == 200
+    expect bay.rule("y@bay", 12, 14, "echo").status() == 200
     expect changes_in(bay.report(shown)).is_empty() and count_clashes() == 0
 
     // A second entry on the ruled piece's own nights is still a double booking.
@@ -234,9 +232,8 @@ test "a copy is still known for one after a mistaken ruling is put right" {
   with_two_sites((air, bay) => {
     _ = book_and_echo(air)
     _ = bay.report([airs_echo()])
-    ruling = `{"uid":"e1@air","check_in":"2027-03-10","check_out":"2027-03-14","verdict":"echo"}`
-    for body in [ruling.replace("echo", "reservation"), ruling] {
-      expect operator().post("{bay.path()}/rulings", body).status() == 200
+    for verdict in ["reservation", "echo"] {
+      expect bay.rule("e1@air", 10, 14, verdict).status() == 200
     }
 
     _ = air.report([airs_echo(), event("x@air", 10, 14, "Closed")])
@@ -251,8 +248,7 @@ test "a ruled echo of the rest of a block is still one if it's renamed, and a co
     _ = air.report([ann, gus])
     _ = bay.fetch_blocks()
     _ = bay.report([ann, event("x@bay", 10, 14, "Closed")])
-    ruling = `{"uid":"x@bay","check_in":"2027-03-10","check_out":"2027-03-14","verdict":"echo"}`
-    expect operator().post("{bay.path()}/rulings", ruling).status() == 200
+    expect bay.rule("x@bay", 10, 14, "echo").status() == 200
     expect changes_in(bay.report([ann, gus, event("y@bay", 10, 14, "Closed")])).is_empty()
   })
 }
@@ -333,7 +329,7 @@ test "a returned copy doesn't keep a guest who is listed as canceled" {
 
 test "a returned copy doesn't keep the nights that its guest has moved from" {
   with_returned_copy((air, _, guest) => {
-    moved = guest.replace("0310", "0312")
+    moved = guest.replace(ical_date(10), ical_date(12))
     expect changes_by_id(air.report([moved, returned_copy()])) == ["1 moved"]
     expect book_loft(10, 12).status() == 201
   })

@@ -1,16 +1,12 @@
-// Guests who extend on their check-out day. Dates here are days from that one, which is the scene's
-// second.
+// Guests who extend on their check-out day, which is day 1 in these scenes.
 import server/scenarios { kill, move_clock, Reply, start }
-import ./scenes { book_loft, count_clashes, event, later, list_at, Listing, with_two_sites }
+import ./scenes {
+  book_loft, count_clashes, event, later, list_at, Listing, unnamed, with_two_sites,
+}
 
 with scenarios
 
-fn entry(uid: Str, check_in: Int, check_out: Int, summary: Str = "Not available") -> Text {
-  event(uid, check_in + 2, check_out + 2, summary)
-}
-
-fn zed() -> Text { entry("z@air", 40, 44, "Zed") }
-fn book(check_in: Int, check_out: Int) -> Int { book_loft(check_in + 2, check_out + 2).status() }
+fn zed() -> Text { event("z@air", 40, 44, "Zed") }
 fn changes_in(reply: Reply) -> List<Text> { list_at(reply, "changes", "reservation.id", "kind") }
 
 // Uploads the events beside Zed, and returns the changes.
@@ -19,7 +15,7 @@ fn Listing.report(self, events: [Text]) -> List<Text> { changes_in(@upload(event
 // Runs a scene that starts on the day before air's first guest checks out.
 fn with_guest(summary: Str, scene: fn(Listing, Listing)) {
   with_two_sites((air, bay) => {
-    guest = entry("g@air", -3, 0, summary)
+    guest = event("g@air", -2, 1, summary)
     expect changes_in(air.upload([guest])) == ["1 new"] and air.report([guest]) == ["2 new"]
     air.set_window()
     scene(air, bay)
@@ -30,8 +26,8 @@ test "a guest who extends on their check-out day is moved, and holds their night
   summary = each("Not available", "Ann")
   with_guest(summary, (air, _) => {
     move_clock(24h)
-    extended = entry("g@air", each(-3, 0), 2, summary)
-    expect air.report([extended]) == ["1 moved"] and book(0, 2) == 409
+    extended = event("g@air", each(-2, 1), 3, summary)
+    expect air.report([extended]) == ["1 moved"] and book_loft(1, 3).status() == 409
     expect air.report([extended]).is_empty()
   })
 }
@@ -42,8 +38,8 @@ test "an extension may arrive just after either midnight of the check-out day" {
     move_clock(each(0h, 24h) + 14h + 59m + 30s)
     taken_at = later()
     move_clock(1m)
-    expect changes_in(air.upload([entry("g@air", -3, 2), zed()], taken_at)) == ["1 moved"]
-    expect book(1, 2) == 409
+    expect changes_in(air.upload([unnamed("g@air", -2, 3), zed()], taken_at)) == ["1 moved"]
+    expect book_loft(2, 3).status() == 409
   })
 }
 
@@ -51,37 +47,37 @@ test "a stay is known on its check-out day, whatever was uploaded or confirmed e
   with_guest("Not available", (air, _) => {
     if each(false, true) { _ = air.upload([]) }
     move_clock(24h)
-    extended = entry("g@air", -3, 2)
+    extended = unnamed("g@air", -2, 3)
     if each(false, true) { _ = air.report([extended]) }
-    _ = air.report([entry("g@air", -3, 0), entry("n@air", 0, 2)])
+    _ = air.report([unnamed("g@air", -2, 1), unnamed("n@air", 1, 3)])
     _ = air.upload([])
     _ = air.confirm_empty(air.show().text_at("empty_since"))
     kill()
     start([])
-    expect changes_in(air.upload([extended, entry("n@air", 0, 2)])) == ["1 moved"]
-    expect book(0, 2) == 409
+    expect changes_in(air.upload([extended, unnamed("n@air", 1, 3)])) == ["1 moved"]
+    expect book_loft(1, 3).status() == 409
   })
 }
 
 test "an extension on the check-out day isn't padding, even if it's joined to the echo" {
   with_two_sites((air, _) => {
     air.set_padding(1)
-    _ = book(1, 5)
+    _ = book_loft(2, 6)
     _ = air.fetch_blocks()
-    echo = entry("e@air", 1, 5)
-    _ = air.report([entry("g@air", -3, 0), echo])
+    echo = unnamed("e@air", 2, 6)
+    _ = air.report([unnamed("g@air", -2, 1), echo])
     id = air.show().text_at("reservations.1.id")
     move_clock(24h)
-    shown: List<Text> = each([entry("g@air", -3, 1), echo], [entry("g@air", -3, 6)])
+    shown: List<Text> = each([unnamed("g@air", -2, 2), echo], [unnamed("g@air", -2, 7)])
     expect air.report(shown) == ["{id} moved"] and air.report(shown).is_empty()
-    expect book(0, 1) == 409 and book(5, 6) == 201
+    expect book_loft(1, 2).status() == 409 and book_loft(6, 7).status() == 201
   })
 }
 
 test "an extension on the check-out day isn't a copy, even if its copy is reported first" {
   with_guest("Ann", (air, bay) => {
     move_clock(24h)
-    extended = entry("g@air", -3, 2, "Ann")
+    extended = event("g@air", -2, 3, "Ann")
     _ = bay.upload([extended])
     expect air.report([extended]) == ["1 moved"]
   })
@@ -90,49 +86,49 @@ test "an extension on the check-out day isn't a copy, even if its copy is report
 test "a stay that isn't extended on its check-out day is simply over" {
   with_guest("Not available", (air, _) => {
     move_clock(24h)
-    reply = air.upload([entry("g@air", -3, 0), entry("n@air", 0, 2), zed()])
+    reply = air.upload([unnamed("g@air", -2, 1), unnamed("n@air", 1, 3), zed()])
     expect reply.text_at("outcome") == "applied" and changes_in(reply).is_empty()
-    expect book(0, 2) == 201
+    expect book_loft(1, 3).status() == 201
     _ = air.upload([])
     expect list_at(air.show(), "missing", "id", "summary") == ["2 Zed"]
-    expect air.report([entry("g@air", 20, 24)]) == ["3 new"]
+    expect air.report([unnamed("g@air", 21, 25)]) == ["3 new"]
   })
 }
 
 test "an echo that's joined to a stay on its check-out day doesn't extend it" {
   with_guest("Not available", (air, _) => {
-    _ = book(0, 4)
+    _ = book_loft(1, 5)
     _ = air.fetch_blocks()
     move_clock(24h)
-    expect air.report([entry("g@air", each(-3, 0), 4)]).is_empty() and count_clashes() == 0
+    expect air.report([unnamed("g@air", each(-2, 1), 5)]).is_empty() and count_clashes() == 0
   })
 }
 
 test "a stay is forgotten after its check-out day" {
   with_guest("Ann", (air, _) => {
     move_clock(48h)
-    expect air.report([entry("g@air", -3, 2, "Ann")]) == ["3 new"]
+    expect air.report([event("g@air", -2, 3, "Ann")]) == ["3 new"]
   })
 }
 
 test "a closure that was joined to a guest doesn't extend them on their check-out day" {
   with_two_sites((air, _) => {
-    _ = air.report([entry("g@air", -1, 0)])
+    _ = air.report([unnamed("g@air", 0, 1)])
     air.set_window()
-    expect air.report([entry("n@air", -1, 1)]).is_empty()
+    expect air.report([unnamed("n@air", 0, 2)]).is_empty()
     move_clock(24h)
     if each(false, true) { _ = air.upload([]) }
-    expect air.report([entry("n@air", 0, 2)]).is_empty() and book(0, 2) == 201
+    expect air.report([unnamed("n@air", 1, 3)]).is_empty() and book_loft(1, 3).status() == 201
   })
 }
 
 test "a ruling lasts on an extension from the check-out day" {
   with_guest("Not available", (air, _) => {
     move_clock(24h)
-    extended = entry("g@air", -3, 9)
+    extended = unnamed("g@air", -2, 10)
     _ = air.report([extended])
-    expect changes_in(air.rule("g@air", -1, 11, each("echo", "closure"))) == ["1 canceled"]
-    expect book(4, 6) == 201
+    expect changes_in(air.rule("g@air", -2, 10, each("echo", "closure"))) == ["1 canceled"]
+    expect book_loft(5, 7).status() == 201
     _ = air.fetch_blocks()
     expect air.report([extended]).is_empty()
   })
@@ -141,9 +137,9 @@ test "a ruling lasts on an extension from the check-out day" {
 test "a later guest with a stay's UID who moves to its check-out day doesn't extend it" {
   with_guest("Ann", (air, _) => {
     move_clock(24h)
-    expect air.report([entry("g@air", 5, 7, "Bea")]) == ["3 new"]
+    expect air.report([event("g@air", 6, 8, "Bea")]) == ["3 new"]
     if each(false, true) { _ = air.upload([]) }
-    reply = air.upload([entry("g@air", 0, 2, "Bea"), zed()])
+    reply = air.upload([event("g@air", 1, 3, "Bea"), zed()])
     expect reply.text_at("outcome") == "applied" and changes_in(reply) == ["3 moved"]
   })
 }

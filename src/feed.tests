@@ -1,6 +1,6 @@
 import server/scenarios { anonymous, move_clock, power_loss, start }
 import ./samples { block, guest, snapshot, stay }
-import ./scenes { book_loft, event, later, Listing, list_at, operator, with_two_sites }
+import ./scenes { book_loft, event, later, list_at, Listing, mark_of, operator, with_two_sites }
 
 with scenarios
 
@@ -29,7 +29,7 @@ test "a marked echo is no clash, isn't sent back, and doesn't keep a canceled st
 
 test "a feed with nothing but echoes is empty" {
   with_two_sites((air, _) => {
-    _ = book_loft(1, 3)
+    _ = book_loft(0, 2)
     echoes = fetch_events(air)
     _ = air.upload([echoes, event("a", 10, 15)])
     expect air.upload([echoes]).text_at("outcome") == "held"
@@ -91,25 +91,25 @@ test "a copy of another site's reservation is an echo, even if it's first seen a
 
 test "a site may sell tonight, once it has shown that it no longer blocks it" {
   with_two_sites((air, bay) => {
-    _ = air.upload([event("a", 1, 2), event("b", 2, 5)])
+    _ = air.upload([event("a", 0, 1), event("b", 1, 4)])
     _ = bay.fetch_blocks()
-    _ = air.upload([event("b", 2, 5)])
+    _ = air.upload([event("b", 1, 4)])
     _ = bay.fetch_blocks()
-    echo = event("x", 2, 5, "Closed")
+    echo = event("x", 1, 4, "Closed")
     _ = bay.upload([echo])
-    expect bay.upload([echo, event("y", 1, 2, "Closed")]).text_at("changes.0.kind") == "new"
+    expect bay.upload([echo, event("y", 0, 1, "Closed")]).text_at("changes.0.kind") == "new"
   })
 }
 
 test "in a late snapshot, the echo of a stay that has since ended doesn't hide that the feed is empty" {
   with_two_sites((air, _) => {
-    _ = book_loft(1, 2)
+    _ = book_loft(0, 1)
     _ = air.upload([event("a", 10, 15)])
     _ = air.fetch_blocks()
     taken_at = later()
     move_clock(24h)
     _ = air.fetch_blocks()
-    expect air.upload([event("x", 1, 2, "Closed")], taken_at).text_at("outcome") == "held"
+    expect air.upload([event("x", 0, 1, "Closed")], taken_at).text_at("outcome") == "held"
   })
 }
 
@@ -126,7 +126,7 @@ test "in data from before reservations could be missing, all of a held feed's ar
 test "an echo is known by the mark in its description, if the site has cut its UID short" {
   with_two_sites((air, _) => {
     _ = book_loft(10, 15)
-    mark = "feed-reconciler.loft.2027-03-10.2027-03-15"
+    mark = mark_of(10, 15)
     _ = air.upload([event(mark[..32], 10, 15, "Reserved\nDESCRIPTION:{mark}")])
     expect has_no_clash() and air.show().text_at("echoes.0.evidence") == "mark"
   })
@@ -235,8 +235,7 @@ test "a ruled echo that's renamed isn't cut up by an older block inside it" {
 
     bob = event("bob", 20, 22, "Bob")
     _ = air.upload([event("ann", 8, 12, "Ann"), bob, event("x", 12, 15, "Closed")])
-    ruling = `{"uid":"x","check_in":"2027-03-12","check_out":"2027-03-15","verdict":"echo"}`
-    expect operator().post("{air.path()}/rulings", ruling).status() == 200
+    expect air.rule("x", 12, 15, "echo").status() == 200
     reply = air.upload([bob, event("y", 12, 15, "Closed")])
     expect list_at(reply, "changes", "reservation.uid", "kind") == ["ann canceled"]
   })

@@ -7,7 +7,7 @@ test "each change is listed once, in order" with scenarios {
   with_two_sites((air, bay) => {
     taken_at = later()
     for _ in 0..2 { _ = air.upload([event("a", 10, 15)], taken_at) }
-    _ = bay.upload([event("b", 1, 2)])
+    _ = bay.upload([event("b", 0, 1)])
     _ = air.upload([event("a", 11, 15)])
     _ = air.upload([])
     _ = air.confirm_empty(air.show().text_at("empty_since"))

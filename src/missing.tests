@@ -13,7 +13,7 @@ import ./scenes {
   with_two_sites,
 }
 
-fn ann() -> Text { event("ann", 1, 5, "Ann") }
+fn ann() -> Text { event("ann", 0, 4, "Ann") }
 fn bob() -> Text { event("bob", 10, 14, "Bob") }
 fn cy() -> Text { event("cy", 20, 23, "Cy") }
 
@@ -31,7 +31,7 @@ test "a new guest holds their nights at once, and frees no missing reservation's
     reply = air.upload([cy()])
     expect reply.text_at("outcome") == "held" and changes_in(reply) == ["Cy new"]
     expect changes_in(operator().get("/properties/loft/changes?after=2")) == ["Cy new"]
-    expect bay.fetch_blocks() == [(1, 5), (10, 14), (20, 23)]
+    expect bay.fetch_blocks() == [(0, 4), (10, 14), (20, 23)]
     expect operator().get("/reviews").text_at("feeds.0.empty_since") == since
 
     expect changes_in(air.confirm_empty(since)) == ["Ann canceled", "Bob canceled"]
@@ -58,7 +58,7 @@ test "when more reservations go missing, an earlier confirmation doesn't count" 
     _ = air.upload([cy()])
     expect air.upload([]).text_at("outcome") == "held"
     expect air.confirm_empty(since).status() == 409
-    expect bay.fetch_blocks() == [(1, 5), (10, 14), (20, 23)]
+    expect bay.fetch_blocks() == [(0, 4), (10, 14), (20, 23)]
 
     expect air.show().text_at("empty_since") == air.show().text_at("taken_at")
     confirmed = air.confirm_empty(air.show().text_at("empty_since"))
@@ -70,7 +70,7 @@ test "a missing reservation clashes with other channels, but not with its own si
   with_two_missing((air, bay, _) => {
     reply = air.upload([event("eve", 12, 16, "Eve")])
     expect reply.text_at("outcome") == "held" and changes_in(reply) == ["Eve new"]
-    expect count_clashes() == 0 and bay.fetch_blocks() == [(1, 5), (10, 16)]
+    expect count_clashes() == 0 and bay.fetch_blocks() == [(0, 4), (10, 16)]
     expect book_loft(10, 11).status() == 409
 
     _ = bay.upload([event("gus", 10, 11, "Gus")])
@@ -128,14 +128,13 @@ test "a guest who came after the feed went empty is canceled as usual" with scen
 test "a reservation stops being missing when its stay is over, even with no upload" with scenarios {
   with_two_missing((air, _, _) => {
     _ = air.upload([cy()])
-    ruling = `{"uid":"cy","check_in":"2027-03-20","check_out":"2027-03-23","verdict":"echo"}`
-    move_clock(24h * 12)
+    move_clock(24h * 13)
     expect list_at(air.show(), "missing", "id", "summary") == ["2 Bob"] and count_reviews() == 1
-    expect operator().post("{air.path()}/rulings", ruling).text_at("error") == "feed_is_empty"
+    expect air.rule("cy", 20, 23, "echo").text_at("error") == "feed_is_empty"
 
     move_clock(24h)
     expect air.show().json_at("empty_since") == "null" and count_reviews() == 0
-    expect changes_in(operator().post("{air.path()}/rulings", ruling)) == ["Cy canceled"]
+    expect changes_in(air.rule("cy", 20, 23, "echo")) == ["Cy canceled"]
     expect air.upload([cy()]).text_at("outcome") == "applied"
   })
 }
@@ -238,8 +237,7 @@ test "an echo is still one when the feed comes back from being blank" with scena
     is_ruled = each(false, true)
     shown = [ann(), event("x", 10, 14, if is_ruled { "Reserved" } else { "Closed" })]
     _ = air.upload(shown)
-    ruling = `{"uid":"x","check_in":"2027-03-10","check_out":"2027-03-14","verdict":"echo"}`
-    if is_ruled { _ = operator().post("{air.path()}/rulings", ruling) }
+    if is_ruled { _ = air.rule("x", 10, 14, "echo") }
     _ = operator().delete("/properties/loft/bookings/{id}")
     _ = air.fetch_blocks()
 
@@ -272,12 +270,11 @@ test "a ruled echo that comes back from a blank calendar is up for review" with 
   with_two_sites((air, _) => {
     closed = event("x", 10, 14, "Closed")
     _ = air.upload([ann(), closed])
-    ruling = `{"uid":"x","check_in":"2027-03-10","check_out":"2027-03-14","verdict":"echo"}`
-    _ = operator().post("{air.path()}/rulings", ruling)
+    _ = air.rule("x", 10, 14, "echo")
     _ = air.upload([])
     expect changes_in(air.upload([ann(), closed])).is_empty() and count_reviews() == 1
 
-    _ = operator().post("{air.path()}/rulings", ruling)
+    _ = air.rule("x", 10, 14, "echo")
     expect count_reviews() == 0
   })
 }

@@ -1,15 +1,16 @@
 // Sites that close a few nights on both sides of every block that they import.
 import server/scenarios { kill, move_clock, Reply, start }
 import ./scenes {
-  book_loft, count_clashes, count_reviews, event, list_at, Listing, march, operator, with_two_sites,
+  book_loft, count_clashes, count_reviews, date, event, list_at, Listing, mark_of, operator,
+  unnamed, with_two_sites,
 }
 
 with scenarios
 
 // Uploads the events beside a stay of the site's own in April, so that its feed is never empty.
 fn Listing.report(self, events: [Text]) -> Reply {
-  check_in = if @site == "air" { 20 } else { 26 }
-  @upload([event("own@{@site}", check_in, check_in + 2).replace("202703", "202704")] + events)
+  check_in = if @site == "air" { 50 } else { 56 }
+  @upload([event("own@{@site}", check_in, check_in + 2)] + events)
 }
 
 fn with_padding(nights: Int, scene: fn(Listing, Listing)) {
@@ -20,12 +21,8 @@ fn with_padding(nights: Int, scene: fn(Listing, Listing)) {
   })
 }
 
-fn closed(uid: Str, check_in: Int, check_out: Int) -> Text {
-  event(uid, check_in, check_out, "Not available")
-}
-
 fn Listing.fetch_march(self) -> List<(Int, Int)> {
-  @fetch_blocks().filter(block => block != (20, 22) and block != (26, 28))
+  @fetch_blocks().filter(block => block != (50, 52) and block != (56, 58))
 }
 
 fn holds_in_march() -> List<Text> {
@@ -33,21 +30,9 @@ fn holds_in_march() -> List<Text> {
   holds.filter(hold => hold.contains("2027-03"))
 }
 
-// Describes each item of a list by its days of the month, and one other field.
-fn describe(reply: Reply, list: Str, dates: Str, field: Str) -> List<Text> {
-  described = List.filled_by(Size(reply.int_at("{list}.size")), at => {
-    days = ["in", "out"].map(
-      end => reply.text_at("{list}.{at}.{dates}check_{end}").replace("2027-03-", "")
-    )
-    "{days.join("-")} {reply.text_at("{list}.{at}.{field}")}"
-  })
+fn changes_in(reply: Reply) -> List<Text> { list_at(reply, "changes", "reservation.days", "kind") }
 
-  described.sorted()
-}
-
-fn changes_in(reply: Reply) -> List<Text> { describe(reply, "changes", "reservation.", "kind") }
-
-fn Listing.echoes(self) -> List<Text> { describe(@show(), "echoes", "", "evidence") }
+fn Listing.echoes(self) -> List<Text> { list_at(@show(), "echoes", "days", "evidence").sorted() }
 
 // Runs a scene in which air has that much padding, and has fetched Dora's block of 10-14.
 fn with_dora(padding: Int, scene: fn(Listing, Listing)) {
@@ -58,18 +43,16 @@ fn with_dora(padding: Int, scene: fn(Listing, Listing)) {
   })
 }
 
-const doras_mark = "feed-reconciler.loft.2027-03-10.2027-03-14"
-
 type Shape = one_event | our_uid | night_by_night
 
 fn Listing.echo_padded(self, shape: Shape) {
   _ = @report(@fetch_march().flat_map(((start, end)) => match shape {
     :night_by_night => List.filled_by(
       end - start + 2,
-      at => closed("{start + at}@{@site}", start + at - 1, start + at),
+      at => unnamed("{start + at}@{@site}", start + at - 1, start + at),
     )
-    :one_event => [closed("{start}@{@site}", start - 1, end + 1)]
-    :our_uid => [closed("feed-reconciler.loft.{march(start)}.{march(end)}", start - 1, end + 1)]
+    :one_event => [unnamed("{start}@{@site}", start - 1, end + 1)]
+    :our_uid => [unnamed(mark_of(start, end), start - 1, end + 1)]
   }))
 }
 
@@ -80,7 +63,7 @@ test "padded echoes don't spread, and don't keep a canceled booking alive" {
     id = book_loft(10, 14).text_at("id")
     for _ in 0..3 {
       for site in [air, bay] { site.echo_padded(shape) }
-      expect holds_in_march() == ["Dora 2027-03-10"]
+      expect holds_in_march() == ["Dora {date(10)}"]
       expect count_clashes() == 0 and count_reviews() == 0
     }
 
@@ -92,8 +75,8 @@ test "padded echoes don't spread, and don't keep a canceled booking alive" {
 
 test "a piece that reaches past the padding is a reservation in full" {
   with_dora(1, (air, _) => {
-    expect changes_in(air.report([closed("e@air", 9, 17)])) == ["14-17 new"]
-    expect air.echoes() == ["09-10 padding", "10-14 dates"]
+    expect changes_in(air.report([unnamed("e@air", 9, 17)])) == ["14-17 new"]
+    expect air.echoes() == ["10-14 dates", "9-10 padding"]
   })
 }
 
@@ -103,23 +86,23 @@ test "a named guest and an earlier reservation keep the nights that are also pad
     _ = air.report([earlier])
     _ = book_loft(10, 14)
     _ = air.fetch_blocks()
-    reply = air.report([earlier, closed("e@air", 9, 15), event("h@air", 9, 10, "Hal")])
+    reply = air.report([earlier, unnamed("e@air", 9, 15), event("h@air", 9, 10, "Hal")])
     expect list_at(reply, "changes", "reservation.summary", "kind") == ["Hal new"]
-    expect holds_in_march().has("Closed 2027-03-14") and bay.fetch_march() == [(9, 15)]
+    expect holds_in_march().has("Closed {date(14)}") and bay.fetch_march() == [(9, 15)]
   })
 }
 
 test "a ruling on padding lasts, and leaves the other side padding" {
   with_dora(1, (air, bay) => {
-    uid = each("e@air", doras_mark)
-    _ = air.report([closed(uid, 9, 15)])
+    uid = each("e@air", mark_of(10, 14))
+    _ = air.report([unnamed(uid, 9, 15)])
     is_real = each(true, false)
     expect air.rule(uid, 14, 15, if is_real { "reservation" } else { "echo" }).status() == 200
     kill()
     start([])
-    expect changes_in(air.report([closed(uid, 9, 15)])).is_empty()
+    expect changes_in(air.report([unnamed(uid, 9, 15)])).is_empty()
     expect bay.fetch_march() == [(10, if is_real { 15 } else { 14 })]
-    expect air.echoes().has("09-10 padding") and air.echoes().has("14-15 ruling") == not is_real
+    expect air.echoes().has("9-10 padding") and air.echoes().has("14-15 ruling") == not is_real
   })
 }
 
@@ -130,7 +113,7 @@ test "a block phrase stops echoes that are called Reserved from keeping each oth
     _ = operator().delete("/properties/loft/bookings/{id}")
     echo_as_reserved([air, bay])
     expect count_clashes() == 1
-      and holds_in_march() == ["Reserved 2027-03-10", "Reserved 2027-03-10"]
+      and holds_in_march() == ["Reserved {date(10)}", "Reserved {date(10)}"]
 
     for site in ["air", "bay"] {
       _ = operator().put("/sites/{site}/block-phrases", `{"phrases":["reserved"]}`)
@@ -150,29 +133,29 @@ fn echo_as_reserved(listings: [Listing]) {
 
 test "a setting applies from the next newer snapshot, but not to what's already a reservation" {
   with_dora(1, (air, _) => {
-    padded = closed("e@air", 9, 15)
+    padded = unnamed("e@air", 9, 15)
     _ = air.report([padded])
     air.set_padding(0)
     expect holds_in_march().size == 1
-    expect changes_in(air.report([padded])) == ["09-10 new", "14-15 new"]
+    expect changes_in(air.report([padded])) == ["9-10 new", "14-15 new"]
 
     air.set_padding(1)
-    expect changes_in(air.report([closed(each("e@air", "renamed"), 9, 15)])).is_empty()
+    expect changes_in(air.report([unnamed(each("e@air", "renamed"), 9, 15)])).is_empty()
   })
 }
 
 test "a feed with nothing but a padded echo is empty" {
   with_dora(1, (air, _) => {
-    reply = air.upload([closed("e@air", 9, 15)])
+    reply = air.upload([unnamed("e@air", 9, 15)])
     expect reply.text_at("outcome") == "held" and changes_in(reply).is_empty()
   })
 }
 
 test "a reservation isn't padding when it's moved there, or comes back from being missing" {
   with_dora(1, (air, bay) => {
-    _ = air.report([each(closed("g@air", 2, 4), closed("old@air", 14, 15))])
+    _ = air.report([each(unnamed("g@air", 1, 3), unnamed("old@air", 14, 15))])
     if each(true, false) { _ = air.upload([]) }
-    reply = air.report([closed("e@air", 9, 14), closed("g@air", 14, 15)])
+    reply = air.report([unnamed("e@air", 9, 14), unnamed("g@air", 14, 15)])
     expect reply.text_at("outcome") == "applied" and bay.fetch_march() == [(10, 15)]
   })
 }
@@ -181,15 +164,15 @@ test "padding doesn't keep a canceled reservation of the same night alive" {
   with_dora(1, (air, _) => {
     real = event("g@air", 14, 15, each("Closed", "Not available"))
     _ = air.report([real])
-    _ = air.report([real, closed("e@air", 9, 15)])
-    expect changes_in(air.report([closed("e@air", 9, 15)])) == ["14-15 canceled"]
+    _ = air.report([real, unnamed("e@air", 9, 15)])
+    expect changes_in(air.report([unnamed("e@air", 9, 15)])) == ["14-15 canceled"]
   })
 }
 
 test "a marked echo's padding needs no block's word, but a guest beside it with the mark is real" {
   with_dora(1, (air, _) => {
-    hal = event("h@air", 14, 15, "Hal\nDESCRIPTION:{doras_mark}")
-    reply = air.report([event(doras_mark, 9, 15, "Reserved"), hal])
+    hal = event("h@air", 14, 15, "Hal\nDESCRIPTION:{mark_of(10, 14)}")
+    reply = air.report([event(mark_of(10, 14), 9, 15, "Reserved"), hal])
     expect list_at(reply, "changes", "reservation.summary", "kind") == ["Hal new"]
   })
 }
@@ -198,16 +181,16 @@ test "only a block that's echoed has padding, and a second entry inside one is a
   with_dora(1, (air, _) => {
     _ = book_loft(14, 18)
     _ = air.fetch_blocks()
-    by_night = List.filled_by(10, at => closed("{at}", 9 + at, 10 + at))
+    by_night = List.filled_by(10, at => unnamed("{at}", 9 + at, 10 + at))
     (shown, night) = each(
       ("", 9),
-      (closed("e@air", 9, 15), 18),
-      (closed("e@air", 9, 19), 14),
+      (unnamed("e@air", 9, 15), 18),
+      (unnamed("e@air", 9, 19), 14),
       (by_night.join(""), 12),
     )
 
-    reply = air.report([shown, closed("g@air", night, night + 1)])
-    expect changes_in(reply) == ["{night.zero_pad(2)}-{night + 1} new"]
+    reply = air.report([shown, unnamed("g@air", night, night + 1)])
+    expect changes_in(reply) == ["{night}-{night + 1} new"]
   })
 }
 
@@ -218,9 +201,9 @@ test "another site's copy of padding is an echo, even if an older block cuts the
     _ = operator().delete("/properties/loft/bookings/{id}")
     _ = air.fetch_blocks()
     shown: List<Text> = each(
-      [closed("e@air", 8, 16)],
-      [closed(doras_mark, 8, 16)],
-      [closed("d@air", 8, 10), closed("e@air", 10, 14), closed("f@air", 14, 16)],
+      [unnamed("e@air", 8, 16)],
+      [unnamed(mark_of(10, 14), 8, 16)],
+      [unnamed("d@air", 8, 10), unnamed("e@air", 10, 14), unnamed("f@air", 14, 16)],
     )
 
     for site in [air, bay, air] { expect changes_in(site.report(shown)).is_empty() }
@@ -229,7 +212,7 @@ test "another site's copy of padding is an echo, even if an older block cuts the
 
 test "a site's own padding doesn't become a copy of its copy" {
   with_dora(1, (air, bay) => {
-    shown = [closed("e@air", 10, 14), closed("f@air", 14, 15)]
+    shown = [unnamed("e@air", 10, 14), unnamed("f@air", 14, 15)]
     for site in [air, bay] { _ = site.report(shown) }
     _ = air.report([])
     _ = air.report(shown)
@@ -239,7 +222,7 @@ test "a site's own padding doesn't become a copy of its copy" {
 
 test "ruling on a block's echo doesn't make a reservation of its padding" {
   with_dora(1, (air, _) => {
-    shown = [closed("e@air", 10, 14), closed("f@air", 14, 15)]
+    shown = [unnamed("e@air", 10, 14), unnamed("f@air", 14, 15)]
     _ = air.report(shown)
     expect air.rule("e@air", 10, 14, "echo").status() == 200
     if each(true, false) { _ = air.upload([]) }
@@ -249,19 +232,19 @@ test "ruling on a block's echo doesn't make a reservation of its padding" {
 
 test "padding is still padding once its block is over, until the site opens those nights" {
   with_dora(3, (air, _) => {
-    uid = each("e@air", doras_mark)
+    uid = each("e@air", mark_of(10, 14))
     drops_past_nights = each(true, false)
-    if drops_past_nights { _ = air.report([closed(uid, 7, 17)]) }
-    move_clock(24h * 12)
+    if drops_past_nights { _ = air.report([unnamed(uid, 7, 17)]) }
+    move_clock(24h * 13)
     for today in [14, 15] {
       move_clock(24h)
-      expect changes_in(air.report([closed(uid, if drops_past_nights { today } else { 7 }, 17)]))
+      expect changes_in(air.report([unnamed(uid, if drops_past_nights { today } else { 7 }, 17)]))
         .is_empty()
       _ = air.fetch_blocks()
     }
 
     _ = air.report([])
-    expect changes_in(air.report([closed("g@air", 15, 17)])) == ["15-17 new"]
+    expect changes_in(air.report([unnamed("g@air", 15, 17)])) == ["15-17 new"]
   })
 }
 
@@ -269,9 +252,9 @@ test "padding may reach over the next block, even once its own is over" {
   with_dora(2, (air, _) => {
     _ = book_loft(15, 16)
     _ = air.fetch_blocks()
-    expect changes_in(air.report([closed("e@air", 8, 16), closed("f@air", 13, 18)])).is_empty()
-    move_clock(24h * 13)
-    shown = [closed("e@air", 14, 16), closed("f@air", 14, 18)]
+    expect changes_in(air.report([unnamed("e@air", 8, 16), unnamed("f@air", 13, 18)])).is_empty()
+    move_clock(24h * 14)
+    shown = [unnamed("e@air", 14, 16), unnamed("f@air", 14, 18)]
     expect changes_in(air.report(shown)).is_empty()
 
     for (uid, check_out) in [("e@air", 15), ("f@air", 18)] {
@@ -279,13 +262,13 @@ test "padding may reach over the next block, even once its own is over" {
     }
 
     move_clock(24h)
-    expect changes_in(air.report([closed("x@air", 15, 16), closed("y@air", 15, 17)])).is_empty()
+    expect changes_in(air.report([unnamed("x@air", 15, 16), unnamed("y@air", 15, 17)])).is_empty()
   })
 }
 
 test "a block may be padded at either end of the calendar" {
   with_padding(7, (air, _) => {
-    _ = air.report([closed("feed-reconciler.loft.0000-01-01.9999-12-31", 10, 14)])
+    _ = air.report([unnamed("feed-reconciler.loft.0000-01-01.9999-12-31", 10, 14)])
     expect air.echoes() == ["10-14 mark"]
   })
 }

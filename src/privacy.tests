@@ -1,25 +1,16 @@
 // A site may learn which nights the other channels hold, but not who their guests are. Each test
 // runs twice, with other names for air's guests and the direct ones, and compares what bay is sent.
-import json
 import server/scenarios { anonymous, Reply }
 import server/two_worlds
 import ./scenes {
-  add_property, event, list_loft_on, Listing, march, operator, with_server, with_two_sites,
+  add_property, book_loft, event, list_loft_on, Listing, operator, with_server, with_two_sites,
 }
 
 with scenarios
 
-fn book(guest: Str, check_in: Int, check_out: Int) -> Reply {
-  body = json.object()
-    .put("guest", guest)
-    .put("check_in", march(check_in))
-    .put("check_out", march(check_out))
-  operator().post("/properties/loft/bookings", body.finish())
-}
-
 // Leaves a direct booking, a missing reservation and a listed one, all under this surname.
 fn add_guests(air: Listing, surname: Str) -> Reply {
-  _ = book("Dora {surname}", 1, 3)
+  _ = book_loft(0, 2, "Dora {surname}")
   _ = air.upload([event("a@air", 10, 14, "Ann {surname}")])
   _ = air.upload([])
   air.upload([event("b@air", 20, 22, "Bob {surname}")])
@@ -40,14 +31,11 @@ test "no route tells a connector or a stranger who another channel's guests are"
     _ = bay.upload([
       event("a@air", 10, 14, "Closed"),
       event("b@air", 20, 22, "Bob Abara"),
-      event("echo@bay", 1, 3, "Closed"),
-      event("gus@bay", 2, 21, "Gus"),
+      event("echo@bay", 0, 2, "Closed"),
+      event("gus@bay", 1, 20, "Gus"),
     ])
 
-    ruling = `{"uid":"b@air","check_in":"2027-03-20","check_out":"2027-03-22","verdict":"echo"}`
-    for outsider in [bay.connector, anonymous()] {
-      _ = outsider.post("{air.path()}/rulings", ruling)
-    }
+    for outsider in [bay.connector, anonymous()] { _ = air.rule("b@air", 20, 22, "echo", outsider) }
 
     worlds.also_get([air.path(), bay.path(), bay.calendar_path])
   })
@@ -113,7 +101,7 @@ fn seen_by_bay(steps: [Step], surname: Str) -> List<Text> {
           seen.push(bay.upload(events_of(sent, "Abara"), taken_at))
         }
         :book(start, length) => {
-          booked = book(surname, 10 + 2 * start, 11 + 2 * start + length)
+          booked = book_loft(10 + 2 * start, 11 + 2 * start + length, surname)
           if booked.status() == 201 { booking_ids.push(booked.text_at("id")) }
         }
         :confirm_air => if air.show().int_at("missing.size") > 0 {

@@ -24,7 +24,7 @@ test "a property shows its own holds from every channel, by date" {
   with_two_sites((air, bay) => {
     _ = book_loft(10, 12)
     _ = air.upload([event("a", 20, 22)])
-    _ = bay.upload([event("b", 1, 2)])
+    _ = bay.upload([event("b", 0, 1)])
     loft = operator().get("/properties/loft")
     expect loft.json_at("sites") == `["air","bay"]`
     expect List.filled_by(3, i => loft.json_at("holds.{i}.site")) == [`"bay"`, "null", `"air"`]

@@ -1,7 +1,7 @@
 import tasks
 import server/scenarios { move_clock, Reply }
 import ./scenes {
-  book_loft, count_reviews, event, later, list_at, Listing, march, operator, with_two_sites,
+  book_loft, count_reviews, event, later, list_at, mark_of, operator, with_two_sites,
 }
 
 with scenarios
@@ -56,10 +56,10 @@ test "when a confirmation races the feed's recovery, the dates end up taken" {
 
 test "a feed with only past stays is empty, unless its reservations are over too" {
   with_two_sites((air, bay) => {
-    _ = air.upload([event("a", 1, 2), event("b", 10, 15)])
-    _ = bay.upload([event("c", 2, 3)])
+    _ = air.upload([event("a", 0, 1), event("b", 10, 15)])
+    _ = bay.upload([event("c", 1, 2)])
     move_clock(48h)
-    expect air.upload([event("a", 1, 2)]).text_at("outcome") == "held"
+    expect air.upload([event("a", 0, 1)]).text_at("outcome") == "held"
     expect bay.upload([]).text_at("outcome") == "applied"
   })
 }
@@ -82,16 +82,6 @@ test "a feed needs no confirmation if it lists every reservation as canceled" {
   })
 }
 
-fn rule_on(listing: Listing, uid: Str, verdict: Str) -> Reply {
-  body = json.object()
-    .put("uid", uid)
-    .put("check_in", march(10))
-    .put("check_out", march(15))
-    .put("verdict", verdict)
-    .finish()
-  operator().post("{listing.path()}/rulings", body)
-}
-
 test "an inferred echo that outlives its stay is listed, and may be ruled a reservation" {
   with_two_sites((air, bay) => {
     _ = air.upload([event("a", 10, 15), event("b", 25, 26)])
@@ -101,7 +91,7 @@ test "an inferred echo that outlives its stay is listed, and may be ruled a rese
 
     _ = air.upload([event("b", 25, 26)])
     expect operator().get("/reviews").text_at("feeds.0.lingering_echoes.0.uid") == "x"
-    expect rule_on(bay, "x", "reservation").text_at("changes.0.kind") == "new"
+    expect bay.rule("x", 10, 15, "reservation").text_at("changes.0.kind") == "new"
     expect bay.upload([event("y", 10, 15, "Closed")]).int_at("changes.size") == 0
     expect book_loft(10, 15).status() == 409
     expect operator().get("/reviews").int_at("feeds.size") == 0
@@ -112,8 +102,8 @@ test "a reservation that's ruled an echo stays one, until the site stops listing
   with_two_sites((air, bay) => {
     _ = air.upload([event("a", 10, 15)])
     _ = bay.upload([event("x", 10, 15, "Closed")])
-    expect rule_on(bay, "x", "echo").text_at("changes.0.kind") == "canceled"
-    expect rule_on(bay, "x", "echo").int_at("changes.size") == 0
+    expect bay.rule("x", 10, 15, "echo").text_at("changes.0.kind") == "canceled"
+    expect bay.rule("x", 10, 15, "echo").int_at("changes.size") == 0
     expect bay.upload([event("y", 10, 15, "Closed")]).int_at("changes.size") == 0
     expect operator().get("/clashes").int_at("properties.size") == 0
 
@@ -124,12 +114,12 @@ test "a reservation that's ruled an echo stays one, until the site stops listing
 
 test "a ruling needs an unmarked entry that the site still lists" {
   with_two_sites((air, _) => {
-    mark = "feed-reconciler.loft.2027-03-10.2027-03-15"
+    mark = mark_of(10, 15)
     _ = air.upload([event("a", 10, 15), event(mark, 10, 15)])
-    expect rule_on(air, "b", "echo").text_at("error") == "no_such_entry"
-    expect rule_on(air, mark, "reservation").text_at("error") == "has_mark"
+    expect air.rule("b", 10, 15, "echo").text_at("error") == "no_such_entry"
+    expect air.rule(mark, 10, 15, "reservation").text_at("error") == "has_mark"
     _ = air.upload([])
-    expect rule_on(air, "a", "echo").text_at("error") == "feed_is_empty"
+    expect air.rule("a", 10, 15, "echo").text_at("error") == "feed_is_empty"
   })
 }
 
@@ -137,11 +127,11 @@ test "a ruling cancels the entry that it names, and not one like it that has no 
   with_two_sites((air, _) => {
     named = event("x", 10, 15, "Closed")
     _ = air.upload([event("", 10, 15, "Closed"), named])
-    _ = rule_on(air, "", "echo")
-    _ = rule_on(air, "", "reservation")
+    _ = air.rule("", 10, 15, "echo")
+    _ = air.rule("", 10, 15, "reservation")
     expect list_at(air.show(), "reservations", "id", "uid") == ["2 x", "3 "]
 
-    ruled = rule_on(air, "x", "echo")
+    ruled = air.rule("x", 10, 15, "echo")
     expect list_at(ruled, "changes", "reservation.uid", "kind") == ["x canceled"]
     expect list_at(air.show(), "reservations", "id", "uid") == ["3 "]
   })
@@ -152,10 +142,10 @@ test "an echo that's ruled a reservation is new, even if a missing stay that's o
     _ = book_loft(10, 15)
     _ = air.fetch_blocks()
     echo = event("x", 10, 15, "Closed")
-    _ = air.upload([event("x", 1, 2, "Closed"), echo])
+    _ = air.upload([event("x", 0, 1, "Closed"), echo])
     expect air.upload([echo]).text_at("outcome") == "held"
     move_clock(48h)
-    expect list_at(rule_on(air, "x", "reservation"), "changes", "reservation.id", "kind")
+    expect list_at(air.rule("x", 10, 15, "reservation"), "changes", "reservation.id", "kind")
       == ["2 new"]
   })
 }
@@ -163,7 +153,7 @@ test "an echo that's ruled a reservation is new, even if a missing stay that's o
 test "a ruling on a named entry with no UID lasts, but doesn't pass to another guest" {
   with_two_sites((air, _) => {
     _ = air.upload([event("", 10, 15, "Ann")])
-    _ = rule_on(air, "", "echo")
+    _ = air.rule("", 10, 15, "echo")
     expect air.upload([event("", 10, 15, "Ann")]).int_at("changes.size") == 0
     expect air.upload([event("", 10, 15, "Bob")]).text_at("changes.0.kind") == "new"
   })
@@ -177,7 +167,7 @@ test "a ruled echo isn't up for review when its nights are for sale, but a named
     _ = operator().delete("/properties/loft/bookings/{id}")
     expect count_reviews() == 1
 
-    _ = rule_on(air, "x", "echo")
+    _ = air.rule("x", 10, 15, "echo")
     expect air.upload([event("x", 10, 15, "Closed")]).int_at("changes.size") == 0
     expect count_reviews() == 0
     expect air.upload([event("x", 10, 15, "Ann")]).text_at("changes.0.kind") == "new"

@@ -1,13 +1,19 @@
 // Steps that the scenes share. A scene runs the real server on a simulated network, disk and clock,
-// which starts on 2027-03-01 just after 09:00 UTC.
+// which starts on 2027-03-01 just after 09:00 UTC. Every date in a scene is a number of days from
+// that one, so day 0 is today until the clock is moved.
 import json
+import time
 import zone
 import server/scenarios { Reply, TestClient, anonymous, as_user, checkpoint, wait }
 import ./ical
 import ./main
-import ./stays { date_of, Stay }
+import ./stays { date_of }
 
 const operator_token = "an-operator-token-for-tests"
+const first_of_march = 20_878
+
+pub fn date(day: Int) -> Text { "{date_of(first_of_march + day)}" }
+pub fn ical_date(day: Int) -> Text { date(day).replace("-", "") }
 
 pub fn with_server(scene: fn()) {
   scenarios.run(main.main, settings: ["OPERATOR_TOKENS=olga:{operator_token}"], scene)
@@ -22,20 +28,13 @@ pub fn add_property(name: Str, time_zone: Str = "Europe/Lisbon") -> Reply {
   operator().post("/properties", body)
 }
 
-// Books the loft between two days of March 2027.
-pub fn book_loft(check_in: Int, check_out: Int, client: TestClient = operator()) -> Reply {
+pub fn book_loft(check_in: Int, check_out: Int, guest: Str = "Dora") -> Reply {
   body = json.object()
-    .put("guest", "Dora")
-    .put("check_in", march(check_in))
-    .put("check_out", march(check_out))
-    .finish()
-  client.post("/properties/loft/bookings", body)
+    .put("guest", guest)
+    .put("check_in", date(check_in))
+    .put("check_out", date(check_out))
+  operator().post("/properties/loft/bookings", body.finish())
 }
-
-pub const first_of_march = 20_878
-
-// Days past the 31st run on into the later months.
-pub fn march(day: Int) -> Text { "{date_of(first_of_march + day - 1)}" }
 
 pub fn connector(site: Str, key: Str) -> TestClient {
   as_user(site).with_header("authorization", "Bearer {key}")
@@ -75,21 +74,36 @@ pub fn Listing.set_window(self, notice: Int = 2, horizon: Int = 180) {
   expect operator().put("{@path()}/window", body).status() == 204
 }
 
-pub fn Listing.rule(self, uid: Str, check_in: Int, check_out: Int, verdict: Str) -> Reply {
+pub fn Listing.rule(
+  self,
+  uid: Str,
+  check_in: Int,
+  check_out: Int,
+  verdict: Str,
+  caller: TestClient = operator(),
+) -> Reply {
   body = json.object()
     .put("uid", uid)
-    .put("check_in", march(check_in))
-    .put("check_out", march(check_out))
+    .put("check_in", date(check_in))
+    .put("check_out", date(check_out))
     .put("verdict", verdict)
-  operator().post("{@path()}/rulings", body.finish())
+  caller.post("{@path()}/rulings", body.finish())
 }
 
 pub fn Listing.show(self) -> Reply { @connector.get(@path()) }
 
-// Returns an event between two days of March 2027.
 pub fn event(uid: Str, check_in: Int, check_out: Int, summary: Str = "Reserved") -> Text {
-  (start, end) = (march(check_in).replace("-", ""), march(check_out).replace("-", ""))
+  (start, end) = (ical_date(check_in), ical_date(check_out))
   "BEGIN:VEVENT\nUID:{uid}\nSUMMARY:{summary}\nDTSTART:{start}\nDTEND:{end}\nEND:VEVENT\n"
+}
+
+pub fn unnamed(uid: Str, check_in: Int, check_out: Int) -> Text {
+  event(uid, check_in, check_out, "Not available")
+}
+
+// Returns the mark of one of the loft's blocks.
+pub fn mark_of(check_in: Int, check_out: Int) -> Text {
+  "feed-reconciler.loft.{date(check_in)}.{date(check_out)}"
 }
 
 pub fn calendar_of(events: [Text]) -> Text { "BEGIN:VCALENDAR\n{events.join("")}END:VCALENDAR\n" }
@@ -109,14 +123,11 @@ pub fn Listing.upload(self, events: [Text], taken_at: Moment? = none) -> Reply {
 }
 
 // Fetches the blocking calendar as the site would, and returns its blocks.
-pub fn Listing.fetch_stays(self) -> List<Stay> {
-  calendar = ical.read(anonymous().get(@calendar_path).body, zone.Zone.new_utc())
-  calendar.events.map(block => block.stay)
-}
-
-// The same, as days of the month.
 pub fn Listing.fetch_blocks(self) -> List<(Int, Int)> {
-  @fetch_stays().map(block => (Int(date_of(block.check_in).day), Int(date_of(block.check_out).day)))
+  calendar = ical.read(anonymous().get(@calendar_path).body, zone.Zone.new_utc())
+  calendar.events.map(block => {
+    (block.stay.check_in - first_of_march, block.stay.check_out - first_of_march)
+  })
 }
 
 pub fn count_clashes() -> Int {
@@ -126,10 +137,21 @@ pub fn count_clashes() -> Int {
 
 pub fn count_reviews() -> Int { operator().get("/reviews").int_at("feeds.size") }
 
+// Returns a field of a reply. Anything that has dates also has a field "days", such as "10-14".
+pub fn field_at(reply: Reply, path: Str) -> Text {
+  item = path.strip_suffix(".days") else return reply.text_at(path)
+  days = ["in", "out"].map(end => {
+    written = time.Date.parse(reply.text_at("{item}.check_{end}")) else panic("no date")
+    "{written.day_number() - first_of_march}"
+  })
+
+  days.join("-")
+}
+
 // Describes each item of a list in a reply by two of its fields.
 pub fn list_at(reply: Reply, list: Str, first: Str, second: Str) -> List<Text> {
   List.filled_by(Size(reply.int_at("{list}.size")), at => {
-    "{reply.text_at("{list}.{at}.{first}")} {reply.text_at("{list}.{at}.{second}")}"
+    "{field_at(reply, "{list}.{at}.{first}")} {field_at(reply, "{list}.{at}.{second}")}"
   })
 }
 

@@ -1,6 +1,8 @@
 import tasks
 import server/scenarios { move_clock }
-import ./scenes { book_loft, calendar_of, event, later, Listing, list_at, operator, with_two_sites }
+import ./scenes {
+  book_loft, calendar_of, date, event, later, list_at, Listing, operator, with_two_sites,
+}
 
 with scenarios
 
@@ -12,7 +14,7 @@ test "direct bookings are checked against the newest snapshot" {
 
     second = air.upload([event("a", 5, 8)])
     expect second.text_at("changes.0.kind") == "moved"
-    expect second.text_at("changes.0.was.check_in") == "2027-03-10"
+    expect second.text_at("changes.0.was.check_in") == date(10)
     expect second.text_at("changes.1.kind") == "canceled"
     expect book_loft(7, 8).status() == 409 and book_loft(10, 22).status() == 201
   })
@@ -35,7 +37,7 @@ test "a late snapshot is ignored, even if the newer one had changed nothing" {
     _ = air.upload([event("a", 10, 15)])
     delayed = later()
     _ = air.upload([event("a", 10, 15)])
-    expect air.upload([event("b", 1, 2)], delayed).text_at("outcome") == "stale"
+    expect air.upload([event("b", 0, 1)], delayed).text_at("outcome") == "stale"
     expect air.show().text_at("reservations.0.uid") == "a"
   })
 }
@@ -58,7 +60,7 @@ test "whatever fails while three snapshots race, the newest wins once they're se
 
 test "a stay that's over isn't canceled" {
   with_two_sites((air, _) => {
-    _ = air.upload([event("a", 1, 3), event("b", 20, 22)])
+    _ = air.upload([event("a", 0, 2), event("b", 20, 22)])
     move_clock(48h)
     expect air.upload([event("b", 20, 22)]).int_at("changes.size") == 0
     expect air.show().int_at("reservations.size") == 1
@@ -68,8 +70,8 @@ test "a stay that's over isn't canceled" {
 test "a connector's fast clock doesn't free tonight" {
   with_two_sites((air, _) => {
     move_clock(14h + 57m)
-    _ = air.upload([event("a", 1, 2), event("b", 20, 22)], later() + 4m)
-    expect book_loft(1, 2).status() == 409
+    _ = air.upload([event("a", 0, 1), event("b", 20, 22)], later() + 4m)
+    expect book_loft(0, 1).status() == 409
   })
 }
 
@@ -77,13 +79,13 @@ test "a bad upload is refused, and changes nothing" {
   with_two_sites((air, bay) => {
     _ = air.upload([event("a", 10, 15)])
     before = air.show().body
-    other = [event("b", 1, 2)]
+    other = [event("b", 0, 1)]
     expect Listing { ..air, connector: bay.connector }.upload(other).status() == 403
     expect air.upload(other, later() + 6m).text_at("error") == "in_the_future"
     expect air.connector.post("{air.path()}/snapshots", calendar_of(other), :text).status() == 400
     expect air.send("BEGIN:VCALENDAR\n", later()).text_at("message")
       == "line 1: the calendar ends before END:VCALENDAR"
-    expect air.upload(List.filled_by(1001, i => event("{i}", 1, 2))).status() == 422
+    expect air.upload(List.filled_by(1001, i => event("{i}", 0, 1))).status() == 422
     expect air.show().body == before
   })
 }
