@@ -38,12 +38,12 @@ test "an upload's reply lists the clash that it brings in, until that's mended" 
   with_three_sites((air, _, _) => {
     expect book_loft(10, 14).status() == 201
     reply = air.by_operator().upload([ann(12, 16)])
-    expect reply.text_at("outcome") == "applied" and changes_in(reply) == ["Ann new"]
+    expect reply.text_at("outcome") == "applied" and changes_in(reply, "summary") == ["Ann new"]
     expect clashes_in(reply) == ["direct 10-14 'Dora', air 12-16 'Ann'"]
     expect reply.json_at("clashes") == operator().get("/clashes").json_at("properties.0.clashes")
 
     mended = air.by_operator().upload([ann(14, 16)])
-    expect changes_in(mended) == ["Ann moved"] and clashes_in(mended).is_empty()
+    expect changes_in(mended, "summary") == ["Ann moved"] and clashes_in(mended).is_empty()
   })
 }
 
@@ -154,7 +154,7 @@ test "a retry with an Idempotency-Key gets the first changes, and the clashes as
 
     _ = vrbo.upload([unnamed("v@vrbo", 15, 18)])
     retry = keyed.upload([ann(12, 16)], taken_at)
-    expect retry.text_at("outcome") == "applied" and changes_in(retry) == ["Ann new"]
+    expect retry.text_at("outcome") == "applied" and changes_in(retry, "summary") == ["Ann new"]
     expect clashes_in(retry) == clashes_in(first) + ["air 12-16 'Ann', vrbo 15-18 'Not available'"]
     expect keyed.upload([ann(12, 17)], taken_at).text_at("error") == "key_reused"
   })

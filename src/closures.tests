@@ -1,8 +1,8 @@
 // Sites that list the nights that they don't sell.
 import server/scenarios { kill, move_clock, Reply, start }
 import ./scenes {
-  add_property, book_loft, count_clashes, count_reviews, event, later, list_at, list_loft_on,
-  Listing, mark_of, operator, unnamed, with_server, with_two_sites,
+  add_property, book_loft, changes_in, count_clashes, count_reviews, event, later, list_loft_on,
+  Listing, mark_of, operator, unnamed, with_server, with_two_sites, zed,
 }
 
 with scenarios
@@ -18,23 +18,8 @@ fn too_soon() -> Text { unnamed("n@air", 0, 2) }
 fn too_late() -> Text { unnamed("w@air", 180, 366) }
 fn ann() -> Text { event("a@air", 10, 14, "Ann") }
 
-fn changes_in(reply: Reply) -> List<Text> { list_at(reply, "changes", "reservation.days", "kind") }
-
-// Uploads the events, and returns the changes.
-fn Listing.report(self, events: [Text]) -> List<Text> { changes_in(@upload(events)) }
-
 fn Listing.decide(self, uid: Str, check_in: Int, check_out: Int, verdict: Str) -> List<Text> {
   changes_in(@rule(uid, check_in, check_out, verdict))
-}
-
-fn Listing.closures(self) -> List<Text> {
-  list_at(@show(), "closures", "days", "evidence").sorted()
-}
-
-fn Listing.echoes(self) -> List<Text> { list_at(@show(), "echoes", "days", "evidence").sorted() }
-
-fn Listing.reservations(self) -> List<Text> {
-  list_at(@show(), "reservations", "days", "uid").sorted()
 }
 
 test "closures hold nothing, close nothing elsewhere, and withhold no block from their site" {
@@ -380,8 +365,6 @@ test "a guest whose name differs from a block phrase by a vowel sign or an accen
   })
 }
 
-fn zed() -> Text { event("z@air", 40, 44, "Zed") }
-
 // The site has sold the four nights before its horizon, and lists them with its closure.
 fn Listing.expect_four_nights(self, shown: [Text]) {
   expect @report(shown) == ["176-180 new"]
@@ -482,8 +465,6 @@ test "a piece that keeps a guest's night isn't taken for a dropped copy with its
     expect air.report([unnamed("j@air", 0, 366)]).is_empty()
   })
 }
-
-fn Listing.missing(self) -> List<Text> { list_at(@show(), "missing", "days", "uid").sorted() }
 
 fn Listing.confirm(self) -> List<Text> {
   changes_in(@confirm_empty(@show().text_at("empty_since")))

@@ -1,6 +1,9 @@
 import server/scenarios { anonymous, move_clock, power_loss, start }
 import ./samples { block, guest, snapshot, stay }
-import ./scenes { book_loft, event, later, list_at, Listing, mark_of, operator, with_two_sites }
+import ./scenes {
+  book_loft, changes_in, count_clashes, event, later, list_at, Listing, mark_of, operator,
+  with_two_sites,
+}
 
 with scenarios
 
@@ -10,15 +13,13 @@ fn fetch_events(listing: Listing) -> Text {
   "BEGIN:VEVENT{calendar.cut_text("BEGIN:VEVENT").1 else ""}".replace("END:VCALENDAR", "")
 }
 
-fn has_no_clash() -> Bool { operator().get("/clashes").int_at("properties.size") == 0 }
-
 test "a marked echo is no clash, isn't sent back, and doesn't keep a canceled stay alive" {
   with_two_sites((air, bay) => {
     _ = air.upload([event("a", 10, 15), event("b", 25, 26)])
     echoes = fetch_events(bay).replace(each("UID:", "DESCRIPTION:"), "X-DROPPED:")
     expect bay.upload([echoes]).int_at("changes.size") == 0
     expect bay.show().text_at("echoes.0.evidence") == "mark"
-    expect has_no_clash() and air.fetch_blocks().is_empty()
+    expect count_clashes() == 0 and air.fetch_blocks().is_empty()
 
     _ = air.upload([event("b", 25, 26)])
     _ = bay.upload([echoes])
@@ -62,7 +63,7 @@ test "a site can't have echoed a block that it fetched after its snapshot was ta
     _ = later()
     _ = bay.fetch_blocks()
     _ = bay.upload([event("x", 10, 15, "Closed")], taken_at)
-    expect not has_no_clash()
+    expect count_clashes() == 1
   })
 }
 
@@ -84,7 +85,7 @@ test "a copy of another site's reservation is an echo, even if it's first seen a
     _ = air.upload([a, b, c])
     _ = air.upload([event("b@air", 5, 7), c])
     expect bay.upload([a, b, c]).int_at("changes.size") == 0
-    expect has_no_clash() and air.fetch_blocks().is_empty()
+    expect count_clashes() == 0 and air.fetch_blocks().is_empty()
     expect book_loft(10, 22).status() == 201
   })
 }
@@ -128,7 +129,7 @@ test "an echo is known by the mark in its description, if the site has cut its U
     _ = book_loft(10, 15)
     mark = mark_of(10, 15)
     _ = air.upload([event(mark[..32], 10, 15, "Reserved\nDESCRIPTION:{mark}")])
-    expect has_no_clash() and air.show().text_at("echoes.0.evidence") == "mark"
+    expect count_clashes() == 0 and air.show().text_at("echoes.0.evidence") == "mark"
   })
 }
 
@@ -141,9 +142,9 @@ test "an echo is still the echo when an unnamed guest comes, and when that guest
 
     uid = each("a", "z")
     reply = air.upload(shown + [event(uid, 10, 15, "Closed")])
-    expect list_at(reply, "changes", "reservation.uid", "kind") == ["{uid} new"]
-    expect list_at(air.upload(shown), "changes", "reservation.uid", "kind") == ["{uid} canceled"]
-    expect has_no_clash()
+    expect changes_in(reply, "uid") == ["{uid} new"]
+    expect changes_in(air.upload(shown), "uid") == ["{uid} canceled"]
+    expect count_clashes() == 0
   })
 }
 
@@ -183,9 +184,8 @@ test "an echo of the rest of a block is still one once the guest beside it has g
 
     rest = event(each("x", "renamed"), 12, 15, "Closed")
     if each(true, false) {
-      expect list_at(air.upload([bob, rest]), "changes", "reservation.uid", "kind")
-        == ["ann canceled"]
-      expect has_no_clash()
+      expect changes_in(air.upload([bob, rest]), "uid") == ["ann canceled"]
+      expect count_clashes() == 0
     } else {
       expect air.upload([rest]).text_at("outcome") == "held"
     }
@@ -201,7 +201,7 @@ test "an entry that was taken for the echo is the guest if it outlasts its block
     real = event("a", 10, 15, "Closed")
     _ = air.upload([real, event("echo", 10, 15, "Closed")])
     expect air.fetch_blocks().is_empty()
-    expect air.upload([real]).int_at("changes.size") == 0 and not has_no_clash()
+    expect air.upload([real]).int_at("changes.size") == 0 and count_clashes() == 1
   })
 }
 
@@ -237,7 +237,7 @@ test "a ruled echo that's renamed isn't cut up by an older block inside it" {
     _ = air.upload([event("ann", 8, 12, "Ann"), bob, event("x", 12, 15, "Closed")])
     expect air.rule("x", 12, 15, "echo").status() == 200
     reply = air.upload([bob, event("y", 12, 15, "Closed")])
-    expect list_at(reply, "changes", "reservation.uid", "kind") == ["ann canceled"]
+    expect changes_in(reply, "uid") == ["ann canceled"]
   })
 }
 
@@ -330,7 +330,7 @@ test "a guest called Block isn't taken for the echo of one" {
       expect list_at(clashes, "properties.0.clashes", "first.summary", "second.summary")
         == ["Dora {ann}"]
     } else {
-      expect has_no_clash() and air.show().text_at("echoes.0.evidence") == "dates"
+      expect count_clashes() == 0 and air.show().text_at("echoes.0.evidence") == "dates"
     }
   })
 }

@@ -29,12 +29,12 @@ fn with_two_missing(scene: fn(Listing, Listing, Str)) {
 test "a new guest holds their nights at once, and frees no missing reservation's" with scenarios {
   with_two_missing((air, bay, since) => {
     reply = air.upload([cy()])
-    expect reply.text_at("outcome") == "held" and changes_in(reply) == ["Cy new"]
-    expect changes_in(operator().get("/properties/loft/changes?after=2")) == ["Cy new"]
+    expect reply.text_at("outcome") == "held" and changes_in(reply, "summary") == ["Cy new"]
+    expect changes_in(operator().get("/properties/loft/changes?after=2"), "summary") == ["Cy new"]
     expect bay.fetch_blocks() == [(0, 4), (10, 14), (20, 23)]
     expect operator().get("/reviews").text_at("feeds.0.empty_since") == since
 
-    expect changes_in(air.confirm_empty(since)) == ["Ann canceled", "Bob canceled"]
+    expect changes_in(air.confirm_empty(since), "summary") == ["Ann canceled", "Bob canceled"]
     expect bay.fetch_blocks() == [(20, 23)] and count_reviews() == 0
   })
 }
@@ -47,7 +47,8 @@ test "a feed needs no confirmation once the site has accounted for each one" wit
     expect list_at(air.show(), "reservations", "id", "summary") == ["1 Ann", "2 Bob"]
 
     second = air.upload([ann(), bob().replace("END:VEVENT", "STATUS:CANCELLED\nEND:VEVENT")])
-    expect second.text_at("outcome") == "applied" and changes_in(second) == ["Bob canceled"]
+    expect second.text_at("outcome") == "applied"
+      and changes_in(second, "summary") == ["Bob canceled"]
     expect count_reviews() == 0 and air.confirm_empty(since).status() == 409
     expect air.show().int_at("missing.size") == 0
   })
@@ -62,14 +63,15 @@ test "when more reservations go missing, an earlier confirmation doesn't count" 
 
     expect air.show().text_at("empty_since") == air.show().text_at("taken_at")
     confirmed = air.confirm_empty(air.show().text_at("empty_since"))
-    expect changes_in(confirmed).sorted() == ["Ann canceled", "Bob canceled", "Cy canceled"]
+    expect changes_in(confirmed, "summary").sorted()
+      == ["Ann canceled", "Bob canceled", "Cy canceled"]
   })
 }
 
 test "a missing reservation clashes with other channels, but not with its own site" with scenarios {
   with_two_missing((air, bay, _) => {
     reply = air.upload([event("eve", 12, 16, "Eve")])
-    expect reply.text_at("outcome") == "held" and changes_in(reply) == ["Eve new"]
+    expect reply.text_at("outcome") == "held" and changes_in(reply, "summary") == ["Eve new"]
     expect count_clashes() == 0 and bay.fetch_blocks() == [(0, 4), (10, 16)]
     expect book_loft(10, 11).status() == 409
 
@@ -81,7 +83,7 @@ test "a missing reservation clashes with other channels, but not with its own si
 test "a missing reservation may come back moved or renamed" with scenarios {
   with_two_missing((air, bay, _) => {
     reply = air.upload([event("ann", 6, 8, "Ann"), event("bob-2", 10, 14, "Bob")])
-    expect reply.text_at("outcome") == "applied" and changes_in(reply) == ["Ann moved"]
+    expect reply.text_at("outcome") == "applied" and changes_in(reply, "summary") == ["Ann moved"]
     expect bay.fetch_blocks() == [(6, 8), (10, 14)]
   })
 }
@@ -92,11 +94,11 @@ test "a new guest with a missing one's summary and one of their nights frees non
     _ = air.upload([])
     reply = air.upload([event("b@air", 19, 22)])
     expect reply.text_at("outcome") == "held"
-    expect list_at(reply, "changes", "reservation.uid", "kind") == ["b@air new"]
+    expect changes_in(reply, "uid") == ["b@air new"]
     expect count_clashes() == 0 and book_loft(10, 19).status() == 409
 
     confirmed = air.confirm_empty(air.show().text_at("empty_since"))
-    expect list_at(confirmed, "changes", "reservation.uid", "kind") == ["a@air canceled"]
+    expect changes_in(confirmed, "uid") == ["a@air canceled"]
     expect bay.fetch_blocks() == [(19, 22)]
   })
 }
@@ -113,14 +115,15 @@ test "a summary carries a missing reservation on its own nights, and a listed on
     _ = air.upload([event("a@air", 10, 20)])
     if is_missing { _ = air.upload([]) }
     reply = air.upload([last])
-    expect reply.text_at("outcome") == "applied" and changes_in(reply).join(", ") == changes
+    expect reply.text_at("outcome") == "applied"
+      and changes_in(reply, "summary").join(", ") == changes
   })
 }
 
 test "a guest who came after the feed went empty is canceled as usual" with scenarios {
   with_two_missing((air, _, since) => {
     _ = air.upload([cy()])
-    expect changes_in(air.upload([ann()])) == ["Cy canceled"]
+    expect changes_in(air.upload([ann()]), "summary") == ["Cy canceled"]
     expect air.show().text_at("empty_since") == since
   })
 }
@@ -134,7 +137,7 @@ test "a reservation stops being missing when its stay is over, even with no uplo
 
     move_clock(24h)
     expect air.show().json_at("empty_since") == "null" and count_reviews() == 0
-    expect changes_in(air.rule("cy", 20, 23, "echo")) == ["Cy canceled"]
+    expect changes_in(air.rule("cy", 20, 23, "echo"), "summary") == ["Cy canceled"]
     expect air.upload([cy()]).text_at("outcome") == "applied"
   })
 }
@@ -262,7 +265,7 @@ test "a blank calendar's echoes are forgotten once it's confirmed, or if they'd 
     _ = air.upload(if is_confirmed { [] } else { [closed] })
     if is_confirmed { _ = air.confirm_empty(air.show().text_at("empty_since")) }
     _ = air.upload([])
-    expect changes_in(air.upload([closed])) == ["Closed new"]
+    expect changes_in(air.upload([closed]), "summary") == ["Closed new"]
   })
 }
 

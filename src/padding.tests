@@ -1,38 +1,27 @@
 // Sites that close a few nights on both sides of every block that they import.
 import server/scenarios { kill, move_clock, Reply, start }
 import ./scenes {
-  book_loft, count_clashes, count_reviews, date, event, list_at, Listing, mark_of, operator,
-  unnamed, with_two_sites,
+  book_loft, changes_in, count_clashes, count_reviews, date, event, list_at, Listing, mark_of,
+  operator, unnamed, with_two_sites,
 }
 
 with scenarios
 
-// Uploads the events beside a stay of the site's own in April, so that its feed is never empty.
-fn Listing.report(self, events: [Text]) -> Reply {
-  check_in = if @site == "air" { 50 } else { 56 }
-  @upload([event("own@{@site}", check_in, check_in + 2)] + events)
-}
-
 fn with_padding(nights: Int, scene: fn(Listing, Listing)) {
   with_two_sites((air, bay) => {
     air.set_padding(nights)
-    for site in [air, bay] { _ = site.report([]) }
+    for site in [air, bay] { _ = site.upload_with_guest([]) }
     scene(air, bay)
   })
 }
 
-fn Listing.fetch_march(self) -> List<(Int, Int)> {
-  @fetch_blocks().filter(block => block != (50, 52) and block != (56, 58))
-}
+// These two leave out the later guests that `upload_with_guest` adds.
+fn Listing.fetch_march(self) -> List<(Int, Int)> { @fetch_blocks().filter(block => block.0 < 31) }
 
 fn holds_in_march() -> List<Text> {
   holds = list_at(operator().get("/properties/loft"), "holds", "summary", "check_in")
   holds.filter(hold => hold.contains("2027-03"))
 }
-
-fn changes_in(reply: Reply) -> List<Text> { list_at(reply, "changes", "reservation.days", "kind") }
-
-fn Listing.echoes(self) -> List<Text> { list_at(@show(), "echoes", "days", "evidence").sorted() }
 
 // Runs a scene in which air has that much padding, and has fetched Dora's block of 10-14.
 fn with_dora(padding: Int, scene: fn(Listing, Listing)) {
@@ -46,7 +35,7 @@ fn with_dora(padding: Int, scene: fn(Listing, Listing)) {
 type Shape = one_event | our_uid | night_by_night
 
 fn Listing.echo_padded(self, shape: Shape) {
-  _ = @report(@fetch_march().flat_map(((start, end)) => match shape {
+  _ = @upload_with_guest(@fetch_march().flat_map(((start, end)) => match shape {
     :night_by_night => List.filled_by(
       end - start + 2,
       at => unnamed("{start + at}@{@site}", start + at - 1, start + at),
@@ -75,7 +64,7 @@ test "padded echoes don't spread, and don't keep a canceled booking alive" {
 
 test "a piece that reaches past the padding is a reservation in full" {
   with_dora(1, (air, _) => {
-    expect changes_in(air.report([unnamed("e@air", 9, 17)])) == ["14-17 new"]
+    expect changes_in(air.upload_with_guest([unnamed("e@air", 9, 17)])) == ["14-17 new"]
     expect air.echoes() == ["10-14 dates", "9-10 padding"]
   })
 }
@@ -83,11 +72,11 @@ test "a piece that reaches past the padding is a reservation in full" {
 test "a named guest and an earlier reservation keep the nights that are also padding" {
   with_padding(1, (air, bay) => {
     earlier = event("g@air", 14, 15, "Closed")
-    _ = air.report([earlier])
+    _ = air.upload_with_guest([earlier])
     _ = book_loft(10, 14)
     _ = air.fetch_blocks()
-    reply = air.report([earlier, unnamed("e@air", 9, 15), event("h@air", 9, 10, "Hal")])
-    expect list_at(reply, "changes", "reservation.summary", "kind") == ["Hal new"]
+    reply = air.upload_with_guest([earlier, unnamed("e@air", 9, 15), event("h@air", 9, 10, "Hal")])
+    expect changes_in(reply, "summary") == ["Hal new"]
     expect holds_in_march().has("Closed {date(14)}") and bay.fetch_march() == [(9, 15)]
   })
 }
@@ -95,12 +84,12 @@ test "a named guest and an earlier reservation keep the nights that are also pad
 test "a ruling on padding lasts, and leaves the other side padding" {
   with_dora(1, (air, bay) => {
     uid = each("e@air", mark_of(10, 14))
-    _ = air.report([unnamed(uid, 9, 15)])
+    _ = air.upload_with_guest([unnamed(uid, 9, 15)])
     is_real = each(true, false)
     expect air.rule(uid, 14, 15, if is_real { "reservation" } else { "echo" }).status() == 200
     kill()
     start([])
-    expect changes_in(air.report([unnamed(uid, 9, 15)])).is_empty()
+    expect changes_in(air.upload_with_guest([unnamed(uid, 9, 15)])).is_empty()
     expect bay.fetch_march() == [(10, if is_real { 15 } else { 14 })]
     expect air.echoes().has("9-10 padding") and air.echoes().has("14-15 ruling") == not is_real
   })
@@ -127,20 +116,22 @@ test "a block phrase stops echoes that are called Reserved from keeping each oth
 fn echo_as_reserved(listings: [Listing]) {
   for listing in listings {
     blocks = listing.fetch_march()
-    _ = listing.report(blocks.map(((start, end)) => event("e@{listing.site}", start, end)))
+    _ = listing.upload_with_guest(
+      blocks.map(((start, end)) => event("e@{listing.site}", start, end))
+    )
   }
 }
 
 test "a setting applies from the next newer snapshot, but not to what's already a reservation" {
   with_dora(1, (air, _) => {
     padded = unnamed("e@air", 9, 15)
-    _ = air.report([padded])
+    _ = air.upload_with_guest([padded])
     air.set_padding(0)
     expect holds_in_march().size == 1
-    expect changes_in(air.report([padded])) == ["9-10 new", "14-15 new"]
+    expect changes_in(air.upload_with_guest([padded])) == ["9-10 new", "14-15 new"]
 
     air.set_padding(1)
-    expect changes_in(air.report([unnamed(each("e@air", "renamed"), 9, 15)])).is_empty()
+    expect changes_in(air.upload_with_guest([unnamed(each("e@air", "renamed"), 9, 15)])).is_empty()
   })
 }
 
@@ -153,9 +144,9 @@ test "a feed with nothing but a padded echo is empty" {
 
 test "a reservation isn't padding when it's moved there, or comes back from being missing" {
   with_dora(1, (air, bay) => {
-    _ = air.report([each(unnamed("g@air", 1, 3), unnamed("old@air", 14, 15))])
+    _ = air.upload_with_guest([each(unnamed("g@air", 1, 3), unnamed("old@air", 14, 15))])
     if each(true, false) { _ = air.upload([]) }
-    reply = air.report([unnamed("e@air", 9, 14), unnamed("g@air", 14, 15)])
+    reply = air.upload_with_guest([unnamed("e@air", 9, 14), unnamed("g@air", 14, 15)])
     expect reply.text_at("outcome") == "applied" and bay.fetch_march() == [(10, 15)]
   })
 }
@@ -163,17 +154,17 @@ test "a reservation isn't padding when it's moved there, or comes back from bein
 test "padding doesn't keep a canceled reservation of the same night alive" {
   with_dora(1, (air, _) => {
     real = event("g@air", 14, 15, each("Closed", "Not available"))
-    _ = air.report([real])
-    _ = air.report([real, unnamed("e@air", 9, 15)])
-    expect changes_in(air.report([unnamed("e@air", 9, 15)])) == ["14-15 canceled"]
+    _ = air.upload_with_guest([real])
+    _ = air.upload_with_guest([real, unnamed("e@air", 9, 15)])
+    expect changes_in(air.upload_with_guest([unnamed("e@air", 9, 15)])) == ["14-15 canceled"]
   })
 }
 
 test "a marked echo's padding needs no block's word, but a guest beside it with the mark is real" {
   with_dora(1, (air, _) => {
     hal = event("h@air", 14, 15, "Hal\nDESCRIPTION:{mark_of(10, 14)}")
-    reply = air.report([event(mark_of(10, 14), 9, 15, "Reserved"), hal])
-    expect list_at(reply, "changes", "reservation.summary", "kind") == ["Hal new"]
+    reply = air.upload_with_guest([event(mark_of(10, 14), 9, 15, "Reserved"), hal])
+    expect changes_in(reply, "summary") == ["Hal new"]
   })
 }
 
@@ -189,7 +180,7 @@ test "only a block that's echoed has padding, and a second entry inside one is a
       (by_night.join(""), 12),
     )
 
-    reply = air.report([shown, unnamed("g@air", night, night + 1)])
+    reply = air.upload_with_guest([shown, unnamed("g@air", night, night + 1)])
     expect changes_in(reply) == ["{night}-{night + 1} new"]
   })
 }
@@ -206,16 +197,16 @@ test "another site's copy of padding is an echo, even if an older block cuts the
       [unnamed("d@air", 8, 10), unnamed("e@air", 10, 14), unnamed("f@air", 14, 16)],
     )
 
-    for site in [air, bay, air] { expect changes_in(site.report(shown)).is_empty() }
+    for site in [air, bay, air] { expect changes_in(site.upload_with_guest(shown)).is_empty() }
   })
 }
 
 test "a site's own padding doesn't become a copy of its copy" {
   with_dora(1, (air, bay) => {
     shown = [unnamed("e@air", 10, 14), unnamed("f@air", 14, 15)]
-    for site in [air, bay] { _ = site.report(shown) }
-    _ = air.report([])
-    _ = air.report(shown)
+    for site in [air, bay] { _ = site.upload_with_guest(shown) }
+    _ = air.upload_with_guest([])
+    _ = air.upload_with_guest(shown)
     expect air.echoes() == ["10-14 dates", "14-15 padding"]
   })
 }
@@ -223,10 +214,10 @@ test "a site's own padding doesn't become a copy of its copy" {
 test "ruling on a block's echo doesn't make a reservation of its padding" {
   with_dora(1, (air, _) => {
     shown = [unnamed("e@air", 10, 14), unnamed("f@air", 14, 15)]
-    _ = air.report(shown)
+    _ = air.upload_with_guest(shown)
     expect air.rule("e@air", 10, 14, "echo").status() == 200
     if each(true, false) { _ = air.upload([]) }
-    for _ in 0..2 { expect changes_in(air.report(shown)).is_empty() }
+    for _ in 0..2 { expect changes_in(air.upload_with_guest(shown)).is_empty() }
   })
 }
 
@@ -234,17 +225,18 @@ test "padding is still padding once its block is over, until the site opens thos
   with_dora(3, (air, _) => {
     uid = each("e@air", mark_of(10, 14))
     drops_past_nights = each(true, false)
-    if drops_past_nights { _ = air.report([unnamed(uid, 7, 17)]) }
+    if drops_past_nights { _ = air.upload_with_guest([unnamed(uid, 7, 17)]) }
     move_clock(24h * 13)
     for today in [14, 15] {
       move_clock(24h)
-      expect changes_in(air.report([unnamed(uid, if drops_past_nights { today } else { 7 }, 17)]))
-        .is_empty()
+      expect changes_in(air.upload_with_guest([
+        unnamed(uid, if drops_past_nights { today } else { 7 }, 17),
+      ])).is_empty()
       _ = air.fetch_blocks()
     }
 
-    _ = air.report([])
-    expect changes_in(air.report([unnamed("g@air", 15, 17)])) == ["15-17 new"]
+    _ = air.upload_with_guest([])
+    expect changes_in(air.upload_with_guest([unnamed("g@air", 15, 17)])) == ["15-17 new"]
   })
 }
 
@@ -252,23 +244,25 @@ test "padding may reach over the next block, even once its own is over" {
   with_dora(2, (air, _) => {
     _ = book_loft(15, 16)
     _ = air.fetch_blocks()
-    expect changes_in(air.report([unnamed("e@air", 8, 16), unnamed("f@air", 13, 18)])).is_empty()
+    expect changes_in(air.upload_with_guest([unnamed("e@air", 8, 16), unnamed("f@air", 13, 18)]))
+      .is_empty()
     move_clock(24h * 14)
     shown = [unnamed("e@air", 14, 16), unnamed("f@air", 14, 18)]
-    expect changes_in(air.report(shown)).is_empty()
+    expect changes_in(air.upload_with_guest(shown)).is_empty()
 
     for (uid, check_out) in [("e@air", 15), ("f@air", 18)] {
       expect air.rule(uid, 14, check_out, "echo").status() == 200
     }
 
     move_clock(24h)
-    expect changes_in(air.report([unnamed("x@air", 15, 16), unnamed("y@air", 15, 17)])).is_empty()
+    expect changes_in(air.upload_with_guest([unnamed("x@air", 15, 16), unnamed("y@air", 15, 17)]))
+      .is_empty()
   })
 }
 
 test "a block may be padded at either end of the calendar" {
   with_padding(7, (air, _) => {
-    _ = air.report([unnamed("feed-reconciler.loft.0000-01-01.9999-12-31", 10, 14)])
+    _ = air.upload_with_guest([unnamed("feed-reconciler.loft.0000-01-01.9999-12-31", 10, 14)])
     expect air.echoes() == ["10-14 mark"]
   })
 }

@@ -1,7 +1,7 @@
 import tasks
 import server/scenarios { move_clock, Reply }
 import ./scenes {
-  book_loft, count_reviews, event, later, list_at, mark_of, operator, with_two_sites,
+  book_loft, changes_in, count_reviews, event, later, list_at, mark_of, operator, with_two_sites,
 }
 
 with scenarios
@@ -73,12 +73,12 @@ test "a feed needs no confirmation if it lists every reservation as canceled" {
     if each(true, false) {
       first = air.upload([a])
       expect first.text_at("outcome") == "held"
-      expect list_at(first, "changes", "reservation.uid", "kind") == ["a canceled"]
+      expect changes_in(first, "uid") == ["a canceled"]
     }
 
     expect air.upload([a, b]).text_at("outcome") == "applied"
     history = operator().get("/properties/loft/changes?after=2")
-    expect list_at(history, "changes", "reservation.uid", "kind") == ["a canceled", "b canceled"]
+    expect changes_in(history, "uid") == ["a canceled", "b canceled"]
   })
 }
 
@@ -132,7 +132,7 @@ test "a ruling cancels the entry that it names, and not one like it that has no 
     expect list_at(air.show(), "reservations", "id", "uid") == ["2 x", "3 "]
 
     ruled = air.rule("x", 10, 15, "echo")
-    expect list_at(ruled, "changes", "reservation.uid", "kind") == ["x canceled"]
+    expect changes_in(ruled, "uid") == ["x canceled"]
     expect list_at(air.show(), "reservations", "id", "uid") == ["3 "]
   })
 }
@@ -145,8 +145,7 @@ test "an echo that's ruled a reservation is new, even if a missing stay that's o
     _ = air.upload([event("x", 0, 1, "Closed"), echo])
     expect air.upload([echo]).text_at("outcome") == "held"
     move_clock(48h)
-    expect list_at(air.rule("x", 10, 15, "reservation"), "changes", "reservation.id", "kind")
-      == ["2 new"]
+    expect changes_in(air.rule("x", 10, 15, "reservation"), "id") == ["2 new"]
   })
 }
 

@@ -101,6 +101,8 @@ pub fn unnamed(uid: Str, check_in: Int, check_out: Int) -> Text {
   event(uid, check_in, check_out, "Not available")
 }
 
+pub fn zed() -> Text { event("z@air", 40, 44, "Zed") }
+
 // Returns the mark of one of the loft's blocks.
 pub fn mark_of(check_in: Int, check_out: Int) -> Text {
   "feed-reconciler.loft.{date(check_in)}.{date(check_out)}"
@@ -120,6 +122,16 @@ pub fn Listing.send(self, calendar: Str, taken_at: Moment) -> Reply {
 
 pub fn Listing.upload(self, events: [Text], taken_at: Moment? = none) -> Reply {
   @send(calendar_of(events), taken_at else later())
+}
+
+// Uploads the events beside a later guest of the site's own, so that its feed is never empty.
+pub fn Listing.upload_with_guest(self, events: [Text]) -> Reply {
+  (check_in, check_out) = @guests_stay()
+  @upload([event("own@{@site}", check_in, check_out)] + events)
+}
+
+pub fn Listing.guests_stay(self) -> (Int, Int) {
+  if @site == "air" { (50, 52) } else { (56, 58) }
 }
 
 // Fetches the blocking calendar as the site would, and returns its blocks.
@@ -155,6 +167,22 @@ pub fn list_at(reply: Reply, list: Str, first: Str, second: Str) -> List<Text> {
   })
 }
 
-pub fn changes_in(reply: Reply) -> List<Text> {
-  list_at(reply, "changes", "reservation.summary", "kind")
+// Describes each change `by` a field of its reservation, and then by its kind.
+pub fn changes_in(reply: Reply, by: Str = "days") -> List<Text> {
+  list_at(reply, "changes", "reservation.{by}", "kind")
+}
+
+// Uploads the events, and describes the changes.
+pub fn Listing.report(self, events: [Text], by: Str = "days") -> List<Text> {
+  changes_in(@upload(events), by)
+}
+
+// These describe the feed's lists, sorted as text.
+pub fn Listing.echoes(self, by: Str = "days") -> List<Text> { @list("echoes", by, "evidence") }
+pub fn Listing.closures(self) -> List<Text> { @list("closures", "days", "evidence") }
+pub fn Listing.reservations(self) -> List<Text> { @list("reservations", "days", "uid") }
+pub fn Listing.missing(self) -> List<Text> { @list("missing", "days", "uid") }
+
+fn Listing.list(self, name: Str, first: Str, second: Str) -> List<Text> {
+  list_at(@show(), name, first, second).sorted()
 }

@@ -1,7 +1,7 @@
 import tasks
 import server/scenarios { move_clock }
 import ./scenes {
-  book_loft, calendar_of, date, event, later, list_at, Listing, operator, with_two_sites,
+  book_loft, calendar_of, changes_in, date, event, later, Listing, operator, with_two_sites,
 }
 
 with scenarios
@@ -95,7 +95,7 @@ test "a reservation that's listed as canceled isn't carried on by another entry"
     canceled = "BEGIN:VEVENT\nUID:a\nSTATUS:CANCELLED\nEND:VEVENT\n"
     _ = air.upload([event("a", 10, 15)])
     reply = air.upload([canceled, event("b", each(10, 14), 15)])
-    expect list_at(reply, "changes", "reservation.uid", "kind") == ["b new", "a canceled"]
+    expect changes_in(reply, "uid") == ["b new", "a canceled"]
   })
 }
 
@@ -109,7 +109,7 @@ test "an echo doesn't keep a reservation alive that its site lists as canceled" 
 
     canceled = "BEGIN:VEVENT\nUID:a\nSTATUS:CANCELLED\nEND:VEVENT\n"
     reply = air.upload([canceled, event("echo", 10, 15, "Closed")])
-    expect list_at(reply, "changes", "reservation.uid", "kind") == ["a canceled"]
+    expect changes_in(reply, "uid") == ["a canceled"]
     _ = operator().delete("/properties/loft/bookings/{id}")
     expect book_loft(10, 15).status() == 201
   })
@@ -118,7 +118,7 @@ test "an echo doesn't keep a reservation alive that its site lists as canceled" 
 test "a UID that's listed both as canceled and as a stay is a stay" {
   with_two_sites((air, _) => {
     both = ["BEGIN:VEVENT\nUID:a\nSTATUS:CANCELLED\nEND:VEVENT\n", event("a", 10, 15)]
-    expect list_at(air.upload(both), "changes", "reservation.uid", "kind") == ["a new"]
+    expect changes_in(air.upload(both), "uid") == ["a new"]
     expect air.upload(both).int_at("changes.size") == 0
   })
 }
