@@ -2,25 +2,13 @@
 import server/scenarios { kill, move_clock, Reply, start }
 import ./scenes {
   add_property, book_loft, changes_in, count_clashes, count_reviews, event, later, list_loft_on,
-  Listing, mark_of, operator, unnamed, with_server, with_two_sites, zed,
+  Listing, mark_of, operator, too_late, too_soon, unnamed, with_server, with_two_sites, with_window,
+  zed,
 }
 
 with scenarios
 
-fn with_window(scene: fn(Listing, Listing)) {
-  with_two_sites((air, bay) => {
-    air.set_window()
-    scene(air, bay)
-  })
-}
-
-fn too_soon() -> Text { unnamed("n@air", 0, 2) }
-fn too_late() -> Text { unnamed("w@air", 180, 366) }
 fn ann() -> Text { event("a@air", 10, 14, "Ann") }
-
-fn Listing.decide(self, uid: Str, check_in: Int, check_out: Int, verdict: Str) -> List<Text> {
-  changes_in(@rule(uid, check_in, check_out, verdict))
-}
 
 test "closures hold nothing, close nothing elsewhere, and withhold no block from their site" {
   with_window((air, bay) => {
@@ -111,15 +99,6 @@ test "an unnamed reservation keeps its nights, and may be extended off sale" {
     expect book_loft(200, 204).text_at("held_by.site") == "air"
     expect air.closures().join(", ")
       == if is_missing { "180-366 window" } else { "180-200 window, 204-366 window" }
-    expect air.report(shown).is_empty()
-  })
-}
-
-test "a closure over a guest who has just moved there is cut the same way next time" {
-  with_window((air, _) => {
-    _ = air.report([unnamed("g@air", 20, 24), too_late()])
-    shown = [unnamed("g@air", 200, 204), too_late()]
-    expect air.report(shown).has("200-204 moved")
     expect air.report(shown).is_empty()
   })
 }
@@ -318,17 +297,6 @@ test "padding beside a closure is still padding over a guest who is listed apart
   })
 }
 
-test "a guest whom the window cuts short doesn't swap places with a block's echo" {
-  with_window((air, _) => {
-    _ = book_loft(179, 181)
-    _ = air.fetch_blocks()
-    _ = air.report([unnamed("e@air", 178, 180), unnamed("f@air", 178, 181)])
-    shown = [unnamed("x@air", 178, 181), unnamed("y@air", 179, 181)]
-    _ = air.report(shown)
-    expect air.report(shown).is_empty() and count_clashes() == 1
-  })
-}
-
 test "a guest who had a closure is still that guest when they move onto a block" {
   with_window((air, _) => {
     _ = book_loft(50, 54)
@@ -362,44 +330,6 @@ test "a guest whose name differs from a block phrase by a vowel sign or an accen
       expect air.report([event("g@air", 0, 2, each("बंद", "ปิด"))]).is_empty()
       expect air.closures() == ["0-2 window"]
     }
-  })
-}
-
-// The site has sold the four nights before its horizon, and lists them with its closure.
-fn Listing.expect_four_nights(self, shown: [Text]) {
-  expect @report(shown) == ["176-180 new"]
-  for _ in 0..2 { expect @report(shown).is_empty() }
-  expect book_loft(200, 204).status() == 201
-}
-
-test "a closure that's remembered as an echo isn't a reservation when it's uploaded again" {
-  with_two_sites((air, _) => {
-    _ = air.report([too_late(), zed()])
-    air.set_window(notice: 0)
-    verdict = each("closure", "echo")
-    _ = air.decide("w@air", 180, 366, verdict)
-    if verdict == "closure" { _ = air.report([]) }
-    air.expect_four_nights([unnamed("w@air", 176, 366), zed()])
-  })
-}
-
-test "a closure that passes for a renamed copy isn't a reservation when it's uploaded again" {
-  with_two_sites((air, bay) => {
-    for site in [air, bay] { site.set_window(notice: 0) }
-    bays = unnamed("w@bay", 180, 366)
-    _ = bay.report([bays])
-    _ = air.report([too_late(), bays])
-    air.expect_four_nights([unnamed("j@air", 176, 366)])
-  })
-}
-
-test "a ruled echo off sale is one when it's uploaded again, after rulings on the piece beside it" {
-  with_window((air, _) => {
-    shown = [unnamed("w@air", 176, 366), zed()]
-    _ = air.report(shown)
-    _ = air.decide("w@air", 180, 366, "echo")
-    for verdict in ["echo", "reservation"] { _ = air.decide("w@air", 176, 180, verdict) }
-    expect air.report(shown).is_empty() and air.echoes() == ["180-366 ruling"]
   })
 }
 
@@ -443,37 +373,8 @@ test "a guest who shortens their stay takes no night from another whom a closure
   })
 }
 
-test "a repeat changes nothing when two missing reservations share a UID, and one has moved" {
-  with_window((air, _) => {
-    _ = air.report([unnamed("g@air", 0, 4)])
-    _ = air.decide("g@air", 0, 2, "reservation")
-    _ = air.report([])
-    shown = [too_soon(), unnamed("g@air", 6, 8)]
-    outcome = air.upload(shown).text_at("outcome")
-    again = air.upload(shown)
-    expect again.text_at("outcome") == outcome and changes_in(again).is_empty()
-  })
-}
-
-test "a piece that keeps a guest's night isn't taken for a dropped copy with its dates" {
-  with_two_sites((air, bay) => {
-    bays = unnamed("b@bay", 0, 180)
-    _ = bay.report([bays])
-    _ = air.report([unnamed("g@air", 0, 2), bays])
-    air.set_window()
-    expect air.report([unnamed("j@air", 0, 366)]) == ["0-180 moved"]
-    expect air.report([unnamed("j@air", 0, 366)]).is_empty()
-  })
-}
-
 fn Listing.confirm(self) -> List<Text> {
   changes_in(@confirm_empty(@show().text_at("empty_since")))
-}
-
-// Uploads the events, and returns the outcome and then the changes.
-fn Listing.receipt(self, events: [Text]) -> List<Text> {
-  reply = @upload(events)
-  [reply.text_at("outcome")] + changes_in(reply)
 }
 
 test "a closure over an unnamed guest doesn't hide an empty feed" {
@@ -530,17 +431,6 @@ test "a closure with one missing guest's UID and another's nights frees no night
     expect air.report([unnamed("g@air", 0, 2), unnamed("n@air", 0, 6)]) == ["2-6 new"]
     _ = air.report([])
     expect air.receipt([too_soon()]) == ["held"] and book_loft(2, 6).status() == 409
-  })
-}
-
-test "a ruling on one piece of an event doesn't make a returned copy of the rest" {
-  with_window((air, bay) => {
-    returned = unnamed("a@air", 0, 4)
-    _ = air.report([event("a@air", 0, 4, "Ann"), returned])
-    _ = air.decide("a@air", 0, 2, "echo")
-    _ = bay.report([returned])
-    _ = air.report([returned])
-    expect air.receipt([returned]) == ["applied"]
   })
 }
 

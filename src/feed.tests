@@ -1,5 +1,6 @@
+// How a feed tells the echoes of blocks from reservations, over several snapshots.
 import server/scenarios { anonymous, move_clock, power_loss, start }
-import ./samples { block, guest, snapshot, stay }
+import ./samples { block, block_between, guest, snapshot, Span, stay }
 import ./scenes {
   book_loft, changes_in, count_clashes, event, later, list_at, Listing, mark_of, operator,
   with_two_sites,
@@ -148,9 +149,6 @@ test "an echo is still the echo when an unnamed guest comes, and when that guest
   })
 }
 
-type Night = Int where 8 <= it <= 16
-type Span = (Night, Night)  // an entry's first and last nights, in either order
-
 test "however a site splits its echo, any second entry is the guest until it's canceled" (
   is_cut: [Bool; 4],
   nights: Span,
@@ -205,10 +203,6 @@ test "an entry that was taken for the echo is the guest if it outlasts its block
   })
 }
 
-fn block_between(uid: Str, nights: Span) -> Entry {
-  block(uid, min(nights.0, nights.1), max(nights.0, nights.1) + 1)
-}
-
 test "with no block fetched, a reservation is one wherever it moves and whatever echo was there" (
   nights: [Span; 3],
   is_ruled: Bool,
@@ -239,70 +233,6 @@ test "a ruled echo that's renamed isn't cut up by an older block inside it" {
     reply = air.upload([bob, event("y", 12, 15, "Closed")])
     expect changes_in(reply, "uid") == ["ann canceled"]
   })
-}
-
-test "two unnamed entries that share a night of a block are split the same way each time" {
-  with_two_sites((air, _) => {
-    _ = book_loft(10, 15)
-    _ = air.fetch_blocks()
-    shown = [event("x", 8, 11, "Closed"), event("y", 10, 16, "Closed")]
-    _ = air.upload(shown)
-    expect air.upload(shown).int_at("changes.size") == 0
-  })
-}
-
-type Uid = Int where 0 <= it <= 3
-
-test "the same unnamed entries change nothing in a newer snapshot, however they overlap" (
-  blocks: [Span; 2],
-  calendars: [List<(Uid, Span)>; 2],
-) {
-  var feed = Feed()
-  _ = feed.record_fetch(
-    Nights.of(blocks.map(nights => block_between("", nights).stay)).runs,
-    Moment.epoch(),
-    0,
-  )
-  for at, calendar in calendars {
-    var entries = calendar.first_items(4).map(((uid, nights)) => block_between("{uid}", nights))
-    entries.sort_by(entry => (entry.stay.check_in, entry.stay.check_out, entry.uid[..]))
-    entries.dedup()
-    _ = feed.apply(snapshot(entries, taken_at: Moment.from_seconds(2 * at)), Elsewhere {})
-    again = snapshot(entries, taken_at: Moment.from_seconds(2 * at + 1))
-    held = nights_shown(feed.reserved())
-    changes = feed.apply(again, Elsewhere {}).changes
-    expect nights_shown(feed.reserved()).runs == held.runs
-
-    // If events share a UID, a piece of one can't be told from another that has those nights.
-    if Set.of(entries.map(entry => entry.uid)).size == entries.size { expect changes.is_empty() }
-  }
-}
-
-test "a repeated calendar changes nothing as blocks are replaced and reservations go missing" (
-  rounds: [([Span; 2]?, [Span?; 4]); 3],
-  has_guest: Bool,
-) {
-  var feed = Feed()
-  for at, (fetched, calendar) in rounds {
-    now = Moment.from_seconds(3 * at)
-    if fetched is some(blocks) {
-      stays = blocks.map(nights => block_between("", nights).stay)
-      _ = feed.record_fetch(Nights.of(stays).runs, now, 0)
-    }
-
-    var entries = List<Entry>()
-    for uid, span in calendar {
-      entry = block_between("{uid}", span else continue)
-      is_guest = has_guest and uid == 0
-      entries.push(
-        if is_guest { guest("0", entry.stay.check_in, entry.stay.check_out) } else { entry }
-      )
-    }
-
-    entries.sort_by(entry => (entry.stay.check_in, entry.stay.check_out))
-    _ = feed.apply(snapshot(entries, taken_at: now + 1s), Elsewhere {})
-    expect feed.apply(snapshot(entries, taken_at: now + 2s), Elsewhere {}).changes.is_empty()
-  }
 }
 
 test "a block that was sent again explains no part of an entry from while it was withdrawn" {

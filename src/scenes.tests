@@ -58,6 +58,14 @@ pub fn with_two_sites(scene: fn(Listing, Listing)) {
   })
 }
 
+// The same, where air has a notice of 2 and a horizon of 180.
+pub fn with_window(scene: fn(Listing, Listing)) {
+  with_two_sites((air, bay) => {
+    air.set_window()
+    scene(air, bay)
+  })
+}
+
 pub fn Listing.path(self) -> Text { "/properties/loft/feeds/{@site}" }
 
 pub fn Listing.confirm_empty(self, since: Str) -> Reply {
@@ -102,6 +110,10 @@ pub fn unnamed(uid: Str, check_in: Int, check_out: Int) -> Text {
 }
 
 pub fn zed() -> Text { event("z@air", 40, 44, "Zed") }
+
+// These are the nights that `with_window` takes off sale.
+pub fn too_soon() -> Text { unnamed("n@air", 0, 2) }
+pub fn too_late() -> Text { unnamed("w@air", 180, 366) }
 
 // Returns the mark of one of the loft's blocks.
 pub fn mark_of(check_in: Int, check_out: Int) -> Text {
@@ -175,6 +187,17 @@ pub fn changes_in(reply: Reply, by: Str = "days") -> List<Text> {
 // Uploads the events, and describes the changes.
 pub fn Listing.report(self, events: [Text], by: Str = "days") -> List<Text> {
   changes_in(@upload(events), by)
+}
+
+// Uploads the events, and returns the outcome and then the changes.
+pub fn Listing.receipt(self, events: [Text]) -> List<Text> {
+  reply = @upload(events)
+  [reply.text_at("outcome")] + changes_in(reply)
+}
+
+// Makes a ruling, and describes the changes.
+pub fn Listing.decide(self, uid: Str, check_in: Int, check_out: Int, verdict: Str) -> List<Text> {
+  changes_in(@rule(uid, check_in, check_out, verdict))
 }
 
 // These describe the feed's lists, sorted as text.

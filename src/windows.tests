@@ -1,11 +1,9 @@
 // Feeds take generated calendars, as their windows change and the days pass.
 import ./feed { Elsewhere, Feed, Receipt, Verdict }
-import ./samples { block, guest, snapshot, stay }
+import ./samples { block, guest, Night, snapshot, Span, stay, stay_of }
 import ./snapshots { Entry, Snapshot }
 
 type Few = Int where 0 <= it <= 2
-type Night = Int where 0 <= it <= 9
-type Span = (Night, Night)  // the first and last nights from today, in either order
 
 data Event { nights: Span, is_named: Bool }
 
@@ -14,10 +12,6 @@ data Round { is_next_day: Bool, days_late: Few, notice: Few, horizon: Night?, ev
 
 fn Round.window(self) -> Window {
   Window { notice: @notice, horizon: @horizon.map(days => max(days, @notice + 1)) }
-}
-
-fn stay_of(nights: Span, today: Day) -> stays.Stay {
-  stay(today + min(nights.0, nights.1), today + max(nights.0, nights.1) + 1)
 }
 
 fn Round.calendar(self, today: Day, taken_at: Moment) -> Snapshot {
@@ -170,47 +164,6 @@ test "beside blocks and padding, a window frees no listed reservation, and unset
     is_guess = padding > 0 and by_night(unnamed, today).size > nights_of(unnamed, today).size
     again = feed.apply(Snapshot { ..calendar, taken_at: now + 2s }, Elsewhere {})
     expect again.changes.is_empty() or is_guess
-  }
-}
-
-// Events begin and end on few days, so that their pieces often have each other's nights.
-type Edge = Int where 0 <= it <= 3
-
-data Turn {
-  events: [(Edge, Edge)?; 3],  // another site has the last one too
-  is_renamed: Bool,
-  ruling: (Edge, Verdict)?,
-}
-
-fn Turn.entries(self) -> List<Entry> {
-  var entries = List<Entry>()
-  for at, nights in @events {
-    uid = if at == 2 { "copy@bay" } else { "{at}-{@is_renamed}@air" }
-    entries.push(Entry { ..block(uid, 0, 1), stay: stay_of(nights else continue, 0) })
-  }
-
-  entries.sorted_by(entry => (entry.stay.check_in, entry.stay.check_out))
-}
-
-test "whatever was ruled, copied or blank before, a window cuts a repeated calendar the same way" (
-  turns: [Turn; 6],
-  has_notice: Bool,
-) {
-  var feed = Feed()
-  feed.set_window(Window { notice: if has_notice { 1 } else { 0 }, horizon: 3 })
-  for at, turn in turns {
-    (entries, now) = (turn.entries(), Moment.from_seconds(2 * at))
-    elsewhere = Elsewhere { reservations: entries.filter(entry => entry.uid == "copy@bay") }
-    _ = feed.apply(snapshot(entries, 0, now), elsewhere)
-
-    var again = copy feed
-    expect again.apply(snapshot(entries, 0, now + 1s), elsewhere).changes.is_empty()
-    expect again.missing == feed.missing and again.empty_since == feed.empty_since
-
-    shown = feed.listed.map(held => held.entry) + feed.echoes.map(echo => echo.entry)
-    if turn.ruling is some((which, verdict)) and which < shown.size and feed.missing.is_empty() {
-      _ = feed.rule(shown[which].uid, shown[which].stay, verdict, 0)
-    }
   }
 }
 

@@ -85,7 +85,7 @@ test "a missing reservation's clash is listed until a confirmation" {
   })
 }
 
-test "an echo or a closure raises no alarm" {
+test "an echo or a closure is no clash in the reply" {
   with_three_sites((air, _, _) => {
     expect operator().put("{air.path()}/window", `{"notice":0,"horizon":180}`).status() == 204
     expect book_loft(10, 14).status() == 201
@@ -174,7 +174,7 @@ test "reporting clashes saves nothing, so it works on a full disk" {
   })
 }
 
-test "whatever fails while two sites sell the same nights, one of them raises the alarm" {
+test "whatever fails while two sites sell the same nights, one of them is told of the clash" {
   with_three_sites((air, _, vrbo) => {
     taken_at = later()
     sales = [(air, ann(12, 16)), (vrbo, unnamed("v@vrbo", 10, 14))]
