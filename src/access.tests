@@ -44,6 +44,10 @@ test "only an operator may use a route that isn't for connectors or links" {
   })
 }
 
+test "the health check needs no token" {
+  with_server(() => { expect anonymous().get("/healthz").status() == 200 })
+}
+
 // Takes one site through a reservation, an echo, a ruling and an empty feed.
 fn set_up_site(name: Str) -> Customer {
   listing = list_loft_on(name)

@@ -1,6 +1,6 @@
 import tasks
 import server/scenarios { move_clock }
-import ./scenes { add_property, book_loft, operator, with_server }
+import ./scenes { add_property, book_loft, operator, with_server, with_two_sites }
 
 with scenarios
 
@@ -59,5 +59,12 @@ test "a booking needs a guest's name, which white space isn't" {
     }
 
     expect book_loft(10, 15, "Dora Lee").status() == 201
+  })
+}
+
+test "a guest's name has at most 200 bytes" {
+  with_two_sites((_, _) => {
+    expect book_loft(10, 15, "d".repeat(201)).status() == 400
+    expect book_loft(10, 15, "d".repeat(200)).status() == 201
   })
 }

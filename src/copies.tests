@@ -36,6 +36,19 @@ test "a copied echo is no clash, and doesn't keep a canceled booking alive" {
   })
 }
 
+test "a copy whose UID has no @ is only known if that has 16 bytes" {
+  with_two_sites((air, bay) => {
+    size = each(15, 16)
+    ann = event("u".repeat(size), 10, 14, "Ann")
+    _ = air.upload([ann])
+    if size == 15 {
+      expect bay.report([ann]) == ["10-14 new"] and count_clashes() == 1
+    } else {
+      expect bay.report([ann]).is_empty() and bay.echoes() == ["10-14 uid"] and count_clashes() == 0
+    }
+  })
+}
+
 test "a copy is an echo even if the other site has since dropped its own" {
   with_two_sites((air, bay) => {
     _ = operator().delete(book_and_echo(air))

@@ -1,6 +1,6 @@
 import server/scenarios
 import ./samples { guest }
-import ./scenes { event, later, operator, with_two_sites }
+import ./scenes { changes_in, event, later, operator, unnamed, with_two_sites }
 import ./tracking { track }
 
 test "each change is listed once, in order" with scenarios {
@@ -22,6 +22,18 @@ test "each change is listed once, in order" with scenarios {
     page = operator().get("/properties/loft/changes?after=2&limit=1")
     expect page.int_at("changes.size") == 1 and page.int_at("changes.0.number") == 3
     expect operator().get("/properties/barn/changes").status() == 404
+  })
+}
+
+test "a ruling is in the history just when it changes a reservation" with scenarios {
+  with_two_sites((air, _) => {
+    _ = air.upload([unnamed("s@air", 50, 60)])
+    for verdict in ["closure", "closure", "reservation"] {
+      expect air.rule("s@air", 50, 60, verdict).status() == 200
+    }
+
+    expect changes_in(operator().get("/properties/loft/changes"), "id")
+      == ["1 new", "1 canceled", "2 new"]
   })
 }
 

@@ -28,26 +28,34 @@ pub fn add_property(name: Str, time_zone: Str = "Europe/Lisbon") -> Reply {
   operator().post("/properties", body)
 }
 
-pub fn book_loft(check_in: Int, check_out: Int, guest: Str = "Dora") -> Reply {
+pub fn book_at(property: Str, check_in: Int, check_out: Int, guest: Str = "Dora") -> Reply {
   body = json.object()
     .put("guest", guest)
     .put("check_in", date(check_in))
     .put("check_out", date(check_out))
-  operator().post("/properties/loft/bookings", body.finish())
+  operator().post("/properties/{property}/bookings", body.finish())
+}
+
+pub fn book_loft(check_in: Int, check_out: Int, guest: Str = "Dora") -> Reply {
+  book_at("loft", check_in, check_out, guest)
 }
 
 pub fn connector(site: Str, key: Str) -> TestClient {
   as_user(site).with_header("authorization", "Bearer {key}")
 }
 
-// One site's side of the loft's feed.
-pub data Listing { site: Text, connector: TestClient, calendar_path: Text }
+// One site's side of a property's feed.
+pub data Listing { property: Text, site: Text, connector: TestClient, calendar_path: Text }
 
 // Adds a site, and lists the loft on it.
 pub fn list_loft_on(site: Str) -> Listing {
   key = operator().post("/sites", json.object().put("name", site).finish()).text_at("key")
-  listed = operator().post("/properties/loft/feeds", json.object().put("site", site).finish())
-  Listing { site, connector: connector(site, key), calendar_path: listed.text_at("calendar_path") }
+  add_feed("loft", site, connector(site, key))
+}
+
+pub fn add_feed(property: Str, site: Str, client: TestClient) -> Listing {
+  listed = operator().post("/properties/{property}/feeds", json.object().put("site", site).finish())
+  Listing { property, site, connector: client, calendar_path: listed.text_at("calendar_path") }
 }
 
 // Runs a scene in which the loft is listed on two sites.
@@ -66,7 +74,7 @@ pub fn with_window(scene: fn(Listing, Listing)) {
   })
 }
 
-pub fn Listing.path(self) -> Text { "/properties/loft/feeds/{@site}" }
+pub fn Listing.path(self) -> Text { "/properties/{@property}/feeds/{@site}" }
 
 pub fn Listing.confirm_empty(self, since: Str) -> Reply {
   operator().post("{@path()}/confirm-empty", json.object().put("empty_since", since).finish())

@@ -35,6 +35,16 @@ test "a site's own phrases for blocks apply to its next snapshot" {
   })
 }
 
+test "a site has at most 50 phrases, of 100 bytes each" {
+  with_two_sites((_, _) => {
+    for (count, size, status) in [(51, 2, 400), (1, 101, 400), (50, 100, 204)] {
+      phrases = List.filled_by(count, number => "{number}".pad_start(size, 'p'))
+      body = json.object().put("phrases", phrases).finish()
+      expect operator().put("/sites/air/block-phrases", body).status() == status
+    }
+  })
+}
+
 test "a known site's padding is a whole number of nights from 0 to 7" {
   with_two_sites((air, _) => {
     path = "/sites/air/padding"

@@ -122,3 +122,11 @@ test "a UID that's listed both as canceled and as a stay is a stay" {
     expect air.upload(both).int_at("changes.size") == 0
   })
 }
+
+test "a long summary is cut to 200 bytes, but not inside a character" {
+  with_two_sites((air, _) => {
+    _ = air.upload([event("a", 10, 15, "x{"é".repeat(150)}")])
+    summary = air.show().text_at("reservations.0.summary")
+    expect summary == "x{"é".repeat(99)}" and summary.size == 199
+  })
+}
