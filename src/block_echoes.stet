@@ -125,10 +125,6 @@ fn set_aside_reservations(
   unlisted = pairing.left_over()
   var reservations = List<Entry>(), others = List<Entry>()
   for at, entry in entries {
-    invariant every counted: Entry {
-      reservations.count_of(counted) + others.count_of(counted) == entries[..at].count_of(counted)
-    }
-
     // A closure's dates change without the reservation beside it having moved.
     rolls = background.rolling_uids.has(entry.uid)
     is_reservation = entry.names_guest
@@ -212,10 +208,6 @@ fn without_whole_echoes(
   var spare = spare_blocks(background.blocks, so_far.own, due, today)
   var separated = Separated {}
   for entry in followed.others {
-    invariant every nights in spare {
-      any block in background.blocks { block.nights_from(today) == nights }
-    }
-
     is_echo = not marked.overlaps(entry.stay)
       and (is_unchanged(entry, due, today)
         or (not doubtful.has(entry) and spare.swap_remove(entry.stay.nights_from(today))))

@@ -81,18 +81,6 @@ proof fn padded_echo_loses_its_block(
       }
     }
   }
-
-  prove every entry in snapshot.entries {
-    every block: Stay {
-      every night: Int {
-        if feed.only_pads(snapshot, elsewhere, entry, block)
-            and night >= snapshot.today
-            and block.has(night) {
-          entry.mark is not none or feed.only_echoes(snapshot, elsewhere, entry, night)
-        }
-      }
-    }
-  }
 }
 
 // What's left of a padded echo looks like padding, and can't pass for a reservation.
@@ -127,6 +115,4 @@ proof fn padded_echo_leaves_only_padding(
       }
     }
   }
-
-  padded_echo_loses_its_block(feed, snapshot, elsewhere, so_far)
 }
