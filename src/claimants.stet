@@ -102,6 +102,12 @@ fn claim_by_uid(entries: [Entry], background: Background) -> List<Claimant> {
 
   unnamed = with_uids_among(entries, background).filter(own => not own.names_guest)
   reserved = nights_shown(unnamed)
+  prove every own in unnamed {
+    every night: Int {
+      if own.stay.has(night) { background.has_unnamed(night) }
+    }
+  }
+
   prove every entry in entries {
     every night: Int {
       if entry.stay.has(night) and background.has_unnamed_under(entry.uid, night) {

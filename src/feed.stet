@@ -190,6 +190,7 @@ pub fn Feed.apply(edit self, snapshot: Snapshot, elsewhere: Elsewhere) -> Receip
   }
 
   own = @take_out_echoes(snapshot, elsewhere)
+  prove own.is_empty() or is_cut_from(own[0], snapshot.entries)
   prove (old self).leaves_out_echoes(own, @echoes, snapshot, elsewhere)
   prove (old self).leaves_out_padding(own, snapshot, elsewhere)
   prove (old self).finds_closures(own, @echoes, snapshot)
